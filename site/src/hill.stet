@@ -1,0 +1,27 @@
+// One pour, at its place on the paper.
+import random { Rng }
+import shading { Rgb }
+import ./board { Board }
+import ./pea { fall_seconds, release_time }
+import ./rules/pour { Pour }
+
+pub const peas_per_hill = 2400
+
+// `age` is the seconds since the first pea left the funnel.
+pub type Hill {
+  pub readonly board: Board,
+  pub readonly ink: Rgb,
+  pub readonly pour: Pour,
+  pub readonly age: F32 = 0,
+}
+
+pub fn Hill.new(edit rng: Rng, board: Board, ink: Rgb) -> Hill {
+  Hill { board, ink, pour: Pour.new(edit rng, peas_per_hill) }
+}
+
+pub fn Hill.advance(edit self, seconds: F32) {
+  @age += seconds
+  while not @pour.is_over() and release_time(@pour.landed) + fall_seconds <= @age {
+    @pour.land_up_to(@pour.landed + 1)
+  }
+}
