@@ -1,0 +1,62 @@
+import shading { Vec2, vec2 }
+import test_tabs { BrowserTab, TestColor, css, open_blank_tab, open_tab, wait }
+import ./paint/stain { Stain }
+
+with test_tabs
+
+const seed = 7
+
+// The page, and a twin of its world, which tells a test where to look in the picture.
+type Visit { tab: BrowserTab, twin: World }
+
+fn Visit.new() -> Visit {
+  tab = open_blank_tab()
+  tab.add_gpu()
+  tab.resize(800, 500)
+  tab.set_frame_rate(2)
+  tab.visit("/?seed={seed}")
+  wait(500ms)
+  Visit { tab, twin: World.new(seed, 1.6) }
+}
+
+// Lets time pass, and draws only its last frame.
+fn Visit.watch(edit self, seconds: Int) {
+  @tab.set_gpu_drawing(false)
+  wait(1s * seconds - 500ms)
+  @tab.set_gpu_drawing(true)
+  wait(500ms)
+  for _ in 0..seconds * 2 { @twin.advance(0.5) }
+}
+
+// The paper is 1,600 wide, and the window is 800.
+fn Visit.color(self, at: Vec2) -> TestColor {
+  @tab.color_at(css("canvas"), F64(at.x) / 2.0, F64(at.y) / 2.0)
+}
+
+fn Visit.lightness(self, at: Vec2) -> Int {
+  color = @color(at)
+  (color.r + color.g + color.b) / 3
+}
+
+test "a browser with no GPU is told so" {
+  expect open_tab("/").is_visible("This page needs WebGPU.")
+}
+
+test "a red sun hangs on pale paper" {
+  var visit = Visit()
+  visit.watch(1)
+  sun = visit.color(visit.twin.sheet.sun)
+  expect sun.r > sun.b + 60
+  expect visit.lightness(vec2(800, 900)) > 220
+}
+
+test "a hill is as high as its heap" {
+  var visit = Visit()
+  visit.watch(12)
+  hill = visit.twin.sheet.hills[0]
+  for across in -3..=3 {
+    x = hill.board.spout.x + F32(across) * hill.board.pitch
+    ridge = hill.board.ground - Stain(hill).height_at(x)
+    expect visit.lightness(vec2(x, ridge + 10)) < visit.lightness(vec2(x, ridge - 10)) - 15
+  }
+}

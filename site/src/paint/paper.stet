@@ -1,0 +1,38 @@
+// The paper, and the sky that's washed over it before any pea falls.
+import shading { Rgb, Vec2, exp, gray, noise, smoothstep, vec2 }
+import ../palette { Palette }
+
+const sun_radius: F32 = 62
+
+// What every shader knows about the picture. `pixel` is the size of one on the paper.
+pub data Scene { palette: Palette, size: Vec2, sun: Vec2, pixel: F32 }
+
+// How much of a pixel is covered by a shape, if its center is this far inside the shape's edge.
+pub fn Scene.coverage(self, inside: F32) -> F32 { smoothstep(-0.7, 0.7, inside / @pixel) }
+
+// The unevenness of a wash, from 0.0 to 1.0. Each finer layer is turned, to hide the noise's grid.
+pub fn mottle(at: Vec2) -> F32 {
+  noise(at) * 0.55
+    + noise(at.rotate(vec2(1.9, 1.1))) * 0.3
+    + noise(at.rotate(vec2(2.2, 4.7))) * 0.15
+}
+
+pub fn Scene.sky(self, at: Vec2) -> Rgb {
+  cloud = mottle(at * vec2(0.0016, 0.007) + @sun)
+  wash = smoothstep(0.75, -0.15, at.y / @size.y + (cloud - 0.5) * 0.7)
+  from_sun = (at - @sun).length() / sun_radius
+  sky = @palette.paper.mix(@palette.sky, wash * 0.85).mix(@palette.disc, exp(-from_sun) * 0.16)
+  if from_sun > 1.1 { return sky }
+
+  // Pigment gathers at the rim of the disc as it dries, and a cloud thins it.
+  inside = (1 - from_sun) * sun_radius + noise(at * 0.09) * 1.6
+  strength = 0.6 + smoothstep(0.7, 0.3, mottle(at * vec2(0.008, 0.035))) * 0.28
+  sky.mix(@palette.disc, @coverage(inside) * (strength + smoothstep(5, 0, inside) * 0.1))
+}
+
+// The tooth of the paper and its yellowed edges, which tint everything that's painted on it. `uv`
+// runs from (0, 0) to (1, 1) across the window.
+pub fn grain(at: Vec2, uv: Vec2) -> Rgb {
+  tooth = noise(at.rotate(vec2(0.42, 0.23))) * 0.05 + noise(at * vec2(0.03, 0.45)) * 0.02
+  gray(1 - tooth) - Rgb { r: 0.3, g: 0.38, b: 0.52 } * (uv - 0.5).length_squared().powi(2)
+}

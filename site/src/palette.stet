@@ -1,0 +1,92 @@
+// The paper and the inks. Each sheet is painted in the next season's.
+import shading { Rgb, srgb }
+
+pub const ink_count = 5
+pub type InkId = Int where 0 <= it < ink_count
+
+// `sky` is washed over the top of the paper, and `disc` is the sun or the moon.
+pub data Palette {
+  paper: Rgb,
+  sky: Rgb,
+  disc: Rgb,
+  stem: Rgb,
+  leaf: Rgb,
+  pollen: Rgb,
+  inks: [Rgb; ink_count],
+  petals: [Rgb; 3],
+}
+
+pub table Season | title: Str {
+  spring         | "Spring rain"
+  summer         | "Blue and green"
+  autumn         | "Persimmon dusk"
+  night          | "Moonlight"
+  winter         | "First snow"
+}
+
+pub fn Season.next(self) -> Season { Season.all[(Int(self) + 1) % Season.all.size] }
+
+pub fn Season.palette(self) -> Palette {
+  match self {
+    :spring => spring
+    :summer => summer
+    :autumn => autumn
+    :night => night
+    :winter => winter
+  }
+}
+
+const spring = Palette {
+  paper: srgb(0xf6efe0),
+  sky: srgb(0xf0cdb8),
+  disc: srgb(0xe8795a),
+  stem: srgb(0x2c3f33),
+  leaf: srgb(0x5f9148),
+  pollen: srgb(0xf2bb3c),
+  inks: [srgb(0x4f6d9a), srgb(0x2f7f80), srgb(0x7a6396), srgb(0x24496f), srgb(0x47795c)],
+  petals: [srgb(0xd8385e), srgb(0xee6a48), srgb(0xb83f8e)],
+}
+
+const summer = Palette {
+  paper: srgb(0xf0e2bd),
+  sky: srgb(0xdcbd7c),
+  disc: srgb(0xfffaea),
+  stem: srgb(0x3a3520),
+  leaf: srgb(0x7d9a30),
+  pollen: srgb(0xf7c531),
+  inks: [srgb(0x1f8a78), srgb(0x1c5fa0), srgb(0x5a9450), srgb(0x14708e), srgb(0x9a7433)],
+  petals: [srgb(0xdc3423), srgb(0xf0801c), srgb(0xd2346a)],
+}
+
+const autumn = Palette {
+  paper: srgb(0xf6e7d2),
+  sky: srgb(0xeeb184),
+  disc: srgb(0xd8452a),
+  stem: srgb(0x3d2622),
+  leaf: srgb(0x8a8630),
+  pollen: srgb(0xf6c445),
+  inks: [srgb(0xc0762a), srgb(0x8a3d52), srgb(0xb8482c), srgb(0x54405f), srgb(0x86552f)],
+  petals: [srgb(0x3f5cb8), srgb(0xc22536), srgb(0x8446ae)],
+}
+
+const night = Palette {
+  paper: srgb(0x17213b),
+  sky: srgb(0x090d1f),
+  disc: srgb(0xf5edd0),
+  stem: srgb(0xd6bd7e),
+  leaf: srgb(0x8fb98d),
+  pollen: srgb(0xffd869),
+  inks: [srgb(0x6f93cc), srgb(0x55a9ae), srgb(0x9684cc), srgb(0xa9bedb), srgb(0x4678c0)],
+  petals: [srgb(0xff9db4), srgb(0xffc271), srgb(0xf0e2ff)],
+}
+
+const winter = Palette {
+  paper: srgb(0xf1f0ea),
+  sky: srgb(0xbfc6cc),
+  disc: srgb(0xcf3a2c),
+  stem: srgb(0x211f22),
+  leaf: srgb(0x55695f),
+  pollen: srgb(0xeab93c),
+  inks: [srgb(0x46525f), srgb(0x23252b), srgb(0x55708a), srgb(0x54494a), srgb(0x263a4c)],
+  petals: [srgb(0xc81a26), srgb(0xe0482c), srgb(0xa81648)],
+}
