@@ -52,7 +52,7 @@ test "a red sun hangs on pale paper" {
 
 test "a hill is as high as its heap" {
   var visit = Visit()
-  visit.watch(12)
+  visit.watch(15)
   hill = visit.twin.sheet.hills[0]
   for across in -3..=3 {
     x = hill.board.spout.x + F32(across) * hill.board.pitch

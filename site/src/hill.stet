@@ -7,16 +7,19 @@ import ./rules/pour { Pour }
 
 pub const peas_per_hill = 2400
 
-// `age` is the seconds since the first pea left the funnel.
+// How long a funnel takes to empty.
+pub const pour_seconds = release_time(peas_per_hill)
+
+// `age` is the seconds since the first pea left the funnel. It's negative while the pegs go up.
 pub type Hill {
   pub readonly board: Board,
   pub readonly ink: Rgb,
   pub readonly pour: Pour,
-  pub readonly age: F32 = 0,
+  pub readonly age: F32,
 }
 
-pub fn Hill.new(edit rng: Rng, board: Board, ink: Rgb) -> Hill {
-  Hill { board, ink, pour: Pour.new(edit rng, peas_per_hill) }
+pub fn Hill.new(edit rng: Rng, board: Board, ink: Rgb, delay: F32 = 0) -> Hill {
+  Hill { board, ink, pour: Pour.new(edit rng, peas_per_hill), age: -delay }
 }
 
 pub fn Hill.advance(edit self, seconds: F32) {

@@ -1,9 +1,12 @@
 // One sheet of paper, and the hills that have been poured on it.
 import random { Rng }
-import shading { Camera2d, Vec2, sqrt, vec2 }
+import shading { Camera2d, Vec2, mix, saturate, sqrt, vec2 }
 import ./board { Board }
 import ./hill { Hill }
 import ./palette { InkId, Season }
+
+// No funnel is nearer the top than this, which leaves room for its flowers.
+pub const headroom: F32 = 125
 
 // The hills are in the order that they were begun.
 pub type Sheet {
@@ -15,11 +18,10 @@ pub type Sheet {
 }
 
 // A sheet is cut to the window's shape, and always has the same area.
-pub fn Sheet.new(seed: Int, season: Season, aspect: F32) -> Sheet {
-  var rng = random.new(seed)
+pub fn Sheet.new(edit rng: Rng, season: Season, aspect: F32) -> Sheet {
   size = vec2(sqrt(aspect), 1 / sqrt(aspect)) * 1265
   sun = vec2(0.15 + F32(rng.float()) * 0.7, 0.17 + F32(rng.float()) * 0.12) * size
-  Sheet { season, size, sun, rng }
+  Sheet { season, size, sun, rng: random.new(rng.next()) }
 }
 
 // If the window changes shape, it shows the whole sheet, with more paper above it or beside it.
@@ -28,8 +30,21 @@ pub fn Sheet.view(self, aspect: F32) -> Camera2d {
   Camera2d { top_left: (@size - size) * vec2(0.5, 1), size }
 }
 
-pub fn Sheet.pour(edit self, board: Board, ink: InkId) {
-  @hills.push(Hill.new(edit @rng, board, @season.palette().inks[ink]))
+// The y of the ground, as `nearness` goes from 0.0 for the farthest hills to 1.0 for the nearest.
+pub fn Sheet.ground_at(self, nearness: F32) -> F32 {
+  mix(min(@size.y * 0.63, headroom + @usual_fall() * 1.1), @size.y * 0.97, nearness)
+}
+
+pub fn Sheet.nearness(self, board: Board) -> F32 {
+  saturate((board.ground - @ground_at(0)) / (@ground_at(1) - @ground_at(0)))
+}
+
+// A tall sheet has steep hills, as a hanging scroll does.
+pub fn Sheet.usual_fall(self) -> F32 { min(@size.y * 0.54, 660) }
+pub fn Sheet.usual_pitch(self) -> F32 { min(20 + @size.x / 50, 56) }
+
+pub fn Sheet.pour(edit self, board: Board, ink: InkId, delay: F32 = 0) {
+  @hills.push(Hill.new(edit @rng, board, @season.palette().inks[ink], delay))
 }
 
 pub fn Sheet.advance(edit self, seconds: F32) {

@@ -20,13 +20,16 @@ pub fn draw(world: World, canvas: HTMLCanvasElement) {
   frame.render_to_screen(scene.palette.paper, (edit pass) => {
     pass.camera = world.view()
     pass.fill(pixel => scene.sky(pixel.position_2d()))
-    for hill in sheet.hills { draw_hill(edit pass, hill, scene) }
+    for hill in sheet.hills {
+      draw_hill(edit pass, hill, sheet.nearness(hill.board), scene)
+    }
+
     pass.fill_with_alpha(:multiply, pixel => grain(pixel.position_2d(), pixel.uv).opaque())
   })
 }
 
-fn draw_hill(edit pass: RenderPass, hill: Hill, scene: Scene) {
-  stain = Stain(hill)
+fn draw_hill(edit pass: RenderPass, hill: Hill, nearness: F32, scene: Scene) {
+  stain = Stain(hill, nearness)
   pass.draw_quads(
     gpu.Buffer.of([stain.quad()]),
     :alpha,

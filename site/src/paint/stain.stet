@@ -9,18 +9,19 @@ import ./paper { Scene, mottle }
 const peas_to_spout: F32 = 790
 
 // How far below the ground a hill's foot dissolves into mist.
-const foot: F32 = 70
+const foot: F32 = 120
 
-// `heights` has the height of the peas in each slot.
-pub data Stain { board: Board, ink: Rgb, heights: [F32; slot_count] }
+// `heights` has the height of the peas in each slot. A far hill has less `strength`, as if seen
+// through haze.
+pub data Stain { board: Board, ink: Rgb, strength: F32, heights: [F32; slot_count] }
 
-pub fn Stain.new(hill: Hill) -> Stain {
+pub fn Stain.new(hill: Hill, nearness: F32 = 1) -> Stain {
   var heights: [F32; slot_count] = [0; slot_count]
   for slot, count in hill.pour.heap {
     heights[slot] = F32(count) / peas_to_spout * hill.board.height()
   }
 
-  Stain { board: hill.board, ink: hill.ink, heights }
+  Stain { board: hill.board, ink: hill.ink, strength: 0.6 + nearness * 0.65, heights }
 }
 
 fn Stain.slot_height(self, slot: F32) -> F32 { @heights[slot.to_int_clamped(0, slot_count - 1)] }
@@ -49,10 +50,11 @@ pub fn Stain.color_at(self, at: Vec2, scene: Scene) -> Rgba? {
   body = smoothstep(-bleed, bleed, inside)
 
   // `sunk` goes from 0.0 on the ridge to 1.0 where the foot is lost in mist.
-  sunk = saturate(inside / (height + foot * (1 - exp(-0.1 - height * 0.06))))
-  density = @density(at, max(inside, 0), sunk + (cloud - 0.5) * sunk * 1.3)
-  alpha = body * smoothstep(1, 0.6, sunk) * smoothstep(0, 4, height)
-  soak(scene.palette.paper, @ink, density).with_alpha(alpha * 0.94)
+  sunk = saturate(inside / (height + foot * (1 - exp(-0.4 - height * 0.03))))
+  thinning = 1 - exp(-0.3 - height * 0.022)
+  density = @density(at, max(inside, 0), sunk + (cloud - 0.5) * sunk * 1.3) * thinning
+  alpha = body * smoothstep(1, 0.5, sunk) * (1 - exp(height * -0.3))
+  soak(scene.palette.paper, @ink, density * @strength).with_alpha(alpha * 0.94)
 }
 
 // How much ink there is at a place that's `inside` below the ridge.
