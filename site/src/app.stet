@@ -3,7 +3,7 @@ import browser
 import gpu
 import graphics
 import router
-import ./paint/picture
+import ./paint/picture { Picture }
 import ./world { World }
 
 // Washes are soft, so more pixels than this would cost more than they show.
@@ -39,7 +39,7 @@ fn fit(canvas: HTMLCanvasElement) -> F32 {
 task play {
   run while @has_gpu == true and @screen is some(canvas)
 
-  var world = World.new(choose_seed(), fit(canvas))
+  var world = World.new(choose_seed(), fit(canvas)), picture = Picture()
   var last_frame = await Window.next_frame()
   loop {
     now = await Window.next_frame()

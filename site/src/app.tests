@@ -1,6 +1,8 @@
 import shading { Vec2, vec2 }
 import test_tabs { BrowserTab, TestColor, css, open_blank_tab, open_tab, wait }
+import ./paint/pegs { below_corner }
 import ./paint/stain { Stain }
+import ./pea { Pea, depth_after }
 
 with test_tabs
 
@@ -16,7 +18,11 @@ fn Visit.new() -> Visit {
   tab.set_frame_rate(2)
   tab.visit("/?seed={seed}")
   wait(500ms)
-  Visit { tab, twin: World.new(seed, 1.6) }
+
+  // By now the page has moved its world on by two frames.
+  var twin = World.new(seed, 1.6)
+  for _ in 0..2 { twin.advance(0.5) }
+  Visit { tab, twin }
 }
 
 // Lets time pass, and draws only its last frame.
@@ -59,4 +65,20 @@ test "a hill is as high as its heap" {
     ridge = hill.board.ground - Stain(hill).height_at(x)
     expect visit.lightness(vec2(x, ridge + 10)) < visit.lightness(vec2(x, ridge - 10)) - 15
   }
+}
+
+test "a funnel of peas stands over its pegs, and the first pea is where its route says" {
+  var visit = Visit()
+  visit.watch(2)
+  expect visit.lightness(visit.twin.sheet.hills[0].board.spout - vec2(0, 35)) < 140
+
+  visit.watch(1)
+  hill = visit.twin.sheet.hills[0]
+  expect visit.lightness(hill.board.place(-5, 24 + below_corner)) < 200
+  expect visit.lightness(hill.board.place(-5.5, 24 + below_corner)) > 210
+
+  depth = depth_after(hill.age)
+  across = Pea.new(hill.pour.routes[0], 0).across(depth)
+  expect visit.lightness(hill.board.place(across, depth)) < 160
+  expect visit.lightness(hill.board.place(across, depth + 1)) > 190
 }

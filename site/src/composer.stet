@@ -1,18 +1,21 @@
 // What composes the picture while nobody else does. It carries one funnel across the sheet, from
 // the far peaks to the near ones. It chooses where to pour, and has no say in where the peas go.
+import math { tau }
 import random { Rng }
-import shading { mix, vec2 }
+import shading { mix, sin, smoothstep, vec2 }
 import ./board { Board }
+import ./funnel { Funnel }
 import ./hill { pour_seconds }
 import ./palette { ink_count }
 import ./sheet { Sheet, headroom }
 
 pub const hills_in_a_range = 12
 const moving_seconds: F32 = 2.2
+const seconds_per_hill = moving_seconds + pour_seconds + 1
 
-// `plan` has a board for each hill of the range, and `begun` of them are on the sheet. `clock` is
-// the seconds since the funnel set off for the latest.
-pub type Composer { plan: List<Board>, begun: Size = 0, clock: F32 = 0 }
+// `plan` has a board for each hill of the range, and `begun` of them are on the sheet. The last of
+// those is the sheet's hill number `latest`, and the funnel set off for it `clock` seconds ago.
+pub type Composer { plan: List<Board>, begun: Size = 0, latest: Size? = none, clock: F32 = 0 }
 
 pub fn Composer.new(edit rng: Rng, sheet: Sheet) -> Composer {
   var plan = List<Board>()
@@ -54,10 +57,26 @@ fn crowding(x: F32, width: F32, earlier: [Board]) -> F32 {
 
 pub fn Composer.advance(edit self, edit sheet: Sheet, seconds: F32) {
   @clock += seconds
-  is_free = @begun == 0 or @clock >= moving_seconds + pour_seconds + 1
+  is_free = @begun == 0 or @clock >= seconds_per_hill
   if is_free and @begun < @plan.size {
+    @latest = sheet.hills.size
     sheet.pour(@plan[@begun], @begun % ink_count, delay: moving_seconds)
     @begun += 1
     @clock = 0
+  }
+}
+
+// The funnel swings as it's carried to its next hill, and fills with the new color on the way. It
+// fades if it has nowhere left to go.
+pub fn Composer.funnel(self, sheet: Sheet) -> Funnel? {
+  arrived = sheet.hills[try @latest].funnel()
+  from = if @begun > 1 { @plan[@begun - 2].spout } else { vec2(arrived.spout.x, -20) }
+  progress = smoothstep(0, moving_seconds, @clock)
+  Funnel {
+    spout: from.mix(arrived.spout, progress) - vec2(0, progress * (1 - progress) * 130),
+    ink: arrived.ink,
+    level: arrived.level * progress,
+    tilt: arrived.tilt + sin(progress * tau) * (arrived.spout.x - from.x) / sheet.size.x * 0.5,
+    opacity: smoothstep(2, 1, @clock - seconds_per_hill),
   }
 }

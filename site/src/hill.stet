@@ -1,7 +1,8 @@
 // One pour, at its place on the paper.
 import random { Rng }
-import shading { Rgb }
+import shading { Rgb, saturate, sin, smoothstep }
 import ./board { Board }
+import ./funnel { Funnel }
 import ./pea { fall_seconds, release_time }
 import ./rules/pour { Pour }
 
@@ -27,4 +28,16 @@ pub fn Hill.advance(edit self, seconds: F32) {
   while not @pour.is_over() and release_time(@pour.landed) + fall_seconds <= @age {
     @pour.land_up_to(@pour.landed + 1)
   }
+}
+
+// From 0.0 to 1.0. The pegs go up before the first pea, and come down after the last.
+pub fn Hill.presence_of_pegs(self) -> F32 {
+  saturate(@age * 1.5 + 1) * saturate((pour_seconds + fall_seconds - @age) / 1.5 + 1)
+}
+
+// Its funnel, which trembles for as long as it pours.
+pub fn Hill.funnel(self) -> Funnel {
+  level = saturate(1 - @age / pour_seconds)
+  tilt = sin(@age * 23) * 0.014 * smoothstep(0, 0.5, @age) * smoothstep(0, 0.1, level)
+  Funnel { spout: @board.spout, ink: @ink, level, tilt }
 }

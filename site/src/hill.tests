@@ -12,7 +12,7 @@ test "a pea joins the heap when it has fallen all the way, and not before" {
   expect hill.pour.landed == 0
   hill.advance(0.2)
   expect hill.pour.landed == 1
-  hill.advance(8)
+  hill.advance(pour_seconds)
   expect hill.pour.landed == 2400
 }
 

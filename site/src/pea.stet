@@ -4,7 +4,7 @@ import shading { mix, random, saturate, smoothstep, sqrt }
 import ./board { spout_depth }
 import ./rules/route { Route, rows }
 
-const peas_a_second: F32 = 420
+const peas_a_second: F32 = 330
 const rows_a_second: F32 = 11
 
 // How long a pea takes from the spout to the floor.

@@ -32,7 +32,7 @@ pub fn Sheet.view(self, aspect: F32) -> Camera2d {
 
 // The y of the ground, as `nearness` goes from 0.0 for the farthest hills to 1.0 for the nearest.
 pub fn Sheet.ground_at(self, nearness: F32) -> F32 {
-  mix(min(@size.y * 0.63, headroom + @usual_fall() * 1.1), @size.y * 0.97, nearness)
+  mix(min(@size.y * 0.68, headroom + @usual_fall() * 1.1), @size.y * 0.97, nearness)
 }
 
 pub fn Sheet.nearness(self, board: Board) -> F32 {
@@ -41,7 +41,7 @@ pub fn Sheet.nearness(self, board: Board) -> F32 {
 
 // A tall sheet has steep hills, as a hanging scroll does.
 pub fn Sheet.usual_fall(self) -> F32 { min(@size.y * 0.54, 660) }
-pub fn Sheet.usual_pitch(self) -> F32 { min(20 + @size.x / 50, 56) }
+pub fn Sheet.usual_pitch(self) -> F32 { min(17 + @size.x / 60, 48) }
 
 pub fn Sheet.pour(edit self, board: Board, ink: InkId, delay: F32 = 0) {
   @hills.push(Hill.new(edit @rng, board, @season.palette().inks[ink], delay))

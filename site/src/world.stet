@@ -2,6 +2,7 @@
 import random
 import shading { Camera2d }
 import ./composer { Composer }
+import ./funnel { Funnel }
 import ./sheet { Sheet }
 
 // `aspect` is the window's width over its height.
@@ -20,4 +21,10 @@ pub fn World.view(self) -> Camera2d { @sheet.view(@aspect) }
 pub fn World.advance(edit self, seconds: F32) {
   @sheet.advance(seconds)
   @composer.advance(edit @sheet, seconds)
+}
+
+pub fn World.funnels(self) -> List<Funnel> {
+  var funnels = List<Funnel>()
+  if @composer.funnel(@sheet) is some(funnel) { funnels.push(funnel) }
+  funnels
 }

@@ -1,5 +1,7 @@
 // The hill that a heap of peas stains on the paper.
-import shading { Quad, Rgb, Rgba, Vec2, abs, exp, fract, noise, saturate, smoothstep, vec2 }
+import gpu
+import graphics { RenderPass }
+import shading { Rgb, Rgba, Vec2, abs, exp, fract, noise, saturate, smoothstep, vec2 }
 import ../board { Board }
 import ../hill { Hill }
 import ../rules/route { middle_slot, slot_count }
@@ -35,11 +37,17 @@ pub fn Stain.height_at(self, x: F32) -> F32 {
   max(b + 0.5 * t * (c - a + t * (2 * a - 5 * b + 4 * c - d + t * (3 * (b - c) + d - a))), 0)
 }
 
-pub fn Stain.quad(self) -> Quad {
-  @board.band(@board.ground - (@heights.max() else 0) * 1.15 - 10, @board.ground + foot)
+pub fn Stain.draw(self, edit pass: RenderPass, scene: Scene) {
+  top = @board.ground - (@heights.max() else 0) * 1.15 - 10
+  pass.draw_quads(
+    gpu.Buffer.of([@board.band(top, @board.ground + foot)]),
+    :alpha,
+    quad => quad,
+    (pixel, _) => @color_at(pixel.position_2d(), scene),
+  )
 }
 
-pub fn Stain.color_at(self, at: Vec2, scene: Scene) -> Rgba? {
+fn Stain.color_at(self, at: Vec2, scene: Scene) -> Rgba? {
   (height, altitude) = (@height_at(at.x), @board.ground - at.y)
   if height == 0 or altitude > height + 10 { return none }
 
