@@ -82,3 +82,14 @@ test "a funnel of peas stands over its pegs, and the first pea is where its rout
   expect visit.lightness(hill.board.place(across, depth)) < 160
   expect visit.lightness(hill.board.place(across, depth + 1)) > 190
 }
+
+test "the strokes make a veil over the hill, and none where no pea went" {
+  var visit = Visit()
+  visit.watch(1)
+  board = visit.twin.sheet.hills[0].board
+  (middle, edge) = (board.place(0.25, 14), board.place(-13.25, 33))
+  (middle_before, edge_before) = (visit.lightness(middle), visit.lightness(edge))
+  visit.watch(14)
+  expect visit.lightness(middle) < middle_before - 12
+  expect visit.lightness(edge) >= edge_before
+}

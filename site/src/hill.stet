@@ -41,3 +41,6 @@ pub fn Hill.funnel(self) -> Funnel {
   tilt = sin(@age * 23) * 0.014 * smoothstep(0, 0.5, @age) * smoothstep(0, 0.1, level)
   Funnel { spout: @board.spout, ink: @ink, level, tilt }
 }
+
+// From 1.0 while it pours, to 0.0 once the ink has dried.
+pub fn Hill.wetness(self) -> F32 { smoothstep(14, 2, @age - pour_seconds) }

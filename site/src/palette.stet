@@ -38,12 +38,12 @@ pub fn Season.palette(self) -> Palette {
 
 const spring = Palette {
   paper: srgb(0xf6efe0),
-  sky: srgb(0xf0cdb8),
+  sky: srgb(0xf3d6c2),
   disc: srgb(0xe8795a),
   stem: srgb(0x2c3f33),
   leaf: srgb(0x5f9148),
   pollen: srgb(0xf2bb3c),
-  inks: [srgb(0x4f6d9a), srgb(0x2f7f80), srgb(0x7a6396), srgb(0x24496f), srgb(0x47795c)],
+  inks: [srgb(0x43628f), srgb(0x3d7378), srgb(0x6a6088), srgb(0x2b4565), srgb(0x4a705f)],
   petals: [srgb(0xd8385e), srgb(0xee6a48), srgb(0xb83f8e)],
 }
 

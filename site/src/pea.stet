@@ -1,6 +1,6 @@
 // A pea in motion. Its route is settled as it's tossed, and this only says where along it the pea
 // is at each moment.
-import shading { mix, random, saturate, smoothstep, sqrt }
+import shading { mix, random, saturate, sqrt }
 import ./board { spout_depth }
 import ./rules/route { Route, rows }
 
@@ -40,5 +40,5 @@ pub fn across_at(route: Route, depth: F32) -> F32 {
 
 // The lanes are squeezed together in the spout, and fill the whole slot below the pegs.
 pub fn Pea.across(self, depth: F32) -> F32 {
-  across_at(@route, depth) + @lane * (0.3 + 0.7 * smoothstep(spout_depth, rows, depth))
+  across_at(@route, depth) + @lane * mix(0.16, 1, saturate(depth / rows))
 }

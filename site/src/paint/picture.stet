@@ -10,9 +10,10 @@ import ./paper { Scene, grain }
 import ./pegs { Pegs }
 import ./shower
 import ./stain { Stain }
+import ./veil { Veil }
 
 // What the GPU keeps for one hill.
-type Layer { peas: gpu.Buffer<Pea> }
+type Layer { peas: gpu.Buffer<Pea>, veil: Veil, is_complete: Bool = false }
 
 // All of this is worked out from the world, so a new Picture catches up with any world in a frame.
 pub type Picture { pegs: Pegs, layers: List<Layer> = [] }
@@ -21,7 +22,13 @@ pub fn Picture.new() -> Picture { Picture { pegs: Pegs() } }
 
 fn Picture.catch_up(edit self, world: World) {
   for hill in world.sheet.hills[@layers.size..] {
-    @layers.push(Layer { peas: shower.peas_of(hill) })
+    @layers.push(Layer { peas: shower.peas_of(hill), veil: Veil() })
+  }
+
+  for number, hill in world.sheet.hills {
+    edit layer = @layers[number]
+    if not layer.is_complete { layer.veil.catch_up(layer.peas, hill.age) }
+    layer.is_complete = hill.pour.is_over()
   }
 }
 
@@ -57,6 +64,7 @@ fn Picture.draw_hill(
   scene: Scene,
 ) {
   stain = Stain(hill, nearness)
+  layer.veil.draw(edit pass, stain, hill.wetness(), scene)
   stain.draw(edit pass, scene)
   @pegs.draw(edit pass, hill.board, hill.presence_of_pegs(), scene)
   if not hill.pour.is_over() { shower.draw(edit pass, layer.peas, hill.age, stain, scene) }
