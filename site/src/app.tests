@@ -1,5 +1,6 @@
 import shading { Vec2, vec2 }
 import test_tabs { BrowserTab, TestColor, css, open_blank_tab, open_tab, wait }
+import ./paint/foliage
 import ./paint/pegs { below_corner }
 import ./paint/stain { Stain }
 import ./pea { Pea, depth_after }
@@ -14,9 +15,10 @@ type Visit { tab: BrowserTab, twin: World }
 fn Visit.new() -> Visit {
   tab = open_blank_tab()
   tab.add_gpu()
-  tab.resize(800, 500)
+  tab.resize(1600, 1000)
   tab.set_frame_rate(2)
   tab.visit("/?seed={seed}")
+  tab.set_gpu_drawing(false)
   wait(500ms)
 
   // By now the page has moved its world on by two frames.
@@ -34,10 +36,8 @@ fn Visit.watch(edit self, seconds: Int) {
   for _ in 0..seconds * 2 { @twin.advance(0.5) }
 }
 
-// The paper is 1,600 wide, and the window is 800.
-fn Visit.color(self, at: Vec2) -> TestColor {
-  @tab.color_at(css("canvas"), F64(at.x) / 2.0, F64(at.y) / 2.0)
-}
+// In this window, a place on the paper is measured in pixels.
+fn Visit.color(self, at: Vec2) -> TestColor { @tab.color_at(css("canvas"), F64(at.x), F64(at.y)) }
 
 fn Visit.lightness(self, at: Vec2) -> Int {
   color = @color(at)
@@ -49,6 +49,7 @@ test "a browser with no GPU is told so" {
 }
 
 test "a red sun hangs on pale paper" {
+  set_time_limit(3m)
   var visit = Visit()
   visit.watch(1)
   sun = visit.color(visit.twin.sheet.sun)
@@ -57,6 +58,7 @@ test "a red sun hangs on pale paper" {
 }
 
 test "a hill is as high as its heap" {
+  set_time_limit(3m)
   var visit = Visit()
   visit.watch(15)
   hill = visit.twin.sheet.hills[0]
@@ -68,6 +70,7 @@ test "a hill is as high as its heap" {
 }
 
 test "a funnel of peas stands over its pegs, and the first pea is where its route says" {
+  set_time_limit(3m)
   var visit = Visit()
   visit.watch(2)
   expect visit.lightness(visit.twin.sheet.hills[0].board.spout - vec2(0, 35)) < 140
@@ -84,6 +87,7 @@ test "a funnel of peas stands over its pegs, and the first pea is where its rout
 }
 
 test "the strokes make a veil over the hill, and none where no pea went" {
+  set_time_limit(3m)
   var visit = Visit()
   visit.watch(1)
   board = visit.twin.sheet.hills[0].board
@@ -92,4 +96,18 @@ test "the strokes make a veil over the hill, and none where no pea went" {
   visit.watch(14)
   expect visit.lightness(middle) < middle_before - 12
   expect visit.lightness(edge) >= edge_before
+}
+
+test "a vine climbs from where its pea landed, with a green leaf at each bounce" {
+  set_time_limit(3m)
+  var visit = Visit()
+  visit.watch(20)
+  vine = visit.twin.sheet.vines[0]
+  expect visit.lightness(vine.board.landing(vine.route)) < 150
+  for row in 4..28 {
+    mark = foliage.leaf(vine, row, visit.twin.sheet.season.palette())
+    leaf = visit.color(mark.base + mark.span * 0.4)
+    expect leaf.g > leaf.r and leaf.r < 190
+    expect visit.lightness(vine.place(F32(row) + 0.5)) < 175
+  }
 }

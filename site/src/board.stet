@@ -10,7 +10,7 @@ pub const floor_depth: F32 = 50
 
 // The rows droop to either side like an umbrella, by up to this many rows. That leaves room for
 // the heap in the middle, and brings the outer pegs down near the ground, where the vines start.
-const droop_rows: F32 = 19
+const droop_rows: F32 = 21
 
 // `ground` is the y of the line that the peas land on, and `pitch` is the width of a slot.
 pub data Board { spout: Vec2, ground: F32, pitch: F32 }
@@ -22,7 +22,7 @@ pub fn Board.row_height(self) -> F32 { @height() / (floor_depth - spout_depth) }
 // How large to draw its peas, leaves and flowers. It's about 1.0 for a board in the foreground.
 pub fn Board.scale(self) -> F32 { (@pitch * @row_height()).sqrt() / 20 }
 
-fn droop(across: F32) -> F32 { droop_rows * (1 - exp(across * across / -52)) }
+fn droop(across: F32) -> F32 { droop_rows * (1 - exp(-(across / 7.8).powi(4))) }
 
 pub fn Board.place(self, across: F32, depth: F32) -> Vec2 {
   @spout + vec2(across * @pitch, (depth - spout_depth + droop(across)) * @row_height())

@@ -9,7 +9,7 @@ import ./hill { pour_seconds }
 import ./palette { ink_count }
 import ./sheet { Sheet, headroom }
 
-pub const hills_in_a_range = 12
+pub const hills_in_a_range = 11
 const moving_seconds: F32 = 2.2
 const seconds_per_hill = moving_seconds + pour_seconds + 1
 

@@ -20,8 +20,8 @@ test "a whole range is poured, and the color changes for each hill" {
     composer.advance(edit sheet, 0.5)
   }
 
-  expect sheet.hills.size == 12 and sheet.hills.all(hill => hill.pour.is_over())
-  for number in 1..12 {
+  expect sheet.hills.size == 11 and sheet.hills.all(hill => hill.pour.is_over())
+  for number in 1..11 {
     expect sheet.hills[number].ink != sheet.hills[number - 1].ink
   }
 }

@@ -6,7 +6,7 @@ import ./funnel { Funnel }
 import ./pea { fall_seconds, release_time }
 import ./rules/pour { Pour }
 
-pub const peas_per_hill = 2400
+pub const peas_per_hill = 2000
 
 // How long a funnel takes to empty.
 pub const pour_seconds = release_time(peas_per_hill)

@@ -13,12 +13,12 @@ test "a pea joins the heap when it has fallen all the way, and not before" {
   hill.advance(0.2)
   expect hill.pour.landed == 1
   hill.advance(pour_seconds)
-  expect hill.pour.landed == 2400
+  expect hill.pour.landed == 2000
 }
 
 test "the frame rate makes no difference to the heap" {
   var smooth = sample(), jerky = sample()
   for _ in 0..512 { smooth.advance(1.0 / 64) }
   jerky.advance(8)
-  expect smooth.pour == jerky.pour and 0 < smooth.pour.landed < 2400
+  expect smooth.pour == jerky.pour and 0 < smooth.pour.landed < 2000
 }

@@ -4,7 +4,7 @@ import shading { mix, random, saturate, sqrt }
 import ./board { spout_depth }
 import ./rules/route { Route, rows }
 
-const peas_a_second: F32 = 330
+const peas_a_second: F32 = 270
 const rows_a_second: F32 = 11
 
 // How long a pea takes from the spout to the floor.
@@ -40,5 +40,5 @@ pub fn across_at(route: Route, depth: F32) -> F32 {
 
 // The lanes are squeezed together in the spout, and fill the whole slot below the pegs.
 pub fn Pea.across(self, depth: F32) -> F32 {
-  across_at(@route, depth) + @lane * mix(0.16, 1, saturate(depth / rows))
+  across_at(@route, depth) + @lane * mix(0.15, 1, sqrt(saturate(depth / rows)))
 }

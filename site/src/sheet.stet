@@ -4,16 +4,18 @@ import shading { Camera2d, Vec2, mix, saturate, sqrt, vec2 }
 import ./board { Board }
 import ./hill { Hill }
 import ./palette { InkId, Season }
+import ./vine { Vine }
 
 // No funnel is nearer the top than this, which leaves room for its flowers.
 pub const headroom: F32 = 125
 
-// The hills are in the order that they were begun.
+// The hills are in the order that they were begun, and the vines in the order that they sprouted.
 pub type Sheet {
   pub readonly season: Season,
   pub readonly size: Vec2,
   pub readonly sun: Vec2,
   pub readonly hills: List<Hill> = [],
+  pub readonly vines: List<Vine> = [],
   rng: Rng,
 }
 
@@ -41,12 +43,20 @@ pub fn Sheet.nearness(self, board: Board) -> F32 {
 
 // A tall sheet has steep hills, as a hanging scroll does.
 pub fn Sheet.usual_fall(self) -> F32 { min(@size.y * 0.54, 660) }
-pub fn Sheet.usual_pitch(self) -> F32 { min(17 + @size.x / 60, 48) }
+pub fn Sheet.usual_pitch(self) -> F32 { min(16 + @size.x / 68, 44) }
 
 pub fn Sheet.pour(edit self, board: Board, ink: InkId, delay: F32 = 0) {
   @hills.push(Hill.new(edit @rng, board, @season.palette().inks[ink], delay))
 }
 
 pub fn Sheet.advance(edit self, seconds: F32) {
-  for edit hill in @hills { hill.advance(seconds) }
+  for edit vine in @vines { vine.age += seconds }
+  for number in 0..@hills.size {
+    edit hill = @hills[number]
+    sprouted = hill.pour.sprouts.size
+    hill.advance(seconds)
+    for route in hill.pour.sprouts[sprouted..] {
+      @vines.push(Vine { hill: number, board: hill.board, ink: hill.ink, route })
+    }
+  }
 }

@@ -2,9 +2,11 @@
 import browser
 import gpu
 import graphics { Frame, RenderPass }
-import ../hill { Hill }
 import ../pea { Pea }
+import ../sheet { Sheet }
 import ../world { World }
+import ./brush { Mark }
+import ./foliage
 import ./glassware
 import ./paper { Scene, grain }
 import ./pegs { Pegs }
@@ -15,8 +17,11 @@ import ./veil { Veil }
 // What the GPU keeps for one hill.
 type Layer { peas: gpu.Buffer<Pea>, veil: Veil, is_complete: Bool = false }
 
+// What it keeps for one vine.
+type Plant { foliage: gpu.Buffer<Mark> }
+
 // All of this is worked out from the world, so a new Picture catches up with any world in a frame.
-pub type Picture { pegs: Pegs, layers: List<Layer> = [] }
+pub type Picture { pegs: Pegs, layers: List<Layer> = [], plants: List<Plant> = [] }
 
 pub fn Picture.new() -> Picture { Picture { pegs: Pegs() } }
 
@@ -29,6 +34,11 @@ fn Picture.catch_up(edit self, world: World) {
     edit layer = @layers[number]
     if not layer.is_complete { layer.veil.catch_up(layer.peas, hill.age) }
     layer.is_complete = hill.pour.is_over()
+  }
+
+  palette = world.sheet.season.palette()
+  for vine in world.sheet.vines[@plants.size..] {
+    @plants.push(Plant { foliage: gpu.Buffer.of(foliage.marks(vine, palette)) })
   }
 }
 
@@ -46,26 +56,27 @@ pub fn Picture.draw(edit self, world: World, canvas: HTMLCanvasElement) {
   frame.render_to_screen(scene.palette.paper, (edit pass) => {
     pass.camera = world.view()
     pass.fill(pixel => scene.sky(pixel.position_2d()))
-    for number, hill in sheet.hills {
-      @draw_hill(edit pass, hill, @layers[number], sheet.nearness(hill.board), scene)
-    }
+    for number in 0..sheet.hills.size { @draw_hill(edit pass, sheet, number, scene) }
 
     glassware.draw(edit pass, world.funnels(), scene)
     pass.fill_with_alpha(:multiply, pixel => grain(pixel.position_2d(), pixel.uv).opaque())
   })
 }
 
-fn Picture.draw_hill(
-  self,
-  edit pass: RenderPass,
-  hill: Hill,
-  layer: Layer,
-  nearness: F32,
-  scene: Scene,
-) {
+fn Picture.draw_hill(self, edit pass: RenderPass, sheet: Sheet, number: Size, scene: Scene) {
+  hill = sheet.hills[number]
+  layer = @layers[number]
+  nearness = sheet.nearness(hill.board)
   stain = Stain(hill, nearness)
   layer.veil.draw(edit pass, stain, hill.wetness(), scene)
   stain.draw(edit pass, scene)
   @pegs.draw(edit pass, hill.board, hill.presence_of_pegs(), scene)
   if not hill.pour.is_over() { shower.draw(edit pass, layer.peas, hill.age, stain, scene) }
+
+  haze = (1 - nearness) * (1 - hill.wetness()) * 0.3
+  for index, vine in sheet.vines {
+    if vine.hill == number {
+      brush.draw(edit pass, @plants[index].foliage, vine.age, scene, haze)
+    }
+  }
 }

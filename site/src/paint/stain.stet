@@ -7,8 +7,8 @@ import ../hill { Hill }
 import ../rules/route { middle_slot, slot_count }
 import ./paper { Scene, mottle }
 
-// So many peas in one slot would reach the spout. The middle slot gets about 360.
-const peas_to_spout: F32 = 790
+// So many peas in one slot would reach the spout. The middle slot gets about 300.
+const peas_to_spout: F32 = 640
 
 // How far below the ground a hill's foot dissolves into mist.
 const foot: F32 = 120

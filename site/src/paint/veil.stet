@@ -93,6 +93,6 @@ fn Veil.opacity_at(self, at: Vec2, board: Board, wetness: F32) -> F32 {
   soaked = saturate(strokes * 2) * 0.15 + ln(1 + strokes) * (0.03 + streaks * streaks * 0.12)
 
   // As it dries, its top melts into the sky.
-  lasting = 0.12 + smoothstep(-2, 16, depth) * 0.42
+  lasting = 0.05 + smoothstep(-2, 24, depth) * 0.42
   saturate(soaked) * mix(lasting, 1, wetness) * smoothstep(0, 40, board.ground - at.y)
 }

@@ -1,0 +1,132 @@
+// The brush marks that plants are made of. A plant's marks are all laid out when it sprouts, and
+// each grows in when the plant reaches the mark's own age.
+import gpu
+import graphics { RenderPass }
+import shading {
+  Quad, Rgb, Rgba, Vec2, abs, direction, exp, noise, saturate, sin, smoothstep, vec2,
+}
+import ./paper { Scene }
+
+// A `line` has round ends, a `blade` is a leaf or a petal, and a `stamen` is a thread with a bead
+// on its tip. A `ripple` is a ring that fades as it spreads.
+pub type Shape = line | blade | stamen | dot | ripple
+
+// A blade is widest nearer its tip as `skew` passes 1.0. Its ends are pointed if `roundness` is
+// 1.0, and round at 2.0. `notch` is the share of its length that's cut out of the tip.
+pub data Outline { skew: F32 = 0.75, roundness: F32 = 1, notch: F32 = 0 }
+
+// A mark runs from `base` to `base + span`, and is `radius` wide on either side. `bend` bows its
+// middle sideways, by that share of its length. It rocks about its base, by `sway` radians.
+pub data Mark {
+  shape: Shape,
+  base: Vec2,
+  span: Vec2 = vec2(0.01, 0),
+  radius: F32,
+  color: Rgb,
+  tip_color: Rgb,
+  born: F32,
+  growing_seconds: F32 = 0.9,
+  outline: Outline = Outline {},
+  bend: F32 = 0,
+  sway: F32 = 0,
+}
+
+// A line that's drawn from one place to another, between two ages.
+pub fn line(from: Vec2, to: Vec2, radius: F32, color: Rgb, born: F32, done: F32) -> Mark {
+  Mark {
+    shape: :line,
+    base: from,
+    span: to - from,
+    radius,
+    color,
+    tip_color: color,
+    born,
+    growing_seconds: done - born,
+  }
+}
+
+pub fn dot(center: Vec2, radius: F32, color: Rgb, born: F32) -> Mark {
+  Mark { shape: :dot, base: center, radius, color, tip_color: color, born }
+}
+
+pub fn draw(edit pass: RenderPass, marks: gpu.Buffer<Mark>, age: F32, scene: Scene, haze: F32 = 0) {
+  pass.draw_quads(
+    marks,
+    :alpha,
+    mark => mark.quad(age, scene),
+    (pixel, mark) => {
+      color = mark.color_at(pixel.uv, age, scene)
+      color.rgb().mix(scene.palette.paper, haze).with_alpha(color.a)
+    },
+  )
+}
+
+// Its length and its radius at this age. A line lengthens evenly, and anything else unfolds.
+fn Mark.size(self, age: F32) -> Vec2 {
+  progress = saturate((age - @born) / @growing_seconds)
+  unfolded = 1 - (1 - progress).powi(3)
+  share = if @shape == :line { vec2(progress, 1) } else { vec2(unfolded, unfolded) }
+  (vec2(@span.length(), @radius) * share).max(vec2(0.01, 0.01))
+}
+
+// Half the size of its quad.
+fn Mark.reach(self, size: Vec2, scene: Scene) -> Vec2 {
+  vec2(0.5, abs(@bend)) * size.x + (size.y + scene.pixel)
+}
+
+fn Mark.quad(self, age: F32, scene: Scene) -> Quad {
+  if age <= @born { return Quad.square(@base, 0) }
+  size = @size(age)
+  reach = @reach(size, scene)
+  breeze = sin(age * 1.3 - @base.x * 0.012) + sin(age * 2.3 + @base.y * 0.09) * 0.4
+  forward = @span.normalize_or_zero().rotate(direction(breeze * @sway))
+  Quad {
+    center: @base + forward * (size.x / 2),
+    across: forward * reach.x,
+    down: forward.perpendicular() * reach.y,
+  }
+}
+
+fn Mark.color_at(self, uv: Vec2, age: F32, scene: Scene) -> Rgba {
+  size = @size(age)
+  straight = (uv * 2 - 1) * @reach(size, scene) + vec2(size.x / 2, 0)
+  along = saturate(straight.x / size.x)
+  at = straight - vec2(0, along * (1 - along) * 4 * @bend * size.x)
+  from_spine = (at - vec2(along * size.x, 0)).length()
+  match @shape {
+    :line | :dot => @color.with_alpha(scene.coverage(size.y - from_spine))
+    :ripple => {
+      ring = scene.coverage(size.y - from_spine) * (from_spine / size.y).powi(3)
+      @color.with_alpha(ring * saturate(1 - (age - @born) / @growing_seconds))
+    }
+    :blade => @blade_color(at, size, scene)
+    :stamen => {
+      bead = scene.coverage(size.y - (at - vec2(size.x, 0)).length())
+      @color.mix(@tip_color, bead).with_alpha(max(bead, scene.coverage(0.55 - from_spine)))
+    }
+  }
+}
+
+// The wash darkens toward the tip, along the middle vein, and where it has dried at the edge.
+fn Mark.blade_color(self, at: Vec2, size: Vec2, scene: Scene) -> Rgba {
+  inside = @outline.distance_inside(at, size)
+  unit = at / size
+  streaks = noise(vec2(unit.x * 2, unit.y / (abs(unit.x) + 0.3) * 3) + @span) - 0.5
+  wash = @color.mix(@tip_color, smoothstep(0.05, 0.85, unit.x + streaks * 0.35))
+  pooled = smoothstep(1.6, 0.2, inside) * 0.5 + smoothstep(0.9, 0, abs(at.y)) * 0.25
+  wash.mix(@tip_color * 0.5, pooled).with_alpha(scene.coverage(inside) * 0.97)
+}
+
+// This is positive inside a blade that runs from x = 0.0 to 1.0, and from y = -1.0 to 1.0.
+fn Outline.fullness(self, unit: Vec2) -> F32 {
+  along = unit.x * (1 + @notch * exp(abs(unit.y) * -5))
+  skewed = (abs(along) + 0.0001).pow(@skew).copysign(along)
+  4 * skewed * (1 - skewed) - (abs(unit.y) + 0.0001).pow(@roundness)
+}
+
+// Dividing the fullness by its slope gives the distance to the edge, near enough.
+fn Outline.distance_inside(self, at: Vec2, size: Vec2) -> F32 {
+  here = @fullness(at / size)
+  slope = vec2(@fullness((at + vec2(0.1, 0)) / size), @fullness((at + vec2(0, 0.1)) / size)) - here
+  here / max(slope.length() * 10, 0.001)
+}

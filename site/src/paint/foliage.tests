@@ -1,0 +1,45 @@
+import shading { Vec2, black }
+import ../board { Board }
+import ../palette { Season }
+import ../rules/route { Route }
+
+const colors = Season.spring.palette()
+
+fn sample(route: Route) -> Vine {
+  Vine {
+    hill: 0,
+    board: Board { spout: vec2(800, 200), ground: 715, pitch: 30 },
+    ink: black,
+    route,
+  }
+}
+
+// The places where a pea bounced, and then where it left the pegs, found by taking one peg at a
+// time.
+fn corners(vine: Vine) -> List<Vec2> {
+  var across: F32 = 0, places: List<Vec2> = [vine.board.place(0, 0)]
+  for row in 0..28 {
+    across += if vine.route.goes_right(row) { 0.5 } else { -0.5 }
+    places.push(vine.board.place(across, F32(row + 1)))
+  }
+
+  places
+}
+
+test "there's one leaf at each bounce" (route: Route) {
+  vine = sample(route)
+  expect leaves(vine, colors).map(mark => mark.base) == corners(vine)[..28]
+}
+
+test "the stem climbs through every bounce without a break, from the bottom up" (route: Route) {
+  vine = sample(route)
+  lines = stem(vine, colors)
+  for row in 1..=28 {
+    expect lines[(28 - row) * lines_per_bounce].base == corners(vine)[row]
+  }
+
+  for number in 1..lines.size {
+    (lower, upper) = (lines[number - 1], lines[number])
+    expect (lower.base + lower.span - upper.base).length() < 0.001 and lower.born < upper.born
+  }
+}

@@ -1,0 +1,23 @@
+test "each hill's vines are its odd peas, when several pour at once" {
+  var rng = random.new(each(0..4))
+  var sheet = Sheet.new(edit rng, :spring, 1.6)
+  for number in 0..6 {
+    sheet.pour(Board { spout: vec2(F32(number) * 200 + 100, 200), ground: 700, pitch: 30 }, 0)
+    sheet.advance(0.7)
+  }
+
+  for _ in 0..20 { sheet.advance(0.7) }
+  expect sheet.vines.size > 0
+  for number, hill in sheet.hills {
+    own = sheet.vines.filter(vine => vine.hill == number)
+    expect own.map(vine => vine.route) == hill.pour.routes.filter(route => route.stray() >= 9)
+    expect own.all(vine => vine.board == hill.board)
+  }
+}
+
+test "the whole sheet stays in view when the window changes shape" {
+  var rng = random.new(1)
+  sheet = Sheet.new(edit rng, :spring, 1)
+  expect sheet.view(2) == Camera2d { top_left: vec2(-632.5, 0), size: vec2(2530, 1265) }
+  expect sheet.view(0.5) == Camera2d { top_left: vec2(0, -1265), size: vec2(1265, 2530) }
+}
