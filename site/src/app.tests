@@ -1,5 +1,6 @@
 import shading { Vec2, vec2 }
 import test_tabs { BrowserTab, TestColor, css, open_blank_tab, open_tab, wait }
+import ./paint/blossom
 import ./paint/foliage
 import ./paint/pegs { below_corner }
 import ./paint/stain { Stain }
@@ -98,10 +99,10 @@ test "the strokes make a veil over the hill, and none where no pea went" {
   expect visit.lightness(edge) >= edge_before
 }
 
-test "a vine climbs from where its pea landed, with a green leaf at each bounce" {
+test "a vine climbs from where its pea landed, with a green leaf at each bounce, and flowers" {
   set_time_limit(3m)
   var visit = Visit()
-  visit.watch(20)
+  visit.watch(22)
   vine = visit.twin.sheet.vines[0]
   expect visit.lightness(vine.board.landing(vine.route)) < 150
   for row in 4..28 {
@@ -109,5 +110,11 @@ test "a vine climbs from where its pea landed, with a green leaf at each bounce"
     leaf = visit.color(mark.base + mark.span * 0.4)
     expect leaf.g > leaf.r and leaf.r < 190
     expect visit.lightness(vine.place(F32(row) + 0.5)) < 175
+  }
+
+  for mark in blossom.marks(vine, visit.twin.sheet.season.palette()) {
+    if mark.shape != :blade { continue }
+    petal = visit.color(mark.base + mark.span * 0.7 + mark.span.perpendicular() * mark.bend * 0.84)
+    expect petal.r > petal.g + 50
   }
 }

@@ -1,13 +1,17 @@
 // One sheet of paper, and the hills that have been poured on it.
 import random { Rng }
-import shading { Camera2d, Vec2, mix, saturate, sqrt, vec2 }
+import shading { Camera2d, Vec2, direction, mix, saturate, sqrt, vec2 }
 import ./board { Board }
 import ./hill { Hill }
 import ./palette { InkId, Season }
+import ./rules/route { Route, rows }
 import ./vine { Vine }
 
 // No funnel is nearer the top than this, which leaves room for its flowers.
 pub const headroom: F32 = 125
+
+// Turning by this much each time spreads places evenly around a point.
+const golden_angle: F32 = 2.4
 
 // The hills are in the order that they were begun, and the vines in the order that they sprouted.
 pub type Sheet {
@@ -52,11 +56,32 @@ pub fn Sheet.pour(edit self, board: Board, ink: InkId, delay: F32 = 0) {
 pub fn Sheet.advance(edit self, seconds: F32) {
   for edit vine in @vines { vine.age += seconds }
   for number in 0..@hills.size {
-    edit hill = @hills[number]
-    sprouted = hill.pour.sprouts.size
-    hill.advance(seconds)
-    for route in hill.pour.sprouts[sprouted..] {
-      @vines.push(Vine { hill: number, board: hill.board, ink: hill.ink, route })
-    }
+    sprouted = @hills[number].pour.sprouts.size
+    @hills[number].advance(seconds)
+    for route in copy @hills[number].pour.sprouts[sprouted..] { @plant(number, route) }
   }
+}
+
+fn Sheet.plant(edit self, hill: Size, route: Route) {
+  board = @hills[hill].board
+  vine = Vine { hill, board, ink: @hills[hill].ink, route, crown: board.spout }
+  @vines.push(Vine { ..vine, crown: @room_to_flower(vine) })
+}
+
+// A blossom would like to carry on past the spout, the way that its vine was leaning. If another is
+// there, it searches outward in a spiral.
+fn Sheet.room_to_flower(self, vine: Vine) -> Vec2 {
+  margin = vec2(1, 1) * (vine.radius() * 1.4)
+  lean = F32(-vine.route.drift(rows)).sign()
+  wish = vine.board.spout + vec2(lean * 0.9, -0.9) * vine.radius()
+  places = List.filled_by(200, turn => {
+    place = wish + direction(F32(turn) * golden_angle) * vec2(16, 11) * sqrt(F32(turn))
+    place.max(margin).min(@size - margin)
+  })
+
+  places.first_where(place => @is_clear(place, vine.radius())) else places[0]
+}
+
+fn Sheet.is_clear(self, center: Vec2, radius: F32) -> Bool {
+  @vines.all(other => (other.crown - center).length() > (other.radius() + radius) * 1.08)
 }

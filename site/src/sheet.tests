@@ -21,3 +21,16 @@ test "the whole sheet stays in view when the window changes shape" {
   expect sheet.view(2) == Camera2d { top_left: vec2(-632.5, 0), size: vec2(2530, 1265) }
   expect sheet.view(0.5) == Camera2d { top_left: vec2(0, -1265), size: vec2(1265, 2530) }
 }
+
+test "blossoms that share a spout in the corner all find room on the sheet" {
+  var rng = random.new(1)
+  var sheet = Sheet.new(edit rng, :spring, 1.6)
+  sheet.pour(Board { spout: vec2(20, headroom), ground: 700, pitch: 30 }, 0)
+  for bits in [u32(0b111), 0b11111, 0b1111, 0b111110, 0b1111100] { sheet.plant(0, Route { bits }) }
+  for number, vine in sheet.vines {
+    expect vine.crown.x > vine.radius() and vine.crown.y > vine.radius()
+    for other in sheet.vines[..number] {
+      expect (other.crown - vine.crown).length() > other.radius() + vine.radius()
+    }
+  }
+}

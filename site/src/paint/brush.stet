@@ -16,7 +16,8 @@ pub type Shape = line | blade | stamen | dot | ripple
 pub data Outline { skew: F32 = 0.75, roundness: F32 = 1, notch: F32 = 0 }
 
 // A mark runs from `base` to `base + span`, and is `radius` wide on either side. `bend` bows its
-// middle sideways, by that share of its length. It rocks about its base, by `sway` radians.
+// middle sideways, by that share of its length. It rocks about its base, by `sway` radians. A blade
+// starts to take its tip's color at the share `tip_from` of its length.
 pub data Mark {
   shape: Shape,
   base: Vec2,
@@ -29,6 +30,7 @@ pub data Mark {
   outline: Outline = Outline {},
   bend: F32 = 0,
   sway: F32 = 0,
+  tip_from: F32 = 0,
 }
 
 // A line that's drawn from one place to another, between two ages.
@@ -107,14 +109,14 @@ fn Mark.color_at(self, uv: Vec2, age: F32, scene: Scene) -> Rgba {
   }
 }
 
-// The wash darkens toward the tip, along the middle vein, and where it has dried at the edge.
+// The wash darkens along the middle vein, and where it has dried at the edge.
 fn Mark.blade_color(self, at: Vec2, size: Vec2, scene: Scene) -> Rgba {
   inside = @outline.distance_inside(at, size)
   unit = at / size
   streaks = noise(vec2(unit.x * 2, unit.y / (abs(unit.x) + 0.3) * 3) + @span) - 0.5
-  wash = @color.mix(@tip_color, smoothstep(0.05, 0.85, unit.x + streaks * 0.35))
+  wash = @color.mix(@tip_color, smoothstep(0, 0.85, unit.x - @tip_from + streaks * 0.3))
   pooled = smoothstep(1.6, 0.2, inside) * 0.5 + smoothstep(0.9, 0, abs(at.y)) * 0.25
-  wash.mix(@tip_color * 0.5, pooled).with_alpha(scene.coverage(inside) * 0.97)
+  wash.mix(@color.min(@tip_color) * 0.5, pooled).with_alpha(scene.coverage(inside) * 0.97)
 }
 
 // This is positive inside a blade that runs from x = 0.0 to 1.0, and from y = -1.0 to 1.0.

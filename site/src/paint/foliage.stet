@@ -2,7 +2,7 @@
 import shading { direction, mix, vec2 }
 import ../palette { Palette }
 import ../rules/route { Row, rows }
-import ../vine { Vine, age_at, gene, sprouting_seconds }
+import ../vine { Vine, age_at, gene, leaf_side, sprouting_seconds }
 import ./brush { Mark, Outline }
 
 const lines_per_bounce = 4
@@ -58,11 +58,9 @@ fn leaves(vine: Vine, palette: Palette) -> List<Mark> {
   List.filled_by(rows, row => leaf(vine, row, palette))
 }
 
-// The leaves take turns to left and right of the stem.
 pub fn leaf(vine: Vine, row: Row, palette: Palette) -> Mark {
   base = vine.board.corner(vine.route, row)
-  upward = (base - vine.board.corner(vine.route, row + 1)).normalize_or_zero()
-  side: F32 = if row % 2 == 0 { 1 } else { -1 }
+  (upward, side) = (vine.upward(row), leaf_side(row))
   (vigor, turn) = (gene(vine.route, 100 + row), gene(vine.route, 200 + row))
   length = (17 + vigor * vigor * 13) * (0.4 + vine.board.scale() * 0.6)
   Mark {

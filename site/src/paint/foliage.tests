@@ -11,6 +11,7 @@ fn sample(route: Route) -> Vine {
     board: Board { spout: vec2(800, 200), ground: 715, pitch: 30 },
     ink: black,
     route,
+    crown: vec2(830, 150),
   }
 }
 

@@ -2,9 +2,12 @@
 import browser
 import gpu
 import graphics { Frame, RenderPass }
+import ../palette { Palette }
 import ../pea { Pea }
 import ../sheet { Sheet }
+import ../vine { Vine }
 import ../world { World }
+import ./blossom
 import ./brush { Mark }
 import ./foliage
 import ./glassware
@@ -18,7 +21,13 @@ import ./veil { Veil }
 type Layer { peas: gpu.Buffer<Pea>, veil: Veil, is_complete: Bool = false }
 
 // What it keeps for one vine.
-type Plant { foliage: gpu.Buffer<Mark> }
+type Plant { foliage: gpu.Buffer<Mark>, blossom: gpu.Buffer<Mark> }
+
+fn Plant.new(vine: Vine, palette: Palette) -> Plant {
+  below =
+    blossom.florets(vine, palette) + foliage.marks(vine, palette) + blossom.stalk(vine, palette)
+  Plant { foliage: gpu.Buffer.of(below), blossom: gpu.Buffer.of(blossom.marks(vine, palette)) }
+}
 
 // All of this is worked out from the world, so a new Picture catches up with any world in a frame.
 pub type Picture { pegs: Pegs, layers: List<Layer> = [], plants: List<Plant> = [] }
@@ -37,9 +46,7 @@ fn Picture.catch_up(edit self, world: World) {
   }
 
   palette = world.sheet.season.palette()
-  for vine in world.sheet.vines[@plants.size..] {
-    @plants.push(Plant { foliage: gpu.Buffer.of(foliage.marks(vine, palette)) })
-  }
+  for vine in world.sheet.vines[@plants.size..] { @plants.push(Plant(vine, palette)) }
 }
 
 pub fn Picture.draw(edit self, world: World, canvas: HTMLCanvasElement) {
@@ -57,6 +64,11 @@ pub fn Picture.draw(edit self, world: World, canvas: HTMLCanvasElement) {
     pass.camera = world.view()
     pass.fill(pixel => scene.sky(pixel.position_2d()))
     for number in 0..sheet.hills.size { @draw_hill(edit pass, sheet, number, scene) }
+
+    // No hill hides a blossom, so that every one can be touched.
+    for number, vine in sheet.vines {
+      brush.draw(edit pass, @plants[number].blossom, vine.age, scene)
+    }
 
     glassware.draw(edit pass, world.funnels(), scene)
     pass.fill_with_alpha(:multiply, pixel => grain(pixel.position_2d(), pixel.uv).opaque())
