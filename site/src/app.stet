@@ -3,12 +3,17 @@ import browser
 import gpu
 import graphics
 import router
+import shading { Vec2, vec2 }
 import ./paint/picture { Picture }
 import ./world { World }
 
 // Washes are soft, so more pixels than this would cost more than they show.
 const most_pixels = 3_000_000
 
+// What the viewer has done. The world hears of it at the next frame.
+type Input = point(Vec2) | press(Vec2) | release | withdraw
+
+var inputs: List<Input> = []
 var screen: HTMLCanvasElement? = none
 var has_gpu: Bool? = none
 
@@ -36,6 +41,15 @@ fn fit(canvas: HTMLCanvasElement) -> F32 {
   F32(max(canvas.width, 1)) / F32(max(canvas.height, 1))
 }
 
+fn apply(edit world: World, input: Input) {
+  match input {
+    :point(uv) => world.point(uv)
+    :press(uv) => world.press(uv)
+    :release => world.release()
+    :withdraw => world.withdraw()
+  }
+}
+
 task play {
   run while @has_gpu == true and @screen is some(canvas)
 
@@ -44,6 +58,7 @@ task play {
   loop {
     now = await Window.next_frame()
     world.resize(fit(canvas))
+    for input in replace(edit @inputs, []) { apply(edit world, input) }
 
     // A hidden tab gets no frames, so the gap is limited.
     world.advance(F32(min((now - last_frame) / 1000.0, 1.0)))
@@ -52,12 +67,38 @@ task play {
   }
 }
 
+fn uv_of(event: PointerEvent) -> Vec2 {
+  vec2(F32(event.x / max(event.width, 1.0)), F32(event.y / max(event.height, 1.0)))
+}
+
+// Only one pointer is followed at a time, or a second finger would look like a drag of the first.
+var held_by: Int? = none
+
+fn press(event: PointerEvent) {
+  if event.button != 0 or not is_followed(event) { return }
+  @held_by = event.id
+  @inputs.push(:press(uv_of(event)))
+}
+
+fn is_followed(event: PointerEvent) -> Bool { (@held_by else event.id) == event.id }
+
+fn let_go(event: PointerEvent, input: Input) {
+  if not is_followed(event) { return }
+  @held_by = none
+  @inputs.push(input)
+}
+
 view Page() {
   <main>
     <canvas
       role="img"
       aria-label="Inky peas fall through pegs, and heap up into a range of misty hills."
       on.mount={@screen = element}
+      on.pointerdown={press(event)}
+      on.pointermove={if is_followed(event) { @inputs.push(:point(uv_of(event))) }}
+      on.pointerup={let_go(event, :release)}
+      on.pointercancel={let_go(event, :withdraw)}
+      on.pointerleave={let_go(event, :withdraw)}
     ></canvas>
     if @has_gpu == false { <p>"This page needs WebGPU."</p> }
   </main>

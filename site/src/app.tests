@@ -1,4 +1,3 @@
-import shading { Vec2, vec2 }
 import test_tabs { BrowserTab, TestColor, css, open_blank_tab, open_tab, wait }
 import ./paint/blossom
 import ./paint/foliage
@@ -35,6 +34,14 @@ fn Visit.watch(edit self, seconds: Int) {
   @tab.set_gpu_drawing(true)
   wait(500ms)
   for _ in 0..seconds * 2 { @twin.advance(0.5) }
+}
+
+fn Visit.tap(edit self, at: Vec2) {
+  @tab.point_at(css("canvas"), F64(at.x), F64(at.y))
+  @tab.pointer_down()
+  @tab.pointer_up()
+  @twin.press(at / vec2(1600, 1000))
+  @twin.release()
 }
 
 // In this window, a place on the paper is measured in pixels.
@@ -117,4 +124,15 @@ test "a vine climbs from where its pea landed, with a green leaf at each bounce,
     petal = visit.color(mark.base + mark.span * 0.7 + mark.span.perpendicular() * mark.bend * 0.84)
     expect petal.r > petal.g + 50
   }
+}
+
+test "a click places a funnel, and a hill rises under it" {
+  set_time_limit(3m)
+  var visit = Visit()
+  visit.tap(vec2(300, 400))
+  visit.watch(1)
+  slope = vec2(300, visit.twin.sheet.hills[1].board.ground - 150)
+  expect visit.lightness(vec2(300, 365)) < 140 and visit.lightness(slope) > 220
+  visit.watch(13)
+  expect visit.lightness(slope) < 150
 }

@@ -58,9 +58,8 @@ fn crowding(x: F32, width: F32, earlier: [Board]) -> F32 {
 pub fn Composer.advance(edit self, edit sheet: Sheet, seconds: F32) {
   @clock += seconds
   is_free = @begun == 0 or @clock >= seconds_per_hill
-  if is_free and @begun < @plan.size {
-    @latest = sheet.hills.size
-    sheet.pour(@plan[@begun], @begun % ink_count, delay: moving_seconds)
+  if is_free and @begun < @plan.size and not sheet.is_full() {
+    @latest = sheet.pour(@plan[@begun], @begun % ink_count, delay: moving_seconds)
     @begun += 1
     @clock = 0
   }

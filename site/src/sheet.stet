@@ -1,11 +1,14 @@
 // One sheet of paper, and the hills that have been poured on it.
 import random { Rng }
-import shading { Camera2d, Vec2, direction, mix, saturate, sqrt, vec2 }
+import shading { Camera2d, Vec2, clamp, direction, mix, saturate, sqrt, vec2 }
 import ./board { Board }
 import ./hill { Hill }
 import ./palette { InkId, Season }
 import ./rules/route { Route, rows }
 import ./vine { Vine }
+
+// Each hill costs the GPU some time in every frame.
+pub const most_hills = 24
 
 // No funnel is nearer the top than this, which leaves room for its flowers.
 pub const headroom: F32 = 125
@@ -23,9 +26,10 @@ pub type Sheet {
   rng: Rng,
 }
 
-// A sheet is cut to the window's shape, and always has the same area.
+// A sheet is cut to the window's shape, within reason, and always has the same area.
 pub fn Sheet.new(edit rng: Rng, season: Season, aspect: F32) -> Sheet {
-  size = vec2(sqrt(aspect), 1 / sqrt(aspect)) * 1265
+  stretch = sqrt(clamp(aspect, 0.4, 3))
+  size = vec2(stretch, 1 / stretch) * 1265
   sun = vec2(0.15 + F32(rng.float()) * 0.7, 0.17 + F32(rng.float()) * 0.12) * size
   Sheet { season, size, sun, rng: random.new(rng.next()) }
 }
@@ -49,8 +53,19 @@ pub fn Sheet.nearness(self, board: Board) -> F32 {
 pub fn Sheet.usual_fall(self) -> F32 { min(@size.y * 0.54, 660) }
 pub fn Sheet.usual_pitch(self) -> F32 { min(16 + @size.x / 68, 44) }
 
-pub fn Sheet.pour(edit self, board: Board, ink: InkId, delay: F32 = 0) {
+// The hills' numbers, in the order that they cover each other.
+pub fn Sheet.far_to_near(self) -> List<Size> {
+  numbers: List<Size> = List.filled_by(@hills.size, number => number)
+  numbers.sorted_by(number => @hills[number].board.ground)
+}
+
+pub fn Sheet.is_full(self) -> Bool { @hills.size >= most_hills }
+
+// Returns the new hill's number, or none if the sheet is full.
+pub fn Sheet.pour(edit self, board: Board, ink: InkId, delay: F32 = 0) -> Size? {
+  if @is_full() { return none }
   @hills.push(Hill.new(edit @rng, board, @season.palette().inks[ink], delay))
+  @hills.size - 1
 }
 
 pub fn Sheet.advance(edit self, seconds: F32) {

@@ -2,7 +2,7 @@ test "each hill's vines are its odd peas, when several pour at once" {
   var rng = random.new(each(0..4))
   var sheet = Sheet.new(edit rng, :spring, 1.6)
   for number in 0..6 {
-    sheet.pour(Board { spout: vec2(F32(number) * 200 + 100, 200), ground: 700, pitch: 30 }, 0)
+    _ = sheet.pour(Board { spout: vec2(F32(number) * 200 + 100, 200), ground: 700, pitch: 30 }, 0)
     sheet.advance(0.7)
   }
 
@@ -25,7 +25,7 @@ test "the whole sheet stays in view when the window changes shape" {
 test "blossoms that share a spout in the corner all find room on the sheet" {
   var rng = random.new(1)
   var sheet = Sheet.new(edit rng, :spring, 1.6)
-  sheet.pour(Board { spout: vec2(20, headroom), ground: 700, pitch: 30 }, 0)
+  _ = sheet.pour(Board { spout: vec2(20, headroom), ground: 700, pitch: 30 }, 0)
   for bits in [u32(0b111), 0b11111, 0b1111, 0b111110, 0b1111100] { sheet.plant(0, Route { bits }) }
   for number, vine in sheet.vines {
     expect vine.crown.x > vine.radius() and vine.crown.y > vine.radius()

@@ -2,7 +2,7 @@
 import shading { Rgb, Vec2, exp, gray, noise, smoothstep, vec2 }
 import ../palette { Palette }
 
-const sun_radius: F32 = 62
+const sun_radius: F32 = 84
 
 // What every shader knows about the picture. `pixel` is the size of one on the paper.
 pub data Scene { palette: Palette, size: Vec2, sun: Vec2, pixel: F32 }
@@ -26,7 +26,7 @@ pub fn Scene.sky(self, at: Vec2) -> Rgb {
 
   // Pigment gathers at the rim of the disc as it dries, and a cloud thins it.
   inside = (1 - from_sun) * sun_radius + noise(at * 0.09) * 1.6
-  strength = 0.6 + smoothstep(0.7, 0.3, mottle(at * vec2(0.008, 0.035))) * 0.28
+  strength = 0.42 + smoothstep(0.7, 0.3, mottle(at * vec2(0.008, 0.035))) * 0.28
   sky.mix(@palette.disc, @coverage(inside) * (strength + smoothstep(5, 0, inside) * 0.1))
 }
 

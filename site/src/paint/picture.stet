@@ -63,13 +63,14 @@ pub fn Picture.draw(edit self, world: World, canvas: HTMLCanvasElement) {
   frame.render_to_screen(scene.palette.paper, (edit pass) => {
     pass.camera = world.view()
     pass.fill(pixel => scene.sky(pixel.position_2d()))
-    for number in 0..sheet.hills.size { @draw_hill(edit pass, sheet, number, scene) }
+    for number in sheet.far_to_near() { @draw_hill(edit pass, sheet, number, scene) }
 
     // No hill hides a blossom, so that every one can be touched.
     for number, vine in sheet.vines {
       brush.draw(edit pass, @plants[number].blossom, vine.age, scene)
     }
 
+    if world.preview() is some(board) { @pegs.draw(edit pass, board, 1, scene, opacity: 0.35) }
     glassware.draw(edit pass, world.funnels(), scene)
     pass.fill_with_alpha(:multiply, pixel => grain(pixel.position_2d(), pixel.uv).opaque())
   })

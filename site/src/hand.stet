@@ -1,0 +1,38 @@
+// The viewer's pointer, and the board that it would set up.
+import shading { Vec2, abs, clamp, mix, vec2 }
+import ./board { Board }
+import ./sheet { Sheet, headroom }
+
+const shortest_fall: F32 = 240
+const shortest_drag: F32 = 45
+
+// `pressed_at` is where its button went down, for as long as that's held.
+pub data Hand { at: Vec2, pressed_at: Vec2? = none }
+
+pub fn Hand.is_dragging(self) -> Bool { (@at - (@pressed_at else @at)).length() > shortest_drag }
+
+// The spout goes where the hand is pressed, and a drag from there pulls out the foot of the hill.
+pub fn Hand.board(self, sheet: Sheet) -> Board {
+  start = @pressed_at else @at
+  spout = vec2(start.x, clamp(start.y, headroom * 0.7, sheet.ground_at(1) - shortest_fall))
+  wish = if @is_dragging() { @at.y } else { ground_in_front(spout, sheet) }
+  ground = clamp(wish, spout.y + shortest_fall, sheet.ground_at(1))
+  pitch = if @is_dragging() {
+    clamp(abs(@at.x - spout.x) / 7, 16, 70)
+  } else {
+    sheet.usual_pitch() * mix(1, (ground - spout.y) / sheet.usual_fall(), 0.5)
+  }
+
+  Board { spout, ground, pitch }
+}
+
+// The lower the spout, the nearer the hill, and it always stands in front of its neighbors.
+fn ground_in_front(spout: Vec2, sheet: Sheet) -> F32 {
+  var ground = max(spout.y + sheet.usual_fall() * 0.85, sheet.ground_at(0))
+  for hill in sheet.hills {
+    is_neighbor = abs(hill.board.spout.x - spout.x) < hill.board.pitch * 4
+    if is_neighbor { ground = max(ground, hill.board.ground + 25) }
+  }
+
+  ground
+}

@@ -1,0 +1,60 @@
+import shading { vec2 }
+import ./sheet { most_hills }
+
+// The paper is 1,600 by 1,000.
+fn sample() -> World { World.new(7, 1.6) }
+
+fn in_window(at: Vec2) -> Vec2 { at / vec2(1600, 1000) }
+
+fn World.tap(edit self, at: Vec2) {
+  @press(in_window(at))
+  @release()
+}
+
+fn World.run_for(edit self, seconds: Int) {
+  for _ in 0..seconds * 4 { @advance(0.25) }
+}
+
+fn World.newest_board(self) -> Board { @sheet.hills[@sheet.hills.size - 1].board }
+
+test "a tap puts a funnel there, whose hill is in front of its neighbors" {
+  var world = sample()
+  world.run_for(60)
+  neighbor = world.newest_board()
+  world.tap(vec2(neighbor.spout.x + 20, 150))
+  expect (world.newest_board().spout - vec2(neighbor.spout.x + 20, 150)).length() < 1
+  expect world.newest_board().ground > neighbor.ground
+}
+
+test "a drag sets the hill's foot and its width" {
+  var world = sample()
+  world.press(in_window(vec2(500, 200)))
+  world.point(in_window(vec2(850, 600)))
+  world.release()
+  expect world.newest_board().ground.is_near(600, 1) and world.newest_board().pitch.is_near(50, 0.1)
+}
+
+test "any drag gives a board that stands on the sheet" (x: u8, y: u8, to_x: i16, to_y: i16) {
+  var world = World.new(7, each(0.02, 0.45, 1.6, 60))
+  world.press(vec2(F32(x), F32(y)) / 255)
+  world.point(vec2(F32(to_x), F32(to_y)) / 255)
+  world.release()
+  board = world.newest_board()
+  expect 0 < board.spout.y < board.ground - 200 and board.ground < world.sheet.size.y
+}
+
+test "a touch that's called off pours nothing" {
+  var world = sample()
+  before = world.sheet.hills.size
+  world.press(vec2(0.5, 0.5))
+  world.withdraw()
+  world.release()
+  expect world.sheet.hills.size == before
+}
+
+test "a sheet holds only so many hills, whoever pours them" {
+  var world = sample()
+  for _ in 0..most_hills + 5 { world.tap(vec2(300, 700)) }
+  world.run_for(20)
+  expect world.sheet.hills.size == most_hills
+}
