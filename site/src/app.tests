@@ -2,8 +2,8 @@ import test_tabs { BrowserTab, TestColor, css, open_blank_tab, open_tab, wait }
 import ./paint/blossom
 import ./paint/foliage
 import ./paint/pegs { below_corner }
-import ./paint/stain { Stain }
 import ./pea { Pea, depth_after }
+import ./ridge { Ridge }
 
 with test_tabs
 
@@ -72,7 +72,7 @@ test "a hill is as high as its heap" {
   hill = visit.twin.sheet.hills[0]
   for across in -3..=3 {
     x = hill.board.spout.x + F32(across) * hill.board.pitch
-    ridge = hill.board.ground - Stain(hill).height_at(x)
+    ridge = hill.board.ground - Ridge(hill).height_at(x)
     expect visit.lightness(vec2(x, ridge + 10)) < visit.lightness(vec2(x, ridge - 10)) - 15
   }
 }

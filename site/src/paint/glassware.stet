@@ -4,7 +4,6 @@ import graphics { RenderPass }
 import shading { Quad, Rgba, Vec2, abs, direction, fract, mix, noise, smoothstep, vec2 }
 import ../funnel { Funnel }
 import ./paper { Scene }
-import ./stain { soak }
 
 const height: F32 = 66
 const mouth_radius: F32 = 36
@@ -32,7 +31,7 @@ fn color_at(funnel: Funnel, at: Vec2, scene: Scene) -> Rgba {
   inside = max(in_cone, in_mouth)
 
   is_filled = scene.coverage(funnel.level.sqrt() * (height - 9) - up + noise(local * 0.3) * 3 - 3)
-  peas = soak(scene.palette.paper, funnel.ink, 0.65 + gap_between_peas(local, funnel.level) * 1.5)
+  peas = scene.soak(funnel.ink, 0.65 + gap_between_peas(local, funnel.level) * 1.5)
   glint = smoothstep(0.12, 0.04, abs(local.x / radius_at(up) + 0.55)) * smoothstep(24, 40, up)
   contents = scene.palette.paper.mix(peas, is_filled * (1 - glint * 0.5))
 

@@ -10,6 +10,11 @@ pub data Scene { palette: Palette, size: Vec2, sun: Vec2, pixel: F32 }
 // How much of a pixel is covered by a shape, if its center is this far inside the shape's edge.
 pub fn Scene.coverage(self, inside: F32) -> F32 { smoothstep(-0.7, 0.7, inside / @pixel) }
 
+// Ink filters the light, so twice as much of it tints the paper twice over.
+pub fn Scene.soak(self, ink: Rgb, density: F32) -> Rgb {
+  @palette.paper * (ink / @palette.paper).map(share => share.pow(density))
+}
+
 // The unevenness of a wash, from 0.0 to 1.0. Each finer layer is turned, to hide the noise's grid.
 pub fn mottle(at: Vec2) -> F32 {
   noise(at) * 0.55

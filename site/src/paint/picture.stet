@@ -4,6 +4,7 @@ import gpu
 import graphics { Frame, RenderPass }
 import ../palette { Palette }
 import ../pea { Pea }
+import ../ridge { Ridge }
 import ../sheet { Sheet }
 import ../vine { Vine }
 import ../world { World }
@@ -80,11 +81,13 @@ fn Picture.draw_hill(self, edit pass: RenderPass, sheet: Sheet, number: Size, sc
   hill = sheet.hills[number]
   layer = @layers[number]
   nearness = sheet.nearness(hill.board)
-  stain = Stain(hill, nearness)
-  layer.veil.draw(edit pass, stain, hill.wetness(), scene)
-  stain.draw(edit pass, scene)
+  layer.veil.draw(edit pass, hill.board, hill.ink, hill.wetness(), scene)
+  Stain { ridge: Ridge(hill), ink: hill.ink, strength: 0.6 + nearness * 0.65 }.draw(
+    edit pass,
+    scene,
+  )
   @pegs.draw(edit pass, hill.board, hill.presence_of_pegs(), scene)
-  if not hill.pour.is_over() { shower.draw(edit pass, layer.peas, hill.age, stain, scene) }
+  if not hill.pour.is_over() { shower.draw(edit pass, layer.peas, hill, scene) }
 
   haze = (1 - nearness) * (1 - hill.wetness()) * 0.3
   for index, vine in sheet.vines {

@@ -5,12 +5,11 @@
 // itself wherever a pea crosses it.
 import gpu
 import graphics { RenderPass }
-import shading { Vec2, fract, ln, mix, noise, saturate, smoothstep, vec2 }
+import shading { Rgb, Vec2, fract, ln, mix, noise, saturate, smoothstep, vec2 }
 import ../board { Board, floor_depth, spout_depth }
 import ../pea { Pea, depth_after }
 import ../rules/route { slot_count }
 import ./paper { Scene }
-import ./stain { Stain, soak }
 
 const line_count = 400
 const strips_per_line = 8
@@ -72,13 +71,13 @@ fn Veil.strokes_at(self, across: F32, depth: F32) -> F32 {
 }
 
 // The ink dries paler, as `wetness` goes from 1.0 to 0.0.
-pub fn Veil.draw(self, edit pass: RenderPass, stain: Stain, wetness: F32, scene: Scene) {
-  tint = soak(scene.palette.paper, stain.ink, 0.75)
+pub fn Veil.draw(self, edit pass: RenderPass, board: Board, ink: Rgb, wetness: F32, scene: Scene) {
+  tint = scene.soak(ink, 0.75)
   pass.draw_quads(
-    gpu.Buffer.of([stain.board.band(stain.board.spout.y, stain.board.ground)]),
+    gpu.Buffer.of([board.band(board.spout.y, board.ground)]),
     :alpha,
     quad => quad,
-    (pixel, _) => tint.with_alpha(@opacity_at(pixel.position_2d(), stain.board, wetness)),
+    (pixel, _) => tint.with_alpha(@opacity_at(pixel.position_2d(), board, wetness)),
   )
 }
 

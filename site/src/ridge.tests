@@ -1,5 +1,5 @@
 import random
-import shading { black }
+import shading { black, vec2 }
 
 test "the outline passes through the top of each slot's peas" (seed: u32, tenths: u8) {
   var rng = random.new(seed)
@@ -8,6 +8,6 @@ test "the outline passes through the top of each slot's peas" (seed: u32, tenths
 
   // On a board that's 640 high, a pea adds 1.0 to its slot.
   for slot, count in hill.pour.heap {
-    expect Stain(hill).height_at(800 + F32(slot - 14) * 32).is_near(F32(count), 0.01)
+    expect Ridge(hill).height_at(800 + F32(slot - 14) * 32).is_near(F32(count), 0.01)
   }
 }
