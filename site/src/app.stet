@@ -5,6 +5,7 @@ import graphics
 import router
 import shading { Vec2, vec2 }
 import ./paint/picture { Picture }
+import ./story { Caption, Story }
 import ./world { World }
 
 // Washes are soft, so more pixels than this would cost more than they show.
@@ -16,6 +17,8 @@ type Input = point(Vec2) | press(Vec2) | release | withdraw
 var inputs: List<Input> = []
 var screen: HTMLCanvasElement? = none
 var has_gpu: Bool? = none
+var told: Story? = none
+var is_on_flower = false
 
 // A browser may take its GPU away, as after a long sleep, and then have none for a while.
 task find_gpu {
@@ -50,6 +53,12 @@ fn apply(edit world: World, input: Input) {
   }
 }
 
+fn story_of(world: World) -> Story? {
+  replay = try world.replay
+  vine = world.sheet.vines[replay.vine]
+  Story { species: vine.species(), route: vine.route, bounces: replay.bounces() }
+}
+
 task play {
   run while @has_gpu == true and @screen is some(canvas)
 
@@ -64,6 +73,8 @@ task play {
     world.advance(F32(min((now - last_frame) / 1000.0, 1.0)))
     last_frame = now
     picture.draw(world, canvas)
+    @told = story_of(world)
+    @is_on_flower = world.flower_under_hand() is not none
   }
 }
 
@@ -93,6 +104,7 @@ view Page() {
     <canvas
       role="img"
       aria-label="Inky peas fall through pegs, and heap up into a range of misty hills."
+      class.on-flower={@is_on_flower}
       on.mount={@screen = element}
       on.pointerdown={press(event)}
       on.pointermove={if is_followed(event) { @inputs.push(:point(uv_of(event))) }}
@@ -100,6 +112,7 @@ view Page() {
       on.pointercancel={let_go(event, :withdraw)}
       on.pointerleave={let_go(event, :withdraw)}
     ></canvas>
-    if @has_gpu == false { <p>"This page needs WebGPU."</p> }
+    if @told is some(told) { <Caption story={told}/> }
+    if @has_gpu == false { <p class="notice">"This page needs WebGPU."</p> }
   </main>
 }

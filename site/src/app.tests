@@ -44,8 +44,11 @@ fn Visit.tap(edit self, at: Vec2) {
   @twin.release()
 }
 
-// In this window, a place on the paper is measured in pixels.
-fn Visit.color(self, at: Vec2) -> TestColor { @tab.color_at(css("canvas"), F64(at.x), F64(at.y)) }
+// The color that the window shows for a place on the paper.
+fn Visit.color(self, at: Vec2) -> TestColor {
+  pixel = (at - @twin.view.top_left) / @twin.view.size * vec2(1600, 1000)
+  @tab.color_at(css("canvas"), F64(pixel.x), F64(pixel.y))
+}
 
 fn Visit.lightness(self, at: Vec2) -> Int {
   color = @color(at)
@@ -135,4 +138,32 @@ test "a click places a funnel, and a hill rises under it" {
   expect visit.lightness(vec2(300, 365)) < 140 and visit.lightness(slope) > 220
   visit.watch(13)
   expect visit.lightness(slope) < 150
+}
+
+test "touching a flower replays its fall, and tells its odds" {
+  set_time_limit(3m)
+  var visit = Visit()
+  visit.watch(22)
+  vine = copy visit.twin.sheet.vines[0]
+  visit.tap(vine.crown)
+  visit.watch(4)
+
+  // The pea has struck thirteen pegs, and the stem is gilded only as far as that.
+  pea = visit.color(vine.place(12.85) + vec2(1, 2))
+  expect pea.g > pea.r + 50 and pea.g > pea.b + 80
+  (gilded, plain) = (visit.color(vine.place(6.5)), visit.color(vine.place(20.5)))
+  expect gilded.r > gilded.b + 150 and plain.r < 150
+  expect visit.tab.texts(css(".bounces span")).size == 13
+
+  visit.watch(5)
+  expect vine.route.bits == 0b0000_0000_1001_0100_0000_0001_0001
+  expect visit.tab.texts(css(".story h2, .story p")) == [
+    "Stray rattle aster",
+    "About one pea in 1,096 strays this far.",
+    "23 left, 5 right",
+    "R L L L R L L L L L L L L L R L R L L R L L L L L L L L",
+  ]
+
+  visit.watch(6)
+  expect visit.tab.count(css(".story")) == 0
 }

@@ -5,7 +5,7 @@ import ./board { spout_depth }
 import ./rules/route { Route, rows }
 
 const peas_a_second: F32 = 270
-const rows_a_second: F32 = 11
+pub const rows_a_second: F32 = 11
 
 // How long a pea takes from the spout to the floor.
 pub const fall_seconds: F32 = 3.4

@@ -4,6 +4,7 @@ import shading { Camera2d, Vec2, clamp, direction, mix, saturate, sqrt, vec2 }
 import ./board { Board }
 import ./hill { Hill }
 import ./palette { InkId, Season }
+import ./ridge { Ridge }
 import ./rules/route { Route, rows }
 import ./vine { Vine }
 
@@ -68,8 +69,12 @@ pub fn Sheet.pour(edit self, board: Board, ink: InkId, delay: F32 = 0) -> Size? 
   @hills.size - 1
 }
 
-pub fn Sheet.advance(edit self, seconds: F32) {
+pub fn Sheet.grow(edit self, seconds: F32) {
   for edit vine in @vines { vine.age += seconds }
+}
+
+pub fn Sheet.advance(edit self, seconds: F32) {
+  @grow(seconds)
   for number in 0..@hills.size {
     sprouted = @hills[number].pour.sprouts.size
     @hills[number].advance(seconds)
@@ -84,19 +89,51 @@ fn Sheet.plant(edit self, hill: Size, route: Route) {
 }
 
 // A blossom would like to carry on past the spout, the way that its vine was leaning. If another is
-// there, it searches outward in a spiral.
+// there, it searches outward in a spiral, for the first place that's free or else the least
+// crowded.
 fn Sheet.room_to_flower(self, vine: Vine) -> Vec2 {
-  margin = vec2(1, 1) * (vine.radius() * 1.4)
+  margin = vec2(1, 1) * (vine.reach() * 1.25)
   lean = F32(-vine.route.drift(rows)).sign()
   wish = vine.board.spout + vec2(lean * 0.9, -0.9) * vine.radius()
-  places = List.filled_by(200, turn => {
+  places = List.filled_by(800, turn => {
     place = wish + direction(F32(turn) * golden_angle) * vec2(16, 11) * sqrt(F32(turn))
     place.max(margin).min(@size - margin)
   })
 
-  places.first_where(place => @is_clear(place, vine.radius())) else places[0]
+  places.min_by(place => @overlap(place, vine.reach())) else panic("the spiral has places")
 }
 
-fn Sheet.is_clear(self, center: Vec2, radius: F32) -> Bool {
-  @vines.all(other => (other.crown - center).length() > (other.radius() + radius) * 1.08)
+// How far a blossom here would reach into the others.
+fn Sheet.overlap(self, center: Vec2, reach: F32) -> F32 {
+  @vines.sum(other => max(other.reach() + reach + 3 - (other.crown - center).length(), 0))
+}
+
+// The number of the vine that has a flower here. A touch may miss by a little, as fingers do.
+pub fn Sheet.flower_at(self, at: Vec2) -> Size? {
+  numbers: List<Size> = List.filled_by(@vines.size, number => number)
+  nearest = try numbers.min_by(number => @distance_to_flowers(@vines[number], at))
+  if @distance_to_flowers(@vines[nearest], at) < 16 { nearest } else { none }
+}
+
+// It's negative inside a flower. One that's unopened, or behind a hill, doesn't count.
+fn Sheet.distance_to_flowers(self, vine: Vine, at: Vec2) -> F32 {
+  var least = if vine.is_in_bloom() {
+    (vine.crown - at).length() - vine.reach()
+  } else {
+    F32.max_value()
+  }
+
+  for floret in vine.florets() {
+    distance = (floret.center - at).length() - floret.radius
+    if distance < least and vine.age > floret.born and not @hides(vine.board, floret.center) {
+      least = distance
+    }
+  }
+
+  least
+}
+
+// Whether a nearer hill covers this place on a board.
+fn Sheet.hides(self, board: Board, at: Vec2) -> Bool {
+  @hills.any(hill => hill.board.ground > board.ground and Ridge(hill).depth_of(at) > 0)
 }

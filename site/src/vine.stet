@@ -30,7 +30,14 @@ pub fn Vine.species(self) -> Species {
 
 pub fn Vine.splendor(self) -> Splendor { splendor_of(@route.stray()) }
 
+pub fn Vine.is_in_bloom(self) -> Bool { @age > blooming_age }
+
 pub fn Vine.radius(self) -> F32 { F32(@splendor().radius) }
+
+// The blossom's radius, with the thick of its plumes if it has any.
+pub fn Vine.reach(self) -> F32 {
+  if @splendor().plumes > 0 { @radius() * 1.4 } else { @radius() }
+}
 
 // The way that the stem is heading as it climbs to this row's bounce.
 pub fn Vine.upward(self, row: Row) -> Vec2 {

@@ -1,18 +1,22 @@
 // All that happens, and all that a person can do. Nothing here needs a GPU: paint/ draws it.
 import random
-import shading { Camera2d, Vec2, smoothstep }
+import shading { Camera2d, Vec2, exp, smoothstep }
 import ./board { Board }
 import ./composer { Composer }
 import ./funnel { Funnel }
 import ./hand { Hand }
 import ./hill { pour_seconds }
 import ./palette { InkId, ink_count }
+import ./replay { Replay, close_up }
 import ./sheet { Sheet }
 
-// `aspect` is the window's width over its height. `ink` is what the viewer will pour next, and
-// `placed` has the numbers of the hills that they've poured.
+// `aspect` is the window's width over its height, and `view` is the part of the paper that it
+// shows. `ink` is what the viewer will pour next, and `placed` has the numbers of the hills that
+// they've poured.
 pub type World {
   pub readonly sheet: Sheet,
+  pub readonly view: Camera2d,
+  pub readonly replay: Replay? = none,
   pub ink: InkId = 3,
   composer: Composer,
   hand: Hand? = none,
@@ -23,22 +27,52 @@ pub type World {
 pub fn World.new(seed: Int, aspect: F32) -> World {
   var rng = random.new(seed)
   sheet = Sheet.new(edit rng, :spring, aspect)
-  World { composer: Composer.new(edit rng, sheet), sheet, aspect }
+  World { composer: Composer.new(edit rng, sheet), view: sheet.view(aspect), sheet, aspect }
 }
 
-pub fn World.resize(edit self, aspect: F32) { @aspect = aspect }
+pub fn World.resize(edit self, aspect: F32) {
+  if aspect == @aspect { return }
+  @aspect = aspect
+  @view = @wanted_view()
+}
 
-pub fn World.view(self) -> Camera2d { @sheet.view(@aspect) }
+// ## Time
 
 pub fn World.advance(edit self, seconds: F32) {
+  @move_view(seconds)
+
+  // The pouring waits for a replay, so that the viewer misses nothing.
+  if edit @replay is some(replay) {
+    @sheet.grow(seconds)
+    replay.advance(seconds)
+    if replay.is_over() { @replay = none }
+    return
+  }
+
   @sheet.advance(seconds)
   @composer.advance(edit @sheet, seconds)
+}
+
+fn World.wanted_view(self) -> Camera2d {
+  if @replay is some(replay) and not replay.is_leaving {
+    close_up(@sheet.vines[replay.vine], @aspect)
+  } else {
+    @sheet.view(@aspect)
+  }
+}
+
+fn World.move_view(edit self, seconds: F32) {
+  (wanted, share) = (@wanted_view(), 1 - exp(seconds * -3.5))
+  @view = Camera2d {
+    top_left: @view.top_left.mix(wanted.top_left, share),
+    size: @view.size.mix(wanted.size, share),
+  }
 }
 
 // ## The pointer
 
 // `uv` runs from (0, 0) to (1, 1) across the window.
-fn World.on_paper(self, uv: Vec2) -> Vec2 { @view().top_left + uv * @view().size }
+fn World.on_paper(self, uv: Vec2) -> Vec2 { @view.top_left + uv * @view.size }
 
 pub fn World.point(edit self, uv: Vec2) {
   @hand = Hand { at: @on_paper(uv), pressed_at: @hand?.pressed_at }
@@ -51,9 +85,29 @@ pub fn World.press(edit self, uv: Vec2) {
 pub fn World.withdraw(edit self) { @hand = none }
 
 pub fn World.release(edit self) {
+  flower = @flower_under_hand()
   hand = @hand.take() else return
   if hand.pressed_at is none { return }
-  @place_funnel(hand.board(@sheet))
+  if flower is some(vine) {
+    @start_replay(vine)
+  } else if @replay is not none {
+    @end_replay()
+  } else {
+    @place_funnel(hand.board(@sheet))
+  }
+}
+
+pub fn World.flower_under_hand(self) -> Size? {
+  hand = try @hand
+  if hand.is_dragging() { none } else { @sheet.flower_at(hand.pressed_at else hand.at) }
+}
+
+fn World.start_replay(edit self, vine: Size) {
+  @replay = Replay { vine, presence: @replay?.presence else 0 }
+}
+
+pub fn World.end_replay(edit self) {
+  if edit @replay is some(replay) { replay.is_leaving = true }
 }
 
 fn World.place_funnel(edit self, board: Board) {
@@ -66,7 +120,8 @@ fn World.place_funnel(edit self, board: Board) {
 
 // The board that the viewer would set up, if they let go now.
 pub fn World.preview(self) -> Board? {
-  if @sheet.is_full() { none } else { @hand?.board(@sheet) }
+  if @sheet.is_full() or @replay is not none or @flower_under_hand() is not none { return none }
+  @hand?.board(@sheet)
 }
 
 pub fn World.funnels(self) -> List<Funnel> {

@@ -58,3 +58,35 @@ test "a sheet holds only so many hills, whoever pours them" {
   world.run_for(20)
   expect world.sheet.hills.size == most_hills
 }
+
+test "touching a blossom or a floret replays that vine's fall, and pours nothing" {
+  var world = sample()
+  world.run_for(24)
+  number = each(0, 1)
+  vine = copy world.sheet.vines[number]
+  hills = world.sheet.hills.size
+  world.tap(each(vine.crown, vine.florets()[0].center))
+  expect world.replay?.vine == number and world.sheet.hills.size == hills
+  expect world.replay?.pea(vine) == vine.board.spout
+
+  world.run_for(10)
+  expect world.replay?.pea(vine) == vine.board.landing(vine.route)
+  world.run_for(6)
+  expect world.replay is none and world.view.size.x.is_near(1600, 1)
+}
+
+test "a blossom can't be touched before it opens" {
+  var world = sample()
+  while world.sheet.vines.is_empty() { world.run_for(1) }
+  expect world.sheet.flower_at(world.sheet.vines[0].crown) is none
+}
+
+test "a touch elsewhere ends a replay, and pours nothing" {
+  var world = sample()
+  world.run_for(24)
+  world.tap(world.sheet.vines[0].crown)
+  world.run_for(2)
+  world.tap(vec2(100, 900))
+  world.run_for(1)
+  expect world.replay is none and world.placed.is_empty()
+}

@@ -51,14 +51,26 @@ pub fn dot(center: Vec2, radius: F32, color: Rgb, born: F32) -> Mark {
   Mark { shape: :dot, base: center, radius, color, tip_color: color, born }
 }
 
-pub fn draw(edit pass: RenderPass, marks: gpu.Buffer<Mark>, age: F32, scene: Scene, haze: F32 = 0) {
+pub fn ripple(center: Vec2, radius: F32, color: Rgb, born: F32) -> Mark {
+  Mark { ..dot(center, radius, color, born), shape: :ripple, growing_seconds: 0.6 + radius / 40 }
+}
+
+// `haze` pales the marks toward the paper's color.
+pub fn draw(
+  edit pass: RenderPass,
+  marks: gpu.Buffer<Mark>,
+  age: F32,
+  scene: Scene,
+  haze: F32 = 0,
+  opacity: F32 = 1,
+) {
   pass.draw_quads(
     marks,
     :alpha,
     mark => mark.quad(age, scene),
     (pixel, mark) => {
       color = mark.color_at(pixel.uv, age, scene)
-      color.rgb().mix(scene.palette.paper, haze).with_alpha(color.a)
+      color.rgb().mix(scene.palette.paper, haze).with_alpha(color.a * opacity)
     },
   )
 }

@@ -15,7 +15,7 @@ pub fn marks(vine: Vine, palette: Palette) -> List<Mark> {
 fn seedling(vine: Vine, palette: Palette) -> List<Mark> {
   root = vine.board.landing(vine.route)
   var marks: List<Mark> = [
-    Mark { ..brush.dot(root, 46, palette.pollen, 0), shape: :ripple, growing_seconds: 2 },
+    brush.ripple(root, 60, palette.petals[0], 0),
     brush.line(root, vine.place(rows), stem_radius(rows), palette.stem, 0.5, sprouting_seconds),
   ]
 

@@ -2,8 +2,10 @@
 import browser
 import gpu
 import graphics { Frame, RenderPass }
+import ../funnel { Funnel }
 import ../palette { Palette }
 import ../pea { Pea }
+import ../replay { Replay }
 import ../ridge { Ridge }
 import ../sheet { Sheet }
 import ../vine { Vine }
@@ -12,6 +14,7 @@ import ./blossom
 import ./brush { Mark }
 import ./foliage
 import ./glassware
+import ./lucky_pea
 import ./paper { Scene, grain }
 import ./pegs { Pegs }
 import ./shower
@@ -58,23 +61,27 @@ pub fn Picture.draw(edit self, world: World, canvas: HTMLCanvasElement) {
     palette: sheet.season.palette(),
     size: sheet.size,
     sun: sheet.sun,
-    pixel: world.view().size.y / F32(frame.height),
+    pixel: world.view.size.y / F32(frame.height),
   }
 
   frame.render_to_screen(scene.palette.paper, (edit pass) => {
-    pass.camera = world.view()
-    pass.fill(pixel => scene.sky(pixel.position_2d()))
-    for number in sheet.far_to_near() { @draw_hill(edit pass, sheet, number, scene) }
-
-    // No hill hides a blossom, so that every one can be touched.
-    for number, vine in sheet.vines {
-      brush.draw(edit pass, @plants[number].blossom, vine.age, scene)
-    }
-
+    pass.camera = world.view
+    @draw_sheet(edit pass, sheet, scene)
     if world.preview() is some(board) { @pegs.draw(edit pass, board, 1, scene, opacity: 0.35) }
     glassware.draw(edit pass, world.funnels(), scene)
+    if world.replay is some(replay) { @draw_replay(edit pass, replay, sheet, scene) }
     pass.fill_with_alpha(:multiply, pixel => grain(pixel.position_2d(), pixel.uv).opaque())
   })
+}
+
+fn Picture.draw_sheet(self, edit pass: RenderPass, sheet: Sheet, scene: Scene) {
+  pass.fill(pixel => scene.sky(pixel.position_2d()))
+  for number in sheet.far_to_near() { @draw_hill(edit pass, sheet, number, scene) }
+
+  // No hill hides a blossom, so that every one can be touched.
+  for number, vine in sheet.vines {
+    brush.draw(edit pass, @plants[number].blossom, vine.age, scene)
+  }
 }
 
 fn Picture.draw_hill(self, edit pass: RenderPass, sheet: Sheet, number: Size, scene: Scene) {
@@ -95,4 +102,26 @@ fn Picture.draw_hill(self, edit pass: RenderPass, sheet: Sheet, number: Size, sc
       brush.draw(edit pass, @plants[index].foliage, vine.age, scene, haze)
     }
   }
+}
+
+// The rest of the picture fades into the sky, and the vine's own hill and pegs come back.
+fn Picture.draw_replay(self, edit pass: RenderPass, replay: Replay, sheet: Sheet, scene: Scene) {
+  (vine, presence) = (sheet.vines[replay.vine], replay.presence)
+  plant = @plants[replay.vine]
+  stain = Stain {
+    ridge: Ridge(sheet.hills[vine.hill]),
+    ink: vine.ink,
+    strength: 1,
+    opacity: presence,
+  }
+
+  funnel = Funnel { spout: vine.board.spout, ink: vine.ink, level: 0, opacity: presence }
+
+  pass.fill_with_alpha(:alpha, pixel => scene.sky(pixel.position_2d()).with_alpha(presence * 0.86))
+  stain.draw(edit pass, scene)
+  @pegs.draw(edit pass, vine.board, presence, scene, opacity: 0.55)
+  glassware.draw(edit pass, [funnel], scene)
+  brush.draw(edit pass, plant.foliage, vine.age, scene, opacity: presence)
+  brush.draw(edit pass, plant.blossom, vine.age, scene, opacity: presence)
+  lucky_pea.draw(edit pass, replay, vine, scene)
 }

@@ -9,7 +9,7 @@ import ./paper { Scene, mottle }
 const foot: F32 = 120
 
 // A far hill has less `strength`, as if it were seen through haze.
-pub data Stain { ridge: Ridge, ink: Rgb, strength: F32 }
+pub data Stain { ridge: Ridge, ink: Rgb, strength: F32, opacity: F32 = 1 }
 
 pub fn Stain.draw(self, edit pass: RenderPass, scene: Scene) {
   top = @ridge.board.ground - (@ridge.heights.max() else 0) * 1.15 - 10
@@ -36,7 +36,7 @@ fn Stain.color_at(self, at: Vec2, scene: Scene) -> Rgba? {
   thinning = 1 - exp(-0.3 - height * 0.022)
   density = @density(at, max(inside, 0), sunk + (cloud - 0.5) * sunk * 1.3) * thinning
   alpha = body * smoothstep(1, 0.5, sunk) * (1 - exp(height * -0.3))
-  scene.soak(@ink, density * @strength).with_alpha(alpha * 0.94)
+  scene.soak(@ink, density * @strength).with_alpha(alpha * 0.94 * @opacity)
 }
 
 // How much ink there is at a place that's `inside` below the ridge.
