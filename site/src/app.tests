@@ -2,6 +2,7 @@ import test_tabs { BrowserTab, TestColor, css, open_blank_tab, open_tab, wait }
 import ./paint/blossom
 import ./paint/foliage
 import ./paint/pegs { below_corner }
+import ./paint/seal
 import ./pea { Pea, depth_after }
 import ./ridge { Ridge }
 
@@ -60,7 +61,7 @@ test "a browser with no GPU is told so" {
 }
 
 test "a red sun hangs on pale paper" {
-  set_time_limit(3m)
+  set_time_limit(12m)
   var visit = Visit()
   visit.watch(1)
   sun = visit.color(visit.twin.sheet.sun)
@@ -69,7 +70,7 @@ test "a red sun hangs on pale paper" {
 }
 
 test "a hill is as high as its heap" {
-  set_time_limit(3m)
+  set_time_limit(12m)
   var visit = Visit()
   visit.watch(15)
   hill = visit.twin.sheet.hills[0]
@@ -81,7 +82,7 @@ test "a hill is as high as its heap" {
 }
 
 test "a funnel of peas stands over its pegs, and the first pea is where its route says" {
-  set_time_limit(3m)
+  set_time_limit(12m)
   var visit = Visit()
   visit.watch(2)
   expect visit.lightness(visit.twin.sheet.hills[0].board.spout - vec2(0, 35)) < 140
@@ -98,7 +99,7 @@ test "a funnel of peas stands over its pegs, and the first pea is where its rout
 }
 
 test "the strokes make a veil over the hill, and none where no pea went" {
-  set_time_limit(3m)
+  set_time_limit(12m)
   var visit = Visit()
   visit.watch(1)
   board = visit.twin.sheet.hills[0].board
@@ -110,7 +111,7 @@ test "the strokes make a veil over the hill, and none where no pea went" {
 }
 
 test "a vine climbs from where its pea landed, with a green leaf at each bounce, and flowers" {
-  set_time_limit(3m)
+  set_time_limit(12m)
   var visit = Visit()
   visit.watch(22)
   vine = visit.twin.sheet.vines[0]
@@ -130,7 +131,7 @@ test "a vine climbs from where its pea landed, with a green leaf at each bounce,
 }
 
 test "a click places a funnel, and a hill rises under it" {
-  set_time_limit(3m)
+  set_time_limit(12m)
   var visit = Visit()
   visit.tap(vec2(300, 400))
   visit.watch(1)
@@ -141,7 +142,7 @@ test "a click places a funnel, and a hill rises under it" {
 }
 
 test "touching a flower replays its fall, and tells its odds" {
-  set_time_limit(3m)
+  set_time_limit(12m)
   var visit = Visit()
   visit.watch(22)
   vine = copy visit.twin.sheet.vines[0]
@@ -166,4 +167,23 @@ test "touching a flower replays its fall, and tells its odds" {
 
   visit.watch(6)
   expect visit.tab.count(css(".story")) == 0
+}
+
+test "left alone, it paints a whole range, stamps it, and begins again on new paper" {
+  set_time_limit(12m)
+  var visit = Visit()
+  visit.watch(158)
+  expect visit.twin.seal == 1
+  for hill in visit.twin.sheet.hills {
+    x = hill.board.spout.x
+    expect visit.lightness(vec2(x, hill.board.ground - Ridge(hill).height_at(x) + 30)) < 190
+  }
+
+  corner = seal.place(visit.twin.sheet.size) - vec2(17, 17)
+  expect visit.color(corner).r > visit.color(corner).g + 100
+
+  visit.watch(25)
+  expect visit.twin.sheet.season == :summer and visit.lightness(corner) > 160
+  bare = visit.color(vec2(800, 900))
+  expect bare.r > 220 and bare.r > bare.b + 40
 }

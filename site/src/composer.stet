@@ -55,10 +55,12 @@ fn crowding(x: F32, width: F32, earlier: [Board]) -> F32 {
   total
 }
 
+pub fn Composer.is_done(self, sheet: Sheet) -> Bool { @begun == @plan.size or sheet.is_full() }
+
 pub fn Composer.advance(edit self, edit sheet: Sheet, seconds: F32) {
   @clock += seconds
   is_free = @begun == 0 or @clock >= seconds_per_hill
-  if is_free and @begun < @plan.size and not sheet.is_full() {
+  if is_free and not @is_done(sheet) {
     @latest = sheet.pour(@plan[@begun], @begun % ink_count, delay: moving_seconds)
     @begun += 1
     @clock = 0

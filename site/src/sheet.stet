@@ -24,6 +24,7 @@ pub type Sheet {
   pub readonly sun: Vec2,
   pub readonly hills: List<Hill> = [],
   pub readonly vines: List<Vine> = [],
+  pub readonly age: F32 = 0,
   rng: Rng,
 }
 
@@ -62,6 +63,11 @@ pub fn Sheet.far_to_near(self) -> List<Size> {
 
 pub fn Sheet.is_full(self) -> Bool { @hills.size >= most_hills }
 
+// Whether every pea has landed, and every blossom has opened.
+pub fn Sheet.is_still(self) -> Bool {
+  @hills.all(hill => hill.pour.is_over()) and @vines.all(vine => vine.is_in_bloom())
+}
+
 // Returns the new hill's number, or none if the sheet is full.
 pub fn Sheet.pour(edit self, board: Board, ink: InkId, delay: F32 = 0) -> Size? {
   if @is_full() { return none }
@@ -69,7 +75,9 @@ pub fn Sheet.pour(edit self, board: Board, ink: InkId, delay: F32 = 0) -> Size? 
   @hills.size - 1
 }
 
+// Time passes for all but the peas.
 pub fn Sheet.grow(edit self, seconds: F32) {
+  @age += seconds
   for edit vine in @vines { vine.age += seconds }
 }
 

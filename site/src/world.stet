@@ -1,6 +1,6 @@
 // All that happens, and all that a person can do. Nothing here needs a GPU: paint/ draws it.
-import random
-import shading { Camera2d, Vec2, exp, smoothstep }
+import random { Rng }
+import shading { Camera2d, Vec2, exp, saturate, smoothstep }
 import ./board { Board }
 import ./composer { Composer }
 import ./funnel { Funnel }
@@ -10,24 +10,35 @@ import ./palette { InkId, ink_count }
 import ./replay { Replay, close_up }
 import ./sheet { Sheet }
 
-// `aspect` is the window's width over its height, and `view` is the part of the paper that it
-// shows. `ink` is what the viewer will pour next, and `placed` has the numbers of the hills that
-// they've poured.
+// How long a finished picture stays up after it was last touched, and how long the mist then takes
+// to cover it.
+const admiring_seconds: F32 = 25
+const clearing_seconds: F32 = 3
+
 pub type World {
   pub readonly sheet: Sheet,
+  pub readonly sheet_number: Int = 0,
+  // The part of the paper that the window shows, and the window's width over its height.
   pub readonly view: Camera2d,
+  aspect: F32,
   pub readonly replay: Replay? = none,
-  pub ink: InkId = 3,
+  // Each of these goes from 0.0 to 1.0, as the picture is stamped and as it's cleared away.
+  pub readonly seal: F32 = 0,
+  pub readonly clearing: F32? = none,
+  seconds_admired: F32 = 0,
   composer: Composer,
   hand: Hand? = none,
+  // What the viewer will pour next, and the numbers of the hills that they've poured.
+  pub ink: InkId = 3,
   placed: List<Size> = [],
-  aspect: F32,
+  rng: Rng,
 }
 
 pub fn World.new(seed: Int, aspect: F32) -> World {
   var rng = random.new(seed)
   sheet = Sheet.new(edit rng, :spring, aspect)
-  World { composer: Composer.new(edit rng, sheet), view: sheet.view(aspect), sheet, aspect }
+  composer = Composer.new(edit rng, sheet)
+  World { view: sheet.view(aspect), sheet, aspect, composer, rng }
 }
 
 pub fn World.resize(edit self, aspect: F32) {
@@ -51,6 +62,30 @@ pub fn World.advance(edit self, seconds: F32) {
 
   @sheet.advance(seconds)
   @composer.advance(edit @sheet, seconds)
+  if @composer.is_done(@sheet) and @sheet.is_still() { @admire(seconds) }
+  if @clearing is some(progress) {
+    if progress < 1 { @clearing = progress + seconds / clearing_seconds } else { @begin_sheet() }
+  }
+}
+
+fn World.admire(edit self, seconds: F32) {
+  @seconds_admired += seconds
+  @seal = max(@seal, saturate((@seconds_admired - 3) * 3))
+  if @seconds_admired > admiring_seconds and @hand?.pressed_at is none { @clear() }
+}
+
+pub fn World.clear(edit self) {
+  @end_replay()
+  if @clearing is none { @clearing = 0 }
+}
+
+fn World.begin_sheet(edit self) {
+  @sheet = Sheet.new(edit @rng, @sheet.season.next(), @aspect)
+  @sheet_number += 1
+  @composer = Composer.new(edit @rng, @sheet)
+  @view = @sheet.view(@aspect)
+  @placed.clear()
+  (@seal, @clearing, @seconds_admired) = (0, none, 0)
 }
 
 fn World.wanted_view(self) -> Camera2d {
@@ -87,7 +122,8 @@ pub fn World.withdraw(edit self) { @hand = none }
 pub fn World.release(edit self) {
   flower = @flower_under_hand()
   hand = @hand.take() else return
-  if hand.pressed_at is none { return }
+  if hand.pressed_at is none or @clearing is not none { return }
+  @seconds_admired = 0
   if flower is some(vine) {
     @start_replay(vine)
   } else if @replay is not none {

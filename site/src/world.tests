@@ -90,3 +90,20 @@ test "a touch elsewhere ends a replay, and pours nothing" {
   world.run_for(1)
   expect world.replay is none and world.placed.is_empty()
 }
+
+test "a finished picture is sealed, stays up while it's touched, and then makes way for the next" {
+  var world = sample()
+  for _ in 0..200 {
+    if world.seal < 1 { world.run_for(1) }
+  }
+
+  expect world.sheet.hills.size == 11 and world.sheet.is_still()
+  world.run_for(15)
+  world.tap(vec2(100, 900))
+  world.run_for(30)
+  expect world.sheet.season == :spring and world.clearing is none
+
+  world.run_for(22)
+  expect world.sheet.season == :summer and world.seal == 0
+  expect world.sheet.hills.size == 1 and world.funnels().size == 1
+}

@@ -4,8 +4,9 @@ import ../palette { Palette }
 
 const sun_radius: F32 = 84
 
-// What every shader knows about the picture. `pixel` is the size of one on the paper.
-pub data Scene { palette: Palette, size: Vec2, sun: Vec2, pixel: F32 }
+// What every shader knows about the picture. `pixel` is the size of one on the paper, and `time` is
+// the sheet's age.
+pub data Scene { palette: Palette, size: Vec2, sun: Vec2, pixel: F32, time: F32 }
 
 // How much of a pixel is covered by a shape, if its center is this far inside the shape's edge.
 pub fn Scene.coverage(self, inside: F32) -> F32 { smoothstep(-0.7, 0.7, inside / @pixel) }
@@ -22,17 +23,31 @@ pub fn mottle(at: Vec2) -> F32 {
     + noise(at.rotate(vec2(2.2, 4.7))) * 0.15
 }
 
+// A sheet starts bare, and its sky soaks in over the first few seconds.
 pub fn Scene.sky(self, at: Vec2) -> Rgb {
-  cloud = mottle(at * vec2(0.0016, 0.007) + @sun)
+  cloud = mottle(at * vec2(0.0016, 0.007) + @sun - vec2(@time * 0.008, 0))
   wash = smoothstep(0.75, -0.15, at.y / @size.y + (cloud - 0.5) * 0.7)
-  from_sun = (at - @sun).length() / sun_radius
-  sky = @palette.paper.mix(@palette.sky, wash * 0.85).mix(@palette.disc, exp(-from_sun) * 0.16)
-  if from_sun > 1.1 { return sky }
+  sky = @palette.paper.mix(@palette.sky, wash * 0.85).mix(@palette.disc, @sun_at(at))
+  @palette.paper.mix(sky, smoothstep(0, 1.5, @time))
+}
 
-  // Pigment gathers at the rim of the disc as it dries, and a cloud thins it.
-  inside = (1 - from_sun) * sun_radius + noise(at * 0.09) * 1.6
-  strength = 0.42 + smoothstep(0.7, 0.3, mottle(at * vec2(0.008, 0.035))) * 0.28
-  sky.mix(@palette.disc, @coverage(inside) * (strength + smoothstep(5, 0, inside) * 0.1))
+// Pigment gathers at the rim of the disc as it dries, and a cloud thins it.
+fn Scene.sun_at(self, at: Vec2) -> F32 {
+  from_sun = (at - @sun).length() / sun_radius
+  halo = exp(from_sun * -1.2) * 0.16
+  if from_sun > 1.1 { return halo }
+
+  inside = (1 - from_sun) * sun_radius + noise(at * 0.07)
+  cloud = mottle(at * vec2(0.008, 0.035) - vec2(@time * 0.03, 0))
+  halo + @coverage(inside) * (
+    0.42 + smoothstep(0.7, 0.3, cloud) * 0.26 + smoothstep(5, 0, inside) * 0.1
+  )
+}
+
+// How thick the mist is that rises to clear a picture away, as `progress` goes from 0.0 to 1.0.
+pub fn rising_mist(at: Vec2, uv: Vec2, progress: F32) -> F32 {
+  lateness = (1 - uv.y) * 0.55 + mottle(at * vec2(0.002, 0.007) - vec2(progress * 0.5, 0)) * 0.45
+  smoothstep(0, 0.25, progress * 1.25 - lateness)
 }
 
 // The tooth of the paper and its yellowed edges, which tint everything that's painted on it. `uv`

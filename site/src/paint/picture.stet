@@ -15,8 +15,9 @@ import ./brush { Mark }
 import ./foliage
 import ./glassware
 import ./lucky_pea
-import ./paper { Scene, grain }
+import ./paper { Scene, grain, rising_mist }
 import ./pegs { Pegs }
+import ./seal
 import ./shower
 import ./stain { Stain }
 import ./veil { Veil }
@@ -34,11 +35,20 @@ fn Plant.new(vine: Vine, palette: Palette) -> Plant {
 }
 
 // All of this is worked out from the world, so a new Picture catches up with any world in a frame.
-pub type Picture { pegs: Pegs, layers: List<Layer> = [], plants: List<Plant> = [] }
+pub type Picture {
+  pegs: Pegs,
+  layers: List<Layer> = [],
+  plants: List<Plant> = [],
+  sheet_number: Int = 0,
+}
 
 pub fn Picture.new() -> Picture { Picture { pegs: Pegs() } }
 
 fn Picture.catch_up(edit self, world: World) {
+  if @sheet_number != world.sheet_number {
+    (@layers, @plants, @sheet_number) = ([], [], world.sheet_number)
+  }
+
   for hill in world.sheet.hills[@layers.size..] {
     @layers.push(Layer { peas: shower.peas_of(hill), veil: Veil() })
   }
@@ -62,14 +72,17 @@ pub fn Picture.draw(edit self, world: World, canvas: HTMLCanvasElement) {
     size: sheet.size,
     sun: sheet.sun,
     pixel: world.view.size.y / F32(frame.height),
+    time: sheet.age,
   }
 
   frame.render_to_screen(scene.palette.paper, (edit pass) => {
     pass.camera = world.view
     @draw_sheet(edit pass, sheet, scene)
+    seal.draw(edit pass, world.seal, scene)
     if world.preview() is some(board) { @pegs.draw(edit pass, board, 1, scene, opacity: 0.35) }
     glassware.draw(edit pass, world.funnels(), scene)
     if world.replay is some(replay) { @draw_replay(edit pass, replay, sheet, scene) }
+    if world.clearing is some(progress) { draw_clearing(edit pass, sheet, progress) }
     pass.fill_with_alpha(:multiply, pixel => grain(pixel.position_2d(), pixel.uv).opaque())
   })
 }
@@ -124,4 +137,13 @@ fn Picture.draw_replay(self, edit pass: RenderPass, replay: Replay, sheet: Sheet
   brush.draw(edit pass, plant.foliage, vine.age, scene, opacity: presence)
   brush.draw(edit pass, plant.blossom, vine.age, scene, opacity: presence)
   lucky_pea.draw(edit pass, replay, vine, scene)
+}
+
+// The mist is the color of the next sheet's paper, which can then take its place unseen.
+fn draw_clearing(edit pass: RenderPass, sheet: Sheet, progress: F32) {
+  color = sheet.season.next().palette().paper
+  pass.fill_with_alpha(
+    :alpha,
+    pixel => color.with_alpha(rising_mist(pixel.position_2d(), pixel.uv, progress)),
+  )
 }

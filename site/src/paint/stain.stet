@@ -26,13 +26,14 @@ fn Stain.color_at(self, at: Vec2, scene: Scene) -> Rgba? {
   if height == 0 or altitude > height + 10 { return none }
 
   // The ink creeps a little way along the paper's fibers, and runs where the paper is wet.
-  cloud = mottle(at * vec2(0.005, 0.012) + @ridge.board.spout)
+  damp = noise(at * 0.008 + @ridge.board.spout)
   inside = height - altitude + (mottle(at * 0.08) - 0.5) * 3
-  bleed = smoothstep(0.55, 0.8, cloud) * 6 + scene.pixel * 0.7
+  bleed = smoothstep(0.6, 0.9, damp) * 4 + scene.pixel * 0.7
   body = smoothstep(-bleed, bleed, inside)
 
   // `sunk` goes from 0.0 on the ridge to 1.0 where the foot is lost in mist.
   sunk = saturate(inside / (height + foot * (1 - exp(-0.4 - height * 0.03))))
+  cloud = mottle(at * vec2(0.005, 0.014) + @ridge.board.spout - vec2(scene.time * 0.05, 0))
   thinning = 1 - exp(-0.3 - height * 0.022)
   density = @density(at, max(inside, 0), sunk + (cloud - 0.5) * sunk * 1.3) * thinning
   alpha = body * smoothstep(1, 0.5, sunk) * (1 - exp(height * -0.3))
