@@ -4,7 +4,7 @@
 :root {
   --font-sans: "Iowan Old Style", "Palatino Linotype", Palatino, Georgia, "Liberation Serif", serif;
   --font-heading: var(--font-sans);
-  --font-size: 16px;
+  --font-size: 15px;
 }
 
 html, body { height: 100%; overflow: hidden; background: #f6efe0; }
@@ -15,10 +15,23 @@ canvas.on-flower { cursor: pointer; }
 .notice { position: fixed; inset: 45% 1rem auto; text-align: center; }
 
 /* Words are written straight on the paper, and a touch goes through them. */
-.story { position: fixed; top: 1.2rem; left: 1.6rem; max-width: calc(100% - 3.2rem); pointer-events: none; }
-.story.on-right { left: auto; right: 1.6rem; }
-.story h2 { margin: 0; font-size: clamp(1.4rem, 3vw, 2.1rem); font-style: italic; font-weight: normal; }
-.story p { margin: 0.15rem 0 0; }
-.story .tally { margin-top: 0.7rem; font-variant-numeric: tabular-nums; }
+.title, .story { position: fixed; top: 1rem; left: 1.2rem; max-width: calc(100% - 2.4rem); pointer-events: none; }
+.story.on-right { left: auto; right: 1.2rem; }
+.title h1, .story h2 { margin: 0; font-size: clamp(1.4rem, 3vw, 1.8rem); line-height: 1.1; font-style: italic; font-weight: normal; }
+.title p, .story p { margin: 0.15rem 0 0; }
+.title .tally { font-size: 0.85rem; opacity: 0.75; }
+.story .tally { margin-top: 0.7rem; }
+.tally { font-variant-numeric: tabular-nums; }
 .bounces { display: grid; grid-template-columns: repeat(28, 1fr); width: 22rem; max-width: 100%; font-size: 0.85rem; }
 .bounces .contrary { color: var(--primary-text); font-weight: bold; }
+
+.tray { position: fixed; inset: auto 0 0.8rem; display: flex; flex-wrap: wrap; justify-content: center; gap: 0.4rem; pointer-events: none; }
+.tray > div {
+  display: flex; align-items: center; gap: 0.1rem; padding: 0.2rem 0.4rem; border-radius: 2rem; pointer-events: auto;
+  background: light-dark(#faf5e9d9, #141c33d9); box-shadow: 0 0 0 1px light-dark(#3d2a1422, #ffffff26);
+}
+.tray button { border-radius: 50%; }
+.tray .icon[aria-pressed="true"] { color: var(--primary-text); background: color-mix(in srgb, var(--primary) 15%, transparent); }
+.inkwell { display: grid; place-items: center; width: 2rem; height: 2rem; background: none; }
+.inkwell span { width: 1.15rem; height: 1.15rem; border-radius: 52% 46% 55% 47%; }
+.inkwell[aria-pressed="true"] span { outline: 1.5px solid var(--foreground); outline-offset: 2px; }

@@ -1,3 +1,4 @@
+import shading { Vec2, vec2 }
 import test_tabs { BrowserTab, TestColor, css, open_blank_tab, open_tab, wait }
 import ./paint/blossom
 import ./paint/foliage
@@ -5,6 +6,7 @@ import ./paint/pegs { below_corner }
 import ./paint/seal
 import ./pea { Pea, depth_after }
 import ./ridge { Ridge }
+import ./world { World }
 
 with test_tabs
 
@@ -186,4 +188,51 @@ test "left alone, it paints a whole range, stamps it, and begins again on new pa
   expect visit.twin.sheet.season == :summer and visit.lightness(corner) > 160
   bare = visit.color(vec2(800, 900))
   expect bare.r > 220 and bare.r > bare.b + 40
+}
+
+test "the tools stop the composer, hurry it, pour, replay and take a fresh sheet" {
+  set_time_limit(12m)
+  tab = Visit().tab
+  expect tab.texts(css(".hint")) == ["Touch the paper to place a funnel, or drag to size its hill."]
+  expect tab.is_disabled("Replay a fall, the luckiest first")
+  tab.click("Paint by itself")
+  tab.press("h")
+  wait(8s)
+  expect tab.texts(css(".title p")) == [
+    "Touch a flower to replay its fall, or the paper to pour.",
+    "Spring rain · 2,000 landed, 2 in flower",
+  ]
+
+  tab.click("Replay a fall, the luckiest first")
+  wait(1s)
+  expect tab.is_visible("Stray rattle aster")
+  tab.press("escape")
+  tab.click("Ink 2")
+  wait(2s)
+  expect not tab.is_visible("Stray rattle aster")
+    and tab.attribute("Ink 2", "aria-pressed") == "true"
+
+  tab.click("Pour a hill")
+  wait(4s)
+  expect tab.has_text(css(".tally"), "· 4,000 landed")
+  tab.click("Fresh sheet")
+  wait(5s)
+  expect tab.texts(css(".tally")) == ["Blue and green · 0 landed, 0 in flower"]
+
+  for _ in 0..24 { tab.press("p") }
+  wait(500ms)
+  expect tab.texts(css(".hint")) == ["This sheet is full. Take a fresh one to pour more."]
+}
+
+test "the picture comes back as it was after the GPU is lost" {
+  set_time_limit(12m)
+  var visit = Visit()
+  visit.tab.click("Paint by itself")
+  visit.watch(25)
+  board = visit.twin.sheet.hills[0].board
+  places = [board.place(0.25, 24), board.place(0, 36), visit.twin.sheet.vines[0].crown]
+  before = places.map(at => visit.lightness(at))
+  visit.tab.lose_gpu(1s)
+  visit.watch(5)
+  for number, at in places { expect (visit.lightness(at) - before[number]).abs() <= 6 }
 }

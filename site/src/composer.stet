@@ -57,8 +57,9 @@ fn crowding(x: F32, width: F32, earlier: [Board]) -> F32 {
 
 pub fn Composer.is_done(self, sheet: Sheet) -> Bool { @begun == @plan.size or sheet.is_full() }
 
-pub fn Composer.advance(edit self, edit sheet: Sheet, seconds: F32) {
-  @clock += seconds
+pub fn Composer.advance(edit self, seconds: F32) { @clock += seconds }
+
+pub fn Composer.pour_when_ready(edit self, edit sheet: Sheet) {
   is_free = @begun == 0 or @clock >= seconds_per_hill
   if is_free and not @is_done(sheet) {
     @latest = sheet.pour(@plan[@begun], @begun % ink_count, delay: moving_seconds)

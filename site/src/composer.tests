@@ -17,7 +17,8 @@ test "a whole range is poured, and the color changes for each hill" {
   var composer = Composer.new(edit rng, sheet)
   for _ in 0..400 {
     sheet.advance(0.5)
-    composer.advance(edit sheet, 0.5)
+    composer.advance(0.5)
+    composer.pour_when_ready(edit sheet)
   }
 
   expect sheet.hills.size == 11 and sheet.hills.all(hill => hill.pour.is_over())

@@ -55,10 +55,17 @@ pub fn Sheet.nearness(self, board: Board) -> F32 {
 pub fn Sheet.usual_fall(self) -> F32 { min(@size.y * 0.54, 660) }
 pub fn Sheet.usual_pitch(self) -> F32 { min(16 + @size.x / 68, 44) }
 
+fn numbers(count: Size) -> List<Size> { List.filled_by(count, number => number) }
+
+// The numbers of the vines that are in bloom.
+pub fn Sheet.luckiest_first(self) -> List<Size> {
+  open = numbers(@vines.size).filter(number => @vines[number].is_in_bloom())
+  open.sorted_by(number => -@vines[number].route.stray())
+}
+
 // The hills' numbers, in the order that they cover each other.
 pub fn Sheet.far_to_near(self) -> List<Size> {
-  numbers: List<Size> = List.filled_by(@hills.size, number => number)
-  numbers.sorted_by(number => @hills[number].board.ground)
+  numbers(@hills.size).sorted_by(number => @hills[number].board.ground)
 }
 
 pub fn Sheet.is_full(self) -> Bool { @hills.size >= most_hills }
@@ -118,8 +125,7 @@ fn Sheet.overlap(self, center: Vec2, reach: F32) -> F32 {
 
 // The number of the vine that has a flower here. A touch may miss by a little, as fingers do.
 pub fn Sheet.flower_at(self, at: Vec2) -> Size? {
-  numbers: List<Size> = List.filled_by(@vines.size, number => number)
-  nearest = try numbers.min_by(number => @distance_to_flowers(@vines[number], at))
+  nearest = try numbers(@vines.size).min_by(number => @distance_to_flowers(@vines[number], at))
   if @distance_to_flowers(@vines[nearest], at) < 16 { nearest } else { none }
 }
 

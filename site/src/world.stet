@@ -1,6 +1,6 @@
 // All that happens, and all that a person can do. Nothing here needs a GPU: paint/ draws it.
 import random { Rng }
-import shading { Camera2d, Vec2, exp, saturate, smoothstep }
+import shading { Camera2d, Vec2, exp, saturate, smoothstep, vec2 }
 import ./board { Board }
 import ./composer { Composer }
 import ./funnel { Funnel }
@@ -14,6 +14,7 @@ import ./sheet { Sheet }
 // to cover it.
 const admiring_seconds: F32 = 25
 const clearing_seconds: F32 = 3
+const hurrying_speed: F32 = 4
 
 pub type World {
   pub readonly sheet: Sheet,
@@ -22,11 +23,14 @@ pub type World {
   pub readonly view: Camera2d,
   aspect: F32,
   pub readonly replay: Replay? = none,
+  last_replayed: Size? = none,
   // Each of these goes from 0.0 to 1.0, as the picture is stamped and as it's cleared away.
   pub readonly seal: F32 = 0,
   pub readonly clearing: F32? = none,
   seconds_admired: F32 = 0,
   composer: Composer,
+  pub is_composing: Bool = true,
+  pub is_hurrying: Bool = false,
   hand: Hand? = none,
   // What the viewer will pour next, and the numbers of the hills that they've poured.
   pub ink: InkId = 3,
@@ -60,9 +64,14 @@ pub fn World.advance(edit self, seconds: F32) {
     return
   }
 
-  @sheet.advance(seconds)
-  @composer.advance(edit @sheet, seconds)
-  if @composer.is_done(@sheet) and @sheet.is_still() { @admire(seconds) }
+  painting_seconds = if @is_hurrying { seconds * hurrying_speed } else { seconds }
+  @sheet.advance(painting_seconds)
+  @composer.advance(painting_seconds)
+  if @is_composing {
+    @composer.pour_when_ready(edit @sheet)
+    if @composer.is_done(@sheet) and @sheet.is_still() { @admire(seconds) }
+  }
+
   if @clearing is some(progress) {
     if progress < 1 { @clearing = progress + seconds / clearing_seconds } else { @begin_sheet() }
   }
@@ -85,7 +94,7 @@ fn World.begin_sheet(edit self) {
   @composer = Composer.new(edit @rng, @sheet)
   @view = @sheet.view(@aspect)
   @placed.clear()
-  (@seal, @clearing, @seconds_admired) = (0, none, 0)
+  (@seal, @clearing, @seconds_admired, @last_replayed) = (0, none, 0, none)
 }
 
 fn World.wanted_view(self) -> Camera2d {
@@ -123,7 +132,6 @@ pub fn World.release(edit self) {
   flower = @flower_under_hand()
   hand = @hand.take() else return
   if hand.pressed_at is none or @clearing is not none { return }
-  @seconds_admired = 0
   if flower is some(vine) {
     @start_replay(vine)
   } else if @replay is not none {
@@ -140,15 +148,33 @@ pub fn World.flower_under_hand(self) -> Size? {
 
 fn World.start_replay(edit self, vine: Size) {
   @replay = Replay { vine, presence: @replay?.presence else 0 }
+  @last_replayed = vine
+  @seconds_admired = 0
+}
+
+// Goes through the flowers from the unlikeliest to the likeliest.
+pub fn World.replay_next(edit self) {
+  open = @sheet.luckiest_first()
+  if open.is_empty() or @clearing is not none { return }
+  last = open.find_where(vine => vine == @last_replayed) else -1
+  @start_replay(open[(last + 1) % open.size])
 }
 
 pub fn World.end_replay(edit self) {
   if edit @replay is some(replay) { replay.is_leaving = true }
 }
 
+pub fn World.pour_somewhere(edit self) {
+  if @clearing is not none { return }
+  @end_replay()
+  (x, y) = @rng.float32_pair()
+  @place_funnel(Hand { at: vec2(0.1 + x * 0.8, 0.15 + y * 0.45) * @sheet.size }.board(@sheet))
+}
+
 fn World.place_funnel(edit self, board: Board) {
   number = @sheet.pour(board, @ink, delay: 0.4) else return
   @placed.push(number)
+  @seconds_admired = 0
   @ink = (@ink + 1) % ink_count
 }
 

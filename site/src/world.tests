@@ -1,4 +1,3 @@
-import shading { vec2 }
 import ./sheet { most_hills }
 
 // The paper is 1,600 by 1,000.
@@ -106,4 +105,19 @@ test "a finished picture is sealed, stays up while it's touched, and then makes 
   world.run_for(22)
   expect world.sheet.season == :summer and world.seal == 0
   expect world.sheet.hills.size == 1 and world.funnels().size == 1
+}
+
+test "replaying the next fall goes through every flower, the unlikeliest first" {
+  var world = sample()
+  world.run_for(70)
+  var shown = List<Size>()
+  for _ in 0..world.sheet.vines.count(vine => vine.is_in_bloom()) {
+    world.replay_next()
+    shown.push(world.replay?.vine else panic("no replay began"))
+  }
+
+  strays = shown.map(vine => world.sheet.vines[vine].route.stray())
+  expect strays[0] == 10
+    and strays == strays.sorted().reversed()
+    and Set.of(shown).size == shown.size
 }

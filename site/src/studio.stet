@@ -1,0 +1,135 @@
+// The page's state. At each frame it passes what the viewer has done to the world, moves the world
+// on, has it painted, and notes what the views need to know.
+import browser
+import gpu
+import graphics
+import router
+import shading { Vec2 }
+import ./paint/picture { Picture }
+import ./palette { InkId, Season }
+import ./story { Story }
+import ./world { World }
+
+// Washes are soft, so more pixels than this would cost more than they show.
+const most_pixels = 3_000_000
+
+pub type Input =
+  | point(Vec2)
+  | press(Vec2)
+  | release
+  | withdraw
+  | choose_ink(InkId)
+  | pour_somewhere
+  | replay_next
+  | end_replay
+  | toggle_composing
+  | toggle_hurrying
+  | clear
+
+pub data Status {
+  season: Season = :spring,
+  ink: InkId = 0,
+  peas: Int = 0,
+  flowers: Int = 0,
+  story: Story? = none,
+  is_full: Bool = false,
+  is_composing: Bool = true,
+  is_hurrying: Bool = false,
+  is_on_flower: Bool = false,
+}
+
+pub var status = Status {}
+pub var has_gpu: Bool? = none
+var gpus_lost = 0
+var inputs: List<Input> = []
+
+pub fn send(input: Input) {
+  if @has_gpu == true { @inputs.push(input) }
+}
+
+// A browser may take its GPU away, as after a long sleep, and then have none for a while.
+task find_gpu {
+  loop {
+    @has_gpu = await gpu.start()
+    if @has_gpu == true {
+      await gpu.lost()
+      @has_gpu = none
+      @gpus_lost += 1
+    }
+
+    await sleep(2s)
+  }
+}
+
+// The world outlasts the GPU, so a picture carries on from where it was.
+pub fn play(canvas: HTMLCanvasElement) {
+  var world = World.new(choose_seed(), fit(canvas))
+  loop {
+    now = await Window.next_frame()
+    if @has_gpu == true { await play_until_gpu_is_lost(edit world, canvas, now) }
+  }
+}
+
+fn play_until_gpu_is_lost(edit world: World, canvas: HTMLCanvasElement, start: F64) {
+  lost_before = @gpus_lost
+  var picture = Picture(), last_frame = start
+  loop {
+    now = await Window.next_frame()
+    if @gpus_lost != lost_before { return }
+    world.resize(fit(canvas))
+    for input in replace(edit @inputs, []) { apply(edit world, input) }
+
+    // A hidden tab gets no frames, so the gap is limited.
+    world.advance(F32(min((now - last_frame) / 1000.0, 1.0)))
+    last_frame = now
+    picture.draw(world, canvas)
+    @status = status_of(world)
+  }
+}
+
+// An address such as /?seed=7 paints the same picture every time.
+fn choose_seed() -> Int {
+  router.query("seed")?.to_int() else Random.below(1_000_000_000)
+}
+
+// Fits the canvas to the window, and returns its width over its height.
+fn fit(canvas: HTMLCanvasElement) -> F32 {
+  graphics.resize_to_display(canvas, most_pixels)
+  F32(max(canvas.width, 1)) / F32(max(canvas.height, 1))
+}
+
+fn apply(edit world: World, input: Input) {
+  match input {
+    :point(uv) => world.point(uv)
+    :press(uv) => world.press(uv)
+    :release => world.release()
+    :withdraw => world.withdraw()
+    :choose_ink(ink) => world.ink = ink
+    :pour_somewhere => world.pour_somewhere()
+    :replay_next => world.replay_next()
+    :end_replay => world.end_replay()
+    :toggle_composing => world.is_composing = not world.is_composing
+    :toggle_hurrying => world.is_hurrying = not world.is_hurrying
+    :clear => world.clear()
+  }
+}
+
+fn status_of(world: World) -> Status {
+  Status {
+    season: world.sheet.season,
+    ink: world.ink,
+    peas: world.sheet.hills.sum(hill => hill.pour.landed),
+    flowers: world.sheet.vines.count(vine => vine.is_in_bloom()),
+    story: story_of(world),
+    is_full: world.sheet.is_full(),
+    is_composing: world.is_composing,
+    is_hurrying: world.is_hurrying,
+    is_on_flower: world.flower_under_hand() is not none,
+  }
+}
+
+fn story_of(world: World) -> Story? {
+  replay = try world.replay
+  vine = world.sheet.vines[replay.vine]
+  Story { species: vine.species(), route: vine.route, bounces: replay.bounces() }
+}
