@@ -16,6 +16,7 @@ canvas.on-flower { cursor: pointer; }
 
 /* Words are written straight on the paper, and a touch goes through them. */
 .title, .story { position: fixed; top: 1rem; left: 1.2rem; max-width: calc(100% - 2.4rem); pointer-events: none; }
+.title, .story { --halo: light-dark(#f6efe0aa, #0d1226); text-shadow: 0 0 3px var(--halo), 0 0 8px var(--halo); }
 .story.on-right { left: auto; right: 1.2rem; }
 .title h1, .story h2 { margin: 0; font-size: clamp(1.4rem, 3vw, 1.8rem); line-height: 1.1; font-style: italic; font-weight: normal; }
 .title p, .story p { margin: 0.15rem 0 0; }

@@ -7,7 +7,7 @@ import ./board { Board }
 import ./funnel { Funnel }
 import ./hill { pour_seconds }
 import ./palette { ink_count }
-import ./sheet { Sheet, headroom }
+import ./sheet { Sheet }
 
 pub const hills_in_a_range = 11
 const moving_seconds: F32 = 2.2
@@ -28,15 +28,15 @@ fn next_board(edit rng: Rng, sheet: Sheet, earlier: [Board]) -> Board {
   ground = sheet.ground_at(nearness.pow(1.15))
 
   // The hills in front are lower, so that they don't hide the range.
-  height = sheet.usual_fall() * (mix(1.1, 0.72, nearness) + F32(rng.float()) * 0.3)
-  y = max(ground - height, headroom * (1 + F32(rng.float()) * 0.7))
+  height = sheet.usual_fall() * (mix(1, 0.66, nearness) + F32(rng.float()) * 0.46)
+  y = max(ground - height, sheet.headroom() + F32(rng.float()) * 80)
   x = if earlier.is_empty() {
     sheet.size.x * (0.38 + F32(rng.float()) * 0.24)
   } else {
     open_place(edit rng, sheet.size.x, earlier)
   }
 
-  Board { spout: vec2(x, y), ground, pitch: sheet.usual_pitch() * (0.8 + F32(rng.float()) * 0.4) }
+  Board { spout: vec2(x, y), ground, pitch: sheet.usual_pitch() * (0.82 + F32(rng.float()) * 0.5) }
 }
 
 // The least crowded of a few places across the sheet.

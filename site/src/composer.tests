@@ -5,7 +5,7 @@ test "each hill stands in front of the last, and on the sheet" (seed: u32, tenth
   sheet = Sheet.new(edit rng, :spring, F32(tenths) / 10)
   plan = Composer.new(edit rng, sheet).plan
   for number, board in plan {
-    expect 0 < board.spout.x < sheet.size.x and board.spout.y >= headroom
+    expect 0 < board.spout.x < sheet.size.x and board.spout.y >= sheet.headroom()
     expect board.height() > 100 and board.ground <= sheet.size.y
     expect number == 0 or board.ground > plan[number - 1].ground
   }

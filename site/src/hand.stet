@@ -1,8 +1,9 @@
 // The viewer's pointer, and the board that it would set up.
 import shading { Vec2, abs, clamp, mix, vec2 }
 import ./board { Board }
-import ./sheet { Sheet, headroom }
+import ./sheet { Sheet }
 
+const highest_spout: F32 = 85
 const shortest_fall: F32 = 240
 const shortest_drag: F32 = 45
 
@@ -14,7 +15,7 @@ pub fn Hand.is_dragging(self) -> Bool { (@at - (@pressed_at else @at)).length() 
 // The spout goes where the hand is pressed, and a drag from there pulls out the foot of the hill.
 pub fn Hand.board(self, sheet: Sheet) -> Board {
   start = @pressed_at else @at
-  spout = vec2(start.x, clamp(start.y, headroom * 0.7, sheet.ground_at(1) - shortest_fall))
+  spout = vec2(start.x, clamp(start.y, highest_spout, sheet.ground_at(1) - shortest_fall))
   wish = if @is_dragging() { @at.y } else { ground_in_front(spout, sheet) }
   ground = clamp(wish, spout.y + shortest_fall, sheet.ground_at(1))
   pitch = if @is_dragging() {

@@ -4,7 +4,9 @@ import shading { Rgb, srgb }
 pub const ink_count = 5
 pub type InkId = Int where 0 <= it < ink_count
 
-// `sky` is washed over the top of the paper, and `disc` is the sun or the moon.
+// `sky` is washed over the top of the paper, and `disc` is the sun or the moon. A little pale ink
+// shows far more on dark paper than dark ink does on pale, so `glaze` scales whatever is meant to
+// be faint.
 pub data Palette {
   paper: Rgb,
   sky: Rgb,
@@ -14,6 +16,7 @@ pub data Palette {
   pollen: Rgb,
   inks: [Rgb; ink_count],
   petals: [Rgb; 3],
+  glaze: F32 = 1,
 }
 
 pub table Season | title: Str {
@@ -54,7 +57,7 @@ const summer = Palette {
   stem: srgb(0x3a3520),
   leaf: srgb(0x7d9a30),
   pollen: srgb(0xf7c531),
-  inks: [srgb(0x1f8a78), srgb(0x1c5fa0), srgb(0x5a9450), srgb(0x14708e), srgb(0x9a7433)],
+  inks: [srgb(0x2c7f72), srgb(0x265c94), srgb(0x53845a), srgb(0x216882), srgb(0x35507f)],
   petals: [srgb(0xdc3423), srgb(0xf0801c), srgb(0xd2346a)],
 }
 
@@ -73,11 +76,12 @@ const night = Palette {
   paper: srgb(0x17213b),
   sky: srgb(0x090d1f),
   disc: srgb(0xf5edd0),
-  stem: srgb(0xd6bd7e),
-  leaf: srgb(0x8fb98d),
+  stem: srgb(0xb9a36c),
+  leaf: srgb(0x6f9f78),
   pollen: srgb(0xffd869),
-  inks: [srgb(0x6f93cc), srgb(0x55a9ae), srgb(0x9684cc), srgb(0xa9bedb), srgb(0x4678c0)],
-  petals: [srgb(0xff9db4), srgb(0xffc271), srgb(0xf0e2ff)],
+  inks: [srgb(0x8db0e6), srgb(0x74c3c8), srgb(0xae9fe2), srgb(0xb4c7e0), srgb(0x689be2)],
+  petals: [srgb(0xff85a5), srgb(0xffb04f), srgb(0xc7a6ff)],
+  glaze: 0.33,
 }
 
 const winter = Palette {

@@ -11,9 +11,6 @@ import ./vine { Vine }
 // Each hill costs the GPU some time in every frame.
 pub const most_hills = 24
 
-// No funnel is nearer the top than this, which leaves room for its flowers.
-pub const headroom: F32 = 125
-
 // Turning by this much each time spreads places evenly around a point.
 const golden_angle: F32 = 2.4
 
@@ -42,9 +39,12 @@ pub fn Sheet.view(self, aspect: F32) -> Camera2d {
   Camera2d { top_left: (@size - size) * vec2(0.5, 1), size }
 }
 
+// The composer leaves this much room above its funnels, for their flowers and the page's title.
+pub fn Sheet.headroom(self) -> F32 { max(@size.y * 0.21 - 65, 125) }
+
 // The y of the ground, as `nearness` goes from 0.0 for the farthest hills to 1.0 for the nearest.
 pub fn Sheet.ground_at(self, nearness: F32) -> F32 {
-  mix(min(@size.y * 0.68, headroom + @usual_fall() * 1.1), @size.y * 0.97, nearness)
+  mix(min(@size.y * 0.68, @headroom() + @usual_fall() * 1.1), @size.y * 0.97, nearness)
 }
 
 pub fn Sheet.nearness(self, board: Board) -> F32 {

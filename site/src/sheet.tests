@@ -25,7 +25,7 @@ test "the whole sheet stays in view when the window changes shape" {
 test "blossoms that share a spout in the corner all find room on the sheet" {
   var rng = random.new(1)
   var sheet = Sheet.new(edit rng, :spring, 1.6)
-  _ = sheet.pour(Board { spout: vec2(20, headroom), ground: 700, pitch: 30 }, 0)
+  _ = sheet.pour(Board { spout: vec2(20, 125), ground: 700, pitch: 30 }, 0)
   for bits in [u32(0b111), 0b11111, 0b1111, 0b111110, 0b1111100] { sheet.plant(0, Route { bits }) }
   for number, vine in sheet.vines {
     expect vine.crown.x > vine.radius() and vine.crown.y > vine.radius()

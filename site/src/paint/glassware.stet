@@ -23,11 +23,16 @@ fn radius_at(up: F32) -> F32 {
   mix(4.5, mouth_radius, flare / (height - 22))
 }
 
+fn inside_ellipse(at: Vec2, radii: Vec2) -> F32 {
+  share = (at / radii).length() + 0.001
+  share * (1 - share) / ((at / (radii * radii)).length() + 0.0001)
+}
+
 fn color_at(funnel: Funnel, at: Vec2, scene: Scene) -> Rgba {
   local = (at - funnel.spout).rotate(direction(-funnel.tilt))
   up = -local.y
   in_cone = min((radius_at(up) - abs(local.x)) * 0.85, min(up + 2, height - up))
-  in_mouth = (1 - (vec2(local.x, up - height) / vec2(mouth_radius + 1, 7)).length()) * 9
+  in_mouth = inside_ellipse(vec2(local.x, up - height), vec2(mouth_radius + 1, 7))
   inside = max(in_cone, in_mouth)
 
   is_filled = scene.coverage(funnel.level.sqrt() * (height - 9) - up + noise(local * 0.3) * 3 - 3)

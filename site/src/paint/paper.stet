@@ -34,13 +34,13 @@ pub fn Scene.sky(self, at: Vec2) -> Rgb {
 // Pigment gathers at the rim of the disc as it dries, and a cloud thins it.
 fn Scene.sun_at(self, at: Vec2) -> F32 {
   from_sun = (at - @sun).length() / sun_radius
-  halo = exp(from_sun * -1.2) * 0.16
+  halo = exp(from_sun * -1.2) * 0.16 * @palette.glaze.sqrt()
   if from_sun > 1.1 { return halo }
 
   inside = (1 - from_sun) * sun_radius + noise(at * 0.07)
   cloud = mottle(at * vec2(0.008, 0.035) - vec2(@time * 0.03, 0))
   halo + @coverage(inside) * (
-    0.42 + smoothstep(0.7, 0.3, cloud) * 0.26 + smoothstep(5, 0, inside) * 0.1
+    0.5 + smoothstep(0.7, 0.3, cloud) * 0.26 + smoothstep(5, 0, inside) * 0.1
   )
 }
 

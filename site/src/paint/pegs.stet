@@ -41,7 +41,9 @@ pub fn Pegs.draw(
     (pixel, peg) => {
       shown = saturate(presence * 2 - peg.depth / rows)
       inside = 1.8 - (pixel.position_2d() - board.place(peg.across, peg.depth)).length()
-      scene.palette.stem.with_alpha(scene.coverage(inside) * shown * opacity)
+      scene.palette.stem.with_alpha(
+        scene.coverage(inside) * shown * opacity * scene.palette.glaze.sqrt()
+      )
     },
   )
 }

@@ -102,14 +102,14 @@ fn Picture.draw_hill(self, edit pass: RenderPass, sheet: Sheet, number: Size, sc
   layer = @layers[number]
   nearness = sheet.nearness(hill.board)
   layer.veil.draw(edit pass, hill.board, hill.ink, hill.wetness(), scene)
-  Stain { ridge: Ridge(hill), ink: hill.ink, strength: 0.6 + nearness * 0.65 }.draw(
+  Stain { ridge: Ridge(hill), ink: hill.ink, strength: 0.58 + nearness * 0.62 }.draw(
     edit pass,
     scene,
   )
   @pegs.draw(edit pass, hill.board, hill.presence_of_pegs(), scene)
   if not hill.pour.is_over() { shower.draw(edit pass, layer.peas, hill, scene) }
 
-  haze = (1 - nearness) * (1 - hill.wetness()) * 0.3
+  haze = (1 - nearness) * (1 - hill.wetness()) * 0.24
   for index, vine in sheet.vines {
     if vine.hill == number {
       brush.draw(edit pass, @plants[index].foliage, vine.age, scene, haze)
@@ -130,7 +130,10 @@ fn Picture.draw_replay(self, edit pass: RenderPass, replay: Replay, sheet: Sheet
 
   funnel = Funnel { spout: vine.board.spout, ink: vine.ink, level: 0, opacity: presence }
 
-  pass.fill_with_alpha(:alpha, pixel => scene.sky(pixel.position_2d()).with_alpha(presence * 0.86))
+  pass.fill_with_alpha(
+    :alpha,
+    pixel => scene.sky(pixel.position_2d()).with_alpha(presence * (1 - 0.15 * scene.palette.glaze)),
+  )
   stain.draw(edit pass, scene)
   @pegs.draw(edit pass, vine.board, presence, scene, opacity: 0.55)
   glassware.draw(edit pass, [funnel], scene)

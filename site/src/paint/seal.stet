@@ -1,7 +1,8 @@
-// The red seal that's stamped on a finished picture. It's carved with a bell, and one stray sprout.
+// The red seal that's stamped on a finished picture. It's carved with a pod, and the pea
+// that got away.
 import gpu
 import graphics { RenderPass }
-import shading { Quad, Vec2, abs, exp, noise, smoothstep, srgb, vec2 }
+import shading { Quad, Vec2, abs, direction, noise, srgb, vec2 }
 import ./paper { Scene }
 
 const cinnabar = srgb(0xc2301f)
@@ -27,10 +28,9 @@ pub fn draw(edit pass: RenderPass, pressed: F32, scene: Scene) {
 // `at` runs from -1.0 to 1.0 across the stone.
 fn inside_paste(at: Vec2) -> F32 {
   stone = 0.14 - (at.abs() - 0.78).max(Vec2.zero()).length()
-  x = at.x + 0.22
-  bell = exp(x * x * -14) * 1.1
-  curve = max(abs(0.58 - bell - at.y) / (bell * x * 28).hypot(1), abs(at.x) - 0.68) - 0.055
-  stem = (at - vec2(0.52, at.y.clamp(-0.3, 0.55))).length() - 0.045
-  flower = (at - vec2(0.52, -0.42)).length() - 0.18
-  min(min(stone, curve), min(stem, flower)) + (noise(at * 9) - 0.5) * 0.05
+  slanted = at.rotate(direction(0.78)) + vec2(0, 0.14)
+  pod = (vec2(slanted.x, abs(slanted.y) + 0.92)).length() - 1.26
+  peas = 0.16 - (slanted - vec2((slanted.x / 0.39).round().clamp(-1, 1) * 0.39, 0)).length()
+  stray = (at - vec2(0.52, 0.52)).length() - 0.17
+  min(stone, min(max(pod, peas), stray)) + (noise(at * 9) - 0.5) * 0.05
 }

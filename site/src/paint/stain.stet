@@ -37,7 +37,8 @@ fn Stain.color_at(self, at: Vec2, scene: Scene) -> Rgba? {
   thinning = 1 - exp(-0.3 - height * 0.022)
   density = @density(at, max(inside, 0), sunk + (cloud - 0.5) * sunk * 1.3) * thinning
   alpha = body * smoothstep(1, 0.5, sunk) * (1 - exp(height * -0.3))
-  scene.soak(@ink, density * @strength).with_alpha(alpha * 0.94 * @opacity)
+  scene.soak(@ink, density * @strength)
+    .with_alpha(alpha * (1 - 0.05 * scene.palette.glaze) * @opacity)
 }
 
 // How much ink there is at a place that's `inside` below the ridge.

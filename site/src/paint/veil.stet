@@ -77,7 +77,9 @@ pub fn Veil.draw(self, edit pass: RenderPass, board: Board, ink: Rgb, wetness: F
     gpu.Buffer.of([board.band(board.spout.y, board.ground)]),
     :alpha,
     quad => quad,
-    (pixel, _) => tint.with_alpha(@opacity_at(pixel.position_2d(), board, wetness)),
+    (pixel, _) => tint.with_alpha(
+      @opacity_at(pixel.position_2d(), board, wetness) * scene.palette.glaze
+    ),
   )
 }
 
