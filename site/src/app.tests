@@ -24,9 +24,13 @@ fn Visit.new() -> Visit {
   tab.set_gpu_drawing(false)
   wait(500ms)
 
-  // By now the page has moved its world on by two frames.
-  var twin = World.new(seed, 1.6)
-  for _ in 0..2 { twin.advance(0.5) }
+  // The page has had a frame or two by now, depending on how soon it found its GPU.
+  var twin = World.opening(seed, 1.6)
+  for _ in 0..3 {
+    if tab.has_text(css(".tally"), "· {twin.sheet.hills[0].pour.landed} landed") { break }
+    twin.advance(0.5)
+  }
+
   Visit { tab, twin }
 }
 
@@ -47,6 +51,11 @@ fn Visit.tap(edit self, at: Vec2) {
   @twin.release()
 }
 
+fn Visit.stop_composer(edit self) {
+  @tab.click("Paint by itself")
+  @twin.is_composing = false
+}
+
 // The color that the window shows for a place on the paper.
 fn Visit.color(self, at: Vec2) -> TestColor {
   pixel = (at - @twin.view.top_left) / @twin.view.size * vec2(1600, 1000)
@@ -62,19 +71,22 @@ test "a browser with no GPU is told so" {
   expect open_tab("/").is_visible("This page needs WebGPU.")
 }
 
-test "a red sun hangs on pale paper" {
+test "the page opens on a red sun, pale paper and peas that are already landing" {
   set_time_limit(12m)
   var visit = Visit()
   visit.watch(1)
   sun = visit.color(visit.twin.sheet.sun)
   expect sun.r > sun.b + 60
   expect visit.lightness(vec2(800, 900)) > 220
+  landed = visit.twin.sheet.hills[0].pour.landed
+  expect landed > 500
+  expect visit.tab.texts(css(".tally")) == ["Spring rain · {landed} landed, 0 in flower"]
 }
 
 test "a hill is as high as its heap" {
   set_time_limit(12m)
   var visit = Visit()
-  visit.watch(15)
+  visit.watch(7)
   hill = visit.twin.sheet.hills[0]
   for across in -3..=3 {
     x = hill.board.spout.x + F32(across) * hill.board.pitch
@@ -86,11 +98,12 @@ test "a hill is as high as its heap" {
 test "a funnel of peas stands over its pegs, and the first pea is where its route says" {
   set_time_limit(12m)
   var visit = Visit()
-  visit.watch(2)
-  expect visit.lightness(visit.twin.sheet.hills[0].board.spout - vec2(0, 35)) < 140
+  visit.tap(vec2(300, 400))
+  visit.watch(1)
+  expect visit.lightness(vec2(300, 365)) < 140
 
   visit.watch(1)
-  hill = visit.twin.sheet.hills[0]
+  hill = visit.twin.sheet.hills[1]
   expect visit.lightness(hill.board.place(-5, 24 + below_corner)) < 200
   expect visit.lightness(hill.board.place(-5.5, 24 + below_corner)) > 210
 
@@ -103,9 +116,11 @@ test "a funnel of peas stands over its pegs, and the first pea is where its rout
 test "the strokes make a veil over the hill, and none where no pea went" {
   set_time_limit(12m)
   var visit = Visit()
+  visit.stop_composer()
+  visit.tap(vec2(500, 500))
   visit.watch(1)
-  board = visit.twin.sheet.hills[0].board
-  (middle, edge) = (board.place(0.25, 14), board.place(-13.25, 33))
+  board = visit.twin.sheet.hills[1].board
+  (middle, edge) = (board.place(-0.25, 22), board.place(-13.25, 33))
   (middle_before, edge_before) = (visit.lightness(middle), visit.lightness(edge))
   visit.watch(14)
   expect visit.lightness(middle) < middle_before - 12
@@ -115,7 +130,7 @@ test "the strokes make a veil over the hill, and none where no pea went" {
 test "a vine climbs from where its pea landed, with a green leaf at each bounce, and flowers" {
   set_time_limit(12m)
   var visit = Visit()
-  visit.watch(22)
+  visit.watch(14)
   vine = visit.twin.sheet.vines[0]
   expect visit.lightness(vine.board.landing(vine.route)) < 150
   for row in 4..28 {
@@ -135,6 +150,7 @@ test "a vine climbs from where its pea landed, with a green leaf at each bounce,
 test "a click places a funnel, and a hill rises under it" {
   set_time_limit(12m)
   var visit = Visit()
+  visit.stop_composer()
   visit.tap(vec2(300, 400))
   visit.watch(1)
   slope = vec2(300, visit.twin.sheet.hills[1].board.ground - 150)
@@ -146,7 +162,7 @@ test "a click places a funnel, and a hill rises under it" {
 test "touching a flower replays its fall, and tells its odds" {
   set_time_limit(12m)
   var visit = Visit()
-  visit.watch(22)
+  visit.watch(14)
   vine = copy visit.twin.sheet.vines[0]
   visit.tap(vine.crown)
   visit.watch(4)
@@ -174,7 +190,7 @@ test "touching a flower replays its fall, and tells its odds" {
 test "left alone, it paints a whole range, stamps it, and begins again on new paper" {
   set_time_limit(12m)
   var visit = Visit()
-  visit.watch(158)
+  visit.watch(150)
   expect visit.twin.seal == 1
   for hill in visit.twin.sheet.hills {
     x = hill.board.spout.x
@@ -227,7 +243,7 @@ test "the tools stop the composer, hurry it, pour, replay and take a fresh sheet
 test "the picture comes back as it was after the GPU is lost" {
   set_time_limit(12m)
   var visit = Visit()
-  visit.tab.click("Paint by itself")
+  visit.stop_composer()
   visit.watch(25)
   board = visit.twin.sheet.hills[0].board
   places = [board.place(0.25, 24), board.place(0, 36), visit.twin.sheet.vines[0].crown]
@@ -235,4 +251,15 @@ test "the picture comes back as it was after the GPU is lost" {
   visit.tab.lose_gpu(1s)
   visit.watch(5)
   for number, at in places { expect (visit.lightness(at) - before[number]).abs() <= 6 }
+}
+
+test "a faint funnel follows the pointer, and fades if it's left alone" {
+  set_time_limit(12m)
+  var visit = Visit()
+  visit.stop_composer()
+  visit.tab.point_at(css("canvas"), 200.0, 400.0)
+  visit.watch(1)
+  expect visit.lightness(vec2(200, 365)) < 180
+  visit.watch(3)
+  expect visit.lightness(vec2(200, 365)) > 210
 }

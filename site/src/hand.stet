@@ -1,5 +1,5 @@
 // The viewer's pointer, and the board that it would set up.
-import shading { Vec2, abs, clamp, mix, vec2 }
+import shading { Vec2, abs, clamp, mix, smoothstep, vec2 }
 import ./board { Board }
 import ./sheet { Sheet }
 
@@ -8,7 +8,12 @@ const shortest_fall: F32 = 240
 const shortest_drag: F32 = 45
 
 // `pressed_at` is where its button went down, for as long as that's held.
-pub data Hand { at: Vec2, pressed_at: Vec2? = none }
+pub data Hand { at: Vec2, pressed_at: Vec2? = none, seconds_still: F32 = 0 }
+
+// From 1.0 to 0.0. A pointer that's left lying on the picture fades out of it.
+pub fn Hand.presence(self) -> F32 {
+  if @pressed_at is none { smoothstep(3, 2, @seconds_still) } else { 1 }
+}
 
 pub fn Hand.is_dragging(self) -> Bool { (@at - (@pressed_at else @at)).length() > shortest_drag }
 

@@ -63,7 +63,7 @@ task find_gpu {
 
 // The world outlasts the GPU, so a picture carries on from where it was.
 pub fn play(canvas: HTMLCanvasElement) {
-  var world = World.new(choose_seed(), fit(canvas))
+  var world = World.opening(choose_seed(), fit(canvas))
   loop {
     now = await Window.next_frame()
     if @has_gpu == true { await play_until_gpu_is_lost(edit world, canvas, now) }

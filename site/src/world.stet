@@ -45,6 +45,13 @@ pub fn World.new(seed: Int, aspect: F32) -> World {
   World { view: sheet.view(aspect), sheet, aspect, composer, rng }
 }
 
+// The page opens eight seconds in, so that the first thing on it is a shower of peas.
+pub fn World.opening(seed: Int, aspect: F32) -> World {
+  var world = World.new(seed, aspect)
+  for _ in 0..16 { world.advance(0.5) }
+  world
+}
+
 pub fn World.resize(edit self, aspect: F32) {
   if aspect == @aspect { return }
   @aspect = aspect
@@ -55,6 +62,7 @@ pub fn World.resize(edit self, aspect: F32) {
 
 pub fn World.advance(edit self, seconds: F32) {
   @move_view(seconds)
+  if edit @hand is some(hand) { hand.seconds_still += seconds }
 
   // The pouring waits for a replay, so that the viewer misses nothing.
   if edit @replay is some(replay) {
@@ -180,10 +188,11 @@ fn World.place_funnel(edit self, board: Board) {
 
 // ## What's on show
 
-// The board that the viewer would set up, if they let go now.
-pub fn World.preview(self) -> Board? {
+// The board that the viewer would set up, if they let go now, and how clearly to show it.
+pub fn World.preview(self) -> (Board, F32)? {
   if @sheet.is_full() or @replay is not none or @flower_under_hand() is not none { return none }
-  @hand?.board(@sheet)
+  hand = try @hand
+  (hand.board(@sheet), hand.presence())
 }
 
 pub fn World.funnels(self) -> List<Funnel> {
@@ -193,11 +202,11 @@ pub fn World.funnels(self) -> List<Funnel> {
   })
 
   if @composer.funnel(@sheet) is some(funnel) { funnels.push(funnel) }
-  if @preview() is some(board) {
+  if @preview() is some((board, presence)) {
     funnels.push(Funnel {
       spout: board.spout,
       ink: @sheet.season.palette().inks[@ink],
-      opacity: 0.6,
+      opacity: presence * 0.6,
     })
   }
 

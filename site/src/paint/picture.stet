@@ -79,7 +79,10 @@ pub fn Picture.draw(edit self, world: World, canvas: HTMLCanvasElement) {
     pass.camera = world.view
     @draw_sheet(edit pass, sheet, scene)
     seal.draw(edit pass, world.seal, scene)
-    if world.preview() is some(board) { @pegs.draw(edit pass, board, 1, scene, opacity: 0.35) }
+    if world.preview() is some((board, presence)) {
+      @pegs.draw(edit pass, board, presence, scene, opacity: 0.5)
+    }
+
     glassware.draw(edit pass, world.funnels(), scene)
     if world.replay is some(replay) { @draw_replay(edit pass, replay, sheet, scene) }
     if world.clearing is some(progress) { draw_clearing(edit pass, sheet, progress) }
