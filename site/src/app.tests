@@ -1,7 +1,9 @@
 import shading { Vec2, vec2 }
 import test_tabs { BrowserTab, TestColor, css, open_blank_tab, open_tab, wait }
+import ./paint/air
 import ./paint/blossom
 import ./paint/foliage
+import ./paint/paper { Scene }
 import ./paint/pegs { below_corner }
 import ./paint/seal
 import ./pea { Pea, depth_after }
@@ -262,4 +264,17 @@ test "a faint funnel follows the pointer, and fades if it's left alone" {
   expect visit.lightness(vec2(200, 365)) < 180
   visit.watch(3)
   expect visit.lightness(vec2(200, 365)) > 210
+}
+
+test "geese cross the sky, and petals fall in spring" {
+  set_time_limit(12m)
+  var visit = Visit()
+  visit.watch(1)
+  scene = Scene(visit.twin.sheet, 1)
+  wing = air.geese(scene)[0]
+  expect visit.lightness(wing.base + wing.span / 2 + wing.span.perpendicular() * wing.bend) < 160
+
+  petal = air.drifters(:spring, scene).max_by(mark => mark.radius) else panic("there are no petals")
+  color = visit.color(petal.base + petal.span / 2)
+  expect color.r > color.g + 30
 }

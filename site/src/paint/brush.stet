@@ -108,7 +108,7 @@ fn Mark.color_at(self, uv: Vec2, age: F32, scene: Scene) -> Rgba {
   at = straight - vec2(0, along * (1 - along) * 4 * @bend * size.x)
   from_spine = (at - vec2(along * size.x, 0)).length()
   match @shape {
-    :line | :dot => @color.with_alpha(scene.coverage(size.y - from_spine))
+    :line | :dot => @color.with_alpha(scene.coverage(size.y - from_spine) * saturate(size.y * 2))
     :ripple => {
       ring = scene.coverage(size.y - from_spine) * (from_spine / size.y).powi(3)
       @color.with_alpha(ring * saturate(1 - (age - @born) / @growing_seconds))

@@ -1,12 +1,26 @@
 // The paper, and the sky that's washed over it before any pea falls.
 import shading { Rgb, Vec2, exp, gray, noise, smoothstep, vec2 }
 import ../palette { Palette }
+import ../sheet { Sheet }
 
 const sun_radius: F32 = 84
 
 // What every shader knows about the picture. `pixel` is the size of one on the paper, and `time` is
 // the sheet's age.
 pub data Scene { palette: Palette, size: Vec2, sun: Vec2, pixel: F32, time: F32 }
+
+pub fn Scene.new(sheet: Sheet, pixel: F32) -> Scene {
+  Scene {
+    palette: sheet.season.palette(),
+    size: sheet.size,
+    sun: sheet.sun,
+    pixel,
+    time: sheet.age,
+  }
+}
+
+// A sheet starts bare, and its sky soaks in as this goes from 0.0 to 1.0.
+pub fn Scene.dawning(self) -> F32 { smoothstep(0, 1.5, @time) }
 
 // How much of a pixel is covered by a shape, if its center is this far inside the shape's edge.
 pub fn Scene.coverage(self, inside: F32) -> F32 { smoothstep(-0.7, 0.7, inside / @pixel) }
@@ -23,12 +37,11 @@ pub fn mottle(at: Vec2) -> F32 {
     + noise(at.rotate(vec2(2.2, 4.7))) * 0.15
 }
 
-// A sheet starts bare, and its sky soaks in over the first few seconds.
 pub fn Scene.sky(self, at: Vec2) -> Rgb {
   cloud = mottle(at * vec2(0.0016, 0.007) + @sun - vec2(@time * 0.008, 0))
   wash = smoothstep(0.75, -0.15, at.y / @size.y + (cloud - 0.5) * 0.7)
   sky = @palette.paper.mix(@palette.sky, wash * 0.85).mix(@palette.disc, @sun_at(at))
-  @palette.paper.mix(sky, smoothstep(0, 1.5, @time))
+  @palette.paper.mix(sky, @dawning())
 }
 
 // Pigment gathers at the rim of the disc as it dries, and a cloud thins it.

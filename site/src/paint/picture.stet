@@ -10,6 +10,7 @@ import ../ridge { Ridge }
 import ../sheet { Sheet }
 import ../vine { Vine }
 import ../world { World }
+import ./air
 import ./blossom
 import ./brush { Mark }
 import ./foliage
@@ -67,13 +68,7 @@ pub fn Picture.draw(edit self, world: World, canvas: HTMLCanvasElement) {
   @catch_up(world)
   frame = Frame.new(canvas)
   sheet = world.sheet
-  scene = Scene {
-    palette: sheet.season.palette(),
-    size: sheet.size,
-    sun: sheet.sun,
-    pixel: world.view.size.y / F32(frame.height),
-    time: sheet.age,
-  }
+  scene = Scene(sheet, world.view.size.y / F32(frame.height))
 
   frame.render_to_screen(scene.palette.paper, (edit pass) => {
     pass.camera = world.view
@@ -92,12 +87,18 @@ pub fn Picture.draw(edit self, world: World, canvas: HTMLCanvasElement) {
 
 fn Picture.draw_sheet(self, edit pass: RenderPass, sheet: Sheet, scene: Scene) {
   pass.fill(pixel => scene.sky(pixel.position_2d()))
+  draw_air(edit pass, air.geese(scene), scene)
   for number in sheet.far_to_near() { @draw_hill(edit pass, sheet, number, scene) }
+  draw_air(edit pass, air.drifters(sheet.season, scene), scene)
 
   // No hill hides a blossom, so that every one can be touched.
   for number, vine in sheet.vines {
     brush.draw(edit pass, @plants[number].blossom, vine.age, scene)
   }
+}
+
+fn draw_air(edit pass: RenderPass, marks: [Mark], scene: Scene) {
+  brush.draw(edit pass, gpu.Buffer.of(marks), scene.time, scene, opacity: scene.dawning())
 }
 
 fn Picture.draw_hill(self, edit pass: RenderPass, sheet: Sheet, number: Size, scene: Scene) {
