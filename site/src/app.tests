@@ -122,7 +122,7 @@ test "the strokes make a veil over the hill, and none where no pea went" {
   visit.tap(vec2(500, 500))
   visit.watch(1)
   board = visit.twin.sheet.hills[1].board
-  (middle, edge) = (board.place(-0.25, 22), board.place(-13.25, 33))
+  (middle, edge) = (board.place(-0.25, 22), board.place(-13.25, 27))
   (middle_before, edge_before) = (visit.lightness(middle), visit.lightness(edge))
   visit.watch(14)
   expect visit.lightness(middle) < middle_before - 12

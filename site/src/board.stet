@@ -8,10 +8,6 @@ import ./rules/route { Bounces, Route, middle_slot, slot_count }
 pub const spout_depth: F32 = -1.5
 pub const floor_depth: F32 = 50
 
-// The rows droop to either side like an umbrella, by up to this many rows. That leaves room for
-// the heap in the middle, and brings the outer pegs down near the ground, where the vines start.
-const droop_rows: F32 = 21
-
 // `ground` is the y of the line that the peas land on, and `pitch` is the width of a slot.
 pub data Board { spout: Vec2, ground: F32, pitch: F32 }
 
@@ -22,16 +18,21 @@ pub fn Board.row_height(self) -> F32 { @height() / (floor_depth - spout_depth) }
 // How large to draw its peas, leaves and flowers. It's about 1.0 for a board in the foreground.
 pub fn Board.scale(self) -> F32 { (@pitch * @row_height()).sqrt() / 20 }
 
-fn droop(across: F32) -> F32 { droop_rows * (1 - exp(-(across / 7.8).powi(4))) }
+// The rows spread apart toward either side, and so droop like an umbrella. That leaves room for the
+// heap in the middle, and brings the outer pegs down near the ground, where the vines start.
+fn Board.row_height_at(self, across: F32) -> F32 {
+  outward = across.abs() / 8
+  @row_height() * (1.67 - 0.67 * exp(-outward * outward * outward.sqrt()))
+}
 
 pub fn Board.place(self, across: F32, depth: F32) -> Vec2 {
-  @spout + vec2(across * @pitch, (depth - spout_depth + droop(across)) * @row_height())
+  @spout + vec2(across * @pitch, (depth - spout_depth) * @row_height_at(across))
 }
 
 // The reverse of `place`.
 pub fn Board.locate(self, at: Vec2) -> (F32, F32) {
   across = (at.x - @spout.x) / @pitch
-  (across, (at.y - @spout.y) / @row_height() + spout_depth - droop(across))
+  (across, (at.y - @spout.y) / @row_height_at(across) + spout_depth)
 }
 
 // Where a route has brought its pea after so many bounces.

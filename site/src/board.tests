@@ -15,3 +15,14 @@ test "the end slots are fourteen from the middle, and their pegs are above the g
   expect sample.landing(leftmost) == vec2(380, 715)
   expect sample.corner(leftmost, 28).y < 715
 }
+
+test "from any peg, both bounces lead downhill" {
+  for row in 0..28 {
+    for rights in 0..=row {
+      (across, depth) = (F32(2 * rights - row) / 2, F32(row))
+      peg = sample.place(across, depth)
+      expect sample.place(across - 0.5, depth + 1).y > peg.y
+      expect sample.place(across + 0.5, depth + 1).y > peg.y
+    }
+  }
+}

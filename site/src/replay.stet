@@ -40,8 +40,10 @@ pub fn close_up(vine: Vine, aspect: F32) -> Camera2d {
   (root, funnel) = (vine.board.landing(vine.route), vine.board.spout - vec2(0, 70))
   low = root.min(funnel).min(vine.crown - vine.radius() * 1.6)
   high = root.max(funnel).max(vine.crown + vine.radius() * 1.6)
-  size = vec2(aspect, 1) * max((high.y - low.y) * 1.28, (high.x - low.x) * 1.25 / aspect)
 
-  // There's more room below than above, since the page has its buttons there.
-  Camera2d { top_left: low.mix(high, 0.5) - size * vec2(0.5, 0.46), size }
+  // The page has its buttons below the plant. In a narrow window its caption is above it.
+  (above, below): (F32, F32) = (if aspect < 1.2 { 0.19 } else { 0.06 }, 0.14)
+  height = max((high.y - low.y) / (1 - above - below), (high.x - low.x) * 1.25 / aspect)
+  size = vec2(aspect, 1) * height
+  Camera2d { top_left: low.mix(high, 0.5) - size * vec2(1, 1 + above - below) / 2, size }
 }

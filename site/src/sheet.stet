@@ -11,6 +11,9 @@ import ./vine { Vine }
 // Each hill costs the GPU some time in every frame.
 pub const most_hills = 24
 
+// About how much of the top left corner the page writes on.
+const title_size = vec2(390, 110)
+
 // Turning by this much each time spreads places evenly around a point.
 const golden_angle: F32 = 2.4
 
@@ -118,9 +121,11 @@ fn Sheet.room_to_flower(self, vine: Vine) -> Vec2 {
   places.min_by(place => @overlap(place, vine.reach())) else panic("the spiral has places")
 }
 
-// How far a blossom here would reach into the others.
+// How far a blossom here would reach into the others, or under the title.
 fn Sheet.overlap(self, center: Vec2, reach: F32) -> F32 {
-  @vines.sum(other => max(other.reach() + reach + 3 - (other.crown - center).length(), 0))
+  past_title = center - reach - title_size
+  max(-max(past_title.x, past_title.y), 0)
+    + @vines.sum(other => max(other.reach() + reach + 3 - (other.crown - center).length(), 0))
 }
 
 // The number of the vine that has a flower here. A touch may miss by a little, as fingers do.

@@ -29,6 +29,7 @@ test "blossoms that share a spout in the corner all find room on the sheet" {
   for bits in [u32(0b111), 0b11111, 0b1111, 0b111110, 0b1111100] { sheet.plant(0, Route { bits }) }
   for number, vine in sheet.vines {
     expect vine.crown.x > vine.radius() and vine.crown.y > vine.radius()
+    expect vine.crown.x - vine.radius() >= 390 or vine.crown.y - vine.radius() >= 110
     for other in sheet.vines[..number] {
       expect (other.crown - vine.crown).length() > other.radius() + vine.radius()
     }

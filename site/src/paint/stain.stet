@@ -28,7 +28,8 @@ fn Stain.color_at(self, at: Vec2, scene: Scene) -> Rgba? {
   // The ink creeps a little way along the paper's fibers, and runs where the paper is wet.
   damp = noise(at * 0.008 + @ridge.board.spout)
   inside = height - altitude + (mottle(at * 0.08) - 0.5) * 3
-  bleed = smoothstep(0.6, 0.9, damp) * 4 + scene.pixel * 0.7
+  slope = @ridge.height_at(at.x + 1) - height
+  bleed = smoothstep(0.6, 0.9, damp) * 4 + scene.pixel * 0.8 * slope.hypot(1)
   body = smoothstep(-bleed, bleed, inside)
 
   // `sunk` goes from 0.0 on the ridge to 1.0 where the foot is lost in mist.
