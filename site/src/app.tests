@@ -215,6 +215,8 @@ test "the tools stop the composer, hurry it, pour, replay and take a fresh sheet
   expect tab.is_disabled("Replay a fall, the luckiest first")
   tab.click("Paint by itself")
   tab.press("h")
+  tab.click("Sound")
+  expect tab.attribute("Sound", "aria-pressed") == "true"
   wait(8s)
   expect tab.texts(css(".title p")) == [
     "Touch a flower to replay its fall, or the paper to pour.",

@@ -5,6 +5,7 @@ import gpu
 import graphics
 import router
 import shading { Vec2 }
+import ./chimes
 import ./paint/picture { Picture }
 import ./palette { InkId, Season }
 import ./story { Story }
@@ -25,6 +26,7 @@ pub type Input =
   | toggle_composing
   | toggle_hurrying
   | clear
+  | toggle_sound
 
 pub data Status {
   season: Season = :spring,
@@ -44,6 +46,8 @@ var gpus_lost = 0
 var inputs: List<Input> = []
 
 pub fn send(input: Input) {
+  // Sound can't wait for the next frame, since a browser only lets it start during a click.
+  if input == :toggle_sound { chimes.toggle() }
   if @has_gpu == true { @inputs.push(input) }
 }
 
@@ -83,7 +87,9 @@ fn play_until_gpu_is_lost(edit world: World, canvas: HTMLCanvasElement, start: F
     world.advance(F32(min((now - last_frame) / 1000.0, 1.0)))
     last_frame = now
     picture.draw(world, canvas)
-    @status = status_of(world)
+    latest = status_of(world)
+    chimes.accompany(@status, latest)
+    @status = latest
   }
 }
 
@@ -111,6 +117,7 @@ fn apply(edit world: World, input: Input) {
     :toggle_composing => world.is_composing = not world.is_composing
     :toggle_hurrying => world.is_hurrying = not world.is_hurrying
     :clear => world.clear()
+    :toggle_sound => {}
   }
 }
 

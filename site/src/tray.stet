@@ -2,6 +2,7 @@
 import icons { Drawing, Icon }
 import shading { Rgb }
 import widgets/shortcuts { Command }
+import ./chimes
 import ./palette { InkId, ink_count }
 import ./studio { Input, send }
 
@@ -16,9 +17,10 @@ const replay = Command {
 const compose = Command { id: Input.toggle_composing, label: "Paint by itself", keys: "a" }
 const hurry = Command { id: Input.toggle_hurrying, label: "Hurry", keys: "h" }
 const clear = Command { id: Input.clear, label: "Fresh sheet", keys: "n" }
+const sound = Command { id: Input.toggle_sound, label: "Sound", keys: "m" }
 const end_replay = Command { id: Input.end_replay, label: "End the replay", keys: "escape" }
 
-pub const commands = [pour, replay, compose, hurry, clear, end_replay]
+pub const commands = [pour, replay, compose, hurry, clear, sound, end_replay]
 
 pub view Tray() {
   status = studio.status
@@ -35,6 +37,7 @@ pub view Tray() {
       <Tool command={compose} icon={icons.brush} aria-pressed={status.is_composing}/>
       <Tool command={hurry} icon={icons.fast_forward} aria-pressed={status.is_hurrying}/>
       <Tool command={clear} icon={icons.scroll}/>
+      <Tool command={sound} icon={icons.music} aria-pressed={chimes.is_on}/>
     </div>
   </footer>
 }
