@@ -36,3 +36,10 @@ canvas.on-flower { cursor: pointer; }
 .inkwell { display: grid; place-items: center; width: 2rem; height: 2rem; background: none; }
 .inkwell span { width: 1.15rem; height: 1.15rem; border-radius: 52% 46% 55% 47%; }
 .inkwell[aria-pressed="true"] span { outline: 1.5px solid var(--foreground); outline-offset: 2px; }
+
+@media (max-width: 30rem) {
+  .tray { gap: 0.2rem; }
+  .tray > div { gap: 0; padding-inline: 0.25rem; }
+  .tray .icon { width: 2rem; min-width: 0; }
+  .inkwell { width: 1.7rem; }
+}

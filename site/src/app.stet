@@ -1,5 +1,6 @@
 // The page: the picture, a few words on top of it, and a tray of tools.
 import widgets/shortcuts
+import widgets/toasts { ToastList }
 import widgets/tooltips { Tooltips }
 import ./easel { Easel }
 import ./story { Caption }
@@ -25,6 +26,7 @@ view Page() {
       <Tray/>
     }
     <Tooltips/>
+    <ToastList/>
   </main>
 }
 

@@ -1,5 +1,5 @@
 import shading { Vec2, vec2 }
-import test_tabs { BrowserTab, TestColor, css, open_blank_tab, open_tab, wait }
+import test_tabs { BrowserTab, TestColor, becomes_true, css, open_blank_tab, open_tab, wait }
 import ./paint/air
 import ./paint/blossom
 import ./paint/foliage
@@ -279,4 +279,26 @@ test "geese cross the sky, and petals fall in spring" {
   petal = air.drifters(:spring, scene).max_by(mark => mark.radius) else panic("there are no petals")
   color = visit.color(petal.base + petal.span / 2)
   expect color.r > color.g + 30
+}
+
+test "on a phone, a finger pours, a second finger is ignored, and the picture can be saved" {
+  set_time_limit(12m)
+  tab = Visit().tab
+  tab.resize(390, 800)
+  tab.tap("Paint by itself")
+  tab.finger_down(css("canvas"), 100.0, 600.0)
+  tab.finger_down(css("canvas"), 300.0, 620.0, finger: 2)
+  tab.finger_up(finger: 2)
+  tab.finger_up()
+  wait(15s)
+  expect tab.has_text(css(".tally"), "· 4,000 landed")
+  expect tab.bounding_box(css(".tray")).height < 60.0
+
+  tab.set_gpu_drawing(true)
+  tab.tap("Save the picture")
+  expect becomes_true(5s, () => tab.downloads().size == 1)
+
+  // A blank picture would compress to almost nothing.
+  file = tab.downloads()[0]
+  expect file.name == "where-the-odd-peas-land.png" and file.body.size > 50_000
 }

@@ -5,6 +5,7 @@ import gpu
 import graphics
 import router
 import shading { Vec2 }
+import widgets/toasts
 import ./chimes
 import ./paint/picture { Picture }
 import ./palette { InkId, Season }
@@ -27,6 +28,7 @@ pub type Input =
   | toggle_hurrying
   | clear
   | toggle_sound
+  | save
 
 pub data Status {
   season: Season = :spring,
@@ -42,13 +44,17 @@ pub data Status {
 
 pub var status = Status {}
 pub var has_gpu: Bool? = none
+var screen: HTMLCanvasElement? = none
 var gpus_lost = 0
 var inputs: List<Input> = []
 
 pub fn send(input: Input) {
-  // Sound can't wait for the next frame, since a browser only lets it start during a click.
-  if input == :toggle_sound { chimes.toggle() }
-  if @has_gpu == true { @inputs.push(input) }
+  if @has_gpu != true { return }
+  match input {
+    :toggle_sound => chimes.toggle()
+    :save => save()
+    else => @inputs.push(input)
+  }
 }
 
 // A browser may take its GPU away, as after a long sleep, and then have none for a while.
@@ -67,6 +73,7 @@ task find_gpu {
 
 // The world outlasts the GPU, so a picture carries on from where it was.
 pub fn play(canvas: HTMLCanvasElement) {
+  @screen = canvas
   var world = World.opening(choose_seed(), fit(canvas))
   loop {
     now = await Window.next_frame()
@@ -90,6 +97,17 @@ fn play_until_gpu_is_lost(edit world: World, canvas: HTMLCanvasElement, start: F
     latest = status_of(world)
     chimes.accompany(@status, latest)
     @status = latest
+  }
+}
+
+action save() {
+  skip if running
+
+  canvas = @screen else return
+  if await canvas.blob("image/png") is some(image) {
+    Files.download(File([image], "where-the-odd-peas-land.png"))
+  } else {
+    toasts.show("The picture couldn't be saved.", kind: :error)
   }
 }
 
@@ -117,7 +135,7 @@ fn apply(edit world: World, input: Input) {
     :toggle_composing => world.is_composing = not world.is_composing
     :toggle_hurrying => world.is_hurrying = not world.is_hurrying
     :clear => world.clear()
-    :toggle_sound => {}
+    :toggle_sound | :save => {}  // `send` has seen to these.
   }
 }
 

@@ -18,9 +18,10 @@ const compose = Command { id: Input.toggle_composing, label: "Paint by itself", 
 const hurry = Command { id: Input.toggle_hurrying, label: "Hurry", keys: "h" }
 const clear = Command { id: Input.clear, label: "Fresh sheet", keys: "n" }
 const sound = Command { id: Input.toggle_sound, label: "Sound", keys: "m" }
+const save = Command { id: Input.save, label: "Save the picture", keys: "s" }
 const end_replay = Command { id: Input.end_replay, label: "End the replay", keys: "escape" }
 
-pub const commands = [pour, replay, compose, hurry, clear, sound, end_replay]
+pub const commands = [pour, replay, compose, hurry, clear, sound, save, end_replay]
 
 pub view Tray() {
   status = studio.status
@@ -38,6 +39,7 @@ pub view Tray() {
       <Tool command={hurry} icon={icons.fast_forward} aria-pressed={status.is_hurrying}/>
       <Tool command={clear} icon={icons.scroll}/>
       <Tool command={sound} icon={icons.music} aria-pressed={chimes.is_on}/>
+      <Tool command={save} icon={icons.download}/>
     </div>
   </footer>
 }
