@@ -302,3 +302,42 @@ test "on a phone, a finger pours, a second finger is ignored, and the picture ca
   file = tab.downloads()[0]
   expect file.name == "where-the-odd-peas-land.png" and file.body.size > 50_000
 }
+
+test "a vine has a floret beside its stem, and a stalk up to its blossom" {
+  set_time_limit(12m)
+  var visit = Visit()
+  visit.watch(14)
+  vine = visit.twin.sheet.vines[0]
+  heart = visit.color(vine.florets()[0].center)
+  expect heart.r > heart.b + 90
+  stalk = blossom.stalk(visit.twin.sheet.vines[1], visit.twin.sheet.season.palette())
+  expect visit.color(stalk[4].base).r < 150
+}
+
+test "a new hill covers the one behind it, in the ink that was chosen" {
+  set_time_limit(12m)
+  var visit = Visit()
+  visit.stop_composer()
+  visit.tab.click("Ink 5")
+  blue = copy visit.twin.sheet.hills[0].board
+  visit.tap(blue.spout - vec2(0, 80))
+  visit.watch(14)
+  overlap = visit.color(blue.place(0, 33))
+  expect overlap.g > overlap.b + 5 and overlap.g > overlap.r + 10
+}
+
+test "mist rises over a cleared picture, and the next sheet has none of its rain" {
+  set_time_limit(12m)
+  var visit = Visit()
+  visit.watch(7)
+  peak = visit.twin.sheet.hills[0].board.place(0, 33)
+  expect visit.lightness(peak) < 190
+  visit.tab.click("Fresh sheet")
+  visit.twin.clear()
+  visit.watch(3)
+  expect visit.twin.sheet.season == :spring and visit.lightness(peak) > 205
+
+  visit.watch(2)
+  board = visit.twin.sheet.hills[0].board
+  expect visit.color(board.place(0, 42)).r > 230
+}

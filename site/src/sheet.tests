@@ -35,3 +35,17 @@ test "blossoms that share a spout in the corner all find room on the sheet" {
     }
   }
 }
+
+test "a floret that's behind a nearer hill can't be touched" {
+  var rng = random.new(1)
+  var sheet = Sheet.new(edit rng, :spring, 1.6)
+  _ = sheet.pour(Board { spout: vec2(800, 200), ground: 800, pitch: 30 }, 0)
+  sheet.plant(0, Route { bits: 0b1 })
+  sheet.advance(20)
+  lowest = sheet.vines[0].florets()[21].center
+  expect sheet.flower_at(lowest) == 0
+
+  _ = sheet.pour(Board { spout: vec2(lowest.x, 200), ground: 850, pitch: 30 }, 0)
+  sheet.advance(20)
+  expect sheet.flower_at(lowest) is none
+}
