@@ -2,6 +2,7 @@
 // is at each moment.
 import shading { mix, random, saturate, sqrt }
 import ./board { spout_depth }
+import ./rules/odds { odd_stray }
 import ./rules/route { Route, rows }
 
 const peas_a_second: F32 = 270
@@ -15,8 +16,11 @@ pub const fall_seconds: F32 = 3.4
 // lie on one line.
 pub data Pea { route: Route, released: F32, lane: F32 }
 
+// The lanes close up toward the edges, where there's no crowd. So an odd pea's stroke lies exactly
+// on its route, and its vine will cover it.
 pub fn Pea.new(route: Route, number: Int) -> Pea {
-  Pea { route, released: release_time(number), lane: random(route.bits) - 0.5 }
+  crowding = saturate(F32(odd_stray - route.stray()) / 2)
+  Pea { route, released: release_time(number), lane: (random(route.bits) - 0.5) * crowding }
 }
 
 // A pour begins as a trickle, so that its first peas can be followed by eye.

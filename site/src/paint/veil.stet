@@ -95,5 +95,6 @@ fn Veil.opacity_at(self, at: Vec2, board: Board, wetness: F32) -> F32 {
 
   // As it dries, its top melts into the sky.
   lasting = 0.05 + smoothstep(-2, 24, depth) * 0.42
-  saturate(soaked) * mix(lasting, 1, wetness) * smoothstep(0, 40, board.ground - at.y)
+  saturate(soaked) * mix(lasting, smoothstep(-2, 6, depth), wetness)
+    * smoothstep(0, 40, board.ground - at.y)
 }
