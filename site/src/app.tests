@@ -334,10 +334,11 @@ test "mist rises over a cleared picture, and the next sheet has none of its rain
   expect visit.lightness(peak) < 190
   visit.tab.click("Fresh sheet")
   visit.twin.clear()
-  visit.watch(3)
-  expect visit.twin.sheet.season == :spring and visit.lightness(peak) > 205
-
   visit.watch(2)
+  expect visit.tab.has_text(css(".tally"), "Spring rain")
+  expect visit.lightness(peak) > 205
+
+  visit.watch(3)
   board = visit.twin.sheet.hills[0].board
   expect visit.color(board.place(0, 42)).r > 230
 }
