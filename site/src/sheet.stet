@@ -1,21 +1,15 @@
 // One sheet of paper, and the hills that have been poured on it.
 import random { Rng }
-import shading { Camera2d, Vec2, clamp, direction, mix, saturate, sqrt, vec2 }
+import shading { Camera2d, Vec2, clamp, mix, saturate, sqrt, vec2 }
 import ./board { Board }
+import ./bouquet { room_to_flower }
 import ./hill { Hill }
 import ./palette { InkId, Season }
-import ./ridge { Ridge }
-import ./rules/route { Route, rows }
+import ./rules/route { Route }
 import ./vine { Vine }
 
 // Each hill costs the GPU some time in every frame.
 pub const most_hills = 24
-
-// About how much of the top left corner the page writes on.
-const title_size = vec2(390, 110)
-
-// Turning by this much each time spreads places evenly around a point.
-const golden_angle: F32 = 2.4
 
 // The hills are in the order that they were begun, and the vines in the order that they sprouted.
 pub type Sheet {
@@ -103,56 +97,5 @@ pub fn Sheet.advance(edit self, seconds: F32) {
 fn Sheet.plant(edit self, hill: Size, route: Route) {
   board = @hills[hill].board
   vine = Vine { hill, board, ink: @hills[hill].ink, route, crown: board.spout }
-  @vines.push(Vine { ..vine, crown: @room_to_flower(vine) })
-}
-
-// A blossom would like to carry on past the spout, the way that its vine was leaning. If another is
-// there, it searches outward in a spiral, for the first place that's free or else the least
-// crowded.
-fn Sheet.room_to_flower(self, vine: Vine) -> Vec2 {
-  margin = vec2(1, 1) * (vine.reach() * 1.25)
-  lean = F32(-vine.route.drift(rows)).sign()
-  wish = vine.board.spout + vec2(lean * 0.9, -0.9) * vine.radius()
-  places = List.filled_by(800, turn => {
-    place = wish + direction(F32(turn) * golden_angle) * vec2(16, 11) * sqrt(F32(turn))
-    place.max(margin).min(@size - margin)
-  })
-
-  places.min_by(place => @overlap(place, vine.reach())) else panic("the spiral has places")
-}
-
-// How far a blossom here would reach into the others, or under the title.
-fn Sheet.overlap(self, center: Vec2, reach: F32) -> F32 {
-  past_title = center - reach - title_size
-  max(-max(past_title.x, past_title.y), 0)
-    + @vines.sum(other => max(other.reach() + reach + 3 - (other.crown - center).length(), 0))
-}
-
-// The number of the vine that has a flower here. A touch may miss by a little, as fingers do.
-pub fn Sheet.flower_at(self, at: Vec2) -> Size? {
-  nearest = try numbers(@vines.size).min_by(number => @distance_to_flowers(@vines[number], at))
-  if @distance_to_flowers(@vines[nearest], at) < 16 { nearest } else { none }
-}
-
-// It's negative inside a flower. One that's unopened, or behind a hill, doesn't count.
-fn Sheet.distance_to_flowers(self, vine: Vine, at: Vec2) -> F32 {
-  var least = if vine.is_in_bloom() {
-    (vine.crown - at).length() - vine.reach()
-  } else {
-    F32.max_value()
-  }
-
-  for floret in vine.florets() {
-    distance = (floret.center - at).length() - floret.radius
-    if distance < least and vine.age > floret.born and not @hides(vine.board, floret.center) {
-      least = distance
-    }
-  }
-
-  least
-}
-
-// Whether a nearer hill covers this place on a board.
-fn Sheet.hides(self, board: Board, at: Vec2) -> Bool {
-  @hills.any(hill => hill.board.ground > board.ground and Ridge(hill).depth_of(at) > 0)
+  @vines.push(Vine { ..vine, crown: room_to_flower(vine, @vines, @size) })
 }

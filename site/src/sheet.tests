@@ -1,3 +1,5 @@
+import ./picking { flower_at }
+
 test "each hill's vines are its odd peas, when several pour at once" {
   var rng = random.new(each(0..4))
   var sheet = Sheet.new(edit rng, :spring, 1.6)
@@ -43,9 +45,9 @@ test "a floret that's behind a nearer hill can't be touched" {
   sheet.plant(0, Route { bits: 0b1 })
   sheet.advance(20)
   lowest = sheet.vines[0].florets()[21].center
-  expect sheet.flower_at(lowest) == 0
+  expect flower_at(sheet, lowest) == 0
 
   _ = sheet.pour(Board { spout: vec2(lowest.x, 200), ground: 850, pitch: 30 }, 0)
   sheet.advance(20)
-  expect sheet.flower_at(lowest) is none
+  expect flower_at(sheet, lowest) is none
 }

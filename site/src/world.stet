@@ -7,6 +7,7 @@ import ./funnel { Funnel }
 import ./hand { Hand }
 import ./hill { pour_seconds }
 import ./palette { InkId, ink_count }
+import ./picking { flower_at }
 import ./replay { Replay, close_up }
 import ./sheet { Sheet }
 
@@ -151,7 +152,7 @@ pub fn World.release(edit self) {
 
 pub fn World.flower_under_hand(self) -> Size? {
   hand = try @hand
-  if hand.is_dragging() { none } else { @sheet.flower_at(hand.pressed_at else hand.at) }
+  if hand.is_dragging() { none } else { flower_at(@sheet, hand.pressed_at else hand.at) }
 }
 
 fn World.start_replay(edit self, vine: Size) {

@@ -77,7 +77,7 @@ test "touching a blossom or a floret replays that vine's fall, and pours nothing
 test "a blossom can't be touched before it opens" {
   var world = sample()
   while world.sheet.vines.is_empty() { world.run_for(1) }
-  expect world.sheet.flower_at(world.sheet.vines[0].crown) is none
+  expect flower_at(world.sheet, world.sheet.vines[0].crown) is none
 }
 
 test "a touch elsewhere ends a replay, and pours nothing" {

@@ -6,7 +6,6 @@ import ../funnel { Funnel }
 import ../palette { Palette }
 import ../pea { Pea }
 import ../replay { Replay }
-import ../ridge { Ridge }
 import ../sheet { Sheet }
 import ../vine { Vine }
 import ../world { World }
@@ -106,10 +105,7 @@ fn Picture.draw_hill(self, edit pass: RenderPass, sheet: Sheet, number: Size, sc
   layer = @layers[number]
   nearness = sheet.nearness(hill.board)
   layer.veil.draw(edit pass, hill.board, hill.ink, hill.wetness(), scene)
-  Stain { ridge: Ridge(hill), ink: hill.ink, strength: 0.58 + nearness * 0.62 }.draw(
-    edit pass,
-    scene,
-  )
+  Stain(hill, nearness).draw(edit pass, scene)
   @pegs.draw(edit pass, hill.board, hill.presence_of_pegs(), scene)
   if not hill.pour.is_over() { shower.draw(edit pass, layer.peas, hill, scene) }
 
@@ -125,13 +121,7 @@ fn Picture.draw_hill(self, edit pass: RenderPass, sheet: Sheet, number: Size, sc
 fn Picture.draw_replay(self, edit pass: RenderPass, replay: Replay, sheet: Sheet, scene: Scene) {
   (vine, presence) = (sheet.vines[replay.vine], replay.presence)
   plant = @plants[replay.vine]
-  stain = Stain {
-    ridge: Ridge(sheet.hills[vine.hill]),
-    ink: vine.ink,
-    strength: 1,
-    opacity: presence,
-  }
-
+  stain = Stain(sheet.hills[vine.hill], 0.7, opacity: presence)
   funnel = Funnel { spout: vine.board.spout, ink: vine.ink, level: 0, opacity: presence }
 
   pass.fill_with_alpha(

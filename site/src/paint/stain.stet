@@ -2,14 +2,19 @@
 import gpu
 import graphics { RenderPass }
 import shading { Rgb, Rgba, Vec2, abs, exp, fract, noise, saturate, smoothstep, vec2 }
+import ../hill { Hill }
 import ../ridge { Ridge }
 import ./paper { Scene, mottle }
 
 // How far below the ground a hill's foot dissolves into mist.
 const foot: F32 = 120
 
-// A far hill has less `strength`, as if it were seen through haze.
-pub data Stain { ridge: Ridge, ink: Rgb, strength: F32, opacity: F32 = 1 }
+pub type Stain { ridge: Ridge, ink: Rgb, strength: F32, opacity: F32 }
+
+// A far hill is painted in weaker ink, as if it were seen through haze.
+pub fn Stain.new(hill: Hill, nearness: F32, opacity: F32 = 1) -> Stain {
+  Stain { ridge: Ridge(hill), ink: hill.ink, strength: 0.58 + nearness * 0.62, opacity }
+}
 
 pub fn Stain.draw(self, edit pass: RenderPass, scene: Scene) {
   top = @ridge.board.ground - (@ridge.heights.max() else 0) * 1.15 - 10
