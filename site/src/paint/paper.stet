@@ -25,9 +25,11 @@ pub fn Scene.dawning(self) -> F32 { smoothstep(0, 1.5, @time) }
 // How much of a pixel is covered by a shape, if its center is this far inside the shape's edge.
 pub fn Scene.coverage(self, inside: F32) -> F32 { smoothstep(-0.7, 0.7, inside / @pixel) }
 
-// Ink filters the light, so twice as much of it tints the paper twice over.
+// Ink filters the light, so twice as much of it tints the paper twice over. A pale ink on dark
+// paper stops near its own color, or it would burn out to white.
 pub fn Scene.soak(self, ink: Rgb, density: F32) -> Rgb {
-  @palette.paper * (ink / @palette.paper).map(share => share.pow(density))
+  tinted = @palette.paper * (ink / @palette.paper).map(share => share.pow(density))
+  tinted.min(@palette.paper.max(ink * 1.15))
 }
 
 // The unevenness of a wash, from 0.0 to 1.0. Each finer layer is turned, to hide the noise's grid.
@@ -38,10 +40,13 @@ pub fn mottle(at: Vec2) -> F32 {
 }
 
 pub fn Scene.sky(self, at: Vec2) -> Rgb {
+  @palette.paper.mix(@sunless_sky(at).mix(@palette.disc, @sun_at(at)), @dawning())
+}
+
+pub fn Scene.sunless_sky(self, at: Vec2) -> Rgb {
   cloud = mottle(at * vec2(0.0016, 0.007) + @sun - vec2(@time * 0.008, 0))
   wash = smoothstep(0.75, -0.15, at.y / @size.y + (cloud - 0.5) * 0.7)
-  sky = @palette.paper.mix(@palette.sky, wash * 0.85).mix(@palette.disc, @sun_at(at))
-  @palette.paper.mix(sky, @dawning())
+  @palette.paper.mix(@palette.sky, wash * 0.85)
 }
 
 // Pigment gathers at the rim of the disc as it dries, and a cloud thins it.

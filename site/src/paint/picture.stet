@@ -124,10 +124,8 @@ fn Picture.draw_replay(self, edit pass: RenderPass, replay: Replay, sheet: Sheet
   stain = Stain(sheet.hills[vine.hill], 0.7, opacity: presence)
   funnel = Funnel { spout: vine.board.spout, ink: vine.ink, level: 0, opacity: presence }
 
-  pass.fill_with_alpha(
-    :alpha,
-    pixel => scene.sky(pixel.position_2d()).with_alpha(presence * (1 - 0.15 * scene.palette.glaze)),
-  )
+  hush = presence * (1 - 0.15 * scene.palette.glaze)
+  pass.fill_with_alpha(:alpha, pixel => scene.sunless_sky(pixel.position_2d()).with_alpha(hush))
   stain.draw(edit pass, scene)
   @pegs.draw(edit pass, vine.board, presence, scene, opacity: 0.55)
   glassware.draw(edit pass, [funnel], scene)
