@@ -24,6 +24,14 @@ pub fn one_in(stray: Stray) -> Int { route_count / routes_as_far[stray] }
 
 pub fn is_odd(route: Route) -> Bool {
   claim result == (one_in(route.stray()) >= 1000)
+  claim result == (route.rights(rows) >= 23 or rows - route.rights(rows) >= 23)
 
   route.stray() >= odd_stray
+}
+
+// Rounding never makes an odd pea's odds the same as those of another stray.
+pub proof fn the_farther_the_unlikelier(odd: Stray, other: Stray) {
+  require odd >= odd_stray
+
+  claim (one_in(other) > one_in(odd)) == (other > odd)
 }

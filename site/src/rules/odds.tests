@@ -1,9 +1,14 @@
 expect one_in(0) == 1
 expect one_in(8) == 268
 expect one_in(9) == 1096
+expect one_in(10) == 5555
+expect one_in(11) == 36_442
+expect one_in(12) == 329_773
+expect one_in(13) == 4_628_197
 expect one_in(14) == 134_217_728
 
-test "the odds agree with following every route down, a row at a time" (stray: Stray) {
+test "the odds agree with following every route down, a row at a time" {
+  stray = each(0..=14)
   var reaching: List<Int> = [1]
   for _ in 0..rows {
     var below = List.filled(reaching.size + 1, 0)

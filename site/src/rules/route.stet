@@ -20,7 +20,18 @@ pub type Stray = Int where 0 <= it <= middle_slot
 pub data Route { bits: u32 } where bits < route_count
 
 // Every route is as likely as any other, which makes every bounce an even chance.
-pub fn Route.toss(edit rng: Rng) -> Route { Route { bits: u32(rng.below(route_count)) } }
+pub fn Route.toss(edit rng: Rng) -> Route {
+  // The route is the generator's very next draw, as it fell, and nothing else is drawn.
+  claim (Int(result.bits), rng) == next_draw(old rng)
+
+  Route { bits: u32(rng.below(route_count)) }
+}
+
+// For claims: a generator's next even choice among all the routes, and the generator after it.
+fn next_draw(take rng: Rng) -> (Int, Rng) {
+  number = rng.below(route_count)
+  (number, rng)
+}
 
 pub fn Route.goes_right(self, row: Row) -> Bool { (@bits >> row) & 1 == 1 }
 
@@ -36,7 +47,11 @@ pub fn Route.drift(self, bounces: Bounces) -> Int { 2 * @rights(bounces) - bounc
 
 pub fn Route.slot(self) -> Slot { @rights(rows) }
 
-pub fn Route.stray(self) -> Stray { (@slot() - middle_slot).abs() }
+pub fn Route.stray(self) -> Stray {
+  claim 2 * result == @drift(rows).abs()
+
+  (@slot() - middle_slot).abs()
+}
 
 // A pea starts under the funnel, moves half a slot at each peg in the way that it bounced, and
 // lands in the slot that this brings it to.

@@ -23,3 +23,16 @@ test "tossed peas go right half the time at each row, whatever they did at the o
     expect 9700 < routes.count(route => route.goes_right(row) == route.goes_right(row - 1)) < 10_300
   }
 }
+
+// Counts can't see the far tails, where the flowers are, so this compares every toss. About 27 in a
+// million stray 11 slots or more.
+test "each toss is the generator's next draw, however far it strays" {
+  var rng = random.new(3), twin_rng = random.new(3), farthest = 0
+  for _ in 0..1_000_000 {
+    route = Route.toss(edit rng)
+    expect Int(route.bits) == twin_rng.below(268_435_456)
+    farthest = max(farthest, route.stray())
+  }
+
+  expect farthest >= 12
+}
