@@ -5,6 +5,7 @@ import ./board { Board }
 import ./funnel { Funnel }
 import ./pea { fall_seconds, release_time }
 import ./rules/pour { Pour }
+import ./rules/route { after_draws, are_next_draws }
 
 pub const peas_per_hill = 2000
 
@@ -18,12 +19,26 @@ pub type Hill {
   pub readonly pour: Pour,
   pub readonly age: F32,
 }
+  claim @pour.routes.size == 2000
 
 pub fn Hill.new(edit rng: Rng, board: Board, ink: Rgb, delay: F32 = 0) -> Hill {
+  claim are_next_draws(result.pour.routes, old rng) and rng == after_draws(old rng, peas_per_hill)
+  claim result.pour.landed == 0 and identical(result.board, board)
+
   Hill { board, ink, pour: Pour.new(edit rng, peas_per_hill), age: -delay }
 }
 
+// Whether this is the same hill at a later time: its peas and its place haven't changed, and no pea
+// that had landed has been taken back.
+pub spec fn Hill.follows(self, earlier: Hill) -> Bool {
+  @pour.routes == earlier.pour.routes
+    and identical(@board, earlier.board)
+    and @pour.landed >= earlier.pour.landed
+}
+
 pub fn Hill.advance(edit self, seconds: F32) {
+  claim @follows(old self)
+
   @age += seconds
   while not @pour.is_over() and release_time(@pour.landed) + fall_seconds <= @age {
     @pour.land_up_to(@pour.landed + 1)

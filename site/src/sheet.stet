@@ -3,9 +3,9 @@ import random { Rng }
 import shading { Camera2d, Vec2, clamp, mix, saturate, sqrt, vec2 }
 import ./board { Board }
 import ./bouquet { room_to_flower }
-import ./hill { Hill }
+import ./hill { Hill, peas_per_hill }
 import ./palette { InkId, Season }
-import ./rules/route { Route }
+import ./rules/route { Route, after_draws, are_next_draws }
 import ./vine { Vine }
 
 // Each hill costs the GPU some time in every frame.
@@ -20,6 +20,25 @@ pub type Sheet {
   pub readonly vines: List<Vine> = [],
   pub readonly age: F32 = 0,
   rng: Rng,
+  first_rng: ProofOnly<Rng>,
+}
+  claim @hills.size <= 24
+  // Hill after hill, its peas are all the draws that its generator has ever made. So no hill has
+  // been thrown away for a luckier one, and a funnel's place, ink and time have no say.
+  claim every number, hill in @hills {
+    are_next_draws(hill.pour.routes, after_hills(@first_rng, number))
+  }
+  claim @rng == after_hills(@first_rng, @hills.size)
+
+spec fn after_hills(rng: Rng, count: Int) -> Rng {
+  if count <= 0 { rng } else { after_draws(after_hills(rng, count - 1), peas_per_hill) }
+}
+
+// Whether this is the same sheet at a later time, with the same draws and every hill that it had.
+pub spec fn Sheet.follows(self, earlier: Sheet) -> Bool {
+  @first_rng == earlier.first_rng
+    and @hills.size >= earlier.hills.size
+    and every number, hill in earlier.hills { @hills[number].follows(hill) }
 }
 
 // A sheet is cut to the window's shape, within reason, and always has the same area.
@@ -27,7 +46,8 @@ pub fn Sheet.new(edit rng: Rng, season: Season, aspect: F32) -> Sheet {
   stretch = sqrt(clamp(aspect, 0.4, 3))
   size = vec2(stretch, 1 / stretch) * 1265
   sun = vec2(0.15 + F32(rng.float()) * 0.7, 0.17 + F32(rng.float()) * 0.12) * size
-  Sheet { season, size, sun, rng: random.new(rng.next()) }
+  own_rng = random.new(rng.next())
+  Sheet { season, size, sun, rng: own_rng, first_rng: proof_only(own_rng) }
 }
 
 // If the window changes shape, it shows the whole sheet, with more paper above it or beside it.
@@ -74,6 +94,16 @@ pub fn Sheet.is_still(self) -> Bool {
 
 // Returns the new hill's number, or none if the sheet is full.
 pub fn Sheet.pour(edit self, board: Board, ink: InkId, delay: F32 = 0) -> Size? {
+  claim @follows(old self)
+  claim (result is none) == (old @hills.size == 24)
+  claim if result is some(number) {
+    number == old @hills.size
+      and @hills.size == number + 1
+      and identical(@hills[number].board, board)
+  } else {
+    identical(self, old self)
+  }
+
   if @is_full() { return none }
   @hills.push(Hill.new(edit @rng, board, @season.palette().inks[ink], delay))
   @hills.size - 1
@@ -81,11 +111,15 @@ pub fn Sheet.pour(edit self, board: Board, ink: InkId, delay: F32 = 0) -> Size? 
 
 // Time passes for all but the peas.
 pub fn Sheet.grow(edit self, seconds: F32) {
+  claim @follows(old self)
+
   @age += seconds
   for edit vine in @vines { vine.age += seconds }
 }
 
 pub fn Sheet.advance(edit self, seconds: F32) {
+  claim @follows(old self)
+
   @grow(seconds)
   for number in 0..@hills.size {
     sprouted = @hills[number].pour.sprouts.size

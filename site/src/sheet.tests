@@ -1,5 +1,22 @@
 import ./picking { flower_at }
 
+test "a sheet's peas are its generator's draws, even where that leaves a hill with no flower" {
+  var bare_hills = [0; 3]
+  for seed in 0..30 {
+    var rng = random.new(seed)
+    var sheet = Sheet.new(edit rng, :spring, 1.6)
+    var twin_rng = copy sheet.rng
+    for number in 0..3 {
+      expect sheet.pour(Board { spout: vec2(800, 200), ground: 700, pitch: 30 }, 0) == number
+      draws = List.filled_by(2000, _ => u32(twin_rng.below(268_435_456)))
+      expect sheet.hills[number].pour.routes.map(route => route.bits) == draws
+      if draws.all(bits => 5 < bits.count_ones() < 23) { bare_hills[number] += 1 }
+    }
+  }
+
+  expect bare_hills.all(count => count > 0)
+}
+
 test "each hill's vines are its odd peas, when several pour at once" {
   var rng = random.new(each(0..4))
   var sheet = Sheet.new(edit rng, :spring, 1.6)

@@ -2,7 +2,7 @@
 // change it by letting its next peas land, so nothing that's done for effect can steer one.
 import random { Rng }
 import ./odds { is_odd }
-import ./route { Route, slot_count }
+import ./route { Route, after_draws, are_next_draws, slot_count }
 
 // `routes` has every pea, in the order that they leave the funnel, and the first `landed` of them
 // are down. `heap` counts those in each slot, and `sprouts` lists the odd ones.
@@ -26,6 +26,7 @@ pub fn Pour.new(edit rng: Rng, pea_count: Size) -> Pour {
   // There's one toss for each pea, and none is thrown back or altered.
   claim Route.toss.calls.map(call => call.result) == result.routes.map(route => some(route))
   claim result.routes.size == pea_count and result.landed == 0
+  claim are_next_draws(result.routes, old rng) and rng == after_draws(old rng, pea_count)
 
   var routes = List<Route>()
   for _ in 0..pea_count { routes.push(Route.toss(edit rng)) }

@@ -33,6 +33,15 @@ fn next_draw(take rng: Rng) -> (Int, Rng) {
   (number, rng)
 }
 
+pub spec fn after_draws(rng: Rng, count: Int) -> Rng {
+  if count <= 0 { rng } else { next_draw(after_draws(rng, count - 1)).1 }
+}
+
+// Whether these routes are a generator's next draws, in order, with none skipped or altered.
+pub spec fn are_next_draws(routes: [Route], rng: Rng) -> Bool {
+  every number, route in routes { route.bits == next_draw(after_draws(rng, number)).0 }
+}
+
 pub fn Route.goes_right(self, row: Row) -> Bool { (@bits >> row) & 1 == 1 }
 
 // How many of the first so many bounces went to the right.
