@@ -38,6 +38,7 @@ pub spec fn Hill.follows(self, earlier: Hill) -> Bool {
 
 pub fn Hill.advance(edit self, seconds: F32) {
   claim @follows(old self)
+  claim @pour.sprouts.starts_with(old @pour.sprouts)
 
   @age += seconds
   while not @pour.is_over() and release_time(@pour.landed) + fall_seconds <= @age {

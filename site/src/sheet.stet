@@ -29,6 +29,15 @@ pub type Sheet {
     are_next_draws(hill.pour.routes, after_hills(@first_rng, number))
   }
   claim @rng == after_hills(@first_rng, @hills.size)
+  // Each hill's vines are its sprouts, one for one, and they climb among that hill's own pegs.
+  claim every number, hill in @hills { routes_on(@vines, number) == hill.pour.sprouts }
+  claim every vine in @vines {
+    vine.hill < @hills.size and identical(vine.board, @hills[vine.hill].board)
+  }
+
+spec fn routes_on(vines: [Vine], hill: Int) -> [Route] {
+  vines.filter(vine => vine.hill == hill).map(vine => vine.route)
+}
 
 spec fn after_hills(rng: Rng, count: Int) -> Rng {
   if count <= 0 { rng } else { after_draws(after_hills(rng, count - 1), peas_per_hill) }
@@ -115,21 +124,51 @@ pub fn Sheet.grow(edit self, seconds: F32) {
 
   @age += seconds
   for edit vine in @vines { vine.age += seconds }
+  prove every number in 0..@hills.size {
+    routes_on(@vines, number) == routes_on(old @vines, number)
+  } by {
+    age_changes_no_route(@vines, old @vines, number)
+  }
+}
+
+proof fn age_changes_no_route(older: [Vine], younger: [Vine], hill: Int) {
+  require older.size == younger.size
+  require every at, vine in older {
+    vine.hill == younger[at].hill and vine.route == younger[at].route
+  }
+
+  claim routes_on(older, hill) == routes_on(younger, hill)
+
+  if older.size > 0 {
+    age_changes_no_route(older[..older.size - 1], younger[..older.size - 1], hill)
+  }
 }
 
 pub fn Sheet.advance(edit self, seconds: F32) {
   claim @follows(old self)
 
   @grow(seconds)
-  for number in 0..@hills.size {
-    sprouted = @hills[number].pour.sprouts.size
-    @hills[number].advance(seconds)
-    for route in copy @hills[number].pour.sprouts[sprouted..] { @plant(number, route) }
-  }
+  for number in 0..@hills.size { @advance_hill(number, seconds) }
 }
 
-fn Sheet.plant(edit self, hill: Size, route: Route) {
-  board = @hills[hill].board
-  vine = Vine { hill, board, ink: @hills[hill].ink, route, crown: board.spout }
-  @vines.push(Vine { ..vine, crown: room_to_flower(vine, @vines, @size) })
+fn Sheet.advance_hill(edit self, number: Size, seconds: F32) {
+  claim @follows(old self)
+
+  sprouted = @hills[number].pour.sprouts.size
+  @hills[number].advance(seconds)
+  hill = @hills[number]
+  plant(edit @vines, number, hill, hill.pour.sprouts[sprouted..], @size)
+}
+
+// This can't take the Sheet, whose claims don't hold until each new sprout has its vine.
+fn plant(edit vines: List<Vine>, number: Size, hill: Hill, sprouts: [Route], sheet_size: Vec2) {
+  claim routes_on(vines, number) == routes_on(old vines, number) + sprouts
+  claim every other: Int {
+    other == number or routes_on(vines, other) == routes_on(old vines, other)
+  }
+
+  for route in sprouts {
+    vine = Vine { hill: number, board: hill.board, ink: hill.ink, route, crown: hill.board.spout }
+    vines.push(Vine { ..vine, crown: room_to_flower(vine, vines, sheet_size) })
+  }
 }

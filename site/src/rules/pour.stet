@@ -35,7 +35,7 @@ pub fn Pour.new(edit rng: Rng, pea_count: Size) -> Pour {
 
 // Lets the peas land until `count` of them have, or all that there are.
 pub fn Pour.land_up_to(edit self, count: Int) {
-  claim @routes == old @routes
+  claim @routes == old @routes and @sprouts.starts_with(old @sprouts)
   claim @landed == max(old @landed, min(count, @routes.size))
 
   while @landed < min(count, @routes.size) {
