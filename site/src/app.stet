@@ -3,9 +3,19 @@ import widgets/shortcuts
 import widgets/toasts { ToastList }
 import widgets/tooltips { Tooltips }
 import ./easel { Easel }
+import ./rules/route { Route }
+import ./sheet { Sheet }
 import ./story { Caption }
 import ./studio { Status }
 import ./tray { Tray }
+import ./world { World }
+
+// Nothing is rigged: no part of the page tosses a pea or takes a sheet but by these, whose claims
+// leave no room for a second try.
+claim never uses Route.toss except [Sheet.pour]
+claim never uses Sheet.new except [World.new, World.advance]
+claim never uses World.new except [World.opening]
+claim never uses World.opening except [studio.play]
 
 view Page() {
   var keyboard = shortcuts.Listener()

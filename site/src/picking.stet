@@ -12,6 +12,8 @@ data Touch { vine: Size, miss: F32 }
 
 // The number of the vine that has a flower here. One that's unopened or hidden doesn't count.
 pub fn flower_at(sheet: Sheet, at: Vec2) -> Size? {
+  claim if result is some(number) { number < sheet.vines.size }
+
   var touches = List<Touch>()
   for number, vine in sheet.vines {
     miss = (vine.crown - at).length() - vine.reach()

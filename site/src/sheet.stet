@@ -52,6 +52,10 @@ pub spec fn Sheet.follows(self, earlier: Sheet) -> Bool {
 
 // A sheet is cut to the window's shape, within reason, and always has the same area.
 pub fn Sheet.new(edit rng: Rng, season: Season, aspect: F32) -> Sheet {
+  // It's blank, and has the first generator that it was dealt.
+  claim result.hills.is_empty()
+  claim random.new.calls.size == 1 and last random.new returned dealt and dealt == result.rng
+
   stretch = sqrt(clamp(aspect, 0.4, 3))
   size = vec2(stretch, 1 / stretch) * 1265
   sun = vec2(0.15 + F32(rng.float()) * 0.7, 0.17 + F32(rng.float()) * 0.12) * size

@@ -73,6 +73,8 @@ task find_gpu {
 
 // The world outlasts the GPU, so a picture carries on from where it was.
 pub fn play(canvas: HTMLCanvasElement) {
+  claim before World.opening(_, _) { not World.opening called }
+
   @screen = canvas
   var world = World.opening(choose_seed(), fit(canvas))
   loop {

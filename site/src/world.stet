@@ -38,8 +38,13 @@ pub type World {
   placed: List<Size> = [],
   rng: Rng,
 }
+  // A replay never outlasts its vine's sheet.
+  claim if @replay is some(replay) { replay.vine < @sheet.vines.size }
 
 pub fn World.new(seed: Int, aspect: F32) -> World {
+  claim Sheet.new.calls.size == 1
+  claim never uses Sheet.pour
+
   var rng = random.new(seed)
   sheet = Sheet.new(edit rng, :spring, aspect)
   composer = Composer.new(edit rng, sheet)
@@ -48,6 +53,9 @@ pub fn World.new(seed: Int, aspect: F32) -> World {
 
 // The page opens eight seconds in, so that the first thing on it is a shower of peas.
 pub fn World.opening(seed: Int, aspect: F32) -> World {
+  // It doesn't look for a luckier seed.
+  claim before World.new(tried, _) { tried == seed and not World.new called }
+
   var world = World.new(seed, aspect)
   for _ in 0..16 { world.advance(0.5) }
   world
@@ -62,6 +70,10 @@ pub fn World.resize(edit self, aspect: F32) {
 // ## Time
 
 pub fn World.advance(edit self, seconds: F32) {
+  // A sheet keeps all of its hills until the mist has covered it.
+  claim @sheet.follows(old @sheet) or (old @clearing is not none and @sheet.hills.is_empty())
+  claim Sheet.new.calls.size <= 1
+
   @move_view(seconds)
   if edit @hand is some(hand) { hand.seconds_still += seconds }
 
@@ -98,6 +110,11 @@ pub fn World.clear(edit self) {
 }
 
 fn World.begin_sheet(edit self) {
+  proved require @replay is none
+
+  claim Sheet.new.calls.size == 1
+  claim never uses Sheet.pour
+
   @sheet = Sheet.new(edit @rng, @sheet.season.next(), @aspect)
   @sheet_number += 1
   @composer = Composer.new(edit @rng, @sheet)
@@ -138,6 +155,8 @@ pub fn World.press(edit self, uv: Vec2) {
 pub fn World.withdraw(edit self) { @hand = none }
 
 pub fn World.release(edit self) {
+  claim @sheet.follows(old @sheet)
+
   flower = @flower_under_hand()
   hand = @hand.take() else return
   if hand.pressed_at is none or @clearing is not none { return }
@@ -156,6 +175,8 @@ pub fn World.flower_under_hand(self) -> Size? {
 }
 
 fn World.start_replay(edit self, vine: Size) {
+  proved require vine < @sheet.vines.size
+
   @replay = Replay { vine, presence: @replay?.presence else 0 }
   @last_replayed = vine
   @seconds_admired = 0
@@ -174,6 +195,8 @@ pub fn World.end_replay(edit self) {
 }
 
 pub fn World.pour_somewhere(edit self) {
+  claim @sheet.follows(old @sheet)
+
   if @clearing is not none { return }
   @end_replay()
   (x, y) = @rng.float32_pair()

@@ -121,3 +121,118 @@ test "replaying the next fall goes through every flower, the unlikeliest first" 
     and strays == strays.sorted().reversed()
     and Set.of(shown).size == shown.size
 }
+
+// The generator that the next sheet has to get from the world's, after two draws for its sun.
+fn dealt_by(take rng: Rng) -> Rng {
+  for _ in 0..2 { _ = rng.float() }
+  random.new(rng.next())
+}
+
+fn World.has_draws_of(self, take rng: Rng) -> Bool {
+  routes = @sheet.hills.flat_map(hill => hill.pour.routes.map(route => Int(route.bits)))
+  routes == List.filled_by(@sheet.hills.size * 2000, _ => rng.below(268_435_456))
+}
+
+test "the page opens on its seed's first draws, and so does the next sheet, flowers or none" {
+  var bare_hills = [0; 2]
+  for seed in 0..30 {
+    var world = World.opening(seed, 1.6), dealt = dealt_by(random.new(seed))
+    for number in 0..2 {
+      expect world.sheet_number == number and world.sheet.hills.size == 1
+      world.run_for(12)
+      expect world.sheet.hills.size == 2 and world.clearing is none and world.has_draws_of(dealt)
+      expect world.sheet.hills[0].pour.is_over()
+      if world.sheet.hills[0].pour.sprouts.is_empty() { bare_hills[number] += 1 }
+
+      dealt = dealt_by(world.rng)
+      world.clear()
+      world.run_for(12)
+    }
+  }
+
+  expect bare_hills.all(count => count > 0)
+}
+
+type Step =
+  | wait(u8)
+  | tap(u8, u8)
+  | touch_flower(u8)
+  | pour_somewhere
+  | replay_next
+  | end_replay
+  | toggle_composing
+  | toggle_hurrying
+  | clear
+  | resize(u8)
+
+type Steps = List<Step> where it.size <= 24
+
+fn World.take_step(edit self, step: Step) {
+  match step {
+    :wait(seconds) => @run_for(seconds % 32)
+    :tap(x, y) => @tap(vec2(F32(x) * 1600, F32(y) * 1000) / 255)
+    :touch_flower(number) => if not @sheet.vines.is_empty() {
+      crown = @sheet.vines[Int(number) % @sheet.vines.size].crown
+      @press((crown - @view.top_left) / @view.size)
+      @release()
+    }
+    :pour_somewhere => @pour_somewhere()
+    :replay_next => @replay_next()
+    :end_replay => @end_replay()
+    :toggle_composing => @is_composing = not @is_composing
+    :toggle_hurrying => @is_hurrying = not @is_hurrying
+    :clear => @clear()
+    :resize(width) => @resize((F32(width) + 1) / 64)
+  }
+}
+
+test "nothing that a viewer does steers a pea or loses a hill" (seed: u32, steps: Steps) {
+  var world = World.opening(seed, 1.6), dealt = dealt_by(random.new(seed))
+  world.run_for(16)
+  for step in steps {
+    before = copy world
+    world.take_step(step)
+    if world.sheet_number == before.sheet_number {
+      expect world.sheet.hills.size >= before.sheet.hills.size
+    } else {
+      dealt = dealt_by(before.rng)
+    }
+
+    expect world.has_draws_of(dealt)
+  }
+}
+
+fn range_painted_at(frames_a_second: Int, is_hurrying: Bool) -> Sheet {
+  var world = World { ..sample(), is_hurrying }
+  for _ in 0..200 * frames_a_second {
+    if world.seal == 0 { world.advance(1 / F32(frames_a_second)) }
+  }
+
+  world.sheet
+}
+
+test "a seed paints the same picture at any frame rate, hurried or not" {
+  (smooth, jerky) = (range_painted_at(60, false), range_painted_at(1, true))
+  expect smooth.hills.size == 11 and smooth.vines.size > 0
+  expect smooth.hills.map(hill => (hill.board, hill.ink, hill.pour))
+    == jerky.hills.map(hill => (hill.board, hill.ink, hill.pour))
+  expect smooth.vines.map(vine => (vine.route, vine.crown))
+    == jerky.vines.map(vine => (vine.route, vine.crown))
+}
+
+test "a finished picture stays for 25 seconds, or for good if it isn't painting by itself" {
+  var world = sample()
+  for _ in 0..800 {
+    if world.sheet.hills.size < 11 or not world.sheet.is_still() { world.advance(0.25) }
+  }
+
+  world.run_for(24)
+  expect world.clearing is none
+
+  var kept = World { ..world, is_composing: false }
+  kept.run_for(600)
+  expect kept.sheet_number == 0 and kept.clearing is none
+
+  world.run_for(1)
+  expect world.clearing is not none
+}
