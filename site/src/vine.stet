@@ -2,6 +2,7 @@
 import shading { Rgb, Vec2, random }
 import ./board { Board }
 import ./pea { across_at }
+import ./rules/odds { is_odd, one_in }
 import ./rules/route { Route, Row, rows }
 import ./rules/splendor { Splendor, splendor_of }
 import ./species { Species }
@@ -30,6 +31,21 @@ pub fn Vine.species(self) -> Species {
 
 pub fn Vine.splendor(self) -> Splendor { splendor_of(@route.stray()) }
 
+// Only the odds decide between two vines, and not their side, hill, species or age.
+pub proof fn the_unlikelier_vine_is_the_more_extravagant(vine: Vine, other: Vine) {
+  require is_odd(vine.route) and is_odd(other.route)
+
+  spec odds = one_in(vine.route.stray())
+  spec other_odds = one_in(other.route.stray())
+  claim if odds > other_odds {
+    vine.splendor().outdoes(other.splendor()) and vine.radius() > other.radius()
+  }
+
+  claim if odds == other_odds {
+    vine.splendor() == other.splendor() and vine.radius() == other.radius()
+  }
+}
+
 pub fn Vine.is_in_bloom(self) -> Bool { @age > blooming_age }
 
 pub fn Vine.radius(self) -> F32 { F32(@splendor().radius) }
@@ -54,6 +70,8 @@ pub data Floret { center: Vec2, facing: Vec2, radius: F32, born: F32 }
 
 // Each is across the stem from a leaf. The more there are, the farther down the vine they reach.
 pub fn Vine.florets(self) -> List<Floret> {
+  claim result.size == @splendor().florets
+
   count = @splendor().florets
   List.filled_by(count, number => {
     row = (number + 1) * min(count * 3 + 2, rows - 1) / count

@@ -5,7 +5,7 @@ import ../palette { Palette }
 import ../rules/route { Route }
 import ../species { Species }
 import ../vine { Floret, Vine, age_at, blooming_age, gene }
-import ./brush { Mark, Outline }
+import ./brush { Mark, Outline, Shape }
 
 const stalk_lines = 10
 const cream = srgb(0xfff7e6)
@@ -40,13 +40,35 @@ fn Flower.new(vine: Vine, palette: Palette) -> Flower {
   }
 }
 
+spec fn count_of(painted: [Mark], shape: Shape) -> Int {
+  painted.count(mark => mark.shape == shape)
+}
+
+// The innermost ring has the species' own number of petals, and each one outside it has one more.
+spec fn petals_in(rings: Int, species: Species) -> Int {
+  if rings <= 0 { 0 } else { petals_in(rings - 1, species) + species.petals + rings - 1 }
+}
+
 pub fn marks(vine: Vine, palette: Palette) -> List<Mark> {
+  // A plume is one blade and one bead.
+  spec earned = vine.splendor()
+  claim count_of(result, :stamen) == earned.stamens + earned.plumes
+  claim count_of(result, :blade) == petals_in(earned.rings, vine.species()) + earned.plumes
+
   (flower, splendor) = (Flower(vine, palette), vine.splendor())
   var all = flower.plumes(splendor.plumes)
 
   // A cup's stamens rise from behind its petals.
   if flower.species.is_cupped { all += flower.stamens(splendor.stamens) }
-  for ring in 0..splendor.rings { all += flower.ring(ring, splendor.rings) }
+  for ring in 0..splendor.rings {
+    invariant count_of(all, :blade) + petals_in(splendor.rings - ring, flower.species)
+      == petals_in(splendor.rings, flower.species) + splendor.plumes
+    invariant count_of(all, :stamen)
+      == splendor.plumes + (if flower.species.is_cupped { splendor.stamens } else { 0 })
+
+    all += flower.ring(ring, splendor.rings)
+  }
+
   if not flower.species.is_cupped { all += flower.stamens(splendor.stamens) }
   all + [flower.heart()]
 }
@@ -118,6 +140,11 @@ fn fan(count: Size) -> List<F32> {
 
 // Each ring is smaller than the one outside it, and has its petals in that one's gaps.
 fn Flower.ring(self, ring: Size, ring_count: Size) -> List<Mark> {
+  proved require ring < ring_count
+
+  claim count_of(result, :blade) == @species.petals + ring_count - 1 - ring
+  claim count_of(result, :stamen) == 0
+
   inward = F32(ring) / F32(ring_count)
   count = @species.petals + (ring_count - 1 - ring)
   stagger = if @species.is_cupped { 0 } else { F32(ring) * 0.76 }
@@ -147,6 +174,8 @@ fn shaded(petal: Mark, color: Rgb) -> Mark {
 }
 
 fn Flower.stamens(self, count: Size) -> List<Mark> {
+  claim count_of(result, :blade) == 0 and count_of(result, :stamen) == count
+
   (spread, reach): (F32, F32) = if @species.is_cupped { (0.6, 1.65) } else { (1, 0.4) }
   var threads = List<Mark>()
   for number, turn in fan(count) {
@@ -165,8 +194,12 @@ fn Flower.stamens(self, count: Size) -> List<Mark> {
 
 // Long curling quills, each with a spot of color at its end, as a peacock has.
 fn Flower.plumes(self, count: Size) -> List<Mark> {
+  claim count_of(result, :blade) == count and count_of(result, :stamen) == count
+
   var quills = List<Mark>()
   for number, turn in fan(count) {
+    invariant count_of(quills, :blade) == number and count_of(quills, :stamen) == number
+
     quirk = gene(@route, 500 + number)
     quill = Mark {
       ..@ray(turn, @petal_length() + @radius * (0.22 + quirk * 0.5)),

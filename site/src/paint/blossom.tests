@@ -17,3 +17,59 @@ test "a blossom has all that its splendor promises, and grows at its crown" {
   expect florets(vine, Season.spring.palette()).count(mark => mark.shape == :dot)
     == splendor.florets
 }
+
+// A vine of this species whose pea went right so many times, if any of a few such routes gives one.
+fn vine_in(slot: Int, species: Species) -> Vine? {
+  vines = List.filled_by(28, turn => {
+    var bits: u32 = 0
+    for right in 0..slot { bits = bits | (u32(1) << ((right * 5 + turn) % 28)) }
+    Vine { hill: 0, board: sample, ink: black, route: Route { bits }, crown: vec2(830, 150) }
+  })
+
+  vines.first_where(vine => vine.species() == species)
+}
+
+// From the end slots inward: the radius, and then the rings, stamens, plumes and florets.
+const wanted = [
+  (122, 12, 64, 64, 27),
+  (104, 9, 48, 50, 22),
+  (86, 7, 36, 36, 17),
+  (68, 5, 24, 23, 11),
+  (48, 3, 15, 11, 5),
+  (30, 1, 7, 0, 1),
+]
+
+test "each odd slot, on either side, has its own blossom painted at its own size" {
+  from_end = each(0..=5)
+  slot = each(from_end, 28 - from_end)
+  (radius, rings, stamens, plumes, floret_count) = wanted[from_end]
+  vines = Species.all.filter_map(species => vine_in(slot, species))
+  expect vines.size >= if from_end == 0 { 1 } else { 6 }
+
+  for vine in vines {
+    painted = marks(vine, Season.spring.palette())
+    expect painted.count(mark => mark.shape == :stamen) == stamens + plumes
+    expect painted.all(mark => mark.radius > 1 and mark.born < blooming_age + 3)
+
+    // The plumes are painted first, and then the rings from the outside in.
+    blades = painted.filter(mark => mark.shape == :blade).map(mark => mark.span.length())
+    full = F32(radius) * (if vine.species().is_cupped { 1.4 } else { 1 })
+    expect blades[..plumes].all(length => length > full * 1.1)
+
+    var start = plumes
+    for ring in 0..rings {
+      end = start + vine.species().petals + (rings - 1 - ring)
+      usual = full * (1 - 0.78 * F32(ring) / F32(rings))
+      expect blades[start..end].all(length => 0.87 < length / usual < 1.09)
+      start = end
+    }
+
+    expect start == blades.size
+
+    hearts = florets(vine, Season.spring.palette()).filter(mark => mark.shape == :dot)
+    expect hearts.size == floret_count
+    for number, heart in hearts {
+      expect hearts[..number].all(other => (other.base - heart.base).length() > 1)
+    }
+  }
+}

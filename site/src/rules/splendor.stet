@@ -14,11 +14,16 @@ pub table splendor_of(stray: Stray) -> Splendor {
   14    => Splendor { radius: 122, rings: 12, stamens: 64, plumes: 64, florets: 27 }
 }
 
+pub spec fn Splendor.outdoes(self, plain: Splendor) -> Bool {
+  @radius > plain.radius
+    and @rings > plain.rings
+    and @stamens > plain.stamens
+    and @plumes > plain.plumes
+    and @florets > plain.florets
+}
+
 pub proof fn the_unlikelier_the_more_extravagant(likely: Route, unlikely: Route) {
   require is_odd(likely) and one_in(unlikely.stray()) > one_in(likely.stray())
 
-  spec plain = splendor_of(likely.stray())
-  spec fancy = splendor_of(unlikely.stray())
-  claim fancy.radius > plain.radius and fancy.rings > plain.rings and fancy.stamens > plain.stamens
-  claim fancy.plumes > plain.plumes and fancy.florets > plain.florets
+  claim splendor_of(unlikely.stray()).outdoes(splendor_of(likely.stray()))
 }
