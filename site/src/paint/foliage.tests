@@ -1,7 +1,9 @@
 import shading { Vec2, black }
 import ../board { Board }
 import ../palette { Season }
+import ../pea { across_at }
 import ../rules/route { Route }
+import ./blossom
 
 const colors = Season.spring.palette()
 
@@ -43,4 +45,26 @@ test "the stem climbs through every bounce without a break, from the bottom up" 
     (lower, upper) = (lines[number - 1], lines[number])
     expect (lower.base + lower.span - upper.base).length() < 0.001 and lower.born < upper.born
   }
+}
+
+test "a whole plant is one line, from its landing up its pea's path to its blossom" (route: Route) {
+  vine = sample(route)
+  painted = marks(vine, colors)
+  climb = painted.filter(mark => mark.shape == :line).sorted_by(mark => mark.born)
+  for line in climb[1..] {
+    (across, depth) = vine.board.locate(line.base)
+    expect across.is_near(across_at(route, depth), 0.001)
+  }
+
+  for corner in corners(vine)[..28] {
+    expect painted.count(mark => mark.shape == :blade and mark.base == corner) == 1
+  }
+
+  var tip = vec2(corners(vine)[28].x, 715)
+  for line in climb + blossom.stalk(vine, colors) {
+    expect (line.base - tip).length() < 0.001
+    tip = line.base + line.span
+  }
+
+  expect blossom.marks(vine, colors).all(mark => (mark.base - tip).length() < 0.001)
 }

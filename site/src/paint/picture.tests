@@ -1,0 +1,32 @@
+fn expect_to_match(picture: Picture, sheet: Sheet) {
+  expect picture.layers.size == sheet.hills.size and picture.plants.size == sheet.vines.size
+  for number, hill in sheet.hills {
+    expect picture.layers[number].peas.items().map(pea => pea.route) == hill.pour.routes
+  }
+
+  palette = sheet.season.palette()
+  for number, vine in sheet.vines {
+    plant = picture.plants[number]
+    expect plant.blossom.items() == blossom.marks(vine, palette)
+    for mark in foliage.marks(vine, palette) + blossom.florets(vine, palette) {
+      expect plant.foliage.items().has(mark)
+    }
+  }
+}
+
+test "the GPU keeps each hill's own peas and each vine's own marks, from sheet to sheet" {
+  set_time_limit(2m)
+  var world = World.opening(7, 1.6), picture = Picture()
+  for sheet_number in 0..2 {
+    world.pour_somewhere()
+    for _ in 0..5 {
+      world.advance(4)
+      picture.catch_up(world)
+      expect_to_match(picture, world.sheet)
+    }
+
+    expect world.sheet_number == sheet_number and world.sheet.vines.size >= 2
+    world.clear()
+    for _ in 0..2 { world.advance(4) }
+  }
+}
