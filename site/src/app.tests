@@ -12,12 +12,10 @@ import ./world { World }
 
 with test_tabs
 
-const seed = 7
-
 // The page, and a twin of its world, which tells a test where to look in the picture.
 type Visit { tab: BrowserTab, twin: World }
 
-fn Visit.new() -> Visit {
+fn Visit.new(seed: Int = 7) -> Visit {
   tab = open_blank_tab()
   tab.add_gpu()
   tab.resize(1600, 1000)
@@ -94,6 +92,16 @@ test "a hill is as high as its heap" {
     x = hill.board.spout.x + F32(across) * hill.board.pitch
     ridge = hill.board.ground - Ridge(hill).height_at(x)
     expect visit.lightness(vec2(x, ridge + 10)) < visit.lightness(vec2(x, ridge - 10)) - 15
+  }
+
+  // Halfway between two slots, its edge is near the mean of their counts. The wet veil is nearly
+  // as dark as the hill in places, but isn't as blue.
+  for slot in 11..17 {
+    x = hill.board.spout.x + (F32(slot) - 13.5) * hill.board.pitch
+    peas = F32(hill.pour.heap[slot] + hill.pour.heap[slot + 1]) / 2
+    edge = hill.board.ground - peas / 640 * hill.board.height()
+    (above, below) = (visit.color(vec2(x, edge - 14)), visit.color(vec2(x, edge + 14)))
+    expect below.b - below.r > above.b - above.r + 15
   }
 }
 
@@ -187,6 +195,32 @@ test "touching a flower replays its fall, and tells its odds" {
 
   visit.watch(6)
   expect visit.tab.count(css(".story")) == 0
+}
+
+test "a pea that strays twelve slots to the right gets a great blossom, and its own odds" {
+  set_time_limit(12m)
+  var visit = Visit(seed: 2)
+  visit.stop_composer()
+  visit.watch(18)
+  vine = copy visit.twin.sheet.vines[1]
+  expect vine.route.bits == 0b1111_1111_1111_0111_1111_1111_1011
+
+  // It has petals on every side, far beyond a plain blossom's radius of 30. They're mauve, as
+  // nothing in the sky is, but their tips are as pale as the paper.
+  for way in [vec2(1, 0), vec2(0, 1), vec2(-1, 0), vec2(0, -1)] {
+    colors = List.filled_by(6, step => visit.color(vine.crown + way * F32(50 + step * 5)))
+    expect colors.any(color => color.b > color.g)
+  }
+
+  visit.tap(vine.crown)
+  visit.tab.set_gpu_drawing(false)
+  wait(9s)
+  expect visit.tab.has_text(css(".story h2"), "Preposterous")
+  expect visit.tab.texts(css(".story p")) == [
+    "About one pea in 329,773 strays this far.",
+    "2 left, 26 right",
+    "R R L R R R R R R R R R R R R L R R R R R R R R R R R R",
+  ]
 }
 
 test "left alone, it paints a whole range, stamps it, and begins again on new paper" {
