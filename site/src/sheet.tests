@@ -39,6 +39,20 @@ test "each hill's vines are its odd peas, when several pour at once" {
   }
 }
 
+// The claims would all hold of a sheet whose peas never came down.
+test "on a full sheet every pea lands, and every odd one flowers" {
+  var rng = random.new(1)
+  var sheet = Sheet.new(edit rng, :spring, 1.6)
+  for _ in 0..24 {
+    _ = sheet.pour(Board { spout: vec2(800, 200), ground: 700, pitch: 30 }, 0)
+  }
+
+  for _ in 0..20 { sheet.advance(1) }
+  expect sheet.hills.sum(hill => hill.pour.landed) == 48_000
+  expect sheet.vines.count(vine => vine.is_in_bloom())
+    == sheet.hills.sum(hill => hill.pour.routes.count(route => route.stray() >= 9))
+}
+
 test "the whole sheet stays in view when the window changes shape" {
   var rng = random.new(1)
   sheet = Sheet.new(edit rng, :spring, 1)
