@@ -16,19 +16,23 @@ An address such as `/?seed=7` paints the same picture each time, in a window of 
 
 ## The rules
 
-The proofs are in site/src/rules, which works in whole numbers. The rest of the program can't write a pour's routes, heap or sprouts.
+The proofs follow a pea from its draw to its vine, and stop where whole numbers become times and places on the paper.
 
 | Rule | Proved | Only tested |
 |-|-|-|
-| Every bounce is an even chance. | At each peg, just as many routes go left as right, whatever they do at the other pegs. | That a toss picks evenly among the routes. It's one draw from Stet's generator. |
-| No pea is steered. | A pour tosses once for each pea, keeps every toss, and never changes one. A pea moves half a slot at each peg in the way that it bounced, and lands where that takes it. | That the falling pea and its one stroke are drawn along that route. |
-| A hill's outline is where its peas landed. | Each slot of the heap counts exactly the landed peas whose routes end there. None is lost or counted twice. | That the painted ridge passes through the top of each slot. |
-| A vine follows its own pea's route. | A pour's sprouts are exactly the routes of its landed peas that beat odds of 1 in 1,000. | Working out a landing's odds, and that each sprout gets a vine which climbs through every bounce with a leaf at each. |
-| The unlikelier the landing, the more extravagant the blossom. | Longer odds always earn a larger blossom, with more rings of petals, stamens, plumes and florets. | That a blossom is painted with those. |
+| Every bounce is an even chance. | A pea's route is one draw from Stet's generator among all the routes, just as it fell. At each peg, as many routes go left as right, whatever they do at the other pegs. | That the generator's draws are even. |
+| No pea is steered. | A sheet's peas, 2,000 to a hill, are all the draws of its own generator, in order, with none skipped or changed. A sheet refuses a funnel only when it has 24 hills. Time and pouring never take a hill away unless the sheet is being cleared. The page opens one world, and each sheet is made once, with one generator. A pea moves half a slot at each peg in the way that it bounced, and lands where that takes it. | That a sheet's generator is seeded by the world's next draw, and when a sheet is cleared. That every pea lands, and that it and its one stroke are drawn along its route. |
+| A hill's outline is where its peas landed. | Each slot of the heap counts exactly the landed peas whose routes end there. None is lost or counted twice. | That the outline passes through the top of each slot, keeps to a plain curve between them, and has the peas' area. That the ink's edge follows it. |
+| A vine follows its own pea's route. | A hill has one vine for each landed pea that bounced the same way at least 23 times, and no others. The vine has that pea's route and that hill's pegs, for as long as the sheet lasts. | That it's drawn as one line from the landing through every bounce to its blossom, with a leaf at each bounce. That a replay retraces it. |
+| The unlikelier the landing, the more extravagant the blossom. | Of any two vines, the one whose pea strayed farther, on either side, has the longer odds, the greater radius, and more rings of petals, stamens, plumes and florets. Equal odds earn the same. A blossom's brush marks have just that many petals, stamens and plumes. | The figure for each landing's odds. That the marks have the right sizes, for each of the twelve odd slots, and that the florets get marks too. |
 
-Nothing about the drawing is proved. The tests in site/src/app.tests open the page on a GPU, read its words, and look in the picture for the funnel, pegs, peas, veils, hills, vines, flowers, replay, seal, mist, sun, geese and falling petals. No test looks for the other seasons' leaves, fireflies or snow. It has only been run on Chromium's software GPU, so its frame rate on a real one is unmeasured. The choice of notes is tested, but nobody has listened to them.
+The proofs are about calls that return, so they don't rule out a panic, and they trust Stet's experimental model of a page. Nothing checks the seed that the page picks when the address has none, which is one call of `Random.below`.
+
+Nothing that the GPU does is proved. The tests in site/src/app.tests open the page on a GPU, read its words, and look in the picture for the funnel, pegs, peas, veils, hills, vines, flowers, replay, seal, mist, sun, geese and falling petals. No test looks for the other seasons' leaves, fireflies or snow. It has only been run on Chromium's software GPU, so its frame rate on a real one is unmeasured. The choice of notes is tested, but nobody has listened to them.
 
 The brush takes two liberties. A common pea is drawn up to half a slot to one side of its route, never outside the slot where it lands, so that the strokes don't all lie on one line. An odd pea is drawn exactly on its route. And since all of a hill's vines meet at its top peg, each blossom has a leafless stalk from there to a free place.
+
+A blossom's species comes from its route and not its odds. Species differ in shape, so one may have more or longer petals than a rarer flower of another.
 
 ## The code
 
