@@ -1,3 +1,4 @@
+import ./paint/blossom
 import ./sheet { most_hills }
 
 // The paper is 1,600 by 1,000.
@@ -7,6 +8,12 @@ fn in_window(at: Vec2) -> Vec2 { at / vec2(1600, 1000) }
 
 fn World.tap(edit self, at: Vec2) {
   @press(in_window(at))
+  @release()
+}
+
+// Taps a place on the paper, wherever the window is showing it.
+fn World.touch(edit self, at: Vec2) {
+  @press((at - @view.top_left) / @view.size)
   @release()
 }
 
@@ -72,6 +79,37 @@ test "touching a blossom or a floret replays that vine's fall, and pours nothing
   expect world.replay?.pea(vine) == vine.board.landing(vine.route)
   world.run_for(6)
   expect world.replay is none and world.view.size.x.is_near(1600, 1)
+}
+
+fn finished(seed: Int) -> World {
+  var world = World.new(seed, 1.6)
+  world.run_for(155)
+  world
+}
+
+test "of two florets in one place, a touch replays the one on top" {
+  var world = finished(7)
+  [under, over] =
+    [5, 6].map(vine => world.sheet.vines[vine].florets()[0].center) else panic("there are two")
+  expect (under - over).length() < 1
+  world.touch(over)
+  expect world.replay?.vine == 6
+}
+
+test "touching the end of a great blossom's plume replays it, and pours nothing" {
+  var world = finished(2)
+  marks = blossom.marks(world.sheet.vines[1], world.sheet.season.palette())
+  plume = marks.min_by(mark => mark.span.y) else panic("a blossom has marks")
+  world.touch(plume.base + plume.span)
+  expect world.replay?.vine == 1 and world.sheet.hills.size == 11
+}
+
+test "a floret that a replay brings out from behind a hill can be touched" {
+  var world = finished(2)
+  world.touch(world.sheet.vines[1].crown)
+  world.run_for(3)
+  world.touch(world.sheet.vines[1].florets()[16].center)
+  expect world.replay == Replay { vine: 1, presence: 1 }
 }
 
 test "a blossom can't be touched before it opens" {
@@ -172,9 +210,7 @@ fn World.take_step(edit self, step: Step) {
     :wait(seconds) => @run_for(seconds % 32)
     :tap(x, y) => @tap(vec2(F32(x) * 1600, F32(y) * 1000) / 255)
     :touch_flower(number) => if not @sheet.vines.is_empty() {
-      crown = @sheet.vines[Int(number) % @sheet.vines.size].crown
-      @press((crown - @view.top_left) / @view.size)
-      @release()
+      @touch(@sheet.vines[Int(number) % @sheet.vines.size].crown)
     }
     :pour_somewhere => @pour_somewhere()
     :replay_next => @replay_next()
