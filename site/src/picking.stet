@@ -1,39 +1,84 @@
-// Finds the flower that's under the pointer.
+// Finds the flower that's under the pointer. It goes by the marks that are painted, in the order
+// that paint/picture lays them down, so that it finds the one that the viewer sees.
 import shading { Vec2 }
+import ./paint/blossom
+import ./paint/brush { Mark }
 import ./ridge { Ridge }
 import ./sheet { Sheet }
-import ./vine { Vine }
 
 // A touch may miss by this much, as fingers do.
 const slack: F32 = 16
 
-// `miss` is how far the touch is outside one of this vine's flowers, and is negative inside it.
-data Touch { vine: Size, miss: F32 }
+// No mark of a flower is this many times its radius from its middle.
+const widest_spread: F32 = 2
 
-// The number of the vine that has a flower here. One that's unopened or hidden doesn't count.
-pub fn flower_at(sheet: Sheet, at: Vec2) -> Size? {
+// The pointer is `miss` from one of this vine's flowers, which counts unless a hill covers `place`.
+data Touch { vine: Size, miss: F32, place: Vec2 }
+
+// The number of the vine that has a flower here. One that's unopened or hidden doesn't count. A
+// vine that's being `replayed` is in front of all the rest, and so is its hill.
+pub fn flower_at(sheet: Sheet, at: Vec2, replayed: Size? = none) -> Size? {
   claim if result is some(number) { number < sheet.vines.size }
 
   var touches = List<Touch>()
-  for number, vine in sheet.vines {
-    miss = (vine.crown - at).length() - vine.reach()
-    if miss < slack and vine.is_in_bloom() { touches.push(Touch { vine: number, miss }) }
-    for floret in vine.florets() {
-      floret_miss = (floret.center - at).length() - floret.radius
-      if floret_miss < slack
-          and vine.age > floret.born
-          and not is_hidden(sheet, vine, floret.center) {
-        touches.push(Touch { vine: number, miss: floret_miss })
-      }
+  for hill in sheet.far_to_near() {
+    invariant touches.all(touch => touch.vine < sheet.vines.size)
+
+    hide_behind(edit touches, Ridge(sheet.hills[hill]))
+    for number, vine in sheet.vines {
+      invariant touches.all(touch => touch.vine < sheet.vines.size)
+
+      if vine.hill == hill { try_florets(edit touches, sheet, number, at) }
     }
   }
 
-  touches.min_by(touch => touch.miss)?.vine
+  for number in 0..sheet.vines.size {
+    invariant touches.all(touch => touch.vine < sheet.vines.size)
+
+    try_blossom(edit touches, sheet, number, at)
+  }
+
+  if replayed is some(number) {
+    hide_behind(edit touches, Ridge(sheet.hills[sheet.vines[number].hill]))
+    try_florets(edit touches, sheet, number, at)
+    try_blossom(edit touches, sheet, number, at)
+  }
+
+  // Of two that the pointer is right on, the later one is on top.
+  touches.reversed().min_by(touch => touch.miss)?.vine
 }
 
-// Whether a hill that's in front of the vine covers this place.
-fn is_hidden(sheet: Sheet, vine: Vine, at: Vec2) -> Bool {
-  order = sheet.far_to_near()
-  own = order.find(vine.hill) else panic("a vine's hill is on its sheet")
-  order[own + 1..].any(number => Ridge(sheet.hills[number]).depth_of(at) > 0)
+fn hide_behind(edit touches: List<Touch>, ridge: Ridge) {
+  touches.retain(touch => ridge.depth_of(touch.place) <= 0 or touch.place.y > ridge.board.ground)
+}
+
+fn try_florets(edit touches: List<Touch>, sheet: Sheet, number: Size, at: Vec2) {
+  proved require touches.all(touch => touch.vine < sheet.vines.size)
+
+  claim touches.all(touch => touch.vine < sheet.vines.size)
+
+  vine = sheet.vines[number]
+  for floret in vine.florets() {
+    distance = (floret.center - at).length()
+    if vine.age <= floret.born or distance > floret.radius * widest_spread + slack { continue }
+    marks = blossom.floret_marks(vine, floret, sheet.season.palette())
+    miss = miss_of(marks, at, vine.age, distance - floret.radius) else continue
+    touches.push(Touch { vine: number, miss, place: if miss == 0 { at } else { floret.center } })
+  }
+}
+
+fn try_blossom(edit touches: List<Touch>, sheet: Sheet, number: Size, at: Vec2) {
+  vine = sheet.vines[number]
+  distance = (vine.crown - at).length()
+  if not vine.is_in_bloom() or distance > vine.reach() * widest_spread + slack { return }
+  marks = blossom.marks(vine, sheet.season.palette())
+  miss = miss_of(marks, at, vine.age, distance - vine.reach()) else return
+  touches.push(Touch { vine: number, miss, place: if miss == 0 { at } else { vine.crown } })
+}
+
+// How far a touch is from a flower's marks, if it's near enough. Bare paper between its petals or
+// plumes counts too, as the farthest miss.
+fn miss_of(marks: [Mark], at: Vec2, age: F32, past_rim: F32) -> F32? {
+  nearest = marks.map(mark => mark.distance_to(at, age)).min() else panic("a flower has marks")
+  if nearest < slack or past_rim < slack { min(nearest, slack) } else { none }
 }

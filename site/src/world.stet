@@ -171,7 +171,8 @@ pub fn World.release(edit self) {
 
 pub fn World.flower_under_hand(self) -> Size? {
   hand = try @hand
-  if hand.is_dragging() { none } else { flower_at(@sheet, hand.pressed_at else hand.at) }
+  if hand.is_dragging() { return none }
+  flower_at(@sheet, hand.pressed_at else hand.at, replayed: @replay?.vine)
 }
 
 fn World.start_replay(edit self, vine: Size) {

@@ -91,11 +91,13 @@ pub fn stalk(vine: Vine, palette: Palette) -> List<Mark> {
 }
 
 pub fn florets(vine: Vine, palette: Palette) -> List<Mark> {
-  vine.florets().flat_map(floret => {
-    Floret { center, facing, radius, born } = floret
-    flower = Flower { ..Flower(vine, palette), center, facing, radius, born }
-    flower.ring(0, 1) + [flower.heart()]
-  })
+  vine.florets().flat_map(floret => floret_marks(vine, floret, palette))
+}
+
+pub fn floret_marks(vine: Vine, floret: Floret, palette: Palette) -> List<Mark> {
+  Floret { center, facing, radius, born } = floret
+  flower = Flower { ..Flower(vine, palette), center, facing, radius, born }
+  flower.ring(0, 1) + [flower.heart()]
 }
 
 // Where its petals meet.

@@ -7,6 +7,8 @@ import shading {
 }
 import ./paper { Scene }
 
+const thread_radius: F32 = 0.55
+
 // A `line` has round ends, a `blade` is a leaf or a petal, and a `stamen` is a thread with a bead
 // on its tip. A `ripple` is a ring that fades as it spreads.
 pub type Shape = line | blade | stamen | dot | ripple
@@ -88,12 +90,37 @@ fn Mark.reach(self, size: Vec2, scene: Scene) -> Vec2 {
   vec2(0.5, abs(@bend)) * size.x + (size.y + scene.pixel)
 }
 
+fn Mark.heading(self, age: F32) -> Vec2 {
+  breeze = sin(age * 1.3 - @base.x * 0.012) + sin(age * 2.3 + @base.y * 0.09) * 0.4
+  @span.normalize_or_zero().rotate(direction(breeze * @sway))
+}
+
+// `straight` is a place along the mark's heading and across it. Returns where that would be if the
+// mark weren't bent, and how far it is from the spine.
+fn Mark.unbend(self, straight: Vec2, length: F32) -> (Vec2, F32) {
+  along = saturate(straight.x / length)
+  at = straight - vec2(0, along * (1 - along) * 4 * @bend * length)
+  (at, (at - vec2(along * length, 0)).length())
+}
+
+// About how far a place on the paper is from the mark at this age. It's 0.0 on the mark.
+pub fn Mark.distance_to(self, place: Vec2, age: F32) -> F32 {
+  (size, forward, offset) = (@size(age), @heading(age), place - @base)
+  (at, from_spine) = @unbend(vec2(offset.dot(forward), offset.dot(forward.perpendicular())), size.x)
+  outside = match @shape {
+    :blade if from_spine < size.y => -@outline.distance_inside(at, size)
+    :stamen => min((at - vec2(size.x, 0)).length() - size.y, from_spine - thread_radius)
+    else => from_spine - size.y
+  }
+
+  max(outside, 0)
+}
+
 fn Mark.quad(self, age: F32, scene: Scene) -> Quad {
   if age <= @born { return Quad.square(@base, 0) }
   size = @size(age)
   reach = @reach(size, scene)
-  breeze = sin(age * 1.3 - @base.x * 0.012) + sin(age * 2.3 + @base.y * 0.09) * 0.4
-  forward = @span.normalize_or_zero().rotate(direction(breeze * @sway))
+  forward = @heading(age)
   Quad {
     center: @base + forward * (size.x / 2),
     across: forward * reach.x,
@@ -104,9 +131,7 @@ fn Mark.quad(self, age: F32, scene: Scene) -> Quad {
 fn Mark.color_at(self, uv: Vec2, age: F32, scene: Scene) -> Rgba {
   size = @size(age)
   straight = (uv * 2 - 1) * @reach(size, scene) + vec2(size.x / 2, 0)
-  along = saturate(straight.x / size.x)
-  at = straight - vec2(0, along * (1 - along) * 4 * @bend * size.x)
-  from_spine = (at - vec2(along * size.x, 0)).length()
+  (at, from_spine) = @unbend(straight, size.x)
   match @shape {
     :line | :dot => @color.with_alpha(scene.coverage(size.y - from_spine) * saturate(size.y * 2))
     :ripple => {
@@ -116,7 +141,7 @@ fn Mark.color_at(self, uv: Vec2, age: F32, scene: Scene) -> Rgba {
     :blade => @blade_color(at, size, scene)
     :stamen => {
       bead = scene.coverage(size.y - (at - vec2(size.x, 0)).length())
-      @color.mix(@tip_color, bead).with_alpha(max(bead, scene.coverage(0.55 - from_spine)))
+      @color.mix(@tip_color, bead).with_alpha(max(bead, scene.coverage(thread_radius - from_spine)))
     }
   }
 }
