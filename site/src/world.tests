@@ -49,6 +49,18 @@ test "any drag gives a board that stands on the sheet" (x: u8, y: u8, to_x: i16,
   expect 0 < board.spout.y < board.ground - 200 and board.ground < world.sheet.size.y
 }
 
+test "a hill that's poured on a phone held sideways is still there when it's turned back" {
+  var world = World { ..World.new(7, 0.5), is_composing: false }
+  world.resize(2)
+  world.press(vec2(0.1, 0.4))
+  world.release()
+  world.run_for(25)
+  spout = world.newest_board().spout
+  world.resize(0.5)
+  expect spout.x > world.view.top_left.x
+  expect (world.sheet.vines[0].crown - spout).length() < 100
+}
+
 test "a touch that's called off pours nothing" {
   var world = sample()
   before = world.sheet.hills.size
