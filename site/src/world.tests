@@ -250,6 +250,32 @@ test "nothing that a viewer does steers a pea or loses a hill" (seed: u32, steps
   }
 }
 
+fn World.shows(self, at: Vec2) -> Bool {
+  uv = (at - @view.top_left) / @view.size
+  -0.001 <= uv.x <= 1.001 and 0 <= uv.y <= 1
+}
+
+test "whatever a viewer does, a window of any shape shows every funnel and blossom" (
+  seed: u32,
+  first_width: u8,
+  steps: Steps,
+) {
+  var world = World.opening(seed, (F32(first_width) + 1) / 64)
+  for step in steps { world.take_step(step) }
+  world.end_replay()
+  world.run_for(16)
+  for aspect in [F32(0.3), 1, 4] {
+    world.resize(aspect)
+    expect world.sheet.hills.all(hill => world.shows(hill.board.spout))
+    expect world.sheet.vines.all(vine => world.shows(vine.crown))
+  }
+
+  // The first blossom has only the title and the paper's edge to keep clear of.
+  if world.sheet.vines.first() is some(vine) {
+    expect (vine.crown - vine.board.spout).length() < vine.reach() * 2 + 100
+  }
+}
+
 fn range_painted_at(frames_a_second: Int, is_hurrying: Bool) -> Sheet {
   var world = World { ..sample(), is_hurrying }
   for _ in 0..200 * frames_a_second {
