@@ -15,6 +15,8 @@ pub const most_hills = 24
 pub type Sheet {
   pub readonly season: Season,
   pub readonly size: Vec2,
+  // How much paper has been added to each side, for hills that were poured there.
+  margin: F32 = 0,
   pub readonly sun: Vec2,
   pub readonly hills: List<Hill> = [],
   pub readonly vines: List<Vine> = [],
@@ -63,10 +65,23 @@ pub fn Sheet.new(edit rng: Rng, season: Season, aspect: F32) -> Sheet {
   Sheet { season, size, sun, rng: own_rng, first_rng: proof_only(own_rng) }
 }
 
+// The sheet with its margins.
+fn Sheet.paper(self) -> Camera2d {
+  Camera2d { top_left: vec2(-@margin, 0), size: @size + vec2(@margin * 2, 0) }
+}
+
 // If the window changes shape, it shows the whole sheet, with more paper above it or beside it.
 pub fn Sheet.view(self, aspect: F32) -> Camera2d {
-  size = vec2(aspect, 1) * max(@size.y, @size.x / aspect)
+  size = vec2(aspect, 1) * max(@size.y, @paper().size.x / aspect)
   Camera2d { top_left: (@size - size) * vec2(0.5, 1), size }
+}
+
+// If this place is beside the sheet, widens the sheet to all the paper that the window shows.
+pub fn Sheet.widen_to(edit self, at: Vec2, aspect: F32) {
+  claim @follows(old self)
+
+  overhang = max(-at.x, at.x - @size.x)
+  if overhang > @margin { @margin = max(overhang, -@view(aspect).top_left.x) }
 }
 
 // The composer leaves this much room above its funnels, for their flowers and the page's title.
@@ -158,14 +173,14 @@ pub fn Sheet.advance(edit self, seconds: F32) {
 fn Sheet.advance_hill(edit self, number: Size, seconds: F32) {
   claim @follows(old self)
 
-  sprouted = @hills[number].pour.sprouts.size
+  (sprouted, paper) = (@hills[number].pour.sprouts.size, @paper())
   @hills[number].advance(seconds)
   hill = @hills[number]
-  plant(edit @vines, number, hill, hill.pour.sprouts[sprouted..], @size)
+  plant(edit @vines, number, hill, hill.pour.sprouts[sprouted..], paper)
 }
 
 // This can't take the Sheet, whose claims don't hold until each new sprout has its vine.
-fn plant(edit vines: List<Vine>, number: Size, hill: Hill, sprouts: [Route], sheet_size: Vec2) {
+fn plant(edit vines: List<Vine>, number: Size, hill: Hill, sprouts: [Route], paper: Camera2d) {
   claim routes_on(vines, number) == routes_on(old vines, number) + sprouts
   claim every other: Int {
     other == number or routes_on(vines, other) == routes_on(old vines, other)
@@ -173,6 +188,6 @@ fn plant(edit vines: List<Vine>, number: Size, hill: Hill, sprouts: [Route], she
 
   for route in sprouts {
     vine = Vine { hill: number, board: hill.board, ink: hill.ink, route, crown: hill.board.spout }
-    vines.push(Vine { ..vine, crown: room_to_flower(vine, vines, sheet_size) })
+    vines.push(Vine { ..vine, crown: room_to_flower(vine, vines, paper) })
   }
 }

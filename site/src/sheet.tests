@@ -2,7 +2,7 @@ import ./picking { flower_at }
 
 // Gives a hill a vine that none of its peas earned, which only a test can do.
 fn Sheet.plant(edit self, hill: Size, route: Route) {
-  plant(edit @vines, hill, @hills[hill], [route], @size)
+  plant(edit @vines, hill, @hills[hill], [route], @paper())
 }
 
 test "a sheet's peas are its generator's draws, even where that leaves a hill with no flower" {

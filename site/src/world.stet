@@ -206,6 +206,7 @@ pub fn World.pour_somewhere(edit self) {
 
 fn World.place_funnel(edit self, board: Board) {
   number = @sheet.pour(board, @ink, delay: 0.4) else return
+  @sheet.widen_to(board.spout, @aspect)
   @placed.push(number)
   @seconds_admired = 0
   @ink = (@ink + 1) % ink_count

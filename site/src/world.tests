@@ -270,9 +270,11 @@ test "whatever a viewer does, a window of any shape shows every funnel and bloss
     expect world.sheet.vines.all(vine => world.shows(vine.crown))
   }
 
-  // The first blossom has only the title and the paper's edge to keep clear of.
+  // The first blossom has only the paper's edge to keep clear of, and the title, which is 390
+  // by 110.
   if world.sheet.vines.first() is some(vine) {
-    expect (vine.crown - vine.board.spout).length() < vine.reach() * 2 + 100
+    detour: F32 = if vine.board.spout.y < 110 + vine.reach() * 2 { 390 } else { 100 }
+    expect (vine.crown - vine.board.spout).length() < vine.reach() * 2 + detour
   }
 }
 
