@@ -61,6 +61,19 @@ test "a hill that's poured on a phone held sideways is still there when it's tur
   expect (world.sheet.vines[0].crown - spout).length() < 100
 }
 
+// In a window of 800 by 390, the tray covers x from 184 to 616, below y = 337.
+test "on a small screen, blossoms that crowd a low funnel stay out from under the tray" {
+  var world = World { ..World.new(2, 800.0 / 390), is_composing: false }
+  for _ in 0..12 {
+    world.press(vec2(0.5, 0.8))
+    world.release()
+  }
+
+  world.run_for(25)
+  expect world.sheet.vines.size > 12
+  for vine in world.sheet.vines { expect vine.crown.y / world.view.size.y * 390 < 337 }
+}
+
 test "a touch that's called off pours nothing" {
   var world = sample()
   before = world.sheet.hills.size
