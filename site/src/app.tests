@@ -327,6 +327,7 @@ test "on a phone, a finger pours, a second finger is ignored, and the picture ca
   wait(15s)
   expect tab.has_text(css(".tally"), "· 4,000 landed")
   expect tab.bounding_box(css(".tray")).height < 60.0
+  expect tab.bounding_box(css(".tray")).y >= 800.0 - 53.0
 
   tab.set_gpu_drawing(true)
   tab.tap("Save the picture")

@@ -291,6 +291,32 @@ test "whatever a viewer does, a window of any shape shows every funnel and bloss
   }
 }
 
+const windows = [vec2(800, 390), vec2(390, 800), vec2(640, 360), vec2(1600, 1000)]
+
+// The tray takes the lowest 53 pixels of a window.
+test "no blossom's middle is behind the tray, however the window has changed" (
+  seed: u32,
+  x: u8,
+  y: u8,
+) {
+  var rng = random.new(seed)
+  [first, second] = rng.sample(windows, 2) else panic("there are two")
+  var world = World.new(seed, first.x / first.y)
+  world.resize(second.x / second.y)
+  for _ in 0..most_hills {
+    world.press(vec2(F32(x), F32(y)) / 255)
+    world.release()
+  }
+
+  world.run_for(15)
+  for window in windows {
+    world.resize(window.x / window.y)
+    for vine in world.sheet.vines {
+      expect (vine.crown.y - world.view.top_left.y) / world.view.size.y * window.y < window.y - 53
+    }
+  }
+}
+
 fn range_painted_at(frames_a_second: Int, is_hurrying: Bool) -> Sheet {
   var world = World { ..sample(), is_hurrying }
   for _ in 0..200 * frames_a_second {
