@@ -6,6 +6,9 @@ import ./vine { Vine }
 // About how much of the top left corner the page writes on.
 const title_size = vec2(390, 110)
 
+// The tray covers up to this share of a window's height, and takes any touch that's on it.
+pub const tray_share: F32 = 0.15
+
 // Turning by this much each time spreads places evenly around a point.
 const golden_angle: F32 = 2.4
 
@@ -13,11 +16,13 @@ const golden_angle: F32 = 2.4
 // there, it spirals outward to the first place that's free, or else to the least crowded.
 pub fn room_to_flower(vine: Vine, others: [Vine], paper: Camera2d) -> Vec2 {
   margin = vec2(1, 1) * (vine.reach() * 1.25)
+  top_left = paper.top_left + margin
+  bottom_right = paper.top_left + paper.size - margin.max(vec2(0, paper.size.y * tray_share))
   lean = F32(-vine.route.drift(rows)).sign()
   wish = vine.board.spout + vec2(lean * 0.9, -0.9) * vine.radius()
   places = List.filled_by(800, turn => {
     place = wish + direction(F32(turn) * golden_angle) * vec2(16, 11) * sqrt(F32(turn))
-    place.max(paper.top_left + margin).min(paper.top_left + paper.size - margin)
+    place.max(top_left).min(bottom_right)
   })
 
   places.min_by(place => overlap(place, vine.reach(), others, paper)) else panic("the spiral has places")

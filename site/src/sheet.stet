@@ -2,7 +2,7 @@
 import random { Rng }
 import shading { Camera2d, Vec2, clamp, mix, saturate, sqrt, vec2 }
 import ./board { Board }
-import ./bouquet { room_to_flower }
+import ./bouquet { room_to_flower, tray_share }
 import ./hill { Hill, peas_per_hill }
 import ./palette { InkId, Season }
 import ./rules/route { Route, after_draws, are_next_draws }
@@ -70,10 +70,12 @@ fn Sheet.paper(self) -> Camera2d {
   Camera2d { top_left: vec2(-@margin, 0), size: @size + vec2(@margin * 2, 0) }
 }
 
-// If the window changes shape, it shows the whole sheet, with more paper above it or beside it.
+// If the window changes shape, it shows the whole sheet, with more paper around it. A taller
+// window lifts the sheet clear of the tray.
 pub fn Sheet.view(self, aspect: F32) -> Camera2d {
   size = vec2(aspect, 1) * max(@size.y, @paper().size.x / aspect)
-  Camera2d { top_left: (@size - size) * vec2(0.5, 1), size }
+  lift = min(size.y - @size.y, size.y * tray_share)
+  Camera2d { top_left: (@size - size) * vec2(0.5, 1) + vec2(0, lift), size }
 }
 
 // If this place is beside the sheet, widens the sheet to all the paper that the window shows.

@@ -57,7 +57,7 @@ test "the whole sheet stays in view when the window changes shape" {
   var rng = random.new(1)
   sheet = Sheet.new(edit rng, :spring, 1)
   expect sheet.view(2) == Camera2d { top_left: vec2(-632.5, 0), size: vec2(2530, 1265) }
-  expect sheet.view(0.5) == Camera2d { top_left: vec2(0, -1265), size: vec2(1265, 2530) }
+  expect sheet.view(0.5) == Camera2d { top_left: vec2(0, -885.5), size: vec2(1265, 2530) }
 }
 
 test "blossoms that share a spout in the corner all find room on the sheet" {
