@@ -351,3 +351,14 @@ test "a finished picture stays for 25 seconds, or for good if it isn't painting 
   world.run_for(1)
   expect world.clearing is not none
 }
+
+test "a picture that the viewer has painted waits for them to take a fresh sheet" {
+  var world = sample()
+  for number in 0..most_hills { world.tap(vec2(F32(number) * 60 + 100, 400)) }
+  world.run_for(600)
+  expect world.sheet_number == 0 and world.sheet.hills.size == most_hills and world.seal == 1
+
+  world.clear()
+  world.run_for(4)
+  expect world.sheet_number == 1
+}
