@@ -74,6 +74,14 @@ pub fn World.advance(edit self, seconds: F32) {
   claim @sheet.follows(old @sheet) or (old @clearing is not none and @sheet.hills.is_empty())
   claim Sheet.new.calls.size <= 1
 
+  // Unasked, the mist rises only over a whole range that the composer painted by itself.
+  claim if old @clearing is none and @clearing is not none {
+    @is_composing
+      and @placed.is_empty()
+      and @composer.is_done(@sheet)
+      and @sheet.hills.all(hill => hill.pour.landed == 2000)
+  }
+
   @move_view(seconds)
   if edit @hand is some(hand) { hand.seconds_still += seconds }
 

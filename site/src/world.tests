@@ -263,6 +263,22 @@ test "nothing that a viewer does steers a pea or loses a hill" (seed: u32, steps
   }
 }
 
+test "a sheet that the viewer has poured on goes only when they ask" (seed: u32, steps: Steps) {
+  var world = World.opening(seed, 1.6), theirs: Int? = none
+  for step in steps {
+    hills = world.sheet.hills.size
+    world.take_step(step)
+    if step is :clear { theirs = none }
+    if step is not :wait(_) and world.sheet.hills.size > hills { theirs = world.sheet_number }
+  }
+
+  // Any other sheet does make way for the next.
+  last = world.sheet_number
+  world.is_composing = true
+  for _ in 0..220 { world.advance(1) }
+  expect if theirs is some(kept) { world.sheet_number == kept } else { world.sheet_number > last }
+}
+
 fn World.shows(self, at: Vec2) -> Bool {
   uv = (at - @view.top_left) / @view.size
   -0.001 <= uv.x <= 1.001 and 0 <= uv.y <= 1
