@@ -52,6 +52,7 @@ view Title(status: Status) {
 
 fn hint(status: Status) -> Text {
   if status.is_full { return "This sheet is full. Take a fresh one to pour more." }
+  if status.awaits_fresh_sheet { return "Your picture stays until you take a fresh sheet." }
   if status.flowers > 0 {
     return "Touch a flower to replay its fall, or the paper to pour."
   }

@@ -71,6 +71,9 @@ test "a browser with no GPU is told so" {
   expect open_tab("/").is_visible("This page needs WebGPU.")
 }
 
+expect hint(Status { flowers: 9, awaits_fresh_sheet: true })
+  == "Your picture stays until you take a fresh sheet."
+
 test "the page opens on a red sun, pale paper and peas that are already landing" {
   set_time_limit(12m)
   var visit = Visit()

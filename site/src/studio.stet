@@ -37,6 +37,7 @@ pub data Status {
   flowers: Int = 0,
   story: Story? = none,
   is_full: Bool = false,
+  awaits_fresh_sheet: Bool = false,
   is_composing: Bool = true,
   is_hurrying: Bool = false,
   is_on_flower: Bool = false,
@@ -149,6 +150,7 @@ fn status_of(world: World) -> Status {
     flowers: world.sheet.vines.count(vine => vine.is_in_bloom()),
     story: story_of(world),
     is_full: world.sheet.is_full(),
+    awaits_fresh_sheet: world.awaits_fresh_sheet(),
     is_composing: world.is_composing,
     is_hurrying: world.is_hurrying,
     is_on_flower: world.flower_under_hand() is not none,

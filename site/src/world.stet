@@ -11,8 +11,8 @@ import ./picking { flower_at }
 import ./replay { Replay, close_up }
 import ./sheet { Sheet }
 
-// How long a finished picture stays up after it was last touched, and how long the mist then takes
-// to cover it.
+// How long the composer's finished picture stays up after its last flower or replay, and how long
+// the mist then takes to cover it.
 const admiring_seconds: F32 = 25
 const clearing_seconds: F32 = 3
 const hurrying_speed: F32 = 4
@@ -109,8 +109,12 @@ pub fn World.advance(edit self, seconds: F32) {
 fn World.admire(edit self, seconds: F32) {
   @seconds_admired += seconds
   @seal = max(@seal, saturate((@seconds_admired - 3) * 3))
-  if @seconds_admired > admiring_seconds and @hand?.pressed_at is none { @clear() }
+  is_wanted = not @placed.is_empty() or @hand?.pressed_at is not none
+  if @seconds_admired > admiring_seconds and not is_wanted { @clear() }
 }
+
+// A finished picture that has the viewer's own hills stays until they take a fresh sheet.
+pub fn World.awaits_fresh_sheet(self) -> Bool { @seal > 0 and not @placed.is_empty() }
 
 pub fn World.clear(edit self) {
   @end_replay()

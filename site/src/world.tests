@@ -159,9 +159,9 @@ test "a finished picture is sealed, stays up while it's touched, and then makes 
     if world.seal < 1 { world.run_for(1) }
   }
 
-  expect world.sheet.hills.size == 11 and world.sheet.is_still()
+  expect world.sheet.hills.size == 11 and world.sheet.is_still() and not world.awaits_fresh_sheet()
   world.run_for(15)
-  world.tap(vec2(100, 900))
+  world.tap(world.sheet.vines[0].crown)
   world.run_for(30)
   expect world.sheet.season == :spring and world.clearing is none
 
@@ -373,6 +373,7 @@ test "a picture that the viewer has painted waits for them to take a fresh sheet
   for number in 0..most_hills { world.tap(vec2(F32(number) * 60 + 100, 400)) }
   world.run_for(600)
   expect world.sheet_number == 0 and world.sheet.hills.size == most_hills and world.seal == 1
+  expect world.awaits_fresh_sheet()
 
   world.clear()
   world.run_for(4)
