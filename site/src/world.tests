@@ -379,3 +379,14 @@ test "a picture that the viewer has painted waits for them to take a fresh sheet
   world.run_for(4)
   expect world.sheet_number == 1
 }
+
+test "a seal that has begun to come down isn't left in the air when the painting is stopped" {
+  var world = sample()
+  for _ in 0..2000 {
+    if world.seal == 0 { world.advance(0.1) }
+  }
+
+  world.is_composing = false
+  world.run_for(5)
+  expect world.seal == 1
+}
