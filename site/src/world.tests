@@ -390,3 +390,17 @@ test "a seal that has begun to come down isn't left in the air when the painting
   world.run_for(5)
   expect world.seal == 1
 }
+
+test "whatever a viewer does, a sheet at rest is sealed just if its range is finished" (
+  seed: u32,
+  seconds: u8,
+  steps: Steps,
+) {
+  var world = World.opening(seed, 1.6)
+  world.run_for(110 + seconds % 40)
+  for step in steps { world.take_step(step) }
+  world.is_composing = false
+  world.run_for(45)
+  hills = world.sheet.hills.size
+  expect world.seal == if hills - world.placed.size == 11 or hills == 24 { 1 } else { 0 }
+}
