@@ -84,6 +84,7 @@ pub fn World.advance(edit self, seconds: F32) {
 
   @move_view(seconds)
   if edit @hand is some(hand) { hand.seconds_still += seconds }
+  if @seal > 0 or @seconds_admired > 3 { @seal = saturate(@seal + seconds * 3) }
 
   // The pouring waits for a replay, so that the viewer misses nothing.
   if edit @replay is some(replay) {
@@ -96,10 +97,8 @@ pub fn World.advance(edit self, seconds: F32) {
   painting_seconds = if @is_hurrying { seconds * hurrying_speed } else { seconds }
   @sheet.advance(painting_seconds)
   @composer.advance(painting_seconds)
-  if @is_composing {
-    @composer.pour_when_ready(edit @sheet)
-    if @composer.is_done(@sheet) and @sheet.is_still() { @admire(seconds) }
-  }
+  if @is_composing { @composer.pour_when_ready(edit @sheet) }
+  if @composer.is_done(@sheet) and @sheet.is_still() { @admire(seconds) }
 
   if @clearing is some(progress) {
     if progress < 1 { @clearing = progress + seconds / clearing_seconds } else { @begin_sheet() }
@@ -107,9 +106,9 @@ pub fn World.advance(edit self, seconds: F32) {
 }
 
 fn World.admire(edit self, seconds: F32) {
-  @seconds_admired += seconds
-  @seal = max(@seal, saturate((@seconds_admired - 3) * 3))
-  is_wanted = not @placed.is_empty() or @hand?.pressed_at is not none
+  // While the composer is stopped, the count goes only as far as the seal.
+  if @is_composing or @seal == 0 { @seconds_admired += seconds }
+  is_wanted = not @is_composing or not @placed.is_empty() or @hand?.pressed_at is not none
   if @seconds_admired > admiring_seconds and not is_wanted { @clear() }
 }
 
