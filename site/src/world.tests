@@ -153,6 +153,21 @@ test "a touch elsewhere ends a replay, and pours nothing" {
   expect world.replay is none and world.placed.is_empty()
 }
 
+test "touching a flower while the view draws back from a replay pours nothing" {
+  var world = finished(7)
+  world.touch(world.sheet.vines[3].crown)
+  world.run_for(3)
+  world.end_replay()
+  world.advance(0.35)
+
+  uv = (world.sheet.vines[3].crown - world.view.top_left) / world.view.size
+  world.press(uv)
+  world.advance(0.3)
+  world.point(uv + vec2(0.001, 0))
+  world.release()
+  expect world.sheet.hills.size == 11 and world.replay?.vine == 3
+}
+
 test "a finished picture is sealed, stays up while it's touched, and then makes way for the next" {
   var world = sample()
   for _ in 0..200 {
