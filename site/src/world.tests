@@ -419,3 +419,26 @@ test "whatever a viewer does, a sheet at rest is sealed just if its range is fin
   hills = world.sheet.hills.size
   expect world.seal == if hills - world.placed.size == 11 or hills == 24 { 1 } else { 0 }
 }
+
+test "a finger that trembles does what a steady one would, however the view moves under it" (
+  seed: u32,
+  x: u8,
+  y: u8,
+  before: Steps,
+  meanwhile: Step,
+) {
+  var steady = World.opening(seed, 1.6)
+  steady.run_for(30)
+  for step in before { steady.take_step(step) }
+  uv = vec2(F32(x), F32(y)) / 255
+  steady.press(uv)
+  steady.take_step(meanwhile)
+  steady.advance(0.7)
+
+  var trembling = copy steady
+  trembling.point(uv + vec2(0.001, 0))
+  trembling.release()
+  steady.release()
+  expect trembling.replay == steady.replay
+  expect trembling.sheet.hills.map(hill => hill.board) == steady.sheet.hills.map(hill => hill.board)
+}
