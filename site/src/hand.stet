@@ -7,19 +7,26 @@ const highest_spout: F32 = 85
 const shortest_fall: F32 = 240
 const shortest_drag: F32 = 45
 
-// `pressed_at` is where its button went down, for as long as that's held.
-pub data Hand { at: Vec2, pressed_at: Vec2? = none, seconds_still: F32 = 0 }
+// Where a button went down, on the paper and in the window.
+pub data Press { at: Vec2, uv: Vec2 }
+
+// `pull` is how far it has moved since its `press`. The paper may slide under it, and that doesn't
+// count.
+pub data Hand { at: Vec2, press: Press? = none, pull: F32 = 0, seconds_still: F32 = 0 }
 
 // From 1.0 to 0.0. A pointer that's left lying on the picture fades out of it.
 pub fn Hand.presence(self) -> F32 {
-  if @pressed_at is none { smoothstep(3, 2, @seconds_still) } else { 1 }
+  if @press is none { smoothstep(3, 2, @seconds_still) } else { 1 }
 }
 
-pub fn Hand.is_dragging(self) -> Bool { (@at - (@pressed_at else @at)).length() > shortest_drag }
+pub fn Hand.is_dragging(self) -> Bool { @pull > shortest_drag }
+
+// The place that it has pressed, or else would.
+pub fn Hand.target(self) -> Vec2 { @press?.at else @at }
 
 // The spout goes where the hand is pressed, and a drag from there pulls out the foot of the hill.
 pub fn Hand.board(self, sheet: Sheet) -> Board {
-  start = @pressed_at else @at
+  start = @target()
   spout = vec2(start.x, clamp(start.y, highest_spout, sheet.ground_at(1) - shortest_fall))
   wish = if @is_dragging() { @at.y } else { ground_in_front(spout, sheet) }
   ground = clamp(wish, spout.y + shortest_fall, sheet.ground_at(1))

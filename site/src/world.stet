@@ -4,7 +4,7 @@ import shading { Camera2d, Vec2, exp, saturate, smoothstep, vec2 }
 import ./board { Board }
 import ./composer { Composer }
 import ./funnel { Funnel }
-import ./hand { Hand }
+import ./hand { Hand, Press }
 import ./hill { pour_seconds }
 import ./palette { InkId, ink_count }
 import ./picking { flower_at }
@@ -108,7 +108,7 @@ pub fn World.advance(edit self, seconds: F32) {
 fn World.admire(edit self, seconds: F32) {
   // While the composer is stopped, the count goes only as far as the seal.
   if @is_composing or @seal == 0 { @seconds_admired += seconds }
-  is_wanted = not @is_composing or not @placed.is_empty() or @hand?.pressed_at is not none
+  is_wanted = not @is_composing or not @placed.is_empty() or @hand?.press is not none
   if @seconds_admired > admiring_seconds and not is_wanted { @clear() }
 }
 
@@ -156,11 +156,13 @@ fn World.move_view(edit self, seconds: F32) {
 fn World.on_paper(self, uv: Vec2) -> Vec2 { @view.top_left + uv * @view.size }
 
 pub fn World.point(edit self, uv: Vec2) {
-  @hand = Hand { at: @on_paper(uv), pressed_at: @hand?.pressed_at }
+  press = @hand?.press
+  pull = ((uv - (press?.uv else uv)) * @view.size).length()
+  @hand = Hand { at: @on_paper(uv), press, pull }
 }
 
 pub fn World.press(edit self, uv: Vec2) {
-  @hand = Hand { at: @on_paper(uv), pressed_at: @on_paper(uv) }
+  @hand = Hand { at: @on_paper(uv), press: Press { at: @on_paper(uv), uv } }
 }
 
 pub fn World.withdraw(edit self) { @hand = none }
@@ -170,7 +172,7 @@ pub fn World.release(edit self) {
 
   flower = @flower_under_hand()
   hand = @hand.take() else return
-  if hand.pressed_at is none or @clearing is not none { return }
+  if hand.press is none or @clearing is not none { return }
   if flower is some(vine) {
     @start_replay(vine)
   } else if @replay is not none {
@@ -183,7 +185,7 @@ pub fn World.release(edit self) {
 pub fn World.flower_under_hand(self) -> Size? {
   hand = try @hand
   if hand.is_dragging() { return none }
-  flower_at(@sheet, hand.pressed_at else hand.at, replayed: @replay?.vine)
+  flower_at(@sheet, hand.target(), replayed: @replay?.vine)
 }
 
 fn World.start_replay(edit self, vine: Size) {
