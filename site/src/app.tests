@@ -380,3 +380,31 @@ test "mist rises over a cleared picture, and the next sheet has none of its rain
   board = visit.twin.sheet.hills[0].board
   expect visit.color(board.place(0, 42)).r > 230
 }
+
+// A small window that isn't painting by itself, for tests that need no twin.
+fn quiet_tab() -> BrowserTab {
+  tab = open_blank_tab()
+  tab.add_gpu()
+  tab.resize(640, 400)
+  tab.set_frame_rate(2)
+  tab.visit("/?seed=7")
+  tab.set_gpu_drawing(false)
+  wait(1s)
+  tab.press("a")
+  wait(1s)
+  tab
+}
+
+fn hold(tab: BrowserTab, key: Str, repeats: Int) {
+  tab.key_down(key)
+  for _ in 0..repeats { tab.key_repeat(key) }
+  tab.key_up(key)
+  wait(1s)
+}
+
+test "holding P down doesn't fill the sheet" {
+  set_time_limit(12m)
+  tab = quiet_tab()
+  hold(tab, "p", 30)
+  expect tab.is_enabled("Pour a hill")
+}
