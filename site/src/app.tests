@@ -408,3 +408,21 @@ test "holding P down doesn't fill the sheet" {
   hold(tab, "p", 30)
   expect tab.is_enabled("Pour a hill")
 }
+
+test "a key that's held acts once, as a shortcut or on a button" {
+  set_time_limit(12m)
+  tab = quiet_tab()
+  hold(tab, "p", 3)
+  tab.focus("Pour a hill")
+  hold(tab, "enter", 3)
+  wait(20s)
+  expect tab.has_text(css(".tally"), "· 6,000 landed")
+
+  for (key, tool) in [("h", "Hurry"), ("m", "Sound"), ("a", "Paint by itself")] {
+    hold(tab, key, 3)
+    expect tab.attribute(tool, "aria-pressed") == "true"
+    tab.focus(tool)
+    hold(tab, "enter", 3)
+    expect tab.attribute(tool, "aria-pressed") == "false"
+  }
+}
