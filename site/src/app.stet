@@ -20,9 +20,18 @@ claim never uses World.opening except [studio.play]
 view Page() {
   var keyboard = shortcuts.Listener()
 
+  // A key that's held acts once. Left to the browser, Enter would go on pressing its button.
+  fn hear(event: KeyEvent) {
+    if event.repeat {
+      if event.key == "Enter" { event.prevent_default() }
+    } else if @keyboard.press(event, tray.commands) is some(input) {
+      studio.send(input)
+    }
+  }
+
   <main
     class={if studio.status.season == :night { "dark" } else { "light" }}
-    on.keydown={if @keyboard.press(event, tray.commands) is some(input) { studio.send(input) }}
+    on.keydown={hear(event)}
   >
     <Easel/>
     if studio.has_gpu == false {
