@@ -426,3 +426,24 @@ test "a key that's held acts once, as a shortcut or on a button" {
     expect tab.attribute(tool, "aria-pressed") == "false"
   }
 }
+
+// Whether there's a funnel of ink over this spout, on bare sky.
+fn shows_funnel(tab: BrowserTab, x: F64, y: F64) -> Bool {
+  tab.set_gpu_drawing(true)
+  wait(500ms)
+  color = tab.color_at(css("canvas"), x, y - 14.0)
+  tab.set_gpu_drawing(false)
+  color.r < 190
+}
+
+test "a finger that's lifted while the GPU is away leaves no funnel hanging" {
+  set_time_limit(12m)
+  tab = quiet_tab()
+  tab.finger_down(css("canvas"), 80.0, 160.0)
+  expect shows_funnel(tab, 80.0, 160.0)
+  tab.lose_gpu(1s)
+  wait(500ms)
+  tab.finger_up()
+  wait(8s)
+  expect not shows_funnel(tab, 80.0, 160.0)
+}
