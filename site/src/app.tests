@@ -447,3 +447,35 @@ test "a finger that's lifted while the GPU is away leaves no funnel hanging" {
   wait(8s)
   expect not shows_funnel(tab, 80.0, 160.0)
 }
+
+test "however a press ends while the GPU is away, it's over, and the next one pours" {
+  set_time_limit(12m)
+  tab = quiet_tab()
+  for ending in ["lift", "cancel", "click"] {
+    for is_seen_first in [true, false] {
+      if ending == "click" {
+        tab.point_at(css("canvas"), 80.0, 160.0)
+        tab.pointer_down()
+      } else {
+        tab.finger_down(css("canvas"), 80.0, 160.0)
+      }
+
+      if is_seen_first { wait(500ms) }
+      tab.lose_gpu(1s)
+      wait(500ms)
+      match ending {
+        "lift" => tab.finger_up()
+        "cancel" => tab.cancel_touch()
+        else => tab.pointer_up()
+      }
+
+      wait(8s)
+      expect not shows_funnel(tab, 80.0, 160.0)
+    }
+  }
+
+  tab.pointer_down()
+  tab.pointer_up()
+  wait(15s)
+  expect tab.has_text(css(".tally"), "· 4,000 landed")
+}
