@@ -66,6 +66,9 @@ task find_gpu {
       await gpu.lost()
       @has_gpu = none
       @gpus_lost += 1
+
+      // Nothing is heard until it's back, so a press that's under way would never end.
+      @inputs.push(:withdraw)
     }
 
     await sleep(2s)
