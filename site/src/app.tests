@@ -479,3 +479,15 @@ test "however a press ends while the GPU is away, it's over, and the next one po
   wait(15s)
   expect tab.has_text(css(".tally"), "· 4,000 landed")
 }
+
+// The keys aim from (320, 160) in this window, in steps of 16 across and 10 down.
+test "a funnel can be placed with the keyboard alone" {
+  set_time_limit(12m)
+  tab = quiet_tab()
+  hold(tab, "left", 14)
+  tab.press("enter")
+  wait(1s)
+  expect shows_funnel(tab, 80.0, 160.0)
+  wait(15s)
+  expect tab.has_text(css(".tally"), "· 4,000 landed")
+}
