@@ -26,6 +26,15 @@ canvas.on-flower { cursor: pointer; }
 .bounces { display: grid; grid-template-columns: repeat(28, 1fr); width: 22rem; max-width: 100%; font-size: 0.85rem; }
 .bounces .contrary { color: var(--primary-text); font-weight: bold; }
 
+/* The keyboard's pointer shows only while it has the focus. */
+.sight, .sight-help { position: fixed; opacity: 0; pointer-events: none; }
+.sight:focus, .sight:focus + .sight-help { opacity: 1; }
+.sight { width: 1rem; height: 1rem; min-width: 0; min-height: 0; translate: -50% -50%; border-radius: 50%; background: none; }
+.sight-help {
+  left: 50%; bottom: 3.8rem; translate: -50%; width: max-content; max-width: 95%; margin: 0; padding: 0.2rem 0.8rem;
+  border-radius: 2rem; background: light-dark(#faf5e9d9, #141c33d9);
+}
+
 .tray { position: fixed; inset: auto 0 0.8rem; display: flex; flex-wrap: wrap; justify-content: center; gap: 0.4rem; pointer-events: none; }
 .tray > div {
   display: flex; align-items: center; gap: 0.1rem; padding: 0.2rem 0.4rem; border-radius: 2rem; pointer-events: auto;

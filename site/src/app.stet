@@ -5,6 +5,7 @@ import widgets/tooltips { Tooltips }
 import ./easel { Easel }
 import ./rules/route { Route }
 import ./sheet { Sheet }
+import ./sight { Sight }
 import ./story { Caption }
 import ./studio { Status }
 import ./tray { Tray }
@@ -20,8 +21,10 @@ claim never uses World.opening except [studio.play]
 view Page() {
   var keyboard = shortcuts.Listener()
 
-  // A key that's held acts once. Left to the browser, Enter would go on pressing its button.
   fn hear(event: KeyEvent) {
+    sight.steer(event)
+
+    // Any other key acts once when it's held. A browser would have Enter go on pressing its button.
     if event.repeat {
       if event.key == "Enter" { event.prevent_default() }
     } else if @keyboard.press(event, tray.commands) is some(input) {
@@ -42,6 +45,7 @@ view Page() {
       } else {
         <Title status={studio.status}/>
       }
+      <Sight/>
       <Tray/>
     }
     <Tooltips/>
