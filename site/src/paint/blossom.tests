@@ -1,6 +1,7 @@
 import shading { black }
 import ../board { Board }
 import ../palette { Season }
+import ./paper { Scene }
 
 const sample = Board { spout: vec2(800, 200), ground: 715, pitch: 30 }
 
@@ -71,5 +72,32 @@ test "each odd slot, on either side, has its own blossom painted at its own size
     for number, heart in hearts {
       expect hearts[..number].all(other => (other.base - heart.base).length() > 1)
     }
+  }
+}
+
+// How much paper an open blossom covers, found by painting a grid of places.
+fn area_of(vine: Vine) -> F32 {
+  palette = Season.spring.palette()
+  scene = Scene { palette, size: vec2(1600, 1000), sun: vec2(300, 200), pixel: 0.1, time: 20 }
+  (painted, step) = (marks(vine, palette), vine.radius() / 10)
+  var area: F32 = 0
+  for x in -25..25 {
+    for y in -25..25 {
+      at = vine.crown + vec2(F32(x), F32(y)) * step
+      if painted.any(mark => brush.alpha_at(mark, at, 20, scene) > 0.5) { area += step * step }
+    }
+  }
+
+  area
+}
+
+test "whatever their species, a rarer blossom covers more paper, with more marks" {
+  slot = each(1..=5)
+  likelier = Species.all.filter_map(species => vine_in(slot, species))
+  largest = likelier.map(area_of).max() else panic("each slot has a vine")
+  for vine in Species.all.filter_map(species => vine_in(slot - 1, species)) {
+    expect area_of(vine) > largest * 1.1
+    count = marks(vine, Season.spring.palette()).size
+    expect likelier.all(other => marks(other, Season.spring.palette()).size < count)
   }
 }
