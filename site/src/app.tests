@@ -538,3 +538,29 @@ test "the keyboard can call off a drag, size a hill and touch a flower, just as 
   wait(1s)
   expect tab.is_visible("Stray rattle aster")
 }
+
+test "an address paints the same picture again only if it has a seed" {
+  set_time_limit(12m)
+  tab = quiet_tab()
+
+  // Peas land at the same pace for any seed, so their count marks the same moment in each visit.
+  var world = World.opening(0, 1.6)
+  world.advance(3)
+  moment = "· {world.sheet.hills[0].pour.landed.with_commas()} landed"
+
+  for (address, is_repeated) in [("/?seed=-3", true), ("/", false), ("/?seed=pea", false)] {
+    var skies = List<List<TestColor>>()
+    for _ in 0..2 {
+      tab.visit(address)
+      tab.set_gpu_drawing(false)
+      expect becomes_true(10s, () => tab.has_text(css(".tally"), moment))
+      tab.set_gpu_drawing(true)
+      wait(500ms)
+      skies.push(
+        List.filled_by(5, step => tab.color_at(css("canvas"), F64(step * 100 + 120), 90.0))
+      )
+    }
+
+    expect (skies[0] == skies[1]) == is_repeated
+  }
+}

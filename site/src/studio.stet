@@ -119,6 +119,10 @@ action save() {
 
 // An address such as /?seed=7 paints the same picture every time.
 fn choose_seed() -> Int {
+  // Without one, it's the first number that's drawn.
+  claim Random.below.calls.size <= 1
+  claim if last Random.below returned drawn { result == drawn }
+
   router.query("seed")?.to_int() else Random.below(1_000_000_000)
 }
 
