@@ -6,6 +6,7 @@ import ./paint/foliage
 import ./paint/paper { Scene }
 import ./paint/pegs { below_corner }
 import ./paint/seal
+import ./palette { Season }
 import ./pea { Pea, depth_after }
 import ./ridge { Ridge }
 import ./world { World }
@@ -316,6 +317,29 @@ test "geese cross the sky, and petals fall in spring" {
   petal = air.drifters(:spring, scene).max_by(mark => mark.radius) else panic("there are no petals")
   color = visit.color(petal.base + petal.span / 2)
   expect color.r > color.g + 30
+}
+
+test "leaves fall in autumn, fireflies glow at night, and it snows in winter" {
+  set_time_limit(12m)
+  var visit = Visit()
+  visit.stop_composer()
+  for season in Season.all[1..] {
+    visit.tab.click("Fresh sheet")
+    visit.twin.clear()
+    visit.watch(6)
+    expect visit.tab.has_text(css(".tally"), season.title)
+    if season == :summer { continue }
+
+    // Snow shows best against the top of the sky.
+    drifters = air.drifters(season, Scene(visit.twin.sheet, 1)).filter(mark => {
+      100 < mark.base.x < 1500 and (season != :winter or mark.base.y < 150)
+    })
+
+    mark = drifters.max_by(mark => mark.radius) else panic("nothing is in the air")
+    middle = mark.base + mark.span / 2
+    contrast = visit.lightness(middle) - visit.lightness(middle + vec2(20, 0))
+    expect if season == :autumn { contrast < -20 } else { contrast > 20 }
+  }
 }
 
 test "on a phone, a finger pours, a second finger is ignored, and the picture can be saved" {
