@@ -25,7 +25,8 @@ pub fn room_to_flower(vine: Vine, others: [Vine], paper: Camera2d) -> Vec2 {
     place.max(top_left).min(bottom_right)
   })
 
-  places.min_by(place => overlap(place, vine.reach(), others, paper)) else panic("the spiral has places")
+  best = places.min_by(place => overlap(place, vine.reach(), others, paper))
+  best else panic("the spiral has places")
 }
 
 // How far a blossom here would reach into the others, or under the title.

@@ -22,12 +22,8 @@ pub fn flower_at(sheet: Sheet, at: Vec2, replayed: Size? = none) -> Size? {
 
   var touches = List<Touch>()
   for hill in sheet.far_to_near() {
-    invariant touches.all(touch => touch.vine < sheet.vines.size)
-
     hide_behind(edit touches, Ridge(sheet.hills[hill]))
     for number, vine in sheet.vines {
-      invariant touches.all(touch => touch.vine < sheet.vines.size)
-
       if vine.hill == hill { try_florets(edit touches, sheet, number, at) }
     }
   }

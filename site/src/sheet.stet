@@ -15,9 +15,9 @@ pub const most_hills = 24
 pub type Sheet {
   pub readonly season: Season,
   pub readonly size: Vec2,
+  pub readonly sun: Vec2,
   // How much paper has been added to each side, for hills that were poured there.
   margin: F32 = 0,
-  pub readonly sun: Vec2,
   pub readonly hills: List<Hill> = [],
   pub readonly vines: List<Vine> = [],
   pub readonly age: F32 = 0,

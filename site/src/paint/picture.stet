@@ -1,4 +1,4 @@
-// Paints the world, from the sky to the nearest hill.
+// Paints the world, from the sky to the nearest hill. picking.stet keeps to the same order.
 import browser
 import gpu
 import graphics { Frame, RenderPass }
