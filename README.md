@@ -6,10 +6,17 @@ Inky peas rattle through 28 rows of pegs, 2,000 to a funnel. Their strokes gathe
     stet prove
     stet test
 
+## Questions for the owner
+
+- **Should a picture outlast Fresh sheet or a reload?** Either one loses it with no question and no undo, unless it was saved as an image first.
+- **Should one touch stop the seasons?** A sheet that the viewer has poured on is never cleared unasked, so an unattended screen stays on it. If it stays for a day or more, its clouds and leaves freeze: after some 33 hours at 144 frames a second, or 115 at 60.
+- **Should every odd pea land in sight?** Hills run off the picture's sides, so about a quarter of the odd peas land out there, or a third on a phone, and more land behind nearer hills. A replay shows the landing. The alternative is narrower hills, nearer the middle.
+- **Are the brush's two liberties within the spec?** They're described under The rules. Without them, the veils would be a lattice of lines, and a hill's blossoms would all lie on one spot.
+
 ## What you can do
 
-- **Touch the paper** to place a funnel, or drag from there to pull out the foot of its hill. The dots in the tray choose its ink. A sheet holds 24 hills.
-- **Touch any flower** to replay its fall and learn its odds. Touch the paper or press Escape to go back.
+- **Touch the paper** to place a funnel, or drag from there to pull out the foot of its hill. The dots in the tray choose its ink. A sheet holds 24 hills. A funnel that would be too high or too low is moved to where its hill fits. Pouring beside the sheet, in a window that has been widened, widens the sheet.
+- **Touch any flower** to replay its fall and learn its odds. Where flowers overlap, that's the one on top. Touch the paper or press Escape to go back.
 - **The arrow keys** move a ring over the paper, and Enter touches there. With Shift they begin a drag, which Enter finishes and Escape calls off.
 - **The tray's buttons** pour a hill (P), replay the falls from the luckiest down (R), stop or start the painting by itself (A), hurry it (H), take a fresh sheet (N), turn on sound (M) and save the picture (S). A finished picture stays for 25 seconds. If you've poured on it, or it isn't painting by itself, it stays until you take a fresh sheet.
 
@@ -22,18 +29,18 @@ The proofs follow a pea from its draw to its vine, and stop where whole numbers 
 | Rule | Proved | Only tested |
 |-|-|-|
 | Every bounce is an even chance. | A pea's route is one draw from Stet's generator among all the routes, just as it fell. At each peg, as many routes go left as right, whatever they do at the other pegs. | That the generator's draws are even. |
-| No pea is steered. | A sheet's peas, 2,000 to a hill, are all the draws of its own generator, in order, with none skipped or changed. A sheet refuses a funnel only when it has 24 hills. Time and pouring never take a hill away unless the sheet is being cleared. The page opens one world, and each sheet is made once, with one generator. A pea moves half a slot at each peg in the way that it bounced, and lands where that takes it. | That a sheet's generator is seeded by the world's next draw, and when a sheet is cleared. That every pea lands, and that it and its one stroke are drawn along its route. |
+| No pea is steered. | A sheet's peas, 2,000 to a hill, are all the draws of its own generator, in order, with none skipped or changed. A sheet refuses a funnel only when it has 24 hills. Time and pouring never take a hill away unless the sheet is being cleared, and time begins that only when the composer is done and every pea has landed. The page opens one world, on the first seed that it draws if it draws one, and each sheet is made once, with one generator. A pea moves half a slot at each peg in the way that it bounced, and lands where that takes it. | That a sheet's generator is seeded by the world's next draw, that a finished sheet does get cleared, and that one with the viewer's hills doesn't. That every pea lands, and that it and its one stroke are drawn along its route. |
 | A hill's outline is where its peas landed. | Each slot of the heap counts exactly the landed peas whose routes end there. None is lost or counted twice. | That the outline passes through the top of each slot, keeps to a plain curve between them, and has the peas' area. That the ink's edge follows it. |
-| A vine follows its own pea's route. | A hill has one vine for each landed pea that bounced the same way at least 23 times, and no others. The vine has that pea's route and that hill's pegs, for as long as the sheet lasts. | That it's drawn as one line from the landing through every bounce to its blossom, with a leaf at each bounce. That a replay retraces it. |
-| The unlikelier the landing, the more extravagant the blossom. | Of any two vines, the one whose pea strayed farther, on either side, has the longer odds, the greater radius, and more rings of petals, stamens, plumes and florets. Equal odds earn the same. A blossom's brush marks have just that many petals, stamens and plumes. | The figure for each landing's odds. That the marks have the right sizes, for each of the twelve odd slots, and that the florets get marks too. |
+| A vine follows its own pea's route. | A hill has one vine for each landed pea that bounced the same way at least 23 times, and no others. The vine has that pea's route and that hill's pegs, for as long as the sheet lasts. | That it's drawn as one line from the landing through every bounce to its blossom, with a leaf at each bounce. That a touch finds the flower that's painted there, and that a replay retraces its route. |
+| The unlikelier the landing, the more extravagant the blossom. | Of any two vines, the one whose pea strayed farther, on either side, has the longer odds, the greater radius, and more rings of petals, stamens, plumes and florets. Equal odds earn the same. A blossom's brush marks have just that many petals, stamens and plumes. | The figure for each landing's odds. That the marks have the right sizes, for each of the twelve odd slots, and that the florets get marks too. That a rarer blossom covers more paper with more marks, whatever its species. |
 
-The proofs are about calls that return, so they don't rule out a panic, and they trust Stet's experimental model of a page. Nothing checks the seed that the page picks when the address has none, which is one call of `Random.below`.
+The proofs are about calls that return, so they don't rule out a panic, and they trust Stet's experimental model of a page.
 
-Nothing that the GPU does is proved. The tests in site/src/app.tests open the page on a GPU, read its words, and look in the picture for the funnel, pegs, peas, veils, hills, vines, flowers, replay, seal, mist, sun, geese and falling petals. No test looks for the other seasons' leaves, fireflies or snow. It has only been run on Chromium's software GPU, so its frame rate on a real one is unmeasured. The choice of notes is tested, but nobody has listened to them.
+Nothing that the GPU does is proved. The tests in site/src/app.tests open the page on a GPU, read its words, and look in the picture for the funnel, pegs, peas, veils, hills, vines, flowers, replay, seal, mist, sun, geese, petals, leaves, fireflies and snow. It has only been run on Chromium's software GPU, so its frame rate on a real one is unmeasured. The choice of notes is tested, but nobody has listened to them.
 
 The brush takes two liberties. A common pea is drawn up to half a slot to one side of its route, never outside the slot where it lands, so that the strokes don't all lie on one line. An odd pea is drawn exactly on its route. And since all of a hill's vines meet at its top peg, each blossom has a leafless stalk from there to a free place.
 
-A blossom's species comes from its route and not its odds. Species differ in shape, so one may have more or longer petals than a rarer flower of another.
+A blossom's species comes from its route and not its odds. Species differ in shape, so one may have more or longer petals than a rarer flower of another, though it's smaller as a whole.
 
 ## The code
 
