@@ -6,13 +6,6 @@ Inky peas rattle through 28 rows of pegs, 2,000 to a funnel. Their strokes gathe
     stet prove
     stet test
 
-## Questions for the owner
-
-- **Should a picture outlast Fresh sheet or a reload?** Either one loses it with no question and no undo, unless it was saved as an image first.
-- **Should one touch stop the seasons?** A sheet that the viewer has poured on is never cleared unasked, so an unattended screen stays on it. If it stays for a day or more, its clouds and leaves freeze: after some 33 hours at 144 frames a second, or 115 at 60.
-- **Should every odd pea land in sight?** Hills run off the picture's sides, so about a quarter of the odd peas land out there, or a third on a phone, and more land behind nearer hills. A replay shows the landing. The alternative is narrower hills, nearer the middle.
-- **Are the brush's two liberties within the spec?** They're described under The rules. Without them, the veils would be a lattice of lines, and a hill's blossoms would all lie on one spot.
-
 ## What you can do
 
 - **Touch the paper** to place a funnel, or drag from there to pull out the foot of its hill. The dots in the tray choose its ink. A sheet holds 24 hills. A funnel that would be too high or too low is moved to where its hill fits. Pouring beside the sheet, in a window that has been widened, widens the sheet.
@@ -38,9 +31,13 @@ The proofs are about calls that return, so they don't rule out a panic, and they
 
 Nothing that the GPU does is proved. The tests in site/src/app.tests open the page on a GPU, read its words, and look in the picture for the funnel, pegs, peas, veils, hills, vines, flowers, replay, seal, mist, sun, geese, petals, leaves, fireflies and snow. It has only been run on Chromium's software GPU, so its frame rate on a real one is unmeasured. The choice of notes is tested, but nobody has listened to them.
 
-The brush takes two liberties. A common pea is drawn up to half a slot to one side of its route, never outside the slot where it lands, so that the strokes don't all lie on one line. An odd pea is drawn exactly on its route. And since all of a hill's vines meet at its top peg, each blossom has a leafless stalk from there to a free place.
+One poured hill stops the seasons, since the viewer's picture stays until they clear it. A reload may still lose a picture, so save it first.
 
-A blossom's species comes from its route and not its odds. Species differ in shape, so one may have more or longer petals than a rarer flower of another, though it's smaller as a whole.
+Hills may run off the sides, and odd peas may land out of sight, so long as a replay always shows the landing. The range isn't narrowed to keep them in.
+
+The brush takes two liberties, and both are within the spec. A common pea is drawn up to half a slot to one side of its route, never outside the slot where it lands, so that the strokes don't all lie on one line. An odd pea is drawn exactly on its route. And since all of a hill's vines meet at its top peg, each blossom has a leafless stalk from there to a free place.
+
+A blossom's species comes from its route and not its odds. Species differ in shape, so one may have more or longer petals than a rarer flower of another, so long as the rarer is the grander as a whole.
 
 ## The code
 
