@@ -588,3 +588,12 @@ test "an address paints the same picture again only if it has a seed" {
     expect (skies[0] == skies[1]) == is_repeated
   }
 }
+
+test "a slip onto Fresh sheet doesn't wipe the viewer's picture" {
+  set_time_limit(12m)
+  tab = quiet_tab()
+  tab.press("p")
+  tab.click("Fresh sheet")
+  wait(20s)
+  expect tab.has_text(css(".tally"), "Spring rain · 4,000 landed")
+}
