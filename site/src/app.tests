@@ -597,3 +597,32 @@ test "a slip onto Fresh sheet doesn't wipe the viewer's picture" {
   wait(20s)
   expect tab.has_text(css(".tally"), "Spring rain · 4,000 landed")
 }
+
+// Clicks whatever is at this place in the window.
+fn touch_at(tab: BrowserTab, x: F64, y: F64) {
+  tab.point_at(css("body"), x, y)
+  tab.pointer_down()
+  tab.pointer_up()
+}
+
+test "no key or tool clears the viewer's picture, even if it's pressed twice" {
+  set_time_limit(12m)
+  tab = quiet_tab()
+  touch_at(tab, 80.0, 160.0)
+  for key in tray.commands.map(command => command.keys) + ["enter", "space"] {
+    for _ in 0..2 {
+      tab.press(key)
+      wait(500ms)
+    }
+  }
+
+  for tool in tab.bounding_boxes(css(".tray button")) {
+    for _ in 0..2 {
+      touch_at(tab, tool.x + tool.width / 2.0, tool.y + tool.height / 2.0)
+      wait(500ms)
+    }
+  }
+
+  wait(5s)
+  expect tab.has_text(css(".tally"), "Spring rain")
+}

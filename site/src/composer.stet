@@ -15,7 +15,12 @@ const seconds_per_hill = moving_seconds + pour_seconds + 1
 
 // `plan` has a board for each hill of the range, and `begun` of them are on the sheet. The last of
 // those is the sheet's hill number `latest`, and the funnel set off for it `clock` seconds ago.
-pub type Composer { plan: List<Board>, begun: Size = 0, latest: Size? = none, clock: F32 = 0 }
+pub type Composer {
+  plan: List<Board>,
+  pub readonly begun: Size = 0,
+  latest: Size? = none,
+  clock: F32 = 0,
+}
 
 pub fn Composer.new(edit rng: Rng, sheet: Sheet) -> Composer {
   var plan = List<Board>()

@@ -17,6 +17,9 @@ const admiring_seconds: F32 = 25
 const clearing_seconds: F32 = 3
 const hurrying_speed: F32 = 4
 
+// Whether the viewer has agreed to lose the hills that they've poured.
+pub type Consent = not_given | given
+
 pub type World {
   pub readonly sheet: Sheet,
   pub readonly sheet_number: Int = 0,
@@ -36,10 +39,19 @@ pub type World {
   // What the viewer will pour next, and the numbers of the hills that they've poured.
   pub ink: InkId = 3,
   placed: List<Size> = [],
+  pub readonly consent: Consent = :not_given,
   rng: Rng,
 }
   // A replay never outlasts its vine's sheet.
   claim if @replay is some(replay) { replay.vine < @sheet.vines.size }
+  // Each hill that isn't the composer's is the viewer's, and the mist never rises over one of those
+  // without their consent. That's good for one sheet only.
+  claim @sheet.hills.size == @composer.begun + @placed.size
+  claim if @clearing is none {
+    @consent != :given
+  } else {
+    @placed.is_empty() or @consent == :given
+  }
 
 pub fn World.new(seed: Int, aspect: F32) -> World {
   claim Sheet.new.calls.size == 1
