@@ -12,6 +12,7 @@ Inky peas rattle through 28 rows of pegs, 2,000 to a funnel. Their strokes gathe
 - **Touch any flower** to replay its fall and learn its odds. Where flowers overlap, that's the one on top. Touch the paper or press Escape to go back.
 - **The arrow keys** move a ring over the paper, and Enter touches there. With Shift they begin a drag, which Enter finishes and Escape calls off.
 - **The tray's buttons** pour a hill (P), replay the falls from the luckiest down (R), stop or start the painting by itself (A), hurry it (H), take a fresh sheet (N), turn on sound (M) and save the picture (S). A finished picture stays for 25 seconds. If you've poured on it, or it isn't painting by itself, it stays until you take a fresh sheet.
+- **If you've poured on a sheet,** finished or not, Fresh sheet and N ask "Clear your picture?", and only "Clear it" clears it. "Keep it", Escape or a touch anywhere else closes the question and does nothing more. Meanwhile the painting goes on, and the tray's keys still work, so S saves the picture.
 
 An address such as `/?seed=7` paints the same picture each time, in a window of the same shape. Nothing is rigged, so about one hill in six has no flower at all.
 
@@ -23,6 +24,7 @@ The proofs follow a pea from its draw to its vine, and stop where whole numbers 
 |-|-|-|
 | Every bounce is an even chance. | A pea's route is one draw from Stet's generator among all the routes, just as it fell. At each peg, as many routes go left as right, whatever they do at the other pegs. | That the generator's draws are even. |
 | No pea is steered. | A sheet's peas, 2,000 to a hill, are all the draws of its own generator, in order, with none skipped or changed. A sheet refuses a funnel only when it has 24 hills. Time and pouring never take a hill away unless the sheet is being cleared, and time begins that only when the composer is done and every pea has landed. The page opens one world, on the first seed that it draws if it draws one, and each sheet is made once, with one generator. A pea moves half a slot at each peg in the way that it bounced, and lands where that takes it. | That a sheet's generator is seeded by the world's next draw, that a finished sheet does get cleared, and that one with the viewer's hills doesn't. That every pea lands, and that it and its one stroke are drawn along its route. |
+| Your picture is never cleared until you choose "Clear it". | Each hill that the composer didn't pour counts as yours. The mist never rises over one without a consent, which lasts for that sheet only. Asking only opens the question and calls off a press, and keeping only closes it. | That only the "Clear it" button gives that consent, and the ways that the question closes. That a seed paints the same picture however long it's open. |
 | A hill's outline is where its peas landed. | Each slot of the heap counts exactly the landed peas whose routes end there. None is lost or counted twice. | That the outline passes through the top of each slot, keeps to a plain curve between them, and has the peas' area. That the ink's edge follows it. |
 | A vine follows its own pea's route. | A hill has one vine for each landed pea that bounced the same way at least 23 times, and no others. The vine has that pea's route and that hill's pegs, for as long as the sheet lasts. | That it's drawn as one line from the landing through every bounce to its blossom, with a leaf at each bounce. That a touch finds the flower that's painted there, and that a replay retraces its route. |
 | The unlikelier the landing, the more extravagant the blossom. | Of any two vines, the one whose pea strayed farther, on either side, has the longer odds, the greater radius, and more rings of petals, stamens, plumes and florets. Equal odds earn the same. A blossom's brush marks have just that many petals, stamens and plumes. | The figure for each landing's odds. That the marks have the right sizes, for each of the twelve odd slots, and that the florets get marks too. That a rarer blossom covers more paper with more marks, whatever its species. |
@@ -43,4 +45,4 @@ A blossom's species comes from its route and not its odds. Species differ in sha
 
 It's all in site/src. Read rules/ first, and then hill.stet, sheet.stet and world.stet, which hold all that happens and need no GPU. paint/picture.stet draws a world, and studio.stet runs the two for the page in app.stet.
 
-The page uses Stet's look, icons, tooltips, shortcuts and toasts. It leaves out extra/zoomable, since a drag here sizes a hill, and a replay's close-up has to be painted afresh to stay sharp.
+The page uses Stet's look, icons, dialog, tooltips, shortcuts and toasts. It leaves out extra/zoomable, since a drag here sizes a hill, and a replay's close-up has to be painted afresh to stay sharp.

@@ -18,7 +18,7 @@ canvas.on-flower { cursor: pointer; }
 .title, .story { position: fixed; top: 1rem; left: 1.2rem; max-width: calc(100% - 2.4rem); pointer-events: none; }
 .title, .story { --halo: light-dark(#f6efe0aa, #0d1226); text-shadow: 0 0 3px var(--halo), 0 0 8px var(--halo); }
 .story.on-right { left: auto; right: 1.2rem; }
-.title h1, .story h2 { margin: 0; font-size: clamp(1.4rem, 3vw, 1.8rem); line-height: 1.1; font-style: italic; font-weight: normal; }
+.title h1, .story h2, .question h2 { margin: 0; font-size: clamp(1.4rem, 3vw, 1.8rem); line-height: 1.1; font-style: italic; font-weight: normal; }
 .title p, .story p { margin: 0.15rem 0 0; }
 .title .tally { font-size: 0.85rem; opacity: 0.75; }
 .story .tally { margin-top: 0.7rem; }
@@ -34,6 +34,17 @@ canvas.on-flower { cursor: pointer; }
   left: 50%; bottom: 3.8rem; translate: -50%; width: max-content; max-width: 95%; margin: 0; padding: 0.2rem 0.8rem;
   border-radius: 2rem; background: light-dark(#faf5e9d9, #141c33d9);
 }
+
+/* The question is a slip of paper like the tray, and leaves the picture undimmed behind it. */
+.question {
+  width: max-content; padding: 1.1rem 1.5rem 1.3rem; border: none; border-radius: 1.2rem; color: var(--foreground);
+  background: light-dark(#faf5e9f2, #141c33f2); box-shadow: 0 0 0 1px light-dark(#3d2a1422, #ffffff26), 0 0.4rem 1.6rem #0003;
+}
+.question::backdrop { background: none; backdrop-filter: none; }
+.question h2 { margin-bottom: 1.1rem; text-align: center; }
+.question .row { justify-content: center; --gap: 1rem; }
+.question button { min-height: 2.75rem; padding-inline: 1.3rem; border: 1px solid; border-radius: 2rem; background: none; }
+.question button:last-child { color: var(--primary-text); }
 
 .tray { position: fixed; inset: auto 0 0.8rem; display: flex; flex-wrap: wrap; justify-content: center; gap: 0.4rem; pointer-events: none; }
 .tray > div {

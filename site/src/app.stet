@@ -1,4 +1,5 @@
 // The page: the picture, a few words on top of it, and a tray of tools.
+import widgets/dialog { Dialog }
 import widgets/shortcuts
 import widgets/toasts { ToastList }
 import widgets/tooltips { Tooltips }
@@ -18,23 +19,27 @@ claim never uses Sheet.new except [World.new, World.advance]
 claim never uses World.new except [World.opening]
 claim never uses World.opening except [studio.play]
 
-view Page() {
-  var keyboard = shortcuts.Listener()
+// Nothing answers the question on the viewer's behalf.
+claim never uses World.give_up_picture except [studio.apply]
 
-  fn hear(event: KeyEvent) {
-    sight.steer(event)
+var keyboard = shortcuts.Listener()
 
-    // Any other key acts once when it's held. A browser would have Enter go on pressing its button.
-    if event.repeat {
-      if event.key == "Enter" { event.prevent_default() }
-    } else if @keyboard.press(event, tray.commands) is some(input) {
-      studio.send(input)
-    }
+// A key acts once when it's held. A browser would have Enter go on pressing its button.
+fn hear(event: KeyEvent) {
+  if event.repeat {
+    if event.key == "Enter" { event.prevent_default() }
+  } else if @keyboard.press(event, tray.commands) is some(input) {
+    studio.send(input)
   }
+}
 
+view Page() {
   <main
     class={if studio.status.season == :night { "dark" } else { "light" }}
-    on.keydown={hear(event)}
+    on.keydown={
+      sight.steer(event)
+      hear(event)
+    }
   >
     <Easel/>
     if studio.has_gpu == false {
@@ -47,10 +52,29 @@ view Page() {
       }
       <Sight/>
       <Tray/>
+
+      // No answer would be heard while the GPU is away, so the question waits for it.
+      if studio.status.is_asking and studio.has_gpu == true { <Question/> }
     }
     <Tooltips/>
     <ToastList/>
   </main>
+}
+
+// The shortcuts go on working, so the picture can be saved first. Escape only closes the question.
+view Question() {
+  <Dialog
+    class="question"
+    aria-labelledby="question"
+    on.close={studio.send(:keep_picture)}
+    on.keydown={if event.key != "Escape" { hear(event) }}
+  >
+    <h2 id="question">"Clear your picture?"</h2>
+    <div class="row">
+      <button autofocus on.click={studio.send(:keep_picture)}>"Keep it"</button>
+      <button on.click={studio.send(:give_up_picture)}>"Clear it"</button>
+    </div>
+  </Dialog>
 }
 
 view Title(status: Status) {

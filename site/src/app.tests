@@ -274,6 +274,8 @@ test "the tools stop the composer, hurry it, pour, replay and take a fresh sheet
   wait(4s)
   expect tab.has_text(css(".tally"), "· 4,000 landed")
   tab.click("Fresh sheet")
+  wait(500ms)
+  tab.click("Clear it")
   wait(5s)
   expect tab.texts(css(".tally")) == ["Blue and green · 0 landed, 0 in flower"]
 
@@ -598,9 +600,11 @@ test "a slip onto Fresh sheet doesn't wipe the viewer's picture" {
   expect tab.has_text(css(".tally"), "Spring rain · 4,000 landed")
 }
 
-// Clicks whatever is at this place in the window.
+// Clicks whatever is at this place in the window. Around a dialog, that's its backdrop.
 fn touch_at(tab: BrowserTab, x: F64, y: F64) {
-  tab.point_at(css("body"), x, y)
+  top = css(if tab.count(css("dialog")) > 0 { "dialog" } else { "body" })
+  box = tab.bounding_box(top)
+  tab.point_at(top, x - box.x, y - box.y)
   tab.pointer_down()
   tab.pointer_up()
 }
@@ -623,6 +627,149 @@ test "no key or tool clears the viewer's picture, even if it's pressed twice" {
     }
   }
 
+  // A replay's caption hides the tally.
+  tab.press("escape")
   wait(5s)
   expect tab.has_text(css(".tally"), "Spring rain")
+}
+
+const question = "Clear your picture?"
+
+fn ask(tab: BrowserTab) {
+  tab.press("n")
+  wait(500ms)
+  expect tab.is_visible(question) and tab.is_focused("Keep it")
+}
+
+test "a sheet with none of the viewer's hills is cleared with no question" {
+  set_time_limit(12m)
+  tab = Visit().tab
+  wait(4500ms)
+  tab.press("n")
+  for _ in 0..10 {
+    wait(500ms)
+    expect not tab.is_visible(question)
+  }
+
+  expect tab.has_text(css(".tally"), "Blue and green")
+}
+
+test "the question waits while the painting goes on, and only Clear it clears" {
+  set_time_limit(12m)
+  tab = Visit().tab
+  tab.press("p")
+  tab.press("n")
+  ask(tab)
+  tab.press("n")
+  wait(20s)
+  expect tab.is_visible(question) and tab.has_text(css(".tally"), "Spring rain · 6,")
+
+  tab.press("enter")
+  wait(5s)
+  expect not tab.is_visible(question) and tab.has_text(css(".tally"), "Spring rain")
+
+  ask(tab)
+  tab.click("Clear it")
+  wait(500ms)
+  tab.press("n")
+  wait(4500ms)
+  expect not tab.is_visible(question) and tab.has_text(css(".tally"), "Blue and green")
+
+  tab.press("n")
+  wait(5s)
+  expect not tab.is_visible(question) and tab.has_text(css(".tally"), "Persimmon dusk")
+}
+
+test "a touch on the paper or Escape closes the question, and does nothing else" {
+  set_time_limit(12m)
+  tab = Visit().tab
+  tab.click("Paint by itself")
+  tab.press("p")
+  for is_touched in [true, false] {
+    tab.click("Fresh sheet")
+    wait(500ms)
+    expect tab.is_visible(question)
+    if is_touched { touch_at(tab, 300.0, 700.0) } else { tab.press("escape") }
+    wait(500ms)
+    expect not tab.is_visible(question) and tab.is_focused("Fresh sheet")
+  }
+
+  wait(20s)
+  expect tab.has_text(css(".tally"), "Spring rain · 4,000 landed")
+
+  // Either one would have ended a replay.
+  tab.press("r")
+  for is_touched in [true, false] {
+    ask(tab)
+    if is_touched { touch_at(tab, 300.0, 700.0) } else { tab.press("escape") }
+    wait(2s)
+    expect not tab.is_visible(question) and tab.count(css(".story")) == 1
+  }
+}
+
+test "the question outlasts a held Enter, a finger that was down already, and a lost GPU" {
+  set_time_limit(12m)
+  tab = quiet_tab()
+  tab.press("p")
+  tab.finger_down(css("canvas"), 80.0, 160.0)
+  tab.focus("Fresh sheet")
+  tab.key_down("enter")
+  wait(500ms)
+  tab.key_repeat("enter")
+  tab.key_up("enter")
+  tab.finger_up()
+  wait(500ms)
+  expect tab.is_visible(question)
+
+  tab.lose_gpu(1s)
+  wait(6s)
+  expect tab.is_visible(question) and tab.is_focused("Keep it")
+  tab.tap("Keep it")
+  wait(500ms)
+
+  // The first finger poured nothing, and has made way for another.
+  tab.finger_down(css("canvas"), 80.0, 160.0, finger: 2)
+  tab.finger_up(finger: 2)
+  wait(15s)
+  expect tab.has_text(css(".tally"), "Spring rain · 6,000 landed")
+}
+
+test "the question fits a phone, whichever way it's held" {
+  set_time_limit(12m)
+  tab = quiet_tab()
+  tab.press("p")
+  ask(tab)
+  for (width, height) in [(320, 568), (568, 320)] {
+    tab.resize(width, height)
+    box = tab.bounding_box(css("dialog"))
+    expect box.x >= 0.0 and box.x + box.width <= F64(width)
+    expect box.y >= 0.0 and box.y + box.height <= F64(height) - 53.0
+    expect not tab.overflows_horizontally(css("dialog"))
+    expect tab.bounding_boxes(css("dialog button")).all(button => button.height >= 40.0)
+  }
+}
+
+// The picture as it's saved, at the same moment in each visit.
+fn saved_picture(is_asking: Bool) -> List<u8> {
+  var visit = Visit()
+  while visit.twin.sheet.age < 9.5 {
+    wait(500ms)
+    visit.twin.advance(0.5)
+  }
+
+  visit.tab.resize(640, 400)
+  visit.tab.press("p")
+  if is_asking { visit.tab.press("n") }
+  visit.watch(1)
+  visit.tab.press("s")
+  expect becomes_true(5s, () => visit.tab.downloads().size > 0)
+  expect visit.tab.is_visible(question) == is_asking
+  file = visit.tab.downloads().last() else panic("one was saved")
+  visit.tab.close()
+  file.body
+}
+
+test "the question isn't in a saved picture" {
+  set_time_limit(12m)
+  expect saved_picture(true) == saved_picture(false)
 }

@@ -27,6 +27,8 @@ pub type Input =
   | toggle_composing
   | toggle_hurrying
   | clear
+  | keep_picture
+  | give_up_picture
   | toggle_sound
   | save
 
@@ -38,6 +40,7 @@ pub data Status {
   story: Story? = none,
   is_full: Bool = false,
   awaits_fresh_sheet: Bool = false,
+  is_asking: Bool = false,
   is_composing: Bool = true,
   is_hurrying: Bool = false,
   is_on_flower: Bool = false,
@@ -133,6 +136,8 @@ fn fit(canvas: HTMLCanvasElement) -> F32 {
 }
 
 fn apply(edit world: World, input: Input) {
+  claim before World.give_up_picture(_) { input is :give_up_picture }
+
   match input {
     :point(uv) => world.point(uv)
     :press(uv) => world.press(uv)
@@ -145,6 +150,8 @@ fn apply(edit world: World, input: Input) {
     :toggle_composing => world.is_composing = not world.is_composing
     :toggle_hurrying => world.is_hurrying = not world.is_hurrying
     :clear => world.clear()
+    :keep_picture => world.keep_picture()
+    :give_up_picture => world.give_up_picture()
     :toggle_sound | :save => {}  // `send` has seen to these.
   }
 }
@@ -158,6 +165,7 @@ fn status_of(world: World) -> Status {
     story: story_of(world),
     is_full: world.sheet.is_full(),
     awaits_fresh_sheet: world.awaits_fresh_sheet(),
+    is_asking: world.consent == :asked,
     is_composing: world.is_composing,
     is_hurrying: world.is_hurrying,
     is_on_flower: world.flower_under_hand() is not none,

@@ -18,7 +18,7 @@ const clearing_seconds: F32 = 3
 const hurrying_speed: F32 = 4
 
 // Whether the viewer has agreed to lose the hills that they've poured.
-pub type Consent = not_given | given
+pub type Consent = not_given | asked | given
 
 pub type World {
   pub readonly sheet: Sheet,
@@ -127,9 +127,38 @@ fn World.admire(edit self, seconds: F32) {
 // A finished picture that has the viewer's own hills stays until they take a fresh sheet.
 pub fn World.awaits_fresh_sheet(self) -> Bool { @seal > 0 and not @placed.is_empty() }
 
+// A sheet that has any of the viewer's hills isn't cleared yet. They're asked first.
 pub fn World.clear(edit self) {
+  // Asking changes nothing else, but for calling off a press that's under way.
+  claim if old @clearing is none and not old @placed.is_empty() {
+    identical(self, World { ..old self, consent: :asked, hand: none })
+  } else {
+    @clearing is not none
+  }
+
+  if @clearing is not none { return }
+  if @placed.is_empty() {
+    @end_replay()
+    @clearing = 0
+  } else {
+    @withdraw()
+    @consent = :asked
+  }
+}
+
+// The two answers. Neither counts unless the question is open.
+pub fn World.keep_picture(edit self) {
+  claim identical(self, World { ..old self, consent: @consent }) and @consent != :asked
+
+  if @consent == :asked { @consent = :not_given }
+}
+
+pub fn World.give_up_picture(edit self) {
+  claim if old @consent == :asked { @clearing is not none } else { identical(self, old self) }
+
+  if @consent != :asked { return }
   @end_replay()
-  if @clearing is none { @clearing = 0 }
+  (@consent, @clearing) = (:given, 0)
 }
 
 fn World.begin_sheet(edit self) {
@@ -143,6 +172,7 @@ fn World.begin_sheet(edit self) {
   @composer = Composer.new(edit @rng, @sheet)
   @view = @sheet.view(@aspect)
   @placed.clear()
+  @consent = :not_given
   (@seal, @clearing, @seconds_admired, @last_replayed) = (0, none, 0, none)
 }
 
@@ -185,7 +215,9 @@ pub fn World.release(edit self) {
   flower = @flower_under_hand()
   hand = @hand.take() else return
   if hand.press is none or @clearing is not none { return }
-  if flower is some(vine) {
+  if @consent == :asked {
+    @keep_picture()
+  } else if flower is some(vine) {
     @start_replay(vine)
   } else if @replay is not none {
     @end_replay()
@@ -230,6 +262,8 @@ pub fn World.pour_somewhere(edit self) {
 }
 
 fn World.place_funnel(edit self, board: Board) {
+  proved require @clearing is none
+
   number = @sheet.pour(board, @ink, delay: 0.4) else return
   @sheet.widen_to(board.spout, @aspect)
   @placed.push(number)

@@ -241,6 +241,9 @@ type Step =
   | toggle_composing
   | toggle_hurrying
   | clear
+  | keep_picture
+  | give_up_picture
+  | clear_for_good
   | resize(u8)
 
 type Steps = List<Step> where it.size <= 24
@@ -258,6 +261,12 @@ fn World.take_step(edit self, step: Step) {
     :toggle_composing => @is_composing = not @is_composing
     :toggle_hurrying => @is_hurrying = not @is_hurrying
     :clear => @clear()
+    :keep_picture => @keep_picture()
+    :give_up_picture => @give_up_picture()
+    :clear_for_good => {
+      @clear()
+      @give_up_picture()
+    }
     :resize(width) => @resize((F32(width) + 1) / 64)
   }
 }
@@ -278,12 +287,21 @@ test "nothing that a viewer does steers a pea or loses a hill" (seed: u32, steps
   }
 }
 
-test "a sheet that the viewer has poured on goes only when they ask" (seed: u32, steps: Steps) {
-  var world = World.opening(seed, 1.6), theirs: Int? = none
+test "a sheet that the viewer has poured on goes only when they agree" (seed: u32, steps: Steps) {
+  var world = World.opening(seed, 1.6), theirs: Int? = none, is_asked = false
   for step in steps {
     hills = world.sheet.hills.size
     world.take_step(step)
-    if step is :clear { theirs = none }
+    match step {
+      :clear => is_asked = theirs is not none
+      :keep_picture | :tap(_, _) => is_asked = false
+      :touch_flower(_) => if not world.sheet.vines.is_empty() { is_asked = false }
+      :give_up_picture => if is_asked { (theirs, is_asked) = (none, false) }
+      :clear_for_good => (theirs, is_asked) = (none, false)
+      else => {}
+    }
+
+    expect (world.consent == :asked) == is_asked
     if step is not :wait(_) and world.sheet.hills.size > hills { theirs = world.sheet_number }
   }
 
@@ -390,9 +408,43 @@ test "a picture that the viewer has painted waits for them to take a fresh sheet
   expect world.sheet_number == 0 and world.sheet.hills.size == most_hills and world.seal == 1
   expect world.awaits_fresh_sheet()
 
-  world.clear()
+  world.take_step(:clear_for_good)
   world.run_for(4)
   expect world.sheet_number == 1
+}
+
+test "being asked and keeping the picture changes nothing, on that sheet or the next" (
+  seed: u32,
+  steps: Steps,
+  seconds: u8,
+) {
+  var asked = World.opening(seed, 1.6)
+  asked.pour_somewhere()
+  var unasked = copy asked
+  for number, step in steps {
+    if not asked.placed.is_empty() and asked.consent == :not_given {
+      asked.clear()
+      asked.run_for(seconds % 4)
+      unasked.run_for(seconds % 4)
+      asked.take_step(if number % 2 == 0 { :keep_picture } else { :tap(seconds, 128) })
+    }
+
+    asked.take_step(step)
+    unasked.take_step(step)
+    expect asked.sheet.hills == unasked.sheet.hills and asked.sheet.vines == unasked.sheet.vines
+    expect asked.replay == unasked.replay and asked.ink == unasked.ink
+  }
+
+  expect asked.rng.next() == unasked.rng.next()
+}
+
+test "a press that's under way when the question comes neither pours nor answers it" {
+  var world = sample()
+  world.pour_somewhere()
+  world.press(vec2(0.2, 0.7))
+  world.clear()
+  world.release()
+  expect world.consent == :asked and world.placed.size == 1
 }
 
 test "a seal that has begun to come down isn't left in the air when the painting is stopped" {

@@ -27,6 +27,7 @@ test "the GPU keeps each hill's own peas and each vine's own marks, from sheet t
 
     expect world.sheet_number == sheet_number and world.sheet.vines.size >= 2
     world.clear()
+    world.give_up_picture()
     for _ in 0..2 { world.advance(4) }
   }
 }
