@@ -1,7 +1,12 @@
 import random
-import shading { black }
+import shading { black, transparent }
 import ../board { Board }
 import ../palette { Season }
+
+// What the shader paints at this place on the paper.
+pub fn paint_at(stain: Stain, at: Vec2, scene: Scene) -> Rgba {
+  stain.color_at(at, scene) else transparent
+}
 
 // The ink creeps by up to 1.5 and bleeds by up to 4, on paper that's 1,000 high.
 test "the ink's edge is within 6 of the outline, all along the hill" {
