@@ -33,7 +33,7 @@ The proofs are about calls that return, so they don't rule out a panic, and they
 
 Nothing that the GPU does is proved. The tests in site/src/app.tests open the page on a GPU, read its words, and look in the picture for the funnel, pegs, peas, veils, hills, vines, flowers, replay, seal, mist, sun, geese, petals, leaves, fireflies and snow. It has only been run on Chromium's software GPU, so its frame rate on a real one is unmeasured. The choice of notes is tested, but nobody has listened to them.
 
-One poured hill stops the seasons, since the viewer's picture stays until they clear it. A reload may still lose a picture, so save it first.
+One poured hill stops the seasons, since the viewer's picture stays until they clear it. A reload may still lose a picture, so save it first. However long a sheet stays, its clouds, geese, petals and leaves keep their usual pace. That's tested at ages of up to 95 years, on the CPU. The clouds' shapes come round again each hour.
 
 Hills may run off the sides, and odd peas may land out of sight, so long as a replay always shows the landing. The range isn't narrowed to keep them in.
 

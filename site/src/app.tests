@@ -3,7 +3,6 @@ import test_tabs { BrowserTab, TestColor, becomes_true, css, open_blank_tab, ope
 import ./paint/air
 import ./paint/blossom
 import ./paint/foliage
-import ./paint/paper { Scene }
 import ./paint/pegs { below_corner }
 import ./paint/seal
 import ./palette { Season }
@@ -312,11 +311,11 @@ test "geese cross the sky, and petals fall in spring" {
   set_time_limit(12m)
   var visit = Visit()
   visit.watch(1)
-  scene = Scene(visit.twin.sheet, 1)
-  wing = air.geese(scene)[0]
+  wing = air.geese(visit.twin.sheet)[0]
   expect visit.lightness(wing.base + wing.span / 2 + wing.span.perpendicular() * wing.bend) < 160
 
-  petal = air.drifters(:spring, scene).max_by(mark => mark.radius) else panic("there are no petals")
+  petal =
+    air.drifters(visit.twin.sheet).max_by(mark => mark.radius) else panic("there are no petals")
   color = visit.color(petal.base + petal.span / 2)
   expect color.r > color.g + 30
 }
@@ -333,7 +332,7 @@ test "leaves fall in autumn, fireflies glow at night, and it snows in winter" {
     if season == :summer { continue }
 
     // Snow shows best against the top of the sky.
-    drifters = air.drifters(season, Scene(visit.twin.sheet, 1)).filter(mark => {
+    drifters = air.drifters(visit.twin.sheet).filter(mark => {
       100 < mark.base.x < 1500 and (season != :winter or mark.base.y < 150)
     })
 

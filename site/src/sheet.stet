@@ -20,7 +20,8 @@ pub type Sheet {
   margin: F32 = 0,
   pub readonly hills: List<Hill> = [],
   pub readonly vines: List<Vine> = [],
-  pub readonly age: F32 = 0,
+  // A sheet may stay up for years. Within hours, an F32 would be too coarse to count frames.
+  pub readonly age: F64 = 0,
   rng: Rng,
   first_rng: ProofOnly<Rng>,
 }
@@ -143,8 +144,8 @@ pub fn Sheet.pour(edit self, board: Board, ink: InkId, delay: F32 = 0) -> Size? 
 pub fn Sheet.grow(edit self, seconds: F32) {
   claim @follows(old self)
 
-  @age += seconds
-  for edit vine in @vines { vine.age += seconds }
+  @age += F64(seconds)
+  for edit vine in @vines { vine.grow(seconds) }
   prove every number in 0..@hills.size {
     routes_on(@vines, number) == routes_on(old @vines, number)
   } by {

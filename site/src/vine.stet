@@ -1,4 +1,5 @@
 // What an odd pea grows into.
+import math { tau }
 import shading { Rgb, Vec2, random }
 import ./board { Board }
 import ./pea { across_at }
@@ -12,9 +13,19 @@ pub const sprouting_seconds: F32 = 1.6
 const rows_a_second: F32 = 7
 pub const blooming_age = age_at(0) + 0.5
 
+// The breeze in paint/brush repeats itself after this long, and a plant is full grown well before.
+const breeze_seconds: F32 = 10 * tau
+
 // `hill` is its hill's number on the sheet, `crown` is the middle of its blossom, and `age` is the
-// seconds since its pea landed.
+// seconds since its pea landed, less any whole breezes that `grow` has taken off.
 pub data Vine { hill: Size, board: Board, ink: Rgb, route: Route, crown: Vec2, age: F32 = 0 }
+
+// An old plant goes back to the same moment of an earlier breeze, so its age stays small enough for
+// an F32 to count frames.
+pub fn Vine.grow(edit self, seconds: F32) {
+  @age += seconds
+  if @age > breeze_seconds * 2 { @age = breeze_seconds + @age.floor_mod(breeze_seconds) }
+}
 
 // The age at which a vine has climbed to this depth.
 pub fn age_at(depth: F32) -> F32 { sprouting_seconds + (rows - depth) / rows_a_second }

@@ -6,7 +6,7 @@ test "after 37 hours on one sheet, the geese fly as fast as ever" {
   var world = World.opening(7, 1.6)
   world.pour_somewhere()
   world.advance(37 * 3600)
-  start = geese(Scene(world.sheet, 1))[0].base
+  start = geese(world.sheet)[0].base
   for _ in 0..frames_a_second * 10 { world.advance(1 / F32(frames_a_second)) }
-  expect (geese(Scene(world.sheet, 1))[0].base.x - start.x).is_near(328.6, 8)
+  expect (geese(world.sheet)[0].base.x - start.x).is_near(328.6, 8)
 }

@@ -78,7 +78,7 @@ test "each odd slot, on either side, has its own blossom painted at its own size
 // How much paper an open blossom covers, found by painting a grid of places.
 fn area_of(vine: Vine) -> F32 {
   palette = Season.spring.palette()
-  scene = Scene { palette, size: vec2(1600, 1000), sun: vec2(300, 200), pixel: 0.1, time: 20 }
+  scene = Scene { palette, size: vec2(1600, 1000), sun: vec2(300, 200), pixel: 0.1 }
   (painted, step) = (marks(vine, palette), vine.radius() / 10)
   var area: F32 = 0
   for x in -25..25 {

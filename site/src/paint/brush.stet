@@ -90,6 +90,7 @@ fn Mark.reach(self, size: Vec2, scene: Scene) -> Vec2 {
   vec2(0.5, abs(@bend)) * size.x + (size.y + scene.pixel)
 }
 
+// Each of the two gusts has to come a whole number of times in a vine's `breeze_seconds`.
 fn Mark.heading(self, age: F32) -> Vec2 {
   breeze = sin(age * 1.3 - @base.x * 0.012) + sin(age * 2.3 + @base.y * 0.09) * 0.4
   @span.normalize_or_zero().rotate(direction(breeze * @sway))

@@ -13,10 +13,10 @@ import ./stain { Stain }
 // A pace may differ from one stretch of time to another by the factor `leeway`. A cloud is followed
 // by the colors at fixed places, whose pace depends on the part of it that's passing.
 table Motion | leeway: F32 {
-  geese      | 1.15
-  drifters   | 1.15
-  leaves     | 1.15
-  petals     | 1.15
+  geese      | 1.1
+  drifters   | 1.1
+  leaves     | 1.1
+  petals     | 1.1
   sun_cloud  | 3
   hill_mist  | 3
 }
@@ -25,8 +25,8 @@ table Motion | leeway: F32 {
 fn readings(motion: Motion, sheet: Sheet) -> List<Vec3?> {
   (scene, vine) = (Scene(sheet, 1), sheet.vines[0])
   match motion {
-    :geese => tips(air.geese(scene), 0, scene)
-    :drifters => tips(air.drifters(sheet.season, scene), 0, scene)
+    :geese => tips(air.geese(sheet), 0, scene)
+    :drifters => tips(air.drifters(sheet), 0, scene)
     :leaves => {
       tips(List.filled_by(28, row => foliage.leaf(vine, row, scene.palette)), vine.age, scene)
     }
@@ -92,18 +92,23 @@ fn expect_usual_pace(season: Season, seconds_left_up: F32, frames_a_second: Int)
   for motion in Motion.all {
     if motion == :drifters and season == :summer { continue }
     var world = kept_picture(season)
-    usual = all_of(watch(edit world, motion, 70, 8))
-    (pace, top_speed) = (mean(usual), usual.max() else panic("nothing was in sight"))
+    usual = watch(edit world, motion, 80, 8)
+    top_speed = all_of(usual).max() else panic("nothing was in sight")
+
+    // The breeze comes in gusts, so there's a usual pace for each stretch of ten seconds.
+    stretches = List.filled_by(70, second => all_of(usual[second * 8..(second + 10) * 8]))
+    paces = stretches.filter(speeds => not speeds.is_empty()).map(speeds => mean(speeds))
 
     world.advance(seconds_left_up)
 
     // The geese are often away, so wait until they'll be in sight throughout.
     for _ in 0..7 {
-      if not (200 < air.geese(Scene(world.sheet, 1))[0].base.x < 1200) { world.advance(10) }
+      if not (200 < air.geese(world.sheet)[0].base.x < 1200) { world.advance(10) }
     }
 
     frames = watch(edit world, motion, 10, frames_a_second)
-    expect pace / motion.leeway < mean(all_of(frames)) < pace * motion.leeway
+    pace = mean(all_of(frames))
+    expect paces.any(usual_pace => usual_pace / motion.leeway < pace < usual_pace * motion.leeway)
 
     // Nothing jumps, or stops for longer than the one frame in which a swing turns back.
     expect all_of(frames).all(speed => speed < top_speed * motion.leeway)
@@ -114,6 +119,10 @@ fn expect_usual_pace(season: Season, seconds_left_up: F32, frames_a_second: Int)
 test "after 37 hours or 30 days, everything moves at its first pace, with no jump" {
   set_time_limit(5m)
   expect_usual_pace(:spring, F32(each(37, 30 * 24)) * 3600, each(60, 120, 144))
+}
+
+test "one step of 67 years leaves the plants full grown and swaying" {
+  expect_usual_pace(:spring, F32(35_162_579) * 60, 30)
 }
 
 type Minutes = Int where 0 <= it <= 50_000_000

@@ -1,13 +1,23 @@
 // The paper, and the sky that's washed over it before any pea falls.
-import shading { Rgb, Vec2, exp, gray, noise, smoothstep, vec2 }
+import shading { Rgb, Vec2, exp, gray, mix, modulo, noise, smoothstep, vec2 }
 import ../palette { Palette }
 import ../sheet { Sheet }
 
 const sun_radius: F32 = 84
 
-// What every shader knows about the picture. `pixel` is the size of one on the paper, and `time` is
-// the sheet's age.
-pub data Scene { palette: Palette, size: Vec2, sun: Vec2, pixel: F32, time: F32 }
+// A shader's F32s can't follow a clock for long, so the clouds come round again after this.
+const cloud_loop_seconds = 3600
+
+// What every shader knows about the picture. `pixel` is the size of one on the paper. A sheet
+// starts bare, and its sky soaks in as `dawning` goes from 0.0 to 1.0.
+pub data Scene {
+  palette: Palette,
+  size: Vec2,
+  sun: Vec2,
+  pixel: F32,
+  dawning: F32 = 1,
+  seconds_into_loop: F32 = 0,
+}
 
 pub fn Scene.new(sheet: Sheet, pixel: F32) -> Scene {
   Scene {
@@ -15,12 +25,10 @@ pub fn Scene.new(sheet: Sheet, pixel: F32) -> Scene {
     size: sheet.size,
     sun: sheet.sun,
     pixel,
-    time: sheet.age,
+    dawning: smoothstep(0, 1.5, F32(sheet.age)),
+    seconds_into_loop: F32(sheet.age.floor_mod(cloud_loop_seconds)),
   }
 }
-
-// A sheet starts bare, and its sky soaks in as this goes from 0.0 to 1.0.
-pub fn Scene.dawning(self) -> F32 { smoothstep(0, 1.5, @time) }
 
 // How much of a pixel is covered by a shape, if its center is this far inside the shape's edge.
 pub fn Scene.coverage(self, inside: F32) -> F32 { smoothstep(-0.7, 0.7, inside / @pixel) }
@@ -39,12 +47,23 @@ pub fn mottle(at: Vec2) -> F32 {
     + noise(at.rotate(vec2(2.2, 4.7))) * 0.15
 }
 
+// A mottle that drifts to the right for good, by `speed` each second. It's cut from around `origin`
+// as a long band, whose end fades into its beginning.
+pub fn Scene.cloud(self, at: Vec2, speed: F32, origin: Vec2) -> F32 {
+  length = speed * cloud_loop_seconds
+  along = modulo(at.x - @seconds_into_loop * speed + length / 2, length) - length / 2
+  here = mottle(origin + vec2(along, at.y))
+  overlap = smoothstep(-1, 0, along - length / 2)
+  if overlap == 0 { return here }
+  mix(here, mottle(origin + vec2(along - length, at.y)), overlap)
+}
+
 pub fn Scene.sky(self, at: Vec2) -> Rgb {
-  @palette.paper.mix(@sunless_sky(at).mix(@palette.disc, @sun_at(at)), @dawning())
+  @palette.paper.mix(@sunless_sky(at).mix(@palette.disc, @sun_at(at)), @dawning)
 }
 
 pub fn Scene.sunless_sky(self, at: Vec2) -> Rgb {
-  cloud = mottle(at * vec2(0.0016, 0.007) + @sun - vec2(@time * 0.008, 0))
+  cloud = @cloud(at * vec2(0.0016, 0.007), 0.008, @sun)
   wash = smoothstep(0.75, -0.15, at.y / @size.y + (cloud - 0.5) * 0.7)
   @palette.paper.mix(@palette.sky, wash * 0.85)
 }
@@ -56,7 +75,7 @@ fn Scene.sun_at(self, at: Vec2) -> F32 {
   if from_sun > 1.1 { return halo }
 
   inside = (1 - from_sun) * sun_radius + noise(at * 0.07)
-  cloud = mottle(at * vec2(0.008, 0.035) - vec2(@time * 0.03, 0))
+  cloud = @cloud(at * vec2(0.008, 0.035), 0.03, Vec2.zero())
   halo + @coverage(inside) * (
     0.5 + smoothstep(0.7, 0.3, cloud) * 0.26 + smoothstep(5, 0, inside) * 0.1
   )

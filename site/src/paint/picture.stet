@@ -86,9 +86,9 @@ pub fn Picture.draw(edit self, world: World, canvas: HTMLCanvasElement) {
 
 fn Picture.draw_sheet(self, edit pass: RenderPass, sheet: Sheet, scene: Scene) {
   pass.fill(pixel => scene.sky(pixel.position_2d()))
-  draw_air(edit pass, air.geese(scene), scene)
+  draw_air(edit pass, air.geese(sheet), scene)
   for number in sheet.far_to_near() { @draw_hill(edit pass, sheet, number, scene) }
-  draw_air(edit pass, air.drifters(sheet.season, scene), scene)
+  draw_air(edit pass, air.drifters(sheet), scene)
 
   // No hill hides a blossom, so that every one can be touched.
   for number, vine in sheet.vines {
@@ -97,7 +97,7 @@ fn Picture.draw_sheet(self, edit pass: RenderPass, sheet: Sheet, scene: Scene) {
 }
 
 fn draw_air(edit pass: RenderPass, marks: [Mark], scene: Scene) {
-  brush.draw(edit pass, gpu.Buffer.of(marks), scene.time, scene, opacity: scene.dawning())
+  brush.draw(edit pass, gpu.Buffer.of(marks), 0, scene, opacity: scene.dawning)
 }
 
 fn Picture.draw_hill(self, edit pass: RenderPass, sheet: Sheet, number: Size, scene: Scene) {

@@ -39,7 +39,7 @@ fn Stain.color_at(self, at: Vec2, scene: Scene) -> Rgba? {
 
   // `sunk` goes from 0.0 on the ridge to 1.0 where the foot is lost in mist.
   sunk = saturate(inside / (height + foot * (1 - exp(-0.4 - height * 0.03))))
-  cloud = mottle(at * vec2(0.005, 0.014) + @ridge.board.spout - vec2(scene.time * 0.05, 0))
+  cloud = scene.cloud(at * vec2(0.005, 0.014), 0.05, @ridge.board.spout)
   thinning = 1 - exp(-0.3 - height * 0.022)
   density = @density(at, max(inside, 0), sunk + (cloud - 0.5) * sunk * 1.3) * thinning
   alpha = body * smoothstep(1, 0.5, sunk) * (1 - exp(height * -0.3))

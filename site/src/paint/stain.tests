@@ -14,7 +14,7 @@ test "the ink's edge is within 6 of the outline, all along the hill" {
   var hill = Hill.new(edit rng, Board { spout: vec2(800, 100), ground: 740, pitch: 32 }, black)
   hill.advance(each(7, 20))
   palette = each(Season.spring, :night).palette()
-  scene = Scene { palette, size: vec2(1600, 1000), sun: vec2(300, 200), pixel: 0.1, time: 20 }
+  scene = Scene { palette, size: vec2(1600, 1000), sun: vec2(300, 200), pixel: 0.1 }
   (stain, ridge) = (Stain(hill, each(0, 1)), Ridge(hill))
   for column in 336..=1264 {
     x = F32(column)
