@@ -113,6 +113,11 @@ pub fn Sheet.luckiest_first(self) -> List<Size> {
 
 // The hills' numbers, in the order that they cover each other.
 pub fn Sheet.far_to_near(self) -> List<Size> {
+  claim result.size == @hills.size and every number in 0..@hills.size { result.has(number) }
+  claim every later in 1..result.size {
+    not (@hills[result[later - 1]].board.ground > @hills[result[later]].board.ground)
+  }
+
   numbers(@hills.size).sorted_by(number => @hills[number].board.ground)
 }
 

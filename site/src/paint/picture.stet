@@ -85,6 +85,16 @@ pub fn Picture.draw(edit self, world: World, canvas: HTMLCanvasElement) {
 }
 
 fn Picture.draw_sheet(self, edit pass: RenderPass, sheet: Sheet, scene: Scene) {
+  // Each hill is painted once, from the back to the front, whichever was poured first.
+  claim Picture.draw_hill.calls.size == sheet.hills.size
+  claim before Picture.draw_hill(number: next) {
+    sheet.far_to_near().get(Picture.draw_hill.calls.size) == next
+  }
+
+  claim every number, vine in sheet.vines {
+    number < @plants.size and brush.draw(marks: @plants[number].blossom, age: vine.age) called
+  }
+
   pass.fill(pixel => scene.sky(pixel.position_2d()))
   draw_air(edit pass, air.geese(sheet), scene)
   for number in sheet.far_to_near() { @draw_hill(edit pass, sheet, number, scene) }
@@ -101,6 +111,22 @@ fn draw_air(edit pass: RenderPass, marks: [Mark], scene: Scene) {
 }
 
 fn Picture.draw_hill(self, edit pass: RenderPass, sheet: Sheet, number: Size, scene: Scene) {
+  // It has its own veil, pegs, peas and heap.
+  spec own = sheet.hills[number]
+  claim number < @layers.size and Veil.draw(@layers[number].veil, board: own.board) called
+  claim Pegs.draw(board: own.board) called
+  claim own.pour.is_over() or shower.draw(peas: @layers[number].peas, hill: own) called
+  claim before Stain.new(stained) { identical(stained, own) }
+  claim Stain.draw called
+
+  // Every one of its vines is painted with it, and no others.
+  claim every index, vine in sheet.vines {
+    vine.hill != number
+      or (index < @plants.size and brush.draw(marks: @plants[index].foliage, age: vine.age) called)
+  }
+
+  claim brush.draw.calls.size == sheet.vines.count(vine => vine.hill == number)
+
   hill = sheet.hills[number]
   layer = @layers[number]
   nearness = sheet.nearness(hill.board)
@@ -119,6 +145,14 @@ fn Picture.draw_hill(self, edit pass: RenderPass, sheet: Sheet, number: Size, sc
 
 // The rest of the picture fades into the sky, and the vine's own hill and pegs come back.
 fn Picture.draw_replay(self, edit pass: RenderPass, replay: Replay, sheet: Sheet, scene: Scene) {
+  // All that comes back is that one pea's work, or its hill's.
+  spec own = sheet.vines[replay.vine]
+  claim before Stain.new(stained) { identical(stained, sheet.hills[own.hill]) }
+  claim Stain.draw called
+  claim Pegs.draw(board: own.board) called and lucky_pea.draw(vine: own) called
+  claim brush.draw(marks: @plants[replay.vine].foliage, opacity: replay.presence) called
+  claim brush.draw(marks: @plants[replay.vine].blossom, opacity: replay.presence) called
+
   (vine, presence) = (sheet.vines[replay.vine], replay.presence)
   plant = @plants[replay.vine]
   stain = Stain(sheet.hills[vine.hill], 0.7, opacity: presence)
