@@ -1,13 +1,16 @@
 import shading { Vec2, vec2 }
 import test_tabs { BrowserTab, TestColor, becomes_true, css, open_blank_tab, open_tab, wait }
+import ./hill { Hill }
 import ./paint/air
 import ./paint/blossom
 import ./paint/foliage
+import ./paint/model { Model }
 import ./paint/pegs { below_corner }
 import ./paint/seal
-import ./palette { Season }
+import ./palette { Palette, Season }
 import ./pea { Pea, depth_after }
 import ./ridge { Ridge }
+import ./vine { Vine }
 import ./world { World }
 
 with test_tabs
@@ -771,4 +774,122 @@ fn saved_picture(is_asking: Bool) -> List<u8> {
 test "the question isn't in a saved picture" {
   set_time_limit(12m)
   expect saved_picture(true) == saved_picture(false)
+}
+
+fn Visit.toggle_hurry(edit self) {
+  @tab.press("h")
+  @twin.is_hurrying = not @twin.is_hurrying
+}
+
+// The picture as it is at 150 seconds, but hurried there, and with the composer stopped.
+fn finished_visit() -> Visit {
+  var visit = Visit()
+  visit.toggle_hurry()
+  while visit.twin.seal < 1 {
+    wait(500ms)
+    visit.twin.advance(0.5)
+  }
+
+  visit.toggle_hurry()
+  visit.stop_composer()
+  visit.watch(1)
+  visit
+}
+
+// Places all over a plant: its root, its blossom, its florets, and its stem and leaves all the way.
+fn places_on(vine: Vine, palette: Palette) -> List<Vec2> {
+  var places: List<Vec2> = [vine.board.landing(vine.route), vine.crown]
+  for row in 0..28 by 3 {
+    leaf = foliage.leaf(vine, row, palette)
+    places += [vine.place(F32(row) + 0.5), leaf.base + leaf.span * 0.4]
+  }
+
+  places + vine.florets().map(floret => floret.center)
+}
+
+// Places just over a hill's outline, where its veil is, and just under it, and well inside.
+fn places_around(hill: Hill) -> List<Vec2> {
+  var places = List<Vec2>()
+  for across in -5..=5 {
+    x = hill.board.spout.x + F32(across) * hill.board.pitch
+    ridge = hill.board.ground - Ridge(hill).height_at(x)
+    places += [vec2(x, ridge - 40), vec2(x, ridge + 10), vec2(x, ridge + 60)]
+  }
+
+  places
+}
+
+fn is_like(color: TestColor, other: TestColor, within: Int) -> Bool {
+  [color.r - other.r, color.g - other.g, color.b - other.b].all(gap => gap.abs() <= within)
+}
+
+// Each of these places that's in the window has the color that the model gives it. The GPU rounds
+// after each coat of paint, so it may be a little off.
+fn Visit.expect_to_show(self, model: Model, places: [Vec2]) {
+  (window, camera) = (vec2(1600, 1000), @twin.view)
+  for place in places {
+    pixel = ((place - camera.top_left) / camera.size * window).map(x => x.floor()) + 0.5
+    if not (0 < pixel.x < 1600 and 0 < pixel.y < 1000) { continue }
+    shown = @tab.color_at(css("canvas"), F64(pixel.x), F64(pixel.y))
+    expect is_like(shown, model.color(@twin, pixel / window), 6)
+  }
+}
+
+fn Visit.expect_whole_picture(self) {
+  sheet = @twin.sheet
+  model = Model(sheet)
+  for vine in sheet.vines {
+    @expect_to_show(model, places_on(vine, sheet.season.palette()))
+  }
+
+  for hill in sheet.hills { @expect_to_show(model, places_around(hill)) }
+}
+
+fn Visit.drag(edit self, from: Vec2, to: Vec2) {
+  @tab.point_at(css("canvas"), F64(from.x), F64(from.y))
+  @tab.pointer_down()
+  @tab.point_at(css("canvas"), F64(to.x), F64(to.y))
+  @tab.pointer_up()
+  @twin.press(from / vec2(1600, 1000))
+  @twin.point(to / vec2(1600, 1000))
+  @twin.release()
+}
+
+test "every vine of a range is painted along its route, and a late hill can stand behind" {
+  set_time_limit(12m)
+  var visit = finished_visit()
+  expect visit.tab.texts(css(".tally")) == ["Spring rain · 22,000 landed, 20 in flower"]
+  visit.expect_whole_picture()
+
+  // Nothing is nearer than the last hill's Wayward vine.
+  wayward = copy visit.twin.sheet.vines[17]
+  expect visit.lightness(vec2(928, 970)) < 100
+  for row in 14..28 { expect visit.lightness(wayward.place(F32(row) + 0.5)) < 130 }
+
+  teal_peak = [vec2(815, 595), vec2(790, 620), vec2(850, 615)]
+  before = teal_peak.map(at => visit.color(at))
+  visit.drag(vec2(820, 400), vec2(1100, 700))
+  visit.watch(30)
+  expect visit.twin.sheet.hills[11].board.ground.is_near(700, 1)
+  for number, at in teal_peak {
+    expect before[number].g > before[number].r + 30 and is_like(visit.color(at), before[number], 8)
+  }
+
+  visit.expect_to_show(Model(visit.twin.sheet), visit.twin.sheet.hills.flat_map(places_around))
+}
+
+test "a full sheet that's poured in no order is painted from back to front, with every vine" {
+  set_time_limit(12m)
+  var visit = Visit(seed: 2)
+  visit.stop_composer()
+  for number in 1..24 {
+    from = vec2(F32(number * 370 % 1100 + 200), F32(number * 53 % 250 + 180))
+    visit.drag(from, vec2(from.x + 180, F32(number * 7 % 24 * 10 + 690)))
+  }
+
+  visit.toggle_hurry()
+  visit.watch(8)
+  expect visit.twin.sheet.is_full() and visit.twin.sheet.is_still()
+  expect visit.twin.sheet.vines.any(vine => vine.hill == 23)
+  visit.expect_whole_picture()
 }

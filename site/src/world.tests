@@ -494,3 +494,23 @@ test "a finger that trembles does what a steady one would, however the view move
   expect trembling.replay == steady.replay
   expect trembling.sheet.hills.map(hill => hill.board) == steady.sheet.hills.map(hill => hill.board)
 }
+
+fn rounded(at: Vec2) -> (Int, Int) {
+  (at.x.round().to_int_clamped(), at.y.round().to_int_clamped())
+}
+
+test "seed 7 paints the range that it always has" {
+  var world = World.opening(7, 1.6)
+  world.run_for(150)
+  (hills, vines) = (world.sheet.hills, world.sheet.vines)
+  expect hills.map(hill => hill.pour.heap[14])
+    == [317, 325, 291, 311, 287, 295, 299, 304, 316, 312, 305]
+  expect rounded(hills[3].board.spout) == (1193, 219)
+    and rounded(hills[10].board.spout) == (471, 569)
+  expect vines.map(vine => vine.hill)
+    == [0, 0, 1, 1, 2, 3, 3, 3, 3, 5, 5, 7, 8, 8, 10, 10, 10, 10, 10, 10]
+  expect vines.all(vine => vine.is_in_bloom())
+  expect rounded(vines[3].crown) == (316, 165)
+  expect rounded(vines[3].board.landing(vines[3].route)) == (-135, 701)
+  expect rounded(vines[17].board.landing(vines[17].route)) == (928, 970)
+}

@@ -1,5 +1,7 @@
-// How opaque the shader paints a mark at this place on the paper.
-pub fn alpha_at(mark: Mark, at: Vec2, age: F32, scene: Scene) -> F32 {
+import shading { transparent }
+
+// What the shader paints for a mark at this place on the paper.
+pub fn paint_at(mark: Mark, at: Vec2, age: F32, scene: Scene) -> Rgba {
   quad = mark.quad(age, scene)
   offset = at - quad.center
   within = vec2(
@@ -8,7 +10,11 @@ pub fn alpha_at(mark: Mark, at: Vec2, age: F32, scene: Scene) -> F32 {
   )
 
   is_in_quad = abs(within.x) <= 1 and abs(within.y) <= 1
-  if is_in_quad { mark.color_at((within + 1) / 2, age, scene).a } else { 0 }
+  if is_in_quad { mark.color_at((within + 1) / 2, age, scene) } else { transparent }
+}
+
+pub fn alpha_at(mark: Mark, at: Vec2, age: F32, scene: Scene) -> F32 {
+  paint_at(mark, at, age, scene).a
 }
 
 // Where the shader puts the far end of a mark's quad.

@@ -1,6 +1,13 @@
 import ../pea { fall_seconds, release_time }
 import ../rules/route { Route }
 
+// How opaque the shader paints a veil at this place on the paper.
+pub fn alpha_at(veil: Veil, at: Vec2, board: Board, wetness: F32) -> F32 {
+  is_on_board =
+    (at.x - board.spout.x).abs() < board.pitch * 14.5 and board.spout.y < at.y < board.ground
+  if is_on_board { veil.opacity_at(at, board, wetness) } else { 0 }
+}
+
 fn Veil.line_totals(self) -> List<F32> {
   @strips.items().chunks(strips_per_line).map(line => line.sum(strip => strip.ink.sum()))
 }
