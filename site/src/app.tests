@@ -16,7 +16,7 @@ import ./world { World }
 with test_tabs
 
 // The page, and a twin of its world, which tells a test where to look in the picture.
-type Visit { tab: BrowserTab, twin: World }
+type Visit { tab: BrowserTab, twin: World, window: Vec2 = vec2(1600, 1000) }
 
 fn Visit.new(seed: Int = 7) -> Visit {
   tab = open_blank_tab()
@@ -50,7 +50,7 @@ fn Visit.tap(edit self, at: Vec2) {
   @tab.point_at(css("canvas"), F64(at.x), F64(at.y))
   @tab.pointer_down()
   @tab.pointer_up()
-  @twin.press(at / vec2(1600, 1000))
+  @twin.press(at / @window)
   @twin.release()
 }
 
@@ -61,7 +61,7 @@ fn Visit.stop_composer(edit self) {
 
 // The color that the window shows for a place on the paper.
 fn Visit.color(self, at: Vec2) -> TestColor {
-  pixel = (at - @twin.view.top_left) / @twin.view.size * vec2(1600, 1000)
+  pixel = (at - @twin.view.top_left) / @twin.view.size * @window
   @tab.color_at(css("canvas"), F64(pixel.x), F64(pixel.y))
 }
 
@@ -781,6 +781,12 @@ fn Visit.toggle_hurry(edit self) {
   @twin.is_hurrying = not @twin.is_hurrying
 }
 
+// A frame with many hills takes the tests' GPU some ten seconds in the large window.
+fn Visit.shrink_window(edit self) {
+  @tab.resize(640, 400)
+  @window = vec2(640, 400)
+}
+
 // The picture as it is at 150 seconds, but hurried there, and with the composer stopped.
 fn finished_visit() -> Visit {
   var visit = Visit()
@@ -792,7 +798,6 @@ fn finished_visit() -> Visit {
 
   visit.toggle_hurry()
   visit.stop_composer()
-  visit.watch(1)
   visit
 }
 
@@ -826,12 +831,11 @@ fn is_like(color: TestColor, other: TestColor, within: Int) -> Bool {
 // Each of these places that's in the window has the color that the model gives it. The GPU rounds
 // after each coat of paint, so it may be a little off.
 fn Visit.expect_to_show(self, model: Model, places: [Vec2]) {
-  (window, camera) = (vec2(1600, 1000), @twin.view)
   for place in places {
-    pixel = ((place - camera.top_left) / camera.size * window).map(x => x.floor()) + 0.5
-    if not (0 < pixel.x < 1600 and 0 < pixel.y < 1000) { continue }
+    pixel = ((place - @twin.view.top_left) / @twin.view.size * @window).map(x => x.floor()) + 0.5
+    if not (0 < pixel.x < @window.x and 0 < pixel.y < @window.y) { continue }
     shown = @tab.color_at(css("canvas"), F64(pixel.x), F64(pixel.y))
-    expect is_like(shown, model.color(@twin, pixel / window), 6)
+    expect is_like(shown, model.color(@twin, pixel, @window), 6)
   }
 }
 
@@ -846,18 +850,20 @@ fn Visit.expect_whole_picture(self) {
 }
 
 fn Visit.drag(edit self, from: Vec2, to: Vec2) {
+  @tab.set_gpu_drawing(false)
   @tab.point_at(css("canvas"), F64(from.x), F64(from.y))
   @tab.pointer_down()
   @tab.point_at(css("canvas"), F64(to.x), F64(to.y))
   @tab.pointer_up()
-  @twin.press(from / vec2(1600, 1000))
-  @twin.point(to / vec2(1600, 1000))
+  @twin.press(from / @window)
+  @twin.point(to / @window)
   @twin.release()
 }
 
 test "every vine of a range is painted along its route, and a late hill can stand behind" {
-  set_time_limit(12m)
+  set_time_limit(48m)
   var visit = finished_visit()
+  visit.watch(1)
   expect visit.tab.texts(css(".tally")) == ["Spring rain · 22,000 landed, 20 in flower"]
   visit.expect_whole_picture()
 
@@ -879,7 +885,7 @@ test "every vine of a range is painted along its route, and a late hill can stan
 }
 
 test "a full sheet that's poured in no order is painted from back to front, with every vine" {
-  set_time_limit(12m)
+  set_time_limit(48m)
   var visit = Visit(seed: 2)
   visit.stop_composer()
   for number in 1..24 {
@@ -888,8 +894,69 @@ test "a full sheet that's poured in no order is painted from back to front, with
   }
 
   visit.toggle_hurry()
+  visit.shrink_window()
   visit.watch(8)
   expect visit.twin.sheet.is_full() and visit.twin.sheet.is_still()
   expect visit.twin.sheet.vines.any(vine => vine.hill == 23)
   visit.expect_whole_picture()
+}
+
+fn Visit.replay_next(edit self) {
+  @tab.set_gpu_drawing(false)
+  @tab.press("r")
+  @twin.replay_next()
+}
+
+fn Visit.replayed(self) -> Vine {
+  @twin.sheet.vines[@twin.replay?.vine else panic("nothing is being replayed")]
+}
+
+test "each replay shows that flower's own plant and hill, and fades the rest" {
+  set_time_limit(48m)
+  var visit = finished_visit()
+  visit.shrink_window()
+  (model, palette) = (Model(visit.twin.sheet), visit.twin.sheet.season.palette())
+  (first_hill, first_vine) = (copy visit.twin.sheet.hills[0], copy visit.twin.sheet.vines[0])
+  for _ in 0..20 {
+    visit.replay_next()
+    visit.watch(1)
+    (vine, sheet) = (visit.replayed(), visit.twin.sheet)
+    others = [first_vine.crown, first_hill.board.place(0, 33), sheet.vines[17].crown]
+    own = places_on(vine, palette) + places_around(sheet.hills[vine.hill])
+
+    // The pea is still waiting at the spout.
+    places = (own + others).filter(at => (at - vine.board.spout).length() > 9)
+    visit.expect_to_show(model, places)
+  }
+}
+
+test "a replay gilds its own vine, and brings a landing from beyond the edge into view" {
+  set_time_limit(48m)
+  var visit = finished_visit()
+  visit.tap(vec2(316, 165))
+  visit.watch(11)
+  landing = visit.replayed().board.landing(visit.replayed().route)
+  pixel = (landing - visit.twin.view.top_left) / visit.twin.view.size * visit.window
+  expect landing.x.is_near(-135, 1) and 20 < pixel.x < 1580
+  expect F64(pixel.y) < visit.tab.bounding_box(css(".tray")).y - 20.0
+  pea = visit.color(landing + vec2(1, 2))
+  expect pea.g > pea.r + 50 and pea.g > pea.b + 80
+
+  // R goes on from that flower, and round to the luckiest.
+  while visit.replayed().route.bits != 67_174_784 { visit.replay_next() }
+  visit.watch(11)
+  expect visit.tab.texts(css(".story h2, .story .tally"))
+    == ["Wayward zigzag lily", "24 left, 4 right"]
+  (lily, hills) = (visit.replayed(), visit.twin.sheet.hills)
+  for row in 0..28 {
+    gilded = visit.color(lily.place(F32(row) + 0.5))
+    mark = foliage.leaf(lily, row, visit.twin.sheet.season.palette())
+    leaf = visit.color(mark.base + mark.span * 0.5)
+    expect gilded.r > gilded.b + 150 and leaf.g > leaf.r and leaf.r < 190
+  }
+
+  expect visit.color(lily.crown + vec2(15, 0)).r > visit.color(lily.crown + vec2(15, 0)).b + 80
+  expect lily.hill == 3 and visit.lightness(hills[3].board.place(0, 30)) < 150
+  expect visit.lightness(hills[0].board.place(0, 28)) > 200
+  expect visit.lightness(visit.twin.sheet.vines[0].place(14.5)) > 190
 }
