@@ -514,3 +514,15 @@ test "seed 7 paints the range that it always has" {
   expect rounded(vines[3].board.landing(vines[3].route)) == (-135, 701)
   expect rounded(vines[17].board.landing(vines[17].route)) == (928, 970)
 }
+
+// In a window of 640 by 360, the tray covers x from 104 to 536, below y = 307.
+test "on a phone held sideways, a replayed pea doesn't land behind the tray" {
+  var world = World.opening(7, 640.0 / 360)
+  world.run_for(20)
+  world.replay_next()
+  world.run_for(10)
+  replay = world.replay else panic("a flower is open")
+  pea = replay.pea(world.sheet.vines[replay.vine])
+  pixel = (pea - world.view.top_left) / world.view.size * vec2(640, 360)
+  expect pixel.y < 307 or not (104 < pixel.x < 536)
+}
