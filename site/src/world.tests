@@ -526,3 +526,44 @@ test "on a phone held sideways, a replayed pea doesn't land behind the tray" {
   pixel = (pea - world.view.top_left) / world.view.size * vec2(640, 360)
   expect pixel.y < 307 or not (104 < pixel.x < 536)
 }
+
+// A browser's own bars leave a phone's window as low as 300, or 500 if it's upright. The tray takes
+// the lowest 53 pixels, or 93 where it's too narrow for one row.
+const replay_windows = [
+  vec2(320, 500),
+  vec2(360, 640),
+  vec2(375, 553),
+  vec2(390, 800),
+  vec2(568, 320),
+  vec2(640, 360),
+  vec2(844, 300),
+  vec2(640, 420),
+  vec2(768, 1024),
+  vec2(1600, 1000),
+  vec2(3440, 1440),
+]
+
+test "whatever a viewer has done, each replay shows its landing, clear of the tray" (
+  seed: u32,
+  steps: Steps,
+) {
+  var rng = random.new(seed)
+  [first, window] = rng.sample(replay_windows, 2) else panic("there are two")
+  var world = World.opening(seed, first.x / first.y)
+  for step in steps { world.take_step(step) }
+  world.keep_picture()
+  world.end_replay()
+  world.run_for(5)
+  world.pour_somewhere()
+  world.run_for(25)
+  world.resize(window.x / window.y)
+  tray: F32 = if window.x < 390 { 93 } else { 53 }
+  for _ in world.sheet.luckiest_first() {
+    world.replay_next()
+    world.run_for(9)
+    vine = world.sheet.vines[world.replay?.vine else panic("no replay began")]
+    expect world.replay?.pea(vine) == vine.board.landing(vine.route)
+    pixel = (vine.board.landing(vine.route) - world.view.top_left) / world.view.size * window
+    expect 5 < pixel.x < window.x - 5 and 5 < pixel.y < window.y - tray - 5
+  }
+}
