@@ -36,7 +36,7 @@ Nothing that the GPU does is proved. The tests in site/src/app.tests open the pa
 
 One poured hill stops the seasons, since the viewer's picture stays until they clear it. A reload may still lose a picture, so save it first. However long a sheet stays, its clouds, geese, petals and leaves keep their usual pace. That's tested at ages of up to 95 years, on the CPU. The clouds' shapes come round again each hour.
 
-Hills may run off the sides, and odd peas may land out of sight, so long as a replay always shows the landing. The range isn't narrowed to keep them in.
+Hills may run off the sides, and odd peas may land out of sight, so long as a replay always shows the landing, clear of the tray. That's tested in windows as small as 320 by 500 and 844 by 300. The range isn't narrowed to keep them in.
 
 The brush takes two liberties, and both are within the spec. A common pea is drawn up to half a slot to one side of its route, never outside the slot where it lands, so that the strokes don't all lie on one line. An odd pea is drawn exactly on its route. And since all of a hill's vines meet at its top peg, each blossom has a leafless stalk from there to a free place.
 

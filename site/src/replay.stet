@@ -41,8 +41,10 @@ pub fn close_up(vine: Vine, aspect: F32) -> Camera2d {
   low = root.min(funnel).min(vine.crown - vine.radius() * 1.6)
   high = root.max(funnel).max(vine.crown + vine.radius() * 1.6)
 
-  // The page has its buttons below the plant. In a narrow window its caption is above it.
-  (above, below): (F32, F32) = (if aspect < 1.2 { 0.19 } else { 0.06 }, 0.14)
+  // The page has its buttons below the plant, and they take more of a phone's window, upright or
+  // sideways. In a narrow window its caption is above the plant.
+  above: F32 = if aspect < 1.2 { 0.19 } else { 0.06 }
+  below: F32 = if 1.2 <= aspect <= 1.7 { 0.14 } else { 0.2 }
   height = max((high.y - low.y) / (1 - above - below), (high.x - low.x) * 1.25 / aspect)
   size = vec2(aspect, 1) * height
   Camera2d { top_left: low.mix(high, 0.5) - size * vec2(1, 1 + above - below) / 2, size }
