@@ -31,3 +31,18 @@ test "the GPU keeps each hill's own peas and each vine's own marks, from sheet t
     for _ in 0..2 { world.advance(4) }
   }
 }
+
+test "so it does on a full sheet, whose vines sprout in no order" {
+  set_time_limit(5m)
+  var world = World.opening(2, 1.6), picture = Picture()
+  for _ in 0..30 {
+    world.pour_somewhere()
+    world.advance(1)
+    picture.catch_up(world)
+  }
+
+  world.advance(20)
+  picture.catch_up(world)
+  expect world.sheet.is_full() and world.sheet.vines.size > 30
+  expect_to_match(picture, world.sheet)
+}
