@@ -18,16 +18,16 @@ An address such as `/?seed=7` paints the same picture each time, in a window of 
 
 ## The rules
 
-The proofs follow a pea from its draw to its vine, and stop where whole numbers become times and places on the paper.
+The proofs follow a pea from its draw to its vine, and say which hills and vines are sent to be painted. They don't cover the times and places on the paper, or the pixels.
 
 | Rule | Proved | Only tested |
 |-|-|-|
 | Every bounce is an even chance. | A pea's route is one draw from Stet's generator among all the routes, just as it fell. At each peg, as many routes go left as right, whatever they do at the other pegs. | That the generator's draws are even. |
-| No pea is steered. | A sheet's peas, 2,000 to a hill, are all the draws of its own generator, in order, with none skipped or changed. A sheet refuses a funnel only when it has 24 hills. Time and pouring never take a hill away unless the sheet is being cleared, and time begins that only when the composer is done and every pea has landed. The page opens one world, on the first seed that it draws if it draws one, and each sheet is made once, with one generator. A pea moves half a slot at each peg in the way that it bounced, and lands where that takes it. | That a sheet's generator is seeded by the world's next draw, that a finished sheet does get cleared, and that one with the viewer's hills doesn't. That every pea lands, and that it and its one stroke are drawn along its route. |
+| No pea is steered. | A sheet's peas, 2,000 to a hill, are all the draws of its own generator, in order, with none skipped or changed. A sheet refuses a funnel only when it has 24 hills. Time and pouring never take a hill away unless the sheet is being cleared, and time begins that only when the composer is done and every pea has landed. The page opens one world, on the first seed that it draws if it draws one, and each sheet is made once, with one generator. A pea moves half a slot at each peg in the way that it bounced, and lands where that takes it. | That a sheet's generator is seeded by the world's next draw, and that a finished sheet with none of the viewer's hills does get cleared. That every pea lands, and that it and its one stroke are drawn along its route. |
 | Your picture is never cleared until you choose "Clear it". | Each hill that the composer didn't pour counts as yours. The mist never rises over one without a consent, which lasts for that sheet only. Asking only opens the question and calls off a press, and keeping only closes it. | That only the "Clear it" button gives that consent, and the ways that the question closes. That a seed paints the same picture however long it's open. |
 | A hill's outline is where its peas landed. | Each slot of the heap counts exactly the landed peas whose routes end there. None is lost or counted twice. | That the outline passes through the top of each slot, keeps to a plain curve between them, and has the peas' area. That the ink's edge follows it. |
 | A vine follows its own pea's route. | A hill has one vine for each landed pea that bounced the same way at least 23 times, and no others. The vine has that pea's route and that hill's pegs, for as long as the sheet lasts. | That it's drawn as one line from the landing through every bounce to its blossom, with a leaf at each bounce. That a touch finds the flower that's painted there, and that a replay retraces its route. |
-| Every vine and hill that you see is its own peas' work. | Each hill is sent to be painted once, from back to front, with its own heap, veil, pegs and peas. So is each of its vines, and no other, and then every blossom. A replay sends that flower's own plant, hill, pegs and pea. | That the marks and peas that the GPU keeps under a vine's or a hill's number are really its own, and that what's sent shows up. |
+| Every vine and hill that you see is its own peas' work. | Each hill is sent to be painted once, from back to front, with its own heap, veil, pegs and peas. So is each of its vines, and no other, and then every blossom. A replay sends that flower's own plant, hill, pegs and pea. | That the marks and peas that the GPU keeps under a vine's or a hill's number are really its own. That each frame paints the sheet and any replay, and that what's sent shows up at the right strength. |
 | The unlikelier the landing, the more extravagant the blossom. | Of any two vines, the one whose pea strayed farther, on either side, has the longer odds, the greater radius, and more rings of petals, stamens, plumes and florets. Equal odds earn the same. A blossom's brush marks have just that many petals, stamens and plumes. | The figure for each landing's odds. That the marks have the right sizes, for each of the twelve odd slots, and that the florets get marks too. That a rarer blossom covers more paper with more marks, whatever its species. |
 
 The proofs are about calls that return, so they don't rule out a panic, and they trust Stet's experimental model of a page.
