@@ -32,7 +32,7 @@ The proofs follow a pea from its draw to its vine, and say which hills and vines
 
 The proofs are about calls that return, so they don't rule out a panic, and they trust Stet's experimental model of a page.
 
-Nothing that the GPU does is proved. The tests in site/src/app.tests open the page on a GPU, read its words, and look in the picture for the funnel, pegs, peas, veils, hills, vines, flowers, replay, seal, mist, sun, geese, petals, leaves, fireflies and snow. They also compare points on every hill and vine, of a whole range, of each of its replays and of a full sheet, with a slow painter in paint/model.tests. It has only been run on Chromium's software GPU, so its frame rate on a real one is unmeasured. The choice of notes is tested, but nobody has listened to them.
+Nothing that the GPU does is proved. The tests in site/src/app.tests open the page on a GPU, read its words, and look in the picture for the funnel, pegs, peas, veils, hills, vines, flowers, replay, seal, mist, sun, geese, petals, leaves, fireflies and snow. They also compare points on every hill and vine, of a whole range, of each of its replays and of a full sheet, with a slow painter in paint/model.tests. The page has only been run on Chromium's software GPU, so its frame rate on a real one is unmeasured. The choice of notes is tested, but nobody has listened to them.
 
 One poured hill stops the seasons, since the viewer's picture stays until they clear it. A reload may still lose a picture, so save it first. However long a sheet stays, its clouds, geese, petals and leaves keep their usual pace. That's tested at ages of up to 95 years, on the CPU. The clouds' shapes come round again each hour.
 

@@ -215,6 +215,8 @@ pub fn World.release(edit self) {
   flower = @flower_under_hand()
   hand = @hand.take() else return
   if hand.press is none or @clearing is not none { return }
+
+  // A quick touch can get here before the page has drawn the question over the paper.
   if @consent == :asked {
     @keep_picture()
   } else if flower is some(vine) {
