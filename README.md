@@ -16,6 +16,23 @@ Inky peas rattle through 28 rows of pegs, 2,000 to a funnel. Their strokes gathe
 
 An address such as `/?seed=7` paints the same picture each time, in a window of the same shape. Nothing is rigged, so about one hill in six has no flower at all.
 
+## The album
+
+The album is kept in this browser, and all of its tabs share it.
+
+- **What's kept.** A sheet gets one page when it's sealed, or when you first pour on it. The page keeps up with it until the mist begins to rise or its tab goes, and then never changes. A page shows its picture finished: a hill that was still pouring is completed with its own peas, and flowers that had sprouted stay where they stood. It has a seal if its sheet had.
+- **Looking.** Album (B) opens the newest page, by the browser's clock when each was first kept. The sheet on this tab's easel isn't shown. A page fills the window, whole, with no blossom behind the tray. Its caption gives its place, its date, whether it's yours, its rarest flower (of equals, the first to sprout), its season and its tally. Newer and Older stop at the ends. Touching a flower, R, S and M work there. Nothing pours, and the easel waits. Escape ends a replay, or else closes the album, as B does. Opening or closing the album closes any question, as "Keep it" would.
+- **Paint on** puts a copy of the page on the easel, as your picture, even before you pour on it. If the easel holds a picture of yours, it first asks "Clear your picture?". Only you add hills to the copy, and they get the peas that the sheet's next hills would have had. It's sealed once it's at rest. It gets a page of its own only when you pour on it, and the old page stays. The seasons go on from its own.
+- **How many.** A page is yours if you've poured on it, and yours have no limit. The album holds 12 others. When there's a thirteenth, it spares the six newest of those, and of the rest drops the one whose rarest flower is commonest, the oldest of equals. No flower counts as commonest of all.
+- **Remove** takes out any page, after asking "Remove this picture?". If that page's sheet is still on another tab's easel, it comes back only if you pour on it again.
+- **Reloads and trouble.** If the newest page is yours, a visit says "Your last picture is in the album." If the browser won't keep a page, it says "This picture couldn't be kept." once for that sheet, and tries again when the picture changes or you remove a page. A page that can't be read, or that breaks a sheet's rules, is left out. It isn't counted or erased.
+
+These must always hold:
+
+- A page is just the picture that was painted, with the same peas, hills and flowers in the same places, at every look and in any window. Keeping, reopening or painting on never gives a hill new peas.
+- No picture of yours leaves the album unless you choose "Remove it".
+- A seed paints the same picture, whatever the album holds and however long you look at it.
+
 ## The rules
 
 The proofs follow a pea from its draw to its vine, and say which hills and vines are sent to be painted. They don't cover the times and places on the paper, or the pixels.
@@ -39,6 +56,8 @@ One poured hill stops the seasons, since the viewer's picture stays until they c
 Hills may run off the sides, and odd peas may land out of sight, so long as a replay always shows the landing, clear of the tray. That's tested in windows as small as 320 by 500 and 844 by 300. The range isn't narrowed to keep them in.
 
 The brush takes two liberties, and both are within the spec. A common pea is drawn up to half a slot to one side of its route, never outside the slot where it lands, so that the strokes don't all lie on one line. An odd pea is drawn exactly on its route. And since all of a hill's vines meet at its top peg, each blossom has a leafless stalk from there to a free place.
+
+The sun or moon is washed away just around any blossom that's in front of it, so that one of its own color still stands out.
 
 A blossom's species comes from its route and not its odds. Species differ in shape, so one may have more or longer petals than a rarer flower of another, so long as the rarer is the grander as a whole.
 
