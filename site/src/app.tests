@@ -960,3 +960,23 @@ test "a replay gilds its own vine, and brings a landing from beyond the edge int
   expect visit.lightness(hills[0].board.place(0, 28)) > 200
   expect visit.lightness(visit.twin.sheet.vines[0].place(14.5)) > 190
 }
+
+test "an orange blossom stands out from the sun" {
+  set_time_limit(48m)
+  var visit = finished_visit()
+  visit.watch(1)
+  (sheet, palette) = (visit.twin.sheet, visit.twin.sheet.season.palette())
+  vine = sheet.vines.min_by(vine => (vine.crown - vec2(1100, 190)).length()) else panic("it has 20")
+  petals = blossom.marks(vine, palette).filter(mark => {
+    mark.shape == :blade and (mark.base + mark.span * 1.15 - sheet.sun).length() < 80
+  })
+
+  expect petals.size >= 4
+  for petal in petals {
+    expect visit.lightness(petal.base + petal.span * 1.08)
+      > visit.lightness(petal.base + petal.span * 0.75) + 45
+  }
+
+  // The rest of the sun is as red as ever.
+  expect visit.lightness(sheet.sun + vec2(10, -40)) < 180
+}

@@ -9,6 +9,9 @@ import ./paper { Scene }
 
 const thread_radius: F32 = 0.55
 
+// How far around a mark the sun is washed away.
+const wash_width: F32 = 6
+
 // A `line` has round ends, a `blade` is a leaf or a petal, and a `stamen` is a thread with a bead
 // on its tip. A `ripple` is a ring that fades as it spreads.
 pub type Shape = line | blade | stamen | dot | ripple
@@ -77,6 +80,31 @@ pub fn draw(
   )
 }
 
+// Washes the sun away from around these marks, before they're painted, so that they stand against
+// plain sky.
+pub fn wash_around(edit pass: RenderPass, marks: gpu.Buffer<Mark>, age: F32, scene: Scene) {
+  pass.draw_quads(
+    marks,
+    :alpha,
+    mark => mark.widened().quad(age, scene),
+    (pixel, mark) => {
+      at = pixel.position_2d()
+      scene.washed_sky(at).with_alpha(mark.washing_at(at, age))
+    },
+  )
+}
+
+fn Mark.widened(self) -> Mark { Mark { ..self, radius: @radius + wash_width } }
+
+// From 1.0 beside the mark, to 0.0 at the edge of its wash. The wash spreads as the mark unfolds.
+fn Mark.washing_at(self, place: Vec2, age: F32) -> F32 {
+  size = @size(age)
+  (at, _) = @locate(place, age)
+  past_tip = max(at.x - (size.x - size.y), 0)
+  outside = vec2(min(at.x, past_tip), at.y).length() - size.y
+  smoothstep(1, 0.4, outside / max(@widened().size(age).y - size.y, 0.01))
+}
+
 // Its length and its radius at this age. A line lengthens evenly, and anything else unfolds.
 fn Mark.size(self, age: F32) -> Vec2 {
   progress = saturate((age - @born) / @growing_seconds)
@@ -104,10 +132,16 @@ fn Mark.unbend(self, straight: Vec2, length: F32) -> (Vec2, F32) {
   (at, (at - vec2(along * length, 0)).length())
 }
 
+// The same for a place on the paper, at this age.
+fn Mark.locate(self, place: Vec2, age: F32) -> (Vec2, F32) {
+  (forward, offset) = (@heading(age), place - @base)
+  @unbend(vec2(offset.dot(forward), offset.dot(forward.perpendicular())), @size(age).x)
+}
+
 // About how far a place on the paper is from the mark at this age. It's 0.0 on the mark.
 pub fn Mark.distance_to(self, place: Vec2, age: F32) -> F32 {
-  (size, forward, offset) = (@size(age), @heading(age), place - @base)
-  (at, from_spine) = @unbend(vec2(offset.dot(forward), offset.dot(forward.perpendicular())), size.x)
+  size = @size(age)
+  (at, from_spine) = @locate(place, age)
   outside = match @shape {
     :blade if from_spine < size.y => -@outline.distance_inside(at, size)
     :stamen => min((at - vec2(size.x, 0)).length() - size.y, from_spine - thread_radius)

@@ -13,6 +13,11 @@ pub fn paint_at(mark: Mark, at: Vec2, age: F32, scene: Scene) -> Rgba {
   if is_in_quad { mark.color_at((within + 1) / 2, age, scene) } else { transparent }
 }
 
+// How much of the sun the shader washes away for a mark, at this place on the paper.
+pub fn washing_at(mark: Mark, at: Vec2, age: F32) -> F32 {
+  if age > mark.born { mark.washing_at(at, age) } else { 0 }
+}
+
 pub fn alpha_at(mark: Mark, at: Vec2, age: F32, scene: Scene) -> F32 {
   paint_at(mark, at, age, scene).a
 }

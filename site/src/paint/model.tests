@@ -76,6 +76,14 @@ fn byte(level: F32) -> Int { level.round().to_int_clamped(0, 255) }
 // Of two hills, the one that stands lower on the paper is the nearer.
 fn Model.paint_sheet(self, edit spot: Spot, sheet: Sheet) {
   (at, scene) = (spot.at, copy spot.scene)
+  if scene.sky(at) != scene.washed_sky(at) {
+    for index, vine in sheet.vines {
+      for mark in @blossoms[index] {
+        spot.cover(scene.washed_sky(at).with_alpha(brush.washing_at(mark, at, vine.age)))
+      }
+    }
+  }
+
   spot.cover_with_marks(air.geese(sheet), 0)
   depths = List.filled_by(sheet.hills.size, number => (sheet.hills[number].board.ground, number))
   for (_, number) in depths.sorted() {

@@ -62,16 +62,29 @@ pub fn Scene.sky(self, at: Vec2) -> Rgb {
   @palette.paper.mix(@sunless_sky(at).mix(@palette.disc, @sun_at(at)), @dawning)
 }
 
+// The sky as it is where the disc has been washed away. Only its halo is left.
+pub fn Scene.washed_sky(self, at: Vec2) -> Rgb {
+  @palette.paper.mix(@sunless_sky(at).mix(@palette.disc, @halo_at(at)), @dawning)
+}
+
+// Whether any of the disc is within this distance of a place.
+pub fn Scene.is_sun_near(self, at: Vec2, distance: F32) -> Bool {
+  (at - @sun).length() < sun_radius * 1.1 + distance
+}
+
 pub fn Scene.sunless_sky(self, at: Vec2) -> Rgb {
   cloud = @cloud(at * vec2(0.0016, 0.007), 0.008, @sun)
   wash = smoothstep(0.75, -0.15, at.y / @size.y + (cloud - 0.5) * 0.7)
   @palette.paper.mix(@palette.sky, wash * 0.85)
 }
 
+fn Scene.halo_at(self, at: Vec2) -> F32 {
+  exp((at - @sun).length() / sun_radius * -1.2) * 0.16 * @palette.glaze.sqrt()
+}
+
 // Pigment gathers at the rim of the disc as it dries, and a cloud thins it.
 fn Scene.sun_at(self, at: Vec2) -> F32 {
-  from_sun = (at - @sun).length() / sun_radius
-  halo = exp(from_sun * -1.2) * 0.16 * @palette.glaze.sqrt()
+  (from_sun, halo) = ((at - @sun).length() / sun_radius, @halo_at(at))
   if from_sun > 1.1 { return halo }
 
   inside = (1 - from_sun) * sun_radius + noise(at * 0.07)

@@ -96,6 +96,12 @@ fn Picture.draw_sheet(self, edit pass: RenderPass, sheet: Sheet, scene: Scene) {
   }
 
   pass.fill(pixel => scene.sky(pixel.position_2d()))
+  for number, vine in sheet.vines {
+    if scene.is_sun_near(vine.crown, vine.reach() * 2) {
+      brush.wash_around(edit pass, @plants[number].blossom, vine.age, scene)
+    }
+  }
+
   draw_air(edit pass, air.geese(sheet), scene)
   for number in sheet.far_to_near() { @draw_hill(edit pass, sheet, number, scene) }
   draw_air(edit pass, air.drifters(sheet), scene)
