@@ -11,6 +11,7 @@ pub const peas_per_hill = 2000
 
 // How long a funnel takes to empty.
 pub const pour_seconds = release_time(peas_per_hill)
+const drying_seconds: F32 = 14
 
 // `age` is the seconds since the first pea left the funnel. It's negative while the pegs go up.
 pub type Hill {
@@ -26,6 +27,14 @@ pub fn Hill.new(edit rng: Rng, board: Board, ink: Rgb, delay: F32 = 0) -> Hill {
   claim result.pour.landed == 0 and identical(result.board, board)
 
   Hill { board, ink, pour: Pour.new(edit rng, peas_per_hill), age: -delay }
+}
+
+// A new hill, as it will be when every pea has landed and the ink has dried.
+pub fn Hill.dried(edit rng: Rng, board: Board, ink: Rgb) -> Hill {
+  var hill = Hill.new(edit rng, board, ink)
+  hill.pour.land_up_to(peas_per_hill)
+  hill.age = pour_seconds + drying_seconds
+  hill
 }
 
 // Whether this is the same hill at a later time: its peas and its place haven't changed, and no pea
@@ -59,4 +68,4 @@ pub fn Hill.funnel(self) -> Funnel {
 }
 
 // From 1.0 while it pours, to 0.0 once the ink has dried.
-pub fn Hill.wetness(self) -> F32 { smoothstep(14, 2, @age - pour_seconds) }
+pub fn Hill.wetness(self) -> F32 { smoothstep(drying_seconds, 2, @age - pour_seconds) }

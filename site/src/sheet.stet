@@ -6,7 +6,8 @@ import ./bouquet { room_to_flower, tray_share }
 import ./hill { Hill, peas_per_hill }
 import ./palette { InkId, Season }
 import ./rules/route { Route, after_draws, are_next_draws }
-import ./vine { Vine }
+import ./tracing { Tracing }
+import ./vine { Vine, full_grown_age }
 
 // Each hill costs the GPU some time in every frame.
 pub const most_hills = 24
@@ -17,21 +18,22 @@ pub type Sheet {
   pub readonly size: Vec2,
   pub readonly sun: Vec2,
   // How much paper has been added to each side, for hills that were poured there.
-  margin: F32 = 0,
+  pub readonly margin: F32 = 0,
   pub readonly hills: List<Hill> = [],
   pub readonly vines: List<Vine> = [],
   // A sheet may stay up for years. Within hours, an F32 would be too coarse to count frames.
   pub readonly age: F64 = 0,
+  // Its own generator, and what that was seeded with.
   rng: Rng,
-  first_rng: ProofOnly<Rng>,
+  pub readonly seed: u64,
 }
   claim @hills.size <= 24
   // Hill after hill, its peas are all the draws that its generator has ever made. So no hill has
   // been thrown away for a luckier one, and a funnel's place, ink and time have no say.
   claim every number, hill in @hills {
-    are_next_draws(hill.pour.routes, after_hills(@first_rng, number))
+    are_next_draws(hill.pour.routes, after_hills(random.new(@seed), number))
   }
-  claim @rng == after_hills(@first_rng, @hills.size)
+  claim @rng == after_hills(random.new(@seed), @hills.size)
   // Each hill's vines are its sprouts, one for one, and they climb among that hill's own pegs.
   claim every number, hill in @hills { routes_on(@vines, number) == hill.pour.sprouts }
   claim every vine in @vines {
@@ -48,7 +50,7 @@ spec fn after_hills(rng: Rng, count: Int) -> Rng {
 
 // Whether this is the same sheet at a later time, with the same draws and every hill that it had.
 pub spec fn Sheet.follows(self, earlier: Sheet) -> Bool {
-  @first_rng == earlier.first_rng
+  @seed == earlier.seed
     and @hills.size >= earlier.hills.size
     and every number, hill in earlier.hills { @hills[number].follows(hill) }
 }
@@ -62,8 +64,47 @@ pub fn Sheet.new(edit rng: Rng, season: Season, aspect: F32) -> Sheet {
   stretch = sqrt(clamp(aspect, 0.4, 3))
   size = vec2(stretch, 1 / stretch) * 1265
   sun = vec2(0.15 + F32(rng.float()) * 0.7, 0.17 + F32(rng.float()) * 0.12) * size
-  own_rng = random.new(rng.next())
-  Sheet { season, size, sun, rng: own_rng, first_rng: proof_only(own_rng) }
+  seed = rng.next()
+  Sheet { season, size, sun, rng: random.new(seed), seed }
+}
+
+// Pours a tracing's hills again from its seed. Returns none if there are too many, or if its
+// flowers aren't just their odd peas.
+pub fn Sheet.from_tracing(tracing: Tracing) -> Sheet? {
+  if not (1 <= tracing.hills.size <= most_hills) { return none }
+  var rng = random.new(tracing.seed), hills = List<Hill>(), vines = List<Vine>()
+  for traced in tracing.hills {
+    hills.push(Hill.dried(edit rng, traced.board(), tracing.season.palette().inks[traced.ink]))
+  }
+
+  for flower in tracing.flowers {
+    hill = try hills.get(flower.hill)
+    vines.push(Vine {
+      hill: flower.hill,
+      board: hill.board,
+      ink: hill.ink,
+      route: flower.route,
+      crown: flower.crown.vec2(),
+      age: full_grown_age,
+    })
+  }
+
+  for number, hill in hills {
+    own = vines.filter(vine => vine.hill == number).map(vine => vine.route)
+    if own != hill.pour.sprouts { return none }
+  }
+
+  Sheet {
+    season: tracing.season,
+    size: tracing.size.vec2(),
+    sun: tracing.sun.vec2(),
+    margin: tracing.margin,
+    hills,
+    vines,
+    age: F64(full_grown_age),
+    rng,
+    seed: tracing.seed,
+  }
 }
 
 // The sheet with its margins.

@@ -15,6 +15,7 @@ pub const blooming_age = age_at(0) + 0.5
 
 // The breeze in paint/brush repeats itself after this long, and a plant is full grown well before.
 const breeze_seconds: F32 = 10 * tau
+pub const full_grown_age = breeze_seconds
 
 // `hill` is its hill's number on the sheet, `crown` is the middle of its blossom, and `age` is the
 // seconds since its pea landed, less any whole breezes that `grow` has taken off.

@@ -1,0 +1,94 @@
+// All that it takes to paint a finished sheet again. The peas aren't in it, since they're the draws
+// from its seed. A blossom's place is, since that depended on what had sprouted before it.
+import json { Json }
+import shading { Vec2, vec2 }
+import ./board { Board }
+import ./hill { Hill, peas_per_hill }
+import ./palette { InkId, Season }
+import ./rules/route { Route }
+import ./sheet { Sheet }
+import ./vine { Vine }
+
+// The hills are in the order that they were begun, and the flowers in the order that they sprouted.
+pub data Tracing {
+  season: Season,
+  size: Point,
+  sun: Point,
+  margin: F32,
+  seed: u64,
+  hills: List<TracedHill>,
+  flowers: List<TracedFlower>,
+}
+
+pub data TracedHill { spout: Point, ground: F32, pitch: F32, ink: InkId }
+pub data TracedFlower { hill: Size, route: Route, crown: Point }
+pub data Point { x: F32, y: F32 }
+
+pub Tracing is Json
+
+fn point(at: Vec2) -> Point { Point { x: at.x, y: at.y } }
+
+pub fn Point.vec2(self) -> Vec2 { vec2(@x, @y) }
+
+pub fn TracedHill.board(self) -> Board {
+  Board { spout: @spout.vec2(), ground: @ground, pitch: @pitch }
+}
+
+fn trace_hill(hill: Hill, season: Season) -> TracedHill {
+  Board { spout, ground, pitch } = hill.board
+  ink = season.palette().inks.find(hill.ink) else panic("a hill is in one of its season's inks")
+  TracedHill { spout: point(spout), ground, pitch, ink }
+}
+
+fn trace_flower(vine: Vine) -> TracedFlower {
+  TracedFlower { hill: vine.hill, route: vine.route, crown: point(vine.crown) }
+}
+
+// The sheet as it will be once its last pea has landed.
+pub fn Tracing.new(sheet: Sheet) -> Tracing {
+  var finished = copy sheet
+  while not finished.hills.all(hill => hill.pour.is_over()) { finished.advance(1.0 / 60) }
+
+  Tracing {
+    season: sheet.season,
+    size: point(sheet.size),
+    sun: point(sheet.sun),
+    margin: sheet.margin,
+    seed: sheet.seed,
+    hills: sheet.hills.map(hill => trace_hill(hill, sheet.season)),
+    flowers: finished.vines.map(trace_flower),
+  }
+}
+
+// Whether the sheet that this was made from has gone on just as it foresaw.
+pub fn Tracing.has_kept_up(self, sheet: Sheet) -> Bool {
+  @hills.size == sheet.hills.size
+    and @margin == sheet.margin
+    and @flowers.starts_with(sheet.vines.map(trace_flower))
+}
+
+pub fn Tracing.peas(self) -> Int { @hills.size * peas_per_hill }
+
+// The finished sheet, or none if no sheet could have been like this.
+pub fn Tracing.sheet(self) -> Sheet? {
+  if @is_in_proportion() { Sheet.from_tracing(self) } else { none }
+}
+
+// Whether it's a sheet's shape, and has everything on its paper. These bounds are wider than any
+// that a sheet comes near, so that rounding never loses a real picture.
+fn Tracing.is_in_proportion(self) -> Bool {
+  700 < @size.x < 2300
+    and 700 < @size.y < 2300
+    and 0 <= @margin < 1e9
+    and @is_on_paper(@sun)
+    and @flowers.all(flower => @is_on_paper(flower.crown))
+    and @hills.all(hill => {
+      @is_on_paper(hill.spout)
+        and hill.spout.y + 50 < hill.ground < @size.y
+        and 5 < hill.pitch < 200
+    })
+}
+
+fn Tracing.is_on_paper(self, at: Point) -> Bool {
+  (at.x - @size.x / 2).abs() < (@size.x / 2 + @margin) * 1.01 and 0 < at.y < @size.y
+}
