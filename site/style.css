@@ -46,6 +46,9 @@ canvas.on-flower { cursor: pointer; }
 .question button { min-height: 2.75rem; padding-inline: 1.3rem; border: 1px solid; border-radius: 2rem; background: none; }
 .question button:last-child { color: var(--primary-text); }
 
+/* Notices keep above the tray. */
+.toasts { --toasts-inset: auto 1rem 4.2rem auto; }
+
 .tray { position: fixed; inset: auto 0 0.8rem; display: flex; flex-wrap: wrap; justify-content: center; gap: 0.4rem; pointer-events: none; }
 .tray > div {
   display: flex; align-items: center; gap: 0.1rem; padding: 0.2rem 0.4rem; border-radius: 2rem; pointer-events: auto;

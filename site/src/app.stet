@@ -3,6 +3,7 @@ import widgets/dialog { Dialog }
 import widgets/shortcuts
 import widgets/toasts { ToastList }
 import widgets/tooltips { Tooltips }
+import ./desk
 import ./easel { Easel }
 import ./rules/route { Route }
 import ./sheet { Sheet }
@@ -20,7 +21,7 @@ claim never uses World.new except [World.opening]
 claim never uses World.opening except [studio.play]
 
 // Nothing answers the question on the viewer's behalf.
-claim never uses World.give_up_picture except [studio.apply]
+claim never uses World.give_up_picture except [desk.apply_to_easel]
 
 var keyboard = shortcuts.Listener()
 

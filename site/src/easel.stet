@@ -1,7 +1,8 @@
 // The canvas, and the pointer on it.
 import browser
 import shading { Vec2, vec2 }
-import ./studio { Input, send }
+import ./desk { Input }
+import ./studio { send }
 
 // Only one pointer is followed at a time, or a second finger would look like a drag of the first.
 var held_by: Int? = none

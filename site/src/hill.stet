@@ -29,14 +29,6 @@ pub fn Hill.new(edit rng: Rng, board: Board, ink: Rgb, delay: F32 = 0) -> Hill {
   Hill { board, ink, pour: Pour.new(edit rng, peas_per_hill), age: -delay }
 }
 
-// A new hill, as it will be when every pea has landed and the ink has dried.
-pub fn Hill.dried(edit rng: Rng, board: Board, ink: Rgb) -> Hill {
-  var hill = Hill.new(edit rng, board, ink)
-  hill.pour.land_up_to(peas_per_hill)
-  hill.age = pour_seconds + drying_seconds
-  hill
-}
-
 // Whether this is the same hill at a later time: its peas and its place haven't changed, and no pea
 // that had landed has been taken back.
 pub spec fn Hill.follows(self, earlier: Hill) -> Bool {
@@ -53,6 +45,12 @@ pub fn Hill.advance(edit self, seconds: F32) {
   while not @pour.is_over() and release_time(@pour.landed) + fall_seconds <= @age {
     @pour.land_up_to(@pour.landed + 1)
   }
+}
+
+// Skips ahead to when every pea has landed, and the ink has dried.
+pub fn Hill.dry(edit self) {
+  @pour.land_up_to(peas_per_hill)
+  @age = pour_seconds + drying_seconds
 }
 
 // From 0.0 to 1.0. The pegs go up before the first pea, and come down after the last.

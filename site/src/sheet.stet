@@ -68,15 +68,23 @@ pub fn Sheet.new(edit rng: Rng, season: Season, aspect: F32) -> Sheet {
   Sheet { season, size, sun, rng: random.new(seed), seed }
 }
 
-// Pours a tracing's hills again from its seed. Returns none if there are too many, or if its
+// Pours a tracing's hills again from its seed. Returns none if it has none or too many, or if its
 // flowers aren't just their odd peas.
 pub fn Sheet.from_tracing(tracing: Tracing) -> Sheet? {
-  if not (1 <= tracing.hills.size <= most_hills) { return none }
-  var rng = random.new(tracing.seed), hills = List<Hill>(), vines = List<Vine>()
-  for traced in tracing.hills {
-    hills.push(Hill.dried(edit rng, traced.board(), tracing.season.palette().inks[traced.ink]))
+  if tracing.hills.is_empty() { return none }
+  var sheet = Sheet {
+    season: tracing.season,
+    size: tracing.size.vec2(),
+    sun: tracing.sun.vec2(),
+    margin: tracing.margin,
+    age: F64(full_grown_age),
+    rng: random.new(tracing.seed),
+    seed: tracing.seed,
   }
 
+  for traced in tracing.hills { _ = try sheet.pour(traced.board(), traced.ink) }
+  var hills = copy sheet.hills, vines = List<Vine>()
+  for edit hill in hills { hill.dry() }
   for flower in tracing.flowers {
     hill = try hills.get(flower.hill)
     vines.push(Vine {
@@ -94,17 +102,7 @@ pub fn Sheet.from_tracing(tracing: Tracing) -> Sheet? {
     if own != hill.pour.sprouts { return none }
   }
 
-  Sheet {
-    season: tracing.season,
-    size: tracing.size.vec2(),
-    sun: tracing.sun.vec2(),
-    margin: tracing.margin,
-    hills,
-    vines,
-    age: F64(full_grown_age),
-    rng,
-    seed: tracing.seed,
-  }
+  Sheet { ..sheet, hills, vines }
 }
 
 // The sheet with its margins.

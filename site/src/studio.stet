@@ -1,36 +1,22 @@
-// The page's state. At each frame it passes what the viewer has done to the world, moves the world
-// on, has it painted, and notes what the views need to know.
+// The page's state. At each frame it passes what the viewer has done to the desk, moves it on,
+// has it kept and painted, and notes what the views need to know.
 import browser
 import gpu
 import graphics
+import page
 import router
-import shading { Vec2 }
 import widgets/toasts
+import ./album { Album }
 import ./chimes
+import ./desk { Desk, Input }
 import ./paint/picture { Picture }
 import ./palette { InkId, Season }
+import ./shelf
 import ./story { Story }
 import ./world { World }
 
 // Washes are soft, so more pixels than this would cost more than they show.
 const most_pixels = 3_000_000
-
-pub type Input =
-  | point(Vec2)
-  | press(Vec2)
-  | release
-  | withdraw
-  | choose_ink(InkId)
-  | pour_somewhere
-  | replay_next
-  | end_replay
-  | toggle_composing
-  | toggle_hurrying
-  | clear
-  | keep_picture
-  | give_up_picture
-  | toggle_sound
-  | save
 
 pub data Status {
   season: Season = :spring,
@@ -50,6 +36,7 @@ pub var status = Status {}
 pub var has_gpu: Bool? = none
 var screen: HTMLCanvasElement? = none
 var gpus_lost = 0
+var has_greeted = false
 var inputs: List<Input> = []
 
 pub fn send(input: Input) {
@@ -83,29 +70,39 @@ pub fn play(canvas: HTMLCanvasElement) {
   claim before World.opening(_, _) { not World.opening called }
 
   @screen = canvas
-  var world = World.opening(choose_seed(), fit(canvas))
+  var desk = Desk(World.opening(choose_seed(), fit(canvas)), page.uuid())
   loop {
     now = await Window.next_frame()
-    if @has_gpu == true { await play_until_gpu_is_lost(edit world, canvas, now) }
+    if @has_gpu == true { await play_until_gpu_is_lost(edit desk, canvas, now) }
   }
 }
 
-fn play_until_gpu_is_lost(edit world: World, canvas: HTMLCanvasElement, start: F64) {
+fn play_until_gpu_is_lost(edit desk: Desk, canvas: HTMLCanvasElement, start: F64) {
   lost_before = @gpus_lost
   var picture = Picture(), last_frame = start
   loop {
     now = await Window.next_frame()
     if @gpus_lost != lost_before { return }
-    world.resize(fit(canvas))
-    for input in replace(edit @inputs, []) { apply(edit world, input) }
+    desk.resize(fit(canvas))
+    if shelf.take_news() is some(album) { greet(album, desk) }
+    for input in replace(edit @inputs, []) { desk.apply(input) }
 
     // A hidden tab gets no frames, so the gap is limited.
-    world.advance(F32(min((now - last_frame) / 1000.0, 1.0)))
+    desk.advance(F32(min((now - last_frame) / 1000.0, 1.0)))
     last_frame = now
-    picture.draw(world, canvas)
-    latest = status_of(world)
+    if desk.keep_up(Clock.now()) is some(kept) { shelf.keep(kept) }
+    picture.draw(desk.easel, canvas)
+    latest = status_of(desk.easel)
     chimes.accompany(@status, latest)
     @status = latest
+  }
+}
+
+// The viewer may have poured before the album was first read, and that page doesn't count.
+fn greet(album: Album, desk: Desk) {
+  if replace(edit @has_greeted, true) { return }
+  if album.pages.first_where(kept => kept.id != desk.easel_id()) is some(kept) and kept.is_mine() {
+    toasts.show("Your last picture is in the album.", duration: 10s)
   }
 }
 
@@ -133,27 +130,6 @@ fn choose_seed() -> Int {
 fn fit(canvas: HTMLCanvasElement) -> F32 {
   graphics.resize_to_display(canvas, most_pixels)
   F32(max(canvas.width, 1)) / F32(max(canvas.height, 1))
-}
-
-fn apply(edit world: World, input: Input) {
-  claim before World.give_up_picture(_) { input is :give_up_picture }
-
-  match input {
-    :point(uv) => world.point(uv)
-    :press(uv) => world.press(uv)
-    :release => world.release()
-    :withdraw => world.withdraw()
-    :choose_ink(ink) => world.ink = ink
-    :pour_somewhere => world.pour_somewhere()
-    :replay_next => world.replay_next()
-    :end_replay => world.end_replay()
-    :toggle_composing => world.is_composing = not world.is_composing
-    :toggle_hurrying => world.is_hurrying = not world.is_hurrying
-    :clear => world.clear()
-    :keep_picture => world.keep_picture()
-    :give_up_picture => world.give_up_picture()
-    :toggle_sound | :save => {}  // `send` has seen to these.
-  }
 }
 
 fn status_of(world: World) -> Status {

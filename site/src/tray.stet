@@ -3,8 +3,9 @@ import icons { Drawing, Icon }
 import shading { Rgb }
 import widgets/shortcuts { Command }
 import ./chimes
+import ./desk { Input }
 import ./palette { InkId, ink_count }
-import ./studio { Input, send }
+import ./studio { send }
 
 const pour = Command { id: Input.pour_somewhere, label: "Pour a hill", keys: "p" }
 

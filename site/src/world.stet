@@ -127,6 +127,11 @@ fn World.admire(edit self, seconds: F32) {
 // A finished picture that has the viewer's own hills stays until they take a fresh sheet.
 pub fn World.awaits_fresh_sheet(self) -> Bool { @seal > 0 and not @placed.is_empty() }
 
+// How many hills the viewer has poured on this sheet.
+pub fn World.pours(self) -> Size { @placed.size }
+
+pub fn World.has_earned_page(self) -> Bool { @seal > 0 or not @placed.is_empty() }
+
 // A sheet that has any of the viewer's hills isn't cleared yet. They're asked first.
 pub fn World.clear(edit self) {
   // Asking changes nothing else, but for calling off a press that's under way.

@@ -1,0 +1,82 @@
+// Where the browser keeps the album. Each page is a file of its own, so no tab writes over
+// another's, and one that's spoiled harms no other. The viewer's pages are in a folder apart, so
+// that making room can't take one, even if another tab has just poured on it.
+import browser
+import json
+import storage
+import widgets/toasts
+import ./album { Album, AlbumPage }
+
+// A stored text, and its page if it has a sound one.
+data Reading { text: Text, page: AlbumPage? }
+
+// Checking a page pours all of its peas, so it's done only once for each key and text.
+var readings = Map<Text, Reading>()
+
+var news: Album? = none
+var last_stored: AlbumPage? = none
+var complained_of: Text? = none
+
+live other_tabs = storage.watch("album/", on.outside_change: refresh())
+
+task read_at_first { refresh() }
+
+fn mine_key(id: Str) -> Text { "album/mine/{id}" }
+fn others_key(id: Str) -> Text { "album/others/{id}" }
+
+fn key_of(kept: AlbumPage) -> Text {
+  if kept.is_mine() { mine_key(kept.id) } else { others_key(kept.id) }
+}
+
+// The album, if it has been read since this was last called.
+pub fn take_news() -> Album? { @news.take() }
+
+// ## Reading
+
+action refresh() {
+  restart if running
+
+  var pages = List<AlbumPage>()
+  for (key, file) in await Storage.files("album/") else [] {
+    text = await Files.read_text(file) else continue
+    if @readings.get(key)?.text != text {
+      @readings[key] = Reading { text, page: parse(key, text) }
+    }
+
+    if @readings.get(key)?.page is some(found) { pages.push(found) }
+  }
+
+  surplus = Album(pages).surplus().map(dropped => dropped.id)
+  @news = Album(pages.filter(found => not surplus.has(found.id)))
+  for id in surplus { _ = await erase_other(id) }
+}
+
+fn parse(key: Str, text: Str) -> AlbumPage? {
+  found = try json.try_decode<AlbumPage>(text)
+  if key_of(found) == key and found.tracing.sheet() is not none { found } else { none }
+}
+
+// ## Writing
+
+fn store(kept: AlbumPage) -> Bool {
+  await Storage.set_file(key_of(kept), File([json.encode(kept)], "page.json"))
+}
+
+fn erase_other(id: Str) -> Bool { await Storage.set_file(others_key(id), none) }
+
+pub action keep(kept: AlbumPage) {
+  queue if running
+
+  // If another tab has taken this page out, only a new pour of the viewer's brings it back.
+  is_touch_up = @last_stored is some(last) and last.id == kept.id and last.pours == kept.pours
+  if is_touch_up and await Storage.get_file(key_of(kept)) is :missing { return }
+
+  if await store(kept) {
+    @last_stored = kept
+    if kept.is_mine() { _ = await erase_other(kept.id) }
+    refresh()
+  } else if @complained_of != kept.id {
+    @complained_of = kept.id
+    toasts.show("This picture couldn't be kept.", kind: :error, duration: 10s)
+  }
+}
