@@ -1,6 +1,7 @@
 // The album's pages, their order, and which of them it lets go. shelf.stet stores them.
 import json { Json }
 import ./rules/route { Route }
+import ./sheet { Sheet }
 import ./tracing { Tracing }
 
 // These count only the pages that the viewer hasn't poured on.
@@ -13,6 +14,10 @@ pub data AlbumPage { id: Text, first_kept: Moment, pours: Size, is_sealed: Bool,
 pub AlbumPage is Json { is_saved = true }
 
 pub fn AlbumPage.is_mine(self) -> Bool { @pours > 0 }
+
+pub fn AlbumPage.sheet(self) -> Sheet {
+  @tracing.sheet() else panic("the shelf leaves out a page that breaks a sheet's rules")
+}
 
 // The route of its rarest flower. Of equals, that's the first to sprout.
 pub fn AlbumPage.rarest(self) -> Route? {

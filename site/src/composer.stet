@@ -28,6 +28,9 @@ pub fn Composer.new(edit rng: Rng, sheet: Sheet) -> Composer {
   Composer { plan }
 }
 
+// One that has nothing to pour.
+pub fn Composer.idle() -> Composer { Composer { plan: [] } }
+
 fn next_board(edit rng: Rng, sheet: Sheet, earlier: [Board]) -> Board {
   nearness = F32(earlier.size) / (hills_in_a_range - 1)
   ground = sheet.ground_at(nearness.pow(1.15))

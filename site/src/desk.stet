@@ -1,8 +1,10 @@
-// One tab's easel, and its sheet's page in the album. Nothing here needs a GPU or any storage.
+// One tab's easel, and the album that may be open in front of it. Nothing here needs a GPU or any
+// storage.
 import shading { Vec2 }
-import ./album { AlbumPage }
+import ./album { Album, AlbumPage }
 import ./palette { InkId }
 import ./tracing { Tracing }
+import ./viewing { Label, Viewing }
 import ./world { World }
 
 pub type Input =
@@ -19,19 +21,52 @@ pub type Input =
   | clear
   | keep_picture
   | give_up_picture
+  | toggle_album
+  | newer
+  | older
   | toggle_sound
   | save
 
-// `visit` is a name that no other tab has, now or later.
-pub type Desk { pub readonly easel: World, visit: Text, last_kept: AlbumPage? = none }
+// What's in the window.
+pub type Showing = easel | unread_album | empty_album | page(Label)
+
+// `visit` is a name that no other tab has, now or later. `album` is none until it has been read.
+pub type Desk {
+  pub readonly easel: World,
+  visit: Text,
+  last_kept: AlbumPage? = none,
+  album: Album? = none,
+  pub readonly is_album_open: Bool = false,
+  pub readonly viewing: Viewing = Viewing(),
+}
 
 pub fn Desk.new(take easel: World, visit: Str) -> Desk { Desk { easel, visit } }
 
-pub fn Desk.resize(edit self, aspect: F32) { @easel.resize(aspect) }
+pub fn Desk.showing(self) -> Showing {
+  if not @is_album_open { return :easel }
+  if @viewing.label() is some(label) { return :page(label) }
+  if @album is none { :unread_album } else { :empty_album }
+}
 
-pub fn Desk.advance(edit self, seconds: F32) { @easel.advance(seconds) }
+pub fn Desk.resize(edit self, aspect: F32) {
+  @easel.resize(aspect)
+  if edit @viewing.world is some(world) { world.resize(aspect) }
+}
 
-pub fn Desk.apply(edit self, input: Input) { apply_to_easel(edit @easel, input) }
+pub fn Desk.advance(edit self, seconds: F32) {
+  if not @is_album_open { @easel.advance(seconds) }
+  if edit @viewing.world is some(world) { world.advance(seconds) }
+}
+
+pub fn Desk.apply(edit self, input: Input) {
+  if input is :toggle_album {
+    @toggle_album()
+  } else if @is_album_open {
+    @apply_to_album(input)
+  } else {
+    apply_to_easel(edit @easel, input)
+  }
+}
 
 fn apply_to_easel(edit world: World, input: Input) {
   claim before World.give_up_picture(_) { input is :give_up_picture }
@@ -50,14 +85,60 @@ fn apply_to_easel(edit world: World, input: Input) {
     :clear => world.clear()
     :keep_picture => world.keep_picture()
     :give_up_picture => world.give_up_picture()
+    :toggle_album | :newer | :older => {}
     :toggle_sound | :save => {}  // studio.send has seen to these.
+  }
+}
+
+// ## Looking
+
+pub fn Desk.take_album(edit self, take album: Album) {
+  @album = album
+  if @is_album_open { @show_pages() }
+}
+
+// The album's pages from the newest, but for that of the sheet on the easel.
+pub fn Desk.pages(self) -> List<AlbumPage> {
+  hidden = @easel_id()
+  if @album is some(album) { album.pages.filter(kept => kept.id != hidden) } else { [] }
+}
+
+fn Desk.show_pages(edit self) { @viewing.show(@pages(), @easel.aspect) }
+
+// A press or a question that's under way is called off.
+fn Desk.toggle_album(edit self) {
+  @easel.withdraw()
+  @easel.keep_picture()
+  @is_album_open = not @is_album_open
+  if @is_album_open { @show_pages() } else { @viewing.close() }
+}
+
+fn Desk.apply_to_album(edit self, input: Input) {
+  is_replaying = @viewing.world?.replay?.is_leaving == false
+  match input {
+    :end_replay if not is_replaying => @toggle_album()
+    :newer => @viewing.turn(-1, @easel.aspect)
+    :older => @viewing.turn(1, @easel.aspect)
+    else => if edit @viewing.world is some(world) { apply_to_page(edit world, input) }
+  }
+}
+
+fn apply_to_page(edit world: World, input: Input) {
+  match input {
+    :point(uv) => world.point(uv)
+    :press(uv) => world.press(uv)
+    :release => world.release()
+    :withdraw => world.withdraw()
+    :replay_next => world.replay_next()
+    :end_replay => world.end_replay()
+    else => {}
   }
 }
 
 // ## Keeping
 
 // The id that the page of the sheet on the easel has, or will have.
-pub fn Desk.easel_id(self) -> Text { "{@visit}-{@easel.sheet_number}" }
+fn Desk.easel_id(self) -> Text { "{@visit}-{@easel.sheet_number}" }
 
 // Returns the easel's page, if it has only now got one or if that has changed.
 pub fn Desk.keep_up(edit self, now: Moment) -> AlbumPage? {

@@ -1,12 +1,23 @@
 import shading { vec2 }
-import ./album { Album }
+import ./sheet { Sheet }
+import ./tracing
 
 // A desk, and the pages that a browser would be storing for it.
 type Sitting { desk: Desk, stored: Map<Text, AlbumPage> = Map(), now: Moment }
 
 fn Sitting.new(seed: Int = 7, aspect: F32 = 1.6) -> Sitting {
   now = Moment.checked_from_ms(0) else panic("it's a moment")
-  Sitting { desk: Desk(World.opening(seed, aspect), "first"), now }
+  var sitting = Sitting { desk: Desk(World.opening(seed, aspect), "first"), now }
+  sitting.read_album()
+  sitting
+}
+
+fn Sitting.read_album(edit self) { @desk.take_album(@album()) }
+
+fn Sitting.reload(edit self, seed: Int = 7, aspect: F32 = 1.6) {
+  @now += 1s
+  @desk = Desk(World.opening(seed, aspect), "{@now}")
+  @read_album()
 }
 
 fn Sitting.album(self) -> Album { Album(@stored.values()) }
@@ -17,6 +28,7 @@ fn Sitting.frame(edit self, seconds: F32 = 0.25) {
   if @desk.keep_up(@now) is some(kept) {
     @stored[kept.id] = kept
     for dropped in @album().surplus() { _ = @stored.swap_remove(dropped.id) }
+    @read_album()
   }
 }
 
@@ -87,4 +99,150 @@ test "after seventeen sheets, the album has the six newest and the six luckiest"
     == [17, 16, 15, 14, 13, 12, 11, 10, 7, 6, 5, 3].map(sheet => "first-{sheet - 1}")
   expect sitting.tallies().map(tally => tally.1) == [11, 17, 30, 18, 19, 15, 14, 17, 23, 22, 19, 29]
   expect pages[8].tracing.season == :summer and pages[8].rarest()?.slot() == 27
+}
+
+// A sitting whose album has so many pages of the viewer's. Each has one more hill than the last.
+fn with_pages(count: Int) -> Sitting {
+  var sitting = Sitting()
+  for number in 0..count {
+    sitting.send(List.filled(number + 1, Input.pour_somewhere))
+    sitting.reload()
+  }
+
+  sitting
+}
+
+fn Sitting.shown(self) -> Sheet { @desk.viewing.world?.sheet else panic("no page is open") }
+
+// The open page's place, the number of pages, and its hills.
+fn Sitting.whereabouts(self) -> (Int, Int, Int) {
+  :page(label) = @desk.showing() else panic("no page is open")
+  (label.place, label.count, Int(@shown().hills.size))
+}
+
+test "the album opens at its newest page, leaves out the easel's, and stops at its ends" {
+  var sitting = with_pages(3)
+  sitting.send([:pour_somewhere])
+  sitting.send([:toggle_album, :newer])
+  expect sitting.stored.size == 4 and sitting.whereabouts() == (1, 3, 4)
+  sitting.send([:older, :older, :older])
+  expect sitting.whereabouts() == (3, 3, 2)
+  sitting.send([:newer])
+  expect sitting.whereabouts() == (2, 3, 3)
+  sitting.send([:toggle_album, :toggle_album])
+  expect sitting.whereabouts() == (1, 3, 4)
+}
+
+test "an album that hasn't been read yet isn't called empty" {
+  var desk = Desk(World.opening(7, 1.6), "first")
+  desk.apply(:toggle_album)
+  expect desk.showing() == :unread_album
+  desk.take_album(Album([]))
+  expect desk.showing() == :empty_album
+  desk.take_album(with_pages(2).album())
+  expect desk.showing() is :page(label) and label.place == 1
+}
+
+test "the open page stays open as another tab changes the album, unless it's taken out" {
+  var sitting = with_pages(3)
+  [newest, middle, oldest] = sitting.album().pages else panic("there are three")
+  sitting.send([:toggle_album, :older, :replay_next])
+  sitting.desk.take_album(Album([middle, oldest]))
+  expect sitting.whereabouts() == (1, 2, 3) and sitting.desk.viewing.world?.replay is not none
+  sitting.desk.take_album(Album([AlbumPage { ..middle, tracing: newest.tracing }, oldest]))
+  expect sitting.whereabouts() == (1, 2, 4)
+  sitting.desk.take_album(Album([oldest]))
+  expect sitting.whereabouts() == (1, 1, 2)
+  sitting.desk.take_album(Album([]))
+  expect sitting.desk.showing() == :empty_album and sitting.desk.viewing.world is none
+}
+
+test "Escape ends a replay, and then closes the album, however soon it comes" {
+  var sitting = with_pages(1)
+  sitting.send([:toggle_album, :replay_next])
+  sitting.run_for(2)
+  sitting.send([:end_replay])
+  expect sitting.desk.is_album_open
+  sitting.run_for(each(0, 2))
+  sitting.send([:end_replay])
+  expect not sitting.desk.is_album_open
+}
+
+test "opening the album closes the question, and keeps the picture" {
+  var sitting = with_pages(1)
+  sitting.send([:pour_somewhere, :clear, :toggle_album, :give_up_picture, :toggle_album])
+  sitting.run_for(5)
+  expect sitting.desk.easel.consent == :not_given and sitting.desk.easel.sheet_number == 0
+}
+
+type Step = wait(u8) | tap(u8, u8) | resize(u8) | reload(u8) | tool(Input)
+type Steps = List<Step> where it.size <= 24
+
+fn Sitting.take_step(edit self, step: Step) {
+  match step {
+    :wait(seconds) => for _ in 0..seconds % 32 { @frame(1) }
+    :tap(x, y) => @send([:press(vec2(F32(x), F32(y)) / 255), :release])
+    :resize(width) => @desk.resize((F32(width) + 1) / 64)
+    :reload(seed) => @reload(seed)
+
+    // The taps stand for these, whose places are always numbers.
+    :tool(:point(_) | :press(_)) => {}
+    :tool(input) => @send([input])
+  }
+}
+
+test "whatever is done in the album, nothing pours, and the easel waits untouched" (steps: Steps) {
+  var sitting = with_pages(2)
+  sitting.run_for(10)
+  var unopened = copy sitting.desk.easel
+  sitting.send([:toggle_album])
+  for step in steps {
+    if step is :reload(_) { continue }
+    before = copy sitting
+    sitting.take_step(step)
+    if not sitting.desk.is_album_open {
+      sitting = before
+      continue
+    }
+
+    kept = sitting.desk.viewing.current() else panic("it has two pages")
+    expect Tracing(sitting.shown()) == kept.tracing and sitting.desk.viewing.world?.seal == 0
+    expect sitting.desk.viewing.world?.funnels() == [] and sitting.stored == before.stored
+  }
+
+  sitting.desk.resize(1.6)
+  sitting.desk.apply(:toggle_album)
+  unopened.resize(1)
+  unopened.resize(1.6)
+  expect sitting.desk.easel.sheet.hills == unopened.sheet.hills
+  for _ in 0..175 {
+    sitting.frame(1)
+    unopened.advance(1)
+  }
+
+  expect unopened.sheet_number == 1
+  expect Tracing(sitting.desk.easel.sheet) == Tracing(unopened.sheet)
+}
+
+test "whatever the viewer does, a page is its sheet's picture, and then never changes" (
+  seed: u8,
+  seconds: u8,
+  steps: Steps,
+) {
+  var sitting = Sitting(seed: seed)
+  for _ in 0..seconds { sitting.frame(1) }
+  for step in steps {
+    before = copy sitting
+    sitting.take_step(step)
+    (easel, id) = (sitting.desk.easel, sitting.desk.easel_id())
+    expect sitting.stored.has(id) == (easel.pours() > 0 or easel.seal > 0)
+    if sitting.stored.get(id) is some(kept) and easel.clearing is none {
+      expect tracing.is_finish_of(kept.sheet(), easel.sheet)
+        and kept.is_mine() == (easel.pours() > 0)
+    }
+
+    for earlier, kept in before.stored {
+      expect earlier == before.desk.easel_id() or sitting.stored.get(earlier) == kept
+    }
+  }
 }

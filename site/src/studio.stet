@@ -6,7 +6,6 @@ import graphics
 import page
 import router
 import widgets/toasts
-import ./album { Album }
 import ./chimes
 import ./desk { Desk, Input }
 import ./paint/picture { Picture }
@@ -84,7 +83,11 @@ fn play_until_gpu_is_lost(edit desk: Desk, canvas: HTMLCanvasElement, start: F64
     now = await Window.next_frame()
     if @gpus_lost != lost_before { return }
     desk.resize(fit(canvas))
-    if shelf.take_news() is some(album) { greet(album, desk) }
+    if shelf.take_news() is some(album) {
+      desk.take_album(album)
+      if not replace(edit @has_greeted, true) { greet(desk) }
+    }
+
     for input in replace(edit @inputs, []) { desk.apply(input) }
 
     // A hidden tab gets no frames, so the gap is limited.
@@ -98,10 +101,8 @@ fn play_until_gpu_is_lost(edit desk: Desk, canvas: HTMLCanvasElement, start: F64
   }
 }
 
-// The viewer may have poured before the album was first read, and that page doesn't count.
-fn greet(album: Album, desk: Desk) {
-  if replace(edit @has_greeted, true) { return }
-  if album.pages.first_where(kept => kept.id != desk.easel_id()) is some(kept) and kept.is_mine() {
+fn greet(desk: Desk) {
+  if desk.pages().first()?.is_mine() == true {
     toasts.show("Your last picture is in the album.", duration: 10s)
   }
 }

@@ -1,6 +1,7 @@
 // All that happens, and all that a person can do. Nothing here needs a GPU: paint/ draws it.
 import random { Rng }
 import shading { Camera2d, Vec2, exp, saturate, smoothstep, vec2 }
+import ./album { AlbumPage }
 import ./board { Board }
 import ./composer { Composer }
 import ./funnel { Funnel }
@@ -25,7 +26,7 @@ pub type World {
   pub readonly sheet_number: Int = 0,
   // The part of the paper that the window shows, and the window's width over its height.
   pub readonly view: Camera2d,
-  aspect: F32,
+  pub readonly aspect: F32,
   pub readonly replay: Replay? = none,
   last_replayed: Size? = none,
   // Each of these goes from 0.0 to 1.0, as the picture is stamped and as it's cleared away.
@@ -39,6 +40,10 @@ pub type World {
   // What the viewer will pour next, and the numbers of the hills that they've poured.
   pub ink: InkId = 3,
   placed: List<Size> = [],
+  // How many hills the sheet came with, if it's from a page of the album. A world that's only
+  // showing that page takes no more.
+  copied: Size = 0,
+  is_page: Bool = false,
   pub readonly consent: Consent = :not_given,
   rng: Rng,
 }
@@ -46,7 +51,7 @@ pub type World {
   claim if @replay is some(replay) { replay.vine < @sheet.vines.size }
   // Each hill that isn't the composer's is the viewer's, and the mist never rises over one of those
   // without their consent. That's good for one sheet only.
-  claim @sheet.hills.size == @composer.begun + @placed.size
+  claim @sheet.hills.size == @composer.begun + @placed.size + @copied
   claim if @clearing is none {
     @consent != :given
   } else {
@@ -71,6 +76,22 @@ pub fn World.opening(seed: Int, aspect: F32) -> World {
   var world = World.new(seed, aspect)
   for _ in 0..16 { world.advance(0.5) }
   world
+}
+
+// A page of the album, to look at and to replay.
+pub fn World.of_page(kept: AlbumPage, sheet_number: Int, aspect: F32) -> World {
+  sheet = kept.sheet()
+  World {
+    view: sheet.view(aspect),
+    copied: sheet.hills.size,
+    sheet,
+    sheet_number,
+    aspect,
+    seal: if kept.is_sealed { 1 } else { 0 },
+    composer: Composer.idle(),
+    is_page: true,
+    rng: random.new(0),
+  }
 }
 
 pub fn World.resize(edit self, aspect: F32) {
@@ -105,6 +126,8 @@ pub fn World.advance(edit self, seconds: F32) {
     if replay.is_over() { @replay = none }
     return
   }
+
+  if @is_page { return @sheet.grow(seconds) }
 
   painting_seconds = if @is_hurrying { seconds * hurrying_speed } else { seconds }
   @sheet.advance(painting_seconds)
@@ -228,7 +251,7 @@ pub fn World.release(edit self) {
     @start_replay(vine)
   } else if @replay is not none {
     @end_replay()
-  } else {
+  } else if not @is_page {
     @place_funnel(hand.board(@sheet))
   }
 }
@@ -282,7 +305,8 @@ fn World.place_funnel(edit self, board: Board) {
 
 // The board that the viewer would set up, if they let go now, and how clearly to show it.
 pub fn World.preview(self) -> (Board, F32)? {
-  if @sheet.is_full() or @replay is not none or @flower_under_hand() is not none { return none }
+  if @is_page or @sheet.is_full() { return none }
+  if @replay is not none or @flower_under_hand() is not none { return none }
   hand = try @hand
   (hand.board(@sheet), hand.presence())
 }

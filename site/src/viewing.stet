@@ -1,0 +1,54 @@
+// The album as it's being looked through.
+import ./album { AlbumPage }
+import ./rules/route { Route }
+import ./world { World }
+
+// What a page's caption says, beside its season and its tally. `place` counts from 1.
+pub data Label { place: Int, count: Int, first_kept: Moment, is_mine: Bool, rarest: Route? }
+
+// `world` shows the page at `place`, if there are any. Each one that's made gets the next number,
+// so that it isn't painted with what the GPU kept for the last.
+pub type Viewing {
+  pages: List<AlbumPage> = [],
+  place: Size = 0,
+  pub world: World? = none,
+  worlds_made: Int = 0,
+}
+
+pub fn Viewing.new() -> Viewing { Viewing {} }
+
+pub fn Viewing.current(self) -> read AlbumPage? { @pages.get(@place) }
+
+pub fn Viewing.close(edit self) { (@pages, @place, @world) = ([], 0, none) }
+
+// The pages may change while they're looked at. It stays on its own, unless that one has gone.
+pub fn Viewing.show(edit self, take pages: List<AlbumPage>, aspect: F32) {
+  before = copy @current()
+  @place = pages.find_where(kept => kept.id == before?.id) else min(@place, max(pages.size - 1, 0))
+  @pages = pages
+  if @current() != before { @make_world(aspect) }
+}
+
+// Goes so many pages toward the oldest, unless that's past an end.
+pub fn Viewing.turn(edit self, step: Int, aspect: F32) {
+  place = @place + step
+  if not (0 <= place < @pages.size) { return }
+  @place = place
+  @make_world(aspect)
+}
+
+fn Viewing.make_world(edit self, aspect: F32) {
+  @worlds_made += 1
+  @world = @current().map(kept => World.of_page(kept, @worlds_made, aspect))
+}
+
+pub fn Viewing.label(self) -> Label? {
+  kept = try @current()
+  Label {
+    place: @place + 1,
+    count: @pages.size,
+    first_kept: kept.first_kept,
+    is_mine: kept.is_mine(),
+    rarest: kept.rarest(),
+  }
+}
