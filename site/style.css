@@ -21,6 +21,8 @@ canvas.on-flower { cursor: pointer; }
 .title h1, .story h2, .question h2 { margin: 0; font-size: clamp(1.4rem, 3vw, 1.8rem); line-height: 1.1; font-style: italic; font-weight: normal; }
 .title p, .story p { margin: 0.15rem 0 0; }
 .title .tally { font-size: 0.85rem; opacity: 0.75; }
+.caption { max-width: 28rem; }
+.place { display: flex; flex-wrap: wrap; align-items: baseline; column-gap: 0.7rem; }
 .story .tally { margin-top: 0.7rem; }
 .tally { font-variant-numeric: tabular-nums; }
 .bounces { display: grid; grid-template-columns: repeat(28, 1fr); width: 22rem; max-width: 100%; font-size: 0.85rem; }
@@ -46,23 +48,31 @@ canvas.on-flower { cursor: pointer; }
 .question button { min-height: 2.75rem; padding-inline: 1.3rem; border: 1px solid; border-radius: 2rem; background: none; }
 .question button:last-child { color: var(--primary-text); }
 
-/* Notices keep above the tray. */
+/* A notice is a slip of paper above the tray, and a touch goes through all but its button. */
 .toasts { --toasts-inset: auto 1rem 4.2rem auto; }
+.toasts, .toast { pointer-events: none; }
+.toast { border-radius: 1.2rem; color: var(--foreground); background: light-dark(#faf5e9f2, #141c33f2); }
+.toast button { pointer-events: auto; }
 
-.tray { position: fixed; inset: auto 0 0.8rem; display: flex; flex-wrap: wrap; justify-content: center; gap: 0.4rem; pointer-events: none; }
+/* The tray is one row however narrow the window is, since a second would cover low blossoms. */
+.tray { position: fixed; inset: auto 0.2rem 0.8rem; display: flex; justify-content: center; gap: 0.4rem; pointer-events: none; }
 .tray > div {
-  display: flex; align-items: center; gap: 0.1rem; padding: 0.2rem 0.4rem; border-radius: 2rem; pointer-events: auto;
+  flex: 0 1 11.2rem; min-width: 0;
+  display: flex; align-items: center; padding: 0.2rem 0.35rem; border-radius: 2rem; pointer-events: auto;
   background: light-dark(#faf5e9d9, #141c33d9); box-shadow: 0 0 0 1px light-dark(#3d2a1422, #ffffff26);
 }
-.tray button { border-radius: 50%; }
+.tray > .tools { flex-basis: 17.5rem; justify-content: end; }
+.tray button { flex: 1; min-width: 0; height: 2rem; min-height: 0; padding: 0; border-radius: 2rem; }
+.tray .icon { flex: 0 0 12.5%; }
 .tray .icon[aria-pressed="true"] { color: var(--primary-text); background: color-mix(in srgb, var(--primary) 15%, transparent); }
-.inkwell { display: grid; place-items: center; width: 2rem; height: 2rem; background: none; }
+.tray .word { font-weight: normal; white-space: nowrap; }
+.inkwell { display: grid; place-items: center; background: none; }
 .inkwell span { width: 1.15rem; height: 1.15rem; border-radius: 52% 46% 55% 47%; }
 .inkwell[aria-pressed="true"] span { outline: 1.5px solid var(--foreground); outline-offset: 2px; }
 
 @media (max-width: 30rem) {
   .tray { gap: 0.2rem; }
-  .tray > div { gap: 0; padding-inline: 0.25rem; }
-  .tray .icon { width: 2rem; min-width: 0; }
-  .inkwell { width: 1.7rem; }
+  .tray > div { padding-inline: 0.2rem; }
+  .tray .word { font-size: 0.85rem; }
+  .inkwell span { width: 0.95rem; height: 0.95rem; }
 }

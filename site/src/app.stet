@@ -5,11 +5,12 @@ import widgets/toasts { ToastList }
 import widgets/tooltips { Tooltips }
 import ./desk
 import ./easel { Easel }
+import ./heading { Heading }
 import ./rules/route { Route }
 import ./sheet { Sheet }
 import ./sight { Sight }
 import ./story { Caption }
-import ./studio { Status }
+import ./studio
 import ./tray { Tray }
 import ./world { World }
 
@@ -49,7 +50,7 @@ view Page() {
       if studio.status.story is some(story) {
         <Caption story={story}/>
       } else {
-        <Title status={studio.status}/>
+        <Heading status={studio.status}/>
       }
       <Sight/>
       <Tray/>
@@ -76,24 +77,4 @@ view Question() {
       <button on.click={studio.send(:give_up_picture)}>"Clear it"</button>
     </div>
   </Dialog>
-}
-
-view Title(status: Status) {
-  <header class="title">
-    <h1>"Where the Odd Peas Land"</h1>
-    <p class="hint">{hint(status)}</p>
-    <p class="tally">
-      "{status.season.title} · {status.peas.with_commas()} landed, {status.flowers} in flower"
-    </p>
-  </header>
-}
-
-fn hint(status: Status) -> Text {
-  if status.is_full { return "This sheet is full. Take a fresh one to pour more." }
-  if status.awaits_fresh_sheet { return "Your picture stays until you take a fresh sheet." }
-  if status.flowers > 0 {
-    return "Touch a flower to replay its fall, or the paper to pour."
-  }
-
-  "Touch the paper to place a funnel, or drag to size its hill."
 }

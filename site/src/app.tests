@@ -1,5 +1,6 @@
 import shading { Vec2, vec2 }
 import test_tabs { BrowserTab, TestColor, becomes_true, css, open_blank_tab, open_tab, wait }
+import ./album { AlbumPage }
 import ./hill { Hill }
 import ./paint/air
 import ./paint/blossom
@@ -10,6 +11,8 @@ import ./paint/seal
 import ./palette { Palette, Season }
 import ./pea { Pea, depth_after }
 import ./ridge { Ridge }
+import ./shelf
+import ./tracing { Tracing }
 import ./vine { Vine }
 import ./world { World }
 
@@ -18,23 +21,23 @@ with test_tabs
 // The page, and a twin of its world, which tells a test where to look in the picture.
 type Visit { tab: BrowserTab, twin: World, window: Vec2 = vec2(1600, 1000) }
 
-fn Visit.new(seed: Int = 7) -> Visit {
+fn Visit.new(seed: Int = 7, width: Int = 1600) -> Visit {
   tab = open_blank_tab()
   tab.add_gpu()
-  tab.resize(1600, 1000)
+  tab.resize(width, 1000)
   tab.set_frame_rate(2)
   tab.visit("/?seed={seed}")
   tab.set_gpu_drawing(false)
   wait(500ms)
 
   // The page has had a frame or two by now, depending on how soon it found its GPU.
-  var twin = World.opening(seed, 1.6)
+  var twin = World.opening(seed, F32(width) / 1000)
   for _ in 0..3 {
     if tab.has_text(css(".tally"), "· {twin.sheet.hills[0].pour.landed} landed") { break }
     twin.advance(0.5)
   }
 
-  Visit { tab, twin }
+  Visit { tab, twin, window: vec2(F32(width), 1000) }
 }
 
 // Lets time pass, and draws only its last frame.
@@ -73,9 +76,6 @@ fn Visit.lightness(self, at: Vec2) -> Int {
 test "a browser with no GPU is told so" {
   expect open_tab("/").is_visible("This page needs WebGPU.")
 }
-
-expect hint(Status { flowers: 9, awaits_fresh_sheet: true })
-  == "Your picture stays until you take a fresh sheet."
 
 test "the page opens on a red sun, pale paper and peas that are already landing" {
   set_time_limit(12m)
@@ -979,4 +979,90 @@ test "an orange blossom stands out from the sun" {
 
   // The rest of the sun is as red as ever.
   expect visit.lightness(sheet.sun + vec2(10, -40)) < 180
+}
+
+// ## The album's pictures
+
+fn Visit.resize(edit self, width: Int, height: Int) {
+  @tab.resize(width, height)
+  @window = vec2(F32(width), F32(height))
+  @twin.resize(@window.x / @window.y)
+}
+
+// Reloads, and opens the album. Its page has to be the picture that the twin has painted.
+fn Visit.reopen(edit self) {
+  @tab.set_gpu_drawing(false)
+  shelf.reload(@tab)
+  @tab.press("b")
+  (painted, is_sealed) = (copy @twin.sheet, @twin.seal > 0)
+  kept = AlbumPage {
+    id: "",
+    first_kept: Clock.now(),
+    pours: 1,
+    is_sealed,
+    tracing: Tracing(painted),
+  }
+
+  @twin = World.of_page(kept, 0, @window.x / @window.y)
+  expect tracing.is_finish_of(@twin.sheet, painted) and @twin.sheet.vines.size == painted.vines.size
+}
+
+fn Visit.pixel_of(self, at: Vec2) -> Vec2 { (at - @twin.view.top_left) / @twin.view.size * @window }
+
+test "after a reload, a page has every hill, vine and blossom where it was, on a phone too" {
+  set_time_limit(48m)
+  var visit = finished_visit()
+  visit.tab.press("p")
+  visit.twin.pour_somewhere()
+  wait(30s)
+  for _ in 0..60 { visit.twin.advance(0.5) }
+  view = copy visit.twin.view
+
+  visit.reopen()
+  visit.watch(1)
+  expect visit.tab.is_visible("1 of 1") and visit.tab.has_text(css(".caption"), "Your picture")
+  expect visit.tab.texts(css(".tally")) == ["Spring rain · 24,000 landed, 24 in flower"]
+  expect visit.twin.view == view
+  visit.expect_whole_picture()
+  corner = visit.color(seal.place(visit.twin.sheet.size) - vec2(17, 17))
+  expect corner.r > corner.g + 100
+
+  visit.resize(390, 800)
+  visit.watch(1)
+  visit.expect_whole_picture()
+  visit.tab.set_gpu_drawing(false)
+  for vine in visit.twin.sheet.vines {
+    pixel = visit.pixel_of(vine.crown)
+    visit.tab.finger_down(css("canvas"), F64(pixel.x), F64(pixel.y))
+    visit.tab.finger_up()
+    wait(4500ms)
+    bounces = visit.tab.texts(css(".bounces span"))
+    expect bounces.size > 12
+    for row, way in bounces { expect (way == "R") == vine.route.goes_right(row) }
+    visit.tab.press("escape")
+    wait(3s)
+  }
+}
+
+test "a sheet that was widened is shown whole, in the narrow window that it began in" {
+  set_time_limit(12m)
+  var visit = Visit(width: 800)
+  visit.stop_composer()
+  visit.resize(1600, 1000)
+  wait(500ms)
+  visit.twin.advance(0.5)
+  visit.tap(vec2(100, 400))
+  visit.watch(30)
+  visit.resize(800, 1000)
+
+  visit.reopen()
+  visit.watch(1)
+  sheet = visit.twin.sheet
+  expect visit.tab.texts(css(".tally")) == ["Spring rain · 4,000 landed, 4 in flower"]
+  expect sheet.hills[1].board.spout.x < 0
+  for place in sheet.hills.map(hill => hill.board.spout) + sheet.vines.map(vine => vine.crown) {
+    expect 10 < visit.pixel_of(place).x < 790 and 10 < visit.pixel_of(place).y < 940
+  }
+
+  visit.expect_whole_picture()
 }

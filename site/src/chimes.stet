@@ -33,6 +33,9 @@ fn hertz_of(step: Int) -> F64 {
 }
 
 fn notes_between(before: Status, after: Status) -> List<Note> {
+  // Another picture's peas and flowers haven't just come.
+  if after.showing != before.showing { return [] }
+
   var notes = List<Note>()
   if after.peas / peas_per_tick > before.peas / peas_per_tick {
     luck = F64(random(after.peas))

@@ -16,3 +16,8 @@ test "a replay's tune rises to the right, and falls to the left" {
   expect notes_between(replaying(0, 11), replaying(0, 12)).map(note => note.hertz) == [220.0]
   expect notes_between(replaying(0, 12), replaying(0, 12)).is_empty()
 }
+
+test "closing the album on an easel that has more flowers is silent" {
+  expect notes_between(Status { showing: :empty_album }, Status { peas: 4000, flowers: 3 })
+    .is_empty()
+}

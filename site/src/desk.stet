@@ -30,6 +30,8 @@ pub type Input =
 // What's in the window.
 pub type Showing = easel | unread_album | empty_album | page(Label)
 
+pub fn Showing.has_picture(self) -> Bool { self is :easel | :page(_) }
+
 // `visit` is a name that no other tab has, now or later. `album` is none until it has been read.
 pub type Desk {
   pub readonly easel: World,

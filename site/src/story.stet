@@ -15,6 +15,10 @@ table epithet(stray: Stray) -> Str {
   14    => "Impossible"
 }
 
+pub fn name_of(species: Species, route: Route) -> Text {
+  "{epithet(route.stray())} {species.title}"
+}
+
 // It goes on the side where the pea landed, since the vine leans away from that corner.
 pub view Caption(story: Story) {
   route = story.route
@@ -22,7 +26,7 @@ pub view Caption(story: Story) {
 
   <section class="story" class.on-right={route.slot() > middle_slot}>
     <div role="status">
-      <h2>"{epithet(route.stray())} {story.species.title}"</h2>
+      <h2>{name_of(story.species, route)}</h2>
       <p>"About one pea in {one_in(route.stray()).with_commas()} strays this far."</p>
     </div>
     <p class="tally">"{story.bounces - rights} left, {rights} right"</p>

@@ -7,8 +7,8 @@ import page
 import router
 import widgets/toasts
 import ./chimes
-import ./desk { Desk, Input }
-import ./paint/picture { Picture }
+import ./desk { Desk, Input, Showing }
+import ./paint/picture { Picture, draw_bare_paper }
 import ./palette { InkId, Season }
 import ./shelf
 import ./story { Story }
@@ -18,6 +18,7 @@ import ./world { World }
 const most_pixels = 3_000_000
 
 pub data Status {
+  showing: Showing = :easel,
   season: Season = :spring,
   ink: InkId = 0,
   peas: Int = 0,
@@ -42,7 +43,7 @@ pub fn send(input: Input) {
   if @has_gpu != true { return }
   match input {
     :toggle_sound => chimes.toggle()
-    :save => save()
+    :save => if @status.showing.has_picture() { save() }
     else => @inputs.push(input)
   }
 }
@@ -78,7 +79,7 @@ pub fn play(canvas: HTMLCanvasElement) {
 
 fn play_until_gpu_is_lost(edit desk: Desk, canvas: HTMLCanvasElement, start: F64) {
   lost_before = @gpus_lost
-  var picture = Picture(), last_frame = start
+  var picture = Picture(), page_picture = Picture(), last_frame = start
   loop {
     now = await Window.next_frame()
     if @gpus_lost != lost_before { return }
@@ -94,8 +95,15 @@ fn play_until_gpu_is_lost(edit desk: Desk, canvas: HTMLCanvasElement, start: F64
     desk.advance(F32(min((now - last_frame) / 1000.0, 1.0)))
     last_frame = now
     if desk.keep_up(Clock.now()) is some(kept) { shelf.keep(kept) }
-    picture.draw(desk.easel, canvas)
-    latest = status_of(desk.easel)
+    if not desk.is_album_open {
+      picture.draw(desk.easel, canvas)
+    } else if desk.viewing.world is some(world) {
+      page_picture.draw(world, canvas)
+    } else {
+      draw_bare_paper(desk.easel, canvas)
+    }
+
+    latest = status_of(desk)
     chimes.accompany(@status, latest)
     @status = latest
   }
@@ -133,8 +141,13 @@ fn fit(canvas: HTMLCanvasElement) -> F32 {
   F32(max(canvas.width, 1)) / F32(max(canvas.height, 1))
 }
 
-fn status_of(world: World) -> Status {
+fn status_of(desk: Desk) -> Status {
+  showing = desk.showing()
+  if not showing.has_picture() { return Status { showing, season: desk.easel.sheet.season } }
+
+  world = desk.viewing.world else desk.easel
   Status {
+    showing,
     season: world.sheet.season,
     ink: world.ink,
     peas: world.sheet.hills.sum(hill => hill.pour.landed),

@@ -3,7 +3,7 @@ import icons { Drawing, Icon }
 import shading { Rgb }
 import widgets/shortcuts { Command }
 import ./chimes
-import ./desk { Input }
+import ./desk { Input, Showing }
 import ./palette { InkId, ink_count }
 import ./studio { send }
 
@@ -21,28 +21,54 @@ const clear = Command { id: Input.clear, label: "Fresh sheet", keys: "n" }
 const sound = Command { id: Input.toggle_sound, label: "Sound", keys: "m" }
 const save = Command { id: Input.save, label: "Save the picture", keys: "s" }
 const end_replay = Command { id: Input.end_replay, label: "End the replay", keys: "escape" }
+const album = Command { id: Input.toggle_album, label: "Album", keys: "b" }
 
-pub const commands = [pour, replay, compose, hurry, clear, sound, save, end_replay]
+pub const commands = [pour, replay, compose, hurry, clear, sound, save, end_replay, album]
 
+// Album keeps its place and its focus, so pressing it again closes what it opened.
 pub view Tray() {
   status = studio.status
+  is_in_album = status.showing != :easel
 
   <footer class="tray">
-    <div role="group" aria-label="Your next ink">
-      for ink in 0..ink_count {
-        <Inkwell ink={ink} color={status.season.palette().inks[ink]}/>
+    if is_in_album {
+      <Leafing showing={status.showing}/>
+    } else {
+      <div role="group" aria-label="Your next ink">
+        for ink in 0..ink_count {
+          <Inkwell ink={ink} color={status.season.palette().inks[ink]}/>
+        }
+      </div>
+    }
+    <div class="tools">
+      if not is_in_album {
+        <Tool command={pour} icon={icons.funnel} disabled={status.is_full}/>
       }
-    </div>
-    <div>
-      <Tool command={pour} icon={icons.funnel} disabled={status.is_full}/>
       <Tool command={replay} icon={icons.flower_2} disabled={status.flowers == 0}/>
-      <Tool command={compose} icon={icons.brush} aria-pressed={status.is_composing}/>
-      <Tool command={hurry} icon={icons.fast_forward} aria-pressed={status.is_hurrying}/>
-      <Tool command={clear} icon={icons.scroll}/>
-      <Tool command={sound} icon={icons.music} aria-pressed={chimes.is_on}/>
-      <Tool command={save} icon={icons.download}/>
+      if not is_in_album {
+        <Tool command={compose} icon={icons.brush} aria-pressed={status.is_composing}/>
+        <Tool command={hurry} icon={icons.fast_forward} aria-pressed={status.is_hurrying}/>
+        <Tool command={clear} icon={icons.scroll}/>
+        <Tool command={sound} icon={icons.music} aria-pressed={chimes.is_on}/>
+      }
+      <Tool command={save} icon={icons.download} disabled={not status.showing.has_picture()}/>
+      <Tool command={album} icon={icons.book_open} aria-pressed={is_in_album}/>
     </div>
   </footer>
+}
+
+view Leafing(showing: Showing) {
+  <div role="group" aria-label="Pages">
+    <Word input={:newer} is_on={showing is :page(label) and label.place > 1}>"Newer"</Word>
+    <Word input={:older} is_on={showing is :page(label) and label.place < label.count}>
+      "Older"
+    </Word>
+  </div>
+}
+
+// One that's off isn't `disabled`, or the keyboard would lose its place at the album's end.
+view Word(input: Input, is_on: Bool, children: view()) {
+  <button class="ghost word" aria-disabled={not is_on} on.click={send(input)}>children()</button>
 }
 
 view Inkwell(ink: InkId, color: Rgb) {

@@ -37,9 +37,11 @@ pub fn Vine.place(self, depth: F32) -> Vec2 { @board.place(across_at(@route, dep
 // A plant's looks all come from its route. This is one of them, as a number from 0.0 to 1.0.
 pub fn gene(route: Route, number: Int) -> F32 { random(Int(route.bits) * 7919 + number * 104_729) }
 
-pub fn Vine.species(self) -> Species {
-  Species.all[(gene(@route, 0) * F32(Species.all.size)).to_int_clamped(0, Species.all.size - 1)]
+pub fn species_of(route: Route) -> Species {
+  Species.all[(gene(route, 0) * F32(Species.all.size)).to_int_clamped(0, Species.all.size - 1)]
 }
+
+pub fn Vine.species(self) -> Species { species_of(@route) }
 
 pub fn Vine.splendor(self) -> Splendor { splendor_of(@route.stray()) }
 

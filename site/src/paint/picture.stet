@@ -80,8 +80,20 @@ pub fn Picture.draw(edit self, world: World, canvas: HTMLCanvasElement) {
     glassware.draw(edit pass, world.funnels(), scene)
     if world.replay is some(replay) { @draw_replay(edit pass, replay, sheet, scene) }
     if world.clearing is some(progress) { draw_clearing(edit pass, sheet, progress) }
-    pass.fill_with_alpha(:multiply, pixel => grain(pixel.position_2d(), pixel.uv).opaque())
+    draw_grain(edit pass)
   })
+}
+
+// Just the world's paper, for an album that has no page to show.
+pub fn draw_bare_paper(world: World, canvas: HTMLCanvasElement) {
+  Frame.new(canvas).render_to_screen(world.sheet.season.palette().paper, (edit pass) => {
+    pass.camera = world.view
+    draw_grain(edit pass)
+  })
+}
+
+fn draw_grain(edit pass: RenderPass) {
+  pass.fill_with_alpha(:multiply, pixel => grain(pixel.position_2d(), pixel.uv).opaque())
 }
 
 fn Picture.draw_sheet(self, edit pass: RenderPass, sheet: Sheet, scene: Scene) {

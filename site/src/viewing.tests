@@ -1,0 +1,93 @@
+// The album in a browser. desk.tests has the same rules without one.
+import test_tabs { BrowserTab, becomes_true, css, wait }
+import ./shelf { open_window, press, reload }
+
+with test_tabs
+
+fn caption(tab: BrowserTab) -> List<Text> { tab.texts(css(".caption h1, .caption p")) }
+
+fn choose(tab: BrowserTab, label: Str) {
+  tab.click(label)
+  wait(1s)
+}
+
+fn touch(tab: BrowserTab, x: F64, y: F64) {
+  tab.point_at(css("canvas"), x, y)
+  tab.pointer_down()
+  tab.pointer_up()
+  wait(500ms)
+}
+
+fn draw_a_frame(tab: BrowserTab) {
+  tab.set_gpu_drawing(true)
+  wait(500ms)
+  tab.set_gpu_drawing(false)
+}
+
+fn wait_for_tally(tab: BrowserTab, words: Str) {
+  expect becomes_true(4m, () => tab.has_text(css(".tally"), words))
+}
+
+test "an album with no pages says what will gather there, on bare paper" {
+  set_time_limit(12m)
+  tab = open_window()
+  wait(4s)
+  press(tab, ["n"])
+  wait_for_tally(tab, "Blue and green")
+  choose(tab, "Album")
+  expect caption(tab)[0] == "The album is empty" and tab.has_text(css(".caption"), "will gather")
+  expect tab.is_disabled("Save the picture") and tab.attribute("Older", "aria-disabled") == "true"
+  draw_a_frame(tab)
+  paper = tab.color_at(css("canvas"), 800.0, 200.0)
+  expect paper.r > 225 and paper.r > paper.b + 40
+
+  press(tab, ["enter"])
+  expect tab.has_text(css(".tally"), "Blue and green") and tab.is_focused("Album")
+}
+
+test "a sealed sheet's page can be read, touched and saved, and the easel waits for it" {
+  set_time_limit(48m)
+  tab = open_window()
+  press(tab, ["h"])
+  wait_for_tally(tab, "Blue and green")
+  press(tab, ["b"])
+  expect caption(tab) == [
+    "1 of 1",
+    "Mar 1, 2027 · Painted by itself",
+    "Rarest: Wayward zigzag lily, one in 5,555",
+    "Spring rain · 22,000 landed, 20 in flower",
+  ]
+
+  touch(tab, 1266.0, 162.0)
+  wait(9s)
+  expect tab.texts(css(".story h2, .story .tally")) == ["Wayward zigzag lily", "24 left, 4 right"]
+  press(tab, ["escape"])
+  wait(1s)
+  expect tab.is_visible("1 of 1")
+  press(tab, ["escape"])
+  expect tab.has_text(css(".tally"), "Blue and green")
+
+  reload(tab)
+  expect tab.count(css(".toast")) == 0
+  wait(59s)
+  tally = tab.texts(css(".tally"))
+  press(tab, ["b"])
+  touch(tab, 600.0, 100.0)
+  press(tab, ["p", "n", "a"])
+  tab.set_frame_rate(1)
+  wait(5m)
+  tab.set_frame_rate(2)
+  wait(1s)
+  expect caption(tab)[3] == "Spring rain · 22,000 landed, 20 in flower"
+
+  tab.resize(640, 400)
+  tab.set_gpu_drawing(true)
+  press(tab, ["s"])
+  expect becomes_true(5s, () => tab.downloads().size == 1) and tab.downloads()[0].body.size > 50_000
+  tab.set_gpu_drawing(false)
+
+  press(tab, ["b"])
+  expect tab.texts(css(".tally")) == tally and tab.count(css("dialog")) == 0
+  press(tab, ["h"])
+  wait_for_tally(tab, "Spring rain · 22,000 landed, 20 in flower")
+}
