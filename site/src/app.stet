@@ -3,7 +3,7 @@ import widgets/dialog { Dialog }
 import widgets/shortcuts
 import widgets/toasts { ToastList }
 import widgets/tooltips { Tooltips }
-import ./desk
+import ./desk { Input }
 import ./easel { Easel }
 import ./heading { Heading }
 import ./rules/route { Route }
@@ -56,7 +56,13 @@ view Page() {
       <Tray/>
 
       // No answer would be heard while the GPU is away, so the question waits for it.
-      if studio.status.is_asking and studio.has_gpu == true { <Question/> }
+      if studio.has_gpu == true {
+        if studio.status.is_asking {
+          <Question words="Clear your picture?" answer="Clear it" consent={:give_up_picture}/>
+        } else if studio.status.is_asking_to_remove {
+          <Question words="Remove this picture?" answer="Remove it" consent={:remove_page}/>
+        }
+      }
     }
     <Tooltips/>
     <ToastList/>
@@ -64,17 +70,17 @@ view Page() {
 }
 
 // The shortcuts go on working, so the picture can be saved first. Escape only closes the question.
-view Question() {
+view Question(words: Str, answer: Str, consent: Input) {
   <Dialog
     class="question"
     aria-labelledby="question"
     on.close={studio.send(:keep_picture)}
     on.keydown={if event.key != "Escape" { hear(event) }}
   >
-    <h2 id="question">"Clear your picture?"</h2>
+    <h2 id="question">{words}</h2>
     <div class="row">
       <button autofocus on.click={studio.send(:keep_picture)}>"Keep it"</button>
-      <button on.click={studio.send(:give_up_picture)}>"Clear it"</button>
+      <button on.click={studio.send(consent)}>{answer}</button>
     </div>
   </Dialog>
 }

@@ -24,6 +24,8 @@ pub type Input =
   | toggle_album
   | newer
   | older
+  | ask_to_remove
+  | remove_page
   | toggle_sound
   | save
 
@@ -60,7 +62,9 @@ pub fn Desk.advance(edit self, seconds: F32) {
   if edit @viewing.world is some(world) { world.advance(seconds) }
 }
 
-pub fn Desk.apply(edit self, input: Input) {
+// Returns the id of a page that the viewer has just agreed to remove.
+pub fn Desk.apply(edit self, input: Input) -> Text? {
+  if input is :remove_page { return @viewing.agree_to_remove() }
   if input is :toggle_album {
     @toggle_album()
   } else if @is_album_open {
@@ -68,6 +72,8 @@ pub fn Desk.apply(edit self, input: Input) {
   } else {
     apply_to_easel(edit @easel, input)
   }
+
+  none
 }
 
 fn apply_to_easel(edit world: World, input: Input) {
@@ -87,7 +93,7 @@ fn apply_to_easel(edit world: World, input: Input) {
     :clear => world.clear()
     :keep_picture => world.keep_picture()
     :give_up_picture => world.give_up_picture()
-    :toggle_album | :newer | :older => {}
+    :toggle_album | :newer | :older | :ask_to_remove | :remove_page => {}
     :toggle_sound | :save => {}  // studio.send has seen to these.
   }
 }
@@ -121,6 +127,8 @@ fn Desk.apply_to_album(edit self, input: Input) {
     :end_replay if not is_replaying => @toggle_album()
     :newer => @viewing.turn(-1, @easel.aspect)
     :older => @viewing.turn(1, @easel.aspect)
+    :ask_to_remove => @viewing.ask_to_remove()
+    :keep_picture => @viewing.keep_page()
     else => if edit @viewing.world is some(world) { apply_to_page(edit world, input) }
   }
 }
@@ -140,7 +148,7 @@ fn apply_to_page(edit world: World, input: Input) {
 // ## Keeping
 
 // The id that the page of the sheet on the easel has, or will have.
-fn Desk.easel_id(self) -> Text { "{@visit}-{@easel.sheet_number}" }
+pub fn Desk.easel_id(self) -> Text { "{@visit}-{@easel.sheet_number}" }
 
 // Returns the easel's page, if it has only now got one or if that has changed.
 pub fn Desk.keep_up(edit self, now: Moment) -> AlbumPage? {

@@ -37,7 +37,13 @@ fn Sitting.run_for(edit self, seconds: Int) {
 }
 
 fn Sitting.send(edit self, inputs: [Input]) {
-  for input in inputs { @desk.apply(input) }
+  for input in inputs {
+    if @desk.apply(input) is some(id) {
+      _ = @stored.swap_remove(id)
+      @read_album()
+    }
+  }
+
   @frame()
 }
 
@@ -135,7 +141,7 @@ test "the album opens at its newest page, leaves out the easel's, and stops at i
 
 test "an album that hasn't been read yet isn't called empty" {
   var desk = Desk(World.opening(7, 1.6), "first")
-  desk.apply(:toggle_album)
+  _ = desk.apply(:toggle_album)
   expect desk.showing() == :unread_album
   desk.take_album(Album([]))
   expect desk.showing() == :empty_album
@@ -175,6 +181,25 @@ test "opening the album closes the question, and keeps the picture" {
   expect sitting.desk.easel.consent == :not_given and sitting.desk.easel.sheet_number == 0
 }
 
+test "only the page that was asked about is removed, and the next older takes its place" {
+  var sitting = with_pages(3)
+  sitting.send([:remove_page, :ask_to_remove, :remove_page, :toggle_album, :remove_page])
+  for closing in [Input.keep_picture, :older, :newer, :toggle_album] {
+    sitting.send([:ask_to_remove, closing, :remove_page])
+  }
+
+  expect sitting.stored.size == 3
+  sitting.send([:toggle_album, :older, :ask_to_remove, :remove_page, :remove_page])
+  expect sitting.tallies().map(tally => tally.0) == [4, 2] and sitting.whereabouts() == (2, 2, 2)
+}
+
+test "a question doesn't pass to the next page when another tab takes its own out" {
+  var sitting = with_pages(2)
+  sitting.send([:toggle_album, :ask_to_remove])
+  sitting.desk.take_album(Album(sitting.album().pages[1..]))
+  expect sitting.desk.apply(:remove_page) is none
+}
+
 type Step = wait(u8) | tap(u8, u8) | resize(u8) | reload(u8) | tool(Input)
 type Steps = List<Step> where it.size <= 24
 
@@ -197,7 +222,7 @@ test "whatever is done in the album, nothing pours, and the easel waits untouche
   var unopened = copy sitting.desk.easel
   sitting.send([:toggle_album])
   for step in steps {
-    if step is :reload(_) { continue }
+    if step is :reload(_) | :tool(:remove_page) { continue }
     before = copy sitting
     sitting.take_step(step)
     if not sitting.desk.is_album_open {
@@ -211,7 +236,7 @@ test "whatever is done in the album, nothing pours, and the easel waits untouche
   }
 
   sitting.desk.resize(1.6)
-  sitting.desk.apply(:toggle_album)
+  _ = sitting.desk.apply(:toggle_album)
   unopened.resize(1)
   unopened.resize(1.6)
   expect sitting.desk.easel.sheet.hills == unopened.sheet.hills
@@ -241,7 +266,9 @@ test "whatever the viewer does, a page is its sheet's picture, and then never ch
         and kept.is_mine() == (easel.pours() > 0)
     }
 
+    removed = if step is :tool(:remove_page) { before.desk.viewing.in_question } else { none }
     for earlier, kept in before.stored {
+      if earlier == removed { continue }
       expect earlier == before.desk.easel_id() or sitting.stored.get(earlier) == kept
     }
   }

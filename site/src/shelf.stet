@@ -15,6 +15,10 @@ var readings = Map<Text, Reading>()
 
 var news: Album? = none
 var last_stored: AlbumPage? = none
+
+// The latest page, if the browser wouldn't keep it, and the id of the last that the viewer was told
+// of.
+var refused: AlbumPage? = none
 var complained_of: Text? = none
 
 live other_tabs = storage.watch("album/", on.outside_change: refresh())
@@ -62,6 +66,7 @@ fn store(kept: AlbumPage) -> Bool {
   await Storage.set_file(key_of(kept), File([json.encode(kept)], "page.json"))
 }
 
+fn erase_mine(id: Str) -> Bool { await Storage.set_file(mine_key(id), none) }
 fn erase_other(id: Str) -> Bool { await Storage.set_file(others_key(id), none) }
 
 pub action keep(kept: AlbumPage) {
@@ -72,11 +77,24 @@ pub action keep(kept: AlbumPage) {
   if is_touch_up and await Storage.get_file(key_of(kept)) is :missing { return }
 
   if await store(kept) {
-    @last_stored = kept
+    (@last_stored, @refused) = (kept, none)
     if kept.is_mine() { _ = await erase_other(kept.id) }
     refresh()
-  } else if @complained_of != kept.id {
+  } else {
+    @refused = kept
+    if @complained_of != kept.id { complain("This picture couldn't be kept.") }
     @complained_of = kept.id
-    toasts.show("This picture couldn't be kept.", kind: :error, duration: 10s)
   }
 }
+
+// This may make room for the page of the sheet that's on the easel.
+pub action remove(id: Text, easel_id: Text) {
+  queue if running
+
+  is_gone = await erase_other(id) and await erase_mine(id)
+  if not is_gone { complain("This picture couldn't be removed.") }
+  refresh()
+  if @refused is some(kept) and kept.id == easel_id { keep(kept) }
+}
+
+fn complain(text: Str) { toasts.show(text, kind: :error, duration: 10s) }

@@ -1,4 +1,7 @@
 import test_tabs { BrowserTab, css, open_blank_tab, wait }
+import ./tracing { Tracing }
+import ./viewing { caption, choose }
+import ./world { World }
 
 with test_tabs
 
@@ -63,4 +66,163 @@ test "a page that the browser won't keep is told of once for each sheet, and the
     tab.click("Clear it")
     wait(5s)
   }
+}
+
+const seed_7 = "Rarest: Stray rattle aster, one in 1,096"
+const seed_2 = "Rarest: Preposterous pea plum, one in 329,773"
+
+// Two tabs pour in the same frame, and are closed. Returns a third.
+fn after_two_tabs() -> BrowserTab {
+  tabs = [open_window(seed: 7), open_window(seed: 2)]
+  for key in ["a", "p"] {
+    for tab in tabs { tab.press(key) }
+  }
+
+  wait(500ms)
+  for tab in tabs { tab.close() }
+  open_window()
+}
+
+// Each page's rarest flower, from the newest.
+fn leaf_through(tab: BrowserTab) -> List<Text> {
+  press(tab, ["b"])
+  var rarest = tab.texts(css(".rarest"))
+  while tab.attribute("Older", "aria-disabled") != "true" {
+    choose(tab, "Older")
+    rarest += tab.texts(css(".rarest"))
+  }
+
+  expect rarest.is_empty() or tab.is_visible("{rarest.size} of {rarest.size}")
+  press(tab, ["b"])
+  rarest
+}
+
+fn remove_open_page(tab: BrowserTab) {
+  choose(tab, "Remove")
+  choose(tab, "Remove it")
+}
+
+test "two tabs each keep their own page, and only Remove it takes one out" {
+  set_time_limit(12m)
+  tab = after_two_tabs()
+  expect leaf_through(tab).sorted() == [seed_2, seed_7]
+  press(tab, ["b"])
+  for button in ["Older", "Newer"] {
+    expect caption(tab)[1].ends_with("Your picture")
+    expect caption(tab)[3] == "Spring rain · 4,000 landed, 4 in flower"
+    choose(tab, button)
+  }
+
+  if not tab.is_visible(seed_2) { choose(tab, "Older") }
+  for key in ["enter", "escape"] {
+    choose(tab, "Remove")
+    expect tab.is_visible("Remove this picture?") and tab.is_focused("Keep it")
+    press(tab, [key])
+    wait(1s)
+    expect tab.count(css("dialog")) == 0 and tab.is_visible(seed_2) and tab.is_focused("Remove")
+  }
+
+  remove_open_page(tab)
+  expect tab.is_visible("1 of 1") and tab.is_visible(seed_7)
+  reload(tab)
+  expect leaf_through(tab) == [seed_7]
+}
+
+test "a full store harms no old page, and removing one tries the new one again" {
+  set_time_limit(12m)
+  tab = after_two_tabs()
+  tab.set_storage_full(true)
+  press(tab, ["a", "p", "p"])
+  expect tab.count(css(".toast"), showing: complaint) == 1
+  expect leaf_through(tab).sorted() == [seed_2, seed_7]
+
+  tab.set_storage_full(false)
+  press(tab, ["b"])
+  remove_open_page(tab)
+  reload(tab)
+  press(tab, ["b"])
+  expect tab.is_visible("1 of 2") and tab.has_text(css(".tally"), "6,000 landed")
+}
+
+test "a page that another tab removes stays out, until the viewer pours on its sheet again" {
+  set_time_limit(12m)
+  (painter, looker) = (open_window(), open_window(seed: 2))
+  press(looker, ["b"])
+  press(painter, ["p"])
+  wait(1s)
+  expect looker.is_visible("1 of 1") and looker.has_text(css(".tally"), "4,000 landed")
+  wait(4s)
+  expect looker.has_text(css(".tally"), "6,000 landed")
+
+  remove_open_page(looker)
+  wait(15s)
+  expect looker.is_visible("The album is empty")
+  press(painter, ["p"])
+  wait(1s)
+  expect looker.is_visible("1 of 1") and looker.has_text(css(".tally"), "10,000 landed")
+}
+
+// A page with one hill, from long before any test's visit.
+fn old_page(seed: Int, pours: Size) -> AlbumPage {
+  AlbumPage {
+    id: "old-{seed}",
+    first_kept: Moment.checked_from_ms(seed * 1000) else panic("it's a moment"),
+    pours,
+    is_sealed: true,
+    tracing: Tracing(World.opening(seed, 1.6).sheet),
+  }
+}
+
+fn put_in_store(tab: BrowserTab, kept: AlbumPage) {
+  tab.store_file(key_of(kept), json.encode(kept).bytes)
+}
+
+test "a page that's spoiled is left out, and harms no other" {
+  set_time_limit(12m)
+  tab = open_window()
+  (sound, newer) = (old_page(2, 1), old_page(7, 1))
+  put_in_store(tab, sound)
+  text = json.encode(newer)
+  put_in_store(tab, newer)
+  wait(1s)
+  expect leaf_through(tab) == [seed_7, seed_2]
+
+  spoiled: List<List<u8>> = [
+    [],
+    [0xff, 0xfe],
+    text[..text.size / 2].bytes,
+    text.replace("spring", "monsoon").bytes,
+    text.replace(`"ink":0`, `"ink":5`).bytes,
+    text.replace(`"hill":0`, `"hill":1`).bytes,
+    text.replace(`"margin":0`, `"margin":1e99`).bytes,
+    text.replace("old-7", "old-2").bytes,
+  ]
+
+  for bytes in spoiled {
+    expect bytes != text.bytes
+    tab.store_file(key_of(newer), bytes)
+    wait(1s)
+    expect leaf_through(tab) == [seed_2]
+  }
+
+  reload(tab)
+  expect leaf_through(tab) == [seed_2] and tab.stored_file(key_of(newer)) is not none
+}
+
+test "a sealed sheet makes room for itself among twelve others, and the viewer's don't count" {
+  set_time_limit(24m)
+  tab = open_window()
+  (mine, others) =
+    ([old_page(1, 1), old_page(2, 1)], List.filled_by(12, at => old_page(at + 12, 0)))
+  for kept in mine { put_in_store(tab, kept) }
+  for kept in others { put_in_store(tab, kept) }
+  press(tab, ["h"])
+  expect others.all(kept => tab.stored_file(key_of(kept)) is not none)
+  wait(70s)
+
+  bare = others.first_where(kept => kept.rarest() is none) else panic("one has no flower")
+  expect others.filter(kept => tab.stored_file(key_of(kept)) is none) == [bare]
+  rarest = leaf_through(tab)
+  expect rarest.size == 14 and rarest[12] == seed_2
+  expect rarest[0] == "Rarest: Wayward zigzag lily, one in 5,555"
 }

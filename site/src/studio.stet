@@ -27,6 +27,7 @@ pub data Status {
   is_full: Bool = false,
   awaits_fresh_sheet: Bool = false,
   is_asking: Bool = false,
+  is_asking_to_remove: Bool = false,
   is_composing: Bool = true,
   is_hurrying: Bool = false,
   is_on_flower: Bool = false,
@@ -89,7 +90,9 @@ fn play_until_gpu_is_lost(edit desk: Desk, canvas: HTMLCanvasElement, start: F64
       if not replace(edit @has_greeted, true) { greet(desk) }
     }
 
-    for input in replace(edit @inputs, []) { desk.apply(input) }
+    for input in replace(edit @inputs, []) {
+      if desk.apply(input) is some(id) { shelf.remove(id, desk.easel_id()) }
+    }
 
     // A hidden tab gets no frames, so the gap is limited.
     desk.advance(F32(min((now - last_frame) / 1000.0, 1.0)))
@@ -156,6 +159,7 @@ fn status_of(desk: Desk) -> Status {
     is_full: world.sheet.is_full(),
     awaits_fresh_sheet: world.awaits_fresh_sheet(),
     is_asking: world.consent == :asked,
+    is_asking_to_remove: desk.viewing.in_question is not none,
     is_composing: world.is_composing,
     is_hurrying: world.is_hurrying,
     is_on_flower: world.flower_under_hand() is not none,

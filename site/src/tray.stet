@@ -41,7 +41,9 @@ pub view Tray() {
       </div>
     }
     <div class="tools">
-      if not is_in_album {
+      if is_in_album {
+        <Word input={:ask_to_remove} is_on={status.showing is :page(_)}>"Remove"</Word>
+      } else {
         <Tool command={pour} icon={icons.funnel} disabled={status.is_full}/>
       }
       <Tool command={replay} icon={icons.flower_2} disabled={status.flowers == 0}/>

@@ -13,13 +13,15 @@ pub type Viewing {
   place: Size = 0,
   pub world: World? = none,
   worlds_made: Int = 0,
+  // The id of the page that "Remove this picture?" is being asked about.
+  pub readonly in_question: Text? = none,
 }
 
 pub fn Viewing.new() -> Viewing { Viewing {} }
 
 pub fn Viewing.current(self) -> read AlbumPage? { @pages.get(@place) }
 
-pub fn Viewing.close(edit self) { (@pages, @place, @world) = ([], 0, none) }
+pub fn Viewing.close(edit self) { (@pages, @place, @world, @in_question) = ([], 0, none, none) }
 
 // The pages may change while they're looked at. It stays on its own, unless that one has gone.
 pub fn Viewing.show(edit self, take pages: List<AlbumPage>, aspect: F32) {
@@ -38,9 +40,20 @@ pub fn Viewing.turn(edit self, step: Int, aspect: F32) {
 }
 
 fn Viewing.make_world(edit self, aspect: F32) {
+  if @in_question != @current()?.id { @keep_page() }
   @worlds_made += 1
   @world = @current().map(kept => World.of_page(kept, @worlds_made, aspect))
 }
+
+pub fn Viewing.ask_to_remove(edit self) {
+  if edit @world is some(world) { world.withdraw() }
+  @in_question = @current()?.id
+}
+
+// The two answers. The page stays in view until the shelf has taken it out.
+pub fn Viewing.keep_page(edit self) { @in_question = none }
+
+pub fn Viewing.agree_to_remove(edit self) -> Text? { @in_question.take() }
 
 pub fn Viewing.label(self) -> Label? {
   kept = try @current()

@@ -4,9 +4,9 @@ import ./shelf { open_window, press, reload }
 
 with test_tabs
 
-fn caption(tab: BrowserTab) -> List<Text> { tab.texts(css(".caption h1, .caption p")) }
+pub fn caption(tab: BrowserTab) -> List<Text> { tab.texts(css(".caption h1, .caption p")) }
 
-fn choose(tab: BrowserTab, label: Str) {
+pub fn choose(tab: BrowserTab, label: Str) {
   tab.click(label)
   wait(1s)
 }
