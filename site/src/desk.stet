@@ -24,6 +24,7 @@ pub type Input =
   | toggle_album
   | newer
   | older
+  | paint_on
   | ask_to_remove
   | remove_page
   | toggle_sound
@@ -64,7 +65,7 @@ pub fn Desk.advance(edit self, seconds: F32) {
 
 // Returns the id of a page that the viewer has just agreed to remove.
 pub fn Desk.apply(edit self, input: Input) -> Text? {
-  if input is :remove_page { return @viewing.agree_to_remove() }
+  if input is :remove_page { return @agree_to_remove() }
   if input is :toggle_album {
     @toggle_album()
   } else if @is_album_open {
@@ -93,7 +94,7 @@ fn apply_to_easel(edit world: World, input: Input) {
     :clear => world.clear()
     :keep_picture => world.keep_picture()
     :give_up_picture => world.give_up_picture()
-    :toggle_album | :newer | :older | :ask_to_remove | :remove_page => {}
+    :toggle_album | :newer | :older | :paint_on | :ask_to_remove | :remove_page => {}
     :toggle_sound | :save => {}  // studio.send has seen to these.
   }
 }
@@ -127,10 +128,29 @@ fn Desk.apply_to_album(edit self, input: Input) {
     :end_replay if not is_replaying => @toggle_album()
     :newer => @viewing.turn(-1, @easel.aspect)
     :older => @viewing.turn(1, @easel.aspect)
-    :ask_to_remove => @viewing.ask_to_remove()
-    :keep_picture => @viewing.keep_page()
+    :paint_on if @easel.holds_viewers_picture() => @viewing.ask(:clear_easel)
+    :paint_on => @paint_on()
+    :give_up_picture if @viewing.question == :clear_easel => @paint_on()
+    :ask_to_remove => @viewing.ask(:remove_page)
+    :keep_picture => @viewing.close_question()
     else => if edit @viewing.world is some(world) { apply_to_page(edit world, input) }
   }
+}
+
+// The easel is cleared as it is for a fresh sheet, but the copy doesn't wait for the mist.
+fn Desk.paint_on(edit self) {
+  kept = copy @viewing.current() else return
+  @easel.clear()
+  if @viewing.question == :clear_easel { apply_to_easel(edit @easel, :give_up_picture) }
+  @easel.paint_on(kept)
+  @toggle_album()
+}
+
+// The page stays in view until the shelf has taken it out.
+fn Desk.agree_to_remove(edit self) -> Text? {
+  if @viewing.question != :remove_page { return none }
+  @viewing.close_question()
+  @viewing.current()?.id
 }
 
 fn apply_to_page(edit world: World, input: Input) {

@@ -200,6 +200,68 @@ test "a question doesn't pass to the next page when another tab takes its own ou
   expect sitting.desk.apply(:remove_page) is none
 }
 
+test "a copy gets the peas that its sheet's next hills would have had, up to 24, from the viewer" {
+  var sitting = with_pages(1), unbroken = World.opening(7, 1.6)
+  for _ in 0..23 { unbroken.pour_somewhere() }
+  old_page = sitting.album().pages[0]
+  sitting.reload(seed: 99, aspect: 0.5)
+  sitting.send([:toggle_album, :paint_on])
+  sitting.run_for(300)
+  expect sitting.desk.showing() == :easel and sitting.album().pages == [old_page]
+  expect Tracing(sitting.desk.easel.sheet) == old_page.tracing
+  expect sitting.desk.easel.awaits_fresh_sheet()
+
+  sitting.send(List.filled(30, Input.pour_somewhere))
+  expect sitting.stored.size == 2 and sitting.album().pages[1] == old_page
+  painted = sitting.album().pages[0].sheet()
+  expect painted.hills.map(hill => hill.pour.routes)
+    == unbroken.sheet.hills.map(hill => hill.pour.routes)
+  expect painted.hills.starts_with(old_page.sheet().hills)
+  expect painted.vines.starts_with(old_page.sheet().vines)
+}
+
+test "a copy is the viewer's picture at once, and the seasons go on from its own" {
+  var sitting = Sitting()
+  sitting.send([:clear])
+  sitting.run_for(200)
+  expect sitting.desk.easel.sheet.season == :autumn
+  sitting.reload()
+  sitting.send([:toggle_album, :paint_on, :clear])
+  expect sitting.desk.easel.consent == :asked
+
+  sitting.send([:toggle_album, :paint_on])
+  expect sitting.desk.viewing.question == :clear_easel
+  sitting.send([:toggle_album, :clear, :give_up_picture])
+  sitting.run_for(4)
+  expect sitting.desk.easel.sheet.season == :autumn and sitting.stored.size == 1
+
+  // The composer is back, and its sheet is nobody's.
+  sitting.run_for(200)
+  expect sitting.desk.easel.sheet.season == :night and sitting.stored.size == 2
+}
+
+test "painting on replaces the viewer's picture only if they agree, about that page" {
+  var sitting = with_pages(2)
+  sitting.send([:pour_somewhere, :toggle_album, :give_up_picture])
+  for closing in [Input.keep_picture, :older, :ask_to_remove] {
+    sitting.send([:paint_on, closing, :give_up_picture])
+  }
+
+  sitting.send([:paint_on, :remove_page])
+  expect sitting.desk.easel.sheet_number == 0 and sitting.stored.size == 3
+  sitting.send([:give_up_picture])
+  expect sitting.desk.showing() == :easel and sitting.desk.pages().size == 3
+  expect Tracing(sitting.desk.easel.sheet) == sitting.album().pages[2].tracing
+}
+
+test "painting on asks nothing about a picture that's already being cleared" {
+  var sitting = with_pages(1)
+  sitting.send([:pour_somewhere, :clear, :give_up_picture])
+  sitting.send([:toggle_album, :paint_on])
+  sitting.run_for(5)
+  expect sitting.desk.showing() == :easel and sitting.desk.easel.sheet.season == :spring
+}
+
 type Step = wait(u8) | tap(u8, u8) | resize(u8) | reload(u8) | tool(Input)
 type Steps = List<Step> where it.size <= 24
 
@@ -254,21 +316,27 @@ test "whatever the viewer does, a page is its sheet's picture, and then never ch
   seconds: u8,
   steps: Steps,
 ) {
-  var sitting = Sitting(seed: seed)
+  var sitting = with_pages(1), is_copy = false
+  sitting.reload(seed)
   for _ in 0..seconds { sitting.frame(1) }
   for step in steps {
     before = copy sitting
     sitting.take_step(step)
     (easel, id) = (sitting.desk.easel, sitting.desk.easel_id())
-    expect sitting.stored.has(id) == (easel.pours() > 0 or easel.seal > 0)
+    if sitting.desk.easel_id() != before.desk.easel_id() {
+      is_copy = step is :tool(:paint_on | :give_up_picture) and before.desk.is_album_open
+    }
+
+    expect sitting.stored.has(id) == (easel.pours() > 0 or (easel.seal > 0 and not is_copy))
     if sitting.stored.get(id) is some(kept) and easel.clearing is none {
       expect tracing.is_finish_of(kept.sheet(), easel.sheet)
         and kept.is_mine() == (easel.pours() > 0)
     }
 
-    removed = if step is :tool(:remove_page) { before.desk.viewing.in_question } else { none }
+    viewing = before.desk.viewing
+    is_removed = step is :tool(:remove_page) and viewing.question == :remove_page
     for earlier, kept in before.stored {
-      if earlier == removed { continue }
+      if is_removed and earlier == viewing.current()?.id { continue }
       expect earlier == before.desk.easel_id() or sitting.stored.get(earlier) == kept
     }
   }

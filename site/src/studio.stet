@@ -158,8 +158,8 @@ fn status_of(desk: Desk) -> Status {
     story: story_of(world),
     is_full: world.sheet.is_full(),
     awaits_fresh_sheet: world.awaits_fresh_sheet(),
-    is_asking: world.consent == :asked,
-    is_asking_to_remove: desk.viewing.in_question is not none,
+    is_asking: world.consent == :asked or desk.viewing.question == :clear_easel,
+    is_asking_to_remove: desk.viewing.question == :remove_page,
     is_composing: world.is_composing,
     is_hurrying: world.is_hurrying,
     is_on_flower: world.flower_under_hand() is not none,

@@ -42,6 +42,7 @@ pub view Tray() {
     }
     <div class="tools">
       if is_in_album {
+        <Word input={:paint_on} is_on={status.showing is :page(_)}>"Paint on"</Word>
         <Word input={:ask_to_remove} is_on={status.showing is :page(_)}>"Remove"</Word>
       } else {
         <Tool command={pour} icon={icons.funnel} disabled={status.is_full}/>

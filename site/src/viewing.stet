@@ -6,6 +6,8 @@ import ./world { World }
 // What a page's caption says, beside its season and its tally. `place` counts from 1.
 pub data Label { place: Int, count: Int, first_kept: Moment, is_mine: Bool, rarest: Route? }
 
+pub type Question = clear_easel | remove_page
+
 // `world` shows the page at `place`, if there are any. Each one that's made gets the next number,
 // so that it isn't painted with what the GPU kept for the last.
 pub type Viewing {
@@ -13,21 +15,22 @@ pub type Viewing {
   place: Size = 0,
   pub world: World? = none,
   worlds_made: Int = 0,
-  // The id of the page that "Remove this picture?" is being asked about.
-  pub readonly in_question: Text? = none,
+  // A question is about the page that's in view, and closes if another takes its place.
+  pub readonly question: Question? = none,
 }
 
 pub fn Viewing.new() -> Viewing { Viewing {} }
 
 pub fn Viewing.current(self) -> read AlbumPage? { @pages.get(@place) }
 
-pub fn Viewing.close(edit self) { (@pages, @place, @world, @in_question) = ([], 0, none, none) }
+pub fn Viewing.close(edit self) { (@pages, @place, @world, @question) = ([], 0, none, none) }
 
 // The pages may change while they're looked at. It stays on its own, unless that one has gone.
 pub fn Viewing.show(edit self, take pages: List<AlbumPage>, aspect: F32) {
   before = copy @current()
   @place = pages.find_where(kept => kept.id == before?.id) else min(@place, max(pages.size - 1, 0))
   @pages = pages
+  if @current()?.id != before?.id { @question = none }
   if @current() != before { @make_world(aspect) }
 }
 
@@ -35,25 +38,24 @@ pub fn Viewing.show(edit self, take pages: List<AlbumPage>, aspect: F32) {
 pub fn Viewing.turn(edit self, step: Int, aspect: F32) {
   place = @place + step
   if not (0 <= place < @pages.size) { return }
-  @place = place
+  (@place, @question) = (place, none)
   @make_world(aspect)
 }
 
 fn Viewing.make_world(edit self, aspect: F32) {
-  if @in_question != @current()?.id { @keep_page() }
   @worlds_made += 1
   @world = @current().map(kept => World.of_page(kept, @worlds_made, aspect))
 }
 
-pub fn Viewing.ask_to_remove(edit self) {
-  if edit @world is some(world) { world.withdraw() }
-  @in_question = @current()?.id
+// Asking calls off a press that's under way.
+pub fn Viewing.ask(edit self, question: Question) {
+  if edit @world is some(world) {
+    world.withdraw()
+    @question = question
+  }
 }
 
-// The two answers. The page stays in view until the shelf has taken it out.
-pub fn Viewing.keep_page(edit self) { @in_question = none }
-
-pub fn Viewing.agree_to_remove(edit self) -> Text? { @in_question.take() }
+pub fn Viewing.close_question(edit self) { @question = none }
 
 pub fn Viewing.label(self) -> Label? {
   kept = try @current()

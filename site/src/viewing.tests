@@ -91,3 +91,50 @@ test "a sealed sheet's page can be read, touched and saved, and the easel waits 
   press(tab, ["h"])
   wait_for_tally(tab, "Spring rain · 22,000 landed, 20 in flower")
 }
+
+test "a hill that a reload cut short is completed, and the picture can be painted on" {
+  set_time_limit(24m)
+  tab = open_window()
+  press(tab, ["a", "p"])
+  wait(1500ms)
+  reload(tab)
+  expect tab.is_visible("Your last picture is in the album.")
+  press(tab, ["b"])
+  expect caption(tab) == [
+    "1 of 1",
+    "Mar 1, 2027 · Your picture",
+    "Rarest: Stray rattle aster, one in 1,096",
+    "Spring rain · 4,000 landed, 4 in flower",
+  ]
+
+  choose(tab, "Paint on")
+  expect tab.count(css("dialog")) == 0
+  press(tab, ["p", "p"])
+  wait(30s)
+  expect tab.texts(css(".tally")) == ["Spring rain · 8,000 landed, 9 in flower"]
+  press(tab, ["r"])
+  expect tab.is_visible("Wayward zigzag lily")
+  press(tab, ["n"])
+  choose(tab, "Clear it")
+  wait(5s)
+  expect tab.has_text(css(".tally"), "Blue and green")
+
+  press(tab, ["p", "b"])
+  expect tab.is_visible("1 of 2") and tab.has_text(css(".tally"), "· 8,000 landed")
+  choose(tab, "Older")
+  expect tab.is_visible("2 of 2") and tab.has_text(css(".tally"), "· 4,000 landed")
+
+  // Now the easel has a picture of the viewer's. All of this is by keyboard.
+  for key in ["enter", "escape"] {
+    tab.focus("Older")
+    press(tab, ["tab", "enter"])
+    expect tab.is_visible("Clear your picture?") and tab.is_focused("Keep it")
+    press(tab, [key])
+    expect tab.count(css("dialog")) == 0 and tab.is_visible("2 of 2")
+  }
+
+  press(tab, ["enter", "tab", "enter"])
+  expect tab.texts(css(".tally")) == ["Spring rain · 4,000 landed, 4 in flower"]
+  press(tab, ["b"])
+  expect tab.is_visible("1 of 3") and tab.has_text(css(".tally"), "Blue and green")
+}

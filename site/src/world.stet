@@ -55,7 +55,7 @@ pub type World {
   claim if @clearing is none {
     @consent != :given
   } else {
-    @placed.is_empty() or @consent == :given
+    @sheet.hills.size == @composer.begun or @consent == :given
   }
 
 pub fn World.new(seed: Int, aspect: F32) -> World {
@@ -111,6 +111,7 @@ pub fn World.advance(edit self, seconds: F32) {
   claim if old @clearing is none and @clearing is not none {
     @is_composing
       and @placed.is_empty()
+      and @copied == 0
       and @composer.is_done(@sheet)
       and @sheet.hills.all(hill => hill.pour.landed == 2000)
   }
@@ -143,29 +144,38 @@ pub fn World.advance(edit self, seconds: F32) {
 fn World.admire(edit self, seconds: F32) {
   // While the composer is stopped, the count goes only as far as the seal.
   if @is_composing or @seal == 0 { @seconds_admired += seconds }
-  is_wanted = not @is_composing or not @placed.is_empty() or @hand?.press is not none
+  is_wanted = not @is_composing or @is_viewers() or @hand?.press is not none
   if @seconds_admired > admiring_seconds and not is_wanted { @clear() }
 }
 
+// The copy of a page is the viewer's picture, even before they've poured on it.
+fn World.is_viewers(self) -> Bool { not @placed.is_empty() or @copied > 0 }
+
+// Whether the viewer would have to be asked before the sheet was cleared.
+pub fn World.holds_viewers_picture(self) -> Bool { @is_viewers() and @clearing is none }
+
 // A finished picture that has the viewer's own hills stays until they take a fresh sheet.
-pub fn World.awaits_fresh_sheet(self) -> Bool { @seal > 0 and not @placed.is_empty() }
+pub fn World.awaits_fresh_sheet(self) -> Bool { @seal > 0 and @is_viewers() }
 
 // How many hills the viewer has poured on this sheet.
 pub fn World.pours(self) -> Size { @placed.size }
 
-pub fn World.has_earned_page(self) -> Bool { @seal > 0 or not @placed.is_empty() }
+// A copy's picture has a page already, until it's poured on.
+pub fn World.has_earned_page(self) -> Bool {
+  not @placed.is_empty() or (@seal > 0 and @copied == 0)
+}
 
 // A sheet that has any of the viewer's hills isn't cleared yet. They're asked first.
 pub fn World.clear(edit self) {
   // Asking changes nothing else, but for calling off a press that's under way.
-  claim if old @clearing is none and not old @placed.is_empty() {
+  claim if old @clearing is none and old @sheet.hills.size > old @composer.begun {
     identical(self, World { ..old self, consent: :asked, hand: none })
   } else {
     @clearing is not none
   }
 
   if @clearing is not none { return }
-  if @placed.is_empty() {
+  if not @is_viewers() {
     @end_replay()
     @clearing = 0
   } else {
@@ -200,8 +210,23 @@ fn World.begin_sheet(edit self) {
   @composer = Composer.new(edit @rng, @sheet)
   @view = @sheet.view(@aspect)
   @placed.clear()
+  @copied = 0
   @consent = :not_given
   (@seal, @clearing, @seconds_admired, @last_replayed) = (0, none, 0, none)
+}
+
+// Puts a copy of a page in the place of a sheet that's being cleared.
+pub fn World.paint_on(edit self, kept: AlbumPage) {
+  proved require @clearing is not none
+
+  self = World {
+    ..World.of_page(kept, @sheet_number + 1, @aspect),
+    is_page: false,
+    is_composing: @is_composing,
+    is_hurrying: @is_hurrying,
+    ink: @ink,
+    rng: @rng,
+  }
 }
 
 fn World.wanted_view(self) -> Camera2d {
