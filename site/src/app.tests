@@ -782,10 +782,7 @@ fn Visit.toggle_hurry(edit self) {
 }
 
 // A frame with many hills takes the tests' GPU some ten seconds in the large window.
-fn Visit.shrink_window(edit self) {
-  @tab.resize(640, 400)
-  @window = vec2(640, 400)
-}
+fn Visit.shrink_window(edit self) { @resize(640, 400) }
 
 // The picture as it is at 150 seconds, but hurried there, and with the composer stopped.
 fn finished_visit() -> Visit {
@@ -986,7 +983,7 @@ test "an orange blossom stands out from the sun" {
 fn Visit.resize(edit self, width: Int, height: Int) {
   @tab.resize(width, height)
   @window = vec2(F32(width), F32(height))
-  @twin.resize(@window.x / @window.y)
+  @twin.resize(@window.x / @window.y, 53 / @window.y)
 }
 
 // Reloads, and opens the album. Its page has to be the picture that the twin has painted.
@@ -1003,7 +1000,7 @@ fn Visit.reopen(edit self) {
     tracing: Tracing(painted),
   }
 
-  @twin = World.of_page(kept, 0, @window.x / @window.y)
+  @twin = @twin.for_page(kept, 0)
   expect tracing.is_finish_of(@twin.sheet, painted) and @twin.sheet.vines.size == painted.vines.size
 }
 

@@ -53,9 +53,9 @@ pub fn Desk.showing(self) -> Showing {
   if @album is none { :unread_album } else { :empty_album }
 }
 
-pub fn Desk.resize(edit self, aspect: F32) {
-  @easel.resize(aspect)
-  if edit @viewing.world is some(world) { world.resize(aspect) }
+pub fn Desk.resize(edit self, aspect: F32, tray: F32 = 0) {
+  @easel.resize(aspect, tray)
+  if edit @viewing.world is some(world) { world.resize(aspect, tray) }
 }
 
 pub fn Desk.advance(edit self, seconds: F32) {
@@ -112,7 +112,7 @@ pub fn Desk.pages(self) -> List<AlbumPage> {
   if @album is some(album) { album.pages.filter(kept => kept.id != hidden) } else { [] }
 }
 
-fn Desk.show_pages(edit self) { @viewing.show(@pages(), @easel.aspect) }
+fn Desk.show_pages(edit self) { @viewing.show(@pages(), @easel) }
 
 // A press or a question that's under way is called off.
 fn Desk.toggle_album(edit self) {
@@ -126,8 +126,8 @@ fn Desk.apply_to_album(edit self, input: Input) {
   is_replaying = @viewing.world?.replay?.is_leaving == false
   match input {
     :end_replay if not is_replaying => @toggle_album()
-    :newer => @viewing.turn(-1, @easel.aspect)
-    :older => @viewing.turn(1, @easel.aspect)
+    :newer => @viewing.turn(-1, @easel)
+    :older => @viewing.turn(1, @easel)
     :paint_on if @easel.holds_viewers_picture() => @viewing.ask(:clear_easel)
     :paint_on => @paint_on()
     :give_up_picture if @viewing.question == :clear_easel => @paint_on()

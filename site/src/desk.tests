@@ -1,4 +1,5 @@
 import shading { vec2 }
+import ./paint/blossom
 import ./sheet { Sheet }
 import ./tracing
 
@@ -339,5 +340,50 @@ test "whatever the viewer does, a page is its sheet's picture, and then never ch
       if is_removed and earlier == viewing.current()?.id { continue }
       expect earlier == before.desk.easel_id() or sitting.stored.get(earlier) == kept
     }
+  }
+}
+
+const windows = [
+  vec2(320, 500),
+  vec2(375, 553),
+  vec2(390, 800),
+  vec2(568, 320),
+  vec2(844, 300),
+  vec2(1600, 1000),
+]
+
+// The tray takes the lowest 53 pixels.
+fn expect_whole_and_clear(world: World, window: Vec2) {
+  (sheet, view) = (world.sheet, world.view)
+  expect view.top_left.x < 1 - sheet.margin and view.top_left.y < 1
+  expect (view.top_left + view.size - sheet.size).x > sheet.margin - 1
+  expect (view.top_left + view.size - sheet.size).y > -1
+  for vine in sheet.vines {
+    for mark in blossom.marks(vine, sheet.season.palette()) {
+      expect ((mark.base + mark.span).y - view.top_left.y) / view.size.y * window.y < window.y - 53
+    }
+  }
+}
+
+test "the tray covers no petal, on a page or its copy, however low and crowded the flowers are" (
+  seed: u8,
+  x: u8,
+  painted_in: u8,
+) {
+  first = windows[painted_in % 6]
+  var sitting = Sitting(seed: seed, aspect: first.x / first.y)
+  for _ in 0..23 {
+    _ = sitting.desk.apply(:press(vec2(F32(x) / 255, 0.9)))
+    _ = sitting.desk.apply(:release)
+  }
+
+  sitting.frame()
+  sitting.reload()
+  for window in windows {
+    sitting.desk.resize(window.x / window.y, 53 / window.y)
+    sitting.send([:toggle_album])
+    expect_whole_and_clear(sitting.desk.viewing.world else panic("it has a page"), window)
+    sitting.send([:paint_on, :give_up_picture])
+    expect_whole_and_clear(sitting.desk.easel, window)
   }
 }

@@ -118,6 +118,17 @@ pub fn Sheet.view(self, aspect: F32) -> Camera2d {
   Camera2d { top_left: (@size - size) * vec2(0.5, 1) + vec2(0, lift), size }
 }
 
+// The same view, unless a blossom would be behind a tray that takes this share of the window's
+// height. Then the sheet is lifted, and made smaller if that isn't enough.
+pub fn Sheet.view_above(self, tray: F32, aspect: F32) -> Camera2d {
+  usual = @view(aspect)
+  lowest = @vines.map(vine => vine.crown.y + vine.reach() * 1.4).max() else 0
+  if lowest <= usual.top_left.y + usual.size.y * (1 - tray) { return usual }
+
+  size = vec2(aspect, 1) * max(usual.size.y, lowest / (1 - tray))
+  Camera2d { top_left: vec2((@size.x - size.x) / 2, lowest - size.y * (1 - tray)), size }
+}
+
 // If this place is beside the sheet, widens the sheet to all the paper that the window shows.
 pub fn Sheet.widen_to(edit self, at: Vec2, aspect: F32) {
   claim @follows(old self)

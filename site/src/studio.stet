@@ -17,6 +17,9 @@ import ./world { World }
 // Washes are soft, so more pixels than this would cost more than they show.
 const most_pixels = 3_000_000
 
+// How far up the window the tray comes, by style.css.
+const tray_pixels = 53
+
 pub data Status {
   showing: Showing = :easel,
   season: Season = :spring,
@@ -84,7 +87,7 @@ fn play_until_gpu_is_lost(edit desk: Desk, canvas: HTMLCanvasElement, start: F64
   loop {
     now = await Window.next_frame()
     if @gpus_lost != lost_before { return }
-    desk.resize(fit(canvas))
+    desk.resize(fit(canvas), tray_share())
     if shelf.take_news() is some(album) {
       desk.take_album(album)
       if not replace(edit @has_greeted, true) { greet(desk) }
@@ -142,6 +145,12 @@ fn choose_seed() -> Int {
 fn fit(canvas: HTMLCanvasElement) -> F32 {
   graphics.resize_to_display(canvas, most_pixels)
   F32(max(canvas.width, 1)) / F32(max(canvas.height, 1))
+}
+
+// No room is made for it in a window that's hardly taller than it is.
+fn tray_share() -> F32 {
+  (_, height) = Window.size()
+  if height > tray_pixels * 2 { tray_pixels / F32(height) } else { 0 }
 }
 
 fn status_of(desk: Desk) -> Status {

@@ -26,25 +26,25 @@ pub fn Viewing.current(self) -> read AlbumPage? { @pages.get(@place) }
 pub fn Viewing.close(edit self) { (@pages, @place, @world, @question) = ([], 0, none, none) }
 
 // The pages may change while they're looked at. It stays on its own, unless that one has gone.
-pub fn Viewing.show(edit self, take pages: List<AlbumPage>, aspect: F32) {
+pub fn Viewing.show(edit self, take pages: List<AlbumPage>, easel: World) {
   before = copy @current()
   @place = pages.find_where(kept => kept.id == before?.id) else min(@place, max(pages.size - 1, 0))
   @pages = pages
   if @current()?.id != before?.id { @question = none }
-  if @current() != before { @make_world(aspect) }
+  if @current() != before { @make_world(easel) }
 }
 
 // Goes so many pages toward the oldest, unless that's past an end.
-pub fn Viewing.turn(edit self, step: Int, aspect: F32) {
+pub fn Viewing.turn(edit self, step: Int, easel: World) {
   place = @place + step
   if not (0 <= place < @pages.size) { return }
   (@place, @question) = (place, none)
-  @make_world(aspect)
+  @make_world(easel)
 }
 
-fn Viewing.make_world(edit self, aspect: F32) {
+fn Viewing.make_world(edit self, easel: World) {
   @worlds_made += 1
-  @world = @current().map(kept => World.of_page(kept, @worlds_made, aspect))
+  @world = @current().map(kept => easel.for_page(kept, @worlds_made))
 }
 
 // Asking calls off a press that's under way.

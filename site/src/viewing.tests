@@ -138,3 +138,23 @@ test "a hill that a reload cut short is completed, and the picture can be painte
   press(tab, ["b"])
   expect tab.is_visible("1 of 3") and tab.has_text(css(".tally"), "Blue and green")
 }
+
+test "the tray is one row, and it and the caption fit a phone, whichever way it's held" {
+  set_time_limit(12m)
+  tab = open_window(seed: 2)
+  press(tab, ["a", "p"])
+  reload(tab)
+  for (width, height) in [(320, 500), (375, 553), (390, 800), (568, 320)] {
+    tab.resize(width, height)
+    button = tab.bounding_box("Album")
+    for _ in 0..2 {
+      press(tab, ["b"])
+      expect tab.bounding_box(css(".tray")).y >= F64(height) - 53.0
+      expect tab.bounding_box("Album") == button
+      expect not tab.overflows_horizontally(css(".tray > div, .tray button, .title"))
+      for box in tab.bounding_boxes(css(".tray button, .title, .toast")) {
+        expect box.x >= 0.0 and box.x + box.width <= F64(width) and box.width >= 22.0
+      }
+    }
+  }
+}

@@ -24,9 +24,11 @@ pub type Consent = not_given | asked | given
 pub type World {
   pub readonly sheet: Sheet,
   pub readonly sheet_number: Int = 0,
-  // The part of the paper that the window shows, and the window's width over its height.
+  // The part of the paper that the window shows, the window's width over its height, and the share
+  // of that height that's behind the tray.
   pub readonly view: Camera2d,
-  pub readonly aspect: F32,
+  aspect: F32,
+  tray: F32 = 0,
   pub readonly replay: Replay? = none,
   last_replayed: Size? = none,
   // Each of these goes from 0.0 to 1.0, as the picture is stamped and as it's cleared away.
@@ -78,15 +80,16 @@ pub fn World.opening(seed: Int, aspect: F32) -> World {
   world
 }
 
-// A page of the album, to look at and to replay.
-pub fn World.of_page(kept: AlbumPage, sheet_number: Int, aspect: F32) -> World {
+// A page of the album, to look at and to replay, in the same window as this world.
+pub fn World.for_page(self, kept: AlbumPage, sheet_number: Int) -> World {
   sheet = kept.sheet()
   World {
-    view: sheet.view(aspect),
+    view: sheet.view_above(@tray, @aspect),
     copied: sheet.hills.size,
     sheet,
     sheet_number,
-    aspect,
+    aspect: @aspect,
+    tray: @tray,
     seal: if kept.is_sealed { 1 } else { 0 },
     composer: Composer.idle(),
     is_page: true,
@@ -94,9 +97,9 @@ pub fn World.of_page(kept: AlbumPage, sheet_number: Int, aspect: F32) -> World {
   }
 }
 
-pub fn World.resize(edit self, aspect: F32) {
-  if aspect == @aspect { return }
-  @aspect = aspect
+pub fn World.resize(edit self, aspect: F32, tray: F32 = 0) {
+  if (aspect, tray) == (@aspect, @tray) { return }
+  (@aspect, @tray) = (aspect, tray)
   @view = @wanted_view()
 }
 
@@ -220,7 +223,7 @@ pub fn World.paint_on(edit self, kept: AlbumPage) {
   proved require @clearing is not none
 
   self = World {
-    ..World.of_page(kept, @sheet_number + 1, @aspect),
+    ..@for_page(kept, @sheet_number + 1),
     is_page: false,
     is_composing: @is_composing,
     is_hurrying: @is_hurrying,
@@ -233,7 +236,7 @@ fn World.wanted_view(self) -> Camera2d {
   if @replay is some(replay) and not replay.is_leaving {
     close_up(@sheet.vines[replay.vine], @aspect)
   } else {
-    @sheet.view(@aspect)
+    @sheet.view_above(@tray, @aspect)
   }
 }
 
