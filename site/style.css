@@ -45,8 +45,8 @@ canvas.on-flower { cursor: pointer; }
 .question::backdrop { background: none; backdrop-filter: none; }
 .question h2 { margin-bottom: 1.1rem; text-align: center; }
 .question .row { justify-content: center; --gap: 1rem; }
-.question button { min-height: 2.75rem; padding-inline: 1.3rem; border: 1px solid; border-radius: 2rem; background: none; }
-.question button:last-child { color: var(--primary-text); }
+.question .row button { min-height: 2.75rem; padding-inline: 1.3rem; border: 1px solid; border-radius: 2rem; background: none; }
+.question .row button:last-child { color: var(--primary-text); }
 
 /* A notice is a slip of paper above the tray, and a touch goes through all but its button. */
 .toasts { --toasts-inset: auto 1rem 4.2rem auto; }
