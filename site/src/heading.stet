@@ -17,7 +17,8 @@ pub view Heading(status: Status) {
     // It's always here, so that a screen reader hears each page as it comes.
     <div class="caption" role="status">
       match status.showing {
-        :easel | :unread_album => {}
+        :easel => {}
+        :unread_album => <p>"Opening the album…"</p>
         :empty_album => <EmptyAlbum/>
         :page(label) => {
           <PageLabel label={label}/>

@@ -40,8 +40,17 @@ pub fn take_news() -> Album? { @news.take() }
 action refresh() {
   restart if running
 
+  // If the browser refuses, what was read before still stands.
+  files = await Storage.files("album/") else {
+    if @readings.is_empty() { @news = Album([]) }
+    return
+  }
+
+  keys = Set.of(files.map(entry => entry.0))
+  @readings.retain((key, _) => keys.has(key))
+
   var pages = List<AlbumPage>()
-  for (key, file) in await Storage.files("album/") else [] {
+  for (key, file) in files {
     text = await Files.read_text(file) else continue
     if @readings.get(key)?.text != text {
       @readings[key] = Reading { text, page: parse(key, text) }

@@ -3,7 +3,7 @@
 import json { Json }
 import shading { Vec2, vec2 }
 import ./board { Board }
-import ./hill { Hill, peas_per_hill }
+import ./hill { Hill }
 import ./palette { InkId, Season }
 import ./rules/route { Route }
 import ./sheet { Sheet }
@@ -66,8 +66,6 @@ pub fn Tracing.has_kept_up(self, sheet: Sheet) -> Bool {
     and @margin == sheet.margin
     and @flowers.starts_with(sheet.vines.map(trace_flower))
 }
-
-pub fn Tracing.peas(self) -> Int { @hills.size * peas_per_hill }
 
 // The finished sheet, or none if no sheet could have been like this.
 pub fn Tracing.sheet(self) -> Sheet? {
