@@ -32,6 +32,11 @@ pub type Album { pub readonly pages: List<AlbumPage> }
 
 // As a sealed sheet becomes the viewer's, its page is stored twice for a moment. Theirs counts.
 pub fn Album.new(stored: [AlbumPage]) -> Album {
+  claim result.pages.count(page => page.is_mine()) == stored.count(page => page.is_mine())
+  claim every later in 1..result.pages.size {
+    result.pages[later - 1].first_kept.ms() >= result.pages[later].first_kept.ms()
+  }
+
   mine = Set.of(stored.filter(page => page.is_mine()).map(page => page.id))
   pages = stored.filter(page => page.is_mine() or not mine.has(page.id))
   Album { pages: pages.sorted_by(page => (-page.first_kept.ms(), page.id[..])) }
@@ -39,12 +44,24 @@ pub fn Album.new(stored: [AlbumPage]) -> Album {
 
 // The pages that it has no room for. There may be several, if tabs have kept theirs at once.
 pub fn Album.surplus(self) -> List<AlbumPage> {
+  claim result.all(page => page.pours == 0)
+  claim result.size == max(@pages.count(page => page.pours == 0) - 12, 0)
+
   var others = @pages.filter(page => not page.is_mine()), dropped = List<AlbumPage>()
   while others.size > most_others { dropped.push(others.remove(next_to_drop(others))) }
   dropped
 }
 
 fn next_to_drop(others: [AlbumPage]) -> Size {
+  proved require others.size > 12
+
+  // It spares the six newest. All the rest are rarer than its choice, or as rare and newer.
+  claim 6 <= result < others.size
+  claim every place in 6..others.size {
+    others[place].rarity() > others[result].rarity()
+      or (others[place].rarity() == others[result].rarity() and place <= result)
+  }
+
   var commonest: Size = spared_others
   for place in spared_others..others.size {
     if others[place].rarity() <= others[commonest].rarity() { commonest = place }

@@ -3,11 +3,12 @@ import widgets/dialog { Dialog }
 import widgets/shortcuts
 import widgets/toasts { ToastList }
 import widgets/tooltips { Tooltips }
-import ./desk { Input }
+import ./desk { Desk, Input }
 import ./easel { Easel }
 import ./heading { Heading }
 import ./rules/route { Route }
 import ./sheet { Sheet }
+import ./shelf
 import ./sight { Sight }
 import ./story { Caption }
 import ./studio
@@ -23,6 +24,12 @@ claim never uses World.opening except [studio.play]
 
 // Nothing answers the question on the viewer's behalf.
 claim never uses World.give_up_picture except [desk.apply_to_easel]
+claim never uses World.paint_on except [Desk.paint_on]
+
+// A page of the viewer's is erased only when the desk says that they've agreed to that.
+claim never uses Storage.set except [shelf.store, shelf.erase_mine, shelf.erase_other]
+claim never uses shelf.erase_mine except [shelf.remove]
+claim never uses shelf.remove except [studio.pass_on]
 
 var keyboard = shortcuts.Listener()
 

@@ -59,12 +59,28 @@ pub fn Desk.resize(edit self, aspect: F32, tray: F32 = 0) {
 }
 
 pub fn Desk.advance(edit self, seconds: F32) {
+  claim if @is_album_open { identical(@easel, old @easel) }
+
   if not @is_album_open { @easel.advance(seconds) }
   if edit @viewing.world is some(world) { world.advance(seconds) }
 }
 
 // Returns the id of a page that the viewer has just agreed to remove.
 pub fn Desk.apply(edit self, input: Input) -> Text? {
+  claim if result is some(id) {
+    input is :remove_page
+      and old @viewing.question == :remove_page
+      and (old @viewing).current()?.id == id
+  }
+
+  // Only Paint on takes the easel's sheet, and if that's the viewer's, only with their consent.
+  claim @easel.sheet.follows(old @easel.sheet)
+    or (input is :paint_on and not old @easel.holds_viewers_picture())
+    or (input is :give_up_picture and old @viewing.question == :clear_easel)
+
+  // Nothing that's done in the album reaches the easel.
+  claim if old @is_album_open and @is_album_open { identical(@easel, old @easel) }
+
   if input is :remove_page { return @agree_to_remove() }
   if input is :toggle_album {
     @toggle_album()
@@ -79,6 +95,11 @@ pub fn Desk.apply(edit self, input: Input) -> Text? {
 
 fn apply_to_easel(edit world: World, input: Input) {
   claim before World.give_up_picture(_) { input is :give_up_picture }
+  claim world.sheet.follows(old world.sheet)
+  claim if input is :give_up_picture
+      and (old world.consent == :asked or old world.clearing is not none) {
+    world.clearing is not none
+  }
 
   match input {
     :point(uv) => world.point(uv)
@@ -102,6 +123,8 @@ fn apply_to_easel(edit world: World, input: Input) {
 // ## Looking
 
 pub fn Desk.take_album(edit self, take album: Album) {
+  claim identical(@easel, old @easel)
+
   @album = album
   if @is_album_open { @show_pages() }
 }
@@ -139,6 +162,8 @@ fn Desk.apply_to_album(edit self, input: Input) {
 
 // The easel is cleared as it is for a fresh sheet, but the copy doesn't wait for the mist.
 fn Desk.paint_on(edit self) {
+  proved require not @easel.holds_viewers_picture() or @viewing.question == :clear_easel
+
   kept = copy @viewing.current() else return
   @easel.clear()
   if @viewing.question == :clear_easel { apply_to_easel(edit @easel, :give_up_picture) }
@@ -172,6 +197,11 @@ pub fn Desk.easel_id(self) -> Text { "{@visit}-{@easel.sheet_number}" }
 
 // Returns the easel's page, if it has only now got one or if that has changed.
 pub fn Desk.keep_up(edit self, now: Moment) -> AlbumPage? {
+  claim identical(@easel, old @easel)
+  claim if result is some(kept) {
+    kept.tracing.is_of(@easel.sheet) and kept.id == @easel_id() and kept.pours == @easel.pours()
+  }
+
   if not @easel.has_earned_page() { return none }
   var first_kept = now
   if @last_kept is some(kept) and kept.id == @easel_id() {

@@ -49,6 +49,8 @@ pub fn Hill.advance(edit self, seconds: F32) {
 
 // Skips ahead to when every pea has landed, and the ink has dried.
 pub fn Hill.dry(edit self) {
+  claim @follows(old self) and @pour.landed == 2000
+
   @pour.land_up_to(peas_per_hill)
   @age = pour_seconds + drying_seconds
 }

@@ -49,10 +49,20 @@ spec fn after_hills(rng: Rng, count: Int) -> Rng {
 }
 
 // Whether this is the same sheet at a later time, with the same draws and every hill that it had.
+// Its blossoms are where they were.
 pub spec fn Sheet.follows(self, earlier: Sheet) -> Bool {
   @seed == earlier.seed
     and @hills.size >= earlier.hills.size
     and every number, hill in earlier.hills { @hills[number].follows(hill) }
+    and keeps_places(@vines, earlier.vines)
+}
+
+spec fn keeps_places(vines: [Vine], earlier: [Vine]) -> Bool {
+  vines.size >= earlier.size and every number, vine in earlier {
+    vines[number].hill == vine.hill
+      and vines[number].route == vine.route
+      and identical(vines[number].crown, vine.crown)
+  }
 }
 
 // A sheet is cut to the window's shape, within reason, and always has the same area.
@@ -71,6 +81,8 @@ pub fn Sheet.new(edit rng: Rng, season: Season, aspect: F32) -> Sheet {
 // Pours a tracing's hills again from its seed. Returns none if it has none or too many, or if its
 // flowers aren't just their odd peas.
 pub fn Sheet.from_tracing(tracing: Tracing) -> Sheet? {
+  claim if result is some(poured) { tracing.is_finished_as(poured) }
+
   if tracing.hills.is_empty() { return none }
   var sheet = Sheet {
     season: tracing.season,
@@ -239,6 +251,7 @@ fn Sheet.advance_hill(edit self, number: Size, seconds: F32) {
 
 // This can't take the Sheet, whose claims don't hold until each new sprout has its vine.
 fn plant(edit vines: List<Vine>, number: Size, hill: Hill, sprouts: [Route], paper: Camera2d) {
+  claim keeps_places(vines, old vines)
   claim routes_on(vines, number) == routes_on(old vines, number) + sprouts
   claim every other: Int {
     other == number or routes_on(vines, other) == routes_on(old vines, other)

@@ -28,6 +28,10 @@ task read_at_first { refresh() }
 fn mine_key(id: Str) -> Text { "album/mine/{id}" }
 fn others_key(id: Str) -> Text { "album/others/{id}" }
 
+pub proof fn making_room_spares_the_viewers_pages(dropped: Str, mine: Str) {
+  claim others_key(dropped) != mine_key(mine)
+}
+
 fn key_of(kept: AlbumPage) -> Text {
   if kept.is_mine() { mine_key(kept.id) } else { others_key(kept.id) }
 }

@@ -93,9 +93,7 @@ fn play_until_gpu_is_lost(edit desk: Desk, canvas: HTMLCanvasElement, start: F64
       if not replace(edit @has_greeted, true) { greet(desk) }
     }
 
-    for input in replace(edit @inputs, []) {
-      if desk.apply(input) is some(id) { shelf.remove(id, desk.easel_id()) }
-    }
+    for input in replace(edit @inputs, []) { pass_on(edit desk, input) }
 
     // A hidden tab gets no frames, so the gap is limited.
     desk.advance(F32(min((now - last_frame) / 1000.0, 1.0)))
@@ -113,6 +111,12 @@ fn play_until_gpu_is_lost(edit desk: Desk, canvas: HTMLCanvasElement, start: F64
     chimes.accompany(@status, latest)
     @status = latest
   }
+}
+
+fn pass_on(edit desk: Desk, input: Input) {
+  claim before shelf.remove(id, _) { Desk.apply(_, input) returned some(id) }
+
+  if desk.apply(input) is some(id) { shelf.remove(id, desk.easel_id()) }
 }
 
 fn greet(desk: Desk) {

@@ -44,8 +44,49 @@ fn trace_flower(vine: Vine) -> TracedFlower {
   TracedFlower { hill: vine.hill, route: vine.route, crown: point(vine.crown) }
 }
 
+spec fn is_at(traced: Point, at: Vec2) -> Bool {
+  identical(traced.x, at.x) and identical(traced.y, at.y)
+}
+
+// Whether it has this sheet's paper, seed and hills, and begins with the flowers that have
+// sprouted.
+pub spec fn Tracing.is_of(self, sheet: Sheet) -> Bool {
+  @season == sheet.season
+    and is_at(@size, sheet.size)
+    and is_at(@sun, sheet.sun)
+    and identical(@margin, sheet.margin)
+    and @seed == sheet.seed
+    and @hills.size == sheet.hills.size
+    and @flowers.size >= sheet.vines.size
+    and (every number, hill in sheet.hills {
+      is_at(@hills[number].spout, hill.board.spout)
+        and identical(@hills[number].ground, hill.board.ground)
+        and identical(@hills[number].pitch, hill.board.pitch)
+    })
+    and every number, vine in sheet.vines {
+      @flowers[number].hill == vine.hill
+        and @flowers[number].route == vine.route
+        and is_at(@flowers[number].crown, vine.crown)
+    }
+}
+
+pub spec fn Tracing.is_finished_as(self, sheet: Sheet) -> Bool {
+  @is_of(sheet)
+    and sheet.vines.size == @flowers.size
+    and sheet.hills.all(hill => hill.pour.landed == 2000)
+}
+
+// A sheet that's made from another's tracing is that same picture, at a later time.
+pub proof fn a_page_is_its_picture(painted: Sheet, tracing: Tracing, reopened: Sheet) {
+  require tracing.is_of(painted) and tracing.is_finished_as(reopened)
+
+  claim reopened.follows(painted) and reopened.hills.size == painted.hills.size
+}
+
 // The sheet as it will be once its last pea has landed.
 pub fn Tracing.new(sheet: Sheet) -> Tracing {
+  claim result.is_of(sheet)
+
   var finished = copy sheet
   while not finished.hills.all(hill => hill.pour.is_over()) { finished.advance(1.0 / 60) }
 
@@ -69,6 +110,8 @@ pub fn Tracing.has_kept_up(self, sheet: Sheet) -> Bool {
 
 // The finished sheet, or none if no sheet could have been like this.
 pub fn Tracing.sheet(self) -> Sheet? {
+  claim if result is some(poured) { @is_finished_as(poured) }
+
   if @is_in_proportion() { Sheet.from_tracing(self) } else { none }
 }
 

@@ -82,6 +82,8 @@ pub fn World.opening(seed: Int, aspect: F32) -> World {
 
 // A page of the album, to look at and to replay, in the same window as this world.
 pub fn World.for_page(self, kept: AlbumPage, sheet_number: Int) -> World {
+  claim kept.tracing.is_finished_as(result.sheet)
+
   sheet = kept.sheet()
   World {
     view: sheet.view_above(@tray, @aspect),
@@ -221,6 +223,11 @@ fn World.begin_sheet(edit self) {
 // Puts a copy of a page in the place of a sheet that's being cleared.
 pub fn World.paint_on(edit self, kept: AlbumPage) {
   proved require @clearing is not none
+
+  // The copy is the viewer's, and the composer has nothing to pour on it. The sheets to come are
+  // dealt as they would have been.
+  claim kept.tracing.is_finished_as(@sheet) and @holds_viewers_picture()
+  claim @composer.is_done(@sheet) and not @has_earned_page() and @rng == old @rng
 
   self = World {
     ..@for_page(kept, @sheet_number + 1),
