@@ -1,7 +1,10 @@
 import shading { vec2 }
 import ./paint/blossom
+import ./rules/odds { one_in }
 import ./sheet { Sheet }
+import ./story { name_of }
 import ./tracing
+import ./vine { species_of }
 
 // A desk, and the pages that a browser would be storing for it.
 type Sitting { desk: Desk, stored: Map<Text, AlbumPage> = Map(), now: Moment }
@@ -97,15 +100,22 @@ test "a page has the viewer's last pour, but no hill that the composer began und
   expect sitting.tallies() == [(3, 5)]
 }
 
-test "after seventeen sheets, the album has the six newest and the six luckiest" {
+test "after seventeen sheets, the album has the six newest, the six luckiest and the viewer's" {
   set_time_limit(2m)
-  var sitting = Sitting()
+  var sitting = with_pages(each(0, 2))
+  mine = sitting.album().pages
   while sitting.desk.easel.sheet_number < 17 { sitting.frame(1) }
   pages = sitting.album().pages
-  expect pages.map(kept => kept.id)
-    == [17, 16, 15, 14, 13, 12, 11, 10, 7, 6, 5, 3].map(sheet => "first-{sheet - 1}")
-  expect sitting.tallies().map(tally => tally.1) == [11, 17, 30, 18, 19, 15, 14, 17, 23, 22, 19, 29]
-  expect pages[8].tracing.season == :summer and pages[8].rarest()?.slot() == 27
+  expect pages[12..] == mine
+  expect pages[..12].map(kept => kept.id)
+    == [17, 16, 15, 14, 13, 12, 11, 10, 7, 6, 5, 3].map(sheet => "{sitting.desk.visit}-{sheet - 1}")
+  expect sitting.tallies()[..12].map(tally => tally.1)
+    == [11, 17, 30, 18, 19, 15, 14, 17, 23, 22, 19, 29]
+
+  rarest = pages[8].rarest() else panic("it has flowers")
+  expect pages[8].tracing.season.title == "Blue and green"
+  expect name_of(species_of(rarest), rarest) == "Unheard-of pea plum"
+  expect one_in(rarest.stray()) == 4_628_197 and rarest.rights(28) == 27
 }
 
 // A sitting whose album has so many pages of the viewer's. Each has one more hill than the last.

@@ -1,4 +1,5 @@
 import test_tabs { BrowserTab, css, open_blank_tab, wait }
+import time
 import ./tracing { Tracing }
 import ./viewing { caption, choose }
 import ./world { World }
@@ -225,4 +226,28 @@ test "a sealed sheet makes room for itself among twelve others, and the viewer's
   rarest = leaf_through(tab)
   expect rarest.size == 14 and rarest[12] == seed_2
   expect rarest[0] == "Rarest: Wayward zigzag lily, one in 5,555"
+}
+
+test "a page with no flower has a caption, whatever its date, and can be removed from a full store" {
+  set_time_limit(12m)
+  tab = open_window()
+  for id, date in ["0001-01-01T00:00:00Z", "9999-12-31T23:59:59Z"] {
+    first_kept = time.parse(date) else panic("it's a moment")
+    put_in_store(tab, AlbumPage { ..old_page(18, 1), id: "{id}", first_kept })
+  }
+
+  press(tab, ["a", "b"])
+  tab.set_storage_full(true)
+  for (place, date) in [("1 of 2", "Dec 31, 9999"), ("1 of 1", "Jan 1, 1")] {
+    expect caption(tab) == [
+      place,
+      "{date} · Your picture",
+      "No pea strayed far enough to flower.",
+      "Spring rain · 2,000 landed, 0 in flower",
+    ]
+
+    remove_open_page(tab)
+  }
+
+  expect tab.is_visible("The album is empty")
 }
