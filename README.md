@@ -1,6 +1,6 @@
 # Where the Odd Peas Land
 
-Inky peas rattle through 28 rows of pegs, 2,000 to a funnel. Their strokes gather into veils of rain, and their heaps stain the paper with a range of misty hills. About one pea in 1,096 bounces the same way at least 23 times. That one sprouts, climbs back up its own zigzag, and flowers. When a range is finished it's stamped with a seal, and mist clears it away for the next of five palettes.
+Inky peas rattle through 28 rows of pegs, 2,000 to a funnel. Their strokes gather into veils of rain, and their heaps stain the paper with a range of misty hills. About one pea in 1,096 bounces the same way at least 23 times. That one sprouts, climbs back up its own zigzag, and flowers. When a range is finished it's stamped with a seal, and mist clears it away for the next of five palettes. An album keeps your pictures, and the luckiest of the rest.
 
     stet run     # serves it at http://127.0.0.1:8080, for a browser that has WebGPU
     stet prove
@@ -11,17 +11,19 @@ Inky peas rattle through 28 rows of pegs, 2,000 to a funnel. Their strokes gathe
 - **Touch the paper** to place a funnel, or drag from there to pull out the foot of its hill. The dots in the tray choose its ink. A sheet holds 24 hills. A funnel that would be too high or too low is moved to where its hill fits. Pouring beside the sheet, in a window that has been widened, widens the sheet.
 - **Touch any flower** to replay its fall and learn its odds. Where flowers overlap, that's the one on top. Touch the paper or press Escape to go back.
 - **The arrow keys** move a ring over the paper, and Enter touches there. With Shift they begin a drag, which Enter finishes and Escape calls off.
-- **The tray's buttons** pour a hill (P), replay the falls from the luckiest down (R), stop or start the painting by itself (A), hurry it (H), take a fresh sheet (N), turn on sound (M) and save the picture (S). A finished picture stays for 25 seconds. If you've poured on it, or it isn't painting by itself, it stays until you take a fresh sheet.
+- **The tray's buttons** pour a hill (P), replay the falls from the luckiest down (R), stop or start the painting by itself (A), hurry it (H), take a fresh sheet (N), turn on sound (M), save the picture (S) and open the album (B). A finished picture stays for 25 seconds. If you've poured on it, or it isn't painting by itself, it stays until you take a fresh sheet.
 - **If you've poured on a sheet,** finished or not, Fresh sheet and N ask "Clear your picture?", and only "Clear it" clears it. "Keep it", Escape or a touch anywhere else closes the question and does nothing more. Meanwhile the painting goes on, and the tray's keys still work, so S saves the picture.
 
 An address such as `/?seed=7` paints the same picture each time, in a window of the same shape. Nothing is rigged, so about one hill in six has no flower at all.
+
+The tray is always one row. If a blossom would be behind it, the sheet is lifted, or shown a little smaller, until it's clear.
 
 ## The album
 
 The album is kept in this browser, and all of its tabs share it.
 
 - **What's kept.** A sheet gets one page when it's sealed, or when you first pour on it. The page keeps up with it until the mist begins to rise or its tab goes, and then never changes. A page shows its picture finished: a hill that was still pouring is completed with its own peas, and flowers that had sprouted stay where they stood. It has a seal if its sheet had.
-- **Looking.** Album (B) opens the newest page, by the browser's clock when each was first kept. The sheet on this tab's easel isn't shown. A page fills the window, whole, with no blossom behind the tray. Its caption gives its place, its date, whether it's yours, its rarest flower (of equals, the first to sprout), its season and its tally. Newer and Older stop at the ends. Touching a flower, R, S and M work there. Nothing pours, and the easel waits. Escape ends a replay, or else closes the album, as B does. Opening or closing the album closes any question, as "Keep it" would.
+- **Looking.** Album (B) opens the newest page, by the browser's clock when each was first kept. The sheet on this tab's easel isn't shown. A page fills the window, whole. Its caption gives its place, its date, whether it's yours, its rarest flower (of equals, the first to sprout), its season and its tally. Newer and Older stop at the ends. Touching a flower, R, S and M work there. Nothing pours, and the easel waits. Escape ends a replay, or else closes the album, as B does. Opening or closing the album closes any question, as "Keep it" would.
 - **Paint on** puts a copy of the page on the easel, as your picture, even before you pour on it. If the easel holds a picture of yours, it first asks "Clear your picture?". Only you add hills to the copy, and they get the peas that the sheet's next hills would have had. It's sealed once it's at rest. It gets a page of its own only when you pour on it, and the old page stays. The seasons go on from its own.
 - **How many.** A page is yours if you've poured on it, and yours have no limit. The album holds 12 others. When there's a thirteenth, it spares the six newest of those, and of the rest drops the one whose rarest flower is commonest, the oldest of equals. No flower counts as commonest of all.
 - **Remove** takes out any page, after asking "Remove this picture?". If that page's sheet is still on another tab's easel, it comes back only if you pour on it again.
@@ -40,18 +42,24 @@ The proofs follow a pea from its draw to its vine, and say which hills and vines
 | Rule | Proved | Only tested |
 |-|-|-|
 | Every bounce is an even chance. | A pea's route is one draw from Stet's generator among all the routes, just as it fell. At each peg, as many routes go left as right, whatever they do at the other pegs. | That the generator's draws are even. |
-| No pea is steered. | A sheet's peas, 2,000 to a hill, are all the draws of its own generator, in order, with none skipped or changed. A sheet refuses a funnel only when it has 24 hills. Time and pouring never take a hill away unless the sheet is being cleared, and time begins that only when the composer is done and every pea has landed. The page opens one world, on the first seed that it draws if it draws one, and each sheet is made once, with one generator. A pea moves half a slot at each peg in the way that it bounced, and lands where that takes it. | That a sheet's generator is seeded by the world's next draw, and that a finished sheet with none of the viewer's hills does get cleared. That every pea lands, and that it and its one stroke are drawn along its route. |
-| Your picture is never cleared until you choose "Clear it". | Each hill that the composer didn't pour counts as yours. The mist never rises over one without a consent, which lasts for that sheet only. Asking only opens the question and calls off a press, and keeping only closes it. | That only the "Clear it" button gives that consent, and the ways that the question closes. That a seed paints the same picture however long it's open. |
+| No pea is steered. | A sheet's peas, 2,000 to a hill, are all the draws of its own generator, in order, with none skipped or changed. A sheet refuses a funnel only when it has 24 hills. Time and pouring never take a hill away unless the sheet is being cleared, and time begins that only when the composer is done and every pea has landed. The page opens one world, on the first seed that it draws if it draws one, and each new sheet is made once, with one generator. A pea moves half a slot at each peg in the way that it bounced, and lands where that takes it. | That a sheet's generator is seeded by the world's next draw, and that a finished sheet with none of the viewer's hills does get cleared. That every pea lands, and that it and its one stroke are drawn along its route. |
+| Your picture is never cleared until you choose "Clear it". | Each hill that the composer didn't pour counts as yours, as do all of a copy's. The mist never rises over one without a consent, which lasts for that sheet only, and Paint on replaces none without one. Fresh sheet's asking only opens the question and calls off a press, and keeping only closes it. | That only the "Clear it" button gives that consent, and the ways that the question closes. That a seed paints the same picture however long it's open. |
 | A hill's outline is where its peas landed. | Each slot of the heap counts exactly the landed peas whose routes end there. None is lost or counted twice. | That the outline passes through the top of each slot, keeps to a plain curve between them, and has the peas' area. That the ink's edge follows it. |
 | A vine follows its own pea's route. | A hill has one vine for each landed pea that bounced the same way at least 23 times, and no others. The vine has that pea's route and that hill's pegs, for as long as the sheet lasts. | That it's drawn as one line from the landing through every bounce to its blossom, with a leaf at each bounce. That a touch finds the flower that's painted there, and that a replay retraces its route. |
 | Every vine and hill that you see is its own peas' work. | Each hill is sent to be painted once, from back to front, with its own heap, veil, pegs and peas. So is each of its vines, and no other, and then every blossom. A replay sends that flower's own plant, hill, pegs and pea. | That the marks and peas that the GPU keeps under a vine's or a hill's number are really its own. That each frame paints the sheet and any replay, and that what's sent shows up at the right strength. |
 | The unlikelier the landing, the more extravagant the blossom. | Of any two vines, the one whose pea strayed farther, on either side, has the longer odds, the greater radius, and more rings of petals, stamens, plumes and florets. Equal odds earn the same. A blossom's brush marks have just that many petals, stamens and plumes. | The figure for each landing's odds. That the marks have the right sizes, for each of the twelve odd slots, and that the florets get marks too. That a rarer blossom covers more paper with more marks, whatever its species. |
+| A page is the picture that was painted. | A page is made with its sheet's season, paper, seed and hills, and with each blossom that has sprouted. A sheet that's made from that page, to look at or to paint on, has each hill in its place with the same peas, all landed, and those blossoms where they stood. A copy's next hills get that seed's next draws. That a stored page's flowers are its hills' odd peas is checked each time it's read. | When a sheet gets its page, that the page keeps up, and that it then never changes. Its inks, its seal and its caption. That the browser gives back what was stored, that a sound page is never left out, and that a spoiled one is. That the composer adds nothing to a copy. |
+| No picture of yours leaves the album until you choose "Remove it". | Making room picks only pages that you haven't poured on, as many as there are over 12, and can't erase anything from the folder that yours are kept in. A page is erased from there only by the answer to "Remove this picture?", and it's the page that's in view. | That only the "Remove it" button gives that answer, and that the question closes if the page changes under it. That your pages go in that folder, each under a name of its own, with two tabs at once too. |
+| The album keeps the newest and the luckiest. | Its pages are in order of date. Each that it picks to drop is past the first six of those it's given, and none past them is commoner, or as common and older. | Which flower is a page's rarest. That it's given all the others, from the newest, and that what it picks is erased. |
+| Looking changes nothing. | While the album stays open, the easel isn't changed by time, by anything that you press or touch, or by what the album holds. Paint on draws nothing from the generator that deals the next sheets. | That opening and closing the album leave the seed's pictures as they were. That nothing pours on a page. |
 
 The proofs are about calls that return, so they don't rule out a panic, and they trust Stet's experimental model of a page.
 
-Nothing that the GPU does is proved. The tests in site/src/app.tests open the page on a GPU, read its words, and look in the picture for the funnel, pegs, peas, veils, hills, vines, flowers, replay, seal, mist, sun, geese, petals, leaves, fireflies and snow. They also compare points on every hill and vine, of a whole range, of each of its replays and of a full sheet, with a slow painter in paint/model.tests. The page has only been run on Chromium's software GPU, so its frame rate on a real one is unmeasured. The choice of notes is tested, but nobody has listened to them.
+Nothing that the GPU does is proved. The tests in site/src/app.tests open the page on a GPU, read its words, and look in the picture for the funnel, pegs, peas, veils, hills, vines, flowers, replay, seal, mist, sun, geese, petals, leaves, fireflies and snow. They also compare points on every hill and vine, of a whole range, of each of its replays, of a full sheet and of reopened pages, with a slow painter in paint/model.tests. The page has only been run on Chromium's software GPU, so its frame rate on a real one is unmeasured. The choice of notes is tested, but nobody has listened to them.
 
-One poured hill stops the seasons, since the viewer's picture stays until they clear it. A reload may still lose a picture, so save it first. However long a sheet stays, its clouds, geese, petals and leaves keep their usual pace. That's tested at ages of up to 95 years, on the CPU. The clouds' shapes come round again each hour.
+One poured hill stops the seasons, since the viewer's picture stays until they clear it. However long a sheet stays, its clouds, geese, petals and leaves keep their usual pace. That's tested at ages of up to 95 years, on the CPU. The clouds' shapes come round again each hour.
+
+The album lasts as long as the browser keeps this site's data, so save any picture that you couldn't bear to lose. Each visit checks every page by pouring its peas again, while the painting goes on. With 1,000 full pages, that took about ten seconds on a busy machine, and taking in a later change took two.
 
 Hills may run off the sides, and odd peas may land out of sight, so long as a replay always shows the landing, clear of the tray. That's tested in windows as small as 320 by 500 and 844 by 300. The range isn't narrowed to keep them in.
 
@@ -63,6 +71,6 @@ A blossom's species comes from its route and not its odds. Species differ in sha
 
 ## The code
 
-It's all in site/src. Read rules/ first, and then hill.stet, sheet.stet and world.stet, which hold all that happens and need no GPU. paint/picture.stet draws a world, and studio.stet runs the two for the page in app.stet.
+It's all in site/src. Read rules/ first, and then hill.stet, sheet.stet and world.stet, which hold all that happens and need no GPU. tracing.stet and album.stet say what a page is and which are kept, and desk.stet puts the album in front of the easel. shelf.stet stores the pages, paint/picture.stet draws a world, and studio.stet runs them all for the page in app.stet. saved/ records what's stored, so run `stet accept` after changing that.
 
-The page uses Stet's look, icons, dialog, tooltips, shortcuts and toasts. It leaves out extra/zoomable, since a drag here sizes a hill, and a replay's close-up has to be painted afresh to stay sharp.
+The page uses Stet's look, icons, dialog, tooltips, shortcuts and toasts. It leaves out extra/zoomable, since a drag here sizes a hill, and a replay's close-up has to be painted afresh to stay sharp. It leaves out storage.records too, which saves changes all or none and has one flag for failure, where the album has to know of each page whether it was kept.
