@@ -11,8 +11,10 @@ Inky peas rattle through 28 rows of pegs, 2,000 to a funnel. Their strokes gathe
 - **Touch the paper** to place a funnel, or drag from there to pull out the foot of its hill. The dots in the tray choose its ink. A sheet holds 24 hills. A funnel that would be too high or too low is moved to where its hill fits. Pouring beside the sheet, in a window that has been widened, widens the sheet.
 - **Touch any flower** to replay its fall and learn its odds. Where flowers overlap, that's the one on top. Touch the paper or press Escape to go back.
 - **The arrow keys** move a ring over the paper, and Enter touches there. With Shift they begin a drag, which Enter finishes and Escape calls off.
-- **The tray's buttons** pour a hill (P), replay the falls from the luckiest down (R), stop or start the painting by itself (A), hurry it (H), take a fresh sheet (N), turn on sound (M), save the picture (S) and open the album (B). A finished picture stays for 25 seconds. If you've poured on it, or it isn't painting by itself, it stays until you take a fresh sheet.
-- **If you've poured on a sheet,** finished or not, Fresh sheet and N ask "Clear your picture?", and only "Clear it" clears it. "Keep it", Escape or a touch anywhere else closes the question and does nothing more. Meanwhile the painting goes on, and the tray's keys still work, so S saves the picture.
+- **The tray's buttons** pour a hill (P), take one back (Z), replay the falls from the luckiest down (R), stop or start the painting by itself (A), hurry it (H), take a fresh sheet (N), turn on sound (M), save the picture (S) and open the album (B). A finished picture stays for 25 seconds. If you've poured on it, or it isn't painting by itself, it stays until you take a fresh sheet.
+- **Take back a hill** takes away the latest hill of yours that's on the easel's sheet, finished or still pouring, with all that grew from it. It doesn't ask. That hill's ink becomes your next, and any replay ends. It never takes a hill that the picture painted by itself or that a copy came with, and does nothing while the mist rises or in the album. The other hills and their flowers, the seal and any widening stay. If the sheet was full, painting by itself leaves its last place for you from then on.
+- **The peas of a hill that you take back** go to the next hill that's poured, by you or by itself. So you can pour the same hill in a better place, but can't try again for a luckier one.
+- **If you've poured on a sheet,** finished or not, and even if you've taken it all back, Fresh sheet and N ask "Clear your picture?", and only "Clear it" clears it. "Keep it", Escape or a touch anywhere else closes the question and does nothing more. Meanwhile the painting goes on, and the tray's keys still work, so S saves the picture.
 
 An address such as `/?seed=7` paints the same picture each time, in a window of the same shape. Nothing is rigged, so about one hill in six has no flower at all.
 
@@ -22,11 +24,11 @@ The tray is always one row. If a blossom would be behind it, the sheet is lifted
 
 The album is kept in this browser, and all of its tabs share it.
 
-- **What's kept.** A sheet gets one page when it's sealed, or when you first pour on it. The page keeps up with it until the mist begins to rise or its tab goes, and then never changes. A page shows its picture finished: a hill that was still pouring is completed with its own peas, and flowers that had sprouted stay where they stood. It has a seal if its sheet had.
+- **What's kept.** A sheet gets one page when it's sealed, or when you first pour on it. The page keeps up with it until the mist begins to rise or its tab goes, and then never changes. It loses a hill that you take back, even if that leaves bare paper. A page shows its picture finished: a hill that was still pouring is completed with its own peas, and flowers that had sprouted stay where they stood. It has a seal if its sheet had.
 - **Looking.** Album (B) opens the newest page, by the browser's clock when each was first kept. The sheet on this tab's easel isn't shown. A page fills the window, whole. Its caption gives its place, its date, whether it's yours, its rarest flower (of equals, the first to sprout), its season and its tally. Newer and Older stop at the ends. Touching a flower, R, S and M work there. Nothing pours, and the easel waits. Escape ends a replay, or else closes the album, as B does. Opening or closing the album closes any question, as "Keep it" would.
 - **Paint on** puts a copy of the page on the easel, as your picture, even before you pour on it. If the easel holds a picture of yours, it first asks "Clear your picture?". Only you add hills to the copy, and they get the peas that the sheet's next hills would have had. It's sealed once it's at rest. It gets a page of its own only when you pour on it, and the old page stays. The seasons go on from its own.
-- **How many.** A page is yours if you've poured on it, and yours have no limit. The album holds 12 others. When there's a thirteenth, it spares the six newest of those, and of the rest drops the one whose rarest flower is commonest, the oldest of equals. No flower counts as commonest of all.
-- **Remove** takes out any page, after asking "Remove this picture?". If that page's sheet is still on another tab's easel, it comes back only if you pour on it again.
+- **How many.** A page is yours if you've ever poured on it, and yours have no limit. The album holds 12 others. When there's a thirteenth, it spares the six newest of those, and of the rest drops the one whose rarest flower is commonest, the oldest of equals. No flower counts as commonest of all.
+- **Remove** takes out any page, after asking "Remove this picture?". If that page's sheet is still on another tab's easel, it comes back only if you pour on it again, and not if you take a hill back.
 - **Reloads and trouble.** If the newest page is yours, a visit says "Your last picture is in the album." If the browser won't keep a page, it says "This picture couldn't be kept." once for that sheet, and tries again when the picture changes or you remove a page. A page that can't be read, or that breaks a sheet's rules, is left out. It isn't counted or erased.
 
 These must always hold:
@@ -34,6 +36,8 @@ These must always hold:
 - A page is just the picture that was painted, with the same peas, hills and flowers in the same places, at every look and in any window. Keeping, reopening or painting on never gives a hill new peas.
 - No picture of yours leaves the album unless you choose "Remove it".
 - A seed paints the same picture, whatever the album holds and however long you look at it.
+- Taking back removes one hill of yours, with all of its own peas and flowers, and leaves no trace of it on the paper.
+- The tally counts just the peas and flowers of the hills that are on the sheet.
 
 ## The rules
 
