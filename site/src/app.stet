@@ -17,7 +17,7 @@ import ./world { World }
 
 // Nothing is rigged: no part of the page tosses a pea or takes a sheet but by these, whose claims
 // leave no room for a second try.
-claim never uses Route.toss except [Sheet.pour]
+claim never uses Route.toss except [Sheet.pour, Sheet.from_tracing]
 claim never uses Sheet.new except [World.new, World.advance]
 claim never uses World.new except [World.opening]
 claim never uses World.opening except [studio.play]

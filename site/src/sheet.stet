@@ -5,6 +5,7 @@ import ./board { Board }
 import ./bouquet { room_to_flower, tray_share }
 import ./hill { Hill, peas_per_hill }
 import ./palette { InkId, Season }
+import ./rules/pour { Pour }
 import ./rules/route { Route, after_draws, are_next_draws }
 import ./tracing { Tracing }
 import ./vine { Vine, full_grown_age }
@@ -23,17 +24,22 @@ pub type Sheet {
   pub readonly vines: List<Vine> = [],
   // A sheet may stay up for years. Within hours, an F32 would be too coarse to count frames.
   pub readonly age: F64 = 0,
-  // Its own generator, and what that was seeded with.
-  rng: Rng,
+  // Its own generator's draws come in batches, of a hill's worth each. `batches` says which each
+  // hill has, and `rngs` has the generator as it was at the start of each, as far as it has got.
+  pub readonly batches: List<Size> = [],
+  rngs: List<Rng>,
   pub readonly seed: u64,
 }
-  claim @hills.size <= 24
-  // Hill after hill, its peas are all the draws that its generator has ever made. So no hill has
-  // been thrown away for a luckier one, and a funnel's place, ink and time have no say.
+  claim @batches.size == @hills.size <= 24
+  // Each hill's peas are a whole batch of draws, just as they fell, and no two hills share one.
   claim every number, hill in @hills {
-    are_next_draws(hill.pour.routes, after_hills(random.new(@seed), number))
+    are_next_draws(hill.pour.routes, after_hills(random.new(@seed), @batches[number]))
   }
-  claim @rng == after_hills(random.new(@seed), @hills.size)
+  claim every later in 0..@batches.size {
+    every earlier in 0..later { @batches[earlier] != @batches[later] }
+  }
+  claim @rngs.size > 0
+    and every batch, rng in @rngs { rng == after_hills(random.new(@seed), batch) }
   // Each hill's vines are its sprouts, one for one, and they climb among that hill's own pegs.
   claim every number, hill in @hills { routes_on(@vines, number) == hill.pour.sprouts }
   claim every vine in @vines {
@@ -52,7 +58,7 @@ spec fn after_hills(rng: Rng, count: Int) -> Rng {
 // Its blossoms are where they were.
 pub spec fn Sheet.follows(self, earlier: Sheet) -> Bool {
   @seed == earlier.seed
-    and @hills.size >= earlier.hills.size
+    and @batches.starts_with(earlier.batches)
     and every number, hill in earlier.hills { @hills[number].follows(hill) }
     and keeps_places(@vines, earlier.vines)
 }
@@ -69,17 +75,17 @@ spec fn keeps_places(vines: [Vine], earlier: [Vine]) -> Bool {
 pub fn Sheet.new(edit rng: Rng, season: Season, aspect: F32) -> Sheet {
   // It's blank, and has the first generator that it was dealt.
   claim result.hills.is_empty()
-  claim random.new.calls.size == 1 and last random.new returned dealt and dealt == result.rng
+  claim random.new.calls.size == 1 and last random.new returned dealt and dealt == result.rngs[0]
 
   stretch = sqrt(clamp(aspect, 0.4, 3))
   size = vec2(stretch, 1 / stretch) * 1265
   sun = vec2(0.15 + F32(rng.float()) * 0.7, 0.17 + F32(rng.float()) * 0.12) * size
   seed = rng.next()
-  Sheet { season, size, sun, rng: random.new(seed), seed }
+  Sheet { season, size, sun, rngs: [random.new(seed)], seed }
 }
 
-// Pours a tracing's hills again from its seed. Returns none if it has none or too many, or if its
-// flowers aren't just their odd peas.
+// Pours a tracing's hills again from its seed. Returns none if it has none, if one's batch is
+// another's or is past a sheet's last, or if its flowers aren't just their odd peas.
 pub fn Sheet.from_tracing(tracing: Tracing) -> Sheet? {
   claim if result is some(poured) { tracing.is_finished_as(poured) }
 
@@ -90,11 +96,16 @@ pub fn Sheet.from_tracing(tracing: Tracing) -> Sheet? {
     sun: tracing.sun.vec2(),
     margin: tracing.margin,
     age: F64(full_grown_age),
-    rng: random.new(tracing.seed),
+    rngs: [random.new(tracing.seed)],
     seed: tracing.seed,
   }
 
-  for traced in tracing.hills { _ = try sheet.pour(traced.board(), traced.ink) }
+  for number, traced in tracing.hills {
+    batch = tracing.batch_of(number)
+    if sheet.is_full() or batch >= most_hills or sheet.batches.has(batch) { return none }
+    sheet.pour_batch(batch, traced.board(), traced.ink)
+  }
+
   var hills = copy sheet.hills, vines = List<Vine>()
   for edit hill in hills { hill.dry() }
   for flower in tracing.flowers {
@@ -202,9 +213,32 @@ pub fn Sheet.pour(edit self, board: Board, ink: InkId, delay: F32 = 0) -> Size? 
     identical(self, old self)
   }
 
+  // It gets the first batch that isn't on the sheet. So no hill can be thrown away for a luckier
+  // one, and a funnel's place, ink and time have no say.
+  claim if result is some(number) {
+    every skipped in 0..@batches[number] { (old @batches).has(skipped) }
+  }
+
   if @is_full() { return none }
-  @hills.push(Hill.new(edit @rng, board, @season.palette().inks[ink], delay))
+  var batch: Size = 0
+  while @batches.has(batch) { batch += 1 }
+  @pour_batch(batch, board, ink, delay)
   @hills.size - 1
+}
+
+fn Sheet.pour_batch(edit self, batch: Size, board: Board, ink: InkId, delay: F32 = 0) {
+  proved require not @is_full() and not @batches.has(batch)
+
+  while @rngs.size <= batch {
+    var rng = copy @rngs[@rngs.size - 1]
+    _ = Pour.new(edit rng, peas_per_hill)
+    @rngs.push(rng)
+  }
+
+  var rng = copy @rngs[batch]
+  @hills.push(Hill.new(edit rng, board, @season.palette().inks[ink], delay))
+  @batches.push(batch)
+  if @rngs.size == batch + 1 { @rngs.push(rng) }
 }
 
 // Time passes for all but the peas.

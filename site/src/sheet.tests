@@ -10,7 +10,7 @@ test "a sheet's peas are its generator's draws, even where that leaves a hill wi
   for seed in 0..30 {
     var rng = random.new(seed)
     var sheet = Sheet.new(edit rng, :spring, 1.6)
-    var twin_rng = copy sheet.rng
+    var twin_rng = copy sheet.rngs[0]
     for number in 0..3 {
       expect sheet.pour(Board { spout: vec2(800, 200), ground: 700, pitch: 30 }, 0) == number
       draws = List.filled_by(2000, _ => u32(twin_rng.below(268_435_456)))

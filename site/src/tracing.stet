@@ -20,7 +20,8 @@ pub data Tracing {
   flowers: List<TracedFlower>,
 }
 
-pub data TracedHill { spout: Point, ground: F32, pitch: F32, ink: InkId }
+// `batch` says which of the seed's draws are its peas. Older pages don't have it.
+pub data TracedHill { spout: Point, ground: F32, pitch: F32, ink: InkId, batch: Size? = none }
 pub data TracedFlower { hill: Size, route: Route, crown: Point }
 pub data Point { x: F32, y: F32 }
 
@@ -34,10 +35,13 @@ pub fn TracedHill.board(self) -> Board {
   Board { spout: @spout.vec2(), ground: @ground, pitch: @pitch }
 }
 
-fn trace_hill(hill: Hill, season: Season) -> TracedHill {
+// On an older page, the hills have the batches in order.
+pub fn Tracing.batch_of(self, number: Size) -> Size { @hills[number].batch else number }
+
+fn trace_hill(hill: Hill, batch: Size, season: Season) -> TracedHill {
   Board { spout, ground, pitch } = hill.board
   ink = season.palette().inks.find(hill.ink) else panic("a hill is in one of its season's inks")
-  TracedHill { spout: point(spout), ground, pitch, ink }
+  TracedHill { spout: point(spout), ground, pitch, ink, batch }
 }
 
 fn trace_flower(vine: Vine) -> TracedFlower {
@@ -62,6 +66,7 @@ pub spec fn Tracing.is_of(self, sheet: Sheet) -> Bool {
       is_at(@hills[number].spout, hill.board.spout)
         and identical(@hills[number].ground, hill.board.ground)
         and identical(@hills[number].pitch, hill.board.pitch)
+        and @batch_of(number) == sheet.batches[number]
     })
     and every number, vine in sheet.vines {
       @flowers[number].hill == vine.hill
@@ -96,7 +101,9 @@ pub fn Tracing.new(sheet: Sheet) -> Tracing {
     sun: point(sheet.sun),
     margin: sheet.margin,
     seed: sheet.seed,
-    hills: sheet.hills.map(hill => trace_hill(hill, sheet.season)),
+    hills: List.filled_by(sheet.hills.size, number => {
+      trace_hill(sheet.hills[number], sheet.batches[number], sheet.season)
+    }),
     flowers: finished.vines.map(trace_flower),
   }
 }
