@@ -39,6 +39,10 @@ pub fn Season.palette(self) -> Palette {
   }
 }
 
+pub fn Season.id_of(self, ink: Rgb) -> InkId {
+  @palette().inks.find(ink) else panic("a hill is in one of its season's inks")
+}
+
 const spring = Palette {
   paper: srgb(0xf6efe0),
   sky: srgb(0xf3d6c2),

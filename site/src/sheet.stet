@@ -241,6 +241,22 @@ fn Sheet.pour_batch(edit self, batch: Size, board: Board, ink: InkId, delay: F32
   if @rngs.size == batch + 1 { @rngs.push(rng) }
 }
 
+// Takes a hill away with its vines. Its batch is then free for the next hill that's poured.
+pub fn Sheet.take_back(edit self, number: Size) {
+  require number < @hills.size
+
+  @hills.remove(number)
+  @batches.remove(number)
+  @vines = vines_without(@vines, number)
+}
+
+// The hills after this one move up a place, so their vines have to be told.
+fn vines_without(vines: [Vine], hill: Size) -> List<Vine> {
+  vines
+    .filter(vine => vine.hill != hill)
+    .map(vine => Vine { ..vine, hill: if vine.hill > hill { vine.hill - 1 } else { vine.hill } })
+}
+
 // Time passes for all but the peas.
 pub fn Sheet.grow(edit self, seconds: F32) {
   claim @follows(old self)

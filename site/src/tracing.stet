@@ -40,8 +40,7 @@ pub fn Tracing.batch_of(self, number: Size) -> Size { @hills[number].batch else 
 
 fn trace_hill(hill: Hill, batch: Size, season: Season) -> TracedHill {
   Board { spout, ground, pitch } = hill.board
-  ink = season.palette().inks.find(hill.ink) else panic("a hill is in one of its season's inks")
-  TracedHill { spout: point(spout), ground, pitch, ink, batch }
+  TracedHill { spout: point(spout), ground, pitch, ink: season.id_of(hill.ink), batch }
 }
 
 fn trace_flower(vine: Vine) -> TracedFlower {

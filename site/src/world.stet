@@ -39,9 +39,11 @@ pub type World {
   pub is_composing: Bool = true,
   pub is_hurrying: Bool = false,
   hand: Hand? = none,
-  // What the viewer will pour next, and the numbers of the hills that they've poured.
+  // What the viewer will pour next, the numbers of their hills that are on the sheet, and how many
+  // more they've poured on it and taken back.
   pub ink: InkId = 3,
   placed: List<Size> = [],
+  pub readonly taken_back: Size = 0,
   // How many hills the sheet came with, if it's from a page of the album. A world that's only
   // showing that page takes no more.
   copied: Size = 0,
@@ -57,7 +59,7 @@ pub type World {
   claim if @clearing is none {
     @consent != :given
   } else {
-    @sheet.hills.size == @composer.begun or @consent == :given
+    (@sheet.hills.size == @composer.begun and @taken_back == 0) or @consent == :given
   }
 
 pub fn World.new(seed: Int, aspect: F32) -> World {
@@ -115,7 +117,7 @@ pub fn World.advance(edit self, seconds: F32) {
   // Unasked, the mist rises only over a whole range that the composer painted by itself.
   claim if old @clearing is none and @clearing is not none {
     @is_composing
-      and @placed.is_empty()
+      and @pours() == 0
       and @copied == 0
       and @composer.is_done(@sheet)
       and @sheet.hills.all(hill => hill.pour.landed == 2000)
@@ -154,7 +156,7 @@ fn World.admire(edit self, seconds: F32) {
 }
 
 // The copy of a page is the viewer's picture, even before they've poured on it.
-fn World.is_viewers(self) -> Bool { not @placed.is_empty() or @copied > 0 }
+fn World.is_viewers(self) -> Bool { @pours() > 0 or @copied > 0 }
 
 // Whether the viewer would have to be asked before the sheet was cleared.
 pub fn World.holds_viewers_picture(self) -> Bool { @is_viewers() and @clearing is none }
@@ -162,18 +164,17 @@ pub fn World.holds_viewers_picture(self) -> Bool { @is_viewers() and @clearing i
 // A finished picture that has the viewer's own hills stays until they take a fresh sheet.
 pub fn World.awaits_fresh_sheet(self) -> Bool { @seal > 0 and @is_viewers() }
 
-// How many hills the viewer has poured on this sheet.
-pub fn World.pours(self) -> Size { @placed.size }
+// How many hills the viewer has poured on this sheet, with any that they've taken back.
+pub fn World.pours(self) -> Size { @placed.size + @taken_back }
 
 // A copy's picture has a page already, until it's poured on.
-pub fn World.has_earned_page(self) -> Bool {
-  not @placed.is_empty() or (@seal > 0 and @copied == 0)
-}
+pub fn World.has_earned_page(self) -> Bool { @pours() > 0 or (@seal > 0 and @copied == 0) }
 
-// A sheet that has any of the viewer's hills isn't cleared yet. They're asked first.
+// A sheet that the viewer has poured on isn't cleared yet. They're asked first.
 pub fn World.clear(edit self) {
   // Asking changes nothing else, but for calling off a press that's under way.
-  claim if old @clearing is none and old @sheet.hills.size > old @composer.begun {
+  claim if old @clearing is none
+      and (old @sheet.hills.size > old @composer.begun or old @taken_back > 0) {
     identical(self, World { ..old self, consent: :asked, hand: none })
   } else {
     @clearing is not none
@@ -215,7 +216,7 @@ fn World.begin_sheet(edit self) {
   @composer = Composer.new(edit @rng, @sheet)
   @view = @sheet.view(@aspect)
   @placed.clear()
-  @copied = 0
+  (@taken_back, @copied) = (0, 0)
   @consent = :not_given
   (@seal, @clearing, @seconds_admired, @last_replayed) = (0, none, 0, none)
 }
@@ -334,6 +335,28 @@ fn World.place_funnel(edit self, board: Board) {
   @placed.push(number)
   @seconds_admired = 0
   @ink = (@ink + 1) % ink_count
+}
+
+pub fn World.can_take_back(self) -> Bool { not @placed.is_empty() and @clearing is none }
+
+// Takes away the latest of the viewer's hills. Only the composer's can have come after it, so the
+// rest of theirs keep their numbers.
+pub fn World.take_back(edit self) {
+  if not @can_take_back() { return }
+  number = @placed.remove(@placed.size - 1)
+  @taken_back += 1
+  @ink = @sheet.season.id_of(@sheet.hills[number].ink)
+  @replay = none
+
+  // The next replay goes on from the same flower, unless that one goes too.
+  @last_replayed = if @last_replayed is some(last) and @sheet.vines[last].hill != number {
+    @sheet.vines[..last].count(vine => vine.hill != number)
+  } else {
+    none
+  }
+
+  @composer.allow_for_taking_back(@sheet, number)
+  @sheet.take_back(number)
 }
 
 // ## What's on show

@@ -1,5 +1,8 @@
 import ./paint/blossom
+import ./rules/pour { Pour }
+import ./rules/route { Route }
 import ./sheet { most_hills }
+import ./vine { Vine }
 
 // The paper is 1,600 by 1,000.
 fn sample() -> World { World.new(7, 1.6) }
@@ -207,8 +210,10 @@ fn dealt_by(take rng: Rng) -> Rng {
 }
 
 fn World.has_draws_of(self, take rng: Rng) -> Bool {
-  routes = @sheet.hills.flat_map(hill => hill.pour.routes.map(route => Int(route.bits)))
-  routes == List.filled_by(@sheet.hills.size * 2000, _ => rng.below(268_435_456))
+  count = (@sheet.batches.max() else -1) + 1
+  draws = List.filled_by(count, _ => List.filled_by(2000, _ => rng.below(268_435_456)))
+  routes = @sheet.hills.map(hill => hill.pour.routes.map(route => Int(route.bits)))
+  routes == @sheet.batches.map(batch => draws[batch])
 }
 
 test "the page opens on its seed's first draws, and so does the next sheet, flowers or none" {
@@ -219,7 +224,7 @@ test "the page opens on its seed's first draws, and so does the next sheet, flow
       expect world.sheet_number == number and world.sheet.hills.size == 1
       world.run_for(12)
       expect world.sheet.hills.size == 2 and world.clearing is none and world.has_draws_of(dealt)
-      expect world.sheet.hills[0].pour.is_over()
+      expect world.sheet.batches == [0, 1] and world.sheet.hills[0].pour.is_over()
       if world.sheet.hills[0].pour.sprouts.is_empty() { bare_hills[number] += 1 }
 
       dealt = dealt_by(world.rng)
@@ -236,6 +241,7 @@ type Step =
   | tap(u8, u8)
   | touch_flower(u8)
   | pour_somewhere
+  | take_back
   | replay_next
   | end_replay
   | toggle_composing
@@ -256,6 +262,7 @@ fn World.take_step(edit self, step: Step) {
       @touch(@sheet.vines[Int(number) % @sheet.vines.size].crown)
     }
     :pour_somewhere => @pour_somewhere()
+    :take_back => @take_back()
     :replay_next => @replay_next()
     :end_replay => @end_replay()
     :toggle_composing => @is_composing = not @is_composing
@@ -274,16 +281,25 @@ fn World.take_step(edit self, step: Step) {
 test "nothing that a viewer does steers a pea or loses a hill" (seed: u32, steps: Steps) {
   var world = World.opening(seed, 1.6), dealt = dealt_by(random.new(seed))
   world.run_for(16)
+  var batches: List<Size> = [0, 1]
   for step in steps {
     before = copy world
     world.take_step(step)
-    if world.sheet_number == before.sheet_number {
-      expect world.sheet.hills.size >= before.sheet.hills.size
-    } else {
+    if world.sheet_number != before.sheet_number {
       dealt = dealt_by(before.rng)
+      batches = []
+    } else if step is :take_back and before.can_take_back() {
+      batches.remove(before.placed[before.placed.size - 1])
+    } else {
+      expect world.sheet.hills.size >= before.sheet.hills.size
     }
 
-    expect world.has_draws_of(dealt)
+    // No draws are passed over for later ones.
+    for batch in 0..24 {
+      if batches.size < world.sheet.hills.size and not batches.has(batch) { batches.push(batch) }
+    }
+
+    expect world.sheet.batches == batches and world.has_draws_of(dealt)
   }
 }
 
@@ -465,11 +481,17 @@ test "whatever a viewer does, a sheet at rest is sealed just if its range is fin
 ) {
   var world = World.opening(seed, 1.6)
   world.run_for(110 + seconds % 40)
-  for step in steps { world.take_step(step) }
+  var sealed_when_full: Int? = none
+  for step in steps {
+    if world.sheet.is_full() and world.seal > 0 { sealed_when_full = world.sheet_number }
+    world.take_step(step)
+  }
+
   world.is_composing = false
   world.run_for(45)
   hills = world.sheet.hills.size
-  expect world.seal == if hills - world.placed.size == 11 or hills == 24 { 1 } else { 0 }
+  is_finished = hills - world.placed.size == 11 or hills == 24
+  expect world.seal == if is_finished or sealed_when_full == world.sheet_number { 1 } else { 0 }
 }
 
 test "a finger that trembles does what a steady one would, however the view moves under it" (
@@ -566,4 +588,130 @@ test "whatever a viewer has done, each replay shows its landing, clear of the tr
     pixel = (vine.board.landing(vine.route) - world.view.top_left) / world.view.size * window
     expect 5 < pixel.x < window.x - 5 and 5 < pixel.y < window.y - tray - 5
   }
+}
+
+// ## Taking back
+
+// The viewer has poured so many hills at once, and the composer only its first.
+fn with_pours(count: Int) -> World {
+  var world = World { ..World.opening(7, 1.6), is_composing: false }
+  for _ in 0..count { world.pour_somewhere() }
+  world
+}
+
+fn World.looks_like(self, other: World) -> Bool {
+  (@sheet.hills, @sheet.vines, @ink, @replay)
+    == (other.sheet.hills, other.sheet.vines, other.ink, other.replay)
+}
+
+// Each vine with its hill's peas, in place of a number that may change.
+fn World.plants(self) -> List<(Pour, Vine)> {
+  @sheet.vines.map(vine => (@sheet.hills[vine.hill].pour, Vine { ..vine, hill: 0 }))
+}
+
+test "taking back removes the viewer's latest hill and all that's its own, and nothing else" (
+  seed: u32,
+  steps: Steps,
+) {
+  // The viewer's hills are known here by their first peas, and go with their inks.
+  var world = World.opening(seed, 1.6), theirs = List<(List<Route>, InkId)>()
+  for step in [Step.pour_somewhere, :wait(9), :pour_somewhere, :wait(12)]
+      + steps
+      + [Step.take_back] {
+    expect world.can_take_back() == (world.clearing is none and not theirs.is_empty())
+    before = copy world
+    world.take_step(step)
+    if world.sheet_number != before.sheet_number {
+      theirs = []
+    } else if step is not :wait(_) and world.sheet.hills.size > before.sheet.hills.size {
+      theirs.push((world.sheet.hills[before.sheet.hills.size].pour.routes[..4], before.ink))
+    }
+
+    if step is not :take_back { continue }
+    if before.clearing is not none or theirs.is_empty() {
+      expect world.looks_like(before)
+      continue
+    }
+
+    (peas, ink) = theirs.remove(theirs.size - 1)
+    expect world.sheet.hills == before.sheet.hills.filter(hill => hill.pour.routes[..4] != peas)
+    expect world.plants() == before.plants().filter(((pour, _)) => pour.routes[..4] != peas)
+    expect world.ink == ink and world.replay is none and world.holds_viewers_picture()
+    expect (world.seal, world.sheet.margin, world.is_composing, world.consent)
+      == (before.seal, before.sheet.margin, before.is_composing, before.consent)
+    expect world.composer.funnel(world.sheet) == before.composer.funnel(before.sheet)
+  }
+}
+
+test "a hill that's poured again has the same peas and ink, however often it's taken back" {
+  var world = World.opening(7, 1.6)
+  world.pour_somewhere()
+  first = copy world.sheet.hills[1]
+  for _ in 0..30 {
+    world.run_for(1)
+    world.take_back()
+    world.pour_somewhere()
+    again = world.sheet.hills[world.sheet.hills.size - 1]
+    expect (again.pour.routes, again.ink) == (first.pour.routes, first.ink)
+  }
+
+  expect world.sheet.hills.size == 4
+}
+
+test "a slip that's taken back at once leaves the seed's own range, and it stays" {
+  var world = World.opening(7, 1.6), untouched = World.opening(7, 1.6)
+  world.tap(vec2(400, 300))
+  world.take_back()
+  world.run_for(150)
+  untouched.run_for(150)
+  expect world.sheet.hills == untouched.sheet.hills and world.sheet.vines == untouched.sheet.vines
+  world.run_for(60)
+  expect world.sheet_number == 0 and world.awaits_fresh_sheet()
+}
+
+test "the room that's made on a full sheet is the viewer's, and the composer goes on if there's more" {
+  var world = World { ..with_pours(23), is_composing: true }
+  world.run_for(30)
+  world.take_back()
+  world.run_for(60)
+  expect world.sheet.hills.size == 23 and world.seal == 1
+  world.pour_somewhere()
+  expect world.sheet.is_full()
+
+  for _ in 0..23 { world.take_back() }
+  world.run_for(150)
+  expect world.sheet.hills.size == 11 and world.seal == 1
+}
+
+test "a sheet that was widened stays so" {
+  var world = with_pours(0)
+  world.resize(3)
+  world.press(vec2(0.05, 0.4))
+  world.release()
+  margin = world.sheet.margin
+  world.take_back()
+  expect world.sheet.hills.size == 1 and world.sheet.margin == margin and margin > 0
+}
+
+test "the replays go on from the last flower, or from the luckiest if that one has gone" {
+  var world = World.opening(7, 1.6)
+  world.pour_somewhere()
+  world.run_for(70)
+  for _ in 0..each(1..12) { world.replay_next() }
+  last = copy world.sheet.vines[world.last_replayed else panic("one was replayed")]
+  world.take_back()
+  world.replay_next()
+  routes = world.sheet.luckiest_first().map(vine => world.sheet.vines[vine].route)
+  next = if last.hill == 1 { 0 } else { (routes.find(last.route) else panic("it stays")) + 1 }
+  expect world.sheet.vines[world.replay?.vine else panic("none began")].route
+    == routes[next % routes.size]
+}
+
+test "with nothing to take back, a replay goes on" {
+  var world = with_pours(0)
+  world.run_for(20)
+  world.replay_next()
+  before = copy world
+  world.take_back()
+  expect world.looks_like(before) and world.replay is not none
 }
