@@ -8,7 +8,7 @@ import ./tracing { Tracing }
 const most_others = 12
 const spared_others = 6
 
-// `pours` is how many hills the viewer poured on its sheet.
+// `pours` is how many hills the viewer poured on its sheet, with any that they took back.
 pub data AlbumPage { id: Text, first_kept: Moment, pours: Size, is_sealed: Bool, tracing: Tracing }
 
 pub AlbumPage is Json { is_saved = true }

@@ -14,6 +14,7 @@ pub type Input =
   | withdraw
   | choose_ink(InkId)
   | pour_somewhere
+  | take_back
   | replay_next
   | end_replay
   | toggle_composing
@@ -40,6 +41,7 @@ pub type Desk {
   pub readonly easel: World,
   visit: Text,
   last_kept: AlbumPage? = none,
+  taken_back_when_kept: Size = 0,
   album: Album? = none,
   pub readonly is_album_open: Bool = false,
   pub readonly viewing: Viewing = Viewing(),
@@ -108,6 +110,7 @@ fn apply_to_easel(edit world: World, input: Input) {
     :withdraw => world.withdraw()
     :choose_ink(ink) => world.ink = ink
     :pour_somewhere => world.pour_somewhere()
+    :take_back => world.take_back()
     :replay_next => world.replay_next()
     :end_replay => world.end_replay()
     :toggle_composing => world.is_composing = not world.is_composing
@@ -205,10 +208,11 @@ pub fn Desk.keep_up(edit self, now: Moment) -> AlbumPage? {
   if not @easel.has_earned_page() { return none }
   var first_kept = now
   if @last_kept is some(kept) and kept.id == @easel_id() {
-    if not is_behind(kept, @easel) { return none }
+    if not @is_behind(kept) { return none }
     first_kept = kept.first_kept
   }
 
+  @taken_back_when_kept = @easel.taken_back
   @last_kept = AlbumPage {
     id: @easel_id(),
     first_kept,
@@ -221,8 +225,8 @@ pub fn Desk.keep_up(edit self, now: Moment) -> AlbumPage? {
 }
 
 // The composer may begin a hill under the rising mist, but that was never part of the picture.
-fn is_behind(kept: AlbumPage, easel: World) -> Bool {
-  if kept.pours != easel.pours() { return true }
-  easel.clearing is none
-    and (kept.is_sealed != (easel.seal > 0) or not kept.tracing.has_kept_up(easel.sheet))
+fn Desk.is_behind(self, kept: AlbumPage) -> Bool {
+  if kept.pours != @easel.pours() or @taken_back_when_kept != @easel.taken_back { return true }
+  @easel.clearing is none
+    and (kept.is_sealed != (@easel.seal > 0) or not kept.tracing.has_kept_up(@easel.sheet))
 }

@@ -192,6 +192,13 @@ test "opening the album closes the question, and keeps the picture" {
   expect sitting.desk.easel.consent == :not_given and sitting.desk.easel.sheet_number == 0
 }
 
+test "no hill is taken back from the easel or from a page while the album is open" {
+  var sitting = with_pages(1)
+  sitting.send([:pour_somewhere])
+  sitting.send([:toggle_album, :take_back])
+  expect sitting.desk.easel.sheet.hills.size == 2 and sitting.whereabouts() == (1, 1, 2)
+}
+
 test "only the page that was asked about is removed, and the next older takes its place" {
   var sitting = with_pages(3)
   sitting.send([:remove_page, :ask_to_remove, :remove_page, :toggle_album, :remove_page])
@@ -271,6 +278,60 @@ test "painting on asks nothing about a picture that's already being cleared" {
   sitting.send([:toggle_album, :paint_on])
   sitting.run_for(5)
   expect sitting.desk.showing() == :easel and sitting.desk.easel.sheet.season == :spring
+}
+
+test "a page loses a hill that's taken back from among the composer's, and a copy gets its peas" {
+  var sitting = Sitting()
+  sitting.send([:pour_somewhere])
+  sitting.run_for(40)
+  slip = copy sitting.desk.easel.sheet.hills[1]
+  sitting.send([:take_back])
+  painted = copy sitting.desk.easel.sheet
+  expect painted.batches == [0, 2, 3, 4] and sitting.album().pages[0].is_mine()
+  expect tracing.is_finish_of(sitting.album().pages[0].sheet(), painted)
+
+  sitting.reload()
+  sitting.send([:toggle_album, :paint_on, :take_back, :pour_somewhere])
+  expect sitting.desk.easel.sheet.hills[4].pour.routes == slip.pour.routes
+  sitting.send([:take_back, :take_back])
+  expect sitting.stored.size == 2
+  expect sitting.album().pages[0].tracing == sitting.album().pages[1].tracing
+}
+
+test "a page keeps up when the composer begins a hill in the frame that one is taken back" {
+  var sitting = Sitting()
+  sitting.send([:toggle_composing])
+  sitting.run_for(20)
+  sitting.send([:pour_somewhere])
+  sitting.send([:take_back, :toggle_composing])
+  expect sitting.desk.easel.sheet.hills.size == 2
+  expect tracing.is_finish_of(sitting.album().pages[0].sheet(), sitting.desk.easel.sheet)
+}
+
+test "a page loses a hill that's taken back just before the mist, and none under it" {
+  var sitting = Sitting()
+  sitting.send([:toggle_composing, :pour_somewhere, :pour_somewhere])
+  sitting.send([:clear, :take_back, :give_up_picture])
+  sitting.send([:take_back])
+  expect sitting.desk.easel.sheet.hills.size == 2
+  sitting.run_for(5)
+  expect sitting.desk.easel.sheet_number == 1 and sitting.tallies() == [(2, 4)]
+}
+
+test "the copy of a bare page is the viewer's picture, and gets no page until it's poured on" {
+  var sitting = Sitting()
+  sitting.send([:toggle_composing, :clear])
+  sitting.run_for(10)
+  sitting.send([:pour_somewhere, :take_back])
+  expect sitting.tallies() == [(0, 0)] and sitting.album().pages[0].is_mine()
+
+  sitting.reload()
+  sitting.send([:toggle_album, :paint_on])
+  sitting.run_for(60)
+  easel = copy sitting.desk.easel
+  expect easel.sheet.season == :summer and easel.sheet.hills.is_empty() and sitting.stored.size == 1
+  sitting.send([:clear])
+  expect sitting.desk.easel.consent == :asked
 }
 
 type Step = wait(u8) | tap(u8, u8) | resize(u8) | reload(u8) | tool(Input)

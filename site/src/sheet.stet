@@ -84,12 +84,11 @@ pub fn Sheet.new(edit rng: Rng, season: Season, aspect: F32) -> Sheet {
   Sheet { season, size, sun, rngs: [random.new(seed)], seed }
 }
 
-// Pours a tracing's hills again from its seed. Returns none if it has none, if one's batch is
-// another's or is past a sheet's last, or if its flowers aren't just their odd peas.
+// Pours a tracing's hills again from its seed. Returns none if one's batch is another's or is past
+// a sheet's last, or if its flowers aren't just their odd peas.
 pub fn Sheet.from_tracing(tracing: Tracing) -> Sheet? {
   claim if result is some(poured) { tracing.is_finished_as(poured) }
 
-  if tracing.hills.is_empty() { return none }
   var sheet = Sheet {
     season: tracing.season,
     size: tracing.size.vec2(),

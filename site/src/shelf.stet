@@ -70,6 +70,9 @@ action refresh() {
 
 fn parse(key: Str, text: Str) -> AlbumPage? {
   found = try json.try_decode<AlbumPage>(text)
+
+  // Only the viewer can leave a page bare.
+  if found.tracing.hills.is_empty() and not found.is_mine() { return none }
   if key_of(found) == key and found.tracing.sheet() is not none { found } else { none }
 }
 

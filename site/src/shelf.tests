@@ -210,6 +210,18 @@ test "a page that's spoiled is left out, and harms no other" {
   expect leaf_through(tab) == [seed_2] and tab.stored_file(key_of(newer)) is not none
 }
 
+test "a bare page is left out, unless it's the viewer's" {
+  set_time_limit(12m)
+  tab = open_window()
+  for kept in [old_page(2, 0), old_page(7, 1)] {
+    bare = Tracing { ..kept.tracing, hills: [], flowers: [] }
+    put_in_store(tab, AlbumPage { ..kept, tracing: bare })
+  }
+
+  press(tab, ["a", "b"])
+  expect tab.is_visible("1 of 1") and tab.has_text(css(".caption"), "Your picture")
+}
+
 test "a sealed sheet makes room for itself among twelve others, and the viewer's don't count" {
   set_time_limit(24m)
   tab = open_window()

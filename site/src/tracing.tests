@@ -85,7 +85,7 @@ test "a tracing that breaks a sheet's rules gives no sheet" {
   var spoiled = copy sound
   match each(0..17) {
     0 => spoiled.hills.push(sound.hills[0])
-    1 => (spoiled.hills, spoiled.flowers) = ([], [])
+    1 => spoiled.hills = []
     2 => spoiled.seed += 1
     3 => _ = spoiled.flowers.pop()
     4 => spoiled.flowers.push(sound.flowers[0])

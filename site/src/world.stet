@@ -44,9 +44,9 @@ pub type World {
   pub ink: InkId = 3,
   placed: List<Size> = [],
   pub readonly taken_back: Size = 0,
-  // How many hills the sheet came with, if it's from a page of the album. A world that's only
-  // showing that page takes no more.
-  copied: Size = 0,
+  // How many hills the sheet came with, if it's from a page of the album, which may be bare. A
+  // world that's only showing that page takes no more.
+  copied: Size? = none,
   is_page: Bool = false,
   pub readonly consent: Consent = :not_given,
   rng: Rng,
@@ -55,11 +55,12 @@ pub type World {
   claim if @replay is some(replay) { replay.vine < @sheet.vines.size }
   // Each hill that isn't the composer's is the viewer's, and the mist never rises over one of those
   // without their consent. That's good for one sheet only.
-  claim @sheet.hills.size == @composer.begun + @placed.size + @copied
+  claim @sheet.hills.size == @composer.begun + @placed.size + (@copied else 0)
   claim if @clearing is none {
     @consent != :given
   } else {
-    (@sheet.hills.size == @composer.begun and @taken_back == 0) or @consent == :given
+    (@sheet.hills.size == @composer.begun and @taken_back == 0 and @copied is none)
+      or @consent == :given
   }
 
 pub fn World.new(seed: Int, aspect: F32) -> World {
@@ -118,7 +119,7 @@ pub fn World.advance(edit self, seconds: F32) {
   claim if old @clearing is none and @clearing is not none {
     @is_composing
       and @pours() == 0
-      and @copied == 0
+      and @copied is none
       and @composer.is_done(@sheet)
       and @sheet.hills.all(hill => hill.pour.landed == 2000)
   }
@@ -156,7 +157,7 @@ fn World.admire(edit self, seconds: F32) {
 }
 
 // The copy of a page is the viewer's picture, even before they've poured on it.
-fn World.is_viewers(self) -> Bool { @pours() > 0 or @copied > 0 }
+fn World.is_viewers(self) -> Bool { @pours() > 0 or @copied is not none }
 
 // Whether the viewer would have to be asked before the sheet was cleared.
 pub fn World.holds_viewers_picture(self) -> Bool { @is_viewers() and @clearing is none }
@@ -168,13 +169,15 @@ pub fn World.awaits_fresh_sheet(self) -> Bool { @seal > 0 and @is_viewers() }
 pub fn World.pours(self) -> Size { @placed.size + @taken_back }
 
 // A copy's picture has a page already, until it's poured on.
-pub fn World.has_earned_page(self) -> Bool { @pours() > 0 or (@seal > 0 and @copied == 0) }
+pub fn World.has_earned_page(self) -> Bool { @pours() > 0 or (@seal > 0 and @copied is none) }
 
 // A sheet that the viewer has poured on isn't cleared yet. They're asked first.
 pub fn World.clear(edit self) {
   // Asking changes nothing else, but for calling off a press that's under way.
   claim if old @clearing is none
-      and (old @sheet.hills.size > old @composer.begun or old @taken_back > 0) {
+      and (old @sheet.hills.size > old @composer.begun
+        or old @taken_back > 0
+        or old @copied is not none) {
     identical(self, World { ..old self, consent: :asked, hand: none })
   } else {
     @clearing is not none
@@ -216,7 +219,7 @@ fn World.begin_sheet(edit self) {
   @composer = Composer.new(edit @rng, @sheet)
   @view = @sheet.view(@aspect)
   @placed.clear()
-  (@taken_back, @copied) = (0, 0)
+  (@taken_back, @copied) = (0, none)
   @consent = :not_given
   (@seal, @clearing, @seconds_admired, @last_replayed) = (0, none, 0, none)
 }
