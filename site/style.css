@@ -61,9 +61,9 @@ canvas.on-flower { cursor: pointer; }
   display: flex; align-items: center; padding: 0.2rem 0.35rem; border-radius: 2rem; pointer-events: auto;
   background: light-dark(#faf5e9d9, #141c33d9); box-shadow: 0 0 0 1px light-dark(#3d2a1422, #ffffff26);
 }
-.tray > .tools { flex-basis: 17.5rem; justify-content: end; }
+.tray > .tools { flex-basis: 19.6rem; justify-content: end; }
 .tray button { flex: 1; min-width: 0; height: 2rem; min-height: 0; padding: 0; border-radius: 2rem; }
-.tray .icon { flex: 0 0 12.5%; }
+.tray .icon { flex: 0 0 calc(100% / 9); }
 .tray .icon[aria-pressed="true"] { color: var(--primary-text); background: color-mix(in srgb, var(--primary) 15%, transparent); }
 .tray .word { font-weight: normal; white-space: nowrap; }
 .inkwell { display: grid; place-items: center; background: none; }
@@ -75,4 +75,11 @@ canvas.on-flower { cursor: pointer; }
   .tray > div { padding-inline: 0.2rem; }
   .tray .word { font-size: 0.85rem; }
   .inkwell span { width: 0.95rem; height: 0.95rem; }
+}
+
+/* On the narrowest phones, the buttons need nearly all of the window's width. */
+@media (max-width: 22rem) {
+  .tray { inset-inline: 2px; gap: 2px; }
+  .tray > div { padding-inline: 1px; }
+  .tray > .tools { flex-basis: 20.1rem; }
 }

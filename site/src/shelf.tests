@@ -163,6 +163,19 @@ test "a page that another tab removes stays out, until the viewer pours on its s
   expect looker.is_visible("1 of 1") and looker.has_text(css(".tally"), "10,000 landed")
 }
 
+test "taking a hill back shows in another tab's album, but doesn't bring back a removed page" {
+  set_time_limit(12m)
+  (painter, looker) = (open_window(), open_window(seed: 2))
+  press(looker, ["b"])
+  press(painter, ["a", "p", "p", "z"])
+  wait(1s)
+  expect looker.is_visible("1 of 1") and looker.has_text(css(".tally"), "4,000 landed")
+  remove_open_page(looker)
+  press(painter, ["z"])
+  wait(1s)
+  expect looker.is_visible("The album is empty")
+}
+
 // A page with one hill, from long before any test's visit.
 fn old_page(seed: Int, pours: Size) -> AlbumPage {
   AlbumPage {

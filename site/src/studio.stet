@@ -28,6 +28,7 @@ pub data Status {
   flowers: Int = 0,
   story: Story? = none,
   is_full: Bool = false,
+  can_take_back: Bool = false,
   awaits_fresh_sheet: Bool = false,
   is_asking: Bool = false,
   is_asking_to_remove: Bool = false,
@@ -170,6 +171,7 @@ fn status_of(desk: Desk) -> Status {
     flowers: world.sheet.vines.count(vine => vine.is_in_bloom()),
     story: story_of(world),
     is_full: world.sheet.is_full(),
+    can_take_back: world.can_take_back(),
     awaits_fresh_sheet: world.awaits_fresh_sheet(),
     is_asking: world.consent == :asked or desk.viewing.question == :clear_easel,
     is_asking_to_remove: desk.viewing.question == :remove_page,

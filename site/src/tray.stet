@@ -8,6 +8,7 @@ import ./palette { InkId, ink_count }
 import ./studio { send }
 
 const pour = Command { id: Input.pour_somewhere, label: "Pour a hill", keys: "p" }
+const take_back = Command { id: Input.take_back, label: "Take back a hill", keys: "z" }
 
 const replay = Command {
   id: Input.replay_next,
@@ -23,7 +24,18 @@ const save = Command { id: Input.save, label: "Save the picture", keys: "s" }
 const end_replay = Command { id: Input.end_replay, label: "End the replay", keys: "escape" }
 const album = Command { id: Input.toggle_album, label: "Album", keys: "b" }
 
-pub const commands = [pour, replay, compose, hurry, clear, sound, save, end_replay, album]
+pub const commands = [
+  pour,
+  take_back,
+  replay,
+  compose,
+  hurry,
+  clear,
+  sound,
+  save,
+  end_replay,
+  album,
+]
 
 // Album keeps its place and its focus, so pressing it again closes what it opened.
 pub view Tray() {
@@ -46,6 +58,7 @@ pub view Tray() {
         <Word input={:ask_to_remove} is_on={status.showing is :page(_)}>"Remove"</Word>
       } else {
         <Tool command={pour} icon={icons.funnel} disabled={status.is_full}/>
+        <Tool command={take_back} icon={icons.undo_2} disabled={not status.can_take_back}/>
       }
       <Tool command={replay} icon={icons.flower_2} disabled={status.flowers == 0}/>
       if not is_in_album {

@@ -64,7 +64,7 @@ test "a hill that's poured on a phone held sideways is still there when it's tur
   expect (world.sheet.vines[0].crown - spout).length() < 100
 }
 
-// In a window of 800 by 390, the tray covers x from 184 to 616, below y = 337.
+// In a window of 800 by 390, the tray covers x from 150 to 650, below y = 337.
 test "on a small screen, blossoms that crowd a low funnel stay out from under the tray" {
   var world = World { ..World.new(2, 800.0 / 390), is_composing: false }
   for _ in 0..12 {
@@ -537,7 +537,7 @@ test "seed 7 paints the range that it always has" {
   expect rounded(vines[17].board.landing(vines[17].route)) == (928, 970)
 }
 
-// In a window of 640 by 360, the tray covers x from 104 to 536, below y = 307.
+// In a window of 640 by 360, the tray covers x from 70 to 570, below y = 307.
 test "on a phone held sideways, a replayed pea doesn't land behind the tray" {
   var world = World.opening(7, 640.0 / 360)
   world.run_for(20)
@@ -546,7 +546,7 @@ test "on a phone held sideways, a replayed pea doesn't land behind the tray" {
   replay = world.replay else panic("a flower is open")
   pea = replay.pea(world.sheet.vines[replay.vine])
   pixel = (pea - world.view.top_left) / world.view.size * vec2(640, 360)
-  expect pixel.y < 307 or not (104 < pixel.x < 536)
+  expect pixel.y < 307 or not (70 < pixel.x < 570)
 }
 
 // A browser's own bars leave a phone's window as low as 300, or 500 if it's upright. The tray takes

@@ -40,13 +40,16 @@ pub type Picture {
   layers: List<Layer> = [],
   plants: List<Plant> = [],
   sheet_number: Int = 0,
+  taken_back: Size = 0,
 }
 
 pub fn Picture.new() -> Picture { Picture { pegs: Pegs() } }
 
 fn Picture.catch_up(edit self, world: World) {
-  if @sheet_number != world.sheet_number {
-    (@layers, @plants, @sheet_number) = ([], [], world.sheet_number)
+  // Taking back a hill changes the numbers of other hills and vines, so it begins again then too.
+  if (@sheet_number, @taken_back) != (world.sheet_number, world.taken_back) {
+    (@layers, @plants) = ([], [])
+    (@sheet_number, @taken_back) = (world.sheet_number, world.taken_back)
   }
 
   for hill in world.sheet.hills[@layers.size..] {

@@ -46,3 +46,20 @@ test "so it does on a full sheet, whose vines sprout in no order" {
   expect world.sheet.is_full() and world.sheet.vines.size > 30
   expect_to_match(picture, world.sheet)
 }
+
+test "so it does when a hill is taken back from among others, and one that's poured again has no rain" {
+  set_time_limit(2m)
+  var world = World.opening(7, 1.6), picture = Picture()
+  world.pour_somewhere()
+  for _ in 0..5 { world.advance(4) }
+  picture.catch_up(world)
+  expect world.sheet.vines.map(vine => vine.hill).has(1) and world.sheet.hills.size == 3
+
+  // No frame comes between these, so the sheet has as many hills as it had.
+  world.take_back()
+  world.pour_somewhere()
+  picture.catch_up(world)
+  expect_to_match(picture, world.sheet)
+  board = world.sheet.hills[2].board
+  expect veil.alpha_at(picture.layers[2].veil, board.place(0.25, 20), board, 1) == 0
+}

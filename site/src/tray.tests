@@ -1,0 +1,121 @@
+// Taking back a hill, in a browser. app.tests looks at what that leaves on the paper.
+import test_tabs { BrowserTab, css, wait }
+import ./shelf { open_window, press, reload }
+import ./viewing { caption, choose }
+
+with test_tabs
+
+const button = "Take back a hill"
+
+fn tally(tab: BrowserTab) -> Text { tab.texts(css(".tally")).join(" ") }
+
+// The painting by itself is stopped at once, and so many hills are poured and left to flower.
+fn after_pouring(count: Int) -> BrowserTab {
+  tab = open_window()
+  press(tab, ["a"])
+  expect tab.is_disabled(button)
+  for _ in 0..count { tab.press("p") }
+  wait(30s)
+  tab
+}
+
+// Reloads, and expects the album to have one page, which is the viewer's.
+fn only_page_tally(tab: BrowserTab) -> Text {
+  reload(tab)
+  press(tab, ["b"])
+  expect caption(tab)[0] == "1 of 1" and caption(tab)[1].ends_with("Your picture")
+  tally(tab)
+}
+
+test "Z takes back the viewer's hills from the latest, and the sheet is still theirs" {
+  set_time_limit(12m)
+  tab = after_pouring(2)
+  expect tally(tab) == "Spring rain · 6,000 landed, 5 in flower"
+  press(tab, ["z"])
+  expect tally(tab) == "Spring rain · 4,000 landed, 4 in flower"
+  for _ in 0..2 {
+    press(tab, ["z"])
+    expect tally(tab) == "Spring rain · 2,000 landed, 2 in flower" and tab.is_disabled(button)
+  }
+
+  press(tab, ["n"])
+  expect tab.is_visible("Clear your picture?")
+}
+
+test "taking back ends a replay, and its flower can't be replayed again" {
+  set_time_limit(12m)
+  tab = after_pouring(3)
+  expect tally(tab) == "Spring rain · 8,000 landed, 9 in flower"
+  press(tab, ["r"])
+  wait(2s)
+  expect tab.is_visible("Wayward zigzag lily")
+  press(tab, ["z"])
+  expect tab.count(css(".story")) == 0 and tally(tab) == "Spring rain · 6,000 landed, 5 in flower"
+  press(tab, ["r"])
+  expect tab.texts(css(".story h2"))[0].starts_with("Stray")
+}
+
+test "on a phone, a touch on the button makes room on a full sheet" {
+  set_time_limit(24m)
+  tab = after_pouring(23)
+  expect tally(tab) == "Spring rain · 48,000 landed, 43 in flower"
+  expect tab.has_text(css(".hint"), "full") and tab.is_disabled("Pour a hill")
+  tab.resize(390, 800)
+  boxes = tab.bounding_boxes(css(".tray button"))
+  expect boxes.size == 14
+  for box in boxes {
+    expect box.x >= 0.0 and box.x + box.width <= 390.0 and box.y + box.height <= 800.0
+  }
+
+  tab.tap(button)
+  wait(500ms)
+  expect tally(tab) == "Spring rain · 46,000 landed, 42 in flower"
+  expect tab.is_enabled("Pour a hill") and not tab.has_text(css(".hint"), "full")
+}
+
+test "nothing is taken back in the album, or of what a copy came with" {
+  set_time_limit(24m)
+  tab = after_pouring(1)
+  reload(tab)
+  press(tab, ["b", "z"])
+  expect tally(tab) == "Spring rain · 4,000 landed, 4 in flower" and not tab.is_visible(button)
+  choose(tab, "Paint on")
+  expect tab.is_disabled(button)
+  press(tab, ["p", "p"])
+  wait(30s)
+  press(tab, ["z"])
+  expect tally(tab) == "Spring rain · 6,000 landed, 5 in flower"
+
+  press(tab, ["b"])
+  expect tally(tab) == "Spring rain · 4,000 landed, 4 in flower"
+  choose(tab, "Remove")
+  tab.click("Remove it")
+  wait(500ms)
+  expect only_page_tally(tab) == "Spring rain · 6,000 landed, 5 in flower"
+}
+
+test "a page is kept even if only bare paper is left" {
+  set_time_limit(12m)
+  tab = open_window()
+  press(tab, ["a", "n"])
+  wait(10s)
+  press(tab, ["p"])
+  wait(30s)
+  press(tab, ["z"])
+  expect tally(tab) == "Blue and green · 0 landed, 0 in flower"
+  expect only_page_tally(tab) == "Blue and green · 0 landed, 0 in flower"
+}
+
+test "the keys work once the button has disabled itself, and Z does nothing under the mist" {
+  set_time_limit(12m)
+  tab = after_pouring(1)
+  choose(tab, button)
+  expect tab.is_disabled(button)
+  press(tab, ["p", "p"])
+  wait(30s)
+  press(tab, ["n", "z"])
+  expect tally(tab) == "Spring rain · 4,000 landed, 4 in flower"
+  tab.click("Clear it")
+  press(tab, ["z"])
+  expect tally(tab) == "Spring rain · 4,000 landed, 4 in flower" and tab.is_disabled(button)
+}
