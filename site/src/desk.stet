@@ -212,7 +212,7 @@ pub fn Desk.keep_up(edit self, now: Moment) -> AlbumPage? {
     first_kept = kept.first_kept
   }
 
-  @taken_back_when_kept = @easel.taken_back
+  @taken_back_when_kept = @easel.taken_back.size
   @last_kept = AlbumPage {
     id: @easel_id(),
     first_kept,
@@ -226,7 +226,7 @@ pub fn Desk.keep_up(edit self, now: Moment) -> AlbumPage? {
 
 // The composer may begin a hill under the rising mist, but that was never part of the picture.
 fn Desk.is_behind(self, kept: AlbumPage) -> Bool {
-  if kept.pours != @easel.pours() or @taken_back_when_kept != @easel.taken_back { return true }
+  if kept.pours != @easel.pours() or @taken_back_when_kept != @easel.taken_back.size { return true }
   @easel.clearing is none
     and (kept.is_sealed != (@easel.seal > 0) or not kept.tracing.has_kept_up(@easel.sheet))
 }

@@ -39,11 +39,11 @@ pub type World {
   pub is_composing: Bool = true,
   pub is_hurrying: Bool = false,
   hand: Hand? = none,
-  // What the viewer will pour next, the numbers of their hills that are on the sheet, and how many
-  // more they've poured on it and taken back.
+  // What the viewer will pour next, the numbers of their hills that are on the sheet, and the
+  // number that each of the rest had as it was taken back.
   pub ink: InkId = 3,
   placed: List<Size> = [],
-  pub readonly taken_back: Size = 0,
+  pub readonly taken_back: List<Size> = [],
   // How many hills the sheet came with, if it's from a page of the album, which may be bare. A
   // world that's only showing that page takes no more.
   copied: Size? = none,
@@ -59,7 +59,7 @@ pub type World {
   claim if @clearing is none {
     @consent != :given
   } else {
-    (@sheet.hills.size == @composer.begun and @taken_back == 0 and @copied is none)
+    (@sheet.hills.size == @composer.begun and @taken_back.is_empty() and @copied is none)
       or @consent == :given
   }
 
@@ -166,7 +166,7 @@ pub fn World.holds_viewers_picture(self) -> Bool { @is_viewers() and @clearing i
 pub fn World.awaits_fresh_sheet(self) -> Bool { @seal > 0 and @is_viewers() }
 
 // How many hills the viewer has poured on this sheet, with any that they've taken back.
-pub fn World.pours(self) -> Size { @placed.size + @taken_back }
+pub fn World.pours(self) -> Size { @placed.size + @taken_back.size }
 
 // A copy's picture has a page already, until it's poured on.
 pub fn World.has_earned_page(self) -> Bool { @pours() > 0 or (@seal > 0 and @copied is none) }
@@ -176,7 +176,7 @@ pub fn World.clear(edit self) {
   // Asking changes nothing else, but for calling off a press that's under way.
   claim if old @clearing is none
       and (old @sheet.hills.size > old @composer.begun
-        or old @taken_back > 0
+        or old @taken_back.size > 0
         or old @copied is not none) {
     identical(self, World { ..old self, consent: :asked, hand: none })
   } else {
@@ -219,7 +219,8 @@ fn World.begin_sheet(edit self) {
   @composer = Composer.new(edit @rng, @sheet)
   @view = @sheet.view(@aspect)
   @placed.clear()
-  (@taken_back, @copied) = (0, none)
+  @taken_back.clear()
+  @copied = none
   @consent = :not_given
   (@seal, @clearing, @seconds_admired, @last_replayed) = (0, none, 0, none)
 }
@@ -347,7 +348,7 @@ pub fn World.can_take_back(self) -> Bool { not @placed.is_empty() and @clearing 
 pub fn World.take_back(edit self) {
   if not @can_take_back() { return }
   number = @placed.remove(@placed.size - 1)
-  @taken_back += 1
+  @taken_back.push(number)
   @ink = @sheet.season.id_of(@sheet.hills[number].ink)
   @replay = none
 

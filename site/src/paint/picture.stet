@@ -46,10 +46,16 @@ pub type Picture {
 pub fn Picture.new() -> Picture { Picture { pegs: Pegs() } }
 
 fn Picture.catch_up(edit self, world: World) {
-  // Taking back a hill changes the numbers of other hills and vines, so it begins again then too.
-  if (@sheet_number, @taken_back) != (world.sheet_number, world.taken_back) {
-    (@layers, @plants) = ([], [])
-    (@sheet_number, @taken_back) = (world.sheet_number, world.taken_back)
+  if @sheet_number != world.sheet_number {
+    (@layers, @plants, @sheet_number, @taken_back) = ([], [], world.sheet_number, 0)
+  }
+
+  // Plants are quick to make again, but a sheet's veils aren't. A hill may have come and gone
+  // before it had a layer.
+  for number in world.taken_back[@taken_back..] {
+    if number < @layers.size { @layers.remove(number) }
+    @plants.clear()
+    @taken_back += 1
   }
 
   for hill in world.sheet.hills[@layers.size..] {

@@ -62,4 +62,22 @@ test "so it does when a hill is taken back from among others, and one that's pou
   expect_to_match(picture, world.sheet)
   board = world.sheet.hills[2].board
   expect veil.alpha_at(picture.layers[2].veil, board.place(0.25, 20), board, 1) == 0
+
+  // Two go at once, of which one never had a layer.
+  world.pour_somewhere()
+  for _ in 0..2 { world.take_back() }
+  picture.catch_up(world)
+  expect_to_match(picture, world.sheet)
+
+  // The next sheet owes nothing to this one's.
+  world.clear()
+  world.give_up_picture()
+  for _ in 0..3 { world.advance(4) }
+  for _ in 0..2 {
+    world.pour_somewhere()
+    picture.catch_up(world)
+    world.take_back()
+    picture.catch_up(world)
+    expect_to_match(picture, world.sheet)
+  }
 }
