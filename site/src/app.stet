@@ -26,6 +26,10 @@ claim never uses World.opening except [studio.play]
 claim never uses World.give_up_picture except [desk.apply_to_easel]
 claim never uses World.paint_on except [Desk.paint_on]
 
+// Nothing takes a hill back on their behalf either, from the easel or from a page.
+claim never uses Sheet.take_back except [World.take_back]
+claim never uses World.take_back except [desk.apply_to_easel]
+
 // A page of the viewer's is erased only when the desk says that they've agreed to that.
 claim never uses Storage.set except [shelf.store, shelf.erase_mine, shelf.erase_other]
 claim never uses shelf.erase_mine except [shelf.remove]

@@ -76,7 +76,9 @@ pub fn Desk.apply(edit self, input: Input) -> Text? {
   }
 
   // Only Paint on takes the easel's sheet, and if that's the viewer's, only with their consent.
+  // Only Take back takes a hill from it.
   claim @easel.sheet.follows(old @easel.sheet)
+    or (input is :take_back and @easel.has_taken_back(old @easel))
     or (input is :paint_on and not old @easel.holds_viewers_picture())
     or (input is :give_up_picture and old @viewing.question == :clear_easel)
 
@@ -98,6 +100,7 @@ pub fn Desk.apply(edit self, input: Input) -> Text? {
 fn apply_to_easel(edit world: World, input: Input) {
   claim before World.give_up_picture(_) { input is :give_up_picture }
   claim world.sheet.follows(old world.sheet)
+    or (input is :take_back and world.has_taken_back(old world))
   claim if input is :give_up_picture
       and (old world.consent == :asked or old world.clearing is not none) {
     world.clearing is not none

@@ -71,6 +71,25 @@ spec fn keeps_places(vines: [Vine], earlier: [Vine]) -> Bool {
   }
 }
 
+// Whether this is the earlier sheet with just that hill and its vines gone. Every other vine is as
+// it was, on the same hill.
+pub spec fn Sheet.is_without(self, earlier: Sheet, gone: Int) -> Bool {
+  others = earlier.vines.filter(vine => vine.hill != gone)
+  0 <= gone < earlier.hills.size
+    and @season == earlier.season
+    and @seed == earlier.seed
+    and identical(@size, earlier.size)
+    and identical(@sun, earlier.sun)
+    and identical(@margin, earlier.margin)
+    and identical(@hills, earlier.hills[..gone] + earlier.hills[gone + 1..])
+    and @batches == earlier.batches[..gone] + earlier.batches[gone + 1..]
+    and @vines.size == others.size
+    and every number, vine in @vines {
+      identical(vine, Vine { ..others[number], hill: vine.hill })
+        and @batches[vine.hill] == earlier.batches[others[number].hill]
+    }
+}
+
 // A sheet is cut to the window's shape, within reason, and always has the same area.
 pub fn Sheet.new(edit rng: Rng, season: Season, aspect: F32) -> Sheet {
   // It's blank, and has the first generator that it was dealt.
@@ -89,22 +108,7 @@ pub fn Sheet.new(edit rng: Rng, season: Season, aspect: F32) -> Sheet {
 pub fn Sheet.from_tracing(tracing: Tracing) -> Sheet? {
   claim if result is some(poured) { tracing.is_finished_as(poured) }
 
-  var sheet = Sheet {
-    season: tracing.season,
-    size: tracing.size.vec2(),
-    sun: tracing.sun.vec2(),
-    margin: tracing.margin,
-    age: F64(full_grown_age),
-    rngs: [random.new(tracing.seed)],
-    seed: tracing.seed,
-  }
-
-  for number, traced in tracing.hills {
-    batch = tracing.batch_of(number)
-    if sheet.is_full() or batch >= most_hills or sheet.batches.has(batch) { return none }
-    sheet.pour_batch(batch, traced.board(), traced.ink)
-  }
-
+  sheet = try with_traced_hills(tracing)
   var hills = copy sheet.hills, vines = List<Vine>()
   for edit hill in hills { hill.dry() }
   for flower in tracing.flowers {
@@ -125,6 +129,31 @@ pub fn Sheet.from_tracing(tracing: Tracing) -> Sheet? {
   }
 
   Sheet { ..sheet, hills, vines }
+}
+
+// A tracing's sheet, before any of its peas has landed.
+fn with_traced_hills(tracing: Tracing) -> Sheet? {
+  claim if result is some(poured) { tracing.is_of(poured) }
+
+  var sheet = Sheet {
+    season: tracing.season,
+    size: tracing.size.vec2(),
+    sun: tracing.sun.vec2(),
+    margin: tracing.margin,
+    age: F64(full_grown_age),
+    rngs: [random.new(tracing.seed)],
+    seed: tracing.seed,
+  }
+
+  for number, traced in tracing.hills {
+    invariant sheet.hills.size == number
+
+    batch = tracing.batch_of(number)
+    if sheet.is_full() or batch >= most_hills or sheet.batches.has(batch) { return none }
+    sheet.pour_batch(batch, traced.board(), traced.ink)
+  }
+
+  sheet
 }
 
 // The sheet with its margins.
@@ -228,6 +257,10 @@ pub fn Sheet.pour(edit self, board: Board, ink: InkId, delay: F32 = 0) -> Size? 
 fn Sheet.pour_batch(edit self, batch: Size, board: Board, ink: InkId, delay: F32 = 0) {
   proved require not @is_full() and not @batches.has(batch)
 
+  claim identical(self, Sheet { ..old self, hills: @hills, batches: @batches, rngs: @rngs })
+  claim @follows(old self) and @batches == old @batches + [batch]
+  claim identical(@hills[old @hills.size].board, board)
+
   while @rngs.size <= batch {
     var rng = copy @rngs[@rngs.size - 1]
     _ = Pour.new(edit rng, peas_per_hill)
@@ -242,7 +275,9 @@ fn Sheet.pour_batch(edit self, batch: Size, board: Board, ink: InkId, delay: F32
 
 // Takes a hill away with its vines. Its batch is then free for the next hill that's poured.
 pub fn Sheet.take_back(edit self, number: Size) {
-  require number < @hills.size
+  proved require number < @hills.size
+
+  claim @is_without(old self, number)
 
   @hills.remove(number)
   @batches.remove(number)
@@ -251,9 +286,26 @@ pub fn Sheet.take_back(edit self, number: Size) {
 
 // The hills after this one move up a place, so their vines have to be told.
 fn vines_without(vines: [Vine], hill: Size) -> List<Vine> {
-  vines
-    .filter(vine => vine.hill != hill)
-    .map(vine => Vine { ..vine, hill: if vine.hill > hill { vine.hill - 1 } else { vine.hill } })
+  claim every other: Int {
+    routes_on(result, other) == routes_on(vines, if other < hill { other } else { other + 1 })
+  }
+
+  spec others = vines.filter(vine => vine.hill != hill)
+  claim result.size == others.size and every number, vine in others {
+    identical(result[number], Vine {
+      ..vine,
+      hill: if vine.hill > hill { vine.hill - 1 } else { vine.hill },
+    })
+  }
+
+  var kept = List<Vine>()
+  for vine in vines {
+    if vine.hill != hill {
+      kept.push(Vine { ..vine, hill: if vine.hill > hill { vine.hill - 1 } else { vine.hill } })
+    }
+  }
+
+  kept
 }
 
 // Time passes for all but the peas.

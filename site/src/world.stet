@@ -53,6 +53,12 @@ pub type World {
 }
   // A replay never outlasts its vine's sheet.
   claim if @replay is some(replay) { replay.vine < @sheet.vines.size }
+  claim if @last_replayed is some(vine) { vine < @sheet.vines.size }
+  // The viewer's hills are listed in the order of their pouring, and none came with a copy.
+  claim every number in @placed { (@copied else 0) <= number < @sheet.hills.size }
+  claim every later in 0..@placed.size {
+    every earlier in 0..later { @placed[earlier] < @placed[later] }
+  }
   // Each hill that isn't the composer's is the viewer's, and the mist never rises over one of those
   // without their consent. That's good for one sheet only.
   claim @sheet.hills.size == @composer.begun + @placed.size + (@copied else 0)
@@ -114,6 +120,9 @@ pub fn World.advance(edit self, seconds: F32) {
   // A sheet keeps all of its hills until the mist has covered it.
   claim @sheet.follows(old @sheet) or (old @clearing is not none and @sheet.hills.is_empty())
   claim Sheet.new.calls.size <= 1
+
+  // None of the composer's hills is ever listed as the viewer's.
+  claim @placed == old @placed or (@placed.is_empty() and @sheet.hills.is_empty())
 
   // Unasked, the mist rises only over a whole range that the composer painted by itself.
   claim if old @clearing is none and @clearing is not none {
@@ -334,6 +343,12 @@ pub fn World.pour_somewhere(edit self) {
 fn World.place_funnel(edit self, board: Board) {
   proved require @clearing is none
 
+  claim if old @sheet.is_full() {
+    @placed == old @placed
+  } else {
+    @placed == old @placed + [old @sheet.hills.size]
+  }
+
   number = @sheet.pour(board, @ink, delay: 0.4) else return
   @sheet.widen_to(board.spout, @aspect)
   @placed.push(number)
@@ -343,9 +358,29 @@ fn World.place_funnel(edit self, board: Board) {
 
 pub fn World.can_take_back(self) -> Bool { not @placed.is_empty() and @clearing is none }
 
+// Whether the viewer's latest hill is all that has gone from the earlier world's sheet.
+pub spec fn World.has_taken_back(self, earlier: World) -> Bool {
+  earlier.clearing is none
+    and earlier.placed.last() is some(latest)
+    and @sheet.is_without(earlier.sheet, latest)
+    and @placed + [latest] == earlier.placed
+}
+
 // Takes away the latest of the viewer's hills. Only the composer's can have come after it, so the
 // rest of theirs keep their numbers.
 pub fn World.take_back(edit self) {
+  claim if old @placed.is_empty() or old @clearing is not none {
+    identical(self, old self)
+  } else {
+    @has_taken_back(old self) and @replay is none and @holds_viewers_picture()
+  }
+
+  claim identical(@seal, old @seal) and @is_composing == old @is_composing
+
+  // The composer and a copy lose no hill by it, and the viewer's page is still theirs.
+  claim @composer.begun == old @composer.begun and @copied == old @copied
+  claim @pours() == old @pours()
+
   if not @can_take_back() { return }
   number = @placed.remove(@placed.size - 1)
   @taken_back.push(number)
