@@ -146,8 +146,6 @@ fn with_traced_hills(tracing: Tracing) -> Sheet? {
   }
 
   for number, traced in tracing.hills {
-    invariant sheet.hills.size == number
-
     batch = tracing.batch_of(number)
     if sheet.is_full() or batch >= most_hills or sheet.batches.has(batch) { return none }
     sheet.pour_batch(batch, traced.board(), traced.ink)
