@@ -41,22 +41,22 @@ These must always hold:
 
 ## The rules
 
-The proofs follow a pea from its draw to its vine, and say which hills and vines are sent to be painted. They don't cover the times and places on the paper, or the pixels.
+The proofs follow a pea from its draw to its vine, and say which hills and vines are sent to be painted. They don't cover the times and places on the paper, or the pixels. For all of these rules, it's only tested that each touch, key and button does its own job and no other. So it's only tested that "Clear it" and "Remove it" are the only ways to say yes.
 
 | Rule | Proved | Only tested |
 |-|-|-|
 | Every bounce is an even chance. | A pea's route is one draw from Stet's generator among all the routes, just as it fell. At each peg, as many routes go left as right, whatever they do at the other pegs. | That the generator's draws are even. |
-| No pea is steered. | A sheet's peas are the draws of its own generator, unchanged, in batches of 2,000. No two hills share a batch, and each new hill gets the first that isn't on the sheet. A sheet refuses a funnel only when it has 24 hills. Time and pouring never take a hill away unless the sheet is being cleared, and time begins that only when the composer is done and every pea has landed. The page opens one world, on the first seed that it draws if it draws one, and each new sheet is made once, with one generator. A pea moves half a slot at each peg in the way that it bounced, and lands where that takes it. | That a sheet's generator is seeded by the world's next draw, and that a finished sheet with none of the viewer's hills does get cleared. That every pea lands, and that it and its one stroke are drawn along its route. |
-| Your picture is never cleared until you choose "Clear it". | Each hill that the composer didn't pour counts as yours, as do all of a copy's. The mist never rises over one, or over a copy or a sheet that you've taken a hill from, without a consent, which lasts for that sheet only. Paint on replaces none of those without one. Fresh sheet's asking only opens the question and calls off a press, and keeping only closes it. | That only the "Clear it" button gives that consent, and the ways that the question closes. That a seed paints the same picture however long it's open. |
-| Taking back removes one hill of yours, and leaves no trace. | Each hill that you pour is listed as yours. Time lists none, and none that a copy came with is listed. Taking back removes the last on that list, with its peas and vines, and ends any replay. Every other hill and vine is as it was, and so are the seal, the widening and whether it's painting by itself. The sheet is still yours. With none listed, or under the mist, it changes nothing. | That its funnel, pegs and rain are no longer painted, and that the other hills keep their own. Your next ink, the room on a full sheet, and when the button is disabled. That its page loses the hill too. |
+| No pea is steered. | A sheet's peas are the draws of its own generator, unchanged, in batches of 2,000. No two hills share a batch, and each new hill gets the first that isn't on the sheet. A pea moves half a slot at each peg in the way that it bounced, and lands where that takes it. Nothing is thrown away for better luck: a visit draws at most one seed, each new sheet is made once, and a sheet refuses a hill only when it has 24. Time and pouring take no hill away until the sheet is cleared, and it clears by itself only when its range is finished and every pea has landed. | That each sheet's generator comes from the visit's seed, and that a finished sheet with none of your hills does get cleared. That every pea lands, and that it and its one stroke are drawn along its route. |
+| Your picture is never cleared until you choose "Clear it". | A sheet is yours if you've poured on it, even if you took it all back, or if it's a copy. Neither the mist nor Paint on takes such a sheet unless you've said yes, and that's good for one sheet only. Fresh sheet's asking changes nothing else, but for calling off a drag. "Keep it" only closes the question. | The other ways that the question closes. That a seed paints the same picture however long the question is open. |
+| Taking back removes one hill of yours, and leaves no trace. | It removes the latest hill that you poured, with its peas and vines, and ends any replay. It never takes one that the picture painted by itself, or that a copy came with. Every other hill and vine is as it was, and so are the seal, the widening and whether it's painting by itself. The sheet is still yours. With nothing to take, or under the mist, it changes nothing. | That its funnel, pegs and rain are no longer painted, and that the other hills keep their own. Your next ink, the room on a full sheet, and when the button is disabled. That its page loses the hill too. |
 | The tally counts just the hills that are on the sheet. | The sheet has no vine but those of its hills' landed odd peas, after taking back too. | Adding up the peas and the open flowers, and showing them. |
 | A hill's outline is where its peas landed. | Each slot of the heap counts exactly the landed peas whose routes end there. None is lost or counted twice. | That the outline passes through the top of each slot, keeps to a plain curve between them, and has the peas' area. That the ink's edge follows it. |
 | A vine follows its own pea's route. | A hill has one vine for each landed pea that bounced the same way at least 23 times, and no others. The vine has that pea's route and that hill's pegs, for as long as that hill is on the sheet. | That it's drawn as one line from the landing through every bounce to its blossom, with a leaf at each bounce. That a touch finds the flower that's painted there, and that a replay retraces its route. |
-| Every vine and hill that you see is its own peas' work. | Each hill is sent to be painted once, from back to front, with its own heap, veil, pegs and peas. So is each of its vines, and no other, and then every blossom. A replay sends that flower's own plant, hill, pegs and pea. | That the marks and peas that the GPU keeps under a vine's or a hill's number are really its own. That each frame paints the sheet and any replay, and that what's sent shows up at the right strength. |
-| The unlikelier the landing, the more extravagant the blossom. | Of any two vines, the one whose pea strayed farther, on either side, has the longer odds, the greater radius, and more rings of petals, stamens, plumes and florets. Equal odds earn the same. A blossom's brush marks have just that many petals, stamens and plumes. | The figure for each landing's odds. That the marks have the right sizes, for each of the twelve odd slots, and that the florets get marks too. That a rarer blossom covers more paper with more marks, whatever its species. |
-| A page is the picture that was painted. | A page is made with its sheet's season, paper, seed and hills, and with each blossom that has sprouted. A sheet that's made from that page, to look at or to paint on, has each hill in its place with the same peas, all landed, and those blossoms where they stood. A copy's next hills get the batches that its sheet's would have. That a stored page's flowers are its hills' odd peas is checked each time it's read. | When a sheet gets its page, that the page keeps up, and that it then never changes. Its inks, its seal and its caption. That the browser gives back what was stored, that a sound page is never left out, and that a spoiled one is. That the composer adds nothing to a copy. |
-| No picture of yours leaves the album until you choose "Remove it". | Making room picks only pages that you haven't poured on, as many as there are over 12, and can't erase anything from the folder that yours are kept in. A page is erased from there only by the answer to "Remove this picture?", and it's the page that's in view. | That only the "Remove it" button gives that answer, and that the question closes if the page changes under it. That your pages go in that folder, each under a name of its own, with two tabs at once too. |
-| The album keeps the newest and the luckiest. | Its pages are in order of date. Each that it picks to drop is past the first six of those it's given, and none past them is commoner, or as common and older. | Which flower is a page's rarest. That it's given all the others, from the newest, and that what it picks is erased. |
+| Every vine and hill that you see is its own peas' work. | Each hill is sent to be painted once, from back to front, with its own heap, pegs and vines. Every blossom is sent too. A replay sends that flower's own hill, pegs and pea. | That blossoms are painted in front of the hills. That the rain, falling peas, leaves and petals that the GPU keeps for a hill or a vine are really its own. That each frame paints the sheet and any replay, and that what's sent shows up at the right strength. |
+| The unlikelier the landing, the more extravagant the blossom. | Of any two vines, the one whose pea strayed farther, on either side, has the longer odds, the greater radius, and more rings of petals, stamens, plumes and florets. Equal odds earn the same. A blossom has a brush mark for each stamen and plume, and for each petal that its species has in that many rings. | The figure for each landing's odds. That the marks have the right sizes, for each of the twelve odd slots, and that the florets get marks too. That a rarer blossom covers more paper with more marks, whatever its species. |
+| A page is the picture that was painted. | A page is made with its sheet's season, paper, seed and hills, and with each blossom that has sprouted. When it's opened or painted on, each hill is in its place with the same peas, all landed, and those blossoms are where they stood. A copy's next hills get the peas that its sheet's would have. Each time a page is read, its flowers are checked against its hills' odd peas. | When a sheet gets its page, that the page keeps up, and that it then never changes. Its inks, its seal and its caption. That the page that's shown or copied is the one that you turned to. That the browser gives back what was stored, that a sound page is never left out, and that a spoiled one is. That painting by itself adds nothing to a copy. |
+| No picture of yours leaves the album until you choose "Remove it". | Making room picks only pages that you haven't poured on, as many as there are over 12. Removing starts only from a yes to "Remove this picture?", and is given the album's current page. | That just those pages are then erased from the browser, so that making room erases none of yours. That no page is stored over another, with two tabs at once too. That the question closes if another page takes its page's place. |
+| The album keeps the newest and the luckiest. | Its pages are in order of date. The rule that picks a page to drop passes over the first six in its list, and picks the commonest of the rest, the last of equals. | Which flower is a page's rarest. That the list is all the pages that aren't yours, from the newest, and that the page that's picked is the one that goes. |
 | Looking changes nothing. | While the album stays open, the easel isn't changed by time, by anything that you press or touch, or by what the album holds. Paint on draws nothing from the generator that deals the next sheets. | That opening and closing the album leave the seed's pictures as they were. That nothing pours on a page. |
 
 The proofs are about calls that return, so they don't rule out a panic, and they trust Stet's experimental model of a page.
