@@ -33,3 +33,37 @@ Each starts with an empty album, at `/?seed=7` in a window of 1600 by 1000, unle
 - **Should Z be so easy to slip onto?** There's no way to put a hill back, and its page loses it at once. A double click on the button takes two hills, and Z takes one while "Clear your picture?" is up.
 - **May the seal cover a blossom?** At `/?seed=178` it covers about half of one, with no input. That was the only one of seeds 1 to 200 with a blossom's middle under the seal. A touch at (1530, 80) on seed 7's sealed sheet puts two partly under it.
 - **Should "Remove this picture?" close when its page gains a hill in another tab?** It stays open, so "Remove it" is then about a picture that has changed. Such a change also cuts off a replay on that page.
+
+## 2027-01-08, a second look, at 899f9aa
+
+The code is the same as above, so those four bugs still stand. This review looked elsewhere.
+
+**Tried.** The built site in Chromium, on its software GPU: small and zoomed windows, large fonts, dense screens, keyboard drags, modifier keys, several keys within one frame, the starting and stopping of sound, blocked storage, site data cleared during a visit, and a crash of the GPU's process. 21 random sittings of 150 keys, clicks, touches and resizes had no panic, and lost no page of the viewer's. An album of 1,000 full pages opened in under 4 seconds, kept a pour that was followed a second later by a reload, and didn't grow in memory over 40 turns. Without a browser, the 139 million peas of seeds 1 to 6,300 went right as often as left at every row. No real GPU or real phone was tried, and nobody listened to the sound.
+
+### Bugs, worst first
+
+All four are small, and none loses a picture. Each starts with an empty album, at `/?seed=7` in a window of 1600 by 1000, unless it says otherwise.
+
+1. **In a small or zoomed window, a replayed pea lands behind the tray.**
+   - Input: in a window of 480 by 320, wait 20 seconds, press R, and wait 10 more.
+   - Right: the Stray rattle aster's pea lands in view. README.md says that "a replay always shows the landing, clear of the tray".
+   - Seen: it lands behind Ink 5, at about (153, 275). The tray begins at 269. It's behind the tray at 533 by 333 too, which is a window of 1600 by 1000 zoomed to 300%.
+2. **With the browser's font set larger, the tray covers blossoms.**
+   - Input: set Chromium's font size to "Very large" (`--blink-settings=defaultFontSize=24`). In a window of 1000 by 400, press A, touch (500, 300) twelve times, and wait 30 seconds.
+   - Right: "If a blossom would be behind it, the sheet is lifted, or shown a little smaller, until it's clear."
+   - Seen: the tray takes the lowest 77 pixels, and covers part of three blossoms, near (429, 318), (476, 317) and (507, 319).
+3. **Enter does nothing the first time, after the album has called off a keyboard drag.**
+   - Input: press A, and wait 20 seconds. Press Shift+Left three times, B twice, Left five times, and Enter. Wait 20 seconds.
+   - Right: a hill is poured at the ring, for 4,000 landed, since "Enter touches there". It is poured if the Bs are left out.
+   - Seen: nothing is poured, and the tally stays at 2,000. A second Enter pours.
+4. **A seed can paint a different picture on a denser screen, in the same window.**
+   - Input: leave `/?seed=157` until it's sealed, once at a pixel ratio of 1 and once at 2.
+   - Right: the same picture. README.md says that an address "paints the same picture each time, in a window of the same shape".
+   - Seen: the eighth blossom, a rattle aster, is at (485, 172) on one and (501, 119) on the other. Without a browser, given those two canvases' shapes, 28 of seeds 1 to 6,300 moved a blossom by over 5 pixels, and seed 4918 moved one by 205.
+
+### For the owner to decide
+
+- **Should a second refusal be told, once the first has been put right?** "Once for that sheet" is as you asked, but it can lose hills with no warning. With one old page and a full store, press A and P, and be told. Make room by removing the old page, and the picture is kept. Let the store fill again, and press P four times, for 12,000 landed. Nothing is said. Clear the sheet and reload. It says "Your last picture is in the album.", but that page has only 4,000. For this, IndexedDB's writes were made to fail as if over quota.
+- **Should the page ask the browser to keep the album?** It never calls `navigator.storage.persist()`, so a browser that's short of room may drop every page. README.md warns that the album can go, but the page itself doesn't.
+- **Should a double click on "Keep it" pour a hill?** The second click reaches the paper, so it adds a hill to the picture that you've just chosen to keep. Z takes it back.
+- **Should the weather cover a widened sheet?** Begin "First snow" at 390 by 800, turn to 800 by 390, and pour at (100, 150) and (700, 150). It snows only down the middle strip, and on neither of those hills.
