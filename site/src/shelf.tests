@@ -276,3 +276,49 @@ test "a page with no flower has a caption, whatever its date, and can be removed
 
   expect tab.is_visible("The album is empty")
 }
+
+// ## Refusals and removals
+
+// A second tab, with its painting stopped and its album open.
+fn open_looker() -> BrowserTab {
+  looker = open_window(seed: 2)
+  press(looker, ["a", "b"])
+  looker
+}
+
+// The album's newest page, as its place and its tally.
+fn newest_page(looker: BrowserTab) -> Text {
+  press(looker, ["b", "b"])
+  looker.texts(css(".caption h1, .caption .tally")).join(", ")
+}
+
+fn clear_it(tab: BrowserTab) {
+  press(tab, ["n"])
+  choose(tab, "Clear it")
+}
+
+const empty_album = "The album is empty"
+
+test "a removed page comes back only by a later pour, though one of its hills was refused" {
+  set_time_limit(12m)
+  (painter, looker) = (open_window(), open_looker())
+  press(painter, ["a", "p"])
+  wait(20s)
+  painter.set_storage_full(true)
+  press(painter, ["p"])
+  wait(30s)
+  painter.set_storage_full(false)
+  remove_open_page(looker)
+  press(painter, ["z"])
+  wait(15s)
+  expect newest_page(looker) == empty_album
+
+  if each(true, false) {
+    clear_it(painter)
+    wait(5s)
+    expect newest_page(looker) == empty_album
+  } else {
+    press(painter, ["p"])
+    expect newest_page(looker) == "1 of 1, Spring rain · 6,000 landed, 5 in flower"
+  }
+}
