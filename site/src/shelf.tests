@@ -1,3 +1,4 @@
+import random
 import test_tabs { BrowserTab, css, open_blank_tab, wait }
 import time
 import ./tracing { Tracing }
@@ -281,14 +282,14 @@ test "a page with no flower has a caption, whatever its date, and can be removed
 
 // A second tab, with its painting stopped and its album open.
 fn open_looker() -> BrowserTab {
-  looker = open_window(seed: 2)
+  looker = open_window(seed: 2, width: 640, height: 400)
   press(looker, ["a", "b"])
   looker
 }
 
 // The album's newest page, as its place and its tally.
 fn newest_page(looker: BrowserTab) -> Text {
-  press(looker, ["b", "b"])
+  if looker.attribute("Newer", "aria-disabled") != "true" { choose(looker, "Newer") }
   looker.texts(css(".caption h1, .caption .tally")).join(", ")
 }
 
@@ -320,5 +321,96 @@ test "a removed page comes back only by a later pour, though one of its hills wa
   } else {
     press(painter, ["p"])
     expect newest_page(looker) == "1 of 1, Spring rain · 6,000 landed, 5 in flower"
+  }
+}
+
+type Act = pour | take_back | let_it_paint | remove_its_page | remove_another_page
+
+// What the rules say of one sheet, by its numbers of hills. `on_page` is none while it has no page.
+type Account {
+  hills: Int = 0,
+  own_hills: Int = 0,
+  on_page: Int? = none,
+  old_pages: List<AlbumPage>,
+  is_wanted: Bool = false,
+  is_store_full: Bool = false,
+}
+
+// The sheet is kept to a few hills, since each takes the tests' GPU a while.
+fn Account.can(self, act: Act) -> Bool {
+  match act {
+    :pour => @own_hills < 2
+    :take_back => @own_hills > 0
+    :let_it_paint => @hills - @own_hills < 2 and @own_hills > 0
+    :remove_its_page => @on_page is not none
+    :remove_another_page => not @old_pages.is_empty()
+  }
+}
+
+fn Account.try_to_keep(edit self) {
+  if @is_wanted and not @is_store_full { @on_page = @hills }
+}
+
+// Does it in the browser, and notes what should come of it.
+fn Account.act(edit self, act: Act, painter: BrowserTab, looker: BrowserTab) {
+  match act {
+    :pour => {
+      painter.press("p")
+      (@hills, @own_hills, @is_wanted) = (@hills + 1, @own_hills + 1, true)
+      @try_to_keep()
+    }
+    :take_back => {
+      painter.press("z")
+      (@hills, @own_hills) = (@hills - 1, @own_hills - 1)
+      @try_to_keep()
+    }
+    :let_it_paint => {
+      // It's ready for another hill by then.
+      wait(13s)
+      press(painter, ["a"])
+      painter.press("a")
+      @hills += 1
+      @try_to_keep()
+    }
+    :remove_its_page => {
+      remove_open_page(looker)
+      (@on_page, @is_wanted) = (none, false)
+    }
+    :remove_another_page => if @old_pages.pop() is some(kept) {
+      looker.store_file(key_of(kept), none)
+    }
+  }
+
+  wait(1s)
+}
+
+// The old pages are bare.
+fn Account.expect_in_album(self, looker: BrowserTab) {
+  count = @old_pages.size + (if @on_page is none { 0 } else { 1 })
+  season = if @on_page is none { "Spring rain" } else { "Blue and green" }
+  landed = ((@on_page else 0) * 2000).with_commas()
+  wanted = if count == 0 { empty_album } else { "1 of {count}, {season} · {landed} landed" }
+  expect newest_page(looker).starts_with(wanted)
+}
+
+fn bare_page(seed: Int) -> AlbumPage {
+  kept = old_page(seed, 1)
+  AlbumPage { ..kept, tracing: Tracing { ..kept.tracing, hills: [], flowers: [] } }
+}
+
+test "whatever two tabs do as the store fills and empties, the album has what the rules say" {
+  set_time_limit(24m)
+  var rng = random.new(each(0..3)), account = Account { old_pages: List.filled_by(10, bare_page) }
+  painter = open_window(width: 640, height: 400)
+  for kept in account.old_pages { put_in_store(painter, kept) }
+  looker = open_looker()
+  press(painter, ["a", "n"])
+  wait(5s)
+  for _ in 0..50 {
+    account.is_store_full = rng.below(2) == 0
+    painter.set_storage_full(account.is_store_full)
+    acts = Act.all.filter(act => account.can(act))
+    account.act(acts[rng.below(acts.size)], painter, looker)
+    account.expect_in_album(looker)
   }
 }
