@@ -35,6 +35,9 @@ claim never uses Storage.set except [shelf.store, shelf.erase_mine, shelf.erase_
 claim never uses shelf.erase_mine except [shelf.remove]
 claim never uses shelf.remove except [studio.pass_on]
 
+// Nothing stores a page without first looking whether the viewer has removed it.
+claim never uses shelf.store except [shelf.try_to_store]
+
 var keyboard = shortcuts.Listener()
 
 // A key acts once when it's held. A browser would have Enter go on pressing its button.

@@ -14,11 +14,14 @@ data Reading { text: Text, page: AlbumPage? }
 var readings = Map<Text, Reading>()
 
 var news: Album? = none
-var last_stored: AlbumPage? = none
 
-// The latest page, if the browser wouldn't keep it, and the id of the last that the viewer was told
-// of.
-var refused: AlbumPage? = none
+// A sheet's page, and what has come of storing it. `key` is where it was last stored, so if nothing
+// is there, the viewer has removed it. It's none again once they've poured since.
+data Keeping { latest: AlbumPage, key: Text? = none, is_refused: Bool = false }
+
+var on_easel: Keeping? = none
+
+// The id of the last page that the viewer was told of.
 var complained_of: Text? = none
 
 live other_tabs = storage.watch("album/", on.outside_change: refresh())
@@ -88,19 +91,46 @@ fn erase_other(id: Str) -> Bool { await Storage.set_file(others_key(id), none) }
 pub action keep(kept: AlbumPage) {
   queue if running
 
-  // If another tab has taken this page out, only a new pour of the viewer's brings it back.
-  is_touch_up = @last_stored is some(last) and last.id == kept.id and last.pours == kept.pours
-  if is_touch_up and await Storage.get_file(key_of(kept)) is :missing { return }
+  var keeping = Keeping { latest: kept }
+  if @on_easel is some(earlier) and earlier.latest.id == kept.id { keeping = earlier }
+  await try_to_store(edit keeping, kept)
+  @on_easel = keeping
+}
 
-  if await store(kept) {
-    (@last_stored, @refused) = (kept, none)
-    if kept.is_mine() { _ = await erase_other(kept.id) }
-    refresh()
-  } else {
-    @refused = kept
-    if @complained_of != kept.id { complain("This picture couldn't be kept.") }
-    @complained_of = kept.id
+fn try_to_store(edit keeping: Keeping, kept: AlbumPage) {
+  // A page that has been in the album is stored only if it's still there, or for a new pour.
+  claim before store(_) {
+    if old keeping.key is some(key) {
+      kept.pours > old keeping.latest.pours or Storage.get_file(key) returned :found(_)
+    }
   }
+
+  // Nothing but a new pour makes it forget that, whether or not the browser takes it.
+  claim keeping.latest.pours == kept.pours
+  claim if old keeping.key is not none and keeping.key is none {
+    kept.pours > old keeping.latest.pours
+  }
+
+  is_new_pour = kept.pours > keeping.latest.pours
+  keeping.latest = kept
+  if copy keeping.key is some(key) {
+    match await Storage.get_file(key) {
+      :found(_) => {}
+      :missing => if is_new_pour { keeping.key = none } else { return }
+      :failed(_) => if not is_new_pour { return refuse(edit keeping) }
+    }
+  }
+
+  if not await store(kept) { return refuse(edit keeping) }
+  (keeping.key, keeping.is_refused) = (key_of(kept), false)
+  if kept.is_mine() { _ = await erase_other(kept.id) }
+  refresh()
+}
+
+fn refuse(edit keeping: Keeping) {
+  keeping.is_refused = true
+  if @complained_of != keeping.latest.id { complain("This picture couldn't be kept.") }
+  @complained_of = keeping.latest.id
 }
 
 // This may make room for the page of the sheet that's on the easel.
@@ -110,7 +140,9 @@ pub action remove(id: Text, easel_id: Text) {
   is_gone = await erase_other(id) and await erase_mine(id)
   if not is_gone { complain("This picture couldn't be removed.") }
   refresh()
-  if @refused is some(kept) and kept.id == easel_id { keep(kept) }
+  if @on_easel is some(keeping) and keeping.is_refused and keeping.latest.id == easel_id {
+    keep(keeping.latest)
+  }
 }
 
 fn complain(text: Str) { toasts.show(text, kind: :error, duration: 10s) }
