@@ -324,6 +324,43 @@ test "a removed page comes back only by a later pour, though one of its hills wa
   }
 }
 
+// The album has one old page, and the browser has refused both of the viewer's hills.
+fn after_refusals() -> BrowserTab {
+  painter = open_window()
+  put_in_store(painter, old_page(2, 1))
+  painter.set_storage_full(true)
+  for keys in [["a", "p"][..], ["p"]] {
+    press(painter, keys)
+    wait(30s)
+  }
+
+  painter
+}
+
+test "a refused picture is kept once another tab removes a page, while its own tab is hidden" {
+  set_time_limit(12m)
+  painter = after_refusals()
+  painter.hide()
+  looker = open_looker()
+  painter.set_storage_full(false)
+  remove_open_page(looker)
+  wait(1s)
+  expect newest_page(looker) == "1 of 1, Spring rain · 6,000 landed, 5 in flower"
+
+  painter.show()
+  clear_it(painter)
+  wait(5s)
+  expect newest_page(looker) == "1 of 1, Spring rain · 6,000 landed, 5 in flower"
+}
+
+test "a refused picture is tried a last time as it's cleared" {
+  set_time_limit(12m)
+  (painter, looker) = (after_refusals(), open_looker())
+  painter.set_storage_full(false)
+  clear_it(painter)
+  expect newest_page(looker) == "1 of 2, Spring rain · 6,000 landed, 5 in flower"
+}
+
 type Act = pour | take_back | let_it_paint | remove_its_page | remove_another_page
 
 // What the rules say of one sheet, by its numbers of hills. `on_page` is none while it has no page.
