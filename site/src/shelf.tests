@@ -415,6 +415,7 @@ fn Account.act(edit self, act: Act, painter: BrowserTab, looker: BrowserTab) {
     }
     :remove_another_page => if @old_pages.pop() is some(kept) {
       looker.store_file(key_of(kept), none)
+      @try_to_keep()
     }
   }
 
@@ -450,4 +451,33 @@ test "whatever two tabs do as the store fills and empties, the album has what th
     account.act(acts[rng.below(acts.size)], painter, looker)
     account.expect_in_album(looker)
   }
+}
+
+type Leaving = cleared_and_hidden | cleared_before_there_is_room | painted_over
+
+test "however a refused picture leaves the easel, it's kept if there's room, unless it was removed" {
+  set_time_limit(24m)
+  (leaving, is_removed) = (Leaving.all[each(0..3)], each(false, true))
+  painter = open_window(width: 640, height: 400)
+  put_in_store(painter, bare_page(2))
+  press(painter, ["a", "p"])
+  painter.set_storage_full(true)
+  press(painter, ["p"])
+  looker = open_looker()
+  if is_removed { remove_open_page(looker) }
+
+  painter.set_storage_full(leaving == :cleared_before_there_is_room)
+  if leaving == :painted_over {
+    press(painter, ["b"])
+    choose(painter, "Paint on")
+    choose(painter, "Clear it")
+  } else {
+    clear_it(painter)
+  }
+
+  if leaving == :cleared_and_hidden { painter.hide() }
+  painter.set_storage_full(false)
+  wait(5s)
+  wanted = if is_removed { "1 of 1, Spring rain · 0" } else { "1 of 2, Spring rain · 6,000" }
+  expect newest_page(looker).starts_with("{wanted} landed")
 }
