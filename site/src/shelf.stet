@@ -13,6 +13,9 @@ data Reading { text: Text, page: AlbumPage? }
 // Checking a page pours all of its peas, so it's done only once for each key and text.
 var readings = Map<Text, Reading>()
 
+// The album's keys, as they were last listed.
+var keys = Set<Text>()
+
 var news: Album? = none
 
 // A sheet's page, and what has come of storing it. `key` is where it was last stored, so if nothing
@@ -53,8 +56,12 @@ action refresh() {
     return
   }
 
-  keys = Set.of(files.map(entry => entry.0))
-  @readings.retain((key, _) => keys.has(key))
+  // If any tab has taken a page out, or has managed to put one in, there may be room now. This goes
+  // by the keys, since a removal is also heard of before its page has gone.
+  listed = Set.of(files.map(entry => entry.0))
+  if listed != @keys { tend(:try_again) }
+  @readings.retain((key, _) => listed.has(key))
+  @keys = listed
 
   var pages = List<AlbumPage>()
   for (key, file) in files {
@@ -88,13 +95,25 @@ fn store(kept: AlbumPage) -> Bool {
 fn erase_mine(id: Str) -> Bool { await Storage.set_file(mine_key(id), none) }
 fn erase_other(id: Str) -> Bool { await Storage.set_file(others_key(id), none) }
 
-pub action keep(kept: AlbumPage) {
+// What's to be done about the easel's page. `let_go` is for a sheet that has left the easel.
+pub type Errand = keep(AlbumPage) | try_again | let_go
+
+// The errands share one queue, so that a second try never stores an old picture over a newer one.
+pub action tend(errand: Errand) {
   queue if running
 
-  var keeping = Keeping { latest: kept }
-  if @on_easel is some(earlier) and earlier.latest.id == kept.id { keeping = earlier }
-  await try_to_store(edit keeping, kept)
-  @on_easel = keeping
+  if page_due(errand) is some(kept) {
+    var keeping = @on_easel else Keeping { latest: kept }
+    await try_to_store(edit keeping, kept)
+    @on_easel = keeping
+  }
+
+  if errand is :let_go { @on_easel = none }
+}
+
+fn page_due(errand: Errand) -> AlbumPage? {
+  if errand is :keep(kept) { return kept }
+  if @on_easel?.is_refused == true { @on_easel?.latest } else { none }
 }
 
 fn try_to_store(edit keeping: Keeping, kept: AlbumPage) {
@@ -133,16 +152,12 @@ fn refuse(edit keeping: Keeping) {
   @complained_of = keeping.latest.id
 }
 
-// This may make room for the page of the sheet that's on the easel.
-pub action remove(id: Text, easel_id: Text) {
+pub action remove(id: Text) {
   queue if running
 
   is_gone = await erase_other(id) and await erase_mine(id)
   if not is_gone { complain("This picture couldn't be removed.") }
   refresh()
-  if @on_easel is some(keeping) and keeping.is_refused and keeping.latest.id == easel_id {
-    keep(keeping.latest)
-  }
 }
 
 fn complain(text: Str) { toasts.show(text, kind: :error, duration: 10s) }

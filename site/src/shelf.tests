@@ -361,6 +361,19 @@ test "a refused picture is tried a last time as it's cleared" {
   expect newest_page(looker) == "1 of 2, Spring rain · 6,000 landed, 5 in flower"
 }
 
+test "a refused picture is kept once another tab stores a page, but not after it has left the easel" {
+  set_time_limit(12m)
+  (painter, has_left) = (open_window(width: 640, height: 400), each(false, true))
+  painter.set_storage_full(true)
+  press(painter, ["a", "p"])
+  if has_left { clear_it(painter) }
+  wait(5s)
+  painter.set_storage_full(false)
+  put_in_store(painter, bare_page(2))
+  wait(1s)
+  expect newest_page(open_looker()).starts_with(if has_left { "1 of 1" } else { "1 of 2" })
+}
+
 type Act = pour | take_back | let_it_paint | remove_its_page | remove_another_page
 
 // What the rules say of one sheet, by its numbers of hills. `on_page` is none while it has no page.
