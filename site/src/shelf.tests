@@ -374,6 +374,28 @@ test "a refused picture is kept once another tab stores a page, but not after it
   expect newest_page(open_looker()).starts_with(if has_left { "1 of 1" } else { "1 of 2" })
 }
 
+test "a refusal is told again if the picture has been kept since, and not otherwise" {
+  set_time_limit(12m)
+  tab = open_window()
+  put_in_store(tab, old_page(2, 1))
+  tab.set_storage_full(true)
+  press(tab, ["a", "p"])
+  expect tab.is_visible(complaint)
+  wait(15s)
+  tab.set_storage_full(false)
+  press(tab, ["b"])
+  remove_open_page(tab)
+  press(tab, ["b"])
+  expect not tab.is_visible(complaint)
+
+  tab.set_storage_full(true)
+  press(tab, ["p"])
+  expect tab.is_visible(complaint)
+  wait(15s)
+  press(tab, ["p", "p", "p"])
+  expect not tab.is_visible(complaint)
+}
+
 type Act = pour | take_back | let_it_paint | remove_its_page | remove_another_page
 
 // What the rules say of one sheet, by its numbers of hills. `on_page` is none while it has no page.
