@@ -106,6 +106,7 @@ pub action tend(errand: Errand) {
     var keeping = @on_easel else Keeping { latest: kept }
     await try_to_store(edit keeping, kept)
     @on_easel = keeping
+    if not keeping.is_refused { refresh() }
   }
 
   if errand is :let_go { @on_easel = none }
@@ -130,6 +131,13 @@ fn try_to_store(edit keeping: Keeping, kept: AlbumPage) {
     kept.pours > old keeping.latest.pours
   }
 
+  // The picture is stored, or stays removed, or else is marked as refused until it's stored.
+  claim (Storage.get_file returned :missing and kept.pours <= old keeping.latest.pours)
+    or keeping.is_refused == not store(kept) returned true
+
+  // The viewer is told just when that mark is made.
+  claim complain.calls.size == if keeping.is_refused and not old keeping.is_refused { 1 } else { 0 }
+
   is_new_pour = kept.pours > keeping.latest.pours
   keeping.latest = kept
   if copy keeping.key is some(key) {
@@ -143,7 +151,6 @@ fn try_to_store(edit keeping: Keeping, kept: AlbumPage) {
   if not await store(kept) { return refuse(edit keeping) }
   (keeping.key, keeping.is_refused) = (key_of(kept), false)
   if kept.is_mine() { _ = await erase_other(kept.id) }
-  refresh()
 }
 
 fn refuse(edit keeping: Keeping) {

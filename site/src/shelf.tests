@@ -406,6 +406,8 @@ type Account {
   old_pages: List<AlbumPage>,
   is_wanted: Bool = false,
   is_store_full: Bool = false,
+  is_refused: Bool = false,
+  is_notice_due: Bool = false,
 }
 
 // The sheet is kept to a few hills, since each takes the tests' GPU a while.
@@ -420,7 +422,10 @@ fn Account.can(self, act: Act) -> Bool {
 }
 
 fn Account.try_to_keep(edit self) {
-  if @is_wanted and not @is_store_full { @on_page = @hills }
+  if not @is_wanted { return }
+  @is_notice_due = @is_store_full and not @is_refused
+  @is_refused = @is_store_full
+  if not @is_store_full { @on_page = @hills }
 }
 
 // Does it in the browser, and notes what should come of it.
@@ -450,7 +455,7 @@ fn Account.act(edit self, act: Act, painter: BrowserTab, looker: BrowserTab) {
     }
     :remove_another_page => if @old_pages.pop() is some(kept) {
       looker.store_file(key_of(kept), none)
-      @try_to_keep()
+      if @is_refused { @try_to_keep() }
     }
   }
 
@@ -485,6 +490,8 @@ test "whatever two tabs do as the store fills and empties, the album has what th
     acts = Act.all.filter(act => account.can(act))
     account.act(acts[rng.below(acts.size)], painter, looker)
     account.expect_in_album(looker)
+    expect painter.is_visible(complaint) == account.is_notice_due
+    if replace(edit account.is_notice_due, false) { painter.click("Dismiss") }
   }
 }
 
