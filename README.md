@@ -29,12 +29,13 @@ The album is kept in this browser, and all of its tabs share it.
 - **Paint on** puts a copy of the page on the easel, as your picture, even before you pour on it. If the easel holds a picture of yours, it first asks "Clear your picture?". Only you add hills to the copy, and they get the peas that the sheet's next hills would have had. It's sealed once it's at rest. It gets a page of its own only when you pour on it, and the old page stays. The seasons go on from its own.
 - **How many.** A page is yours if you've ever poured on it, and yours have no limit. The album holds 12 others. When there's a thirteenth, it spares the six newest of those, and of the rest drops the one whose rarest flower is commonest, the oldest of equals. No flower counts as commonest of all.
 - **Remove** takes out any page, after asking "Remove this picture?". If that page's sheet is still on another tab's easel, it comes back only by a pour that you make afterward. Z, painting by itself, the seal, clearing the sheet and trying again never bring it back.
-- **Reloads and trouble.** If the newest page is yours, a visit says "Your last picture is in the album." If the browser won't keep a page, it says "This picture couldn't be kept." once for that sheet. It tries again when the picture changes, when any tab removes a page or adds one, and a last time as the picture leaves the easel. A tab that's closed or reloaded has no time for that last try. A page that can't be read, or that breaks a sheet's rules, is left out. It isn't counted or erased.
+- **Reloads and trouble.** If the newest page is yours, a visit says "Your last picture is in the album." If the browser won't keep a page, it says "This picture couldn't be kept.", and says so again only if the picture has been kept since. It tries again when the picture changes, when any tab removes a page or adds one, and a last time as the picture leaves the easel. A tab that's closed or reloaded has no time for that last try. A page that can't be read, or that breaks a sheet's rules, is left out. It isn't counted or erased.
 
 These must always hold:
 
 - A page is just the picture that was painted, with the same peas, hills and flowers in the same places, at every look and in any window. Keeping, reopening or painting on never gives a hill new peas.
 - No picture of yours leaves the album unless you choose "Remove it".
+- Unless you've removed it, your picture is in the album as you left it, or you've been told since it was last kept that it couldn't be.
 - A page that you've removed comes back only by a pour that you make afterward.
 - A seed paints the same picture, whatever the album holds and however long you look at it.
 - Taking back removes one hill of yours, with all of its own peas and flowers, and leaves no trace of it on the paper.

@@ -24,9 +24,6 @@ data Keeping { latest: AlbumPage, key: Text? = none, is_refused: Bool = false }
 
 var on_easel: Keeping? = none
 
-// The id of the last page that the viewer was told of.
-var complained_of: Text? = none
-
 live other_tabs = storage.watch("album/", on.outside_change: refresh())
 
 task read_at_first { refresh() }
@@ -154,9 +151,8 @@ fn try_to_store(edit keeping: Keeping, kept: AlbumPage) {
 }
 
 fn refuse(edit keeping: Keeping) {
+  if not keeping.is_refused { complain("This picture couldn't be kept.") }
   keeping.is_refused = true
-  if @complained_of != keeping.latest.id { complain("This picture couldn't be kept.") }
-  @complained_of = keeping.latest.id
 }
 
 pub action remove(id: Text) {
