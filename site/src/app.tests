@@ -751,29 +751,73 @@ test "the question fits a phone, whichever way it's held" {
   }
 }
 
-// The picture as it's saved, at the same moment in each visit.
-fn saved_picture(is_asking: Bool) -> List<u8> {
+// A small window, at the same moment in each visit.
+fn timed_visit() -> Visit {
   var visit = Visit()
   while visit.twin.sheet.age < 9.5 {
     wait(500ms)
     visit.twin.advance(0.5)
   }
 
-  visit.tab.resize(640, 400)
+  visit.shrink_window()
+  visit
+}
+
+fn save(tab: BrowserTab) -> List<u8> {
+  earlier = tab.downloads().size
+  tab.press("s")
+  expect becomes_true(5s, () => tab.downloads().size > earlier)
+  tab.downloads()[earlier].body
+}
+
+fn saved_picture(is_asking: Bool) -> List<u8> {
+  var visit = timed_visit()
   visit.tab.press("p")
   if is_asking { visit.tab.press("n") }
   visit.watch(1)
-  visit.tab.press("s")
-  expect becomes_true(5s, () => visit.tab.downloads().size > 0)
+  file = save(visit.tab)
   expect visit.tab.is_visible(question) == is_asking
-  file = visit.tab.downloads().last() else panic("one was saved")
   visit.tab.close()
-  file.body
+  file
 }
 
 test "the question isn't in a saved picture" {
   set_time_limit(12m)
   expect saved_picture(true) == saved_picture(false)
+}
+
+// Saves the picture so many seconds after a pour, and a second after the viewer has `pointed`.
+fn saved_after(seconds: Int, pointed: fn(BrowserTab)) -> (BrowserTab, List<u8>) {
+  var visit = timed_visit()
+  for key in ["a", "p"] { visit.tab.press(key) }
+  wait(1s * seconds)
+  pointed(visit.tab)
+  visit.watch(1)
+  (visit.tab, save(visit.tab))
+}
+
+fn hover(tab: BrowserTab) { tab.point_at(css("canvas"), 110.0, 150.0) }
+
+fn begin_drag(tab: BrowserTab) {
+  hover(tab)
+  tab.pointer_down()
+  tab.point_at(css("canvas"), 200.0, 300.0)
+}
+
+test "a saved picture has no funnel or pegs at the pointer, and a drag that's under way still pours" {
+  set_time_limit(24m)
+  (untouched, wanted) = saved_after(40, _ => {})
+  untouched.close()
+  (hovered, while_hovering) = saved_after(40, hover)
+  hovered.close()
+  expect while_hovering == wanted
+
+  (tab, while_dragging) = saved_after(40, begin_drag)
+  expect while_dragging == wanted
+  tab.set_gpu_drawing(false)
+  tab.pointer_up()
+  wait(15s)
+  expect tab.has_text(css(".tally"), "· 6,000 landed")
 }
 
 fn Visit.toggle_hurry(edit self) {
