@@ -820,6 +820,36 @@ test "a saved picture has no funnel or pegs at the pointer, and a drag that's un
   expect tab.has_text(css(".tally"), "· 6,000 landed")
 }
 
+type Pointing = mouse | mouse_button | mouse_drag | finger | ring | ring_drag
+
+fn point(tab: BrowserTab, way: Pointing) {
+  match way {
+    :mouse => hover(tab)
+    :mouse_button => {
+      hover(tab)
+      tab.pointer_down()
+    }
+    :mouse_drag => begin_drag(tab)
+    :finger => tab.finger_down(css("canvas"), 110.0, 150.0)
+    :ring => for _ in 0..13 { tab.press("left") }
+    :ring_drag => for key in List.filled(13, "left") + ["shift+down"] { tab.press(key) }
+  }
+}
+
+test "however the viewer points as a hill pours, the preview stays on the easel and out of the file" {
+  set_time_limit(24m)
+  (untouched, wanted) = saved_after(1, _ => {})
+  untouched.close()
+  for way in Pointing.all {
+    (tab, file) = saved_after(1, pointed => point(pointed, way))
+    expect file == wanted
+
+    // This is the frame in which it was saved.
+    expect tab.color_at(css("canvas"), 111.0, 141.0).r < 190
+    tab.close()
+  }
+}
+
 fn Visit.toggle_hurry(edit self) {
   @tab.press("h")
   @twin.is_hurrying = not @twin.is_hurrying
