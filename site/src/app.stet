@@ -38,6 +38,10 @@ claim never uses shelf.remove except [studio.pass_on]
 // Nothing stores a page without first looking whether the viewer has removed it.
 claim never uses shelf.store except [shelf.try_to_store]
 
+// No file is made but of a picture that has been painted afresh without the pointer's preview.
+claim never uses Files.download except [studio.download]
+claim never uses studio.download except [studio.save]
+
 var keyboard = shortcuts.Listener()
 
 // A key acts once when it's held. A browser would have Enter go on pressing its button.

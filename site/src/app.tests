@@ -767,7 +767,11 @@ fn save(tab: BrowserTab) -> List<u8> {
   earlier = tab.downloads().size
   tab.press("s")
   expect becomes_true(5s, () => tab.downloads().size > earlier)
-  tab.downloads()[earlier].body
+
+  // A blank picture would compress to almost nothing.
+  file = tab.downloads()[earlier].body
+  expect file.size > 50_000
+  file
 }
 
 fn saved_picture(is_asking: Bool) -> List<u8> {

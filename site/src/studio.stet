@@ -39,16 +39,16 @@ pub data Status {
 
 pub var status = Status {}
 pub var has_gpu: Bool? = none
-var screen: HTMLCanvasElement? = none
 var gpus_lost = 0
 var has_greeted = false
 var inputs: List<Input> = []
+var is_save_due = false
 
 pub fn send(input: Input) {
   if @has_gpu != true { return }
   match input {
     :toggle_sound => chimes.toggle()
-    :save => if @status.showing.has_picture() { save() }
+    :save => @is_save_due = true
     else => @inputs.push(input)
   }
 }
@@ -74,7 +74,6 @@ task find_gpu {
 pub fn play(canvas: HTMLCanvasElement) {
   claim before World.opening(_, _) { not World.opening called }
 
-  @screen = canvas
   var desk = Desk(World.opening(choose_seed(), fit(canvas)), page.uuid())
   loop {
     now = await Window.next_frame()
@@ -89,6 +88,16 @@ fn play_until_gpu_is_lost(edit desk: Desk, canvas: HTMLCanvasElement, start: F64
     now = await Window.next_frame()
     if @gpus_lost != lost_before { return }
     desk.resize(fit(canvas), tray_share())
+
+    // What's saved is what the viewer was looking at, so this comes before anything changes.
+    if replace(edit @is_save_due, false) {
+      if not desk.is_album_open {
+        save(edit picture, desk.easel, canvas)
+      } else if desk.viewing.world is some(world) {
+        save(edit page_picture, world, canvas)
+      }
+    }
+
     if shelf.take_news() is some(album) {
       desk.take_album(album)
       if not replace(edit @has_greeted, true) { greet(desk) }
@@ -131,10 +140,28 @@ fn greet(desk: Desk) {
   }
 }
 
-action save() {
+// The picture is painted again on a canvas of its own, so the screen keeps its preview.
+fn save(edit picture: Picture, world: World, screen: HTMLCanvasElement) {
+  claim before download(saved) {
+    last Picture.draw(_, painted, saved) returned _
+      and painted.preview() is none
+      and identical(painted.sheet, world.sheet)
+  }
+
+  var untouched = copy world
+  untouched.withdraw()
+  canvas = document.create_element("canvas")
+  canvas.width = screen.width
+  canvas.height = screen.height
+  picture.draw(untouched, canvas)
+  download(canvas)
+}
+
+action download(canvas: HTMLCanvasElement) {
   skip if running
 
-  canvas = @screen else return
+  // The canvas is blank until this frame's painting has been sent to the GPU.
+  await sleep(0s)
   if await canvas.blob("image/png") is some(image) {
     Files.download(File([image], "where-the-odd-peas-land.png"))
   } else {
