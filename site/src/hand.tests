@@ -1,6 +1,6 @@
 // The pointer on the canvas, in a browser.
 import test_tabs { BrowserTab, css, wait }
-import ./shelf { open_window, press }
+import ./shelf { open_window, press, reload }
 
 with test_tabs
 
@@ -19,11 +19,19 @@ fn widened_sheet() -> BrowserTab {
   tab
 }
 
-// Puts a finger on the Stray rattle aster, and moves it this far before it's lifted.
-fn slip(tab: BrowserTab, right: F64, down: F64) {
-  tab.finger_down(css("canvas"), 206.0, 528.0)
-  tab.finger_move(css("canvas"), 206.0 + right, 528.0 + down)
-  tab.finger_up()
+// Presses the Stray rattle aster, and moves this far before letting go.
+fn slip(tab: BrowserTab, right: F64, down: F64, is_mouse: Bool = false) {
+  if is_mouse {
+    tab.point_at(css("canvas"), 206.0, 528.0)
+    tab.pointer_down()
+    tab.point_at(css("canvas"), 206.0 + right, 528.0 + down)
+    tab.pointer_up()
+  } else {
+    tab.finger_down(css("canvas"), 206.0, 528.0)
+    tab.finger_move(css("canvas"), 206.0 + right, 528.0 + down)
+    tab.finger_up()
+  }
+
   wait(500ms)
 }
 
@@ -45,4 +53,44 @@ test "on a widened sheet, a finger that slips on a flower replays it, and a long
   slip(tab, 40.0, 0.0)
   wait(15s)
   expect tab.has_text(css(".tally"), "· 6,000 landed")
+}
+
+const ten_pixel_moves = [(10.0, 0.0), (-6.0, 8.0), (0.0, -10.0), (-8.0, -6.0)]
+
+test "up to 10 pixels is a touch and more is a drag, any way, for any pointer, screen or picture" {
+  set_time_limit(24m)
+  tab = widened_sheet()
+  if each(false, true) {
+    reload(tab)
+    press(tab, ["b"])
+  }
+
+  for (is_mouse, pixel_ratio) in [(true, 1.0), (false, 1.0), (false, 2.625), (true, 1.1)] {
+    tab.resize(390, 800, pixel_ratio)
+    for (right, down) in ten_pixel_moves {
+      slip(tab, right, down, is_mouse)
+      expect_replay_and_end_it(tab)
+    }
+
+    // On the easel it pours a hill, which is taken back before it can hide the flower.
+    slip(tab, 8.0, 7.0, is_mouse)
+    expect tab.count(css(".story")) == 0
+    press(tab, ["z"])
+  }
+
+  wait(15s)
+  expect tab.has_text(css(".tally"), "· 4,000 landed")
+}
+
+test "a longer move is still a touch where it's short beside the sheet" {
+  set_time_limit(12m)
+  tab = open_window()
+  press(tab, ["a"])
+  wait(20s)
+  tab.point_at(css("canvas"), 1000.0, 175.0)
+  tab.pointer_down()
+  tab.point_at(css("canvas"), 1040.0, 175.0)
+  tab.pointer_up()
+  wait(500ms)
+  expect tab.count(css(".story")) == 1
 }
