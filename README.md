@@ -10,6 +10,7 @@ Inky peas rattle through 28 rows of pegs, 2,000 to a funnel. Their strokes gathe
 
 - **Touch the paper** to place a funnel, or drag from there to pull out the foot of its hill. The dots in the tray choose its ink. A sheet holds 24 hills. A funnel that would be too high or too low is moved to where its hill fits. Pouring beside the sheet, in a window that has been widened, widens the sheet.
 - **Touch any flower** to replay its fall and learn its odds. Where flowers overlap, that's the one on top. Touch the paper or press Escape to go back.
+- **A touch may slip.** A finger or mouse that's let go within 10 pixels of where it was pressed has touched and not dragged, however small the sheet is shown, on the easel or on a page. On a large sheet it may slip farther.
 - **The arrow keys** move a ring over the paper, and Enter touches there. With Shift they begin a drag, which Enter finishes and Escape calls off.
 - **The tray's buttons** pour a hill (P), take one back (Z), replay the falls from the luckiest down (R), stop or start the painting by itself (A), hurry it (H), take a fresh sheet (N), turn on sound (M), save the picture (S) and open the album (B). A finished picture stays for 25 seconds. If you've poured on it, or it isn't painting by itself, it stays until you take a fresh sheet.
 - **Save the picture** makes a file of what's on the paper, without the faint funnel and pegs that follow the pointer, even during a drag. A hill that's really pouring keeps its own. Saving changes nothing on the easel.
