@@ -73,6 +73,22 @@ test "on a phone, a touch on the button makes room on a full sheet" {
   expect tab.is_enabled("Pour a hill") and not tab.has_text(css(".hint"), "full")
 }
 
+test "a full sheet that loses a hill as it pours is finished, and the room is the viewer's" {
+  set_time_limit(24m)
+  tab = open_window(width: 640, height: 400)
+  for _ in 0..23 { tab.press("p") }
+  wait(2s)
+  press(tab, ["z"])
+  wait(60s)
+  expect tally(tab) == "Spring rain · 46,000 landed, 42 in flower"
+  expect tab.texts(css(".hint")) == ["Your picture stays until you take a fresh sheet."]
+
+  press(tab, ["z"])
+  wait(20s)
+  expect tally(tab) == "Spring rain · 44,000 landed, 41 in flower"
+  expect tab.attribute("Paint by itself", "aria-pressed") == "true"
+}
+
 test "nothing is taken back in the album, or of what a copy came with" {
   set_time_limit(24m)
   tab = after_pouring(1)

@@ -683,6 +683,38 @@ test "the room that's made on a full sheet is the viewer's, and the composer goe
   expect world.sheet.hills.size == 11 and world.seal == 1
 }
 
+// Its landed peas and its open flowers.
+fn World.tally(self) -> (Int, Int) {
+  (@sheet.hills.sum(hill => hill.pour.landed), @sheet.vines.count(vine => vine.is_in_bloom()))
+}
+
+test "a full sheet that loses a hill as it pours is sealed, and the viewer can fill it again" {
+  var world = World { ..with_pours(23), is_composing: true }
+  world.run_for(2)
+  world.take_back()
+  world.run_for(60)
+  expect world.tally() == (46_000, 42) and world.seal == 1 and world.awaits_fresh_sheet()
+  world.pour_somewhere()
+  world.run_for(30)
+  expect world.tally() == (48_000, 43)
+}
+
+test "all the room that's made on a full sheet is the viewer's, and the next sheet paints itself" {
+  var world = World { ..with_pours(23), is_composing: true }
+  world.run_for(30)
+  for _ in 0..2 { world.take_back() }
+  world.run_for(60)
+  expect world.tally() == (44_000, 41)
+
+  for _ in 0..21 { world.take_back() }
+  world.run_for(200)
+  expect world.tally() == (2000, 2) and world.seal == 1 and world.is_composing
+
+  world.take_step(:clear_for_good)
+  world.run_for(160)
+  expect world.sheet.season.title == "Blue and green" and world.tally().0 == 22_000
+}
+
 test "a sheet that was widened stays so" {
   var world = with_pours(0)
   world.resize(3)
