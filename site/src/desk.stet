@@ -106,6 +106,9 @@ fn apply_to_easel(edit world: World, input: Input) {
     world.clearing is not none
   }
 
+  // The composer has finished with a full sheet, and nothing that the viewer does brings it back.
+  claim if old world.sheet.hills.size == 24 or old world.is_composed() { world.is_composed() }
+
   match input {
     :point(uv) => world.point(uv)
     :press(uv) => world.press(uv)

@@ -121,6 +121,12 @@ pub fn World.advance(edit self, seconds: F32) {
   claim @sheet.follows(old @sheet) or (old @clearing is not none and @sheet.hills.is_empty())
   claim Sheet.new.calls.size <= 1
 
+  // Once the composer has finished with a sheet, time adds no hill to it.
+  claim if old @is_composed() {
+    (@is_composed() and @sheet.hills.size == old @sheet.hills.size)
+      or (old @clearing is not none and @sheet.hills.is_empty())
+  }
+
   // None of the composer's hills is ever listed as the viewer's.
   claim @placed == old @placed or (@placed.is_empty() and @sheet.hills.is_empty())
 
@@ -164,6 +170,9 @@ fn World.admire(edit self, seconds: F32) {
   is_wanted = not @is_composing or @is_viewers() or @hand?.press is not none
   if @seconds_admired > admiring_seconds and not is_wanted { @clear() }
 }
+
+// Whether painting by itself has nothing more to add to this sheet.
+pub spec fn World.is_composed(self) -> Bool { @composer.is_done(@sheet) }
 
 // The copy of a page is the viewer's picture, even before they've poured on it.
 fn World.is_viewers(self) -> Bool { @pours() > 0 or @copied is not none }

@@ -715,6 +715,27 @@ test "all the room that's made on a full sheet is the viewer's, and the next she
   expect world.sheet.season.title == "Blue and green" and world.tally().0 == 22_000
 }
 
+test "whatever a viewer does with a sheet that has been full, only they add to it, and it's sealed" (
+  seed: u32,
+  pours: u8,
+  taken_back: u8,
+  steps: Steps,
+) {
+  // Either the viewer or the composer pours its last hill.
+  var world = World.opening(seed, 1.6)
+  for _ in 0..23 - pours % 4 { world.pour_somewhere() }
+  while not world.sheet.is_full() { world.run_for(1) }
+  composed = 24 - world.placed.size
+
+  for _ in 0..=taken_back % 24 { world.take_back() }
+  for step in steps {
+    if step is not :give_up_picture | :clear_for_good { world.take_step(step) }
+  }
+
+  world.run_for(45)
+  expect world.sheet.hills.size - world.placed.size == composed and world.seal == 1
+}
+
 test "a sheet that was widened stays so" {
   var world = with_pours(0)
   world.resize(3)
