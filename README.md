@@ -14,8 +14,9 @@ Inky peas rattle through 28 rows of pegs, 2,000 to a funnel. Their strokes gathe
 - **The arrow keys** move a ring over the paper, and Enter touches there. With Shift they begin a drag, which Enter finishes and Escape calls off.
 - **The tray's buttons** pour a hill (P), take one back (Z), replay the falls from the luckiest down (R), stop or start the painting by itself (A), hurry it (H), take a fresh sheet (N), turn on sound (M), save the picture (S) and open the album (B). A finished picture stays for 25 seconds. If you've poured on it, or it isn't painting by itself, it stays until you take a fresh sheet.
 - **Save the picture** makes a file of what's on the paper, without the faint funnel and pegs that follow the pointer, even during a drag. A hill that's really pouring keeps its own. Saving changes nothing on the easel.
-- **Take back a hill** takes away the latest hill of yours that's on the easel's sheet, finished or still pouring, with all that grew from it. It doesn't ask. That hill's ink becomes your next, and any replay ends. It never takes a hill that the picture painted by itself or that a copy came with, and does nothing while the mist rises or in the album. The other hills and their flowers, the seal and any widening stay. If the sheet was full, painting by itself leaves its last place for you from then on.
-- **The peas of a hill that you take back** go to the next hill that's poured, by you or by itself. So you can pour the same hill in a better place, but can't try again for a luckier one.
+- **Take back a hill** takes away the latest hill of yours that's on the easel's sheet, finished or still pouring, with all that grew from it. It doesn't ask. That hill's ink becomes your next, and any replay ends. It never takes a hill that the picture painted by itself or that a copy came with, and does nothing while the mist rises or in the album. The other hills and their flowers, the seal and any widening stay.
+- **Once a sheet has been full,** painting by itself adds nothing more to it. All the room that you make is yours, and it's sealed once it's at rest.
+- **The peas of a hill that you take back** go to the next hill that's poured, by you or by itself. So you're only sure of getting them while it isn't painting by itself. Then you can pour the same hill in a better place, but can't try again for a luckier one.
 - **If you've poured on a sheet,** finished or not, and even if you've taken it all back, Fresh sheet and N ask "Clear your picture?", and only "Clear it" clears it. "Keep it", Escape or a touch anywhere else closes the question and does nothing more. Meanwhile the painting goes on, and the tray's keys still work, so S saves the picture.
 
 An address such as `/?seed=7` paints the same picture each time, in a window of the same shape. Nothing is rigged, so about one hill in six has no flower at all.

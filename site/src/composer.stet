@@ -7,7 +7,7 @@ import ./board { Board }
 import ./funnel { Funnel }
 import ./hill { pour_seconds }
 import ./palette { ink_count }
-import ./sheet { Sheet, most_hills }
+import ./sheet { Sheet }
 
 pub const hills_in_a_range = 11
 const moving_seconds: F32 = 2.2
@@ -20,8 +20,8 @@ pub type Composer {
   pub readonly begun: Size = 0,
   latest: Size? = none,
   clock: F32 = 0,
-  spares_last_place: Bool = false,
 }
+  claim @begun <= @plan.size
 
 pub fn Composer.new(edit rng: Rng, sheet: Sheet) -> Composer {
   var plan = List<Board>()
@@ -70,19 +70,18 @@ pub fn Composer.advance(edit self, seconds: F32) { @clock += seconds }
 
 pub fn Composer.pour_when_ready(edit self, edit sheet: Sheet) {
   is_free = @begun == 0 or @clock >= seconds_per_hill
-  must_wait = @spares_last_place and sheet.hills.size == most_hills - 1
-  if is_free and not must_wait and not @is_done(sheet) {
+  if is_free and not @is_done(sheet) {
     @latest = sheet.pour(@plan[@begun], @begun % ink_count, delay: moving_seconds)
     @begun += 1
     @clock = 0
   }
 }
 
-// The viewer is about to take this hill back. If that makes room on a full sheet, the room is
-// theirs, or the composer would fill it before they could pour again.
+// The viewer is about to take this hill back. All the room that they make on a full sheet is
+// theirs, so the rest of the plan is given up.
 pub fn Composer.allow_for_taking_back(edit self, sheet: Sheet, number: Size) {
   if @latest is some(latest) and latest > number { @latest = latest - 1 }
-  if sheet.is_full() { @spares_last_place = true }
+  if sheet.is_full() { @plan.truncate(@begun) }
 }
 
 // The funnel swings as it's carried to its next hill, and fills with the new color on the way. It

@@ -481,9 +481,9 @@ test "whatever a viewer does, a sheet at rest is sealed just if its range is fin
 ) {
   var world = World.opening(seed, 1.6)
   world.run_for(110 + seconds % 40)
-  var sealed_when_full: Int? = none
+  var once_full: Int? = none
   for step in steps {
-    if world.sheet.is_full() and world.seal > 0 { sealed_when_full = world.sheet_number }
+    if world.sheet.is_full() { once_full = world.sheet_number }
     world.take_step(step)
   }
 
@@ -491,7 +491,7 @@ test "whatever a viewer does, a sheet at rest is sealed just if its range is fin
   world.run_for(45)
   hills = world.sheet.hills.size
   is_finished = hills - world.placed.size == 11 or hills == 24
-  expect world.seal == if is_finished or sealed_when_full == world.sheet_number { 1 } else { 0 }
+  expect world.seal == if is_finished or once_full == world.sheet_number { 1 } else { 0 }
 }
 
 test "a finger that trembles does what a steady one would, however the view moves under it" (
@@ -669,7 +669,7 @@ test "a slip that's taken back at once leaves the seed's own range, and it stays
   expect world.sheet_number == 0 and world.awaits_fresh_sheet()
 }
 
-test "the room that's made on a full sheet is the viewer's, and the composer goes on if there's more" {
+test "the room that's made on a full sheet is the viewer's, and stays so if they fill it again" {
   var world = World { ..with_pours(23), is_composing: true }
   world.run_for(30)
   world.take_back()
@@ -680,7 +680,7 @@ test "the room that's made on a full sheet is the viewer's, and the composer goe
 
   for _ in 0..23 { world.take_back() }
   world.run_for(150)
-  expect world.sheet.hills.size == 11 and world.seal == 1
+  expect world.sheet.hills.size == 1 and world.seal == 1
 }
 
 // Its landed peas and its open flowers.
