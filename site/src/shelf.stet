@@ -122,10 +122,16 @@ fn try_to_store(edit keeping: Keeping, kept: AlbumPage) {
     }
   }
 
-  // Nothing but a new pour makes it forget that, whether or not the browser takes it.
+  // It notes where the page went, and forgets that only for a pour that finds the page gone. A pour
+  // is new just once, whether or not the browser takes it.
   claim keeping.latest.pours == kept.pours
-  claim if old keeping.key is not none and keeping.key is none {
-    kept.pours > old keeping.latest.pours
+  claim if store(kept) returned true {
+    keeping.key == key_of(kept)
+  } else {
+    keeping.key == old keeping.key
+      or (keeping.key is none
+        and kept.pours > old keeping.latest.pours
+        and Storage.get_file returned :missing)
   }
 
   // The picture is stored, or stays removed, or else is marked as refused until it's stored.

@@ -396,9 +396,44 @@ test "a refusal is told again if the picture has been kept since, and not otherw
   expect not tab.is_visible(complaint)
 }
 
+test "a page that's removed in the very frame that it loses a hill stays out" {
+  set_time_limit(12m)
+  (painter, looker) = (open_window(width: 640, height: 400), open_looker())
+  press(painter, ["a"])
+  for _ in 0..3 {
+    press(painter, ["p"])
+    wait(500ms)
+    choose(looker, "Remove")
+    looker.click("Remove it")
+    painter.press("z")
+    wait(1s)
+    expect newest_page(looker) == empty_album
+  }
+}
+
+test "neither a seal nor a second try brings back the removed page of a refused picture" {
+  set_time_limit(12m)
+  painter = open_window(width: 640, height: 400)
+  put_in_store(painter, AlbumPage { ..bare_page(2), is_sealed: false })
+  press(painter, ["b"])
+  choose(painter, "Paint on")
+  press(painter, ["p"])
+  painter.set_storage_full(true)
+  press(painter, ["p"])
+  looker = open_looker()
+  painter.set_storage_full(false)
+  expect newest_page(looker).starts_with("1 of 2, Spring rain · 2,000 landed")
+  remove_open_page(looker)
+  expect not painter.has_text(css(".hint"), "Your picture stays")
+  wait(20s)
+  expect painter.has_text(css(".hint"), "Your picture stays")
+  expect newest_page(looker).starts_with("1 of 1, Spring rain · 0 landed")
+}
+
 type Act = pour | take_back | let_it_paint | remove_its_page | remove_another_page
 
-// What the rules say of one sheet, by its numbers of hills. `on_page` is none while it has no page.
+// What the rules say of one sheet, by its numbers of hills. `on_page` is none while it has no page,
+// and `is_wanted` says whether the viewer has poured since they last removed it.
 type Account {
   hills: Int = 0,
   own_hills: Int = 0,

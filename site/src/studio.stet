@@ -114,6 +114,7 @@ fn play_until_gpu_is_lost(edit desk: Desk, canvas: HTMLCanvasElement, start: F64
 
     // The viewer may leave the tab before the mist has covered the sheet.
     if desk.easel.clearing is not none and not was_clearing { shelf.tend(:try_again) }
+
     if not desk.is_album_open {
       picture.draw(desk.easel, canvas)
     } else if desk.viewing.world is some(world) {
