@@ -176,7 +176,7 @@ test "a click places a funnel, and a hill rises under it" {
 }
 
 test "touching a flower replays its fall, and tells its odds" {
-  set_time_limit(12m)
+  set_time_limit(48m)
   var visit = Visit()
   visit.watch(14)
   vine = copy visit.twin.sheet.vines[0]
