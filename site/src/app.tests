@@ -1,7 +1,8 @@
 import shading { Vec2, vec2 }
-import test_tabs { BrowserTab, TestColor, becomes_true, css, open_blank_tab, open_tab, wait }
+import test_tabs { BrowserTab, TestColor, becomes_true, css, open_tab, wait }
 import ./album { AlbumPage }
 import ./hill { Hill }
+import ./in_browser/tabs { draw_a_frame, open_window, reload, small_quiet_window, touch }
 import ./paint/air
 import ./paint/blossom
 import ./paint/foliage
@@ -11,7 +12,6 @@ import ./paint/seal
 import ./palette { Palette, Season }
 import ./pea { Pea, depth_after }
 import ./ridge { Ridge }
-import ./shelf
 import ./tracing { Tracing }
 import ./vine { Vine }
 import ./world { World }
@@ -22,13 +22,7 @@ with test_tabs
 type Visit { tab: BrowserTab, twin: World, window: Vec2 = vec2(1600, 1000) }
 
 fn Visit.new(seed: Int = 7, width: Int = 1600) -> Visit {
-  tab = open_blank_tab()
-  tab.add_gpu()
-  tab.resize(width, 1000)
-  tab.set_frame_rate(2)
-  tab.visit("/?seed={seed}")
-  tab.set_gpu_drawing(false)
-  wait(500ms)
+  tab = open_window(seed, width, running_for: 500ms)
 
   // The page has had a frame or two by now, depending on how soon it found its GPU.
   var twin = World.opening(seed, F32(width) / 1000)
@@ -49,10 +43,8 @@ fn Visit.watch(edit self, seconds: Int) {
   for _ in 0..seconds * 2 { @twin.advance(0.5) }
 }
 
-fn Visit.tap(edit self, at: Vec2) {
-  @tab.point_at(css("canvas"), F64(at.x), F64(at.y))
-  @tab.pointer_down()
-  @tab.pointer_up()
+fn Visit.touch(edit self, at: Vec2) {
+  touch(@tab, F64(at.x), F64(at.y))
   @twin.press(at / @window)
   @twin.release()
 }
@@ -114,7 +106,7 @@ test "a hill is as high as its heap" {
 test "a funnel of peas stands over its pegs, and the first pea is where its route says" {
   set_time_limit(12m)
   var visit = Visit()
-  visit.tap(vec2(300, 400))
+  visit.touch(vec2(300, 400))
   visit.watch(1)
   expect visit.lightness(vec2(300, 365)) < 140
 
@@ -133,7 +125,7 @@ test "the strokes make a veil over the hill, and none where no pea went" {
   set_time_limit(12m)
   var visit = Visit()
   visit.stop_composer()
-  visit.tap(vec2(500, 500))
+  visit.touch(vec2(500, 500))
   visit.watch(1)
   board = visit.twin.sheet.hills[1].board
   (middle, edge) = (board.place(-0.25, 22), board.place(-13.25, 27))
@@ -167,7 +159,7 @@ test "a click places a funnel, and a hill rises under it" {
   set_time_limit(12m)
   var visit = Visit()
   visit.stop_composer()
-  visit.tap(vec2(300, 400))
+  visit.touch(vec2(300, 400))
   visit.watch(1)
   slope = vec2(300, visit.twin.sheet.hills[1].board.ground - 150)
   expect visit.lightness(vec2(300, 365)) < 140 and visit.lightness(slope) > 220
@@ -180,7 +172,7 @@ test "touching a flower replays its fall, and tells its odds" {
   var visit = Visit()
   visit.watch(14)
   vine = copy visit.twin.sheet.vines[0]
-  visit.tap(vine.crown)
+  visit.touch(vine.crown)
   visit.watch(4)
 
   // The pea has struck thirteen pegs, and the stem is gilded only as far as that.
@@ -218,7 +210,7 @@ test "a pea that strays twelve slots to the right gets a great blossom, and its 
     expect colors.any(color => color.b > color.g)
   }
 
-  visit.tap(vine.crown)
+  visit.touch(vine.crown)
   visit.tab.set_gpu_drawing(false)
   wait(9s)
   expect visit.tab.has_text(css(".story h2"), "Preposterous")
@@ -386,7 +378,7 @@ test "a new hill covers the one behind it, in the ink that was chosen" {
   visit.stop_composer()
   visit.tab.click("Ink 5")
   blue = copy visit.twin.sheet.hills[0].board
-  visit.tap(blue.spout - vec2(0, 80))
+  visit.touch(blue.spout - vec2(0, 80))
   visit.watch(14)
   overlap = visit.color(blue.place(0, 33))
   expect overlap.g > overlap.b + 5 and overlap.g > overlap.r + 10
@@ -409,20 +401,6 @@ test "mist rises over a cleared picture, and the next sheet has none of its rain
   expect visit.color(board.place(0, 42)).r > 230
 }
 
-// A small window that isn't painting by itself, for tests that need no twin.
-fn quiet_tab() -> BrowserTab {
-  tab = open_blank_tab()
-  tab.add_gpu()
-  tab.resize(640, 400)
-  tab.set_frame_rate(2)
-  tab.visit("/?seed=7")
-  tab.set_gpu_drawing(false)
-  wait(1s)
-  tab.press("a")
-  wait(1s)
-  tab
-}
-
 fn hold(tab: BrowserTab, key: Str, repeats: Int) {
   tab.key_down(key)
   for _ in 0..repeats { tab.key_repeat(key) }
@@ -432,14 +410,14 @@ fn hold(tab: BrowserTab, key: Str, repeats: Int) {
 
 test "holding P down doesn't fill the sheet" {
   set_time_limit(12m)
-  tab = quiet_tab()
+  tab = small_quiet_window()
   hold(tab, "p", 30)
   expect tab.is_enabled("Pour a hill")
 }
 
 test "a key that's held acts once, as a shortcut or on a button" {
   set_time_limit(12m)
-  tab = quiet_tab()
+  tab = small_quiet_window()
   hold(tab, "p", 3)
   tab.focus("Pour a hill")
   hold(tab, "enter", 3)
@@ -457,16 +435,13 @@ test "a key that's held acts once, as a shortcut or on a button" {
 
 // Whether there's a funnel of ink over this spout, on bare sky.
 fn shows_funnel(tab: BrowserTab, x: F64, y: F64) -> Bool {
-  tab.set_gpu_drawing(true)
-  wait(500ms)
-  color = tab.color_at(css("canvas"), x, y - 14.0)
-  tab.set_gpu_drawing(false)
-  color.r < 190
+  draw_a_frame(tab)
+  tab.color_at(css("canvas"), x, y - 14.0).r < 190
 }
 
 test "a finger that's lifted while the GPU is away leaves no funnel hanging" {
   set_time_limit(12m)
-  tab = quiet_tab()
+  tab = small_quiet_window()
   tab.finger_down(css("canvas"), 80.0, 160.0)
   expect shows_funnel(tab, 80.0, 160.0)
   tab.lose_gpu(1s)
@@ -478,7 +453,7 @@ test "a finger that's lifted while the GPU is away leaves no funnel hanging" {
 
 test "however a press ends while the GPU is away, it's over, and the next one pours" {
   set_time_limit(12m)
-  tab = quiet_tab()
+  tab = small_quiet_window()
   for ending in ["lift", "cancel", "click"] {
     for is_seen_first in [true, false] {
       if ending == "click" {
@@ -511,7 +486,7 @@ test "however a press ends while the GPU is away, it's over, and the next one po
 // The keys aim from (320, 160) in this window, in steps of 16 across and 10 down.
 test "a funnel can be placed with the keyboard alone" {
   set_time_limit(12m)
-  tab = quiet_tab()
+  tab = small_quiet_window()
   hold(tab, "left", 14)
   tab.press("enter")
   wait(1s)
@@ -533,7 +508,7 @@ fn survey(tab: BrowserTab) -> List<Bool> {
 
 test "the keyboard can call off a drag, size a hill and touch a flower, just as a mouse does" {
   set_time_limit(12m)
-  by_mouse = quiet_tab()
+  by_mouse = small_quiet_window()
   by_mouse.point_at(css("canvas"), 160.0, 60.0)
   by_mouse.pointer_down()
   by_mouse.point_at(css("canvas"), 352.0, 360.0)
@@ -542,7 +517,7 @@ test "the keyboard can call off a drag, size a hill and touch a flower, just as 
   by_mouse.close()
   expect wanted.count(is_blue => is_blue) >= 3
 
-  tab = quiet_tab()
+  tab = small_quiet_window()
   for (key, times) in [
     ("shift+left", 5),
     ("escape", 1),
@@ -569,7 +544,7 @@ test "the keyboard can call off a drag, size a hill and touch a flower, just as 
 
 test "an address paints the same picture again only if it has a seed" {
   set_time_limit(12m)
-  tab = quiet_tab()
+  tab = small_quiet_window()
 
   // Peas land at the same pace for any seed, so their count marks the same moment in each visit.
   var world = World.opening(0, 1.6)
@@ -595,26 +570,17 @@ test "an address paints the same picture again only if it has a seed" {
 
 test "a slip onto Fresh sheet doesn't wipe the viewer's picture" {
   set_time_limit(12m)
-  tab = quiet_tab()
+  tab = small_quiet_window()
   tab.press("p")
   tab.click("Fresh sheet")
   wait(20s)
   expect tab.has_text(css(".tally"), "Spring rain · 4,000 landed")
 }
 
-// Clicks whatever is at this place in the window. Around a dialog, that's its backdrop.
-fn touch_at(tab: BrowserTab, x: F64, y: F64) {
-  top = css(if tab.count(css("dialog")) > 0 { "dialog" } else { "body" })
-  box = tab.bounding_box(top)
-  tab.point_at(top, x - box.x, y - box.y)
-  tab.pointer_down()
-  tab.pointer_up()
-}
-
 test "no key or tool clears the viewer's picture, even if it's pressed twice" {
   set_time_limit(12m)
-  tab = quiet_tab()
-  touch_at(tab, 80.0, 160.0)
+  tab = small_quiet_window()
+  touch(tab, 80.0, 160.0)
   for key in tray.commands.map(command => command.keys) + ["enter", "space"] {
     for _ in 0..2 {
       tab.press(key)
@@ -624,7 +590,7 @@ test "no key or tool clears the viewer's picture, even if it's pressed twice" {
 
   for tool in tab.bounding_boxes(css(".tray button")) {
     for _ in 0..2 {
-      touch_at(tab, tool.x + tool.width / 2.0, tool.y + tool.height / 2.0)
+      touch(tab, tool.x + tool.width / 2.0, tool.y + tool.height / 2.0)
       wait(500ms)
     }
   }
@@ -691,7 +657,7 @@ test "a touch on the paper or Escape closes the question, and does nothing else"
     tab.click("Fresh sheet")
     wait(500ms)
     expect tab.is_visible(question)
-    if is_touched { touch_at(tab, 300.0, 700.0) } else { tab.press("escape") }
+    if is_touched { touch(tab, 300.0, 700.0) } else { tab.press("escape") }
     wait(500ms)
     expect not tab.is_visible(question) and tab.is_focused("Fresh sheet")
   }
@@ -703,7 +669,7 @@ test "a touch on the paper or Escape closes the question, and does nothing else"
   tab.press("r")
   for is_touched in [true, false] {
     ask(tab)
-    if is_touched { touch_at(tab, 300.0, 700.0) } else { tab.press("escape") }
+    if is_touched { touch(tab, 300.0, 700.0) } else { tab.press("escape") }
     wait(2s)
     expect not tab.is_visible(question) and tab.count(css(".story")) == 1
   }
@@ -711,7 +677,7 @@ test "a touch on the paper or Escape closes the question, and does nothing else"
 
 test "the question outlasts a held Enter, a finger that was down already, and a lost GPU" {
   set_time_limit(12m)
-  tab = quiet_tab()
+  tab = small_quiet_window()
   tab.press("p")
   tab.finger_down(css("canvas"), 80.0, 160.0)
   tab.focus("Fresh sheet")
@@ -738,7 +704,7 @@ test "the question outlasts a held Enter, a finger that was down already, and a 
 
 test "the question fits a phone, whichever way it's held" {
   set_time_limit(12m)
-  tab = quiet_tab()
+  tab = small_quiet_window()
   tab.press("p")
   ask(tab)
   for (width, height) in [(320, 568), (568, 320)] {
@@ -1008,7 +974,7 @@ test "each replay shows that flower's own plant and hill, and fades the rest" {
 test "a replay gilds its own vine, and brings a landing from beyond the edge into view" {
   set_time_limit(48m)
   var visit = finished_visit()
-  visit.tap(vec2(316, 165))
+  visit.touch(vec2(316, 165))
   visit.watch(11)
   landing = visit.replayed().board.landing(visit.replayed().route)
   pixel = (landing - visit.twin.view.top_left) / visit.twin.view.size * visit.window
@@ -1067,7 +1033,7 @@ fn Visit.resize(edit self, width: Int, height: Int) {
 // Reloads, and opens the album. Its page has to be the picture that the twin has painted.
 fn Visit.reopen(edit self) {
   @tab.set_gpu_drawing(false)
-  shelf.reload(@tab)
+  reload(@tab)
   @tab.press("b")
   (painted, is_sealed) = (copy @twin.sheet, @twin.seal > 0)
   kept = AlbumPage {
@@ -1126,7 +1092,7 @@ test "a sheet that was widened is shown whole, in the narrow window that it bega
   visit.resize(1600, 1000)
   wait(500ms)
   visit.twin.advance(0.5)
-  visit.tap(vec2(100, 400))
+  visit.touch(vec2(100, 400))
   visit.watch(30)
   visit.resize(800, 1000)
 
@@ -1155,7 +1121,7 @@ test "a hill that's taken back as it pours leaves no funnel, pegs, peas or rain"
   visit.stop_composer()
   visit.watch(30)
   visit.tab.click("Ink 2")
-  visit.tap(vec2(400, 300))
+  visit.touch(vec2(400, 300))
   visit.watch(6)
   hill = copy visit.twin.sheet.hills[1]
   expect visit.lightness(vec2(400, 280)) < 160 and visit.lightness(hill.board.place(0.25, 22)) < 210

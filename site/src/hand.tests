@@ -1,6 +1,6 @@
 // The pointer on the canvas, in a browser.
 import test_tabs { BrowserTab, css, wait }
-import ./shelf { open_window, press, reload }
+import ./in_browser/tabs { open_window, press, reload }
 
 with test_tabs
 

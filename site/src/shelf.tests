@@ -1,41 +1,14 @@
 import random
-import test_tabs { BrowserTab, css, open_blank_tab, wait }
+import test_tabs { BrowserTab, css, wait }
 import time
+import ./in_browser/tabs { caption, choose, clear_it, open_window, press, reload, remove_open_page }
 import ./tracing { Tracing }
-import ./viewing { caption, choose }
 import ./world { World }
 
 with test_tabs
 
 const greeting = "Your last picture is in the album."
 const complaint = "This picture couldn't be kept."
-
-// A window that draws nothing until it's told to.
-pub fn open_window(seed: Int = 7, width: Int = 1600, height: Int = 1000) -> BrowserTab {
-  tab = open_blank_tab()
-  tab.add_gpu()
-  tab.resize(width, height)
-  tab.set_frame_rate(2)
-  tab.visit("/?seed={seed}")
-  tab.set_gpu_drawing(false)
-  wait(1s)
-  tab
-}
-
-// A reload would turn the drawing back on.
-pub fn reload(tab: BrowserTab) {
-  tab.reload()
-  tab.set_gpu_drawing(false)
-  wait(2s)
-}
-
-// Presses each key, and lets a frame pass after it.
-pub fn press(tab: BrowserTab, keys: [Str]) {
-  for key in keys {
-    tab.press(key)
-    wait(500ms)
-  }
-}
 
 test "a visit says that the last picture is in the album, once there's one of the viewer's" {
   set_time_limit(12m)
@@ -97,11 +70,6 @@ fn leaf_through(tab: BrowserTab) -> List<Text> {
   expect rarest.is_empty() or tab.is_visible("{rarest.size} of {rarest.size}")
   press(tab, ["b"])
   rarest
-}
-
-fn remove_open_page(tab: BrowserTab) {
-  choose(tab, "Remove")
-  choose(tab, "Remove it")
 }
 
 test "two tabs each keep their own page, and only Remove it takes one out" {
@@ -291,11 +259,6 @@ fn open_looker() -> BrowserTab {
 fn newest_page(looker: BrowserTab) -> Text {
   if looker.attribute("Newer", "aria-disabled") != "true" { choose(looker, "Newer") }
   looker.texts(css(".caption h1, .caption .tally")).join(", ")
-}
-
-fn clear_it(tab: BrowserTab) {
-  press(tab, ["n"])
-  choose(tab, "Clear it")
 }
 
 const empty_album = "The album is empty"

@@ -1,13 +1,10 @@
 // Taking back a hill, in a browser. app.tests looks at what that leaves on the paper.
 import test_tabs { BrowserTab, css, wait }
-import ./shelf { open_window, press, reload }
-import ./viewing { caption, choose }
+import ./in_browser/tabs { caption, choose, open_window, press, reload, tally }
 
 with test_tabs
 
 const button = "Take back a hill"
-
-fn tally(tab: BrowserTab) -> Text { tab.texts(css(".tally")).join(" ") }
 
 // The painting by itself is stopped at once, and so many hills are poured and left to flower.
 fn after_pouring(count: Int) -> BrowserTab {

@@ -1,32 +1,10 @@
 // The album in a browser. desk.tests has the same rules without one.
 import test_tabs { BrowserTab, becomes_true, css, wait }
-import ./shelf { open_window, press, reload }
+import ./in_browser/tabs {
+  caption, choose, draw_a_frame, open_window, press, reload, touch, wait_for_tally,
+}
 
 with test_tabs
-
-pub fn caption(tab: BrowserTab) -> List<Text> { tab.texts(css(".caption h1, .caption p")) }
-
-pub fn choose(tab: BrowserTab, label: Str) {
-  tab.click(label)
-  wait(1s)
-}
-
-fn touch(tab: BrowserTab, x: F64, y: F64) {
-  tab.point_at(css("canvas"), x, y)
-  tab.pointer_down()
-  tab.pointer_up()
-  wait(500ms)
-}
-
-fn draw_a_frame(tab: BrowserTab) {
-  tab.set_gpu_drawing(true)
-  wait(500ms)
-  tab.set_gpu_drawing(false)
-}
-
-fn wait_for_tally(tab: BrowserTab, words: Str) {
-  expect becomes_true(4m, () => tab.has_text(css(".tally"), words))
-}
 
 test "an album with no pages says what will gather there, on bare paper" {
   set_time_limit(12m)
@@ -59,7 +37,7 @@ test "a sealed sheet's page can be read, touched and saved, and the easel waits 
   ]
 
   touch(tab, 1266.0, 162.0)
-  wait(9s)
+  wait(9500ms)
   expect tab.texts(css(".story h2, .story .tally")) == ["Wayward zigzag lily", "24 left, 4 right"]
   press(tab, ["escape"])
   wait(1s)
@@ -73,6 +51,7 @@ test "a sealed sheet's page can be read, touched and saved, and the easel waits 
   tally = tab.texts(css(".tally"))
   press(tab, ["b"])
   touch(tab, 600.0, 100.0)
+  wait(500ms)
   press(tab, ["p", "n", "a"])
   tab.set_frame_rate(1)
   wait(5m)
