@@ -6,6 +6,7 @@ import widgets/tooltips { Tooltips }
 import ./desk { Desk, Input }
 import ./easel { Easel }
 import ./heading { Heading }
+import ./keeping
 import ./rules/route { Route }
 import ./sheet { Sheet }
 import ./shelf
@@ -32,11 +33,11 @@ claim never uses World.take_back except [desk.apply_to_easel]
 
 // A page of the viewer's is erased only when the desk says that they've agreed to that.
 claim never uses Storage.set except [shelf.store, shelf.erase_mine, shelf.erase_other]
-claim never uses shelf.erase_mine except [shelf.remove]
-claim never uses shelf.remove except [studio.pass_on]
+claim never uses shelf.erase_mine except [keeping.remove]
+claim never uses keeping.remove except [studio.pass_on]
 
 // Nothing stores a page without first looking whether the viewer has removed it.
-claim never uses shelf.store except [shelf.try_to_store]
+claim never uses shelf.store except [keeping.try_to_store]
 
 // No file is made but of a picture that has been painted afresh without the pointer's preview.
 claim never uses Files.download except [studio.download]

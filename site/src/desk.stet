@@ -3,7 +3,6 @@
 import shading { Vec2 }
 import ./album { Album, AlbumPage }
 import ./palette { InkId }
-import ./tracing { Tracing }
 import ./viewing { Label, Viewing }
 import ./world { World }
 
@@ -40,8 +39,6 @@ pub fn Showing.has_picture(self) -> Bool { self is :easel | :page(_) }
 pub type Desk {
   pub readonly easel: World,
   visit: Text,
-  last_kept: AlbumPage? = none,
-  taken_back_when_kept: Size = 0,
   album: Album? = none,
   pub readonly is_album_open: Bool = false,
   pub readonly viewing: Viewing = Viewing(),
@@ -138,6 +135,9 @@ pub fn Desk.take_album(edit self, take album: Album) {
   if @is_album_open { @show_pages() }
 }
 
+// The id that the page of the sheet on the easel has, or will have.
+pub fn Desk.easel_id(self) -> Text { "{@visit}-{@easel.sheet_number}" }
+
 // The album's pages from the newest, but for that of the sheet on the easel.
 pub fn Desk.pages(self) -> List<AlbumPage> {
   hidden = @easel_id()
@@ -197,42 +197,4 @@ fn apply_to_page(edit world: World, input: Input) {
     :end_replay => world.end_replay()
     else => {}
   }
-}
-
-// ## Keeping
-
-// The id that the page of the sheet on the easel has, or will have.
-pub fn Desk.easel_id(self) -> Text { "{@visit}-{@easel.sheet_number}" }
-
-// Returns the easel's page, if it has only now got one or if that has changed.
-pub fn Desk.keep_up(edit self, now: Moment) -> AlbumPage? {
-  claim identical(@easel, old @easel)
-  claim if result is some(kept) {
-    kept.tracing.is_of(@easel.sheet) and kept.id == @easel_id() and kept.pours == @easel.pours()
-  }
-
-  if not @easel.has_earned_page() { return none }
-  var first_kept = now
-  if @last_kept is some(kept) and kept.id == @easel_id() {
-    if not @is_behind(kept) { return none }
-    first_kept = kept.first_kept
-  }
-
-  @taken_back_when_kept = @easel.taken_back.size
-  @last_kept = AlbumPage {
-    id: @easel_id(),
-    first_kept,
-    pours: @easel.pours(),
-    is_sealed: @easel.seal > 0,
-    tracing: Tracing(@easel.sheet),
-  }
-
-  @last_kept
-}
-
-// The composer may begin a hill under the rising mist, but that was never part of the picture.
-fn Desk.is_behind(self, kept: AlbumPage) -> Bool {
-  if kept.pours != @easel.pours() or @taken_back_when_kept != @easel.taken_back.size { return true }
-  @easel.clearing is none
-    and (kept.is_sealed != (@easel.seal > 0) or not kept.tracing.has_kept_up(@easel.sheet))
 }

@@ -1,13 +1,19 @@
 import shading { vec2 }
+import ./keeping { Keeper }
 import ./paint/blossom
 import ./rules/odds { one_in }
 import ./sheet { Sheet }
 import ./story { name_of }
-import ./tracing
+import ./tracing { Tracing }
 import ./vine { species_of }
 
 // A desk, and the pages that a browser would be storing for it.
-type Sitting { desk: Desk, stored: Map<Text, AlbumPage> = Map(), now: Moment }
+type Sitting {
+  desk: Desk,
+  keeper: Keeper = Keeper(),
+  stored: Map<Text, AlbumPage> = Map(),
+  now: Moment,
+}
 
 fn Sitting.new(seed: Int = 7, aspect: F32 = 1.6) -> Sitting {
   now = Moment.checked_from_ms(0) else panic("it's a moment")
@@ -21,6 +27,7 @@ fn Sitting.read_album(edit self) { @desk.take_album(@album()) }
 fn Sitting.reload(edit self, seed: Int = 7, aspect: F32 = 1.6) {
   @now += 1s
   @desk = Desk(World.opening(seed, aspect), "{@now}")
+  @keeper = Keeper()
   @read_album()
 }
 
@@ -29,7 +36,8 @@ fn Sitting.album(self) -> Album { Album(@stored.values()) }
 fn Sitting.frame(edit self, seconds: F32 = 0.25) {
   @desk.advance(seconds)
   @now += 250ms
-  if @desk.keep_up(@now) is some(kept) {
+  for errand in @keeper.errands(@desk, @now) {
+    :keep(kept) = errand else continue
     @stored[kept.id] = kept
     for dropped in @album().surplus() { _ = @stored.swap_remove(dropped.id) }
     @read_album()

@@ -1,6 +1,7 @@
 import random
 import test_tabs { BrowserTab, css, wait }
 import time
+import ./album { AlbumPage }
 import ./in_browser/tabs { caption, choose, clear_it, open_window, press, reload, remove_open_page }
 import ./tracing { Tracing }
 import ./world { World }

@@ -8,9 +8,9 @@ import router
 import widgets/toasts
 import ./chimes
 import ./desk { Desk, Input, Showing }
+import ./keeping
 import ./paint/picture { Picture, draw_bare_paper }
 import ./palette { InkId, Season }
-import ./shelf
 import ./story { Story }
 import ./world { World }
 
@@ -98,22 +98,17 @@ fn play_until_gpu_is_lost(edit desk: Desk, canvas: HTMLCanvasElement, start: F64
       }
     }
 
-    if shelf.take_news() is some(album) {
+    if keeping.take_news() is some(album) {
       desk.take_album(album)
       if not replace(edit @has_greeted, true) { greet(desk) }
     }
 
-    (sheet_number, was_clearing) = (desk.easel.sheet_number, desk.easel.clearing is not none)
     for input in replace(edit @inputs, []) { pass_on(edit desk, input) }
 
     // A hidden tab gets no frames, so the gap is limited.
     desk.advance(F32(min((now - last_frame) / 1000.0, 1.0)))
     last_frame = now
-    if desk.easel.sheet_number != sheet_number { shelf.tend(:let_go) }
-    if desk.keep_up(Clock.now()) is some(kept) { shelf.tend(:keep(kept)) }
-
-    // The viewer may leave the tab before the mist has covered the sheet.
-    if desk.easel.clearing is not none and not was_clearing { shelf.tend(:try_again) }
+    keeping.keep_up(desk)
 
     if not desk.is_album_open {
       picture.draw(desk.easel, canvas)
@@ -130,9 +125,9 @@ fn play_until_gpu_is_lost(edit desk: Desk, canvas: HTMLCanvasElement, start: F64
 }
 
 fn pass_on(edit desk: Desk, input: Input) {
-  claim before shelf.remove(id) { Desk.apply(_, input) returned some(id) }
+  claim before keeping.remove(id) { Desk.apply(_, input) returned some(id) }
 
-  if desk.apply(input) is some(id) { shelf.remove(id) }
+  if desk.apply(input) is some(id) { keeping.remove(id) }
 }
 
 fn greet(desk: Desk) {

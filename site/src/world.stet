@@ -186,6 +186,9 @@ pub fn World.awaits_fresh_sheet(self) -> Bool { @seal > 0 and @is_viewers() }
 // How many hills the viewer has poured on this sheet, with any that they've taken back.
 pub fn World.pours(self) -> Size { @placed.size + @taken_back.size }
 
+// How many times they've poured or taken back, on this sheet.
+pub fn World.changes(self) -> Size { @pours() + @taken_back.size }
+
 // A copy's picture has a page already, until it's poured on.
 pub fn World.has_earned_page(self) -> Bool { @pours() > 0 or (@seal > 0 and @copied is none) }
 
