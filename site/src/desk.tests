@@ -407,10 +407,11 @@ test "whatever the viewer does, a page is its sheet's picture, and then never ch
       is_copy = step is :tool(:paint_on | :give_up_picture) and before.desk.is_album_open
     }
 
-    expect sitting.stored.has(id) == (easel.pours() > 0 or (easel.seal > 0 and not is_copy))
+    expect sitting.stored.has(id)
+      == (easel.authorship.pours > 0 or (easel.seal > 0 and not is_copy))
     if sitting.stored.get(id) is some(kept) and easel.clearing is none {
       expect tracing.is_finish_of(kept.sheet(), easel.sheet)
-        and kept.is_mine() == (easel.pours() > 0)
+        and kept.is_mine() == (easel.authorship.pours > 0)
     }
 
     viewing = before.desk.viewing

@@ -19,7 +19,7 @@ pub type Errand = keep(AlbumPage) | try_again(AlbumPage) | let_go(AlbumPage)
 // The easel as it was at the last frame, and its sheet's page, if that has earned one.
 pub type Keeper {
   sheet_number: Int = 0,
-  changes: Size = 0,
+  changes: Int = 0,
   is_clearing: Bool = false,
   page: AlbumPage? = none,
 }
@@ -32,7 +32,7 @@ pub fn Keeper.errands(edit self, desk: Desk, now: Moment) -> List<Errand> {
     if errand is :keep(kept) {
       kept.tracing.is_of(desk.easel.sheet)
         and kept.id == desk.easel_id()
-        and kept.pours == desk.easel.pours()
+        and kept.pours == desk.easel.authorship.pours
     }
   }
 
@@ -52,14 +52,16 @@ pub fn Keeper.errands(edit self, desk: Desk, now: Moment) -> List<Errand> {
   is_clearing = easel.clearing is not none
   if is_clearing and not @is_clearing and @page is some(kept) { errands.push(:try_again(kept)) }
 
-  (@sheet_number, @changes, @is_clearing) = (easel.sheet_number, easel.changes(), is_clearing)
+  @sheet_number = easel.sheet_number
+  @changes = easel.authorship.changes()
+  @is_clearing = is_clearing
   errands
 }
 
 // The composer may begin a hill under the rising mist, but that was never part of the picture.
 fn Keeper.is_behind(self, easel: World) -> Bool {
   kept = @page else return easel.has_earned_page()
-  if easel.changes() != @changes { return true }
+  if easel.authorship.changes() != @changes { return true }
   easel.clearing is none
     and (kept.is_sealed != (easel.seal > 0) or not kept.tracing.has_kept_up(easel.sheet))
 }
@@ -68,7 +70,7 @@ fn page_of(desk: Desk, first_kept: Moment) -> AlbumPage {
   AlbumPage {
     id: desk.easel_id(),
     first_kept,
-    pours: desk.easel.pours(),
+    pours: desk.easel.authorship.pours,
     is_sealed: desk.easel.seal > 0,
     tracing: Tracing(desk.easel.sheet),
   }

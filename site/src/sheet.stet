@@ -29,6 +29,8 @@ pub type Sheet {
   pub readonly batches: List<Size> = [],
   rngs: List<Rng>,
   pub readonly seed: u64,
+  // The number that each hill had as it was taken back, so that what the GPU keeps can go too.
+  pub readonly removals: List<Size> = [],
 }
   claim @batches.size == @hills.size <= 24
   // Each hill's peas are a whole batch of draws, just as they fell, and no two hills share one.
@@ -279,6 +281,7 @@ pub fn Sheet.take_back(edit self, number: Size) {
 
   @hills.remove(number)
   @batches.remove(number)
+  @removals.push(number)
   @vines = vines_without(@vines, number)
 }
 

@@ -2,6 +2,7 @@
 import random { Rng }
 import shading { Camera2d, Vec2, exp, saturate, smoothstep, vec2 }
 import ./album { AlbumPage }
+import ./authorship { Authorship }
 import ./board { Board }
 import ./composer { Composer }
 import ./funnel { Funnel }
@@ -39,33 +40,26 @@ pub type World {
   pub is_composing: Bool = true,
   pub is_hurrying: Bool = false,
   hand: Hand? = none,
-  // What the viewer will pour next, the numbers of their hills that are on the sheet, and the
-  // number that each of the rest had as it was taken back.
+  // What the viewer will pour next.
   pub ink: InkId = 3,
-  placed: List<Size> = [],
-  pub readonly taken_back: List<Size> = [],
-  // How many hills the sheet came with, if it's from a page of the album, which may be bare. A
-  // world that's only showing that page takes no more.
-  copied: Size? = none,
-  is_page: Bool = false,
+  pub readonly authorship: Authorship = Authorship(:fresh),
   pub readonly consent: Consent = :not_given,
   rng: Rng,
 }
   // A replay never outlasts its vine's sheet.
   claim if @replay is some(replay) { replay.vine < @sheet.vines.size }
   claim if @last_replayed is some(vine) { vine < @sheet.vines.size }
-  // The viewer's hills are listed in the order of their pouring, and none came with a copy.
-  claim every number in @placed { (@copied else 0) <= number < @sheet.hills.size }
-  claim every later in 0..@placed.size {
-    every earlier in 0..later { @placed[earlier] < @placed[later] }
-  }
+  claim every number in @authorship.own_hills { number < @sheet.hills.size }
   // Each hill that isn't the composer's is the viewer's, and the mist never rises over one of those
   // without their consent. That's good for one sheet only.
-  claim @sheet.hills.size == @composer.begun + @placed.size + (@copied else 0)
+  claim @sheet.hills.size
+    == @composer.begun + @authorship.own_hills.size + @authorship.origin.hills()
   claim if @clearing is none {
     @consent != :given
   } else {
-    (@sheet.hills.size == @composer.begun and @taken_back.is_empty() and @copied is none)
+    (@sheet.hills.size == @composer.begun
+        and @authorship.pours == 0
+        and @authorship.origin is :fresh)
       or @consent == :given
   }
 
@@ -96,14 +90,13 @@ pub fn World.for_page(self, kept: AlbumPage, sheet_number: Int) -> World {
   sheet = kept.sheet()
   World {
     view: sheet.view_above(@tray, @aspect),
-    copied: sheet.hills.size,
+    authorship: Authorship(:page(sheet.hills.size)),
     sheet,
     sheet_number,
     aspect: @aspect,
     tray: @tray,
     seal: if kept.is_sealed { 1 } else { 0 },
     composer: Composer.idle(),
-    is_page: true,
     rng: random.new(0),
   }
 }
@@ -128,13 +121,14 @@ pub fn World.advance(edit self, seconds: F32) {
   }
 
   // None of the composer's hills is ever listed as the viewer's.
-  claim @placed == old @placed or (@placed.is_empty() and @sheet.hills.is_empty())
+  claim @authorship.own_hills == old @authorship.own_hills
+    or (@authorship.own_hills.is_empty() and @sheet.hills.is_empty())
 
   // Unasked, the mist rises only over a whole range that the composer painted by itself.
   claim if old @clearing is none and @clearing is not none {
     @is_composing
-      and @pours() == 0
-      and @copied is none
+      and @authorship.pours == 0
+      and @authorship.origin is :fresh
       and @composer.is_done(@sheet)
       and @sheet.hills.all(hill => hill.pour.landed == 2000)
   }
@@ -151,7 +145,7 @@ pub fn World.advance(edit self, seconds: F32) {
     return
   }
 
-  if @is_page { return @sheet.grow(seconds) }
+  if @authorship.is_page() { return @sheet.grow(seconds) }
 
   painting_seconds = if @is_hurrying { seconds * hurrying_speed } else { seconds }
   @sheet.advance(painting_seconds)
@@ -167,45 +161,38 @@ pub fn World.advance(edit self, seconds: F32) {
 fn World.admire(edit self, seconds: F32) {
   // While the composer is stopped, the count goes only as far as the seal.
   if @is_composing or @seal == 0 { @seconds_admired += seconds }
-  is_wanted = not @is_composing or @is_viewers() or @hand?.press is not none
+  is_wanted = not @is_composing or @authorship.is_viewers() or @hand?.press is not none
   if @seconds_admired > admiring_seconds and not is_wanted { @clear() }
 }
 
 // Whether painting by itself has nothing more to add to this sheet.
 pub spec fn World.is_composed(self) -> Bool { @composer.is_done(@sheet) }
 
-// The copy of a page is the viewer's picture, even before they've poured on it.
-fn World.is_viewers(self) -> Bool { @pours() > 0 or @copied is not none }
-
 // Whether the viewer would have to be asked before the sheet was cleared.
-pub fn World.holds_viewers_picture(self) -> Bool { @is_viewers() and @clearing is none }
+pub fn World.holds_viewers_picture(self) -> Bool { @authorship.is_viewers() and @clearing is none }
 
 // A finished picture that has the viewer's own hills stays until they take a fresh sheet.
-pub fn World.awaits_fresh_sheet(self) -> Bool { @seal > 0 and @is_viewers() }
-
-// How many hills the viewer has poured on this sheet, with any that they've taken back.
-pub fn World.pours(self) -> Size { @placed.size + @taken_back.size }
-
-// How many times they've poured or taken back, on this sheet.
-pub fn World.changes(self) -> Size { @pours() + @taken_back.size }
+pub fn World.awaits_fresh_sheet(self) -> Bool { @seal > 0 and @authorship.is_viewers() }
 
 // A copy's picture has a page already, until it's poured on.
-pub fn World.has_earned_page(self) -> Bool { @pours() > 0 or (@seal > 0 and @copied is none) }
+pub fn World.has_earned_page(self) -> Bool {
+  @authorship.pours > 0 or (@seal > 0 and @authorship.origin is :fresh)
+}
 
 // A sheet that the viewer has poured on isn't cleared yet. They're asked first.
 pub fn World.clear(edit self) {
   // Asking changes nothing else, but for calling off a press that's under way.
   claim if old @clearing is none
       and (old @sheet.hills.size > old @composer.begun
-        or old @taken_back.size > 0
-        or old @copied is not none) {
+        or old @authorship.pours > 0
+        or old @authorship.origin is not :fresh) {
     identical(self, World { ..old self, consent: :asked, hand: none })
   } else {
     @clearing is not none
   }
 
   if @clearing is not none { return }
-  if not @is_viewers() {
+  if not @authorship.is_viewers() {
     @end_replay()
     @clearing = 0
   } else {
@@ -239,9 +226,7 @@ fn World.begin_sheet(edit self) {
   @sheet_number += 1
   @composer = Composer.new(edit @rng, @sheet)
   @view = @sheet.view(@aspect)
-  @placed.clear()
-  @taken_back.clear()
-  @copied = none
+  @authorship = Authorship(:fresh)
   @consent = :not_given
   (@seal, @clearing, @seconds_admired, @last_replayed) = (0, none, 0, none)
 }
@@ -255,9 +240,10 @@ pub fn World.paint_on(edit self, kept: AlbumPage) {
   claim kept.tracing.is_finished_as(@sheet) and @holds_viewers_picture()
   claim @composer.is_done(@sheet) and not @has_earned_page() and @rng == old @rng
 
+  page = @for_page(kept, @sheet_number + 1)
   self = World {
-    ..@for_page(kept, @sheet_number + 1),
-    is_page: false,
+    ..page,
+    authorship: Authorship(:copied(page.sheet.hills.size)),
     is_composing: @is_composing,
     is_hurrying: @is_hurrying,
     ink: @ink,
@@ -312,7 +298,7 @@ pub fn World.release(edit self) {
     @start_replay(vine)
   } else if @replay is not none {
     @end_replay()
-  } else if not @is_page {
+  } else if not @authorship.is_page() {
     @place_funnel(hand.board(@sheet))
   }
 }
@@ -356,32 +342,34 @@ fn World.place_funnel(edit self, board: Board) {
   proved require @clearing is none
 
   claim if old @sheet.is_full() {
-    @placed == old @placed
+    @authorship.own_hills == old @authorship.own_hills
   } else {
-    @placed == old @placed + [old @sheet.hills.size]
+    @authorship.own_hills == old @authorship.own_hills + [old @sheet.hills.size]
   }
 
   number = @sheet.pour(board, @ink, delay: 0.4) else return
   @sheet.widen_to(board.spout, @aspect)
-  @placed.push(number)
+  @authorship.add_hill(number)
   @seconds_admired = 0
   @ink = (@ink + 1) % ink_count
 }
 
-pub fn World.can_take_back(self) -> Bool { not @placed.is_empty() and @clearing is none }
+pub fn World.can_take_back(self) -> Bool {
+  not @authorship.own_hills.is_empty() and @clearing is none
+}
 
 // Whether the viewer's latest hill is all that has gone from the earlier world's sheet.
 pub spec fn World.has_taken_back(self, earlier: World) -> Bool {
   earlier.clearing is none
-    and earlier.placed.last() is some(latest)
+    and earlier.authorship.own_hills.last() is some(latest)
     and @sheet.is_without(earlier.sheet, latest)
-    and @placed + [latest] == earlier.placed
+    and @authorship.own_hills + [latest] == earlier.authorship.own_hills
 }
 
 // Takes away the latest of the viewer's hills. Only the composer's can have come after it, so the
 // rest of theirs keep their numbers.
 pub fn World.take_back(edit self) {
-  claim if old @placed.is_empty() or old @clearing is not none {
+  claim if old @authorship.own_hills.is_empty() or old @clearing is not none {
     identical(self, old self)
   } else {
     @has_taken_back(old self) and @replay is none and @holds_viewers_picture()
@@ -390,12 +378,11 @@ pub fn World.take_back(edit self) {
   claim identical(@seal, old @seal) and @is_composing == old @is_composing
 
   // The composer and a copy lose no hill by it, and the viewer's page is still theirs.
-  claim @composer.begun == old @composer.begun and @copied == old @copied
-  claim @pours() == old @pours()
+  claim @composer.begun == old @composer.begun and @authorship.origin == old @authorship.origin
+  claim @authorship.pours == old @authorship.pours
 
   if not @can_take_back() { return }
-  number = @placed.remove(@placed.size - 1)
-  @taken_back.push(number)
+  number = @authorship.take_latest()
   @ink = @sheet.season.id_of(@sheet.hills[number].ink)
   @replay = none
 
@@ -414,14 +401,14 @@ pub fn World.take_back(edit self) {
 
 // The board that the viewer would set up, if they let go now, and how clearly to show it.
 pub fn World.preview(self) -> (Board, F32)? {
-  if @is_page or @sheet.is_full() { return none }
+  if @authorship.is_page() or @sheet.is_full() { return none }
   if @replay is not none or @flower_under_hand() is not none { return none }
   hand = try @hand
   (hand.board(@sheet), hand.presence())
 }
 
 pub fn World.funnels(self) -> List<Funnel> {
-  var funnels = @placed.map(number => {
+  var funnels = @authorship.own_hills.map(number => {
     hill = @sheet.hills[number]
     Funnel { ..hill.funnel(), opacity: smoothstep(1, 0, hill.age - pour_seconds) }
   })

@@ -153,7 +153,7 @@ test "a touch elsewhere ends a replay, and pours nothing" {
   world.run_for(2)
   world.tap(vec2(100, 900))
   world.run_for(1)
-  expect world.replay is none and world.placed.is_empty()
+  expect world.replay is none and world.authorship.own_hills.is_empty()
 }
 
 test "touching a flower while the view draws back from a replay pours nothing" {
@@ -289,7 +289,7 @@ test "nothing that a viewer does steers a pea or loses a hill" (seed: u32, steps
       dealt = dealt_by(before.rng)
       batches = []
     } else if step is :take_back and before.can_take_back() {
-      batches.remove(before.placed[before.placed.size - 1])
+      batches.remove(before.authorship.own_hills[before.authorship.own_hills.size - 1])
     } else {
       expect world.sheet.hills.size >= before.sheet.hills.size
     }
@@ -438,7 +438,7 @@ test "being asked and keeping the picture changes nothing, on that sheet or the 
   asked.pour_somewhere()
   var unasked = copy asked
   for number, step in steps {
-    if not asked.placed.is_empty() and asked.consent == :not_given {
+    if not asked.authorship.own_hills.is_empty() and asked.consent == :not_given {
       asked.clear()
       asked.run_for(seconds % 4)
       unasked.run_for(seconds % 4)
@@ -460,7 +460,7 @@ test "a press that's under way when the question comes neither pours nor answers
   world.press(vec2(0.2, 0.7))
   world.clear()
   world.release()
-  expect world.consent == :asked and world.placed.size == 1
+  expect world.consent == :asked and world.authorship.own_hills.size == 1
 }
 
 test "a seal that has begun to come down isn't left in the air when the painting is stopped" {
@@ -490,7 +490,7 @@ test "whatever a viewer does, a sheet at rest is sealed just if its range is fin
   world.is_composing = false
   world.run_for(45)
   hills = world.sheet.hills.size
-  is_finished = hills - world.placed.size == 11 or hills == 24
+  is_finished = hills - world.authorship.own_hills.size == 11 or hills == 24
   expect world.seal == if is_finished or once_full == world.sheet_number { 1 } else { 0 }
 }
 
@@ -725,7 +725,7 @@ test "whatever a viewer does with a sheet that has been full, only they add to i
   var world = World.opening(seed, 1.6)
   for _ in 0..23 - pours % 4 { world.pour_somewhere() }
   while not world.sheet.is_full() { world.run_for(1) }
-  composed = 24 - world.placed.size
+  composed = 24 - world.authorship.own_hills.size
 
   for _ in 0..=taken_back % 24 { world.take_back() }
   for step in steps {
@@ -733,7 +733,7 @@ test "whatever a viewer does with a sheet that has been full, only they add to i
   }
 
   world.run_for(45)
-  expect world.sheet.hills.size - world.placed.size == composed and world.seal == 1
+  expect world.sheet.hills.size - world.authorship.own_hills.size == composed and world.seal == 1
 }
 
 test "a sheet that was widened stays so" {

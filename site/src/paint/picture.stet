@@ -40,22 +40,22 @@ pub type Picture {
   layers: List<Layer> = [],
   plants: List<Plant> = [],
   sheet_number: Int = 0,
-  taken_back: Size = 0,
+  removals_seen: Size = 0,
 }
 
 pub fn Picture.new() -> Picture { Picture { pegs: Pegs() } }
 
 fn Picture.catch_up(edit self, world: World) {
   if @sheet_number != world.sheet_number {
-    (@layers, @plants, @sheet_number, @taken_back) = ([], [], world.sheet_number, 0)
+    (@layers, @plants, @sheet_number, @removals_seen) = ([], [], world.sheet_number, 0)
   }
 
   // Plants are quick to make again, but a sheet's veils aren't. A hill may have come and gone
   // before it had a layer.
-  for number in world.taken_back[@taken_back..] {
+  for number in world.sheet.removals[@removals_seen..] {
     if number < @layers.size { @layers.remove(number) }
     @plants.clear()
-    @taken_back += 1
+    @removals_seen += 1
   }
 
   for hill in world.sheet.hills[@layers.size..] {
