@@ -51,7 +51,7 @@ fn Visit.touch(edit self, at: Vec2) {
 
 fn Visit.stop_composer(edit self) {
   @tab.click("Paint by itself")
-  @twin.is_composing = false
+  @twin.paints_by_itself = false
 }
 
 // The color that the window shows for a place on the paper.
@@ -1148,7 +1148,7 @@ test "taking a hill back from a sealed range leaves it as it was, and its page t
   var visit = finished_visit()
   visit.shrink_window()
   visit.tab.press("a")
-  visit.twin.is_composing = true
+  visit.twin.paints_by_itself = true
   range = copy visit.twin.sheet
   visit.tab.press("p")
   visit.twin.pour_somewhere()

@@ -16,7 +16,7 @@ pub type Input =
   | take_back
   | replay_next
   | end_replay
-  | toggle_composing
+  | toggle_painting_by_itself
   | toggle_hurrying
   | clear
   | keep_picture
@@ -104,7 +104,9 @@ fn apply_to_easel(edit world: World, input: Input) {
   }
 
   // The composer has finished with a full sheet, and nothing that the viewer does brings it back.
-  claim if old world.sheet.hills.size == 24 or old world.is_composed() { world.is_composed() }
+  claim if old world.sheet.hills.size == 24 or old world.is_range_finished() {
+    world.is_range_finished()
+  }
 
   match input {
     :point(uv) => world.point(uv)
@@ -116,7 +118,7 @@ fn apply_to_easel(edit world: World, input: Input) {
     :take_back => world.take_back()
     :replay_next => world.replay_next()
     :end_replay => world.end_replay()
-    :toggle_composing => world.is_composing = not world.is_composing
+    :toggle_painting_by_itself => world.paints_by_itself = not world.paints_by_itself
     :toggle_hurrying => world.is_hurrying = not world.is_hurrying
     :clear => world.clear()
     :keep_picture => world.keep_picture()
@@ -136,7 +138,7 @@ pub fn Desk.take_album(edit self, take album: Album) {
 }
 
 // The id that the page of the sheet on the easel has, or will have.
-pub fn Desk.easel_id(self) -> Text { "{@visit}-{@easel.sheet_number}" }
+pub fn Desk.easel_id(self) -> Text { "{@visit}-{@easel.serial}" }
 
 // The album's pages from the newest, but for that of the sheet on the easel.
 pub fn Desk.pages(self) -> List<AlbumPage> {

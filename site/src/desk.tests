@@ -77,7 +77,7 @@ test "a sheet gets a page as it's sealed, and none if it's cleared before" {
   sitting.run_for(40)
   sitting.send([:clear])
   sitting.run_for(10)
-  expect sitting.desk.easel.sheet_number == 2 and sitting.album().pages == [sealed]
+  expect sitting.desk.easel.serial == 2 and sitting.album().pages == [sealed]
 }
 
 test "a pour makes a sealed sheet's page the viewer's, and it keeps its date" {
@@ -112,7 +112,7 @@ test "after seventeen sheets, the album has the six newest, the six luckiest and
   set_time_limit(2m)
   var sitting = with_pages(each(0, 2))
   mine = sitting.album().pages
-  while sitting.desk.easel.sheet_number < 17 { sitting.frame(1) }
+  while sitting.desk.easel.serial < 17 { sitting.frame(1) }
   pages = sitting.album().pages
   expect pages[12..] == mine
   expect pages[..12].map(kept => kept.id)
@@ -197,7 +197,7 @@ test "opening the album closes the question, and keeps the picture" {
   var sitting = with_pages(1)
   sitting.send([:pour_somewhere, :clear, :toggle_album, :give_up_picture, :toggle_album])
   sitting.run_for(5)
-  expect sitting.desk.easel.consent == :not_given and sitting.desk.easel.sheet_number == 0
+  expect sitting.desk.easel.consent == :not_given and sitting.desk.easel.serial == 0
 }
 
 test "no hill is taken back from the easel or from a page while the album is open" {
@@ -274,7 +274,7 @@ test "painting on replaces the viewer's picture only if they agree, about that p
   }
 
   sitting.send([:paint_on, :remove_page])
-  expect sitting.desk.easel.sheet_number == 0 and sitting.stored.size == 3
+  expect sitting.desk.easel.serial == 0 and sitting.stored.size == 3
   sitting.send([:give_up_picture])
   expect sitting.desk.showing() == :easel and sitting.desk.pages().size == 3
   expect Tracing(sitting.desk.easel.sheet) == sitting.album().pages[2].tracing
@@ -308,27 +308,27 @@ test "a page loses a hill that's taken back from among the composer's, and a cop
 
 test "a page keeps up when the composer begins a hill in the frame that one is taken back" {
   var sitting = Sitting()
-  sitting.send([:toggle_composing])
+  sitting.send([:toggle_painting_by_itself])
   sitting.run_for(20)
   sitting.send([:pour_somewhere])
-  sitting.send([:take_back, :toggle_composing])
+  sitting.send([:take_back, :toggle_painting_by_itself])
   expect sitting.desk.easel.sheet.hills.size == 2
   expect tracing.is_finish_of(sitting.album().pages[0].sheet(), sitting.desk.easel.sheet)
 }
 
 test "a page loses a hill that's taken back just before the mist, and none under it" {
   var sitting = Sitting()
-  sitting.send([:toggle_composing, :pour_somewhere, :pour_somewhere])
+  sitting.send([:toggle_painting_by_itself, :pour_somewhere, :pour_somewhere])
   sitting.send([:clear, :take_back, :give_up_picture])
   sitting.send([:take_back])
   expect sitting.desk.easel.sheet.hills.size == 2
   sitting.run_for(5)
-  expect sitting.desk.easel.sheet_number == 1 and sitting.tallies() == [(2, 4)]
+  expect sitting.desk.easel.serial == 1 and sitting.tallies() == [(2, 4)]
 }
 
 test "the copy of a bare page is the viewer's picture, and gets no page until it's poured on" {
   var sitting = Sitting()
-  sitting.send([:toggle_composing, :clear])
+  sitting.send([:toggle_painting_by_itself, :clear])
   sitting.run_for(10)
   sitting.send([:pour_somewhere, :take_back])
   expect sitting.tallies() == [(0, 0)] and sitting.album().pages[0].is_mine()
@@ -387,7 +387,7 @@ test "whatever is done in the album, nothing pours, and the easel waits untouche
     unopened.advance(1)
   }
 
-  expect unopened.sheet_number == 1
+  expect unopened.serial == 1
   expect Tracing(sitting.desk.easel.sheet) == Tracing(unopened.sheet)
 }
 

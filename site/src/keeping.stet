@@ -18,7 +18,7 @@ pub type Errand = keep(AlbumPage) | try_again(AlbumPage) | let_go(AlbumPage)
 
 // The easel as it was at the last frame, and its sheet's page, if that has earned one.
 pub type Keeper {
-  sheet_number: Int = 0,
+  serial: Int = 0,
   changes: Int = 0,
   is_clearing: Bool = false,
   page: AlbumPage? = none,
@@ -38,9 +38,7 @@ pub fn Keeper.errands(edit self, desk: Desk, now: Moment) -> List<Errand> {
 
   easel = desk.easel
   var errands = List<Errand>()
-  if easel.sheet_number != @sheet_number and @page.take() is some(left) {
-    errands.push(:let_go(left))
-  }
+  if easel.serial != @serial and @page.take() is some(left) { errands.push(:let_go(left)) }
 
   if @is_behind(easel) {
     kept = page_of(desk, first_kept: @page?.first_kept else now)
@@ -52,7 +50,7 @@ pub fn Keeper.errands(edit self, desk: Desk, now: Moment) -> List<Errand> {
   is_clearing = easel.clearing is not none
   if is_clearing and not @is_clearing and @page is some(kept) { errands.push(:try_again(kept)) }
 
-  @sheet_number = easel.sheet_number
+  @serial = easel.serial
   @changes = easel.authorship.changes()
   @is_clearing = is_clearing
   errands

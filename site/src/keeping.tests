@@ -16,7 +16,7 @@ fn Watch.frame(edit self, inputs: [Input], seconds: F32 = 0.25) -> List<Text> {
 
 test "a picture is kept at each change, tried again as the mist rises, and let go once" {
   var watch = Watch {}
-  expect watch.frame([:toggle_composing]).is_empty()
+  expect watch.frame([:toggle_painting_by_itself]).is_empty()
   expect watch.frame([:pour_somewhere, :pour_somewhere]) == ["keep 3"]
   expect watch.frame([]).is_empty()
   expect watch.frame([:take_back]) == ["keep 2"]

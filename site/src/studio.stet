@@ -32,7 +32,7 @@ pub data Status {
   awaits_fresh_sheet: Bool = false,
   is_asking: Bool = false,
   is_asking_to_remove: Bool = false,
-  is_composing: Bool = true,
+  paints_by_itself: Bool = true,
   is_hurrying: Bool = false,
   is_on_flower: Bool = false,
 }
@@ -203,7 +203,7 @@ fn status_of(desk: Desk) -> Status {
     awaits_fresh_sheet: world.awaits_fresh_sheet(),
     is_asking: world.consent == :asked or desk.viewing.question == :clear_easel,
     is_asking_to_remove: desk.viewing.question == :remove_page,
-    is_composing: world.is_composing,
+    paints_by_itself: world.paints_by_itself,
     is_hurrying: world.is_hurrying,
     is_on_flower: world.flower_under_hand() is not none,
   }

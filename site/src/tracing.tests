@@ -22,7 +22,7 @@ pub fn is_finish_of(finished: Sheet, sheet: Sheet) -> Bool {
 
 test "a tracing completes the hills that are pouring, just as time goes on to" {
   var world = World.opening(each(2, 7), 1.6)
-  world.is_composing = false
+  world.paints_by_itself = false
   for _ in 0..3 {
     world.pour_somewhere()
     run_for(edit world, 2)

@@ -16,7 +16,12 @@ const replay = Command {
   keys: "r",
 }
 
-const compose = Command { id: Input.toggle_composing, label: "Paint by itself", keys: "a" }
+const paint_by_itself = Command {
+  id: Input.toggle_painting_by_itself,
+  label: "Paint by itself",
+  keys: "a",
+}
+
 const hurry = Command { id: Input.toggle_hurrying, label: "Hurry", keys: "h" }
 const clear = Command { id: Input.clear, label: "Fresh sheet", keys: "n" }
 const sound = Command { id: Input.toggle_sound, label: "Sound", keys: "m" }
@@ -28,7 +33,7 @@ pub const commands = [
   pour,
   take_back,
   replay,
-  compose,
+  paint_by_itself,
   hurry,
   clear,
   sound,
@@ -62,7 +67,7 @@ pub view Tray() {
       }
       <Tool command={replay} icon={icons.flower_2} disabled={status.flowers == 0}/>
       if not is_in_album {
-        <Tool command={compose} icon={icons.brush} aria-pressed={status.is_composing}/>
+        <Tool command={paint_by_itself} icon={icons.brush} aria-pressed={status.paints_by_itself}/>
         <Tool command={hurry} icon={icons.fast_forward} aria-pressed={status.is_hurrying}/>
         <Tool command={clear} icon={icons.scroll}/>
         <Tool command={sound} icon={icons.music} aria-pressed={chimes.is_on}/>

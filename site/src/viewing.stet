@@ -8,7 +8,7 @@ pub data Label { place: Int, count: Int, first_kept: Moment, is_mine: Bool, rare
 
 pub type Question = clear_easel | remove_page
 
-// `world` shows the page at `place`, if there are any. Each one that's made gets the next number,
+// `world` shows the page at `place`, if there are any. Each one that's made gets the next serial,
 // so that it isn't painted with what the GPU kept for the last.
 pub type Viewing {
   pages: List<AlbumPage> = [],

@@ -24,7 +24,9 @@ pub type Consent = not_given | asked | given
 
 pub type World {
   pub readonly sheet: Sheet,
-  pub readonly sheet_number: Int = 0,
+  // This tells the sheet from the others that have been in its place. The easel counts its sheets,
+  // and the album counts the pages that it has shown.
+  pub readonly serial: Int = 0,
   // The part of the paper that the window shows, the window's width over its height, and the share
   // of that height that's behind the tray.
   pub readonly view: Camera2d,
@@ -37,7 +39,8 @@ pub type World {
   pub readonly clearing: F32? = none,
   seconds_admired: F32 = 0,
   composer: Composer,
-  pub is_composing: Bool = true,
+  // The tray's two switches.
+  pub paints_by_itself: Bool = true,
   pub is_hurrying: Bool = false,
   hand: Hand? = none,
   // What the viewer will pour next.
@@ -84,7 +87,7 @@ pub fn World.opening(seed: Int, aspect: F32) -> World {
 }
 
 // A page of the album, to look at and to replay, in the same window as this world.
-pub fn World.for_page(self, kept: AlbumPage, sheet_number: Int) -> World {
+pub fn World.for_page(self, kept: AlbumPage, serial: Int) -> World {
   claim kept.tracing.is_finished_as(result.sheet)
 
   sheet = kept.sheet()
@@ -92,7 +95,7 @@ pub fn World.for_page(self, kept: AlbumPage, sheet_number: Int) -> World {
     view: sheet.view_above(@tray, @aspect),
     authorship: Authorship(:page(sheet.hills.size)),
     sheet,
-    sheet_number,
+    serial,
     aspect: @aspect,
     tray: @tray,
     seal: if kept.is_sealed { 1 } else { 0 },
@@ -115,8 +118,8 @@ pub fn World.advance(edit self, seconds: F32) {
   claim Sheet.new.calls.size <= 1
 
   // Once the composer has finished with a sheet, time adds no hill to it.
-  claim if old @is_composed() {
-    (@is_composed() and @sheet.hills.size == old @sheet.hills.size)
+  claim if old @is_range_finished() {
+    (@is_range_finished() and @sheet.hills.size == old @sheet.hills.size)
       or (old @clearing is not none and @sheet.hills.is_empty())
   }
 
@@ -126,7 +129,7 @@ pub fn World.advance(edit self, seconds: F32) {
 
   // Unasked, the mist rises only over a whole range that the composer painted by itself.
   claim if old @clearing is none and @clearing is not none {
-    @is_composing
+    @paints_by_itself
       and @authorship.pours == 0
       and @authorship.origin is :fresh
       and @composer.is_done(@sheet)
@@ -150,7 +153,7 @@ pub fn World.advance(edit self, seconds: F32) {
   painting_seconds = if @is_hurrying { seconds * hurrying_speed } else { seconds }
   @sheet.advance(painting_seconds)
   @composer.advance(painting_seconds)
-  if @is_composing { @composer.pour_when_ready(edit @sheet) }
+  if @paints_by_itself { @composer.pour_when_ready(edit @sheet) }
   if @composer.is_done(@sheet) and @sheet.is_still() { @admire(seconds) }
 
   if @clearing is some(progress) {
@@ -160,13 +163,13 @@ pub fn World.advance(edit self, seconds: F32) {
 
 fn World.admire(edit self, seconds: F32) {
   // While the composer is stopped, the count goes only as far as the seal.
-  if @is_composing or @seal == 0 { @seconds_admired += seconds }
-  is_wanted = not @is_composing or @authorship.is_viewers() or @hand?.press is not none
+  if @paints_by_itself or @seal == 0 { @seconds_admired += seconds }
+  is_wanted = not @paints_by_itself or @authorship.is_viewers() or @hand?.press is not none
   if @seconds_admired > admiring_seconds and not is_wanted { @clear() }
 }
 
 // Whether painting by itself has nothing more to add to this sheet.
-pub spec fn World.is_composed(self) -> Bool { @composer.is_done(@sheet) }
+pub spec fn World.is_range_finished(self) -> Bool { @composer.is_done(@sheet) }
 
 // Whether the viewer would have to be asked before the sheet was cleared.
 pub fn World.holds_viewers_picture(self) -> Bool { @authorship.is_viewers() and @clearing is none }
@@ -223,7 +226,7 @@ fn World.begin_sheet(edit self) {
   claim never uses Sheet.pour
 
   @sheet = Sheet.new(edit @rng, @sheet.season.next(), @aspect)
-  @sheet_number += 1
+  @serial += 1
   @composer = Composer.new(edit @rng, @sheet)
   @view = @sheet.view(@aspect)
   @authorship = Authorship(:fresh)
@@ -240,11 +243,11 @@ pub fn World.paint_on(edit self, kept: AlbumPage) {
   claim kept.tracing.is_finished_as(@sheet) and @holds_viewers_picture()
   claim @composer.is_done(@sheet) and not @has_earned_page() and @rng == old @rng
 
-  page = @for_page(kept, @sheet_number + 1)
+  page = @for_page(kept, @serial + 1)
   self = World {
     ..page,
     authorship: Authorship(:copied(page.sheet.hills.size)),
-    is_composing: @is_composing,
+    paints_by_itself: @paints_by_itself,
     is_hurrying: @is_hurrying,
     ink: @ink,
     rng: @rng,
@@ -375,7 +378,7 @@ pub fn World.take_back(edit self) {
     @has_taken_back(old self) and @replay is none and @holds_viewers_picture()
   }
 
-  claim identical(@seal, old @seal) and @is_composing == old @is_composing
+  claim identical(@seal, old @seal) and @paints_by_itself == old @paints_by_itself
 
   // The composer and a copy lose no hill by it, and the viewer's page is still theirs.
   claim @composer.begun == old @composer.begun and @authorship.origin == old @authorship.origin

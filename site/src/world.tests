@@ -53,7 +53,7 @@ test "any drag gives a board that stands on the sheet" (x: u8, y: u8, to_x: i16,
 }
 
 test "a hill that's poured on a phone held sideways is still there when it's turned back" {
-  var world = World { ..World.new(7, 0.5), is_composing: false }
+  var world = World { ..World.new(7, 0.5), paints_by_itself: false }
   world.resize(2)
   world.press(vec2(0.1, 0.4))
   world.release()
@@ -66,7 +66,7 @@ test "a hill that's poured on a phone held sideways is still there when it's tur
 
 // In a window of 800 by 390, the tray covers x from 150 to 650, below y = 337.
 test "on a small screen, blossoms that crowd a low funnel stay out from under the tray" {
-  var world = World { ..World.new(2, 800.0 / 390), is_composing: false }
+  var world = World { ..World.new(2, 800.0 / 390), paints_by_itself: false }
   for _ in 0..12 {
     world.press(vec2(0.5, 0.8))
     world.release()
@@ -221,7 +221,7 @@ test "the page opens on its seed's first draws, and so does the next sheet, flow
   for seed in 0..30 {
     var world = World.opening(seed, 1.6), dealt = dealt_by(random.new(seed))
     for number in 0..2 {
-      expect world.sheet_number == number and world.sheet.hills.size == 1
+      expect world.serial == number and world.sheet.hills.size == 1
       world.run_for(12)
       expect world.sheet.hills.size == 2 and world.clearing is none and world.has_draws_of(dealt)
       expect world.sheet.batches == [0, 1] and world.sheet.hills[0].pour.is_over()
@@ -244,7 +244,7 @@ type Step =
   | take_back
   | replay_next
   | end_replay
-  | toggle_composing
+  | toggle_painting_by_itself
   | toggle_hurrying
   | clear
   | keep_picture
@@ -265,7 +265,7 @@ fn World.take_step(edit self, step: Step) {
     :take_back => @take_back()
     :replay_next => @replay_next()
     :end_replay => @end_replay()
-    :toggle_composing => @is_composing = not @is_composing
+    :toggle_painting_by_itself => @paints_by_itself = not @paints_by_itself
     :toggle_hurrying => @is_hurrying = not @is_hurrying
     :clear => @clear()
     :keep_picture => @keep_picture()
@@ -285,7 +285,7 @@ test "nothing that a viewer does steers a pea or loses a hill" (seed: u32, steps
   for step in steps {
     before = copy world
     world.take_step(step)
-    if world.sheet_number != before.sheet_number {
+    if world.serial != before.serial {
       dealt = dealt_by(before.rng)
       batches = []
     } else if step is :take_back and before.can_take_back() {
@@ -318,14 +318,14 @@ test "a sheet that the viewer has poured on goes only when they agree" (seed: u3
     }
 
     expect (world.consent == :asked) == is_asked
-    if step is not :wait(_) and world.sheet.hills.size > hills { theirs = world.sheet_number }
+    if step is not :wait(_) and world.sheet.hills.size > hills { theirs = world.serial }
   }
 
   // Any other sheet does make way for the next.
-  last = world.sheet_number
-  world.is_composing = true
+  last = world.serial
+  world.paints_by_itself = true
   for _ in 0..220 { world.advance(1) }
-  expect if theirs is some(kept) { world.sheet_number == kept } else { world.sheet_number > last }
+  expect if theirs is some(kept) { world.serial == kept } else { world.serial > last }
 }
 
 fn World.shows(self, at: Vec2) -> Bool {
@@ -409,9 +409,9 @@ test "a finished picture stays for 25 seconds, or for good if it isn't painting 
   world.run_for(24)
   expect world.clearing is none
 
-  var kept = World { ..world, is_composing: false }
+  var kept = World { ..world, paints_by_itself: false }
   kept.run_for(600)
-  expect kept.sheet_number == 0 and kept.clearing is none
+  expect kept.serial == 0 and kept.clearing is none
 
   world.run_for(1)
   expect world.clearing is not none
@@ -421,12 +421,12 @@ test "a picture that the viewer has painted waits for them to take a fresh sheet
   var world = sample()
   for number in 0..most_hills { world.tap(vec2(F32(number) * 60 + 100, 400)) }
   world.run_for(600)
-  expect world.sheet_number == 0 and world.sheet.hills.size == most_hills and world.seal == 1
+  expect world.serial == 0 and world.sheet.hills.size == most_hills and world.seal == 1
   expect world.awaits_fresh_sheet()
 
   world.take_step(:clear_for_good)
   world.run_for(4)
-  expect world.sheet_number == 1
+  expect world.serial == 1
 }
 
 test "being asked and keeping the picture changes nothing, on that sheet or the next" (
@@ -469,7 +469,7 @@ test "a seal that has begun to come down isn't left in the air when the painting
     if world.seal == 0 { world.advance(0.1) }
   }
 
-  world.is_composing = false
+  world.paints_by_itself = false
   world.run_for(5)
   expect world.seal == 1
 }
@@ -483,15 +483,15 @@ test "whatever a viewer does, a sheet at rest is sealed just if its range is fin
   world.run_for(110 + seconds % 40)
   var once_full: Int? = none
   for step in steps {
-    if world.sheet.is_full() { once_full = world.sheet_number }
+    if world.sheet.is_full() { once_full = world.serial }
     world.take_step(step)
   }
 
-  world.is_composing = false
+  world.paints_by_itself = false
   world.run_for(45)
   hills = world.sheet.hills.size
   is_finished = hills - world.authorship.own_hills.size == 11 or hills == 24
-  expect world.seal == if is_finished or once_full == world.sheet_number { 1 } else { 0 }
+  expect world.seal == if is_finished or once_full == world.serial { 1 } else { 0 }
 }
 
 test "a finger that trembles does what a steady one would, however the view moves under it" (
@@ -594,7 +594,7 @@ test "whatever a viewer has done, each replay shows its landing, clear of the tr
 
 // The viewer has poured so many hills at once, and the composer only its first.
 fn with_pours(count: Int) -> World {
-  var world = World { ..World.opening(7, 1.6), is_composing: false }
+  var world = World { ..World.opening(7, 1.6), paints_by_itself: false }
   for _ in 0..count { world.pour_somewhere() }
   world
 }
@@ -621,7 +621,7 @@ test "taking back removes the viewer's latest hill and all that's its own, and n
     expect world.can_take_back() == (world.clearing is none and not theirs.is_empty())
     before = copy world
     world.take_step(step)
-    if world.sheet_number != before.sheet_number {
+    if world.serial != before.serial {
       theirs = []
     } else if step is not :wait(_) and world.sheet.hills.size > before.sheet.hills.size {
       theirs.push((world.sheet.hills[before.sheet.hills.size].pour.routes[..4], before.ink))
@@ -637,8 +637,8 @@ test "taking back removes the viewer's latest hill and all that's its own, and n
     expect world.sheet.hills == before.sheet.hills.filter(hill => hill.pour.routes[..4] != peas)
     expect world.plants() == before.plants().filter(((pour, _)) => pour.routes[..4] != peas)
     expect world.ink == ink and world.replay is none and world.holds_viewers_picture()
-    expect (world.seal, world.sheet.margin, world.is_composing, world.consent)
-      == (before.seal, before.sheet.margin, before.is_composing, before.consent)
+    expect (world.seal, world.sheet.margin, world.paints_by_itself, world.consent)
+      == (before.seal, before.sheet.margin, before.paints_by_itself, before.consent)
     expect world.composer.funnel(world.sheet) == before.composer.funnel(before.sheet)
   }
 }
@@ -666,11 +666,11 @@ test "a slip that's taken back at once leaves the seed's own range, and it stays
   untouched.run_for(150)
   expect world.sheet.hills == untouched.sheet.hills and world.sheet.vines == untouched.sheet.vines
   world.run_for(60)
-  expect world.sheet_number == 0 and world.awaits_fresh_sheet()
+  expect world.serial == 0 and world.awaits_fresh_sheet()
 }
 
 test "the room that's made on a full sheet is the viewer's, and stays so if they fill it again" {
-  var world = World { ..with_pours(23), is_composing: true }
+  var world = World { ..with_pours(23), paints_by_itself: true }
   world.run_for(30)
   world.take_back()
   world.run_for(60)
@@ -689,7 +689,7 @@ fn World.tally(self) -> (Int, Int) {
 }
 
 test "a full sheet that loses a hill as it pours is sealed, and the viewer can fill it again" {
-  var world = World { ..with_pours(23), is_composing: true }
+  var world = World { ..with_pours(23), paints_by_itself: true }
   world.run_for(2)
   world.take_back()
   world.run_for(60)
@@ -700,7 +700,7 @@ test "a full sheet that loses a hill as it pours is sealed, and the viewer can f
 }
 
 test "all the room that's made on a full sheet is the viewer's, and the next sheet paints itself" {
-  var world = World { ..with_pours(23), is_composing: true }
+  var world = World { ..with_pours(23), paints_by_itself: true }
   world.run_for(30)
   for _ in 0..2 { world.take_back() }
   world.run_for(60)
@@ -708,7 +708,7 @@ test "all the room that's made on a full sheet is the viewer's, and the next she
 
   for _ in 0..21 { world.take_back() }
   world.run_for(200)
-  expect world.tally() == (2000, 2) and world.seal == 1 and world.is_composing
+  expect world.tally() == (2000, 2) and world.seal == 1 and world.paints_by_itself
 
   world.take_step(:clear_for_good)
   world.run_for(160)

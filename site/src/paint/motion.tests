@@ -77,7 +77,7 @@ fn mean(speeds: [F32]) -> F32 { speeds.sum() / F32(speeds.size) }
 // A sheet that the viewer has poured on, whose plants are full grown.
 fn kept_picture(season: Season) -> World {
   var world = World.opening(7, 1.6)
-  world.is_composing = false
+  world.paints_by_itself = false
   while world.sheet.season != season {
     world.clear()
     for _ in 0..2 { world.advance(4) }

@@ -39,15 +39,15 @@ pub type Picture {
   pegs: Pegs,
   layers: List<Layer> = [],
   plants: List<Plant> = [],
-  sheet_number: Int = 0,
+  serial: Int = 0,
   removals_seen: Size = 0,
 }
 
 pub fn Picture.new() -> Picture { Picture { pegs: Pegs() } }
 
 fn Picture.catch_up(edit self, world: World) {
-  if @sheet_number != world.sheet_number {
-    (@layers, @plants, @sheet_number, @removals_seen) = ([], [], world.sheet_number, 0)
+  if @serial != world.serial {
+    (@layers, @plants, @serial, @removals_seen) = ([], [], world.serial, 0)
   }
 
   // Plants are quick to make again, but a sheet's veils aren't. A hill may have come and gone

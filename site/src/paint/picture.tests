@@ -17,7 +17,7 @@ fn expect_to_match(picture: Picture, sheet: Sheet) {
 test "the GPU keeps each hill's own peas and each vine's own marks, from sheet to sheet" {
   set_time_limit(2m)
   var world = World.opening(7, 1.6), picture = Picture()
-  for sheet_number in 0..2 {
+  for serial in 0..2 {
     world.pour_somewhere()
     for _ in 0..5 {
       world.advance(4)
@@ -25,7 +25,7 @@ test "the GPU keeps each hill's own peas and each vine's own marks, from sheet t
       expect_to_match(picture, world.sheet)
     }
 
-    expect world.sheet_number == sheet_number and world.sheet.vines.size >= 2
+    expect world.serial == serial and world.sheet.vines.size >= 2
     world.clear()
     world.give_up_picture()
     for _ in 0..2 { world.advance(4) }
