@@ -56,7 +56,7 @@ fn Visit.stop_composer(edit self) {
 
 // The color that the window shows for a place on the paper.
 fn Visit.color(self, at: Vec2) -> TestColor {
-  pixel = (at - @twin.view.top_left) / @twin.view.size * @window
+  pixel = (at - @twin.gaze.view.top_left) / @twin.gaze.view.size * @window
   @tab.color_at(css("canvas"), F64(pixel.x), F64(pixel.y))
 }
 
@@ -873,7 +873,9 @@ fn is_like(color: TestColor, other: TestColor, within: Int) -> Bool {
 // after each coat of paint, so it may be a little off.
 fn Visit.expect_to_show(self, model: Model, places: [Vec2]) {
   for place in places {
-    pixel = ((place - @twin.view.top_left) / @twin.view.size * @window).map(x => x.floor()) + 0.5
+    pixel = ((place - @twin.gaze.view.top_left) / @twin.gaze.view.size * @window).map(
+      x => x.floor()
+    ) + 0.5
     if not (0 < pixel.x < @window.x and 0 < pixel.y < @window.y) { continue }
     shown = @tab.color_at(css("canvas"), F64(pixel.x), F64(pixel.y))
     expect is_like(shown, model.color(@twin, pixel, @window), 6)
@@ -949,7 +951,7 @@ fn Visit.replay_next(edit self) {
 }
 
 fn Visit.replayed(self) -> Vine {
-  @twin.sheet.vines[@twin.replay?.vine else panic("nothing is being replayed")]
+  @twin.sheet.vines[@twin.gaze.replay?.vine else panic("nothing is being replayed")]
 }
 
 test "each replay shows that flower's own plant and hill, and fades the rest" {
@@ -977,7 +979,7 @@ test "a replay gilds its own vine, and brings a landing from beyond the edge int
   visit.touch(vec2(316, 165))
   visit.watch(11)
   landing = visit.replayed().board.landing(visit.replayed().route)
-  pixel = (landing - visit.twin.view.top_left) / visit.twin.view.size * visit.window
+  pixel = (landing - visit.twin.gaze.view.top_left) / visit.twin.gaze.view.size * visit.window
   expect landing.x.is_near(-135, 1) and 20 < pixel.x < 1580
   expect F64(pixel.y) < visit.tab.bounding_box(css(".tray")).y - 20.0
   pea = visit.color(landing + vec2(1, 2))
@@ -1048,7 +1050,9 @@ fn Visit.reopen(edit self) {
   expect tracing.is_finish_of(@twin.sheet, painted) and @twin.sheet.vines.size == painted.vines.size
 }
 
-fn Visit.pixel_of(self, at: Vec2) -> Vec2 { (at - @twin.view.top_left) / @twin.view.size * @window }
+fn Visit.pixel_of(self, at: Vec2) -> Vec2 {
+  (at - @twin.gaze.view.top_left) / @twin.gaze.view.size * @window
+}
 
 test "after a reload, a page has every hill, vine and blossom where it was, on a phone too" {
   set_time_limit(48m)
@@ -1057,13 +1061,13 @@ test "after a reload, a page has every hill, vine and blossom where it was, on a
   visit.twin.pour_somewhere()
   wait(30s)
   for _ in 0..60 { visit.twin.advance(0.5) }
-  view = copy visit.twin.view
+  view = copy visit.twin.gaze.view
 
   visit.reopen()
   visit.watch(1)
   expect visit.tab.is_visible("1 of 1") and visit.tab.has_text(css(".caption"), "Your picture")
   expect visit.tab.texts(css(".tally")) == ["Spring rain · 24,000 landed, 24 in flower"]
-  expect visit.twin.view == view
+  expect visit.twin.gaze.view == view
   visit.expect_whole_picture()
   corner = visit.color(seal.place(visit.twin.sheet.size) - vec2(17, 17))
   expect corner.r > corner.g + 100

@@ -157,7 +157,7 @@ fn Desk.toggle_album(edit self) {
 }
 
 fn Desk.apply_to_album(edit self, input: Input) {
-  is_replaying = @viewing.world?.replay?.is_leaving == false
+  is_replaying = @viewing.world?.gaze.replay?.is_leaving == false
   match input {
     :end_replay if not is_replaying => @toggle_album()
     :newer => @viewing.turn(-1, @easel)

@@ -173,7 +173,7 @@ test "the open page stays open as another tab changes the album, unless it's tak
   [newest, middle, oldest] = sitting.album().pages else panic("there are three")
   sitting.send([:toggle_album, :older, :replay_next])
   sitting.desk.take_album(Album([middle, oldest]))
-  expect sitting.whereabouts() == (1, 2, 3) and sitting.desk.viewing.world?.replay is not none
+  expect sitting.whereabouts() == (1, 2, 3) and sitting.desk.viewing.world?.gaze.replay is not none
   sitting.desk.take_album(Album([AlbumPage { ..middle, tracing: newest.tracing }, oldest]))
   expect sitting.whereabouts() == (1, 2, 4)
   sitting.desk.take_album(Album([oldest]))
@@ -434,7 +434,7 @@ const windows = [
 
 // The tray takes the lowest 53 pixels.
 fn expect_whole_and_clear(world: World, window: Vec2) {
-  (sheet, view) = (world.sheet, world.view)
+  (sheet, view) = (world.sheet, world.gaze.view)
   expect view.top_left.x < 1 - sheet.margin and view.top_left.y < 1
   expect (view.top_left + view.size - sheet.size).x > sheet.margin - 1
   expect (view.top_left + view.size - sheet.size).y > -1

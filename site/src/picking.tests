@@ -19,7 +19,7 @@ fn coats_of(world: World) -> List<Coat> {
   }
 
   for number, vine in sheet.vines { coats.push(:flowers(number, blossom.marks(vine, palette))) }
-  if world.replay is some(replay) {
+  if world.gaze.replay is some(replay) {
     vine = sheet.vines[replay.vine]
     coats.push(:stain(Ridge(sheet.hills[vine.hill])))
     coats.push(:flowers(replay.vine, blossom.florets(vine, palette) + blossom.marks(vine, palette)))
@@ -70,7 +70,7 @@ test "wherever a flower can be seen, the pointer finds that flower" (
       (along, aside) = rng.float32_pair()
       at = mark.base + mark.span.rotate(vec2(along, (aside - 0.5) * 0.2))
       seen = seen_at(at, coats, world.sheet) else continue
-      world.point((at - world.view.top_left) / world.view.size)
+      world.point((at - world.gaze.view.top_left) / world.gaze.view.size)
       expect world.flower_under_hand() == seen
     }
   }

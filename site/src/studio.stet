@@ -210,7 +210,7 @@ fn status_of(desk: Desk) -> Status {
 }
 
 fn story_of(world: World) -> Story? {
-  replay = try world.replay
+  replay = try world.gaze.replay
   vine = world.sheet.vines[replay.vine]
   Story { species: vine.species(), route: vine.route, bounces: replay.bounces() }
 }

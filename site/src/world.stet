@@ -1,16 +1,15 @@
 // All that happens, and all that a person can do. Nothing here needs a GPU: paint/ draws it.
 import random { Rng }
-import shading { Camera2d, Vec2, exp, saturate, smoothstep, vec2 }
+import shading { Vec2, saturate, smoothstep, vec2 }
 import ./album { AlbumPage }
 import ./authorship { Authorship }
 import ./board { Board }
 import ./composer { Composer }
 import ./funnel { Funnel }
-import ./hand { Hand, Press }
+import ./gaze { Gaze }
+import ./hand { Hand }
 import ./hill { pour_seconds }
 import ./palette { InkId, ink_count }
-import ./picking { flower_at }
-import ./replay { Replay, close_up }
 import ./sheet { Sheet }
 
 // How long the composer's finished picture stays up after its last flower or replay, and how long
@@ -27,13 +26,7 @@ pub type World {
   // This tells the sheet from the others that have been in its place. The easel counts its sheets,
   // and the album counts the pages that it has shown.
   pub readonly serial: Int = 0,
-  // The part of the paper that the window shows, the window's width over its height, and the share
-  // of that height that's behind the tray.
-  pub readonly view: Camera2d,
-  aspect: F32,
-  tray: F32 = 0,
-  pub readonly replay: Replay? = none,
-  last_replayed: Size? = none,
+  pub readonly gaze: Gaze,
   // Each of these goes from 0.0 to 1.0, as the picture is stamped and as it's cleared away.
   pub readonly seal: F32 = 0,
   pub readonly clearing: F32? = none,
@@ -42,7 +35,6 @@ pub type World {
   // The tray's two switches.
   pub paints_by_itself: Bool = true,
   pub is_hurrying: Bool = false,
-  hand: Hand? = none,
   // What the viewer will pour next.
   pub ink: InkId = 3,
   pub readonly authorship: Authorship = Authorship(:fresh),
@@ -50,8 +42,8 @@ pub type World {
   rng: Rng,
 }
   // A replay never outlasts its vine's sheet.
-  claim if @replay is some(replay) { replay.vine < @sheet.vines.size }
-  claim if @last_replayed is some(vine) { vine < @sheet.vines.size }
+  claim if @gaze.replay is some(replay) { replay.vine < @sheet.vines.size }
+  claim if @gaze.last_replayed is some(vine) { vine < @sheet.vines.size }
   claim every number in @authorship.own_hills { number < @sheet.hills.size }
   // Each hill that isn't the composer's is the viewer's, and the mist never rises over one of those
   // without their consent. That's good for one sheet only.
@@ -73,7 +65,7 @@ pub fn World.new(seed: Int, aspect: F32) -> World {
   var rng = random.new(seed)
   sheet = Sheet.new(edit rng, :spring, aspect)
   composer = Composer.new(edit rng, sheet)
-  World { view: sheet.view(aspect), sheet, aspect, composer, rng }
+  World { gaze: Gaze(sheet, aspect), sheet, composer, rng }
 }
 
 // The page opens eight seconds in, so that the first thing on it is a shower of peas.
@@ -92,23 +84,17 @@ pub fn World.for_page(self, kept: AlbumPage, serial: Int) -> World {
 
   sheet = kept.sheet()
   World {
-    view: sheet.view_above(@tray, @aspect),
+    gaze: @gaze.for_page(sheet),
     authorship: Authorship(:page(sheet.hills.size)),
     sheet,
     serial,
-    aspect: @aspect,
-    tray: @tray,
     seal: if kept.is_sealed { 1 } else { 0 },
     composer: Composer.idle(),
     rng: random.new(0),
   }
 }
 
-pub fn World.resize(edit self, aspect: F32, tray: F32 = 0) {
-  if (aspect, tray) == (@aspect, @tray) { return }
-  (@aspect, @tray) = (aspect, tray)
-  @view = @wanted_view()
-}
+pub fn World.resize(edit self, aspect: F32, tray: F32 = 0) { @gaze.resize(@sheet, aspect, tray) }
 
 // ## Time
 
@@ -136,19 +122,11 @@ pub fn World.advance(edit self, seconds: F32) {
       and @sheet.hills.all(hill => hill.pour.landed == 2000)
   }
 
-  @move_view(seconds)
-  if edit @hand is some(hand) { hand.seconds_still += seconds }
+  // The pouring waits for a replay, so that the viewer misses nothing. On a page there's none.
+  is_waiting = @gaze.replay is not none or @authorship.is_page()
+  @gaze.advance(@sheet, seconds)
   if @seal > 0 or @seconds_admired > 3 { @seal = saturate(@seal + seconds * 3) }
-
-  // The pouring waits for a replay, so that the viewer misses nothing.
-  if edit @replay is some(replay) {
-    @sheet.grow(seconds)
-    replay.advance(seconds)
-    if replay.is_over() { @replay = none }
-    return
-  }
-
-  if @authorship.is_page() { return @sheet.grow(seconds) }
+  if is_waiting { return @sheet.grow(seconds) }
 
   painting_seconds = if @is_hurrying { seconds * hurrying_speed } else { seconds }
   @sheet.advance(painting_seconds)
@@ -164,7 +142,7 @@ pub fn World.advance(edit self, seconds: F32) {
 fn World.admire(edit self, seconds: F32) {
   // While the composer is stopped, the count goes only as far as the seal.
   if @paints_by_itself or @seal == 0 { @seconds_admired += seconds }
-  is_wanted = not @paints_by_itself or @authorship.is_viewers() or @hand?.press is not none
+  is_wanted = not @paints_by_itself or @authorship.is_viewers() or @gaze.is_pressing()
   if @seconds_admired > admiring_seconds and not is_wanted { @clear() }
 }
 
@@ -189,7 +167,8 @@ pub fn World.clear(edit self) {
       and (old @sheet.hills.size > old @composer.begun
         or old @authorship.pours > 0
         or old @authorship.origin is not :fresh) {
-    identical(self, World { ..old self, consent: :asked, hand: none })
+    identical(self, World { ..old self, consent: :asked, gaze: @gaze })
+      and @gaze.is_withdrawn_from(old @gaze)
   } else {
     @clearing is not none
   }
@@ -220,18 +199,18 @@ pub fn World.give_up_picture(edit self) {
 }
 
 fn World.begin_sheet(edit self) {
-  proved require @replay is none
+  proved require @gaze.replay is none
 
   claim Sheet.new.calls.size == 1
   claim never uses Sheet.pour
 
-  @sheet = Sheet.new(edit @rng, @sheet.season.next(), @aspect)
+  @sheet = Sheet.new(edit @rng, @sheet.season.next(), @gaze.aspect)
   @serial += 1
   @composer = Composer.new(edit @rng, @sheet)
-  @view = @sheet.view(@aspect)
+  @gaze.turn_to(@sheet)
   @authorship = Authorship(:fresh)
   @consent = :not_given
-  (@seal, @clearing, @seconds_admired, @last_replayed) = (0, none, 0, none)
+  (@seal, @clearing, @seconds_admired) = (0, none, 0)
 }
 
 // Puts a copy of a page in the place of a sheet that's being cleared.
@@ -254,44 +233,19 @@ pub fn World.paint_on(edit self, kept: AlbumPage) {
   }
 }
 
-fn World.wanted_view(self) -> Camera2d {
-  if @replay is some(replay) and not replay.is_leaving {
-    close_up(@sheet.vines[replay.vine], @aspect)
-  } else {
-    @sheet.view_above(@tray, @aspect)
-  }
-}
-
-fn World.move_view(edit self, seconds: F32) {
-  (wanted, share) = (@wanted_view(), 1 - exp(seconds * -3.5))
-  @view = Camera2d {
-    top_left: @view.top_left.mix(wanted.top_left, share),
-    size: @view.size.mix(wanted.size, share),
-  }
-}
-
 // ## The pointer
 
-// `uv` runs from (0, 0) to (1, 1) across the window.
-fn World.on_paper(self, uv: Vec2) -> Vec2 { @view.top_left + uv * @view.size }
-
-pub fn World.point(edit self, uv: Vec2) {
-  press = @hand?.press
-  pull = ((uv - (press?.uv else uv)) * @view.size).length()
-  @hand = Hand { at: @on_paper(uv), press, pull }
-}
-
-pub fn World.press(edit self, uv: Vec2) {
-  @hand = Hand { at: @on_paper(uv), press: Press { at: @on_paper(uv), uv } }
-}
-
-pub fn World.withdraw(edit self) { @hand = none }
+pub fn World.point(edit self, uv: Vec2) { @gaze.point(uv) }
+pub fn World.press(edit self, uv: Vec2) { @gaze.press(uv) }
+pub fn World.withdraw(edit self) { @gaze.withdraw() }
+pub fn World.end_replay(edit self) { @gaze.end_replay() }
 
 pub fn World.release(edit self) {
   claim @sheet.follows(old @sheet)
 
   flower = @flower_under_hand()
-  hand = @hand.take() else return
+  hand = copy @gaze.hand else return
+  @gaze.withdraw()
   if hand.press is none or @clearing is not none { return }
 
   // A quick touch can get here before the page has drawn the question over the paper.
@@ -299,37 +253,24 @@ pub fn World.release(edit self) {
     @keep_picture()
   } else if flower is some(vine) {
     @start_replay(vine)
-  } else if @replay is not none {
+  } else if @gaze.replay is not none {
     @end_replay()
   } else if not @authorship.is_page() {
     @place_funnel(hand.board(@sheet))
   }
 }
 
-pub fn World.flower_under_hand(self) -> Size? {
-  hand = try @hand
-  if hand.is_dragging() { return none }
-  flower_at(@sheet, hand.target(), replayed: @replay?.vine)
+pub fn World.flower_under_hand(self) -> Size? { @gaze.flower_under_hand(@sheet) }
+
+pub fn World.replay_next(edit self) {
+  if @clearing is none and @gaze.next_to_replay(@sheet) is some(vine) { @start_replay(vine) }
 }
 
 fn World.start_replay(edit self, vine: Size) {
   proved require vine < @sheet.vines.size
 
-  @replay = Replay { vine, presence: @replay?.presence else 0 }
-  @last_replayed = vine
+  @gaze.start_replay(vine)
   @seconds_admired = 0
-}
-
-// Goes through the flowers from the unlikeliest to the likeliest.
-pub fn World.replay_next(edit self) {
-  open = @sheet.luckiest_first()
-  if open.is_empty() or @clearing is not none { return }
-  last = open.find_where(vine => vine == @last_replayed) else -1
-  @start_replay(open[(last + 1) % open.size])
-}
-
-pub fn World.end_replay(edit self) {
-  if edit @replay is some(replay) { replay.is_leaving = true }
 }
 
 pub fn World.pour_somewhere(edit self) {
@@ -351,7 +292,7 @@ fn World.place_funnel(edit self, board: Board) {
   }
 
   number = @sheet.pour(board, @ink, delay: 0.4) else return
-  @sheet.widen_to(board.spout, @aspect)
+  @sheet.widen_to(board.spout, @gaze.aspect)
   @authorship.add_hill(number)
   @seconds_admired = 0
   @ink = (@ink + 1) % ink_count
@@ -375,7 +316,7 @@ pub fn World.take_back(edit self) {
   claim if old @authorship.own_hills.is_empty() or old @clearing is not none {
     identical(self, old self)
   } else {
-    @has_taken_back(old self) and @replay is none and @holds_viewers_picture()
+    @has_taken_back(old self) and @gaze.replay is none and @holds_viewers_picture()
   }
 
   claim identical(@seal, old @seal) and @paints_by_itself == old @paints_by_itself
@@ -387,15 +328,7 @@ pub fn World.take_back(edit self) {
   if not @can_take_back() { return }
   number = @authorship.take_latest()
   @ink = @sheet.season.id_of(@sheet.hills[number].ink)
-  @replay = none
-
-  // The next replay goes on from the same flower, unless that one goes too.
-  @last_replayed = if @last_replayed is some(last) and @sheet.vines[last].hill != number {
-    @sheet.vines[..last].count(vine => vine.hill != number)
-  } else {
-    none
-  }
-
+  @gaze.allow_for_taking_back(@sheet, number)
   @composer.allow_for_taking_back(@sheet, number)
   @sheet.take_back(number)
 }
@@ -405,8 +338,8 @@ pub fn World.take_back(edit self) {
 // The board that the viewer would set up, if they let go now, and how clearly to show it.
 pub fn World.preview(self) -> (Board, F32)? {
   if @authorship.is_page() or @sheet.is_full() { return none }
-  if @replay is not none or @flower_under_hand() is not none { return none }
-  hand = try @hand
+  if @gaze.replay is not none or @flower_under_hand() is not none { return none }
+  hand = try @gaze.hand
   (hand.board(@sheet), hand.presence())
 }
 

@@ -1,4 +1,6 @@
 import ./paint/blossom
+import ./picking { flower_at }
+import ./replay { Replay }
 import ./rules/pour { Pour }
 import ./rules/route { Route }
 import ./sheet { most_hills }
@@ -16,7 +18,7 @@ fn World.tap(edit self, at: Vec2) {
 
 // Taps a place on the paper, wherever the window is showing it.
 fn World.touch(edit self, at: Vec2) {
-  @press((at - @view.top_left) / @view.size)
+  @press((at - @gaze.view.top_left) / @gaze.view.size)
   @release()
 }
 
@@ -60,7 +62,7 @@ test "a hill that's poured on a phone held sideways is still there when it's tur
   world.run_for(25)
   spout = world.newest_board().spout
   world.resize(0.5)
-  expect spout.x > world.view.top_left.x
+  expect spout.x > world.gaze.view.top_left.x
   expect (world.sheet.vines[0].crown - spout).length() < 100
 }
 
@@ -74,7 +76,7 @@ test "on a small screen, blossoms that crowd a low funnel stay out from under th
 
   world.run_for(25)
   expect world.sheet.vines.size > 12
-  for vine in world.sheet.vines { expect vine.crown.y / world.view.size.y * 390 < 337 }
+  for vine in world.sheet.vines { expect vine.crown.y / world.gaze.view.size.y * 390 < 337 }
 }
 
 test "a touch that's called off pours nothing" {
@@ -100,13 +102,13 @@ test "touching a blossom or a floret replays that vine's fall, and pours nothing
   vine = copy world.sheet.vines[number]
   hills = world.sheet.hills.size
   world.tap(each(vine.crown, vine.florets()[0].center))
-  expect world.replay?.vine == number and world.sheet.hills.size == hills
-  expect world.replay?.pea(vine) == vine.board.spout
+  expect world.gaze.replay?.vine == number and world.sheet.hills.size == hills
+  expect world.gaze.replay?.pea(vine) == vine.board.spout
 
   world.run_for(10)
-  expect world.replay?.pea(vine) == vine.board.landing(vine.route)
+  expect world.gaze.replay?.pea(vine) == vine.board.landing(vine.route)
   world.run_for(6)
-  expect world.replay is none and world.view.size.x.is_near(1600, 1)
+  expect world.gaze.replay is none and world.gaze.view.size.x.is_near(1600, 1)
 }
 
 fn finished(seed: Int) -> World {
@@ -121,7 +123,7 @@ test "of two florets in one place, a touch replays the one on top" {
     [5, 6].map(vine => world.sheet.vines[vine].florets()[0].center) else panic("there are two")
   expect (under - over).length() < 1
   world.touch(over)
-  expect world.replay?.vine == 6
+  expect world.gaze.replay?.vine == 6
 }
 
 test "touching the end of a great blossom's plume replays it, and pours nothing" {
@@ -129,7 +131,7 @@ test "touching the end of a great blossom's plume replays it, and pours nothing"
   marks = blossom.marks(world.sheet.vines[1], world.sheet.season.palette())
   plume = marks.min_by(mark => mark.span.y) else panic("a blossom has marks")
   world.touch(plume.base + plume.span)
-  expect world.replay?.vine == 1 and world.sheet.hills.size == 11
+  expect world.gaze.replay?.vine == 1 and world.sheet.hills.size == 11
 }
 
 test "a floret that a replay brings out from behind a hill can be touched" {
@@ -137,7 +139,7 @@ test "a floret that a replay brings out from behind a hill can be touched" {
   world.touch(world.sheet.vines[1].crown)
   world.run_for(3)
   world.touch(world.sheet.vines[1].florets()[16].center)
-  expect world.replay == Replay { vine: 1, presence: 1 }
+  expect world.gaze.replay == Replay { vine: 1, presence: 1 }
 }
 
 test "a blossom can't be touched before it opens" {
@@ -153,7 +155,7 @@ test "a touch elsewhere ends a replay, and pours nothing" {
   world.run_for(2)
   world.tap(vec2(100, 900))
   world.run_for(1)
-  expect world.replay is none and world.authorship.own_hills.is_empty()
+  expect world.gaze.replay is none and world.authorship.own_hills.is_empty()
 }
 
 test "touching a flower while the view draws back from a replay pours nothing" {
@@ -163,12 +165,12 @@ test "touching a flower while the view draws back from a replay pours nothing" {
   world.end_replay()
   world.advance(0.35)
 
-  uv = (world.sheet.vines[3].crown - world.view.top_left) / world.view.size
+  uv = (world.sheet.vines[3].crown - world.gaze.view.top_left) / world.gaze.view.size
   world.press(uv)
   world.advance(0.3)
   world.point(uv + vec2(0.001, 0))
   world.release()
-  expect world.sheet.hills.size == 11 and world.replay?.vine == 3
+  expect world.sheet.hills.size == 11 and world.gaze.replay?.vine == 3
 }
 
 test "a finished picture is sealed, stays up while it's touched, and then makes way for the next" {
@@ -194,7 +196,7 @@ test "replaying the next fall goes through every flower, the unlikeliest first" 
   var shown = List<Size>()
   for _ in 0..world.sheet.vines.count(vine => vine.is_in_bloom()) {
     world.replay_next()
-    shown.push(world.replay?.vine else panic("no replay began"))
+    shown.push(world.gaze.replay?.vine else panic("no replay began"))
   }
 
   strays = shown.map(vine => world.sheet.vines[vine].route.stray())
@@ -329,7 +331,7 @@ test "a sheet that the viewer has poured on goes only when they agree" (seed: u3
 }
 
 fn World.shows(self, at: Vec2) -> Bool {
-  uv = (at - @view.top_left) / @view.size
+  uv = (at - @gaze.view.top_left) / @gaze.view.size
   -0.001 <= uv.x <= 1.001 and 0 <= uv.y <= 1
 }
 
@@ -377,7 +379,8 @@ test "no blossom's middle is behind the tray, however the window has changed" (
   for window in windows {
     world.resize(window.x / window.y)
     for vine in world.sheet.vines {
-      expect (vine.crown.y - world.view.top_left.y) / world.view.size.y * window.y < window.y - 53
+      expect (vine.crown.y - world.gaze.view.top_left.y) / world.gaze.view.size.y * window.y
+        < window.y - 53
     }
   }
 }
@@ -448,7 +451,7 @@ test "being asked and keeping the picture changes nothing, on that sheet or the 
     asked.take_step(step)
     unasked.take_step(step)
     expect asked.sheet.hills == unasked.sheet.hills and asked.sheet.vines == unasked.sheet.vines
-    expect asked.replay == unasked.replay and asked.ink == unasked.ink
+    expect asked.gaze.replay == unasked.gaze.replay and asked.ink == unasked.ink
   }
 
   expect asked.rng.next() == unasked.rng.next()
@@ -513,7 +516,7 @@ test "a finger that trembles does what a steady one would, however the view move
   trembling.point(uv + vec2(0.001, 0))
   trembling.release()
   steady.release()
-  expect trembling.replay == steady.replay
+  expect trembling.gaze.replay == steady.gaze.replay
   expect trembling.sheet.hills.map(hill => hill.board) == steady.sheet.hills.map(hill => hill.board)
 }
 
@@ -543,9 +546,9 @@ test "on a phone held sideways, a replayed pea doesn't land behind the tray" {
   world.run_for(20)
   world.replay_next()
   world.run_for(10)
-  replay = world.replay else panic("a flower is open")
+  replay = world.gaze.replay else panic("a flower is open")
   pea = replay.pea(world.sheet.vines[replay.vine])
-  pixel = (pea - world.view.top_left) / world.view.size * vec2(640, 360)
+  pixel = (pea - world.gaze.view.top_left) / world.gaze.view.size * vec2(640, 360)
   expect pixel.y < 307 or not (70 < pixel.x < 570)
 }
 
@@ -583,9 +586,10 @@ test "whatever a viewer has done, each replay shows its landing, clear of the tr
   for _ in world.sheet.luckiest_first() {
     world.replay_next()
     world.run_for(9)
-    vine = world.sheet.vines[world.replay?.vine else panic("no replay began")]
-    expect world.replay?.pea(vine) == vine.board.landing(vine.route)
-    pixel = (vine.board.landing(vine.route) - world.view.top_left) / world.view.size * window
+    vine = world.sheet.vines[world.gaze.replay?.vine else panic("no replay began")]
+    expect world.gaze.replay?.pea(vine) == vine.board.landing(vine.route)
+    pixel =
+      (vine.board.landing(vine.route) - world.gaze.view.top_left) / world.gaze.view.size * window
     expect 5 < pixel.x < window.x - 5 and 5 < pixel.y < window.y - tray - 5
   }
 }
@@ -600,8 +604,8 @@ fn with_pours(count: Int) -> World {
 }
 
 fn World.looks_like(self, other: World) -> Bool {
-  (@sheet.hills, @sheet.vines, @ink, @replay)
-    == (other.sheet.hills, other.sheet.vines, other.ink, other.replay)
+  (@sheet.hills, @sheet.vines, @ink, @gaze.replay)
+    == (other.sheet.hills, other.sheet.vines, other.ink, other.gaze.replay)
 }
 
 // Each vine with its hill's peas, in place of a number that may change.
@@ -636,7 +640,7 @@ test "taking back removes the viewer's latest hill and all that's its own, and n
     (peas, ink) = theirs.remove(theirs.size - 1)
     expect world.sheet.hills == before.sheet.hills.filter(hill => hill.pour.routes[..4] != peas)
     expect world.plants() == before.plants().filter(((pour, _)) => pour.routes[..4] != peas)
-    expect world.ink == ink and world.replay is none and world.holds_viewers_picture()
+    expect world.ink == ink and world.gaze.replay is none and world.holds_viewers_picture()
     expect (world.seal, world.sheet.margin, world.paints_by_itself, world.consent)
       == (before.seal, before.sheet.margin, before.paints_by_itself, before.consent)
     expect world.composer.funnel(world.sheet) == before.composer.funnel(before.sheet)
@@ -751,12 +755,12 @@ test "the replays go on from the last flower, or from the luckiest if that one h
   world.pour_somewhere()
   world.run_for(70)
   for _ in 0..each(1..12) { world.replay_next() }
-  last = copy world.sheet.vines[world.last_replayed else panic("one was replayed")]
+  last = copy world.sheet.vines[world.gaze.last_replayed else panic("one was replayed")]
   world.take_back()
   world.replay_next()
   routes = world.sheet.luckiest_first().map(vine => world.sheet.vines[vine].route)
   next = if last.hill == 1 { 0 } else { (routes.find(last.route) else panic("it stays")) + 1 }
-  expect world.sheet.vines[world.replay?.vine else panic("none began")].route
+  expect world.sheet.vines[world.gaze.replay?.vine else panic("none began")].route
     == routes[next % routes.size]
 }
 
@@ -766,5 +770,5 @@ test "with nothing to take back, a replay goes on" {
   world.replay_next()
   before = copy world
   world.take_back()
-  expect world.looks_like(before) and world.replay is not none
+  expect world.looks_like(before) and world.gaze.replay is not none
 }

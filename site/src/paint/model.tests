@@ -62,11 +62,11 @@ fn Spot.cover_with_pegs(edit self, board: Board) {
 }
 
 pub fn Model.color(self, world: World, pixel: Vec2, window: Vec2) -> TestColor {
-  at = world.view.top_left + pixel / window * world.view.size
-  scene = Scene(world.sheet, world.view.size.y / window.y)
+  at = world.gaze.view.top_left + pixel / window * world.gaze.view.size
+  scene = Scene(world.sheet, world.gaze.view.size.y / window.y)
   var spot = Spot { at, scene, color: scene.sky(at) }
   @paint_sheet(edit spot, world.sheet)
-  if world.replay is some(replay) { @paint_replay(edit spot, world.sheet, replay.vine) }
+  if world.gaze.replay is some(replay) { @paint_replay(edit spot, world.sheet, replay.vine) }
   shown = (spot.color * grain(at, pixel / window)).to_srgb() * 255
   TestColor { r: byte(shown.r), g: byte(shown.g), b: byte(shown.b), a: 255 }
 }

@@ -76,10 +76,10 @@ pub fn Picture.draw(edit self, world: World, canvas: HTMLCanvasElement) {
   @catch_up(world)
   frame = Frame.new(canvas)
   sheet = world.sheet
-  scene = Scene(sheet, world.view.size.y / F32(frame.height))
+  scene = Scene(sheet, world.gaze.view.size.y / F32(frame.height))
 
   frame.render_to_screen(scene.palette.paper, (edit pass) => {
-    pass.camera = world.view
+    pass.camera = world.gaze.view
     @draw_sheet(edit pass, sheet, scene)
     seal.draw(edit pass, world.seal, scene)
     if world.preview() is some((board, presence)) {
@@ -87,7 +87,7 @@ pub fn Picture.draw(edit self, world: World, canvas: HTMLCanvasElement) {
     }
 
     glassware.draw(edit pass, world.funnels(), scene)
-    if world.replay is some(replay) { @draw_replay(edit pass, replay, sheet, scene) }
+    if world.gaze.replay is some(replay) { @draw_replay(edit pass, replay, sheet, scene) }
     if world.clearing is some(progress) { draw_clearing(edit pass, sheet, progress) }
     draw_grain(edit pass)
   })
@@ -96,7 +96,7 @@ pub fn Picture.draw(edit self, world: World, canvas: HTMLCanvasElement) {
 // Just the world's paper, for an album that has no page to show.
 pub fn draw_bare_paper(world: World, canvas: HTMLCanvasElement) {
   Frame.new(canvas).render_to_screen(world.sheet.season.palette().paper, (edit pass) => {
-    pass.camera = world.view
+    pass.camera = world.gaze.view
     draw_grain(edit pass)
   })
 }
