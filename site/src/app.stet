@@ -3,7 +3,7 @@ import widgets/dialog { Dialog }
 import widgets/shortcuts
 import widgets/toasts { ToastList }
 import widgets/tooltips { Tooltips }
-import ./desk { Desk, Input }
+import ./desk { Desk, Question }
 import ./easel { Easel }
 import ./heading { Heading }
 import ./keeping
@@ -24,12 +24,12 @@ claim never uses World.new except [World.opening]
 claim never uses World.opening except [studio.play]
 
 // Nothing answers the question on the viewer's behalf.
-claim never uses World.give_up_picture except [desk.apply_to_easel]
+claim never uses World.give_up_picture except [Desk.apply]
 claim never uses World.paint_on except [Desk.paint_on]
 
 // Nothing takes a hill back on their behalf either, from the easel or from a page.
 claim never uses Sheet.take_back except [World.take_back]
-claim never uses World.take_back except [desk.apply_to_easel]
+claim never uses World.take_back except [Desk.apply_to_easel]
 
 // A page of the viewer's is erased only when the desk says that they've agreed to that.
 claim never uses Storage.set except [shelf.store, shelf.erase_mine, shelf.erase_other]
@@ -75,12 +75,8 @@ view Page() {
       <Tray/>
 
       // No answer would be heard while the GPU is away, so the question waits for it.
-      if studio.has_gpu == true {
-        if studio.status.is_asking {
-          <Question words="Clear your picture?" answer="Clear it" consent={:give_up_picture}/>
-        } else if studio.status.is_asking_to_remove {
-          <Question words="Remove this picture?" answer="Remove it" consent={:remove_page}/>
-        }
+      if studio.has_gpu == true and studio.status.question is some(question) {
+        <Asking key={question} question={question}/>
       }
     }
     <Tooltips/>
@@ -89,17 +85,22 @@ view Page() {
 }
 
 // The shortcuts go on working, so the picture can be saved first. Escape only closes the question.
-view Question(words: Str, answer: Str, consent: Input) {
+view Asking(question: Question) {
+  (words, answer) = match question {
+    :clear_picture => ("Clear your picture?", "Clear it")
+    :remove_page => ("Remove this picture?", "Remove it")
+  }
+
   <Dialog
     class="question"
     aria-labelledby="question"
-    on.close={studio.send(:keep_picture)}
+    on.close={studio.send(:decline)}
     on.keydown={if event.key != "Escape" { hear(event) }}
   >
     <h2 id="question">{words}</h2>
     <div class="row">
-      <button autofocus on.click={studio.send(:keep_picture)}>"Keep it"</button>
-      <button on.click={studio.send(consent)}>{answer}</button>
+      <button autofocus on.click={studio.send(:decline)}>"Keep it"</button>
+      <button on.click={studio.send(:agree(question))}>{answer}</button>
     </div>
   </Dialog>
 }

@@ -6,6 +6,10 @@ import ./palette { InkId }
 import ./viewing { Label, Viewing }
 import ./world { World }
 
+// What the viewer is asked before a picture is lost. On the easel `clear_picture` is asked for a
+// fresh sheet, and in the album for the copy of a page.
+pub type Question = clear_picture | remove_page
+
 pub type Input =
   | point(Vec2)
   | press(Vec2)
@@ -19,14 +23,13 @@ pub type Input =
   | toggle_painting_by_itself
   | toggle_hurrying
   | clear
-  | keep_picture
-  | give_up_picture
   | toggle_album
   | newer
   | older
   | paint_on
   | ask_to_remove
-  | remove_page
+  | agree(Question)
+  | decline
   | toggle_sound
   | save
 
@@ -42,7 +45,10 @@ pub type Desk {
   album: Album? = none,
   pub readonly is_album_open: Bool = false,
   pub readonly viewing: Viewing = Viewing(),
+  pub readonly question: Question? = none,
 }
+  // The question never outlasts the picture that it's about, so a yes can't clear a later one.
+  claim if @question == :clear_picture { @easel.holds_viewers_picture() }
 
 pub fn Desk.new(take easel: World, visit: Str) -> Desk { Desk { easel, visit } }
 
@@ -50,6 +56,14 @@ pub fn Desk.showing(self) -> Showing {
   if not @is_album_open { return :easel }
   if @viewing.label() is some(label) { return :page(label) }
   if @album is none { :unread_album } else { :empty_album }
+}
+
+// The world that's in the window. An album with no page has none.
+pub fn Desk.on_show(self) -> read World? { @world_in_front() }
+
+// The same, for this file to change.
+fn Desk.world_in_front(self) -> edit World? {
+  if @is_album_open { @viewing.world } else { @easel }
 }
 
 pub fn Desk.resize(edit self, aspect: F32, tray: F32 = 0) {
@@ -60,75 +74,142 @@ pub fn Desk.resize(edit self, aspect: F32, tray: F32 = 0) {
 pub fn Desk.advance(edit self, seconds: F32) {
   claim if @is_album_open { identical(@easel, old @easel) }
 
-  if not @is_album_open { @easel.advance(seconds) }
-  if edit @viewing.world is some(world) { world.advance(seconds) }
+  if edit @world_in_front() is some(world) { world.advance(seconds) }
 }
 
 // Returns the id of a page that the viewer has just agreed to remove.
 pub fn Desk.apply(edit self, input: Input) -> Text? {
   claim if result is some(id) {
-    input is :remove_page
-      and old @viewing.question == :remove_page
+    input is :agree(:remove_page)
+      and old @question == :remove_page
       and (old @viewing).current()?.id == id
   }
+
+  // The viewer's picture is given up just when they say yes to the question about it.
+  spec is_given_up = input is :agree(:clear_picture) and old @question == :clear_picture
+  claim before World.give_up_picture(_) { is_given_up }
+  claim if is_given_up and not old @is_album_open { @easel.clearing is not none }
+
+  // A yes to a question that isn't open does nothing, and a no only closes the question.
+  claim if input is :agree(asked) and old @question != asked { identical(self, old self) }
+  claim if input is :decline { identical(self, Desk { ..old self, question: none }) }
 
   // Only Paint on takes the easel's sheet, and if that's the viewer's, only with their consent.
   // Only Take back takes a hill from it.
   claim @easel.sheet.follows(old @easel.sheet)
-    or (input is :take_back and @easel.has_taken_back(old @easel))
-    or (input is :paint_on and not old @easel.holds_viewers_picture())
-    or (input is :give_up_picture and old @viewing.question == :clear_easel)
+    or (input is :take_back and not old @is_album_open and @easel.has_taken_back(old @easel))
+    or (input is :paint_on and old @is_album_open and not old @easel.holds_viewers_picture())
+    or (is_given_up and old @is_album_open)
+
+  // The composer has finished with a full sheet, and nothing done on the easel brings it back.
+  claim if not old @is_album_open
+      and (old @easel.sheet.hills.size == 24 or old @easel.is_range_finished()) {
+    @easel.is_range_finished()
+  }
 
   // Nothing that's done in the album reaches the easel.
   claim if old @is_album_open and @is_album_open { identical(@easel, old @easel) }
 
-  if input is :remove_page { return @agree_to_remove() }
-  if input is :toggle_album {
-    @toggle_album()
-  } else if @is_album_open {
-    @apply_to_album(input)
-  } else {
-    apply_to_easel(edit @easel, input)
+  match input {
+    :agree(asked) => return @agree(asked)
+    :decline => @question = none
+    :toggle_album => @toggle_album()
+    else => if @is_album_open { @apply_to_album(input) } else { @apply_to_easel(input) }
   }
 
   none
 }
 
-fn apply_to_easel(edit world: World, input: Input) {
-  claim before World.give_up_picture(_) { input is :give_up_picture }
-  claim world.sheet.follows(old world.sheet)
-    or (input is :take_back and world.has_taken_back(old world))
-  claim if input is :give_up_picture
-      and (old world.consent == :asked or old world.clearing is not none) {
-    world.clearing is not none
+fn Desk.apply_to_easel(edit self, input: Input) {
+  proved require not @is_album_open
+
+  // Fresh sheet raises the mist, or else asks. Asking changes nothing else, but for calling off a
+  // press that's under way.
+  claim if input is :clear {
+    if old @easel.holds_viewers_picture() {
+      @easel.is_withdrawn_from(old @easel)
+        and identical(self, Desk { ..old self, easel: @easel, question: :clear_picture })
+    } else {
+      @easel.clearing is not none
+    }
   }
 
-  // The composer has finished with a full sheet, and nothing that the viewer does brings it back.
-  claim if old world.sheet.hills.size == 24 or old world.is_range_finished() {
-    world.is_range_finished()
-  }
+  match input {
+    :choose_ink(ink) => @easel.ink = ink
+    :pour_somewhere => @easel.pour_somewhere()
+    :take_back => @easel.take_back()
+    :toggle_painting_by_itself => @easel.paints_by_itself = not @easel.paints_by_itself
+    :toggle_hurrying => @easel.is_hurrying = not @easel.is_hurrying
+    :clear if @easel.holds_viewers_picture() => @ask(:clear_picture)
+    :clear => @easel.clear()
 
+    // A quick touch can get here before the page has drawn the question over the paper.
+    :release if @question is not none and @easel.gaze.is_pressing() => {
+      @easel.withdraw()
+      @question = none
+    }
+    else => apply_to_world(edit @easel, input)
+  }
+}
+
+fn Desk.apply_to_album(edit self, input: Input) {
+  proved require @is_album_open
+
+  is_replaying = @viewing.world?.gaze.replay?.is_leaving == false
+  match input {
+    :end_replay if not is_replaying => @toggle_album()
+    :newer => @turn(-1)
+    :older => @turn(1)
+    :paint_on if @easel.holds_viewers_picture() => @ask(:clear_picture)
+    :paint_on => if copy @viewing.current() is some(kept) { @paint_on(kept) }
+    :ask_to_remove => @ask(:remove_page)
+    else => if edit @viewing.world is some(world) { apply_to_world(edit world, input) }
+  }
+}
+
+// What can be done both on the easel and on a page. Any other input is for a place that isn't on
+// show.
+fn apply_to_world(edit world: World, input: Input) {
   match input {
     :point(uv) => world.point(uv)
     :press(uv) => world.press(uv)
     :release => world.release()
     :withdraw => world.withdraw()
-    :choose_ink(ink) => world.ink = ink
-    :pour_somewhere => world.pour_somewhere()
-    :take_back => world.take_back()
     :replay_next => world.replay_next()
     :end_replay => world.end_replay()
-    :toggle_painting_by_itself => world.paints_by_itself = not world.paints_by_itself
-    :toggle_hurrying => world.is_hurrying = not world.is_hurrying
-    :clear => world.clear()
-    :keep_picture => world.keep_picture()
-    :give_up_picture => world.give_up_picture()
-    :toggle_album | :newer | :older | :paint_on | :ask_to_remove | :remove_page => {}
-    :toggle_sound | :save => {}  // studio.send has seen to these.
+    else => {}
   }
 }
 
-// ## Looking
+// ## The question
+
+// Asking calls off a press that's under way. An album with no page has nothing to ask about.
+fn Desk.ask(edit self, question: Question) {
+  proved require question is :remove_page or @easel.holds_viewers_picture()
+
+  if edit @world_in_front() is some(world) {
+    world.withdraw()
+    @question = question
+  }
+}
+
+// Returns the id of the page to remove, which stays in view until the shelf has taken it out.
+fn Desk.agree(edit self, asked: Question) -> Text? {
+  if @question != asked { return none }
+  @question = none
+  if asked is :remove_page { return @viewing.current()?.id }
+
+  if not @is_album_open {
+    @easel.give_up_picture()
+  } else if copy @viewing.current() is some(kept) {
+    @easel.give_up_picture()
+    @paint_on(kept)
+  }
+
+  none
+}
+
+// ## The album
 
 pub fn Desk.take_album(edit self, take album: Album) {
   claim identical(@easel, old @easel)
@@ -146,57 +227,26 @@ pub fn Desk.pages(self) -> List<AlbumPage> {
   if @album is some(album) { album.pages.filter(kept => kept.id != hidden) } else { [] }
 }
 
-fn Desk.show_pages(edit self) { @viewing.show(@pages(), @easel) }
+// A question in the album is about the page that's in view, and closes if another takes its place.
+fn Desk.show_pages(edit self) {
+  if @viewing.show(@pages(), @easel) { @question = none }
+}
+
+fn Desk.turn(edit self, step: Int) {
+  if @viewing.turn(step, @easel) { @question = none }
+}
 
 // A press or a question that's under way is called off.
 fn Desk.toggle_album(edit self) {
   @easel.withdraw()
-  @easel.keep_picture()
+  @question = none
   @is_album_open = not @is_album_open
   if @is_album_open { @show_pages() } else { @viewing.close() }
 }
 
-fn Desk.apply_to_album(edit self, input: Input) {
-  is_replaying = @viewing.world?.gaze.replay?.is_leaving == false
-  match input {
-    :end_replay if not is_replaying => @toggle_album()
-    :newer => @viewing.turn(-1, @easel)
-    :older => @viewing.turn(1, @easel)
-    :paint_on if @easel.holds_viewers_picture() => @viewing.ask(:clear_easel)
-    :paint_on => @paint_on()
-    :give_up_picture if @viewing.question == :clear_easel => @paint_on()
-    :ask_to_remove => @viewing.ask(:remove_page)
-    :keep_picture => @viewing.close_question()
-    else => if edit @viewing.world is some(world) { apply_to_page(edit world, input) }
-  }
-}
+fn Desk.paint_on(edit self, kept: AlbumPage) {
+  proved require not @easel.holds_viewers_picture()
 
-// The easel is cleared as it is for a fresh sheet, but the copy doesn't wait for the mist.
-fn Desk.paint_on(edit self) {
-  proved require not @easel.holds_viewers_picture() or @viewing.question == :clear_easel
-
-  kept = copy @viewing.current() else return
-  @easel.clear()
-  if @viewing.question == :clear_easel { apply_to_easel(edit @easel, :give_up_picture) }
   @easel.paint_on(kept)
   @toggle_album()
-}
-
-// The page stays in view until the shelf has taken it out.
-fn Desk.agree_to_remove(edit self) -> Text? {
-  if @viewing.question != :remove_page { return none }
-  @viewing.close_question()
-  @viewing.current()?.id
-}
-
-fn apply_to_page(edit world: World, input: Input) {
-  match input {
-    :point(uv) => world.point(uv)
-    :press(uv) => world.press(uv)
-    :release => world.release()
-    :withdraw => world.withdraw()
-    :replay_next => world.replay_next()
-    :end_replay => world.end_replay()
-    else => {}
-  }
 }

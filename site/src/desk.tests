@@ -101,7 +101,7 @@ test "a page has the viewer's last pour, but no hill that the composer began und
   var sitting = Sitting()
   sitting.send([:pour_somewhere])
   sitting.run_for(3)
-  sitting.send([:clear, :pour_somewhere, :give_up_picture])
+  sitting.send([:clear, :pour_somewhere, :agree(:clear_picture)])
   sitting.run_for(2)
   expect sitting.desk.easel.sheet.hills.size == 4
   sitting.run_for(5)
@@ -195,9 +195,9 @@ test "Escape ends a replay, and then closes the album, however soon it comes" {
 
 test "opening the album closes the question, and keeps the picture" {
   var sitting = with_pages(1)
-  sitting.send([:pour_somewhere, :clear, :toggle_album, :give_up_picture, :toggle_album])
+  sitting.send([:pour_somewhere, :clear, :toggle_album, :agree(:clear_picture), :toggle_album])
   sitting.run_for(5)
-  expect sitting.desk.easel.consent == :not_given and sitting.desk.easel.serial == 0
+  expect sitting.desk.question is none and sitting.desk.easel.serial == 0
 }
 
 test "no hill is taken back from the easel or from a page while the album is open" {
@@ -209,13 +209,15 @@ test "no hill is taken back from the easel or from a page while the album is ope
 
 test "only the page that was asked about is removed, and the next older takes its place" {
   var sitting = with_pages(3)
-  sitting.send([:remove_page, :ask_to_remove, :remove_page, :toggle_album, :remove_page])
-  for closing in [Input.keep_picture, :older, :newer, :toggle_album] {
-    sitting.send([:ask_to_remove, closing, :remove_page])
+  sitting.send([
+    :agree(:remove_page), :ask_to_remove, :agree(:remove_page), :toggle_album, :agree(:remove_page),
+  ])
+  for closing in [Input.decline, :older, :newer, :toggle_album] {
+    sitting.send([:ask_to_remove, closing, :agree(:remove_page)])
   }
 
   expect sitting.stored.size == 3
-  sitting.send([:toggle_album, :older, :ask_to_remove, :remove_page, :remove_page])
+  sitting.send([:toggle_album, :older, :ask_to_remove, :agree(:remove_page), :agree(:remove_page)])
   expect sitting.tallies().map(tally => tally.0) == [4, 2] and sitting.whereabouts() == (2, 2, 2)
 }
 
@@ -223,7 +225,7 @@ test "a question doesn't pass to the next page when another tab takes its own ou
   var sitting = with_pages(2)
   sitting.send([:toggle_album, :ask_to_remove])
   sitting.desk.take_album(Album(sitting.album().pages[1..]))
-  expect sitting.desk.apply(:remove_page) is none
+  expect sitting.desk.apply(:agree(:remove_page)) is none
 }
 
 test "a copy gets the peas that its sheet's next hills would have had, up to 24, from the viewer" {
@@ -253,11 +255,11 @@ test "a copy is the viewer's picture at once, and the seasons go on from its own
   expect sitting.desk.easel.sheet.season == :autumn
   sitting.reload()
   sitting.send([:toggle_album, :paint_on, :clear])
-  expect sitting.desk.easel.consent == :asked
+  expect sitting.desk.question == :clear_picture
 
   sitting.send([:toggle_album, :paint_on])
-  expect sitting.desk.viewing.question == :clear_easel
-  sitting.send([:toggle_album, :clear, :give_up_picture])
+  expect sitting.desk.question == :clear_picture
+  sitting.send([:toggle_album, :clear, :agree(:clear_picture)])
   sitting.run_for(4)
   expect sitting.desk.easel.sheet.season == :autumn and sitting.stored.size == 1
 
@@ -268,21 +270,21 @@ test "a copy is the viewer's picture at once, and the seasons go on from its own
 
 test "painting on replaces the viewer's picture only if they agree, about that page" {
   var sitting = with_pages(2)
-  sitting.send([:pour_somewhere, :toggle_album, :give_up_picture])
-  for closing in [Input.keep_picture, :older, :ask_to_remove] {
-    sitting.send([:paint_on, closing, :give_up_picture])
+  sitting.send([:pour_somewhere, :toggle_album, :agree(:clear_picture)])
+  for closing in [Input.decline, :older, :ask_to_remove] {
+    sitting.send([:paint_on, closing, :agree(:clear_picture)])
   }
 
-  sitting.send([:paint_on, :remove_page])
+  sitting.send([:paint_on, :agree(:remove_page)])
   expect sitting.desk.easel.serial == 0 and sitting.stored.size == 3
-  sitting.send([:give_up_picture])
+  sitting.send([:agree(:clear_picture)])
   expect sitting.desk.showing() == :easel and sitting.desk.pages().size == 3
   expect Tracing(sitting.desk.easel.sheet) == sitting.album().pages[2].tracing
 }
 
 test "painting on asks nothing about a picture that's already being cleared" {
   var sitting = with_pages(1)
-  sitting.send([:pour_somewhere, :clear, :give_up_picture])
+  sitting.send([:pour_somewhere, :clear, :agree(:clear_picture)])
   sitting.send([:toggle_album, :paint_on])
   sitting.run_for(5)
   expect sitting.desk.showing() == :easel and sitting.desk.easel.sheet.season == :spring
@@ -319,7 +321,7 @@ test "a page keeps up when the composer begins a hill in the frame that one is t
 test "a page loses a hill that's taken back just before the mist, and none under it" {
   var sitting = Sitting()
   sitting.send([:toggle_painting_by_itself, :pour_somewhere, :pour_somewhere])
-  sitting.send([:clear, :take_back, :give_up_picture])
+  sitting.send([:clear, :take_back, :agree(:clear_picture)])
   sitting.send([:take_back])
   expect sitting.desk.easel.sheet.hills.size == 2
   sitting.run_for(5)
@@ -339,7 +341,7 @@ test "the copy of a bare page is the viewer's picture, and gets no page until it
   easel = copy sitting.desk.easel
   expect easel.sheet.season == :summer and easel.sheet.hills.is_empty() and sitting.stored.size == 1
   sitting.send([:clear])
-  expect sitting.desk.easel.consent == :asked
+  expect sitting.desk.question == :clear_picture
 }
 
 type Step = wait(u8) | tap(u8, u8) | resize(u8) | reload(u8) | tool(Input)
@@ -364,7 +366,7 @@ test "whatever is done in the album, nothing pours, and the easel waits untouche
   var unopened = copy sitting.desk.easel
   sitting.send([:toggle_album])
   for step in steps {
-    if step is :reload(_) | :tool(:remove_page) { continue }
+    if step is :reload(_) | :tool(:agree(:remove_page)) { continue }
     before = copy sitting
     sitting.take_step(step)
     if not sitting.desk.is_album_open {
@@ -404,7 +406,7 @@ test "whatever the viewer does, a page is its sheet's picture, and then never ch
     sitting.take_step(step)
     (easel, id) = (sitting.desk.easel, sitting.desk.easel_id())
     if sitting.desk.easel_id() != before.desk.easel_id() {
-      is_copy = step is :tool(:paint_on | :give_up_picture) and before.desk.is_album_open
+      is_copy = step is :tool(:paint_on | :agree(:clear_picture)) and before.desk.is_album_open
     }
 
     expect sitting.stored.has(id)
@@ -415,7 +417,7 @@ test "whatever the viewer does, a page is its sheet's picture, and then never ch
     }
 
     viewing = before.desk.viewing
-    is_removed = step is :tool(:remove_page) and viewing.question == :remove_page
+    is_removed = step is :tool(:agree(:remove_page)) and before.desk.question == :remove_page
     for earlier, kept in before.stored {
       if is_removed and earlier == viewing.current()?.id { continue }
       expect earlier == before.desk.easel_id() or sitting.stored.get(earlier) == kept
@@ -463,7 +465,7 @@ test "the tray covers no petal, on a page or its copy, however low and crowded t
     sitting.desk.resize(window.x / window.y, 53 / window.y)
     sitting.send([:toggle_album])
     expect_whole_and_clear(sitting.desk.viewing.world else panic("it has a page"), window)
-    sitting.send([:paint_on, :give_up_picture])
+    sitting.send([:paint_on, :agree(:clear_picture)])
     expect_whole_and_clear(sitting.desk.easel, window)
   }
 }

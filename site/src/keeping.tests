@@ -21,7 +21,7 @@ test "a picture is kept at each change, tried again as the mist rises, and let g
   expect watch.frame([]).is_empty()
   expect watch.frame([:take_back]) == ["keep 2"]
   expect watch.frame([:take_back, :pour_somewhere]) == ["keep 2"]
-  expect watch.frame([:clear, :give_up_picture]) == ["try again 2"]
+  expect watch.frame([:clear, :agree(:clear_picture)]) == ["try again 2"]
   expect watch.frame([], seconds: 3).is_empty()
   expect watch.frame([]) == ["let go 2"]
   expect watch.frame([:clear]).is_empty()

@@ -9,8 +9,8 @@ import ./album { AlbumPage }
 
 pub const folder = "album/"
 
-fn mine_key(id: Str) -> Text { "{folder}mine/{id}" }
-fn others_key(id: Str) -> Text { "{folder}others/{id}" }
+fn mine_key(id: Str) -> Text { "album/mine/{id}" }
+fn others_key(id: Str) -> Text { "album/others/{id}" }
 
 pub proof fn making_room_spares_the_viewers_pages(dropped: Str, mine: Str) {
   claim others_key(dropped) != mine_key(mine)

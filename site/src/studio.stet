@@ -7,7 +7,7 @@ import page
 import router
 import widgets/toasts
 import ./chimes
-import ./desk { Desk, Input, Showing }
+import ./desk { Desk, Input, Question, Showing }
 import ./keeping
 import ./paint/picture { Picture, draw_bare_paper }
 import ./palette { InkId, Season }
@@ -30,8 +30,7 @@ pub data Status {
   is_full: Bool = false,
   can_take_back: Bool = false,
   awaits_fresh_sheet: Bool = false,
-  is_asking: Bool = false,
-  is_asking_to_remove: Bool = false,
+  question: Question? = none,
   paints_by_itself: Bool = true,
   is_hurrying: Bool = false,
   is_on_flower: Bool = false,
@@ -201,8 +200,7 @@ fn status_of(desk: Desk) -> Status {
     is_full: world.sheet.is_full(),
     can_take_back: world.can_take_back(),
     awaits_fresh_sheet: world.awaits_fresh_sheet(),
-    is_asking: world.consent == :asked or desk.viewing.question == :clear_easel,
-    is_asking_to_remove: desk.viewing.question == :remove_page,
+    question: desk.question,
     paints_by_itself: world.paints_by_itself,
     is_hurrying: world.is_hurrying,
     is_on_flower: world.flower_under_hand() is not none,

@@ -18,9 +18,6 @@ const admiring_seconds: F32 = 25
 const clearing_seconds: F32 = 3
 const hurrying_speed: F32 = 4
 
-// Whether the viewer has agreed to lose the hills that they've poured.
-pub type Consent = not_given | asked | given
-
 pub type World {
   pub readonly sheet: Sheet,
   // This tells the sheet from the others that have been in its place. The easel counts its sheets,
@@ -38,7 +35,8 @@ pub type World {
   // What the viewer will pour next.
   pub ink: InkId = 3,
   pub readonly authorship: Authorship = Authorship(:fresh),
-  pub readonly consent: Consent = :not_given,
+  // Whether they've agreed to lose this sheet. desk.stet asks them.
+  has_consent: Bool = false,
   rng: Rng,
 }
   // A replay never outlasts its vine's sheet.
@@ -50,12 +48,12 @@ pub type World {
   claim @sheet.hills.size
     == @composer.begun + @authorship.own_hills.size + @authorship.origin.hills()
   claim if @clearing is none {
-    @consent != :given
+    not @has_consent
   } else {
     (@sheet.hills.size == @composer.begun
         and @authorship.pours == 0
         and @authorship.origin is :fresh)
-      or @consent == :given
+      or @has_consent
   }
 
 pub fn World.new(seed: Int, aspect: F32) -> World {
@@ -160,42 +158,31 @@ pub fn World.has_earned_page(self) -> Bool {
   @authorship.pours > 0 or (@seal > 0 and @authorship.origin is :fresh)
 }
 
-// A sheet that the viewer has poured on isn't cleared yet. They're asked first.
+// ## Clearing
+
+// Raises the mist, but not over the viewer's picture.
 pub fn World.clear(edit self) {
-  // Asking changes nothing else, but for calling off a press that's under way.
   claim if old @clearing is none
       and (old @sheet.hills.size > old @composer.begun
         or old @authorship.pours > 0
         or old @authorship.origin is not :fresh) {
-    identical(self, World { ..old self, consent: :asked, gaze: @gaze })
-      and @gaze.is_withdrawn_from(old @gaze)
+    identical(self, old self)
   } else {
     @clearing is not none
   }
 
-  if @clearing is not none { return }
-  if not @authorship.is_viewers() {
-    @end_replay()
-    @clearing = 0
-  } else {
-    @withdraw()
-    @consent = :asked
-  }
-}
-
-// The two answers. Neither counts unless the question is open.
-pub fn World.keep_picture(edit self) {
-  claim identical(self, World { ..old self, consent: @consent }) and @consent != :asked
-
-  if @consent == :asked { @consent = :not_given }
-}
-
-pub fn World.give_up_picture(edit self) {
-  claim if old @consent == :asked { @clearing is not none } else { identical(self, old self) }
-
-  if @consent != :asked { return }
+  if @clearing is not none or @authorship.is_viewers() { return }
   @end_replay()
-  (@consent, @clearing) = (:given, 0)
+  @clearing = 0
+}
+
+// The viewer has agreed to lose their picture.
+pub fn World.give_up_picture(edit self) {
+  claim @clearing is not none
+
+  if @clearing is not none { return }
+  @end_replay()
+  (@has_consent, @clearing) = (true, 0)
 }
 
 fn World.begin_sheet(edit self) {
@@ -209,13 +196,13 @@ fn World.begin_sheet(edit self) {
   @composer = Composer.new(edit @rng, @sheet)
   @gaze.turn_to(@sheet)
   @authorship = Authorship(:fresh)
-  @consent = :not_given
+  @has_consent = false
   (@seal, @clearing, @seconds_admired) = (0, none, 0)
 }
 
-// Puts a copy of a page in the place of a sheet that's being cleared.
+// Puts a copy of a page in the sheet's place at once, with no mist.
 pub fn World.paint_on(edit self, kept: AlbumPage) {
-  proved require @clearing is not none
+  proved require @has_consent or (@authorship.pours == 0 and @authorship.origin is :fresh)
 
   // The copy is the viewer's, and the composer has nothing to pour on it. The sheets to come are
   // dealt as they would have been.
@@ -240,6 +227,11 @@ pub fn World.press(edit self, uv: Vec2) { @gaze.press(uv) }
 pub fn World.withdraw(edit self) { @gaze.withdraw() }
 pub fn World.end_replay(edit self) { @gaze.end_replay() }
 
+// Whether this is the earlier world with no pointer on it, and no other change.
+pub spec fn World.is_withdrawn_from(self, earlier: World) -> Bool {
+  identical(self, World { ..earlier, gaze: @gaze }) and @gaze.is_withdrawn_from(earlier.gaze)
+}
+
 pub fn World.release(edit self) {
   claim @sheet.follows(old @sheet)
 
@@ -248,10 +240,7 @@ pub fn World.release(edit self) {
   @gaze.withdraw()
   if hand.press is none or @clearing is not none { return }
 
-  // A quick touch can get here before the page has drawn the question over the paper.
-  if @consent == :asked {
-    @keep_picture()
-  } else if flower is some(vine) {
+  if flower is some(vine) {
     @start_replay(vine)
   } else if @gaze.replay is not none {
     @end_replay()

@@ -1,3 +1,4 @@
+import ./desk { Desk, Input, Question }
 import ./paint/blossom
 import ./picking { flower_at }
 import ./replay { Replay }
@@ -249,44 +250,62 @@ type Step =
   | toggle_painting_by_itself
   | toggle_hurrying
   | clear
-  | keep_picture
-  | give_up_picture
+  | decline
+  | agree
   | clear_for_good
   | resize(u8)
 
 type Steps = List<Step> where it.size <= 24
 
-fn World.take_step(edit self, step: Step) {
+// It's a desk that asks the viewer's consent, so the steps are taken at one.
+fn desk_of(take easel: World) -> Desk { Desk(easel, "first") }
+
+fn Desk.send(edit self, inputs: [Input]) {
+  for input in inputs { _ = @apply(input) }
+}
+
+fn Desk.run_for(edit self, seconds: Int) {
+  for _ in 0..seconds * 4 { @advance(0.25) }
+}
+
+fn Desk.take_step(edit self, step: Step) {
   match step {
     :wait(seconds) => @run_for(seconds % 32)
-    :tap(x, y) => @tap(vec2(F32(x) * 1600, F32(y) * 1000) / 255)
-    :touch_flower(number) => if not @sheet.vines.is_empty() {
-      @touch(@sheet.vines[Int(number) % @sheet.vines.size].crown)
+    :tap(x, y) => @send([:press(vec2(F32(x), F32(y)) / 255), :release])
+    :touch_flower(number) => if not @easel.sheet.vines.is_empty() {
+      (vines, view) = (@easel.sheet.vines, @easel.gaze.view)
+      uv = (vines[Int(number) % vines.size].crown - view.top_left) / view.size
+      @send([:press(uv), :release])
     }
-    :pour_somewhere => @pour_somewhere()
-    :take_back => @take_back()
-    :replay_next => @replay_next()
-    :end_replay => @end_replay()
-    :toggle_painting_by_itself => @paints_by_itself = not @paints_by_itself
-    :toggle_hurrying => @is_hurrying = not @is_hurrying
-    :clear => @clear()
-    :keep_picture => @keep_picture()
-    :give_up_picture => @give_up_picture()
-    :clear_for_good => {
-      @clear()
-      @give_up_picture()
-    }
+    :pour_somewhere => @send([:pour_somewhere])
+    :take_back => @send([:take_back])
+    :replay_next => @send([:replay_next])
+    :end_replay => @send([:end_replay])
+    :toggle_painting_by_itself => @send([:toggle_painting_by_itself])
+    :toggle_hurrying => @send([:toggle_hurrying])
+    :clear => @send([:clear])
+    :decline => @send([:decline])
+    :agree => @send([:agree(:clear_picture)])
+    :clear_for_good => @send([:clear, :agree(:clear_picture)])
     :resize(width) => @resize((F32(width) + 1) / 64)
   }
 }
 
+// Any question is left behind with the desk.
+fn World.take_steps(edit self, steps: [Step]) {
+  var desk = desk_of(self)
+  for step in steps { desk.take_step(step) }
+  self = desk.easel
+}
+
 test "nothing that a viewer does steers a pea or loses a hill" (seed: u32, steps: Steps) {
-  var world = World.opening(seed, 1.6), dealt = dealt_by(random.new(seed))
-  world.run_for(16)
+  var desk = desk_of(World.opening(seed, 1.6)), dealt = dealt_by(random.new(seed))
+  desk.run_for(16)
   var batches: List<Size> = [0, 1]
   for step in steps {
-    before = copy world
-    world.take_step(step)
+    before = copy desk.easel
+    desk.take_step(step)
+    world = desk.easel
     if world.serial != before.serial {
       dealt = dealt_by(before.rng)
       batches = []
@@ -306,28 +325,29 @@ test "nothing that a viewer does steers a pea or loses a hill" (seed: u32, steps
 }
 
 test "a sheet that the viewer has poured on goes only when they agree" (seed: u32, steps: Steps) {
-  var world = World.opening(seed, 1.6), theirs: Int? = none, is_asked = false
+  var desk = desk_of(World.opening(seed, 1.6)), theirs: Int? = none, is_asked = false
   for step in steps {
-    hills = world.sheet.hills.size
-    world.take_step(step)
+    hills = desk.easel.sheet.hills.size
+    desk.take_step(step)
+    world = desk.easel
     match step {
       :clear => is_asked = theirs is not none
-      :keep_picture | :tap(_, _) => is_asked = false
+      :decline | :tap(_, _) => is_asked = false
       :touch_flower(_) => if not world.sheet.vines.is_empty() { is_asked = false }
-      :give_up_picture => if is_asked { (theirs, is_asked) = (none, false) }
+      :agree => if is_asked { (theirs, is_asked) = (none, false) }
       :clear_for_good => (theirs, is_asked) = (none, false)
       else => {}
     }
 
-    expect (world.consent == :asked) == is_asked
+    expect desk.question == if is_asked { some(Question.clear_picture) } else { none }
     if step is not :wait(_) and world.sheet.hills.size > hills { theirs = world.serial }
   }
 
   // Any other sheet does make way for the next.
-  last = world.serial
-  world.paints_by_itself = true
-  for _ in 0..220 { world.advance(1) }
-  expect if theirs is some(kept) { world.serial == kept } else { world.serial > last }
+  last = desk.easel.serial
+  if not desk.easel.paints_by_itself { desk.send([:toggle_painting_by_itself]) }
+  for _ in 0..220 { desk.advance(1) }
+  expect if theirs is some(kept) { desk.easel.serial == kept } else { desk.easel.serial > last }
 }
 
 fn World.shows(self, at: Vec2) -> Bool {
@@ -341,7 +361,7 @@ test "whatever a viewer does, a window of any shape shows every funnel and bloss
   steps: Steps,
 ) {
   var world = World.opening(seed, (F32(first_width) + 1) / 64)
-  for step in steps { world.take_step(step) }
+  world.take_steps(steps)
   world.end_replay()
   world.run_for(16)
   for aspect in [F32(0.3), 1, 4] {
@@ -427,7 +447,7 @@ test "a picture that the viewer has painted waits for them to take a fresh sheet
   expect world.serial == 0 and world.sheet.hills.size == most_hills and world.seal == 1
   expect world.awaits_fresh_sheet()
 
-  world.take_step(:clear_for_good)
+  world.take_steps([:clear_for_good])
   world.run_for(4)
   expect world.serial == 1
 }
@@ -437,33 +457,34 @@ test "being asked and keeping the picture changes nothing, on that sheet or the 
   steps: Steps,
   seconds: u8,
 ) {
-  var asked = World.opening(seed, 1.6)
-  asked.pour_somewhere()
+  var asked = desk_of(World.opening(seed, 1.6))
+  asked.send([:pour_somewhere])
   var unasked = copy asked
   for number, step in steps {
-    if not asked.authorship.own_hills.is_empty() and asked.consent == :not_given {
-      asked.clear()
+    if not asked.easel.authorship.own_hills.is_empty()
+        and asked.question is none
+        and asked.easel.clearing is none {
+      asked.send([:clear])
       asked.run_for(seconds % 4)
       unasked.run_for(seconds % 4)
-      asked.take_step(if number % 2 == 0 { :keep_picture } else { :tap(seconds, 128) })
+      asked.take_step(if number % 2 == 0 { :decline } else { :tap(seconds, 128) })
     }
 
     asked.take_step(step)
     unasked.take_step(step)
-    expect asked.sheet.hills == unasked.sheet.hills and asked.sheet.vines == unasked.sheet.vines
-    expect asked.gaze.replay == unasked.gaze.replay and asked.ink == unasked.ink
+    (one, other) = (asked.easel, unasked.easel)
+    expect one.sheet.hills == other.sheet.hills and one.sheet.vines == other.sheet.vines
+    expect one.gaze.replay == other.gaze.replay and one.ink == other.ink
   }
 
-  expect asked.rng.next() == unasked.rng.next()
+  var one = copy asked.easel.rng, other = copy unasked.easel.rng
+  expect one.next() == other.next()
 }
 
 test "a press that's under way when the question comes neither pours nor answers it" {
-  var world = sample()
-  world.pour_somewhere()
-  world.press(vec2(0.2, 0.7))
-  world.clear()
-  world.release()
-  expect world.consent == :asked and world.authorship.own_hills.size == 1
+  var desk = desk_of(sample())
+  desk.send([:pour_somewhere, :press(vec2(0.2, 0.7)), :clear, :release])
+  expect desk.question == :clear_picture and desk.easel.authorship.own_hills.size == 1
 }
 
 test "a seal that has begun to come down isn't left in the air when the painting is stopped" {
@@ -482,14 +503,15 @@ test "whatever a viewer does, a sheet at rest is sealed just if its range is fin
   seconds: u8,
   steps: Steps,
 ) {
-  var world = World.opening(seed, 1.6)
-  world.run_for(110 + seconds % 40)
+  var desk = desk_of(World.opening(seed, 1.6))
+  desk.run_for(110 + seconds % 40)
   var once_full: Int? = none
   for step in steps {
-    if world.sheet.is_full() { once_full = world.serial }
-    world.take_step(step)
+    if desk.easel.sheet.is_full() { once_full = desk.easel.serial }
+    desk.take_step(step)
   }
 
+  var world = copy desk.easel
   world.paints_by_itself = false
   world.run_for(45)
   hills = world.sheet.hills.size
@@ -504,20 +526,20 @@ test "a finger that trembles does what a steady one would, however the view move
   before: Steps,
   meanwhile: Step,
 ) {
-  var steady = World.opening(seed, 1.6)
+  var steady = desk_of(World.opening(seed, 1.6))
   steady.run_for(30)
   for step in before { steady.take_step(step) }
   uv = vec2(F32(x), F32(y)) / 255
-  steady.press(uv)
+  steady.send([:press(uv)])
   steady.take_step(meanwhile)
   steady.advance(0.7)
 
   var trembling = copy steady
-  trembling.point(uv + vec2(0.001, 0))
-  trembling.release()
-  steady.release()
-  expect trembling.gaze.replay == steady.gaze.replay
-  expect trembling.sheet.hills.map(hill => hill.board) == steady.sheet.hills.map(hill => hill.board)
+  trembling.send([:point(uv + vec2(0.001, 0)), :release])
+  steady.send([:release])
+  expect trembling.easel.gaze.replay == steady.easel.gaze.replay
+  expect trembling.easel.sheet.hills.map(hill => hill.board)
+    == steady.easel.sheet.hills.map(hill => hill.board)
 }
 
 fn rounded(at: Vec2) -> (Int, Int) {
@@ -575,8 +597,7 @@ test "whatever a viewer has done, each replay shows its landing, clear of the tr
   var rng = random.new(seed)
   [first, window] = rng.sample(replay_windows, 2) else panic("there are two")
   var world = World.opening(seed, first.x / first.y)
-  for step in steps { world.take_step(step) }
-  world.keep_picture()
+  world.take_steps(steps)
   world.end_replay()
   world.run_for(5)
   world.pour_somewhere()
@@ -618,13 +639,14 @@ test "taking back removes the viewer's latest hill and all that's its own, and n
   steps: Steps,
 ) {
   // The viewer's hills are known here by their first peas, and go with their inks.
-  var world = World.opening(seed, 1.6), theirs = List<(List<Route>, InkId)>()
+  var desk = desk_of(World.opening(seed, 1.6)), theirs = List<(List<Route>, InkId)>()
   for step in [Step.pour_somewhere, :wait(9), :pour_somewhere, :wait(12)]
       + steps
       + [Step.take_back] {
-    expect world.can_take_back() == (world.clearing is none and not theirs.is_empty())
-    before = copy world
-    world.take_step(step)
+    (before, question) = (copy desk.easel, copy desk.question)
+    expect before.can_take_back() == (before.clearing is none and not theirs.is_empty())
+    desk.take_step(step)
+    world = desk.easel
     if world.serial != before.serial {
       theirs = []
     } else if step is not :wait(_) and world.sheet.hills.size > before.sheet.hills.size {
@@ -641,8 +663,8 @@ test "taking back removes the viewer's latest hill and all that's its own, and n
     expect world.sheet.hills == before.sheet.hills.filter(hill => hill.pour.routes[..4] != peas)
     expect world.plants() == before.plants().filter(((pour, _)) => pour.routes[..4] != peas)
     expect world.ink == ink and world.gaze.replay is none and world.holds_viewers_picture()
-    expect (world.seal, world.sheet.margin, world.paints_by_itself, world.consent)
-      == (before.seal, before.sheet.margin, before.paints_by_itself, before.consent)
+    expect (world.seal, world.sheet.margin, world.paints_by_itself, desk.question)
+      == (before.seal, before.sheet.margin, before.paints_by_itself, question)
     expect world.composer.funnel(world.sheet) == before.composer.funnel(before.sheet)
   }
 }
@@ -714,7 +736,7 @@ test "all the room that's made on a full sheet is the viewer's, and the next she
   world.run_for(200)
   expect world.tally() == (2000, 2) and world.seal == 1 and world.paints_by_itself
 
-  world.take_step(:clear_for_good)
+  world.take_steps([:clear_for_good])
   world.run_for(160)
   expect world.sheet.season.title == "Blue and green" and world.tally().0 == 22_000
 }
@@ -732,10 +754,7 @@ test "whatever a viewer does with a sheet that has been full, only they add to i
   composed = 24 - world.authorship.own_hills.size
 
   for _ in 0..=taken_back % 24 { world.take_back() }
-  for step in steps {
-    if step is not :give_up_picture | :clear_for_good { world.take_step(step) }
-  }
-
+  world.take_steps(steps.filter(step => step is not :agree | :clear_for_good))
   world.run_for(45)
   expect world.sheet.hills.size - world.authorship.own_hills.size == composed and world.seal == 1
 }

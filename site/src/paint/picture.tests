@@ -26,7 +26,6 @@ test "the GPU keeps each hill's own peas and each vine's own marks, from sheet t
     }
 
     expect world.serial == serial and world.sheet.vines.size >= 2
-    world.clear()
     world.give_up_picture()
     for _ in 0..2 { world.advance(4) }
   }
@@ -70,7 +69,6 @@ test "so it does when a hill is taken back from among others, and one that's pou
   expect_to_match(picture, world.sheet)
 
   // The next sheet owes nothing to this one's.
-  world.clear()
   world.give_up_picture()
   for _ in 0..3 { world.advance(4) }
   for _ in 0..2 {
