@@ -49,8 +49,8 @@ var keyboard = shortcuts.Listener()
 fn hear(event: KeyEvent) {
   if event.repeat {
     if event.key == "Enter" { event.prevent_default() }
-  } else if @keyboard.press(event, tray.commands) is some(input) {
-    studio.send(input)
+  } else if @keyboard.press(event, tray.commands) is some(order) {
+    studio.obey(order)
   }
 }
 

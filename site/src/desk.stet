@@ -30,8 +30,6 @@ pub type Input =
   | ask_to_remove
   | agree(Question)
   | decline
-  | toggle_sound
-  | save
 
 // What's in the window.
 pub type Showing = easel | unread_album | empty_album | page(Label)

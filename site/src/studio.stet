@@ -43,14 +43,19 @@ var has_greeted = false
 var inputs: List<Input> = []
 var is_save_due = false
 
-pub fn send(input: Input) {
+// What a key or a button of the tray asks for. The sound and saving are no business of the desk's.
+pub type Order = tell_desk(Input) | toggle_sound | save
+
+pub fn obey(order: Order) {
   if @has_gpu != true { return }
-  match input {
+  match order {
+    :tell_desk(input) => @inputs.push(input)
     :toggle_sound => chimes.toggle()
     :save => @is_save_due = true
-    else => @inputs.push(input)
   }
 }
+
+pub fn send(input: Input) { obey(:tell_desk(input)) }
 
 // A browser may take its GPU away, as after a long sleep, and then have none for a while.
 task find_gpu {
@@ -80,47 +85,52 @@ pub fn play(canvas: HTMLCanvasElement) {
   }
 }
 
+// The easel keeps its own Picture while the album is open, since its veils are slow to make again.
+type Pictures { easel: Picture, page: Picture }
+
+fn Pictures.for_world(self, world: World) -> edit Picture {
+  if world.authorship.is_page() { @page } else { @easel }
+}
+
 fn play_until_gpu_is_lost(edit desk: Desk, canvas: HTMLCanvasElement, start: F64) {
   lost_before = @gpus_lost
-  var picture = Picture(), page_picture = Picture(), last_frame = start
+  var pictures = Pictures { easel: Picture(), page: Picture() }, last_frame = start
   loop {
     now = await Window.next_frame()
     if @gpus_lost != lost_before { return }
-    desk.resize(fit(canvas), tray_share())
-
-    // What's saved is what the viewer was looking at, so this comes before anything changes.
-    if replace(edit @is_save_due, false) {
-      if not desk.is_album_open {
-        save(edit picture, desk.easel, canvas)
-      } else if desk.viewing.world is some(world) {
-        save(edit page_picture, world, canvas)
-      }
-    }
-
-    if keeping.take_news() is some(album) {
-      desk.take_album(album)
-      if not replace(edit @has_greeted, true) { greet(desk) }
-    }
-
-    for input in replace(edit @inputs, []) { pass_on(edit desk, input) }
 
     // A hidden tab gets no frames, so the gap is limited.
-    desk.advance(F32(min((now - last_frame) / 1000.0, 1.0)))
+    play_frame(edit desk, edit pictures, canvas, F32(min((now - last_frame) / 1000.0, 1.0)))
     last_frame = now
-    keeping.keep_up(desk)
-
-    if not desk.is_album_open {
-      picture.draw(desk.easel, canvas)
-    } else if desk.viewing.world is some(world) {
-      page_picture.draw(world, canvas)
-    } else {
-      draw_bare_paper(desk.easel, canvas)
-    }
-
-    latest = status_of(desk)
-    chimes.accompany(@status, latest)
-    @status = latest
   }
+}
+
+fn play_frame(edit desk: Desk, edit pictures: Pictures, canvas: HTMLCanvasElement, seconds: F32) {
+  desk.resize(fit(canvas), tray_share())
+
+  // What's saved is what the viewer was looking at, so this comes before anything changes.
+  if replace(edit @is_save_due, false) and desk.on_show() is some(world) {
+    save(edit pictures.for_world(world), world, canvas)
+  }
+
+  if keeping.take_news() is some(album) {
+    desk.take_album(album)
+    if not replace(edit @has_greeted, true) { greet(desk) }
+  }
+
+  for input in replace(edit @inputs, []) { pass_on(edit desk, input) }
+  desk.advance(seconds)
+  keeping.keep_up(desk)
+
+  if desk.on_show() is some(world) {
+    pictures.for_world(world).draw(world, canvas)
+  } else {
+    draw_bare_paper(desk.easel, canvas)
+  }
+
+  latest = status_of(desk)
+  chimes.accompany(@status, latest)
+  @status = latest
 }
 
 fn pass_on(edit desk: Desk, input: Input) {
@@ -187,9 +197,7 @@ fn tray_share() -> F32 {
 
 fn status_of(desk: Desk) -> Status {
   showing = desk.showing()
-  if not showing.has_picture() { return Status { showing, season: desk.easel.sheet.season } }
-
-  world = desk.viewing.world else desk.easel
+  world = desk.on_show() else return Status { showing, season: desk.easel.sheet.season }
   Status {
     showing,
     season: world.sheet.season,

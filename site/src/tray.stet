@@ -5,29 +5,22 @@ import widgets/shortcuts { Command }
 import ./chimes
 import ./desk { Input, Showing }
 import ./palette { InkId, ink_count }
-import ./studio { send }
+import ./studio { Order, obey, send }
 
-const pour = Command { id: Input.pour_somewhere, label: "Pour a hill", keys: "p" }
-const take_back = Command { id: Input.take_back, label: "Take back a hill", keys: "z" }
-
-const replay = Command {
-  id: Input.replay_next,
-  label: "Replay a fall, the luckiest first",
-  keys: "r",
+fn for_desk(input: Input, label: Str, keys: Str) -> Command<Order> {
+  Command { id: Order.tell_desk(input), label, keys }
 }
 
-const paint_by_itself = Command {
-  id: Input.toggle_painting_by_itself,
-  label: "Paint by itself",
-  keys: "a",
-}
-
-const hurry = Command { id: Input.toggle_hurrying, label: "Hurry", keys: "h" }
-const clear = Command { id: Input.clear, label: "Fresh sheet", keys: "n" }
-const sound = Command { id: Input.toggle_sound, label: "Sound", keys: "m" }
-const save = Command { id: Input.save, label: "Save the picture", keys: "s" }
-const end_replay = Command { id: Input.end_replay, label: "End the replay", keys: "escape" }
-const album = Command { id: Input.toggle_album, label: "Album", keys: "b" }
+const pour = for_desk(:pour_somewhere, "Pour a hill", "p")
+const take_back = for_desk(:take_back, "Take back a hill", "z")
+const replay = for_desk(:replay_next, "Replay a fall, the luckiest first", "r")
+const paint_by_itself = for_desk(:toggle_painting_by_itself, "Paint by itself", "a")
+const hurry = for_desk(:toggle_hurrying, "Hurry", "h")
+const clear = for_desk(:clear, "Fresh sheet", "n")
+const end_replay = for_desk(:end_replay, "End the replay", "escape")
+const album = for_desk(:toggle_album, "Album", "b")
+const sound = Command { id: Order.toggle_sound, label: "Sound", keys: "m" }
+const save = Command { id: Order.save, label: "Save the picture", keys: "s" }
 
 pub const commands = [
   pour,
@@ -105,13 +98,13 @@ view Inkwell(ink: InkId, color: Rgb) {
   </button>
 }
 
-view Tool(command: Command<Input>, icon: Drawing, ...button) {
+view Tool(command: Command<Order>, icon: Drawing, ...button) {
   <button
     class="ghost icon"
     aria-label={command.label}
     data-tip={command.label}
     data-tip-keys={command.keys.upper_ascii()}
-    on.click={send(command.id)}
+    on.click={obey(command.id)}
     ...
   >
     <Icon name={icon}/>
