@@ -1,69 +1,21 @@
-import shading { Vec2, vec2 }
+import shading { vec2 }
 import test_tabs { BrowserTab, TestColor, becomes_true, css, open_tab, wait }
-import ./album { AlbumPage }
-import ./hill { Hill }
-import ./in_browser/tabs { draw_a_frame, open_window, reload, small_quiet_window, touch }
 import ./paint/air
 import ./paint/blossom
 import ./paint/foliage
 import ./paint/model { Model }
 import ./paint/pegs { below_corner }
 import ./paint/seal
-import ./palette { Palette, Season }
+import ./palette { Season }
 import ./pea { Pea, depth_after }
 import ./ridge { Ridge }
-import ./tracing { Tracing }
-import ./vine { Vine }
+import ./tracing { is_finish_of }
+import ./tray
 import ./world { World }
+import ./in_browser/tabs { draw_a_frame, small_quiet_window, touch }
+import ./in_browser/twin { Visit, finished_visit, is_like, places_around, places_on }
 
 with test_tabs
-
-// The page, and a twin of its world, which tells a test where to look in the picture.
-type Visit { tab: BrowserTab, twin: World, window: Vec2 = vec2(1600, 1000) }
-
-fn Visit.new(seed: Int = 7, width: Int = 1600) -> Visit {
-  tab = open_window(seed, width, running_for: 500ms)
-
-  // The page has had a frame or two by now, depending on how soon it found its GPU.
-  var twin = World.opening(seed, F32(width) / 1000)
-  for _ in 0..3 {
-    if tab.has_text(css(".tally"), "· {twin.sheet.hills[0].pour.landed} landed") { break }
-    twin.advance(0.5)
-  }
-
-  Visit { tab, twin, window: vec2(F32(width), 1000) }
-}
-
-// Lets time pass, and draws only its last frame.
-fn Visit.watch(edit self, seconds: Int) {
-  @tab.set_gpu_drawing(false)
-  wait(1s * seconds - 500ms)
-  @tab.set_gpu_drawing(true)
-  wait(500ms)
-  for _ in 0..seconds * 2 { @twin.advance(0.5) }
-}
-
-fn Visit.touch(edit self, at: Vec2) {
-  touch(@tab, F64(at.x), F64(at.y))
-  @twin.press(at / @window)
-  @twin.release()
-}
-
-fn Visit.stop_composer(edit self) {
-  @tab.click("Paint by itself")
-  @twin.paints_by_itself = false
-}
-
-// The color that the window shows for a place on the paper.
-fn Visit.color(self, at: Vec2) -> TestColor {
-  pixel = (at - @twin.gaze.view.top_left) / @twin.gaze.view.size * @window
-  @tab.color_at(css("canvas"), F64(pixel.x), F64(pixel.y))
-}
-
-fn Visit.lightness(self, at: Vec2) -> Int {
-  color = @color(at)
-  (color.r + color.g + color.b) / 3
-}
 
 test "a browser with no GPU is told so" {
   expect open_tab("/").is_visible("This page needs WebGPU.")
@@ -820,89 +772,6 @@ test "however the viewer points as a hill pours, the preview stays on the easel 
   }
 }
 
-fn Visit.toggle_hurry(edit self) {
-  @tab.press("h")
-  @twin.is_hurrying = not @twin.is_hurrying
-}
-
-// A frame with many hills takes the tests' GPU some ten seconds in the large window.
-fn Visit.shrink_window(edit self) { @resize(640, 400) }
-
-// The picture as it is at 150 seconds, but hurried there, and with the composer stopped.
-fn finished_visit() -> Visit {
-  var visit = Visit()
-  visit.toggle_hurry()
-  while visit.twin.seal < 1 {
-    wait(500ms)
-    visit.twin.advance(0.5)
-  }
-
-  visit.toggle_hurry()
-  visit.stop_composer()
-  visit
-}
-
-// Places all over a plant: its root, its blossom, its florets, and its stem and leaves all the way.
-fn places_on(vine: Vine, palette: Palette) -> List<Vec2> {
-  var places: List<Vec2> = [vine.board.landing(vine.route), vine.crown]
-  for row in 0..28 by 3 {
-    leaf = foliage.leaf(vine, row, palette)
-    places += [vine.place(F32(row) + 0.5), leaf.base + leaf.span * 0.4]
-  }
-
-  places + vine.florets().map(floret => floret.center)
-}
-
-// Places just over a hill's outline, where its veil is, and just under it, and well inside.
-fn places_around(hill: Hill) -> List<Vec2> {
-  var places = List<Vec2>()
-  for across in -5..=5 {
-    x = hill.board.spout.x + F32(across) * hill.board.pitch
-    ridge = hill.board.ground - Ridge(hill).height_at(x)
-    places += [vec2(x, ridge - 40), vec2(x, ridge + 10), vec2(x, ridge + 60)]
-  }
-
-  places
-}
-
-fn is_like(color: TestColor, other: TestColor, within: Int) -> Bool {
-  [color.r - other.r, color.g - other.g, color.b - other.b].all(gap => gap.abs() <= within)
-}
-
-// Each of these places that's in the window has the color that the model gives it. The GPU rounds
-// after each coat of paint, so it may be a little off.
-fn Visit.expect_to_show(self, model: Model, places: [Vec2]) {
-  for place in places {
-    pixel = ((place - @twin.gaze.view.top_left) / @twin.gaze.view.size * @window).map(
-      x => x.floor()
-    ) + 0.5
-    if not (0 < pixel.x < @window.x and 0 < pixel.y < @window.y) { continue }
-    shown = @tab.color_at(css("canvas"), F64(pixel.x), F64(pixel.y))
-    expect is_like(shown, model.color(@twin, pixel, @window), 6)
-  }
-}
-
-fn Visit.expect_whole_picture(self) {
-  sheet = @twin.sheet
-  model = Model(sheet)
-  for vine in sheet.vines {
-    @expect_to_show(model, places_on(vine, sheet.season.palette()))
-  }
-
-  for hill in sheet.hills { @expect_to_show(model, places_around(hill)) }
-}
-
-fn Visit.drag(edit self, from: Vec2, to: Vec2) {
-  @tab.set_gpu_drawing(false)
-  @tab.point_at(css("canvas"), F64(from.x), F64(from.y))
-  @tab.pointer_down()
-  @tab.point_at(css("canvas"), F64(to.x), F64(to.y))
-  @tab.pointer_up()
-  @twin.press(from / @window)
-  @twin.point(to / @window)
-  @twin.release()
-}
-
 test "every vine of a range is painted along its route, and a late hill can stand behind" {
   set_time_limit(48m)
   var visit = finished_visit()
@@ -942,16 +811,6 @@ test "a full sheet that's poured in no order is painted from back to front, with
   expect visit.twin.sheet.is_full() and visit.twin.sheet.is_still()
   expect visit.twin.sheet.vines.any(vine => vine.hill == 23)
   visit.expect_whole_picture()
-}
-
-fn Visit.replay_next(edit self) {
-  @tab.set_gpu_drawing(false)
-  @tab.press("r")
-  @twin.replay_next()
-}
-
-fn Visit.replayed(self) -> Vine {
-  @twin.sheet.vines[@twin.gaze.replay?.vine else panic("nothing is being replayed")]
 }
 
 test "each replay shows that flower's own plant and hill, and fades the rest" {
@@ -1026,34 +885,6 @@ test "an orange blossom stands out from the sun" {
 
 // ## The album's pictures
 
-fn Visit.resize(edit self, width: Int, height: Int) {
-  @tab.resize(width, height)
-  @window = vec2(F32(width), F32(height))
-  @twin.resize(@window.x / @window.y, 53 / @window.y)
-}
-
-// Reloads, and opens the album. Its page has to be the picture that the twin has painted.
-fn Visit.reopen(edit self) {
-  @tab.set_gpu_drawing(false)
-  reload(@tab)
-  @tab.press("b")
-  (painted, is_sealed) = (copy @twin.sheet, @twin.seal > 0)
-  kept = AlbumPage {
-    id: "",
-    first_kept: Clock.now(),
-    pours: 1,
-    is_sealed,
-    tracing: Tracing(painted),
-  }
-
-  @twin = @twin.for_page(kept, 0)
-  expect tracing.is_finish_of(@twin.sheet, painted) and @twin.sheet.vines.size == painted.vines.size
-}
-
-fn Visit.pixel_of(self, at: Vec2) -> Vec2 {
-  (at - @twin.gaze.view.top_left) / @twin.gaze.view.size * @window
-}
-
 test "after a reload, a page has every hill, vine and blossom where it was, on a phone too" {
   set_time_limit(48m)
   var visit = finished_visit()
@@ -1114,11 +945,6 @@ test "a sheet that was widened is shown whole, in the narrow window that it bega
 
 // ## Taking back
 
-fn Visit.take_back(edit self) {
-  @tab.press("z")
-  @twin.take_back()
-}
-
 test "a hill that's taken back as it pours leaves no funnel, pegs, peas or rain" {
   set_time_limit(24m)
   var visit = Visit()
@@ -1165,7 +991,7 @@ test "taking a hill back from a sealed range leaves it as it was, and its page t
   visit.take_back()
   visit.watch(1)
   expect visit.tab.texts(css(".tally")) == ["Spring rain · 22,000 landed, 20 in flower"]
-  expect tracing.is_finish_of(visit.twin.sheet, range) and visit.twin.sheet.vines.size == 20
+  expect is_finish_of(visit.twin.sheet, range) and visit.twin.sheet.vines.size == 20
   visit.expect_whole_picture()
   visit.expect_to_show(Model(visit.twin.sheet), gone)
   corner = visit.color(seal.place(visit.twin.sheet.size) - vec2(17, 17))
