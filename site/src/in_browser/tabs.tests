@@ -85,5 +85,11 @@ pub fn wait_for_tally(tab: BrowserTab, words: Str) {
   expect becomes_true(4m, () => tab.has_text(css(".tally"), words))
 }
 
+// Whether there's a funnel of ink over this spout, on bare sky.
+pub fn shows_funnel(tab: BrowserTab, x: F64, y: F64) -> Bool {
+  draw_a_frame(tab)
+  tab.color_at(css("canvas"), x, y - 14.0).r < 190
+}
+
 // The lines of the album's caption.
 pub fn caption(tab: BrowserTab) -> List<Text> { tab.texts(css(".caption h1, .caption p")) }
