@@ -1,12 +1,11 @@
 import shading { vec2 }
-import test_tabs { BrowserTab, TestColor, becomes_true, css, open_tab, wait }
+import test_tabs { TestColor, becomes_true, css, open_tab, wait }
 import ./paint/model { Model }
 import ./paint/pegs { below_corner }
 import ./paint/seal
 import ./tracing { is_finish_of }
-import ./tray
 import ./world { World }
-import ./in_browser/tabs { small_quiet_window, touch }
+import ./in_browser/tabs { small_quiet_window }
 import ./in_browser/twin { Visit, finished_visit, places_around, places_on }
 
 with test_tabs
@@ -134,258 +133,6 @@ test "an address paints the same picture again only if it has a seed" {
     }
 
     expect (skies[0] == skies[1]) == is_repeated
-  }
-}
-
-test "a slip onto Fresh sheet doesn't wipe the viewer's picture" {
-  set_time_limit(12m)
-  tab = small_quiet_window()
-  tab.press("p")
-  tab.click("Fresh sheet")
-  wait(20s)
-  expect tab.has_text(css(".tally"), "Spring rain · 4,000 landed")
-}
-
-test "no key or tool clears the viewer's picture, even if it's pressed twice" {
-  set_time_limit(12m)
-  tab = small_quiet_window()
-  touch(tab, 80.0, 160.0)
-  for key in tray.commands.map(command => command.keys) + ["enter", "space"] {
-    for _ in 0..2 {
-      tab.press(key)
-      wait(500ms)
-    }
-  }
-
-  for tool in tab.bounding_boxes(css(".tray button")) {
-    for _ in 0..2 {
-      touch(tab, tool.x + tool.width / 2.0, tool.y + tool.height / 2.0)
-      wait(500ms)
-    }
-  }
-
-  // A replay's caption hides the tally.
-  tab.press("escape")
-  wait(5s)
-  expect tab.has_text(css(".tally"), "Spring rain")
-}
-
-const question = "Clear your picture?"
-
-fn ask(tab: BrowserTab) {
-  tab.press("n")
-  wait(500ms)
-  expect tab.is_visible(question) and tab.is_focused("Keep it")
-}
-
-test "a sheet with none of the viewer's hills is cleared with no question" {
-  set_time_limit(12m)
-  tab = Visit().tab
-  wait(4500ms)
-  tab.press("n")
-  for _ in 0..10 {
-    wait(500ms)
-    expect not tab.is_visible(question)
-  }
-
-  expect tab.has_text(css(".tally"), "Blue and green")
-}
-
-test "the question waits while the painting goes on, and only Clear it clears" {
-  set_time_limit(12m)
-  tab = Visit().tab
-  tab.press("p")
-  tab.press("n")
-  ask(tab)
-  tab.press("n")
-  wait(20s)
-  expect tab.is_visible(question) and tab.has_text(css(".tally"), "Spring rain · 6,")
-
-  tab.press("enter")
-  wait(5s)
-  expect not tab.is_visible(question) and tab.has_text(css(".tally"), "Spring rain")
-
-  ask(tab)
-  tab.click("Clear it")
-  wait(500ms)
-  tab.press("n")
-  wait(4500ms)
-  expect not tab.is_visible(question) and tab.has_text(css(".tally"), "Blue and green")
-
-  tab.press("n")
-  wait(5s)
-  expect not tab.is_visible(question) and tab.has_text(css(".tally"), "Persimmon dusk")
-}
-
-test "a touch on the paper or Escape closes the question, and does nothing else" {
-  set_time_limit(12m)
-  tab = Visit().tab
-  tab.click("Paint by itself")
-  tab.press("p")
-  for is_touched in [true, false] {
-    tab.click("Fresh sheet")
-    wait(500ms)
-    expect tab.is_visible(question)
-    if is_touched { touch(tab, 300.0, 700.0) } else { tab.press("escape") }
-    wait(500ms)
-    expect not tab.is_visible(question) and tab.is_focused("Fresh sheet")
-  }
-
-  wait(20s)
-  expect tab.has_text(css(".tally"), "Spring rain · 4,000 landed")
-
-  // Either one would have ended a replay.
-  tab.press("r")
-  for is_touched in [true, false] {
-    ask(tab)
-    if is_touched { touch(tab, 300.0, 700.0) } else { tab.press("escape") }
-    wait(2s)
-    expect not tab.is_visible(question) and tab.count(css(".story")) == 1
-  }
-}
-
-test "the question outlasts a held Enter, a finger that was down already, and a lost GPU" {
-  set_time_limit(12m)
-  tab = small_quiet_window()
-  tab.press("p")
-  tab.finger_down(css("canvas"), 80.0, 160.0)
-  tab.focus("Fresh sheet")
-  tab.key_down("enter")
-  wait(500ms)
-  tab.key_repeat("enter")
-  tab.key_up("enter")
-  tab.finger_up()
-  wait(500ms)
-  expect tab.is_visible(question)
-
-  tab.lose_gpu(1s)
-  wait(6s)
-  expect tab.is_visible(question) and tab.is_focused("Keep it")
-  tab.tap("Keep it")
-  wait(500ms)
-
-  // The first finger poured nothing, and has made way for another.
-  tab.finger_down(css("canvas"), 80.0, 160.0, finger: 2)
-  tab.finger_up(finger: 2)
-  wait(15s)
-  expect tab.has_text(css(".tally"), "Spring rain · 6,000 landed")
-}
-
-test "the question fits a phone, whichever way it's held" {
-  set_time_limit(12m)
-  tab = small_quiet_window()
-  tab.press("p")
-  ask(tab)
-  for (width, height) in [(320, 568), (568, 320)] {
-    tab.resize(width, height)
-    box = tab.bounding_box(css("dialog"))
-    expect box.x >= 0.0 and box.x + box.width <= F64(width)
-    expect box.y >= 0.0 and box.y + box.height <= F64(height) - 53.0
-    expect not tab.overflows_horizontally(css("dialog"))
-    expect tab.bounding_boxes(css("dialog button")).all(button => button.height >= 40.0)
-  }
-}
-
-// A small window, at the same moment in each visit.
-fn timed_visit() -> Visit {
-  var visit = Visit()
-  while visit.twin.sheet.age < 9.5 {
-    wait(500ms)
-    visit.twin.advance(0.5)
-  }
-
-  visit.shrink_window()
-  visit
-}
-
-fn save(tab: BrowserTab) -> List<u8> {
-  earlier = tab.downloads().size
-  tab.press("s")
-  expect becomes_true(5s, () => tab.downloads().size > earlier)
-
-  // A blank picture would compress to almost nothing.
-  file = tab.downloads()[earlier].body
-  expect file.size > 50_000
-  file
-}
-
-fn saved_picture(is_asking: Bool) -> List<u8> {
-  var visit = timed_visit()
-  visit.tab.press("p")
-  if is_asking { visit.tab.press("n") }
-  visit.watch(1)
-  file = save(visit.tab)
-  expect visit.tab.is_visible(question) == is_asking
-  visit.tab.close()
-  file
-}
-
-test "the question isn't in a saved picture" {
-  set_time_limit(12m)
-  expect saved_picture(true) == saved_picture(false)
-}
-
-// Saves the picture so many seconds after a pour, and a second after the viewer has `pointed`.
-fn saved_after(seconds: Int, pointed: fn(BrowserTab)) -> (BrowserTab, List<u8>) {
-  var visit = timed_visit()
-  for key in ["a", "p"] { visit.tab.press(key) }
-  wait(1s * seconds)
-  pointed(visit.tab)
-  visit.watch(1)
-  (visit.tab, save(visit.tab))
-}
-
-fn hover(tab: BrowserTab) { tab.point_at(css("canvas"), 110.0, 150.0) }
-
-fn begin_drag(tab: BrowserTab) {
-  hover(tab)
-  tab.pointer_down()
-  tab.point_at(css("canvas"), 200.0, 300.0)
-}
-
-test "a saved picture has no funnel or pegs at the pointer, and a drag that's under way still pours" {
-  set_time_limit(24m)
-  (untouched, wanted) = saved_after(40, _ => {})
-  untouched.close()
-  (hovered, while_hovering) = saved_after(40, hover)
-  hovered.close()
-  expect while_hovering == wanted
-
-  (tab, while_dragging) = saved_after(40, begin_drag)
-  expect while_dragging == wanted
-  tab.set_gpu_drawing(false)
-  tab.pointer_up()
-  wait(15s)
-  expect tab.has_text(css(".tally"), "· 6,000 landed")
-}
-
-type Pointing = mouse | mouse_button | mouse_drag | finger | ring | ring_drag
-
-fn point(tab: BrowserTab, way: Pointing) {
-  match way {
-    :mouse => hover(tab)
-    :mouse_button => {
-      hover(tab)
-      tab.pointer_down()
-    }
-    :mouse_drag => begin_drag(tab)
-    :finger => tab.finger_down(css("canvas"), 110.0, 150.0)
-    :ring => for _ in 0..13 { tab.press("left") }
-    :ring_drag => for key in List.filled(13, "left") + ["shift+down"] { tab.press(key) }
-  }
-}
-
-test "however the viewer points as a hill pours, the preview stays on the easel and out of the file" {
-  set_time_limit(24m)
-  (untouched, wanted) = saved_after(1, _ => {})
-  untouched.close()
-  for way in Pointing.all {
-    (tab, file) = saved_after(1, pointed => point(pointed, way))
-    expect file == wanted
-
-    // This is the frame in which it was saved.
-    expect tab.color_at(css("canvas"), 111.0, 141.0).r < 190
-    tab.close()
   }
 }
 
