@@ -1,10 +1,13 @@
+// What the browser stores, with several tabs, a full store and spoiled pages.
+import json
 import random
 import test_tabs { BrowserTab, css, wait }
 import time
-import ./album { AlbumPage }
-import ./in_browser/tabs { caption, choose, clear_it, open_window, press, reload, remove_open_page }
-import ./tracing { Tracing }
-import ./world { World }
+import ../album { AlbumPage }
+import ../shelf { key_of }
+import ../tracing { Tracing }
+import ../world { World }
+import ./tabs { caption, choose, clear_it, open_window, press, reload, remove_open_page }
 
 with test_tabs
 

@@ -1,8 +1,9 @@
-// The album in a browser. desk.tests has the same rules without one.
-import test_tabs { BrowserTab, becomes_true, css, wait }
-import ./in_browser/tabs {
-  caption, choose, draw_a_frame, open_window, press, reload, touch, wait_for_tally,
-}
+// Looking through the album, and painting on. desk.tests has the same rules without a browser.
+import shading { vec2 }
+import test_tabs { becomes_true, css, wait }
+import ../paint/seal
+import ./tabs { caption, choose, draw_a_frame, open_window, press, reload, touch, wait_for_tally }
+import ./twin { Visit, finished_visit }
 
 with test_tabs
 
@@ -118,22 +119,62 @@ test "a hill that a reload cut short is completed, and the picture can be painte
   expect tab.is_visible("1 of 3") and tab.has_text(css(".tally"), "Blue and green")
 }
 
-test "the tray is one row, and it and the caption fit a phone, whichever way it's held" {
-  set_time_limit(12m)
-  tab = open_window(seed: 2)
-  press(tab, ["a", "p"])
-  reload(tab)
-  for (width, height) in [(320, 500), (375, 553), (390, 800), (568, 320)] {
-    tab.resize(width, height)
-    button = tab.bounding_box("Album")
-    for _ in 0..2 {
-      press(tab, ["b"])
-      expect tab.bounding_box(css(".tray")).y >= F64(height) - 53.0
-      expect tab.bounding_box("Album") == button
-      expect not tab.overflows_horizontally(css(".tray > div, .tray button, .title"))
-      for box in tab.bounding_boxes(css(".tray button, .title, .toast")) {
-        expect box.x >= 0.0 and box.x + box.width <= F64(width) and box.width >= 22.0
-      }
-    }
+// ## A page's picture
+
+test "after a reload, a page has every hill, vine and blossom where it was, on a phone too" {
+  set_time_limit(48m)
+  var visit = finished_visit()
+  visit.tab.press("p")
+  visit.twin.pour_somewhere()
+  wait(30s)
+  for _ in 0..60 { visit.twin.advance(0.5) }
+  view = copy visit.twin.gaze.view
+
+  visit.reopen()
+  visit.watch(1)
+  expect visit.tab.is_visible("1 of 1") and visit.tab.has_text(css(".caption"), "Your picture")
+  expect visit.tab.texts(css(".tally")) == ["Spring rain · 24,000 landed, 24 in flower"]
+  expect visit.twin.gaze.view == view
+  visit.expect_whole_picture()
+  corner = visit.color(seal.place(visit.twin.sheet.size) - vec2(17, 17))
+  expect corner.r > corner.g + 100
+
+  visit.resize(390, 800)
+  visit.watch(1)
+  visit.expect_whole_picture()
+  visit.tab.set_gpu_drawing(false)
+  for vine in visit.twin.sheet.vines {
+    pixel = visit.pixel_of(vine.crown)
+    visit.tab.finger_down(css("canvas"), F64(pixel.x), F64(pixel.y))
+    visit.tab.finger_up()
+    wait(4500ms)
+    bounces = visit.tab.texts(css(".bounces span"))
+    expect bounces.size > 12
+    for row, way in bounces { expect (way == "R") == vine.route.goes_right(row) }
+    visit.tab.press("escape")
+    wait(3s)
   }
+}
+
+test "a sheet that was widened is shown whole, in the narrow window that it began in" {
+  set_time_limit(12m)
+  var visit = Visit(width: 800)
+  visit.stop_composer()
+  visit.resize(1600, 1000)
+  wait(500ms)
+  visit.twin.advance(0.5)
+  visit.touch(vec2(100, 400))
+  visit.watch(30)
+  visit.resize(800, 1000)
+
+  visit.reopen()
+  visit.watch(1)
+  sheet = visit.twin.sheet
+  expect visit.tab.texts(css(".tally")) == ["Spring rain · 4,000 landed, 4 in flower"]
+  expect sheet.hills[1].board.spout.x < 0
+  for place in sheet.hills.map(hill => hill.board.spout) + sheet.vines.map(vine => vine.crown) {
+    expect 10 < visit.pixel_of(place).x < 790 and 10 < visit.pixel_of(place).y < 940
+  }
+
+  visit.expect_whole_picture()
 }

@@ -1,6 +1,12 @@
-// Taking back a hill, in a browser. app.tests looks at what that leaves on the paper.
+// Taking back a hill.
+import shading { vec2 }
 import test_tabs { BrowserTab, css, wait }
-import ./in_browser/tabs { caption, choose, open_window, press, reload, tally }
+import ../paint/model { Model }
+import ../paint/pegs { below_corner }
+import ../paint/seal
+import ../tracing { is_finish_of }
+import ./tabs { caption, choose, open_window, press, reload, tally }
+import ./twin { Visit, finished_visit, places_around, places_on }
 
 with test_tabs
 
@@ -131,4 +137,85 @@ test "the keys work once the button has disabled itself, and Z does nothing unde
   tab.click("Clear it")
   press(tab, ["z"])
   expect tally(tab) == "Spring rain · 4,000 landed, 4 in flower" and tab.is_disabled(button)
+}
+
+// ## What's left on the paper
+
+test "a hill that's taken back as it pours leaves no funnel, pegs, peas or rain" {
+  set_time_limit(24m)
+  var visit = Visit()
+  visit.stop_composer()
+  visit.watch(30)
+  visit.tab.click("Ink 2")
+  visit.touch(vec2(400, 300))
+  visit.watch(6)
+  hill = copy visit.twin.sheet.hills[1]
+  expect visit.lightness(vec2(400, 280)) < 160 and visit.lightness(hill.board.place(0.25, 22)) < 210
+  expect visit.tab.attribute("Ink 3", "aria-pressed") == "true"
+
+  visit.take_back()
+  visit.watch(1)
+  expect visit.tab.attribute("Ink 2", "aria-pressed") == "true"
+  pegs = List.filled_by(14, row => hill.board.place(0, F32(row * 2) + below_corner))
+  rain = List.filled_by(28, row => hill.board.place(0.25, F32(row)))
+
+  // The pointer's own faint funnel takes three seconds to fade, and has.
+  visit.expect_to_show(
+    Model(visit.twin.sheet),
+    places_around(hill) + pegs + rain + [vec2(400, 280)],
+  )
+  visit.tab.set_gpu_drawing(false)
+  wait(30s)
+  expect visit.tab.texts(css(".tally")) == ["Spring rain · 2,000 landed, 2 in flower"]
+}
+
+test "taking a hill back from a sealed range leaves it as it was, and its page too" {
+  set_time_limit(48m)
+  var visit = finished_visit()
+  visit.shrink_window()
+  visit.tab.press("a")
+  visit.twin.paints_by_itself = true
+  range = copy visit.twin.sheet
+  visit.tab.press("p")
+  visit.twin.pour_somewhere()
+  visit.watch(30)
+  expect visit.tab.texts(css(".tally")) == ["Spring rain · 24,000 landed, 24 in flower"]
+  slip = copy visit.twin.sheet
+  gone = places_around(slip.hills[11])
+    + slip.vines[20..].flat_map(vine => places_on(vine, slip.season.palette()))
+
+  visit.take_back()
+  visit.watch(1)
+  expect visit.tab.texts(css(".tally")) == ["Spring rain · 22,000 landed, 20 in flower"]
+  expect is_finish_of(visit.twin.sheet, range) and visit.twin.sheet.vines.size == 20
+  visit.expect_whole_picture()
+  visit.expect_to_show(Model(visit.twin.sheet), gone)
+  corner = visit.color(seal.place(visit.twin.sheet.size) - vec2(17, 17))
+  expect corner.r > corner.g + 100
+
+  visit.reopen()
+  wait(500ms)
+  expect visit.tab.is_visible("1 of 1") and visit.tab.has_text(css(".caption"), "Your picture")
+  expect visit.tab.texts(css(".tally")) == ["Spring rain · 22,000 landed, 20 in flower"]
+}
+
+test "the hills that came after one that's taken back keep their own rain and flowers" {
+  set_time_limit(24m)
+  var visit = Visit()
+  visit.shrink_window()
+  visit.tab.press("p")
+  visit.twin.pour_somewhere()
+  visit.watch(25)
+  visit.stop_composer()
+  visit.watch(30)
+  slip = copy visit.twin.sheet.hills[1]
+  visit.take_back()
+  visit.watch(1)
+  expect visit.twin.sheet.batches == [0, 2, 3]
+  visit.expect_whole_picture()
+  visit.expect_to_show(Model(visit.twin.sheet), places_around(slip))
+
+  visit.reopen()
+  visit.watch(1)
+  visit.expect_whole_picture()
 }

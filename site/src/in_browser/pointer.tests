@@ -1,8 +1,58 @@
-// The pointer on the canvas, in a browser.
-import test_tabs { BrowserTab, css, wait }
-import ./in_browser/tabs { open_window, press, reload }
+// A mouse or a finger on the paper.
+import shading { vec2 }
+import test_tabs { BrowserTab, becomes_true, css, wait }
+import ./tabs { open_window, press, reload }
+import ./twin { Visit }
 
 with test_tabs
+
+test "a click places a funnel, and a hill rises under it" {
+  set_time_limit(12m)
+  var visit = Visit()
+  visit.stop_composer()
+  visit.touch(vec2(300, 400))
+  visit.watch(1)
+  slope = vec2(300, visit.twin.sheet.hills[1].board.ground - 150)
+  expect visit.lightness(vec2(300, 365)) < 140 and visit.lightness(slope) > 220
+  visit.watch(13)
+  expect visit.lightness(slope) < 150
+}
+
+test "a faint funnel follows the pointer, and fades if it's left alone" {
+  set_time_limit(12m)
+  var visit = Visit()
+  visit.stop_composer()
+  visit.tab.point_at(css("canvas"), 200.0, 400.0)
+  visit.watch(1)
+  expect visit.lightness(vec2(200, 365)) < 180
+  visit.watch(3)
+  expect visit.lightness(vec2(200, 365)) > 210
+}
+
+test "on a phone, a finger pours, a second finger is ignored, and the picture can be saved" {
+  set_time_limit(12m)
+  tab = Visit().tab
+  tab.resize(390, 800)
+  tab.tap("Paint by itself")
+  tab.finger_down(css("canvas"), 100.0, 600.0)
+  tab.finger_down(css("canvas"), 300.0, 620.0, finger: 2)
+  tab.finger_up(finger: 2)
+  tab.finger_up()
+  wait(15s)
+  expect tab.has_text(css(".tally"), "· 4,000 landed")
+  expect tab.bounding_box(css(".tray")).height < 60.0
+  expect tab.bounding_box(css(".tray")).y >= 800.0 - 53.0
+
+  tab.set_gpu_drawing(true)
+  tab.tap("Save the picture")
+  expect becomes_true(5s, () => tab.downloads().size == 1)
+
+  // A blank picture would compress to almost nothing.
+  file = tab.downloads()[0]
+  expect file.name == "where-the-odd-peas-land.png" and file.body.size > 50_000
+}
+
+// ## Touches and drags
 
 // A phone's sheet, widened while it was turned, so that it's now shown very small.
 fn widened_sheet() -> BrowserTab {
