@@ -2,7 +2,7 @@
 import shading { vec2 }
 import test_tabs { TestColor, becomes_true, css, open_tab, wait }
 import ./world { World }
-import ./in_browser/tabs { small_quiet_window }
+import ./in_browser/tabs { open_window, press, small_quiet_window, tally }
 import ./in_browser/twin { Visit }
 
 with test_tabs
@@ -47,4 +47,15 @@ test "an address paints the same picture again only if it has a seed" {
 
     expect (skies[0] == skies[1]) == is_repeated
   }
+}
+
+// This is README.md's example.
+test "hurried, seed 7 paints its whole range in 45 seconds, in a wide window or a narrow one" {
+  set_time_limit(12m)
+  tab = open_window(width: each(640, 390), height: 400)
+  tab.press("h")
+  wait(45s)
+  expect tally(tab) == "Spring rain · 22,000 landed, 20 in flower"
+  press(tab, ["r"])
+  expect tab.is_visible("Wayward zigzag lily")
 }

@@ -2,7 +2,10 @@
 import shading { vec2 }
 import test_tabs { becomes_true, css, wait }
 import ../paint/seal
-import ./tabs { caption, choose, draw_a_frame, open_window, press, reload, touch, wait_for_tally }
+import ./tabs {
+  caption, choose, clear_it, draw_a_frame, is_on, open_window, press, reload, tally, touch,
+  wait_for_tally,
+}
 import ./twin { Visit, finished_visit }
 
 with test_tabs
@@ -117,6 +120,55 @@ test "a hill that a reload cut short is completed, and the picture can be painte
   expect tab.texts(css(".tally")) == ["Spring rain · 4,000 landed, 4 in flower"]
   press(tab, ["b"])
   expect tab.is_visible("1 of 3") and tab.has_text(css(".tally"), "Blue and green")
+}
+
+test "in an empty album M turns on the sound, but S saves nothing and H doesn't reach the easel" {
+  set_time_limit(12m)
+  tab = open_window()
+  press(tab, ["a", "b"])
+  expect caption(tab)[0] == "The album is empty"
+  press(tab, ["m", "s", "h", "b"])
+  wait(5s)
+  expect tab.downloads().is_empty() and is_on(tab, "Sound") and not is_on(tab, "Hurry")
+}
+
+test "the ink, Hurry and Paint by itself stay as they were, on a copy and on the next sheet" {
+  set_time_limit(12m)
+  tab = open_window()
+  press(tab, ["a", "p"])
+  reload(tab)
+  press(tab, ["a", "h"])
+  choose(tab, "Ink 2")
+  press(tab, ["b"])
+  choose(tab, "Paint on")
+  expect tally(tab) == "Spring rain · 4,000 landed, 4 in flower"
+  expect is_on(tab, "Ink 2") and is_on(tab, "Hurry") and not is_on(tab, "Paint by itself")
+
+  clear_it(tab)
+  wait(20s)
+  expect tally(tab) == "Blue and green · 0 landed, 0 in flower"
+  expect is_on(tab, "Ink 2") and is_on(tab, "Hurry") and not is_on(tab, "Paint by itself")
+}
+
+test "the copy of a full page takes no hill, gives none back, and gets no page of its own" {
+  set_time_limit(24m)
+  tab = open_window(width: 640, height: 400)
+  for _ in 0..23 { tab.press("p") }
+  wait(2s)
+  reload(tab)
+  press(tab, ["b"])
+  choose(tab, "Paint on")
+  press(tab, ["p", "z"])
+  touch(tab, 30.0, 330.0)
+  wait(20s)
+  expect tally(tab) == "Spring rain · 48,000 landed, 43 in flower"
+  expect tab.texts(css(".hint")) == ["This sheet is full. Take a fresh one to pour more."]
+  expect tab.is_disabled("Pour a hill") and tab.is_disabled("Take back a hill")
+
+  clear_it(tab)
+  wait(5s)
+  press(tab, ["b"])
+  expect caption(tab)[0] == "1 of 1"
 }
 
 // ## A page's picture

@@ -1,6 +1,6 @@
 // Held keys, and the ring that the arrow keys move.
 import test_tabs { BrowserTab, css, wait }
-import ./tabs { shows_funnel, small_quiet_window }
+import ./tabs { is_on, shows_funnel, small_quiet_window }
 
 with test_tabs
 
@@ -29,7 +29,7 @@ test "a key that's held acts once, as a shortcut or on a button" {
 
   for (key, tool) in [("h", "Hurry"), ("m", "Sound"), ("a", "Paint by itself")] {
     hold(tab, key, 3)
-    expect tab.attribute(tool, "aria-pressed") == "true"
+    expect is_on(tab, tool)
     tab.focus(tool)
     hold(tab, "enter", 3)
     expect tab.attribute(tool, "aria-pressed") == "false"

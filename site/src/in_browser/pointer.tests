@@ -1,7 +1,7 @@
 // A mouse or a finger on the paper.
 import shading { vec2 }
 import test_tabs { BrowserTab, becomes_true, css, wait }
-import ./tabs { open_window, press, reload }
+import ./tabs { first_hill, open_window, press, reload, tally, touch }
 import ./twin { Visit }
 
 with test_tabs
@@ -134,13 +134,43 @@ test "up to 10 pixels is a touch and more is a drag, any way, for any pointer, s
 
 test "a longer move is still a touch where it's short beside the sheet" {
   set_time_limit(12m)
-  tab = open_window()
-  press(tab, ["a"])
-  wait(20s)
+  tab = first_hill()
   tab.point_at(css("canvas"), 1000.0, 175.0)
   tab.pointer_down()
   tab.point_at(css("canvas"), 1040.0, 175.0)
   tab.pointer_up()
   wait(500ms)
   expect tab.count(css(".story")) == 1
+}
+
+test "a drag that comes back to the flower where it began is a touch" {
+  set_time_limit(12m)
+  tab = first_hill()
+  tab.point_at(css("canvas"), 970.0, 197.0)
+  tab.pointer_down()
+  for (x, y) in [(1200.0, 600.0), (975.0, 197.0)] {
+    tab.point_at(css("canvas"), x, y)
+    wait(500ms)
+  }
+
+  tab.pointer_up()
+  wait(500ms)
+  expect tab.is_visible("Stray rattle aster")
+  wait(30s)
+  expect tally(tab) == "Spring rain · 2,000 landed, 2 in flower"
+}
+
+test "opening the album calls off a drag, and the next click pours" {
+  set_time_limit(12m)
+  tab = first_hill()
+  tab.point_at(css("canvas"), 300.0, 300.0)
+  tab.pointer_down()
+  tab.point_at(css("canvas"), 500.0, 700.0)
+  press(tab, ["b", "b"])
+  tab.pointer_up()
+  wait(20s)
+  expect tally(tab) == "Spring rain · 2,000 landed, 2 in flower"
+  touch(tab, 500.0, 700.0)
+  wait(20s)
+  expect tally(tab) == "Spring rain · 4,000 landed, 4 in flower"
 }

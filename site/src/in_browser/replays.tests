@@ -1,8 +1,9 @@
 // Replaying a flower's fall.
 import shading { vec2 }
-import test_tabs { css }
+import test_tabs { becomes_true, css, wait }
 import ../paint/foliage
 import ../paint/model { Model }
+import ./tabs { first_hill, press, tally }
 import ./twin { Visit, finished_visit, places_around, places_on }
 
 with test_tabs
@@ -83,4 +84,16 @@ test "a replay gilds its own vine, and brings a landing from beyond the edge int
   expect lily.hill == 3 and visit.lightness(hills[3].board.place(0, 30)) < 150
   expect visit.lightness(hills[0].board.place(0, 28)) > 200
   expect visit.lightness(visit.twin.sheet.vines[0].place(14.5)) > 190
+}
+
+test "a hill that's poured just as a replay begins waits for it to end" {
+  set_time_limit(12m)
+  tab = first_hill()
+  tab.press("p")
+  press(tab, ["r"])
+  expect tab.is_visible("Stray rattle aster")
+  expect becomes_true(20s, () => tab.count(css(".story")) == 0)
+  expect tally(tab) == "Spring rain · 2,000 landed, 2 in flower"
+  wait(30s)
+  expect tally(tab) == "Spring rain · 4,000 landed, 4 in flower"
 }

@@ -27,6 +27,14 @@ pub fn small_quiet_window() -> BrowserTab {
   tab
 }
 
+// A large one like that, whose hill has flowered.
+pub fn first_hill() -> BrowserTab {
+  tab = open_window()
+  press(tab, ["a"])
+  wait(20s)
+  tab
+}
+
 // A reload would turn the drawing back on.
 pub fn reload(tab: BrowserTab) {
   tab.reload()
@@ -80,6 +88,10 @@ pub fn remove_open_page(tab: BrowserTab) {
 // ## Reading it
 
 pub fn tally(tab: BrowserTab) -> Text { tab.texts(css(".tally")).join(" ") }
+
+pub fn is_on(tab: BrowserTab, button: Str) -> Bool {
+  tab.attribute(button, "aria-pressed") == "true"
+}
 
 pub fn wait_for_tally(tab: BrowserTab, words: Str) {
   expect becomes_true(4m, () => tab.has_text(css(".tally"), words))

@@ -5,7 +5,7 @@ import ../paint/model { Model }
 import ../paint/pegs { below_corner }
 import ../paint/seal
 import ../tracing { is_finish_of }
-import ./tabs { caption, choose, open_window, press, reload, tally }
+import ./tabs { caption, choose, is_on, open_window, press, reload, tally }
 import ./twin { Visit, finished_visit, places_around, places_on }
 
 with test_tabs
@@ -89,7 +89,7 @@ test "a full sheet that loses a hill as it pours is finished, and the room is th
   press(tab, ["z"])
   wait(20s)
   expect tally(tab) == "Spring rain · 44,000 landed, 41 in flower"
-  expect tab.attribute("Paint by itself", "aria-pressed") == "true"
+  expect is_on(tab, "Paint by itself")
 }
 
 test "nothing is taken back in the album, or of what a copy came with" {
@@ -139,6 +139,15 @@ test "the keys work once the button has disabled itself, and Z does nothing unde
   expect tally(tab) == "Spring rain · 4,000 landed, 4 in flower" and tab.is_disabled(button)
 }
 
+test "each pour moves on to the next ink, and taking it back returns to its own" {
+  set_time_limit(12m)
+  tab = open_window()
+  for (key, ink) in [("a", 4), ("p", 5), ("p", 1), ("p", 2), ("z", 1), ("z", 5)] {
+    press(tab, [key])
+    expect is_on(tab, "Ink {ink}")
+  }
+}
+
 // ## What's left on the paper
 
 test "a hill that's taken back as it pours leaves no funnel, pegs, peas or rain" {
@@ -151,11 +160,11 @@ test "a hill that's taken back as it pours leaves no funnel, pegs, peas or rain"
   visit.watch(6)
   hill = copy visit.twin.sheet.hills[1]
   expect visit.lightness(vec2(400, 280)) < 160 and visit.lightness(hill.board.place(0.25, 22)) < 210
-  expect visit.tab.attribute("Ink 3", "aria-pressed") == "true"
+  expect is_on(visit.tab, "Ink 3")
 
   visit.take_back()
   visit.watch(1)
-  expect visit.tab.attribute("Ink 2", "aria-pressed") == "true"
+  expect is_on(visit.tab, "Ink 2")
   pegs = List.filled_by(14, row => hill.board.place(0, F32(row * 2) + below_corner))
   rain = List.filled_by(28, row => hill.board.place(0.25, F32(row)))
 

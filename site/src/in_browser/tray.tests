@@ -1,6 +1,6 @@
 // The tray's buttons, and its shape.
 import test_tabs { css, wait }
-import ./tabs { open_window, press, reload }
+import ./tabs { is_on, open_window, press, reload }
 import ./twin { Visit }
 
 with test_tabs
@@ -13,7 +13,7 @@ test "the tools stop the composer, hurry it, pour, replay and take a fresh sheet
   tab.click("Paint by itself")
   tab.press("h")
   tab.click("Sound")
-  expect tab.attribute("Sound", "aria-pressed") == "true"
+  expect is_on(tab, "Sound")
   wait(8s)
   expect tab.texts(css(".title p")) == [
     "Touch a flower to replay its fall, or the paper to pour.",
@@ -26,8 +26,7 @@ test "the tools stop the composer, hurry it, pour, replay and take a fresh sheet
   tab.press("escape")
   tab.click("Ink 2")
   wait(2s)
-  expect not tab.is_visible("Stray rattle aster")
-    and tab.attribute("Ink 2", "aria-pressed") == "true"
+  expect not tab.is_visible("Stray rattle aster") and is_on(tab, "Ink 2")
 
   tab.click("Pour a hill")
   wait(4s)
