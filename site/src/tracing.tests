@@ -1,8 +1,5 @@
+import ./helpers { run_for }
 import ./world { World }
-
-fn run_for(edit world: World, seconds: Int) {
-  for _ in 0..seconds * 4 { world.advance(0.25) }
-}
 
 fn read_back(tracing: Tracing) -> Sheet? {
   (try json.try_decode<Tracing>(json.encode(tracing))).sheet()

@@ -1,4 +1,7 @@
-import ./desk { Desk, Input, Question }
+import ./desk { Question }
+import ./helpers {
+  Step, Steps, desk_of, in_window, run_for, sample, send, take_step, take_steps, tap, touch,
+}
 import ./paint/blossom
 import ./picking { flower_at }
 import ./replay { Replay }
@@ -7,33 +10,13 @@ import ./rules/route { Route }
 import ./sheet { most_hills }
 import ./vine { Vine }
 
-// The paper is 1,600 by 1,000.
-fn sample() -> World { World.new(7, 1.6) }
-
-fn in_window(at: Vec2) -> Vec2 { at / vec2(1600, 1000) }
-
-fn World.tap(edit self, at: Vec2) {
-  @press(in_window(at))
-  @release()
-}
-
-// Taps a place on the paper, wherever the window is showing it.
-fn World.touch(edit self, at: Vec2) {
-  @press((at - @gaze.view.top_left) / @gaze.view.size)
-  @release()
-}
-
-fn World.run_for(edit self, seconds: Int) {
-  for _ in 0..seconds * 4 { @advance(0.25) }
-}
-
 fn World.newest_board(self) -> Board { @sheet.hills[@sheet.hills.size - 1].board }
 
 test "a tap puts a funnel there, whose hill is in front of its neighbors" {
   var world = sample()
-  world.run_for(60)
+  run_for(edit world, 60)
   neighbor = world.newest_board()
-  world.tap(vec2(neighbor.spout.x + 20, 150))
+  tap(edit world, vec2(neighbor.spout.x + 20, 150))
   expect (world.newest_board().spout - vec2(neighbor.spout.x + 20, 150)).length() < 1
   expect world.newest_board().ground > neighbor.ground
 }
@@ -60,7 +43,7 @@ test "a hill that's poured on a phone held sideways is still there when it's tur
   world.resize(2)
   world.press(vec2(0.1, 0.4))
   world.release()
-  world.run_for(25)
+  run_for(edit world, 25)
   spout = world.newest_board().spout
   world.resize(0.5)
   expect spout.x > world.gaze.view.top_left.x
@@ -75,7 +58,7 @@ test "on a small screen, blossoms that crowd a low funnel stay out from under th
     world.release()
   }
 
-  world.run_for(25)
+  run_for(edit world, 25)
   expect world.sheet.vines.size > 12
   for vine in world.sheet.vines { expect vine.crown.y / world.gaze.view.size.y * 390 < 337 }
 }
@@ -91,30 +74,30 @@ test "a touch that's called off pours nothing" {
 
 test "a sheet holds only so many hills, whoever pours them" {
   var world = sample()
-  for _ in 0..most_hills + 5 { world.tap(vec2(300, 700)) }
-  world.run_for(20)
+  for _ in 0..most_hills + 5 { tap(edit world, vec2(300, 700)) }
+  run_for(edit world, 20)
   expect world.sheet.hills.size == most_hills
 }
 
 test "touching a blossom or a floret replays that vine's fall, and pours nothing" {
   var world = sample()
-  world.run_for(24)
+  run_for(edit world, 24)
   number = each(0, 1)
   vine = copy world.sheet.vines[number]
   hills = world.sheet.hills.size
-  world.tap(each(vine.crown, vine.florets()[0].center))
+  tap(edit world, each(vine.crown, vine.florets()[0].center))
   expect world.gaze.replay?.vine == number and world.sheet.hills.size == hills
   expect world.gaze.replay?.pea(vine) == vine.board.spout
 
-  world.run_for(10)
+  run_for(edit world, 10)
   expect world.gaze.replay?.pea(vine) == vine.board.landing(vine.route)
-  world.run_for(6)
+  run_for(edit world, 6)
   expect world.gaze.replay is none and world.gaze.view.size.x.is_near(1600, 1)
 }
 
 fn finished(seed: Int) -> World {
   var world = World.new(seed, 1.6)
-  world.run_for(155)
+  run_for(edit world, 155)
   world
 }
 
@@ -123,7 +106,7 @@ test "of two florets in one place, a touch replays the one on top" {
   [under, over] =
     [5, 6].map(vine => world.sheet.vines[vine].florets()[0].center) else panic("there are two")
   expect (under - over).length() < 1
-  world.touch(over)
+  touch(edit world, over)
   expect world.gaze.replay?.vine == 6
 }
 
@@ -131,38 +114,38 @@ test "touching the end of a great blossom's plume replays it, and pours nothing"
   var world = finished(2)
   marks = blossom.marks(world.sheet.vines[1], world.sheet.season.palette())
   plume = marks.min_by(mark => mark.span.y) else panic("a blossom has marks")
-  world.touch(plume.base + plume.span)
+  touch(edit world, plume.base + plume.span)
   expect world.gaze.replay?.vine == 1 and world.sheet.hills.size == 11
 }
 
 test "a floret that a replay brings out from behind a hill can be touched" {
   var world = finished(2)
-  world.touch(world.sheet.vines[1].crown)
-  world.run_for(3)
-  world.touch(world.sheet.vines[1].florets()[16].center)
+  touch(edit world, world.sheet.vines[1].crown)
+  run_for(edit world, 3)
+  touch(edit world, world.sheet.vines[1].florets()[16].center)
   expect world.gaze.replay == Replay { vine: 1, presence: 1 }
 }
 
 test "a blossom can't be touched before it opens" {
   var world = sample()
-  while world.sheet.vines.is_empty() { world.run_for(1) }
+  while world.sheet.vines.is_empty() { run_for(edit world, 1) }
   expect flower_at(world.sheet, world.sheet.vines[0].crown) is none
 }
 
 test "a touch elsewhere ends a replay, and pours nothing" {
   var world = sample()
-  world.run_for(24)
-  world.tap(world.sheet.vines[0].crown)
-  world.run_for(2)
-  world.tap(vec2(100, 900))
-  world.run_for(1)
+  run_for(edit world, 24)
+  tap(edit world, world.sheet.vines[0].crown)
+  run_for(edit world, 2)
+  tap(edit world, vec2(100, 900))
+  run_for(edit world, 1)
   expect world.gaze.replay is none and world.authorship.own_hills.is_empty()
 }
 
 test "touching a flower while the view draws back from a replay pours nothing" {
   var world = finished(7)
-  world.touch(world.sheet.vines[3].crown)
-  world.run_for(3)
+  touch(edit world, world.sheet.vines[3].crown)
+  run_for(edit world, 3)
   world.end_replay()
   world.advance(0.35)
 
@@ -177,23 +160,23 @@ test "touching a flower while the view draws back from a replay pours nothing" {
 test "a finished picture is sealed, stays up while it's touched, and then makes way for the next" {
   var world = sample()
   for _ in 0..200 {
-    if world.seal < 1 { world.run_for(1) }
+    if world.seal < 1 { run_for(edit world, 1) }
   }
 
   expect world.sheet.hills.size == 11 and world.sheet.is_still() and not world.awaits_fresh_sheet()
-  world.run_for(15)
-  world.tap(world.sheet.vines[0].crown)
-  world.run_for(30)
+  run_for(edit world, 15)
+  tap(edit world, world.sheet.vines[0].crown)
+  run_for(edit world, 30)
   expect world.sheet.season == :spring and world.clearing is none
 
-  world.run_for(22)
+  run_for(edit world, 22)
   expect world.sheet.season == :summer and world.seal == 0
   expect world.sheet.hills.size == 1 and world.funnels().size == 1
 }
 
 test "replaying the next fall goes through every flower, the unlikeliest first" {
   var world = sample()
-  world.run_for(70)
+  run_for(edit world, 70)
   var shown = List<Size>()
   for _ in 0..world.sheet.vines.count(vine => vine.is_in_bloom()) {
     world.replay_next()
@@ -225,86 +208,27 @@ test "the page opens on its seed's first draws, and so does the next sheet, flow
     var world = World.opening(seed, 1.6), dealt = dealt_by(random.new(seed))
     for number in 0..2 {
       expect world.serial == number and world.sheet.hills.size == 1
-      world.run_for(12)
+      run_for(edit world, 12)
       expect world.sheet.hills.size == 2 and world.clearing is none and world.has_draws_of(dealt)
       expect world.sheet.batches == [0, 1] and world.sheet.hills[0].pour.is_over()
       if world.sheet.hills[0].pour.sprouts.is_empty() { bare_hills[number] += 1 }
 
       dealt = dealt_by(world.rng)
       world.clear()
-      world.run_for(12)
+      run_for(edit world, 12)
     }
   }
 
   expect bare_hills.all(count => count > 0)
 }
 
-type Step =
-  | wait(u8)
-  | tap(u8, u8)
-  | touch_flower(u8)
-  | pour_somewhere
-  | take_back
-  | replay_next
-  | end_replay
-  | toggle_painting_by_itself
-  | toggle_hurrying
-  | clear
-  | decline
-  | agree
-  | clear_for_good
-  | resize(u8)
-
-type Steps = List<Step> where it.size <= 24
-
-// It's a desk that asks the viewer's consent, so the steps are taken at one.
-fn desk_of(take easel: World) -> Desk { Desk(easel, "first") }
-
-fn Desk.send(edit self, inputs: [Input]) {
-  for input in inputs { _ = @apply(input) }
-}
-
-fn Desk.run_for(edit self, seconds: Int) {
-  for _ in 0..seconds * 4 { @advance(0.25) }
-}
-
-fn Desk.take_step(edit self, step: Step) {
-  match step {
-    :wait(seconds) => @run_for(seconds % 32)
-    :tap(x, y) => @send([:press(vec2(F32(x), F32(y)) / 255), :release])
-    :touch_flower(number) => if not @easel.sheet.vines.is_empty() {
-      (vines, view) = (@easel.sheet.vines, @easel.gaze.view)
-      uv = (vines[Int(number) % vines.size].crown - view.top_left) / view.size
-      @send([:press(uv), :release])
-    }
-    :pour_somewhere => @send([:pour_somewhere])
-    :take_back => @send([:take_back])
-    :replay_next => @send([:replay_next])
-    :end_replay => @send([:end_replay])
-    :toggle_painting_by_itself => @send([:toggle_painting_by_itself])
-    :toggle_hurrying => @send([:toggle_hurrying])
-    :clear => @send([:clear])
-    :decline => @send([:decline])
-    :agree => @send([:agree(:clear_picture)])
-    :clear_for_good => @send([:clear, :agree(:clear_picture)])
-    :resize(width) => @resize((F32(width) + 1) / 64)
-  }
-}
-
-// Any question is left behind with the desk.
-fn World.take_steps(edit self, steps: [Step]) {
-  var desk = desk_of(self)
-  for step in steps { desk.take_step(step) }
-  self = desk.easel
-}
-
 test "nothing that a viewer does steers a pea or loses a hill" (seed: u32, steps: Steps) {
   var desk = desk_of(World.opening(seed, 1.6)), dealt = dealt_by(random.new(seed))
-  desk.run_for(16)
+  take_step(edit desk, :wait(16))
   var batches: List<Size> = [0, 1]
   for step in steps {
     before = copy desk.easel
-    desk.take_step(step)
+    take_step(edit desk, step)
     world = desk.easel
     if world.serial != before.serial {
       dealt = dealt_by(before.rng)
@@ -328,7 +252,7 @@ test "a sheet that the viewer has poured on goes only when they agree" (seed: u3
   var desk = desk_of(World.opening(seed, 1.6)), theirs: Int? = none, is_asked = false
   for step in steps {
     hills = desk.easel.sheet.hills.size
-    desk.take_step(step)
+    take_step(edit desk, step)
     world = desk.easel
     match step {
       :clear => is_asked = theirs is not none
@@ -345,7 +269,7 @@ test "a sheet that the viewer has poured on goes only when they agree" (seed: u3
 
   // Any other sheet does make way for the next.
   last = desk.easel.serial
-  if not desk.easel.paints_by_itself { desk.send([:toggle_painting_by_itself]) }
+  if not desk.easel.paints_by_itself { send(edit desk, [:toggle_painting_by_itself]) }
   for _ in 0..220 { desk.advance(1) }
   expect if theirs is some(kept) { desk.easel.serial == kept } else { desk.easel.serial > last }
 }
@@ -361,9 +285,9 @@ test "whatever a viewer does, a window of any shape shows every funnel and bloss
   steps: Steps,
 ) {
   var world = World.opening(seed, (F32(first_width) + 1) / 64)
-  world.take_steps(steps)
+  take_steps(edit world, steps)
   world.end_replay()
-  world.run_for(16)
+  run_for(edit world, 16)
   for aspect in [F32(0.3), 1, 4] {
     world.resize(aspect)
     expect world.sheet.hills.all(hill => world.shows(hill.board.spout))
@@ -395,7 +319,7 @@ test "no blossom's middle is behind the tray, however the window has changed" (
     world.release()
   }
 
-  world.run_for(15)
+  run_for(edit world, 15)
   for window in windows {
     world.resize(window.x / window.y)
     for vine in world.sheet.vines {
@@ -429,26 +353,26 @@ test "a finished picture stays for 25 seconds, or for good if it isn't painting 
     if world.sheet.hills.size < 11 or not world.sheet.is_still() { world.advance(0.25) }
   }
 
-  world.run_for(24)
+  run_for(edit world, 24)
   expect world.clearing is none
 
   var kept = World { ..world, paints_by_itself: false }
-  kept.run_for(600)
+  run_for(edit kept, 600)
   expect kept.serial == 0 and kept.clearing is none
 
-  world.run_for(1)
+  run_for(edit world, 1)
   expect world.clearing is not none
 }
 
 test "a picture that the viewer has painted waits for them to take a fresh sheet" {
   var world = sample()
-  for number in 0..most_hills { world.tap(vec2(F32(number) * 60 + 100, 400)) }
-  world.run_for(600)
+  for number in 0..most_hills { tap(edit world, vec2(F32(number) * 60 + 100, 400)) }
+  run_for(edit world, 600)
   expect world.serial == 0 and world.sheet.hills.size == most_hills and world.seal == 1
   expect world.awaits_fresh_sheet()
 
-  world.take_steps([:clear_for_good])
-  world.run_for(4)
+  take_steps(edit world, [:clear_for_good])
+  run_for(edit world, 4)
   expect world.serial == 1
 }
 
@@ -458,20 +382,20 @@ test "being asked and keeping the picture changes nothing, on that sheet or the 
   seconds: u8,
 ) {
   var asked = desk_of(World.opening(seed, 1.6))
-  asked.send([:pour_somewhere])
+  send(edit asked, [:pour_somewhere])
   var unasked = copy asked
   for number, step in steps {
     if not asked.easel.authorship.own_hills.is_empty()
         and asked.question is none
         and asked.easel.clearing is none {
-      asked.send([:clear])
-      asked.run_for(seconds % 4)
-      unasked.run_for(seconds % 4)
-      asked.take_step(if number % 2 == 0 { :decline } else { :tap(seconds, 128) })
+      send(edit asked, [:clear])
+      take_step(edit asked, :wait(seconds % 4))
+      take_step(edit unasked, :wait(seconds % 4))
+      take_step(edit asked, if number % 2 == 0 { :decline } else { :tap(seconds, 128) })
     }
 
-    asked.take_step(step)
-    unasked.take_step(step)
+    take_step(edit asked, step)
+    take_step(edit unasked, step)
     (one, other) = (asked.easel, unasked.easel)
     expect one.sheet.hills == other.sheet.hills and one.sheet.vines == other.sheet.vines
     expect one.gaze.replay == other.gaze.replay and one.ink == other.ink
@@ -483,7 +407,7 @@ test "being asked and keeping the picture changes nothing, on that sheet or the 
 
 test "a press that's under way when the question comes neither pours nor answers it" {
   var desk = desk_of(sample())
-  desk.send([:pour_somewhere, :press(vec2(0.2, 0.7)), :clear, :release])
+  send(edit desk, [:pour_somewhere, :press(vec2(0.2, 0.7)), :clear, :release])
   expect desk.question == :clear_picture and desk.easel.authorship.own_hills.size == 1
 }
 
@@ -494,7 +418,7 @@ test "a seal that has begun to come down isn't left in the air when the painting
   }
 
   world.paints_by_itself = false
-  world.run_for(5)
+  run_for(edit world, 5)
   expect world.seal == 1
 }
 
@@ -504,16 +428,16 @@ test "whatever a viewer does, a sheet at rest is sealed just if its range is fin
   steps: Steps,
 ) {
   var desk = desk_of(World.opening(seed, 1.6))
-  desk.run_for(110 + seconds % 40)
+  for _ in 0..110 + seconds % 40 { take_step(edit desk, :wait(1)) }
   var once_full: Int? = none
   for step in steps {
     if desk.easel.sheet.is_full() { once_full = desk.easel.serial }
-    desk.take_step(step)
+    take_step(edit desk, step)
   }
 
   var world = copy desk.easel
   world.paints_by_itself = false
-  world.run_for(45)
+  run_for(edit world, 45)
   hills = world.sheet.hills.size
   is_finished = hills - world.authorship.own_hills.size == 11 or hills == 24
   expect world.seal == if is_finished or once_full == world.serial { 1 } else { 0 }
@@ -527,16 +451,16 @@ test "a finger that trembles does what a steady one would, however the view move
   meanwhile: Step,
 ) {
   var steady = desk_of(World.opening(seed, 1.6))
-  steady.run_for(30)
-  for step in before { steady.take_step(step) }
+  take_step(edit steady, :wait(30))
+  for step in before { take_step(edit steady, step) }
   uv = vec2(F32(x), F32(y)) / 255
-  steady.send([:press(uv)])
-  steady.take_step(meanwhile)
+  send(edit steady, [:press(uv)])
+  take_step(edit steady, meanwhile)
   steady.advance(0.7)
 
   var trembling = copy steady
-  trembling.send([:point(uv + vec2(0.001, 0)), :release])
-  steady.send([:release])
+  send(edit trembling, [:point(uv + vec2(0.001, 0)), :release])
+  send(edit steady, [:release])
   expect trembling.easel.gaze.replay == steady.easel.gaze.replay
   expect trembling.easel.sheet.hills.map(hill => hill.board)
     == steady.easel.sheet.hills.map(hill => hill.board)
@@ -548,7 +472,7 @@ fn rounded(at: Vec2) -> (Int, Int) {
 
 test "seed 7 paints the range that it always has" {
   var world = World.opening(7, 1.6)
-  world.run_for(150)
+  run_for(edit world, 150)
   (hills, vines) = (world.sheet.hills, world.sheet.vines)
   expect hills.map(hill => hill.pour.heap[14])
     == [317, 325, 291, 311, 287, 295, 299, 304, 316, 312, 305]
@@ -565,9 +489,9 @@ test "seed 7 paints the range that it always has" {
 // In a window of 640 by 360, the tray covers x from 70 to 570, below y = 307.
 test "on a phone held sideways, a replayed pea doesn't land behind the tray" {
   var world = World.opening(7, 640.0 / 360)
-  world.run_for(20)
+  run_for(edit world, 20)
   world.replay_next()
-  world.run_for(10)
+  run_for(edit world, 10)
   replay = world.gaze.replay else panic("a flower is open")
   pea = replay.pea(world.sheet.vines[replay.vine])
   pixel = (pea - world.gaze.view.top_left) / world.gaze.view.size * vec2(640, 360)
@@ -597,16 +521,16 @@ test "whatever a viewer has done, each replay shows its landing, clear of the tr
   var rng = random.new(seed)
   [first, window] = rng.sample(replay_windows, 2) else panic("there are two")
   var world = World.opening(seed, first.x / first.y)
-  world.take_steps(steps)
+  take_steps(edit world, steps)
   world.end_replay()
-  world.run_for(5)
+  run_for(edit world, 5)
   world.pour_somewhere()
-  world.run_for(25)
+  run_for(edit world, 25)
   world.resize(window.x / window.y)
   tray: F32 = if window.x < 390 { 93 } else { 53 }
   for _ in world.sheet.luckiest_first() {
     world.replay_next()
-    world.run_for(9)
+    run_for(edit world, 9)
     vine = world.sheet.vines[world.gaze.replay?.vine else panic("no replay began")]
     expect world.gaze.replay?.pea(vine) == vine.board.landing(vine.route)
     pixel =
@@ -645,7 +569,7 @@ test "taking back removes the viewer's latest hill and all that's its own, and n
       + [Step.take_back] {
     (before, question) = (copy desk.easel, copy desk.question)
     expect before.can_take_back() == (before.clearing is none and not theirs.is_empty())
-    desk.take_step(step)
+    take_step(edit desk, step)
     world = desk.easel
     if world.serial != before.serial {
       theirs = []
@@ -674,7 +598,7 @@ test "a hill that's poured again has the same peas and ink, however often it's t
   world.pour_somewhere()
   first = copy world.sheet.hills[1]
   for _ in 0..30 {
-    world.run_for(1)
+    run_for(edit world, 1)
     world.take_back()
     world.pour_somewhere()
     again = world.sheet.hills[world.sheet.hills.size - 1]
@@ -686,26 +610,26 @@ test "a hill that's poured again has the same peas and ink, however often it's t
 
 test "a slip that's taken back at once leaves the seed's own range, and it stays" {
   var world = World.opening(7, 1.6), untouched = World.opening(7, 1.6)
-  world.tap(vec2(400, 300))
+  tap(edit world, vec2(400, 300))
   world.take_back()
-  world.run_for(150)
-  untouched.run_for(150)
+  run_for(edit world, 150)
+  run_for(edit untouched, 150)
   expect world.sheet.hills == untouched.sheet.hills and world.sheet.vines == untouched.sheet.vines
-  world.run_for(60)
+  run_for(edit world, 60)
   expect world.serial == 0 and world.awaits_fresh_sheet()
 }
 
 test "the room that's made on a full sheet is the viewer's, and stays so if they fill it again" {
   var world = World { ..with_pours(23), paints_by_itself: true }
-  world.run_for(30)
+  run_for(edit world, 30)
   world.take_back()
-  world.run_for(60)
+  run_for(edit world, 60)
   expect world.sheet.hills.size == 23 and world.seal == 1
   world.pour_somewhere()
   expect world.sheet.is_full()
 
   for _ in 0..23 { world.take_back() }
-  world.run_for(150)
+  run_for(edit world, 150)
   expect world.sheet.hills.size == 1 and world.seal == 1
 }
 
@@ -716,28 +640,28 @@ fn World.tally(self) -> (Int, Int) {
 
 test "a full sheet that loses a hill as it pours is sealed, and the viewer can fill it again" {
   var world = World { ..with_pours(23), paints_by_itself: true }
-  world.run_for(2)
+  run_for(edit world, 2)
   world.take_back()
-  world.run_for(60)
+  run_for(edit world, 60)
   expect world.tally() == (46_000, 42) and world.seal == 1 and world.awaits_fresh_sheet()
   world.pour_somewhere()
-  world.run_for(30)
+  run_for(edit world, 30)
   expect world.tally() == (48_000, 43)
 }
 
 test "all the room that's made on a full sheet is the viewer's, and the next sheet paints itself" {
   var world = World { ..with_pours(23), paints_by_itself: true }
-  world.run_for(30)
+  run_for(edit world, 30)
   for _ in 0..2 { world.take_back() }
-  world.run_for(60)
+  run_for(edit world, 60)
   expect world.tally() == (44_000, 41)
 
   for _ in 0..21 { world.take_back() }
-  world.run_for(200)
+  run_for(edit world, 200)
   expect world.tally() == (2000, 2) and world.seal == 1 and world.paints_by_itself
 
-  world.take_steps([:clear_for_good])
-  world.run_for(160)
+  take_steps(edit world, [:clear_for_good])
+  run_for(edit world, 160)
   expect world.sheet.season.title == "Blue and green" and world.tally().0 == 22_000
 }
 
@@ -750,12 +674,12 @@ test "whatever a viewer does with a sheet that has been full, only they add to i
   // Either the viewer or the composer pours its last hill.
   var world = World.opening(seed, 1.6)
   for _ in 0..23 - pours % 4 { world.pour_somewhere() }
-  while not world.sheet.is_full() { world.run_for(1) }
+  while not world.sheet.is_full() { run_for(edit world, 1) }
   composed = 24 - world.authorship.own_hills.size
 
   for _ in 0..=taken_back % 24 { world.take_back() }
-  world.take_steps(steps.filter(step => step is not :agree | :clear_for_good))
-  world.run_for(45)
+  take_steps(edit world, steps.filter(step => step is not :agree | :clear_for_good))
+  run_for(edit world, 45)
   expect world.sheet.hills.size - world.authorship.own_hills.size == composed and world.seal == 1
 }
 
@@ -772,7 +696,7 @@ test "a sheet that was widened stays so" {
 test "the replays go on from the last flower, or from the luckiest if that one has gone" {
   var world = World.opening(7, 1.6)
   world.pour_somewhere()
-  world.run_for(70)
+  run_for(edit world, 70)
   for _ in 0..each(1..12) { world.replay_next() }
   last = copy world.sheet.vines[world.gaze.last_replayed else panic("one was replayed")]
   world.take_back()
@@ -785,7 +709,7 @@ test "the replays go on from the last flower, or from the luckiest if that one h
 
 test "with nothing to take back, a replay goes on" {
   var world = with_pours(0)
-  world.run_for(20)
+  run_for(edit world, 20)
   world.replay_next()
   before = copy world
   world.take_back()
