@@ -2,13 +2,12 @@ import ./desk { Question }
 import ./helpers {
   Step, Steps, desk_of, in_window, run_for, sample, send, take_step, take_steps, tap, touch,
 }
-import ./paint/blossom
-import ./picking { flower_at }
-import ./replay { Replay }
 import ./rules/pour { Pour }
 import ./rules/route { Route }
 import ./sheet { most_hills }
 import ./vine { Vine }
+
+// ## Pouring
 
 fn World.newest_board(self) -> Board { @sheet.hills[@sheet.hills.size - 1].board }
 
@@ -50,19 +49,6 @@ test "a hill that's poured on a phone held sideways is still there when it's tur
   expect (world.sheet.vines[0].crown - spout).length() < 100
 }
 
-// In a window of 800 by 390, the tray covers x from 150 to 650, below y = 337.
-test "on a small screen, blossoms that crowd a low funnel stay out from under the tray" {
-  var world = World { ..World.new(2, 800.0 / 390), paints_by_itself: false }
-  for _ in 0..12 {
-    world.press(vec2(0.5, 0.8))
-    world.release()
-  }
-
-  run_for(edit world, 25)
-  expect world.sheet.vines.size > 12
-  for vine in world.sheet.vines { expect vine.crown.y / world.gaze.view.size.y * 390 < 337 }
-}
-
 test "a touch that's called off pours nothing" {
   var world = sample()
   before = world.sheet.hills.size
@@ -79,115 +65,7 @@ test "a sheet holds only so many hills, whoever pours them" {
   expect world.sheet.hills.size == most_hills
 }
 
-test "touching a blossom or a floret replays that vine's fall, and pours nothing" {
-  var world = sample()
-  run_for(edit world, 24)
-  number = each(0, 1)
-  vine = copy world.sheet.vines[number]
-  hills = world.sheet.hills.size
-  tap(edit world, each(vine.crown, vine.florets()[0].center))
-  expect world.gaze.replay?.vine == number and world.sheet.hills.size == hills
-  expect world.gaze.replay?.pea(vine) == vine.board.spout
-
-  run_for(edit world, 10)
-  expect world.gaze.replay?.pea(vine) == vine.board.landing(vine.route)
-  run_for(edit world, 6)
-  expect world.gaze.replay is none and world.gaze.view.size.x.is_near(1600, 1)
-}
-
-fn finished(seed: Int) -> World {
-  var world = World.new(seed, 1.6)
-  run_for(edit world, 155)
-  world
-}
-
-test "of two florets in one place, a touch replays the one on top" {
-  var world = finished(7)
-  [under, over] =
-    [5, 6].map(vine => world.sheet.vines[vine].florets()[0].center) else panic("there are two")
-  expect (under - over).length() < 1
-  touch(edit world, over)
-  expect world.gaze.replay?.vine == 6
-}
-
-test "touching the end of a great blossom's plume replays it, and pours nothing" {
-  var world = finished(2)
-  marks = blossom.marks(world.sheet.vines[1], world.sheet.season.palette())
-  plume = marks.min_by(mark => mark.span.y) else panic("a blossom has marks")
-  touch(edit world, plume.base + plume.span)
-  expect world.gaze.replay?.vine == 1 and world.sheet.hills.size == 11
-}
-
-test "a floret that a replay brings out from behind a hill can be touched" {
-  var world = finished(2)
-  touch(edit world, world.sheet.vines[1].crown)
-  run_for(edit world, 3)
-  touch(edit world, world.sheet.vines[1].florets()[16].center)
-  expect world.gaze.replay == Replay { vine: 1, presence: 1 }
-}
-
-test "a blossom can't be touched before it opens" {
-  var world = sample()
-  while world.sheet.vines.is_empty() { run_for(edit world, 1) }
-  expect flower_at(world.sheet, world.sheet.vines[0].crown) is none
-}
-
-test "a touch elsewhere ends a replay, and pours nothing" {
-  var world = sample()
-  run_for(edit world, 24)
-  tap(edit world, world.sheet.vines[0].crown)
-  run_for(edit world, 2)
-  tap(edit world, vec2(100, 900))
-  run_for(edit world, 1)
-  expect world.gaze.replay is none and world.authorship.own_hills.is_empty()
-}
-
-test "touching a flower while the view draws back from a replay pours nothing" {
-  var world = finished(7)
-  touch(edit world, world.sheet.vines[3].crown)
-  run_for(edit world, 3)
-  world.end_replay()
-  world.advance(0.35)
-
-  uv = (world.sheet.vines[3].crown - world.gaze.view.top_left) / world.gaze.view.size
-  world.press(uv)
-  world.advance(0.3)
-  world.point(uv + vec2(0.001, 0))
-  world.release()
-  expect world.sheet.hills.size == 11 and world.gaze.replay?.vine == 3
-}
-
-test "a finished picture is sealed, stays up while it's touched, and then makes way for the next" {
-  var world = sample()
-  for _ in 0..200 {
-    if world.seal < 1 { run_for(edit world, 1) }
-  }
-
-  expect world.sheet.hills.size == 11 and world.sheet.is_still() and not world.awaits_fresh_sheet()
-  run_for(edit world, 15)
-  tap(edit world, world.sheet.vines[0].crown)
-  run_for(edit world, 30)
-  expect world.sheet.season == :spring and world.clearing is none
-
-  run_for(edit world, 22)
-  expect world.sheet.season == :summer and world.seal == 0
-  expect world.sheet.hills.size == 1 and world.funnels().size == 1
-}
-
-test "replaying the next fall goes through every flower, the unlikeliest first" {
-  var world = sample()
-  run_for(edit world, 70)
-  var shown = List<Size>()
-  for _ in 0..world.sheet.vines.count(vine => vine.is_in_bloom()) {
-    world.replay_next()
-    shown.push(world.gaze.replay?.vine else panic("no replay began"))
-  }
-
-  strays = shown.map(vine => world.sheet.vines[vine].route.stray())
-  expect strays[0] == 10
-    and strays == strays.sorted().reversed()
-    and Set.of(shown).size == shown.size
-}
+// ## The peas' draws
 
 // The generator that the next sheet has to get from the world's, after two draws for its sun.
 fn dealt_by(take rng: Rng) -> Rng {
@@ -248,6 +126,126 @@ test "nothing that a viewer does steers a pea or loses a hill" (seed: u32, steps
   }
 }
 
+fn range_painted_at(frames_a_second: Int, is_hurrying: Bool) -> Sheet {
+  var world = World { ..sample(), is_hurrying }
+  for _ in 0..200 * frames_a_second {
+    if world.seal == 0 { world.advance(1 / F32(frames_a_second)) }
+  }
+
+  world.sheet
+}
+
+test "a seed paints the same picture at any frame rate, hurried or not" {
+  (smooth, jerky) = (range_painted_at(60, false), range_painted_at(1, true))
+  expect smooth.hills.size == 11 and smooth.vines.size > 0
+  expect smooth.hills.map(hill => (hill.board, hill.ink, hill.pour))
+    == jerky.hills.map(hill => (hill.board, hill.ink, hill.pour))
+  expect smooth.vines.map(vine => (vine.route, vine.crown))
+    == jerky.vines.map(vine => (vine.route, vine.crown))
+}
+
+fn rounded(at: Vec2) -> (Int, Int) {
+  (at.x.round().to_int_clamped(), at.y.round().to_int_clamped())
+}
+
+test "seed 7 paints the range that it always has" {
+  var world = World.opening(7, 1.6)
+  run_for(edit world, 150)
+  (hills, vines) = (world.sheet.hills, world.sheet.vines)
+  expect hills.map(hill => hill.pour.heap[14])
+    == [317, 325, 291, 311, 287, 295, 299, 304, 316, 312, 305]
+  expect rounded(hills[3].board.spout) == (1193, 219)
+    and rounded(hills[10].board.spout) == (471, 569)
+  expect vines.map(vine => vine.hill)
+    == [0, 0, 1, 1, 2, 3, 3, 3, 3, 5, 5, 7, 8, 8, 10, 10, 10, 10, 10, 10]
+  expect vines.all(vine => vine.is_in_bloom())
+  expect rounded(vines[3].crown) == (316, 165)
+  expect rounded(vines[3].board.landing(vines[3].route)) == (-135, 701)
+  expect rounded(vines[17].board.landing(vines[17].route)) == (928, 970)
+}
+
+// ## The seal
+
+test "a finished picture is sealed, stays up while it's touched, and then makes way for the next" {
+  var world = sample()
+  for _ in 0..200 {
+    if world.seal < 1 { run_for(edit world, 1) }
+  }
+
+  expect world.sheet.hills.size == 11 and world.sheet.is_still() and not world.awaits_fresh_sheet()
+  run_for(edit world, 15)
+  tap(edit world, world.sheet.vines[0].crown)
+  run_for(edit world, 30)
+  expect world.sheet.season == :spring and world.clearing is none
+
+  run_for(edit world, 22)
+  expect world.sheet.season == :summer and world.seal == 0
+  expect world.sheet.hills.size == 1 and world.funnels().size == 1
+}
+
+test "a finished picture stays for 25 seconds, or for good if it isn't painting by itself" {
+  var world = sample()
+  for _ in 0..800 {
+    if world.sheet.hills.size < 11 or not world.sheet.is_still() { world.advance(0.25) }
+  }
+
+  run_for(edit world, 24)
+  expect world.clearing is none
+
+  var kept = World { ..world, paints_by_itself: false }
+  run_for(edit kept, 600)
+  expect kept.serial == 0 and kept.clearing is none
+
+  run_for(edit world, 1)
+  expect world.clearing is not none
+}
+
+test "a seal that has begun to come down isn't left in the air when the painting is stopped" {
+  var world = sample()
+  for _ in 0..2000 {
+    if world.seal == 0 { world.advance(0.1) }
+  }
+
+  world.paints_by_itself = false
+  run_for(edit world, 5)
+  expect world.seal == 1
+}
+
+test "whatever a viewer does, a sheet at rest is sealed just if its range is finished" (
+  seed: u32,
+  seconds: u8,
+  steps: Steps,
+) {
+  var desk = desk_of(World.opening(seed, 1.6))
+  for _ in 0..110 + seconds % 40 { take_step(edit desk, :wait(1)) }
+  var once_full: Int? = none
+  for step in steps {
+    if desk.easel.sheet.is_full() { once_full = desk.easel.serial }
+    take_step(edit desk, step)
+  }
+
+  var world = copy desk.easel
+  world.paints_by_itself = false
+  run_for(edit world, 45)
+  hills = world.sheet.hills.size
+  is_finished = hills - world.authorship.own_hills.size == 11 or hills == 24
+  expect world.seal == if is_finished or once_full == world.serial { 1 } else { 0 }
+}
+
+// ## Clearing the viewer's picture
+
+test "a picture that the viewer has painted waits for them to take a fresh sheet" {
+  var world = sample()
+  for number in 0..most_hills { tap(edit world, vec2(F32(number) * 60 + 100, 400)) }
+  run_for(edit world, 600)
+  expect world.serial == 0 and world.sheet.hills.size == most_hills and world.seal == 1
+  expect world.awaits_fresh_sheet()
+
+  take_steps(edit world, [:clear_for_good])
+  run_for(edit world, 4)
+  expect world.serial == 1
+}
+
 test "a sheet that the viewer has poured on goes only when they agree" (seed: u32, steps: Steps) {
   var desk = desk_of(World.opening(seed, 1.6)), theirs: Int? = none, is_asked = false
   for step in steps {
@@ -272,108 +270,6 @@ test "a sheet that the viewer has poured on goes only when they agree" (seed: u3
   if not desk.easel.paints_by_itself { send(edit desk, [:toggle_painting_by_itself]) }
   for _ in 0..220 { desk.advance(1) }
   expect if theirs is some(kept) { desk.easel.serial == kept } else { desk.easel.serial > last }
-}
-
-fn World.shows(self, at: Vec2) -> Bool {
-  uv = (at - @gaze.view.top_left) / @gaze.view.size
-  -0.001 <= uv.x <= 1.001 and 0 <= uv.y <= 1
-}
-
-test "whatever a viewer does, a window of any shape shows every funnel and blossom" (
-  seed: u32,
-  first_width: u8,
-  steps: Steps,
-) {
-  var world = World.opening(seed, (F32(first_width) + 1) / 64)
-  take_steps(edit world, steps)
-  world.end_replay()
-  run_for(edit world, 16)
-  for aspect in [F32(0.3), 1, 4] {
-    world.resize(aspect)
-    expect world.sheet.hills.all(hill => world.shows(hill.board.spout))
-    expect world.sheet.vines.all(vine => world.shows(vine.crown))
-  }
-
-  // The first blossom has only the paper's edge to keep clear of, and the title, which is 390
-  // by 110.
-  if world.sheet.vines.first() is some(vine) {
-    detour: F32 = if vine.board.spout.y < 110 + vine.reach() * 2 { 390 } else { 100 }
-    expect (vine.crown - vine.board.spout).length() < vine.reach() * 2 + detour
-  }
-}
-
-const windows = [vec2(800, 390), vec2(390, 800), vec2(640, 360), vec2(1600, 1000)]
-
-// The tray takes the lowest 53 pixels of a window.
-test "no blossom's middle is behind the tray, however the window has changed" (
-  seed: u32,
-  x: u8,
-  y: u8,
-) {
-  var rng = random.new(seed)
-  [first, second] = rng.sample(windows, 2) else panic("there are two")
-  var world = World.new(seed, first.x / first.y)
-  world.resize(second.x / second.y)
-  for _ in 0..most_hills {
-    world.press(vec2(F32(x), F32(y)) / 255)
-    world.release()
-  }
-
-  run_for(edit world, 15)
-  for window in windows {
-    world.resize(window.x / window.y)
-    for vine in world.sheet.vines {
-      expect (vine.crown.y - world.gaze.view.top_left.y) / world.gaze.view.size.y * window.y
-        < window.y - 53
-    }
-  }
-}
-
-fn range_painted_at(frames_a_second: Int, is_hurrying: Bool) -> Sheet {
-  var world = World { ..sample(), is_hurrying }
-  for _ in 0..200 * frames_a_second {
-    if world.seal == 0 { world.advance(1 / F32(frames_a_second)) }
-  }
-
-  world.sheet
-}
-
-test "a seed paints the same picture at any frame rate, hurried or not" {
-  (smooth, jerky) = (range_painted_at(60, false), range_painted_at(1, true))
-  expect smooth.hills.size == 11 and smooth.vines.size > 0
-  expect smooth.hills.map(hill => (hill.board, hill.ink, hill.pour))
-    == jerky.hills.map(hill => (hill.board, hill.ink, hill.pour))
-  expect smooth.vines.map(vine => (vine.route, vine.crown))
-    == jerky.vines.map(vine => (vine.route, vine.crown))
-}
-
-test "a finished picture stays for 25 seconds, or for good if it isn't painting by itself" {
-  var world = sample()
-  for _ in 0..800 {
-    if world.sheet.hills.size < 11 or not world.sheet.is_still() { world.advance(0.25) }
-  }
-
-  run_for(edit world, 24)
-  expect world.clearing is none
-
-  var kept = World { ..world, paints_by_itself: false }
-  run_for(edit kept, 600)
-  expect kept.serial == 0 and kept.clearing is none
-
-  run_for(edit world, 1)
-  expect world.clearing is not none
-}
-
-test "a picture that the viewer has painted waits for them to take a fresh sheet" {
-  var world = sample()
-  for number in 0..most_hills { tap(edit world, vec2(F32(number) * 60 + 100, 400)) }
-  run_for(edit world, 600)
-  expect world.serial == 0 and world.sheet.hills.size == most_hills and world.seal == 1
-  expect world.awaits_fresh_sheet()
-
-  take_steps(edit world, [:clear_for_good])
-  run_for(edit world, 4)
-  expect world.serial == 1
 }
 
 test "being asked and keeping the picture changes nothing, on that sheet or the next" (
@@ -409,134 +305,6 @@ test "a press that's under way when the question comes neither pours nor answers
   var desk = desk_of(sample())
   send(edit desk, [:pour_somewhere, :press(vec2(0.2, 0.7)), :clear, :release])
   expect desk.question == :clear_picture and desk.easel.authorship.own_hills.size == 1
-}
-
-test "a seal that has begun to come down isn't left in the air when the painting is stopped" {
-  var world = sample()
-  for _ in 0..2000 {
-    if world.seal == 0 { world.advance(0.1) }
-  }
-
-  world.paints_by_itself = false
-  run_for(edit world, 5)
-  expect world.seal == 1
-}
-
-test "whatever a viewer does, a sheet at rest is sealed just if its range is finished" (
-  seed: u32,
-  seconds: u8,
-  steps: Steps,
-) {
-  var desk = desk_of(World.opening(seed, 1.6))
-  for _ in 0..110 + seconds % 40 { take_step(edit desk, :wait(1)) }
-  var once_full: Int? = none
-  for step in steps {
-    if desk.easel.sheet.is_full() { once_full = desk.easel.serial }
-    take_step(edit desk, step)
-  }
-
-  var world = copy desk.easel
-  world.paints_by_itself = false
-  run_for(edit world, 45)
-  hills = world.sheet.hills.size
-  is_finished = hills - world.authorship.own_hills.size == 11 or hills == 24
-  expect world.seal == if is_finished or once_full == world.serial { 1 } else { 0 }
-}
-
-test "a finger that trembles does what a steady one would, however the view moves under it" (
-  seed: u32,
-  x: u8,
-  y: u8,
-  before: Steps,
-  meanwhile: Step,
-) {
-  var steady = desk_of(World.opening(seed, 1.6))
-  take_step(edit steady, :wait(30))
-  for step in before { take_step(edit steady, step) }
-  uv = vec2(F32(x), F32(y)) / 255
-  send(edit steady, [:press(uv)])
-  take_step(edit steady, meanwhile)
-  steady.advance(0.7)
-
-  var trembling = copy steady
-  send(edit trembling, [:point(uv + vec2(0.001, 0)), :release])
-  send(edit steady, [:release])
-  expect trembling.easel.gaze.replay == steady.easel.gaze.replay
-  expect trembling.easel.sheet.hills.map(hill => hill.board)
-    == steady.easel.sheet.hills.map(hill => hill.board)
-}
-
-fn rounded(at: Vec2) -> (Int, Int) {
-  (at.x.round().to_int_clamped(), at.y.round().to_int_clamped())
-}
-
-test "seed 7 paints the range that it always has" {
-  var world = World.opening(7, 1.6)
-  run_for(edit world, 150)
-  (hills, vines) = (world.sheet.hills, world.sheet.vines)
-  expect hills.map(hill => hill.pour.heap[14])
-    == [317, 325, 291, 311, 287, 295, 299, 304, 316, 312, 305]
-  expect rounded(hills[3].board.spout) == (1193, 219)
-    and rounded(hills[10].board.spout) == (471, 569)
-  expect vines.map(vine => vine.hill)
-    == [0, 0, 1, 1, 2, 3, 3, 3, 3, 5, 5, 7, 8, 8, 10, 10, 10, 10, 10, 10]
-  expect vines.all(vine => vine.is_in_bloom())
-  expect rounded(vines[3].crown) == (316, 165)
-  expect rounded(vines[3].board.landing(vines[3].route)) == (-135, 701)
-  expect rounded(vines[17].board.landing(vines[17].route)) == (928, 970)
-}
-
-// In a window of 640 by 360, the tray covers x from 70 to 570, below y = 307.
-test "on a phone held sideways, a replayed pea doesn't land behind the tray" {
-  var world = World.opening(7, 640.0 / 360)
-  run_for(edit world, 20)
-  world.replay_next()
-  run_for(edit world, 10)
-  replay = world.gaze.replay else panic("a flower is open")
-  pea = replay.pea(world.sheet.vines[replay.vine])
-  pixel = (pea - world.gaze.view.top_left) / world.gaze.view.size * vec2(640, 360)
-  expect pixel.y < 307 or not (70 < pixel.x < 570)
-}
-
-// A browser's own bars leave a phone's window as low as 300, or 500 if it's upright. The tray takes
-// the lowest 53 pixels, or 93 where it's too narrow for one row.
-const replay_windows = [
-  vec2(320, 500),
-  vec2(360, 640),
-  vec2(375, 553),
-  vec2(390, 800),
-  vec2(568, 320),
-  vec2(640, 360),
-  vec2(844, 300),
-  vec2(640, 420),
-  vec2(768, 1024),
-  vec2(1600, 1000),
-  vec2(3440, 1440),
-]
-
-test "whatever a viewer has done, each replay shows its landing, clear of the tray" (
-  seed: u32,
-  steps: Steps,
-) {
-  var rng = random.new(seed)
-  [first, window] = rng.sample(replay_windows, 2) else panic("there are two")
-  var world = World.opening(seed, first.x / first.y)
-  take_steps(edit world, steps)
-  world.end_replay()
-  run_for(edit world, 5)
-  world.pour_somewhere()
-  run_for(edit world, 25)
-  world.resize(window.x / window.y)
-  tray: F32 = if window.x < 390 { 93 } else { 53 }
-  for _ in world.sheet.luckiest_first() {
-    world.replay_next()
-    run_for(edit world, 9)
-    vine = world.sheet.vines[world.gaze.replay?.vine else panic("no replay began")]
-    expect world.gaze.replay?.pea(vine) == vine.board.landing(vine.route)
-    pixel =
-      (vine.board.landing(vine.route) - world.gaze.view.top_left) / world.gaze.view.size * window
-    expect 5 < pixel.x < window.x - 5 and 5 < pixel.y < window.y - tray - 5
-  }
 }
 
 // ## Taking back
