@@ -54,7 +54,8 @@ canvas.on-flower { cursor: pointer; }
 .toast { border-radius: 1.2rem; color: var(--foreground); background: light-dark(#faf5e9f2, #141c33f2); }
 .toast button { pointer-events: auto; }
 
-/* The tray is one row however narrow the window is, since a second would cover low blossoms. */
+/* The tray is one row however narrow the window is, since a second would cover low blossoms.
+   If its height changes, so must tray_pixels in src/clearance.stet. */
 .tray { position: fixed; inset: auto 0.2rem 0.8rem; display: flex; justify-content: center; gap: 0.4rem; pointer-events: none; }
 .tray > div {
   flex: 0 1 11.2rem; min-width: 0;

@@ -1,13 +1,11 @@
 // All of a hill's vines end at its top peg, so their blossoms have to spread out from there.
 import shading { Camera2d, Vec2, direction, sqrt, vec2 }
+import ./clearance { flowerless_foot }
 import ./rules/route { rows }
 import ./vine { Vine }
 
 // About how much of the top left corner the page writes on.
 const title_size = vec2(390, 110)
-
-// The tray covers up to this share of a window's height, and takes any touch that's on it.
-pub const tray_share: F32 = 0.15
 
 // Turning by this much each time spreads places evenly around a point.
 const golden_angle: F32 = 2.4
@@ -17,7 +15,7 @@ const golden_angle: F32 = 2.4
 pub fn room_to_flower(vine: Vine, others: [Vine], paper: Camera2d) -> Vec2 {
   margin = vec2(1, 1) * (vine.reach() * 1.25)
   top_left = paper.top_left + margin
-  bottom_right = paper.top_left + paper.size - margin.max(vec2(0, paper.size.y * tray_share))
+  bottom_right = paper.top_left + paper.size - margin.max(vec2(0, paper.size.y * flowerless_foot))
   lean = F32(-vine.route.drift(rows)).sign()
   wish = vine.board.spout + vec2(lean * 0.9, -0.9) * vine.radius()
   places = List.filled_by(800, turn => {

@@ -1,5 +1,6 @@
 // Looking through the album, and painting on. world.tests has the question on the easel.
 import shading { vec2 }
+import ./clearance { tray_pixels }
 import ./paint/blossom
 import ./sheet { Sheet }
 import ./sitting { Sitting, Steps, with_pages }
@@ -200,7 +201,6 @@ const windows = [
   vec2(1600, 1000),
 ]
 
-// The tray takes the lowest 53 pixels.
 fn expect_whole_and_clear(world: World, window: Vec2) {
   (sheet, view) = (world.sheet, world.gaze.view)
   expect view.top_left.x < 1 - sheet.margin and view.top_left.y < 1
@@ -208,7 +208,8 @@ fn expect_whole_and_clear(world: World, window: Vec2) {
   expect (view.top_left + view.size - sheet.size).y > -1
   for vine in sheet.vines {
     for mark in blossom.marks(vine, sheet.season.palette()) {
-      expect ((mark.base + mark.span).y - view.top_left.y) / view.size.y * window.y < window.y - 53
+      expect ((mark.base + mark.span).y - view.top_left.y) / view.size.y * window.y
+        < window.y - tray_pixels
     }
   }
 }
@@ -228,7 +229,7 @@ test "the tray covers no petal, on a page or its copy, however low and crowded t
   sitting.frame()
   sitting.reload()
   for window in windows {
-    sitting.desk.resize(window.x / window.y, 53 / window.y)
+    sitting.desk.resize(window.x / window.y, tray_pixels / window.y)
     sitting.send([:toggle_album])
     expect_whole_and_clear(sitting.desk.viewing.world else panic("it has a page"), window)
     sitting.send([:paint_on, :agree(:clear_picture)])

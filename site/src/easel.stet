@@ -2,10 +2,8 @@
 import browser
 import shading { Vec2, vec2 }
 import ./desk { Input }
+import ./hand { longest_slip_in_pixels }
 import ./studio { send }
-
-// A finger or a mouse may slip this many pixels in a touch, however small the sheet is shown.
-const longest_slip = 10.0
 
 // The press that's under way. Only one pointer is followed at a time, or a second finger would look
 // like a drag of the first.
@@ -27,7 +25,7 @@ fn press(event: PointerEvent) {
 fn move(event: PointerEvent) {
   if not is_followed(event) { return }
   start = @held else event
-  has_slipped = (event.x - start.x).hypot(event.y - start.y) <= longest_slip
+  has_slipped = (event.x - start.x).hypot(event.y - start.y) <= longest_slip_in_pixels
   send(:point(uv_of(if has_slipped { start } else { event })))
 }
 

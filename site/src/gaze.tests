@@ -1,5 +1,6 @@
 import random
 import shading { vec2 }
+import ./clearance { tray_pixels }
 import ./helpers { Step, Steps, desk_of, run_for, sample, send, take_step, take_steps, tap, touch }
 import ./paint/blossom
 import ./sheet { most_hills }
@@ -153,7 +154,7 @@ test "whatever a viewer does, a window of any shape shows every funnel and bloss
   }
 }
 
-// In a window of 800 by 390, the tray covers x from 150 to 650, below y = 337.
+// The window is 800 by 390, and the tray is under its middle.
 test "on a small screen, blossoms that crowd a low funnel stay out from under the tray" {
   var world = World.new(2, 800.0 / 390)
   world.paints_by_itself = false
@@ -164,12 +165,13 @@ test "on a small screen, blossoms that crowd a low funnel stay out from under th
 
   run_for(edit world, 25)
   expect world.sheet.vines.size > 12
-  for vine in world.sheet.vines { expect vine.crown.y / world.gaze.view.size.y * 390 < 337 }
+  for vine in world.sheet.vines {
+    expect vine.crown.y / world.gaze.view.size.y * 390 < 390 - tray_pixels
+  }
 }
 
 const windows = [vec2(800, 390), vec2(390, 800), vec2(640, 360), vec2(1600, 1000)]
 
-// The tray takes the lowest 53 pixels of a window.
 test "no blossom's middle is behind the tray, however the window has changed" (
   seed: u32,
   x: u8,
@@ -189,12 +191,12 @@ test "no blossom's middle is behind the tray, however the window has changed" (
     world.resize(window.x / window.y)
     for vine in world.sheet.vines {
       expect (vine.crown.y - world.gaze.view.top_left.y) / world.gaze.view.size.y * window.y
-        < window.y - 53
+        < window.y - tray_pixels
     }
   }
 }
 
-// In a window of 640 by 360, the tray covers x from 70 to 570, below y = 307.
+// In a window of 640 by 360, the tray covers x from 70 to 570.
 test "on a phone held sideways, a replayed pea doesn't land behind the tray" {
   var world = World.opening(7, 640.0 / 360)
   run_for(edit world, 20)
@@ -203,11 +205,10 @@ test "on a phone held sideways, a replayed pea doesn't land behind the tray" {
   replay = world.gaze.replay else panic("a flower is open")
   pea = replay.pea(world.sheet.vines[replay.vine])
   pixel = (pea - world.gaze.view.top_left) / world.gaze.view.size * vec2(640, 360)
-  expect pixel.y < 307 or not (70 < pixel.x < 570)
+  expect pixel.y < 360 - tray_pixels or not (70 < pixel.x < 570)
 }
 
-// A browser's own bars leave a phone's window as low as 300, or 500 if it's upright. The tray takes
-// the lowest 53 pixels, or 93 where it's too narrow for one row.
+// A browser's own bars leave a phone's window as low as 300, or 500 if it's upright.
 const replay_windows = [
   vec2(320, 500),
   vec2(360, 640),
@@ -235,7 +236,9 @@ test "whatever a viewer has done, each replay shows its landing, clear of the tr
   world.pour_somewhere()
   run_for(edit world, 25)
   world.resize(window.x / window.y)
-  tray: F32 = if window.x < 390 { 93 } else { 53 }
+
+  // The narrowest windows have room to spare.
+  foot: F32 = if window.x < 390 { tray_pixels + 40 } else { tray_pixels }
   for _ in world.sheet.luckiest_first() {
     world.replay_next()
     run_for(edit world, 9)
@@ -243,6 +246,6 @@ test "whatever a viewer has done, each replay shows its landing, clear of the tr
     expect world.gaze.replay?.pea(vine) == vine.board.landing(vine.route)
     pixel =
       (vine.board.landing(vine.route) - world.gaze.view.top_left) / world.gaze.view.size * window
-    expect 5 < pixel.x < window.x - 5 and 5 < pixel.y < window.y - tray - 5
+    expect 5 < pixel.x < window.x - 5 and 5 < pixel.y < window.y - foot - 5
   }
 }

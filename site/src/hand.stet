@@ -5,7 +5,12 @@ import ./sheet { Sheet }
 
 const highest_spout: F32 = 85
 const shortest_fall: F32 = 240
-const shortest_drag: F32 = 45
+
+// A press is a drag only once it has moved farther than both of these. The first is for a sheet
+// that's shown small, where a finger's slip is a long way on the paper, and easel.stet holds back
+// any move within it. The second is the longer where the sheet is shown large.
+pub const longest_slip_in_pixels = 10.0
+const longest_slip_on_paper: F32 = 45
 
 // Where a button went down, on the paper and in the window.
 pub data Press { at: Vec2, uv: Vec2 }
@@ -19,7 +24,7 @@ pub fn Hand.presence(self) -> F32 {
   if @press is none { smoothstep(3, 2, @seconds_still) } else { 1 }
 }
 
-pub fn Hand.is_dragging(self) -> Bool { @pull > shortest_drag }
+pub fn Hand.is_dragging(self) -> Bool { @pull > longest_slip_on_paper }
 
 // The place that it has pressed, or else would.
 pub fn Hand.target(self) -> Vec2 { @press?.at else @at }

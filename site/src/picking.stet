@@ -6,7 +6,7 @@ import ./paint/brush { Mark }
 import ./ridge { Ridge }
 import ./sheet { Sheet }
 
-// A touch may miss by this much, as fingers do.
+// A touch may miss by this much, as fingers do. It's measured on the paper, and not in pixels.
 const slack: F32 = 16
 
 // No mark of a flower is this many times its radius from its middle.

@@ -1,6 +1,7 @@
 // One lucky fall, shown again in slow motion.
 import shading { Camera2d, Vec2, saturate, vec2 }
 import ./board { spout_depth }
+import ./clearance { close_up_foot }
 import ./pea { depth_after, fall_seconds, rows_a_second }
 import ./rules/route { Bounces, rows }
 import ./vine { Vine }
@@ -41,10 +42,9 @@ pub fn close_up(vine: Vine, aspect: F32) -> Camera2d {
   low = root.min(funnel).min(vine.crown - vine.radius() * 1.6)
   high = root.max(funnel).max(vine.crown + vine.radius() * 1.6)
 
-  // The page has its buttons below the plant, and they take more of a phone's window, upright or
-  // sideways. In a narrow window its caption is above the plant.
+  // The tray is below the plant, and in a narrow window the caption is above it.
   above: F32 = if aspect < 1.2 { 0.19 } else { 0.06 }
-  below: F32 = if 1.2 <= aspect <= 1.7 { 0.14 } else { 0.2 }
+  below = close_up_foot(aspect)
   height = max((high.y - low.y) / (1 - above - below), (high.x - low.x) * 1.25 / aspect)
   size = vec2(aspect, 1) * height
   Camera2d { top_left: low.mix(high, 0.5) - size * vec2(1, 1 + above - below) / 2, size }

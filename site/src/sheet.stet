@@ -2,7 +2,8 @@
 import random { Rng }
 import shading { Camera2d, Vec2, clamp, mix, saturate, sqrt, vec2 }
 import ./board { Board }
-import ./bouquet { room_to_flower, tray_share }
+import ./bouquet { room_to_flower }
+import ./clearance { flowerless_foot }
 import ./hill { Hill, peas_per_hill }
 import ./palette { InkId, Season }
 import ./rules/pour { Pour }
@@ -165,7 +166,7 @@ fn Sheet.paper(self) -> Camera2d {
 // window lifts the sheet clear of the tray.
 pub fn Sheet.view(self, aspect: F32) -> Camera2d {
   size = vec2(aspect, 1) * max(@size.y, @paper().size.x / aspect)
-  lift = min(size.y - @size.y, size.y * tray_share)
+  lift = min(size.y - @size.y, size.y * flowerless_foot)
   Camera2d { top_left: (@size - size) * vec2(0.5, 1) + vec2(0, lift), size }
 }
 

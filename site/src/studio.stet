@@ -7,6 +7,7 @@ import page
 import router
 import widgets/toasts
 import ./chimes
+import ./clearance { tray_share }
 import ./desk { Desk, Input, Question, Showing }
 import ./keeping
 import ./paint/picture { Picture, draw_bare_paper }
@@ -16,9 +17,6 @@ import ./world { World }
 
 // Washes are soft, so more pixels than this would cost more than they show.
 const most_pixels = 3_000_000
-
-// How far up the window the tray comes, by style.css.
-const tray_pixels = 53
 
 pub data Status {
   showing: Showing = :easel,
@@ -106,7 +104,7 @@ fn play_until_gpu_is_lost(edit desk: Desk, canvas: HTMLCanvasElement, start: F64
 }
 
 fn play_frame(edit desk: Desk, edit pictures: Pictures, canvas: HTMLCanvasElement, seconds: F32) {
-  desk.resize(fit(canvas), tray_share())
+  desk.resize(fit(canvas), tray_share(window_height: Window.size().1))
 
   // What's saved is what the viewer was looking at, so this comes before anything changes.
   if replace(edit @is_save_due, false) and desk.on_show() is some(world) {
@@ -187,12 +185,6 @@ fn choose_seed() -> Int {
 fn fit(canvas: HTMLCanvasElement) -> F32 {
   graphics.resize_to_display(canvas, most_pixels)
   F32(max(canvas.width, 1)) / F32(max(canvas.height, 1))
-}
-
-// No room is made for it in a window that's hardly taller than it is.
-fn tray_share() -> F32 {
-  (_, height) = Window.size()
-  if height > tray_pixels * 2 { tray_pixels / F32(height) } else { 0 }
 }
 
 fn status_of(desk: Desk) -> Status {

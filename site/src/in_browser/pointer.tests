@@ -1,6 +1,7 @@
 // A mouse or a finger on the paper.
 import shading { vec2 }
 import test_tabs { BrowserTab, becomes_true, css, wait }
+import ../clearance { tray_pixels }
 import ./tabs { first_hill, open_window, press, reload, tally, touch }
 import ./twin { Visit }
 
@@ -41,7 +42,7 @@ test "on a phone, a finger pours, a second finger is ignored, and the picture ca
   wait(15s)
   expect tab.has_text(css(".tally"), "· 4,000 landed")
   expect tab.bounding_box(css(".tray")).height < 60.0
-  expect tab.bounding_box(css(".tray")).y >= 800.0 - 53.0
+  expect tab.bounding_box(css(".tray")).y >= 800.0 - tray_pixels
 
   tab.set_gpu_drawing(true)
   tab.tap("Save the picture")

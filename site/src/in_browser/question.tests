@@ -1,5 +1,6 @@
 // The question that's asked before a fresh sheet takes the viewer's picture.
 import test_tabs { BrowserTab, css, wait }
+import ../clearance { tray_pixels }
 import ../tray
 import ./tabs { small_quiet_window, touch }
 import ./twin { Visit }
@@ -149,7 +150,7 @@ test "the question fits a phone, whichever way it's held" {
     tab.resize(width, height)
     box = tab.bounding_box(css("dialog"))
     expect box.x >= 0.0 and box.x + box.width <= F64(width)
-    expect box.y >= 0.0 and box.y + box.height <= F64(height) - 53.0
+    expect box.y >= 0.0 and box.y + box.height <= F64(height) - tray_pixels
     expect not tab.overflows_horizontally(css("dialog"))
     expect tab.bounding_boxes(css("dialog button")).all(button => button.height >= 40.0)
   }

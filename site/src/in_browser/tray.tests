@@ -1,5 +1,6 @@
 // The tray's buttons, and its shape.
 import test_tabs { css, wait }
+import ../clearance { tray_pixels }
 import ./tabs { is_on, open_window, press, reload }
 import ./twin { Visit }
 
@@ -52,7 +53,7 @@ test "the tray is one row, and it and the caption fit a phone, whichever way it'
     button = tab.bounding_box("Album")
     for _ in 0..2 {
       press(tab, ["b"])
-      expect tab.bounding_box(css(".tray")).y >= F64(height) - 53.0
+      expect tab.bounding_box(css(".tray")).y >= F64(height) - tray_pixels
       expect tab.bounding_box("Album") == button
       expect not tab.overflows_horizontally(css(".tray > div, .tray button, .title"))
       for box in tab.bounding_boxes(css(".tray button, .title, .toast")) {

@@ -2,6 +2,7 @@
 import shading { Vec2, vec2 }
 import test_tabs { BrowserTab, TestColor, css, wait }
 import ../album { AlbumPage }
+import ../clearance { tray_pixels }
 import ../hill { Hill }
 import ../paint/foliage
 import ../paint/model { Model }
@@ -93,7 +94,7 @@ pub fn Visit.take_back(edit self) {
 pub fn Visit.resize(edit self, width: Int, height: Int) {
   @tab.resize(width, height)
   @window = vec2(F32(width), F32(height))
-  @twin.resize(@window.x / @window.y, 53 / @window.y)
+  @twin.resize(@window.x / @window.y, tray_pixels / @window.y)
 }
 
 // A frame with many hills takes the tests' GPU some ten seconds in the large window.
