@@ -1,4 +1,4 @@
-// Looking through the album, and painting on. world.tests has the question on the easel.
+// Looking through the album, and painting on. world/clearing.tests has the question on the easel.
 import shading { vec2 }
 import ./clearance { tray_pixels }
 import ./paint/blossom

@@ -1,4 +1,5 @@
-// All that happens, and all that a person can do. Nothing here needs a GPU: paint/ draws it.
+// One sheet in the window, on the easel or as a page of the album, and how time and a touch move it
+// on. Nothing here needs a GPU: paint/ draws it.
 import random { Rng }
 import shading { Vec2, saturate, smoothstep, vec2 }
 import ./album { AlbumPage }
@@ -11,6 +12,8 @@ import ./hand { Hand }
 import ./hill { pour_seconds }
 import ./palette { InkId, ink_count }
 import ./sheet { Sheet }
+
+part world/clearing, world/pouring
 
 // How long the composer's finished picture stays up after its last flower or replay, and how long
 // the mist then takes to cover it.
@@ -147,9 +150,6 @@ fn World.admire(edit self, seconds: F32) {
 // Whether painting by itself has nothing more to add to this sheet.
 pub spec fn World.is_range_finished(self) -> Bool { @composer.is_done(@sheet) }
 
-// Whether the viewer would have to be asked before the sheet was cleared.
-pub fn World.holds_viewers_picture(self) -> Bool { @authorship.is_viewers() and @clearing is none }
-
 // A finished picture that has the viewer's own hills stays until they take a fresh sheet.
 pub fn World.awaits_fresh_sheet(self) -> Bool { @seal > 0 and @authorship.is_viewers() }
 
@@ -158,69 +158,7 @@ pub fn World.has_earned_page(self) -> Bool {
   @authorship.pours > 0 or (@seal > 0 and @authorship.origin is :fresh)
 }
 
-// ## Clearing
-
-// Raises the mist, but not over the viewer's picture.
-pub fn World.clear(edit self) {
-  claim if old @clearing is none
-      and (old @sheet.hills.size > old @composer.begun
-        or old @authorship.pours > 0
-        or old @authorship.origin is not :fresh) {
-    identical(self, old self)
-  } else {
-    @clearing is not none
-  }
-
-  if @clearing is not none or @authorship.is_viewers() { return }
-  @end_replay()
-  @clearing = 0
-}
-
-// The viewer has agreed to lose their picture.
-pub fn World.give_up_picture(edit self) {
-  claim @clearing is not none
-
-  if @clearing is not none { return }
-  @end_replay()
-  (@has_consent, @clearing) = (true, 0)
-}
-
-fn World.begin_sheet(edit self) {
-  proved require @gaze.replay is none
-
-  claim Sheet.new.calls.size == 1
-  claim never uses Sheet.pour
-
-  @sheet = Sheet.new(edit @rng, @sheet.season.next(), @gaze.aspect)
-  @serial += 1
-  @composer = Composer.new(edit @rng, @sheet)
-  @gaze.turn_to(@sheet)
-  @authorship = Authorship(:fresh)
-  @has_consent = false
-  (@seal, @clearing, @seconds_admired) = (0, none, 0)
-}
-
-// Puts a copy of a page in the sheet's place at once, with no mist.
-pub fn World.paint_on(edit self, kept: AlbumPage) {
-  proved require @has_consent or (@authorship.pours == 0 and @authorship.origin is :fresh)
-
-  // The copy is the viewer's, and the composer has nothing to pour on it. The sheets to come are
-  // dealt as they would have been.
-  claim kept.tracing.is_finished_as(@sheet) and @holds_viewers_picture()
-  claim @composer.is_done(@sheet) and not @has_earned_page() and @rng == old @rng
-
-  page = @for_page(kept, @serial + 1)
-  self = World {
-    ..page,
-    authorship: Authorship(:copied(page.sheet.hills.size)),
-    paints_by_itself: @paints_by_itself,
-    is_hurrying: @is_hurrying,
-    ink: @ink,
-    rng: @rng,
-  }
-}
-
-// ## The pointer
+// ## Touching
 
 pub fn World.point(edit self, uv: Vec2) { @gaze.point(uv) }
 pub fn World.press(edit self, uv: Vec2) { @gaze.press(uv) }
@@ -260,92 +198,4 @@ fn World.start_replay(edit self, vine: Size) {
 
   @gaze.start_replay(vine)
   @seconds_admired = 0
-}
-
-pub fn World.pour_somewhere(edit self) {
-  claim @sheet.follows(old @sheet)
-
-  if @clearing is not none { return }
-  @end_replay()
-  (x, y) = @rng.float32_pair()
-  @place_funnel(Hand { at: vec2(0.1 + x * 0.8, 0.15 + y * 0.45) * @sheet.size }.board(@sheet))
-}
-
-fn World.place_funnel(edit self, board: Board) {
-  proved require @clearing is none
-
-  claim if old @sheet.is_full() {
-    @authorship.own_hills == old @authorship.own_hills
-  } else {
-    @authorship.own_hills == old @authorship.own_hills + [old @sheet.hills.size]
-  }
-
-  number = @sheet.pour(board, @ink, delay: 0.4) else return
-  @sheet.widen_to(board.spout, @gaze.aspect)
-  @authorship.add_hill(number)
-  @seconds_admired = 0
-  @ink = (@ink + 1) % ink_count
-}
-
-pub fn World.can_take_back(self) -> Bool {
-  not @authorship.own_hills.is_empty() and @clearing is none
-}
-
-// Whether the viewer's latest hill is all that has gone from the earlier world's sheet.
-pub spec fn World.has_taken_back(self, earlier: World) -> Bool {
-  earlier.clearing is none
-    and earlier.authorship.own_hills.last() is some(latest)
-    and @sheet.is_without(earlier.sheet, latest)
-    and @authorship.own_hills + [latest] == earlier.authorship.own_hills
-}
-
-// Takes away the latest of the viewer's hills. Only the composer's can have come after it, so the
-// rest of theirs keep their numbers.
-pub fn World.take_back(edit self) {
-  claim if old @authorship.own_hills.is_empty() or old @clearing is not none {
-    identical(self, old self)
-  } else {
-    @has_taken_back(old self) and @gaze.replay is none and @holds_viewers_picture()
-  }
-
-  claim identical(@seal, old @seal) and @paints_by_itself == old @paints_by_itself
-
-  // The composer and a copy lose no hill by it, and the viewer's page is still theirs.
-  claim @composer.begun == old @composer.begun and @authorship.origin == old @authorship.origin
-  claim @authorship.pours == old @authorship.pours
-
-  if not @can_take_back() { return }
-  number = @authorship.take_latest()
-  @ink = @sheet.season.id_of(@sheet.hills[number].ink)
-  @gaze.allow_for_taking_back(@sheet, number)
-  @composer.allow_for_taking_back(@sheet, number)
-  @sheet.take_back(number)
-}
-
-// ## What's on show
-
-// The board that the viewer would set up, if they let go now, and how clearly to show it.
-pub fn World.preview(self) -> (Board, F32)? {
-  if @authorship.is_page() or @sheet.is_full() { return none }
-  if @gaze.replay is not none or @flower_under_hand() is not none { return none }
-  hand = try @gaze.hand
-  (hand.board(@sheet), hand.presence())
-}
-
-pub fn World.funnels(self) -> List<Funnel> {
-  var funnels = @authorship.own_hills.map(number => {
-    hill = @sheet.hills[number]
-    Funnel { ..hill.funnel(), opacity: smoothstep(1, 0, hill.age - pour_seconds) }
-  })
-
-  if @composer.funnel(@sheet) is some(funnel) { funnels.push(funnel) }
-  if @preview() is some((board, presence)) {
-    funnels.push(Funnel {
-      spout: board.spout,
-      ink: @sheet.season.palette().inks[@ink],
-      opacity: presence * 0.6,
-    })
-  }
-
-  funnels.filter(funnel => funnel.opacity > 0)
 }
