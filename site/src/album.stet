@@ -1,4 +1,4 @@
-// The album's pages, their order, and which of them it lets go. shelf.stet stores them.
+// The album's pages, their order, and which of them it lets go. keeping.stet acts on that.
 import json { Json }
 import ./rules/route { Route }
 import ./sheet { Sheet }

@@ -57,7 +57,7 @@ test "a thirteenth page drops one with no flower, unless that's among the six ne
 type FewRights = Int where 0 <= it <= 5
 data Arrival { is_mine: Bool, rights: List<FewRights> }
 
-// The ticket's words, with the oldest page first.
+// A slow model of making room for a thirteenth page, with the oldest page first.
 fn slowly_trimmed(take pages: List<AlbumPage>) -> List<AlbumPage> {
   others = pages.filter(page => page.pours == 0)
   if others.size < 13 { return pages }
@@ -71,7 +71,7 @@ fn slowly_trimmed(take pages: List<AlbumPage>) -> List<AlbumPage> {
   pages.filter(page => page.id != ranked.sorted()[0].2)
 }
 
-test "the album lets go of what the ticket says, as pages come one by one" (
+test "the album lets go of the same pages as a slow model, as pages come one by one" (
   arrivals: [Arrival; 40],
 ) {
   var stored = List<AlbumPage>(), wanted = List<AlbumPage>()

@@ -1,5 +1,5 @@
-// What composes the picture while nobody else does. It carries one funnel across the sheet, from
-// the far peaks to the near ones. It chooses where to pour, and has no say in where the peas go.
+// The composer is what pours while "Paint by itself" is on. It carries one funnel across the sheet,
+// from the far peaks to the near ones. It chooses where to pour, and has no say in where peas go.
 import math { tau }
 import random { Rng }
 import shading { mix, sin, smoothstep, vec2 }

@@ -191,7 +191,7 @@ fn Desk.ask(edit self, question: Question) {
   }
 }
 
-// Returns the id of the page to remove, which stays in view until the shelf has taken it out.
+// Returns the id of the page to remove, which stays in view until it has been erased.
 fn Desk.agree(edit self, asked: Question) -> Text? {
   if @question != asked { return none }
   @question = none

@@ -146,8 +146,8 @@ test "whatever a viewer does, a window of any shape shows every funnel and bloss
     expect world.sheet.vines.all(vine => world.shows(vine.crown))
   }
 
-  // The first blossom has only the paper's edge to keep clear of, and the title, which is 390
-  // by 110.
+  // The first blossom has only the paper's edges and foot to keep clear of, and the title, which is
+  // 390 by 110.
   if world.sheet.vines.first() is some(vine) {
     detour: F32 = if vine.board.spout.y < 110 + vine.reach() * 2 { 390 } else { 100 }
     expect (vine.crown - vine.board.spout).length() < vine.reach() * 2 + detour

@@ -29,8 +29,8 @@ pub fn Hill.new(edit rng: Rng, board: Board, ink: Rgb, delay: F32 = 0) -> Hill {
   Hill { board, ink, pour: Pour.new(edit rng, peas_per_hill), age: -delay }
 }
 
-// Whether this is the same hill at a later time: its peas and its place haven't changed, and no pea
-// that had landed has been taken back.
+// Whether this is the same hill at a later time: its peas and its place haven't changed, and every
+// pea that had landed is still down.
 pub spec fn Hill.follows(self, earlier: Hill) -> Bool {
   @pour.routes == earlier.pour.routes
     and identical(@board, earlier.board)

@@ -172,7 +172,7 @@ action download(canvas: HTMLCanvasElement) {
   }
 }
 
-// An address such as /?seed=7 paints the same picture every time.
+// An address such as /?seed=7 gives the same peas every time.
 fn choose_seed() -> Int {
   // Without one, it's the first number that's drawn.
   claim Random.below.calls.size <= 1

@@ -32,24 +32,25 @@ pub type World {
   pub readonly clearing: F32? = none,
   seconds_admired: F32 = 0,
   composer: Composer,
-  // The tray's two switches.
+  // These are switched on and off from the tray.
   pub paints_by_itself: Bool = true,
   pub is_hurrying: Bool = false,
-  // What the viewer will pour next.
+  // The ink that the viewer will pour next.
   pub ink: InkId = 3,
   pub readonly authorship: Authorship = Authorship(:fresh),
-  // Whether they've agreed to lose this sheet. desk.stet asks them.
+  // Whether the viewer has agreed to lose this sheet. desk.stet asks them.
   has_consent: Bool = false,
   rng: Rng,
 }
   // A replay never outlasts its vine's sheet.
   claim if @gaze.replay is some(replay) { replay.vine < @sheet.vines.size }
   claim if @gaze.last_replayed is some(vine) { vine < @sheet.vines.size }
+  // Each hill was poured by the composer or the viewer, or came from the album.
   claim every number in @authorship.own_hills { number < @sheet.hills.size }
-  // Each hill that isn't the composer's is the viewer's, and the mist never rises over one of those
-  // without their consent. That's good for one sheet only.
   claim @sheet.hills.size
     == @composer.begun + @authorship.own_hills.size + @authorship.origin.hills()
+  // The mist never rises over the viewer's picture without their consent, which is good for one
+  // sheet only.
   claim if @clearing is none {
     not @has_consent
   } else {
@@ -123,7 +124,7 @@ pub fn World.advance(edit self, seconds: F32) {
       and @sheet.hills.all(hill => hill.pour.landed == 2000)
   }
 
-  // The pouring waits for a replay, so that the viewer misses nothing. On a page there's none.
+  // The pouring waits for a replay, so that the viewer misses nothing. Nothing pours on a page.
   is_waiting = @gaze.replay is not none or @authorship.is_page()
   @gaze.advance(@sheet, seconds)
   if @seal > 0 or @seconds_admired > 3 { @seal = saturate(@seal + seconds * 3) }
@@ -150,7 +151,7 @@ fn World.admire(edit self, seconds: F32) {
 // Whether painting by itself has nothing more to add to this sheet.
 pub spec fn World.is_range_finished(self) -> Bool { @composer.is_done(@sheet) }
 
-// A finished picture that has the viewer's own hills stays until they take a fresh sheet.
+// A sealed picture that's the viewer's stays until they take a fresh sheet.
 pub fn World.awaits_fresh_sheet(self) -> Bool { @seal > 0 and @authorship.is_viewers() }
 
 // A copy's picture has a page already, until it's poured on.

@@ -35,7 +35,7 @@ test "the page opens on its seed's first draws, and so does the next sheet, flow
   expect bare_hills.all(count => count > 0)
 }
 
-test "nothing that a viewer does steers a pea or loses a hill" (seed: u32, steps: Steps) {
+test "nothing that a viewer does steers a pea, and only Z loses a hill" (seed: u32, steps: Steps) {
   var desk = desk_of(World.opening(seed, 1.6)), dealt = dealt_by(random.new(seed))
   take_step(edit desk, :wait(16))
   var batches: List<Size> = [0, 1]

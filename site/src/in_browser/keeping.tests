@@ -30,7 +30,7 @@ test "a visit says that the last picture is in the album, once there's one of th
   expect not tab.is_visible(greeting)
 }
 
-test "a page that the browser won't keep is told of once for each sheet, and the painting goes on" {
+test "a refusal is told once while it lasts, and anew for the next sheet, and the painting goes on" {
   set_time_limit(12m)
   tab = open_window()
   tab.set_storage_full(true)
@@ -320,7 +320,7 @@ test "a refused picture is kept once another tab removes a page, while its own t
   expect newest_page(looker) == "1 of 1, Spring rain · 6,000 landed, 5 in flower"
 }
 
-test "a refused picture is tried a last time as it's cleared" {
+test "a refused picture is tried again as the mist rises" {
   set_time_limit(12m)
   (painter, looker) = (after_refusals(), open_looker())
   painter.set_storage_full(false)

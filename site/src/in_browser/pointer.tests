@@ -108,7 +108,7 @@ test "on a widened sheet, a finger that slips on a flower replays it, and a long
 
 const ten_pixel_moves = [(10.0, 0.0), (-6.0, 8.0), (0.0, -10.0), (-8.0, -6.0)]
 
-test "up to 10 pixels is a touch and more is a drag, any way, for any pointer, screen or picture" {
+test "on a small sheet up to 10 pixels is a touch and more is a drag, for any pointer or screen" {
   set_time_limit(24m)
   tab = widened_sheet()
   if each(false, true) {

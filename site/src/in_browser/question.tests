@@ -48,7 +48,7 @@ test "no key or tool clears the viewer's picture, even if it's pressed twice" {
   expect tab.has_text(css(".tally"), "Spring rain")
 }
 
-test "a sheet with none of the viewer's hills is cleared with no question" {
+test "a sheet that isn't the viewer's is cleared with no question" {
   set_time_limit(12m)
   tab = Visit().tab
   wait(4500ms)

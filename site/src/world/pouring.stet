@@ -51,7 +51,7 @@ pub fn World.take_back(edit self) {
 
   claim identical(@seal, old @seal) and @paints_by_itself == old @paints_by_itself
 
-  // The composer and a copy lose no hill by it, and the viewer's page is still theirs.
+  // The composer and a copy lose no hill by it, and it still counts as one of the viewer's pours.
   claim @composer.begun == old @composer.begun and @authorship.origin == old @authorship.origin
   claim @authorship.pours == old @authorship.pours
 

@@ -114,7 +114,7 @@ test "taking back removes the viewer's latest hill and all that's its own, and n
   }
 }
 
-test "a hill that's poured again has the same peas and ink, however often it's taken back" {
+test "a hill that's poured again at once has the same peas and ink, however often it's taken back" {
   var world = World.opening(7, 1.6)
   world.pour_somewhere()
   first = copy world.sheet.hills[1]
