@@ -10,13 +10,13 @@ You need Stet, and a browser that has WebGPU.
 
 Open http://127.0.0.1:8080/?seed=7 in a window of 640 by 400. Press H at once to hurry the painting, and wait 45 seconds. The tally under the title now says "Spring rain · 22,000 landed, 20 in flower". Press R, and the luckiest fall is replayed, which is the Wayward zigzag lily's.
 
-The seed in the address decides the peas, and without one each visit gets its own. `stet prove` checks the proofs. `stet test` runs the tests, which need Chromium and take about half an hour.
+The seed in the address decides the peas, and without one each visit gets its own. `stet prove` checks the proofs. `stet test` runs the tests, which need Chromium and take up to half an hour.
 
 ## Paint on the easel
 
 Touch the paper to place a funnel, or drag from there to pull out the foot of its hill. A funnel that's too high or too low is moved to where its hill fits, and pouring beside the sheet widens it. A sheet holds 24 hills. The dots in the tray choose your next ink.
 
-Touch a flower to replay its fall and learn its odds, while the pouring waits. Where flowers overlap, you get the one on top. Touch the paper or press Escape to go back. A press that's let go within 10 pixels is a touch and not a drag, and on a large sheet it may slip farther.
+Touch a flower to replay its fall and learn its odds, while the pouring waits. Where flowers overlap, you get the one on top. Touch the paper or press Escape to go back. A press that's let go within 10 pixels is a touch and not a drag, however small the sheet is shown. On a large sheet it may slip farther.
 
 | Key | Button in the tray |
 |-|-|
@@ -30,7 +30,7 @@ Touch a flower to replay its fall and learn its odds, while the pouring waits. W
 | S | Save the picture |
 | B | Album |
 
-The arrow keys move a ring over the paper, and Enter touches there. With Shift they begin a drag, which Enter finishes and Escape calls off. The tray is always one row, and the sheet is lifted or shrunk to bring its blossoms clear.
+The arrow keys move a ring over the paper, and Enter touches there. With Shift they begin a drag, which Enter finishes and Escape calls off. The tray is always one row. If a blossom is low enough to be behind it at the usual font size, the sheet is lifted or shown a little smaller.
 
 A sheet is *your picture* once you've poured on it, even if you take every hill back. A finished sheet stays for 25 seconds, but waits for Fresh sheet if it's yours or Paint by itself is off. If it's yours, Fresh sheet first asks "Clear your picture?". "Keep it", Escape or a touch elsewhere only closes the question. Meanwhile the painting goes on, and the tray's keys still work.
 
@@ -40,7 +40,7 @@ Take back a hill removes the latest that you poured on this sheet, even while it
 
 The album is kept in this browser, and all of its tabs share it. A sheet gets one page when it's sealed, or when you first pour on it. The page keeps up with it, even down to bare paper, until the mist begins to rise or its tab goes. Then it never changes. It shows the picture with every pea landed, and with a seal if its sheet had one.
 
-The album opens at the newest page, by when each was first kept, and leaves out the sheet on this tab's easel. A page is shown whole, with a caption that gives its place, date, painter, season, tally and rarest flower (of equals, the first to sprout). Newer and Older stop at the ends. Touching a flower, R, S and M work there, but nothing pours. Escape ends a replay, or else closes the album. Opening or closing the album closes any question.
+The album opens at the newest page, by the browser's clock when each was first kept, and leaves out the sheet on this tab's easel. A page is shown whole, with a caption that gives its place, date, painter, season, tally and rarest flower (of equals, the first to sprout). Newer and Older stop at the ends. Touching a flower, R, S and M work there, but nothing pours. Escape ends a replay, or else closes the album, as B does. Opening or closing the album closes any question.
 
 Paint on puts a copy of the page on the easel, and asks before it replaces your picture. The copy is your picture at once, but gets its own page only when you pour on it, and the old page stays. Only you add hills to it, and they get the peas that its sheet's next hills would have had. It's sealed once it's at rest, and the seasons go on from its own.
 
@@ -60,13 +60,13 @@ The rules in bold must always hold, within the limits in the next section.
 
 **A hill's outline is where its peas landed.** It's proved that each slot of a heap counts exactly the landed peas whose routes end there. The curve through those counts, and the ink's edge, are only tested.
 
-**A vine follows its own pea's route.** It's proved that a hill has one vine for each odd pea that has landed, with that pea's route, and no others. It's also proved that each hill is sent to the GPU once, from back to front, with its own heap, pegs and vines, and that a replay sends its flower's own. How a vine is drawn, and which flower a touch finds, are only tested.
+**A vine follows its own pea's route.** It's proved that a hill has one vine for each odd pea that has landed, with that pea's route, and no others. It's also proved that each hill is sent to be painted once, from back to front, with its own heap, pegs and vines, and that a replay sends its flower's own. How a vine is drawn, and which flower a touch finds, are only tested.
 
 **The unlikelier the landing, the more extravagant the blossom.** It's proved that longer odds earn a greater radius and more rings of petals, stamens, plumes and florets, and that equal odds earn the same. It's only tested that the odds are right, and that a rarer blossom covers more paper, whatever its species.
 
 ### The easel
 
-**Your picture is never cleared until you choose "Clear it".** It's proved that neither the mist nor Paint on takes it without a yes to the open question, and that a yes is good for one sheet. It's also proved that the mist rises unasked only over a finished range. That it does rise there is only tested.
+**Your picture is never cleared until you choose "Clear it".** It's proved that neither the mist nor Paint on takes it without a yes to the open question, and that a yes is good for one sheet. It's also proved that the mist rises by itself only over a finished range. That it does rise there is only tested.
 
 **Taking back removes one hill of yours, with all of its peas and flowers, and leaves no trace.** It's proved that it takes your latest, and never one that was painted by itself or came with a copy, and that the other hills, their vines, the seal and any widening stay. That nothing of it is still painted, or still on its page, is only tested.
 
@@ -74,11 +74,11 @@ The rules in bold must always hold, within the limits in the next section.
 
 **The tally counts just the peas and flowers of the hills on the sheet.** It's proved that a sheet has no vines but those of its hills. Adding them up and showing them are only tested.
 
-**A saved picture shows only what was really poured.** It's proved that each file is painted afresh from a sheet, without the faint funnel and pegs that follow the pointer. It's only tested that this is the picture you were looking at, and that saving changes nothing on the easel.
+**A saved picture shows only what was really poured.** It's proved that each file is painted afresh from a sheet, without the faint funnel and pegs that follow the pointer. It's only tested that this is the picture you were looking at, with the funnel and pegs of any hill that's really pouring, and that saving changes nothing on the easel.
 
 ### The album
 
-**A page is the picture that was painted, at every look and in any window.** It's proved that a page is made with its sheet's hills, peas and blossoms, and that opening or copying it puts the same ones in the same places. When a sheet gets its page, how that keeps up, its inks, seal and caption, and what the browser gives back are only tested.
+**A page is the picture that was painted, at every look and in any window, and no hill of it ever gets new peas.** It's proved that a page is made with its sheet's hills, peas and blossoms, and that opening or copying it puts the same ones in the same places. When a sheet gets its page, how that keeps up, its inks, seal and caption, and what the browser gives back are only tested.
 
 **No picture of yours is taken out of the album unless you choose "Remove it".** It's proved that making room picks only pages that you haven't poured on, and that a removal starts only from a yes about the current page. It's also proved that, given the others from the newest, it spares six and picks the commonest of the rest. It's only tested that it's given those, that just the right pages are erased, and that no tab stores a page over another's.
 
